@@ -1,0 +1,17 @@
+// Shorthand for the tests' times, which count from the start of 2027.
+import ./timeline { Span, State }
+
+pub const day = 24h
+
+pub fn at(offset: Duration) -> Moment { Moment.from_seconds(1_798_761_600) + offset }
+
+// Lays states of the given lengths end to end, from `at(0s)`.
+pub fn spans_lasting(parts: [(State, Duration)]) -> List<Span> {
+  var spans = List<Span>(), start = at(0s)
+  for (state, length) in parts {
+    spans.push(Span { start, end: start + length, state })
+    start += length
+  }
+
+  spans
+}
