@@ -1,0 +1,142 @@
+// The shortest and longest time that one bike could have stood where it is now.
+import ./timeline { Span }
+
+pub data Rules {
+  limit: Duration,
+  flicker: Duration,  // the longest break in a reading that can't hide a trip
+} where limit >= 0s, flicker >= 0s
+
+pub data Scan { sticker: Text, space: Text, at: Moment }
+
+// All that's known about a bike, and about the space where it was last scanned.
+pub data Evidence {
+  sticker: Str,
+  covers: [Text],      // the spaces that it stands in
+  sightings: [Scan],   // the scans of this bike, anywhere
+  scans_here: [Scan],  // the scans in its space, of any bike
+  spans: [Span],
+}
+
+// Why the shortest stay isn't longer.
+pub type Doubt = scanned_late | outage | flickering
+
+// Something that could have hidden a trip, up to the given moment.
+data BlindSpot { until: Moment, doubt: Doubt }
+
+pub data Stay {
+  shortest: Duration,
+  longest: Duration?,  // none if the bike may have come before the records begin
+  doubt: Doubt,
+}
+
+pub type Verdict = overdue | doubtful | within_limit
+
+pub fn Stay.verdict(self, limit: Duration) -> Verdict {
+  claim (result == :overdue) == (@shortest > limit)
+  claim (result == :within_limit)
+    == (@shortest <= limit and @longest is some(longest) and longest <= limit)
+
+  if @shortest > limit { return :overdue }
+  if @longest is some(longest) and longest <= limit { :within_limit } else { :doubtful }
+}
+
+// Only a scan says which bike is in a space, so the shortest stay begins at a scan, and the sensor
+// carries it on from there. The longest begins at the last time the bike can't have been there.
+pub fn measure(evidence: Evidence, rules: Rules, now: Moment) -> Stay {
+  // Some scan of the bike is at least that old, and nothing since then suggests a trip.
+  claim if result.shortest > 0s {
+    any scan in evidence.sightings {
+      is_undisturbed_since(evidence, scan.at, rules) and any span in evidence.spans {
+        span.state == :occupied and result.shortest <= span.end - scan.at
+      }
+    }
+  }
+
+  // A bike that never left gets the whole count, however many lone flickers there were.
+  claim every scan in evidence.sightings {
+    if has_only_flickered_since(evidence, scan.at, rules) {
+      every span in evidence.spans {
+        if span.state == :occupied { result.shortest >= span.end - scan.at }
+      }
+    }
+  }
+
+  absent_at = last_seen_absent(evidence)
+  blind_spot = last_blind_spot(evidence, rules)
+  first_scan = evidence.sightings
+    .filter(scan => is_unbroken_since(scan.at, absent_at, blind_spot))
+    .min_by(scan => scan.at)
+  last_reading = evidence.spans.filter(span => span.state == :occupied).max_by(span => span.end)
+
+  shortest = if first_scan is some(scan) and last_reading is some(span) and scan.at < span.end {
+    span.end - scan.at
+  } else {
+    0s
+  }
+
+  // A blind spot from before the limit began to matter isn't what keeps the bike from being proved.
+  doubt = if blind_spot is some(spot) and now - spot.until <= rules.limit {
+    spot.doubt
+  } else {
+    Doubt.scanned_late
+  }
+
+  Stay { shortest, longest: longest_stay(evidence.spans, absent_at, rules, now), doubt }
+}
+
+// Counts from the sensor's last real empty period, or from `absent_at` if that's later.
+pub fn longest_stay(spans: [Span], absent_at: Moment?, rules: Rules, now: Moment) -> Duration? {
+  claim if absent_at is some(moment) { result is some(longest) and longest <= now - moment }
+  claim every span in spans {
+    if span.state == :empty and span.end - span.start > rules.flicker {
+      result is some(longest) and longest <= now - span.end
+    }
+  }
+
+  emptied = spans.filter(span => span.is_real_empty(rules.flicker)).max_by(span => span.end)
+  later(emptied?.end, absent_at).map(start => now - start)
+}
+
+// Returns the last time that the bike was scanned elsewhere, or another was scanned in its space.
+fn last_seen_absent(evidence: Evidence) -> Moment? {
+  elsewhere = evidence.sightings.filter(scan => not evidence.covers.has(scan.space))
+  others = evidence.scans_here.filter(scan => scan.sticker != evidence.sticker)
+  later(elsewhere.max_by(scan => scan.at)?.at, others.max_by(scan => scan.at)?.at)
+}
+
+fn last_blind_spot(evidence: Evidence, rules: Rules) -> BlindSpot? {
+  gap = try timeline.gaps(evidence.spans, rules.flicker).max_by(span => span.end)
+  BlindSpot { until: gap.end, doubt: if gap.state == :offline { :outage } else { :flickering } }
+}
+
+// A sighting elsewhere at the very same moment counts against the scan.
+fn is_unbroken_since(start: Moment, absent_at: Moment?, blind_spot: BlindSpot?) -> Bool {
+  if absent_at is some(moment) and moment >= start { return false }
+  if blind_spot is some(spot) and spot.until > start { return false }
+  true
+}
+
+fn later(first: Moment?, second: Moment?) -> Moment? {
+  (some(a), some(b)) = (first, second) else return first else second
+  max(a, b)
+}
+
+// ## Terms for the claims
+
+// From `start` on, the bike wasn't scanned elsewhere, and no other was scanned in its space.
+spec fn scans_agree_since(evidence: Evidence, start: Moment) -> Bool {
+  (every scan in evidence.sightings { scan.at < start or evidence.covers.has(scan.space) })
+    and every scan in evidence.scans_here { scan.at < start or scan.sticker == evidence.sticker }
+}
+
+spec fn is_undisturbed_since(evidence: Evidence, start: Moment, rules: Rules) -> Bool {
+  scans_agree_since(evidence, start) and every span in evidence.spans {
+    span.end <= start or span.state == :occupied or span.end - span.start <= rules.flicker
+  }
+}
+
+spec fn has_only_flickered_since(evidence: Evidence, start: Moment, rules: Rules) -> Bool {
+  scans_agree_since(evidence, start) and every i in 0..evidence.spans.size {
+    evidence.spans[i].end <= start or timeline.is_harmless(evidence.spans, i, rules.flicker)
+  }
+}
