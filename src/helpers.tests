@@ -1,7 +1,9 @@
-// Shorthand for the tests' times, which count from the start of 2027.
+// Shorthand for the tests, whose times count from the start of 2027.
+import ./stay { Rules, Scan }
 import ./timeline { Span, State }
 
 pub const day = 24h
+pub const usual_rules = Rules { limit: 14 * day, flicker: 2m }
 
 pub fn at(offset: Duration) -> Moment { Moment.from_seconds(1_798_761_600) + offset }
 
@@ -14,4 +16,8 @@ pub fn spans_lasting(parts: [(State, Duration)]) -> List<Span> {
   }
 
   spans
+}
+
+pub fn scan_of(sticker: Str, space: Str, offset: Duration) -> Scan {
+  Scan { sticker, space, at: at(offset) }
 }

@@ -18,7 +18,7 @@ pub data Evidence {
 }
 
 // Why the shortest stay isn't longer.
-pub type Doubt = scanned_late | outage | flickering
+pub type Doubt = unscanned | scanned_late | outage | flickering
 
 // Something that could have hidden a trip, up to the given moment.
 data BlindSpot { until: Moment, doubt: Doubt }

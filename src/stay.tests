@@ -1,11 +1,5 @@
-import ./helpers { at, day, spans_lasting }
+import ./helpers { day, scan_of, spans_lasting, usual_rules }
 import ./timeline { State }
-
-const rules = Rules { limit: 14 * day, flicker: 2m }
-
-fn scan(sticker: Str, space: Str, offset: Duration) -> Scan {
-  Scan { sticker, space, at: at(offset) }
-}
 
 // Measures the bike "x" in space A1, at the end of the sensor's readings.
 fn stay_of(readings: [(State, Duration)], scans: [Scan]) -> Stay {
@@ -14,26 +8,26 @@ fn stay_of(readings: [(State, Duration)], scans: [Scan]) -> Stay {
   sightings = scans.filter(one => one.sticker == "x")
   scans_here = scans.filter(one => one.space == "A1")
   evidence = Evidence { sticker: "x", covers, sightings, scans_here, spans }
-  measure(evidence, rules, spans[spans.size - 1].end)
+  measure(evidence, usual_rules, spans[spans.size - 1].end)
 }
 
 test "the shortest stay runs from the first scan, and the longest from the arrival" {
   stay = stay_of(
     [(:empty, day), (:occupied, 20 * day)],
-    [scan("x", "A1", 9 * day), scan("x", "A1", 3 * day)],
+    [scan_of("x", "A1", 9 * day), scan_of("x", "A1", 3 * day)],
   )
   expect stay.shortest == 18 * day and stay.longest == 20 * day
-  expect stay.verdict(rules.limit) == :overdue
+  expect stay.verdict(usual_rules.limit) == :overdue
 }
 
 test "a stay of exactly the limit isn't overdue" {
-  scans = [scan("x", "A1", day)]
+  scans = [scan_of("x", "A1", day)]
   expect stay_of([(:empty, day), (:occupied, 14 * day)], scans).verdict(14 * day) == :within_limit
   expect stay_of([(:empty, day), (:occupied, 14 * day + 1us)], scans).verdict(14 * day) == :overdue
 }
 
 test "a real empty period restarts the count, and a flicker doesn't" {
-  scans = [scan("x", "A1", 0s), scan("x", "A1", 19 * day)]
+  scans = [scan_of("x", "A1", 0s), scan_of("x", "A1", 19 * day)]
   left = stay_of([(:occupied, 18 * day - 3m), (:empty, 3m), (:occupied, 2 * day)], scans)
   expect left.shortest == day and left.longest == 2 * day
 
@@ -42,17 +36,19 @@ test "a real empty period restarts the count, and a flicker doesn't" {
 }
 
 test "a sighting elsewhere, or another bike in the space, restarts the count" {
-  interruption = each(scan("x", "B7", 17 * day), scan("y", "A1", 17 * day))
+  interruption = each(scan_of("x", "B7", 17 * day), scan_of("y", "A1", 17 * day))
   stay = stay_of(
     [(:occupied, 20 * day)],
-    [scan("x", "A1", day), interruption, scan("x", "A1", 19 * day)],
+    [scan_of("x", "A1", day), interruption, scan_of("x", "A1", 19 * day)],
   )
   expect stay.shortest == day and stay.longest == 3 * day
 }
 
 test "two sightings at the same moment prove nothing" {
-  expect stay_of([(:occupied, 20 * day)], [scan("x", "B7", day), scan("x", "A1", day)]).shortest
-    == 0s
+  expect stay_of(
+    [(:occupied, 20 * day)],
+    [scan_of("x", "B7", day), scan_of("x", "A1", day)],
+  ).shortest == 0s
 }
 
 test "an outage restarts the shortest stay but not the longest" {
@@ -62,20 +58,20 @@ test "an outage restarts the shortest stay but not the longest" {
     (:offline, day),
     (:occupied, 4 * day),
   ]
-  stay = stay_of(readings, [scan("x", "A1", 2 * day), scan("x", "A1", 18 * day)])
+  stay = stay_of(readings, [scan_of("x", "A1", 2 * day), scan_of("x", "A1", 18 * day)])
   expect stay == Stay { shortest: 3 * day, longest: 20 * day, doubt: :outage }
-  expect stay.verdict(rules.limit) == :doubtful
+  expect stay.verdict(usual_rules.limit) == :doubtful
 }
 
 test "nothing is proved during an outage" {
-  stay = stay_of([(:occupied, 20 * day), (:offline, 1h)], [scan("x", "A1", day)])
+  stay = stay_of([(:occupied, 20 * day), (:offline, 1h)], [scan_of("x", "A1", day)])
   expect stay == Stay { shortest: 0s, longest: none, doubt: :outage }
 }
 
 test "a bike that took over a space in a flicker doesn't inherit the count" {
   stay = stay_of(
     [(:occupied, 20 * day), (:empty, 30s), (:occupied, 2h)],
-    [scan("x", "A1", 20 * day + 30s)],
+    [scan_of("x", "A1", 20 * day + 30s)],
   )
   expect stay == Stay { shortest: 2h, longest: none, doubt: :scanned_late }
 }
