@@ -1,0 +1,68 @@
+// Words the survey's findings as a walking list.
+import printf
+import time
+import unicode
+import ./stay { Doubt, Rules, Stay }
+import ./survey { AisleFindings, Bike, Finding }
+import ./timeline { Window }
+
+pub fn walking_list(walk: [AisleFindings], window: Window, rules: Rules) -> Text {
+  var text = "Walking list for {minute(window.end)}, with a limit of {(rules.limit / 24h).with_noun("day", "days")}\n"
+  if window.end - window.recorded_until > rules.flicker {
+    text.add(
+      "The sensor records stop at {minute(window.recorded_until)}, so no stay can be proved.\n"
+    )
+  }
+
+  for aisle in walk {
+    text.add("\nAisle {printf.replace_control_chars(aisle.aisle)}\n")
+    rows = aisle.findings.map(finding => row(finding, rules))
+    for line in unicode.format_table(rows, []).lines() { text.add("  {line}\n") }
+  }
+
+  overdue = walk.sum(aisle => aisle.findings.count(finding => is_overdue(finding, rules)))
+  bikes = walk.sum(aisle => aisle.findings.count(finding => finding is :bike(_)))
+  text + "\n{overdue} overdue, {bikes - overdue} doubtful\n"
+}
+
+fn is_overdue(finding: Finding, rules: Rules) -> Bool {
+  finding is :bike(bike) and bike.stay.verdict(rules.limit) == :overdue
+}
+
+fn row(finding: Finding, rules: Rules) -> List<Text> {
+  match finding {
+    :bike(bike) => bike_row(bike, rules)
+  }
+}
+
+fn bike_row(bike: Bike, rules: Rules) -> List<Text> {
+  claim (result[1] == "OVERDUE") == (bike.stay.shortest > rules.limit)
+
+  spaces = bike.spaces.join("+")
+  sticker: Text = bike.sticker else "?"
+  if bike.stay.verdict(rules.limit) == :overdue {
+    [spaces, "OVERDUE", sticker, bounds(bike.stay)]
+  } else {
+    [spaces, "doubtful", sticker, bounds(bike.stay), explain(bike.stay.doubt)]
+  }
+}
+
+table explain(doubt: Doubt) -> Str {
+  :unscanned    => "no scan says which bike this is"
+  :scanned_late => "not scanned here early enough"
+  :outage       => "could have left during an outage"
+  :flickering   => "could have left while the sensor flickered"
+}
+
+// Each bound is rounded outward, so that what's printed is still true.
+fn bounds(measured: Stay) -> Text {
+  shortest = days_and_hours(measured.shortest.round_down(1h))
+  longest = measured.longest else return "{shortest} or more"
+  "{shortest} to {days_and_hours(longest.round_up(1h))}"
+}
+
+fn days_and_hours(length: Duration) -> Text { "{length / 24h}d {length / 1h % 24}h" }
+
+fn minute(moment: Moment) -> Text {
+  "{time.format(moment).first_bytes(16).replace("T", " ")} UTC"
+}
