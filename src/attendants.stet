@@ -1,0 +1,27 @@
+// The attendants' server, which has the stickers that were scanned on their rounds.
+import json { Json }
+import web
+import ./feed { Name }
+import ./stay { Scan }
+import ./timeline { Window }
+
+pub type Attendants { api: web.Client }
+
+pub fn connect() -> Attendants {
+  Attendants { api: feed.with_retries(web.from_env(url: "SCANS_URL", bearer: "SCANS_TOKEN")) }
+}
+
+data ScanReply is Json { sticker: Name, space: Name, at: Moment }
+
+// Returns the scans in the window. Any others that the server sends are dropped, since there are
+// no sensor readings to go with them.
+pub fn Attendants.scans(self, window: Window) -> List<Scan> {
+  var scans = List<Scan>()
+  feed.for_each_item<ScanReply>(@api, "/scans", window, scan => {
+    if window.start <= scan.at <= window.end {
+      scans.push(Scan { sticker: scan.sticker, space: scan.space, at: scan.at })
+    }
+  })
+
+  scans
+}

@@ -1,0 +1,170 @@
+// These tests run the real main against fakes of the two servers, on 2027-03-01 at 09:00 UTC.
+import server/scenarios {
+  Behavior, FakeResponse, PeerRequest, Peers, checkpoint, peer_address, run_command, set_peer,
+  set_peer_behavior,
+}
+
+with scenarios
+
+const layout = `[{"name": "A", "racks": [["A1", "A2", "A3"]]}]`
+
+// A1's bike never leaves. A2's is a commuter's, whose only recorded trip is on the last page.
+const changes: List<Text> = [
+  `{"space": "A1", "at": "2026-11-01T00:00:00Z", "state": "empty"}`,
+  `{"space": "A2", "at": "2026-11-01T00:00:00Z", "state": "occupied"}`,
+  `{"space": "A3", "at": "2026-11-01T00:00:00Z", "state": "empty"}`,
+  `{"space": "A1", "at": "2027-01-20T10:30:00+01:00", "state": "occupied"}`,
+  `{"space": "A2", "at": "2027-02-27T17:00:00Z", "state": "empty"}`,
+  `{"space": "A2", "at": "2027-02-28T08:00:00Z", "state": "occupied"}`,
+]
+
+const scans: List<Text> = [
+  `{"sticker": "wreck", "space": "A1", "at": "2027-01-21T09:00:00Z"}`,
+  `{"sticker": "commuter", "space": "A2", "at": "2027-01-21T09:00:05Z"}`,
+  `{"sticker": "commuter", "space": "A2", "at": "2027-02-28T09:00:00Z"}`,
+]
+
+const expected_list = """
+  Walking list for 2027-03-01 09:00 UTC, with a limit of 28 days
+
+  Aisle A
+    A1  OVERDUE  wreck  39d 0h to 40d 0h
+
+  1 overdue, 0 doubtful
+
+  """
+
+shared type Servers { queries: List<Text> = [] }
+
+Servers is Peers {
+  fn respond(edit self, request: PeerRequest) -> FakeResponse {
+    // Each token goes to its own server and no other.
+    expect request.header("authorization") == "Bearer placeholder-{request.peer}"
+
+    if request.query.get("from") is some(start) {
+      @queries.push_unique("{start} {request.query.get("until") else ""}")
+    }
+
+    match request.route {
+      ["GET", "garage"] => FakeResponse { body: garage("{request.at}", layout) }
+      ["GET", "changes"] => page(changes, request)
+      ["GET", "scans"] => page(scans, request)
+      else => FakeResponse { status: 404 }
+    }
+  }
+}
+
+with Peers = Servers {}
+
+fn garage(recorded_until: Str, aisles: Str) -> Text {
+  "\{\"recorded_until\": \"{recorded_until}\", \"aisles\": {aisles}}"
+}
+
+// Sends two items at a time. The cursor has characters that a URL has to escape.
+fn page(items: [Text], request: PeerRequest) -> FakeResponse {
+  cursor = request.query.get("cursor") else "+&0"
+  first = cursor.trim_prefix("+&").to_int() else panic("not a cursor of ours")
+  next = if first + 2 < items.size { "\"+&{first + 2}\"" } else { "null" }
+  FakeResponse {
+    body: "\{\"items\": [{items[first..].first_items(2).join(",")}], \"next\": {next}}",
+  }
+}
+
+fn with_servers(scene: fn()) {
+  variables: [Str] = [
+    "SENSORS_URL={peer_address("sensors")}",
+    "SENSORS_TOKEN=placeholder-sensors",
+    "SCANS_URL={peer_address("scans")}",
+    "SCANS_TOKEN=placeholder-scans",
+  ]
+  scenarios.run(main, autostart: false, settings: variables, scene)
+}
+
+fn expect_refusal(arguments: Str, exit_code: Int, message: Str) {
+  run = run_command(arguments)
+  expect run.stderr.contains(message)
+  expect run.exit_code == exit_code and run.stdout == ""
+}
+
+test "it reads every page, and lists the wreck but not the commuter" {
+  with_servers(() => {
+    run = run_command("")
+    expect run.stdout == expected_list
+    expect run.exit_code == 0 and run.stderr == ""
+  })
+}
+
+test "an earlier list ignores what happened later" {
+  with_servers(() => {
+    run = run_command("--at 2027-02-05T09:00:00Z --limit 14")
+    expect run.stdout.contains("A2  OVERDUE  commuter  14d 23h or more")
+    expect Peers.queries == ["2026-12-25T09:00:00.000Z 2027-02-05T09:00:00.000Z"]
+  })
+}
+
+test "a sensor server that has fallen behind proves nothing" {
+  with_servers(() => {
+    body = garage(each("2027-03-01T06:00:00Z", "1999-01-01T00:00:00Z"), layout)
+    set_peer_behavior("sensors", Behavior { path: "/garage", body })
+    run = run_command("")
+    expect run.stdout.contains("records stop") and run.stdout.contains("\n0 overdue")
+  })
+}
+
+test "whatever fails, it prints the whole list or none of it" {
+  with_servers(() => {
+    run = simulate(() => run_command("--at 2027-03-01T09:00:00Z"))
+    expect run.stdout == if run.exit_code == 0 { expected_list } else { "" }
+  })
+}
+
+test "a server that keeps failing is tried three times" {
+  with_servers(() => {
+    set_peer("scans", :status(503))
+    since = checkpoint()
+    expect_refusal("", 1, "can't read the attendants' server")
+    expect since.outgoing_calls("GET /scans").size == 3
+  })
+}
+
+test "a reply that makes no sense is refused" {
+  (peer, path, body, message) = each(
+    ("sensors", "/changes", `{"items": [], "next": "+&0"}`, "circle"),
+    ("sensors", "/changes", `{"error": "busy"}`, "items"),
+    (
+      "sensors",
+      "/changes",
+      `{"items": [{"space": "A1", "at": "2027-02-01T00:00:00Z", "state": "ajar"}]}`,
+      "state",
+    ),
+    (
+      "sensors",
+      "/garage",
+      `{"recorded_until": "2027-03-01T09:00:00Z", "aisles": [{"name": "A", "racks": [["A1"], ["A1"]]}]}`,
+      "twice",
+    ),
+    (
+      "scans",
+      "/scans",
+      `{"items": [{"sticker": " ", "space": "A1", "at": "2027-02-01T00:00:00Z"}]}`,
+      "blank",
+    ),
+  )
+  with_servers(() => {
+    set_peer_behavior(peer, Behavior { path, body })
+    expect_refusal("", 1, message)
+  })
+}
+
+test "wrong options are refused" {
+  with_servers(() => {
+    expect_refusal("--limit 0", 2, "--limit")
+    expect_refusal("--history 28", 2, "--history must be longer")
+    expect_refusal("--flicker=-1s", 2, "--flicker")
+    expect_refusal("--at yesterday", 2, "--at")
+  })
+}
+
+test "a missing setting is named" {
+  scenarios.run(main, autostart: false, () => expect_refusal("", 2, "SENSORS_URL"))
+}

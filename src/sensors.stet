@@ -1,0 +1,51 @@
+// The sensor server, which knows the garage's layout and what each rack sensor has reported.
+import json { Json }
+import web
+import ./feed { Name }
+import ./survey { Aisle }
+import ./timeline { Change, State, Window }
+
+pub type Sensors { api: web.Client }
+
+pub fn connect() -> Sensors {
+  Sensors { api: feed.with_retries(web.from_env(url: "SENSORS_URL", bearer: "SENSORS_TOKEN")) }
+}
+
+pub data Garage { recorded_until: Moment, aisles: List<Aisle> }
+
+data GarageReply is Json { recorded_until: Moment, aisles: List<AisleReply> }
+data AisleReply is Json { name: Name, racks: List<List<Name>> }
+data ChangeReply is Json { space: Name, at: Moment, state: State }
+
+pub data RepeatedSpace { name: Text }
+
+pub RepeatedSpace is Shown {
+  fn text(self) -> LogLine { "its layout has the space {@name} twice" }
+}
+
+pub fn Sensors.garage(self) -> Garage {
+  reply = @api.get_json<GarageReply>("/garage")
+  aisles = reply.aisles.map(aisle => Aisle {
+    name: aisle.name,
+    racks: aisle.racks.map(rack => rack.map(name => "{name}")),
+  })
+
+  // A space that was named twice would have its bike listed twice.
+  var seen = Set<Text>()
+  for name in aisles.flat_map(aisle => aisle.racks.flat_map(rack => rack)) {
+    if seen.has(name) { fail RepeatedSpace { name } }
+    seen.add(name)
+  }
+
+  Garage { recorded_until: reply.recorded_until, aisles }
+}
+
+// Returns each space's changes in the window, and its last one before that.
+pub fn Sensors.changes(self, window: Window) -> Map<Text, List<Change>> {
+  var by_space = Map<Text, List<Change>>()
+  feed.for_each_item<ChangeReply>(@api, "/changes", window, change => {
+    by_space.get_or_insert(change.space, []).push(Change { at: change.at, state: change.state })
+  })
+
+  by_space
+}
