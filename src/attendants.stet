@@ -2,7 +2,7 @@
 import json { Json }
 import web
 import ./feed { Name }
-import ./stay { Scan }
+import ./scans { Scan }
 import ./timeline { Window }
 
 pub type Attendants { api: web.Client }
@@ -16,12 +16,12 @@ data ScanReply is Json { sticker: Name, space: Name, at: Moment }
 // Returns the scans in the window. Any others that the server sends are dropped, since there are
 // no sensor readings to go with them.
 pub fn Attendants.scans(self, window: Window) -> List<Scan> {
-  var scans = List<Scan>()
+  var found = List<Scan>()
   feed.for_each_item<ScanReply>(@api, "/scans", window, scan => {
     if window.start <= scan.at <= window.end {
-      scans.push(Scan { sticker: scan.sticker, space: scan.space, at: scan.at })
+      found.push(Scan { sticker: scan.sticker, space: scan.space, at: scan.at })
     }
   })
 
-  scans
+  found
 }

@@ -1,5 +1,6 @@
 // Shorthand for the tests, whose times count from the start of 2027.
-import ./stay { Rules, Scan }
+import ./scans { Scan }
+import ./stay { Rules }
 import ./timeline { Span, State }
 
 pub const day = 24h

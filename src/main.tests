@@ -30,7 +30,7 @@ const expected_list = """
   Aisle A
     A1  OVERDUE  wreck  39d 0h to 40d 0h
 
-  1 overdue, 0 doubtful
+  1 overdue, 0 doubtful, 0 suspect sensors
 
   """
 
@@ -108,6 +108,7 @@ test "a sensor server that has fallen behind proves nothing" {
     set_peer_behavior("sensors", Behavior { path: "/garage", body })
     run = run_command("")
     expect run.stdout.contains("records stop") and run.stdout.contains("\n0 overdue")
+    expect run.stdout.contains(" 0 suspect sensors")
   })
 }
 

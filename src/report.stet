@@ -2,6 +2,7 @@
 import printf
 import time
 import unicode
+import ./faults { Fault }
 import ./stay { Doubt, Rules, Stay }
 import ./survey { AisleFindings, Bike, Finding }
 import ./timeline { Window }
@@ -22,7 +23,9 @@ pub fn walking_list(walk: [AisleFindings], window: Window, rules: Rules) -> Text
 
   overdue = walk.sum(aisle => aisle.findings.count(finding => is_overdue(finding, rules)))
   bikes = walk.sum(aisle => aisle.findings.count(finding => finding is :bike(_)))
-  text + "\n{overdue} overdue, {bikes - overdue} doubtful\n"
+  sensors = walk.sum(aisle => aisle.findings.size) - bikes
+  text
+    + "\n{overdue} overdue, {bikes - overdue} doubtful, {sensors.with_noun("suspect sensor", "suspect sensors")}\n"
 }
 
 fn is_overdue(finding: Finding, rules: Rules) -> Bool {
@@ -32,6 +35,7 @@ fn is_overdue(finding: Finding, rules: Rules) -> Bool {
 fn row(finding: Finding, rules: Rules) -> List<Text> {
   match finding {
     :bike(bike) => bike_row(bike, rules)
+    :sensor(space, fault) => [space, "sensor", "", "", describe(fault)]
   }
 }
 
@@ -50,8 +54,18 @@ fn bike_row(bike: Bike, rules: Rules) -> List<Text> {
 table explain(doubt: Doubt) -> Str {
   :unscanned    => "no scan says which bike this is"
   :scanned_late => "not scanned here early enough"
-  :outage       => "could have left during an outage"
+  :outage       => "could have left while the sensor was out"
   :flickering   => "could have left while the sensor flickered"
+  :stuck_sensor => "the sensor may be stuck"
+}
+
+fn describe(fault: Fault) -> Text {
+  match fault {
+    :offline(since) => "offline since {minute(since)}"
+    :missed_bike(scanned_at) => "read empty under a bike at {minute(scanned_at)}"
+    :stuck => "stayed occupied when a bike left"
+    :flickering(times) => "flickered {times} times in the last day"
+  }
 }
 
 // Each bound is rounded outward, so that what's printed is still true.

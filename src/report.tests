@@ -23,19 +23,23 @@ test "the list has a table for each aisle, with stays rounded outward" {
         bike("A12", "NL-22", 2 * day, 20 * day, :outage),
       ],
     },
-    AisleFindings { aisle: "B", findings: [bike("B1", none, 0s, none, :unscanned)] },
+    AisleFindings {
+      aisle: "B",
+      findings: [bike("B1", none, 0s, none, :unscanned), :sensor("B2", :offline(at(day)))],
+    },
   ]
   expect walking_list(walk, window(), usual_rules) == """
     Walking list for 2027-01-31 00:00 UTC, with a limit of 14 days
 
     Aisle A
       A1   OVERDUE   NL-1   15d 1h to 16d 1h
-      A12  doubtful  NL-22  2d 0h to 20d 0h   could have left during an outage
+      A12  doubtful  NL-22  2d 0h to 20d 0h   could have left while the sensor was out
 
     Aisle B
       B1  doubtful  ?  0d 0h or more  no scan says which bike this is
+      B2  sensor                      offline since 2027-01-02 00:00 UTC
 
-    1 overdue, 2 doubtful
+    1 overdue, 2 doubtful, 1 suspect sensor
 
     """
 }

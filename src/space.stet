@@ -1,12 +1,14 @@
 // One space in a rack: its sensor's readings joined to the scans that were made there.
-import ./stay { Rules, Scan }
+import ./scans { Scan, ScanIndex }
+import ./stay { Rules }
 import ./timeline { Span }
 
 pub type Space {
   pub readonly name: Text,
-  pub readonly spans: List<Span>,
-  pub readonly scans: List<Scan>,    // oldest first
-  pub readonly current: Occupancy?,  // none if the space stands empty
+  pub readonly reported: List<Span>,  // what the sensor said
+  pub readonly spans: List<Span>,     // the same, with an outage for each span that a scan refutes
+  pub readonly scans: List<Scan>,     // oldest first
+  pub readonly current: Occupancy?,   // none if the space stands empty
 }
 
 // The time between two real empty periods. A bike was there, or may have been.
@@ -17,8 +19,12 @@ pub data Occupancy {
 
 pub fn Occupancy.includes(self, moment: Moment) -> Bool { (@start else moment) <= moment <= @end }
 
-// The scans have to be oldest first.
-pub fn Space.new(name: Str, take spans: List<Span>, take scans: List<Scan>, rules: Rules) -> Space {
+pub fn Space.new(name: Str, take reported: List<Span>, index: ScanIndex, rules: Rules) -> Space {
+  here = index.in_space(name)
+  spans = reported.map(span => {
+    if is_refuted(span, here, rules) { Span { ..span, state: :offline } } else { span }
+  })
+
   current = if spans.last() is some(last) and not last.is_real_empty(rules.flicker) {
     emptied = spans.last_where(span => span.is_real_empty(rules.flicker))
     some(Occupancy { start: emptied?.end, end: last.end })
@@ -26,7 +32,21 @@ pub fn Space.new(name: Str, take spans: List<Span>, take scans: List<Scan>, rule
     none
   }
 
-  Space { name, spans, scans, current }
+  Space { name, reported, spans, scans: here, current }
+}
+
+// Whether the sensor read empty while a bike was scanned there. A scan within a flicker of either
+// end doesn't count, since the two servers' clocks may differ a little.
+fn is_refuted(span: Span, scans_here: [Scan], rules: Rules) -> Bool {
+  span.state == :empty
+    and not scans.during(scans_here, span.start + rules.flicker, span.end - rules.flicker)
+      .is_empty()
+}
+
+// Returns the time of the last scan here, if the sensor didn't notice that bike.
+pub fn Space.missed_scan(self, rules: Rules) -> Moment? {
+  latest = @scans.last_items(1)
+  if @reported.any(span => is_refuted(span, latest, rules)) { latest[0].at } else { none }
 }
 
 // Returns the last scan made here, unless the space has stood empty since.

@@ -1,12 +1,11 @@
 // The shortest and longest time that one bike could have stood where it is now.
+import ./scans { Scan }
 import ./timeline { Span }
 
 pub data Rules {
   limit: Duration,
   flicker: Duration,  // the longest break in a reading that can't hide a trip
 } where limit >= 0s, flicker >= 0s
-
-pub data Scan { sticker: Text, space: Text, at: Moment }
 
 // All that's known about a bike, and about the space where it was last scanned.
 pub data Evidence {
@@ -15,13 +14,14 @@ pub data Evidence {
   sightings: [Scan],   // the scans of this bike, anywhere
   scans_here: [Scan],  // the scans in its space, of any bike
   spans: [Span],
+  blind_spots: [BlindSpot],  // those that the sensor's own readings don't show
 }
 
 // Why the shortest stay isn't longer.
-pub type Doubt = unscanned | scanned_late | outage | flickering
+pub type Doubt = unscanned | scanned_late | outage | flickering | stuck_sensor
 
 // Something that could have hidden a trip, up to the given moment.
-data BlindSpot { until: Moment, doubt: Doubt }
+pub data BlindSpot { until: Moment, doubt: Doubt }
 
 pub data Stay {
   shortest: Duration,
@@ -105,7 +105,10 @@ fn last_seen_absent(evidence: Evidence) -> Moment? {
 }
 
 fn last_blind_spot(evidence: Evidence, rules: Rules) -> BlindSpot? {
-  gap = try timeline.gaps(evidence.spans, rules.flicker).max_by(span => span.end)
+  other = evidence.blind_spots.max_by(spot => spot.until)
+  gap = timeline.gaps(evidence.spans, rules.flicker).max_by(span => span.end) else return other
+  if other is some(spot) and spot.until > gap.end { return spot }
+
   BlindSpot { until: gap.end, doubt: if gap.state == :offline { :outage } else { :flickering } }
 }
 
@@ -123,20 +126,22 @@ fn later(first: Moment?, second: Moment?) -> Moment? {
 
 // ## Terms for the claims
 
-// From `start` on, the bike wasn't scanned elsewhere, and no other was scanned in its space.
-spec fn scans_agree_since(evidence: Evidence, start: Moment) -> Bool {
-  (every scan in evidence.sightings { scan.at < start or evidence.covers.has(scan.space) })
+// From `start` on, the bike wasn't scanned elsewhere, no other was scanned in its space, and there
+// was no outside reason to distrust the sensor.
+spec fn is_uncontested_since(evidence: Evidence, start: Moment) -> Bool {
+  (every spot in evidence.blind_spots { spot.until <= start })
+    and (every scan in evidence.sightings { scan.at < start or evidence.covers.has(scan.space) })
     and every scan in evidence.scans_here { scan.at < start or scan.sticker == evidence.sticker }
 }
 
 spec fn is_undisturbed_since(evidence: Evidence, start: Moment, rules: Rules) -> Bool {
-  scans_agree_since(evidence, start) and every span in evidence.spans {
+  is_uncontested_since(evidence, start) and every span in evidence.spans {
     span.end <= start or span.state == :occupied or span.end - span.start <= rules.flicker
   }
 }
 
 spec fn has_only_flickered_since(evidence: Evidence, start: Moment, rules: Rules) -> Bool {
-  scans_agree_since(evidence, start) and every i in 0..evidence.spans.size {
+  is_uncontested_since(evidence, start) and every i in 0..evidence.spans.size {
     evidence.spans[i].end <= start or timeline.is_harmless(evidence.spans, i, rules.flicker)
   }
 }

@@ -1,6 +1,8 @@
 // Walks the garage space by space, and works out what an attendant has to look at.
+import ./faults { Fault }
+import ./scans { Scan, ScanIndex }
 import ./space { Space }
-import ./stay { Evidence, Rules, Scan, Stay }
+import ./stay { BlindSpot, Evidence, Rules, Stay }
 import ./timeline { Change, Window }
 
 // Each rack names its spaces in order, so those that follow each other are neighbors.
@@ -20,29 +22,23 @@ pub data Bike {
   stay: Stay,
 }
 
-pub type Finding = bike(Bike)
+pub type Finding = bike(Bike) | sensor(space: Text, Fault)
 
 pub data AisleFindings { aisle: Text, findings: List<Finding> }
 
-// Each bike's scans by its sticker, oldest first.
-type Sightings = Map<Text, List<Scan>>
-
 // Returns the findings in walking order, and leaves out the aisles that have none.
 pub fn survey(records: Records, rules: Rules) -> List<AisleFindings> {
-  scans = records.scans.sorted_by(scan => scan.at)
-  sightings = scans.group_by(scan => scan.sticker)
-  scans_by_space = scans.group_by(scan => scan.space)
-
+  index = ScanIndex(records.scans)
   var walk = List<AisleFindings>()
   for aisle in records.aisles {
     var findings = List<Finding>()
     for names in aisle.racks {
       rack = names.map(name => {
         spans = timeline.spans_of(records.changes.get(name) else [], records.window)
-        Space(name, spans, scans_by_space.get(name) else [], rules)
+        Space(name, spans, index, rules)
       })
 
-      findings.append(survey_rack(rack, sightings, rules, records.window.end))
+      findings.append(survey_rack(rack, index, records.window, rules))
     }
 
     if not findings.is_empty() { walk.push(AisleFindings { aisle: aisle.name, findings }) }
@@ -51,32 +47,42 @@ pub fn survey(records: Records, rules: Rules) -> List<AisleFindings> {
   walk
 }
 
-fn survey_rack(rack: [Space], sightings: Sightings, rules: Rules, now: Moment) -> List<Finding> {
+fn survey_rack(rack: [Space], index: ScanIndex, window: Window, rules: Rules) -> List<Finding> {
   var findings = List<Finding>()
   for place in rack {
-    if bike_in(place, sightings, rules, now) is some(bike)
+    if bike_in(place, index, rules, window.end) is some(bike)
         and bike.stay.verdict(rules.limit) != :within_limit {
       findings.push(:bike(bike))
+    }
+
+    if faults.fault_of(place, [place.name], index, window, rules) is some(fault) {
+      findings.push(:sensor(place.name, fault))
     }
   }
 
   findings
 }
 
-fn bike_in(place: Space, sightings: Sightings, rules: Rules, now: Moment) -> Bike? {
+fn bike_in(place: Space, index: ScanIndex, rules: Rules, now: Moment) -> Bike? {
   spaces: List<Text> = [place.name]
-  sticker = occupant(place, sightings) else {
+  sticker = occupant(place, index) else {
     if not place.is_tripped() { return none }
     longest = stay.longest_stay(place.spans, place.scans.last()?.at, rules, now)
     return Bike { spaces, sticker: none, stay: Stay { shortest: 0s, longest, doubt: :unscanned } }
   }
 
+  var blind_spots = List<BlindSpot>()
+  if faults.is_stuck(place, spaces, index) {
+    blind_spots.push(BlindSpot { until: now, doubt: :stuck_sensor })
+  }
+
   evidence = Evidence {
     sticker,
     covers: spaces,
-    sightings: sightings_of(sticker, sightings),
+    sightings: index.of_bike(sticker),
     scans_here: place.scans,
     spans: place.spans,
+    blind_spots,
   }
 
   Bike { spaces, sticker, stay: stay.measure(evidence, rules, now) }
@@ -84,16 +90,9 @@ fn bike_in(place: Space, sightings: Sightings, rules: Rules, now: Moment) -> Bik
 
 // Returns the sticker of the bike in a space. A bike is only ever placed where its latest scan was
 // made, which keeps it from being listed twice.
-fn occupant(place: Space, sightings: Sightings) -> Str? {
+fn occupant(place: Space, index: ScanIndex) -> Str? {
   from place
 
   scan = try place.current_scan()
-  latest = try sightings_of(scan.sticker, sightings).last()
-  if latest.space == place.name { scan.sticker } else { none }
-}
-
-fn sightings_of(sticker: Str, sightings: Sightings) -> [Scan] {
-  from sightings
-
-  sightings.get(sticker) else panic("every scan is filed under its sticker")
+  if index.of_bike(scan.sticker).last()?.space == place.name { scan.sticker } else { none }
 }

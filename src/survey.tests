@@ -2,7 +2,7 @@ import ./helpers { at, day, scan_of, usual_rules }
 import ./timeline { State }
 
 // Surveys two aisles on day 30. Every space is empty from day 0 until a change says otherwise.
-fn findings_for(changes: [(Str, Duration, State)], scans: [Scan]) -> List<Finding> {
+fn findings_for(changes: [(Str, Duration, State)], scanned: [Scan]) -> List<Finding> {
   aisles: List<Aisle> = [
     Aisle { name: "B", racks: [["B1"]] },
     Aisle { name: "A", racks: [["A1", "A2", "A3", "A4"], ["A5"]] },
@@ -17,7 +17,7 @@ fn findings_for(changes: [(Str, Duration, State)], scans: [Scan]) -> List<Findin
   }
 
   window = Window { start: at(0s), recorded_until: at(30 * day), end: at(30 * day) }
-  records = Records { window, aisles, changes: by_space, scans }
+  records = Records { window, aisles, changes: by_space, scans: scanned }
   survey(records, usual_rules).flat_map(aisle => aisle.findings)
 }
 
@@ -32,11 +32,17 @@ fn describe(finding: Finding) -> Text {
 
       "{bike.spaces.join("+")} {bike.sticker else "?"} {verdict}"
     }
+    :sensor(space, fault) => match fault {
+      :offline(_) => "{space} offline"
+      :missed_bike(_) => "{space} missed a bike"
+      :stuck => "{space} stuck"
+      :flickering(times) => "{space} flickered {times} times"
+    }
   }
 }
 
-fn listed(changes: [(Str, Duration, State)], scans: [Scan]) -> Text {
-  findings_for(changes, scans).map(finding => describe(finding)).join(", ")
+fn listed(changes: [(Str, Duration, State)], scanned: [Scan]) -> Text {
+  findings_for(changes, scanned).map(finding => describe(finding)).join(", ")
 }
 
 test "an empty garage has no findings" { expect listed([], []) == "" }
@@ -54,11 +60,11 @@ test "findings are in the layout's order, and leave out bikes within the limit" 
 }
 
 test "a bike that has left isn't listed, and lends nothing to the next one" {
-  scans = [scan_of("x", "A1", 2 * day)]
-  expect listed([("A1", day, :occupied), ("A1", 29 * day, :empty)], scans) == ""
+  scanned = [scan_of("x", "A1", 2 * day)]
+  expect listed([("A1", day, :occupied), ("A1", 29 * day, :empty)], scanned) == ""
   expect listed(
     [("A1", day, :occupied), ("A1", 3 * day, :empty), ("A1", 4 * day, :occupied)],
-    scans,
+    scanned,
   ) == "A1 ? unscanned"
 }
 
@@ -78,5 +84,58 @@ test "a scan outside the layout is a sighting elsewhere" {
   expect listed(
     [("A1", day, :occupied)],
     [scan_of("x", "A1", 2 * day), scan_of("x", "street", 20 * day), scan_of("x", "A1", 21 * day)],
+  ) == "A1 stuck"
+}
+
+// ## Suspect sensors
+
+test "an offline sensor is suspect, and the bike under it is doubtful" {
+  expect listed(
+    [
+      ("A1", day, :occupied),
+      ("A1", 29 * day, :offline),
+      ("A3", day, :offline),
+      ("A5", 30 * day - 2m, :offline),
+    ],
+    [scan_of("x", "A1", 2 * day)],
+  ) == "A1 x outage, A1 offline, A3 offline"
+}
+
+test "a sensor that reads empty under a bike neither clears it nor proves it" {
+  expect listed([], [scan_of("x", "A1", 2 * day), scan_of("x", "A1", 29 * day)])
+    == "A1 x outage, A1 missed a bike"
+}
+
+test "a scan just after the bike left is put down to the clocks" {
+  expect listed(
+    [("A1", day, :occupied), ("A1", 2 * day, :empty)],
+    [scan_of("x", "A1", 2 * day + 1m)],
   ) == ""
+}
+
+test "a commuter on a stuck sensor is only doubtful" {
+  giveaway = each(scan_of("y", "A1", 2 * day), scan_of("x", "street", 4 * day))
+  expect listed(
+    [("A1", day, :occupied), ("A1", 5 * day, :empty), ("A1", 5 * day + 1s, :occupied)],
+    [giveaway, scan_of("x", "A1", 3 * day), scan_of("x", "A1", 6 * day)],
+  ) == "A1 x stuck_sensor, A1 stuck"
+}
+
+test "a stuck sensor is trusted again once it has read empty" {
+  expect listed(
+    [("A1", day, :occupied), ("A1", 5 * day, :empty), ("A1", 6 * day, :occupied)],
+    [scan_of("y", "A1", 2 * day), scan_of("x", "A1", 3 * day), scan_of("x", "A1", 7 * day)],
+  ) == "A1 x overdue"
+}
+
+test "twenty flickers in the last day make a sensor suspect, but don't save the bike" {
+  times = each(19, 20)
+  var changes: List<(Str, Duration, State)> = [("A1", day, :occupied)]
+  for hour in -5..=times {
+    start = 29 * day + 1h * hour - 30m
+    changes.extend([("A1", start, :empty), ("A1", start + 5s, :occupied)])
+  }
+
+  expect listed(changes, [scan_of("x", "A1", 2 * day)])
+    == if times == 20 { "A1 x overdue, A1 flickered 20 times" } else { "A1 x overdue" }
 }

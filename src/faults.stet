@@ -1,0 +1,56 @@
+// The signs that a sensor needs a technician.
+import ./scans { ScanIndex }
+import ./space { Space }
+import ./stay { Rules }
+import ./timeline { Span, Window }
+
+// A healthy sensor flickers now and then, as bikes beside it are pushed in and pulled out.
+const suspect_flickers_a_day = 20
+
+pub type Fault =
+  | offline(since: Moment)
+  | missed_bike(scanned_at: Moment)
+  | stuck
+  | flickering(times: Int)
+
+// Returns a sensor's most telling fault. `covers` is the spaces that the bike there stands in.
+pub fn fault_of(
+  place: Space,
+  covers: [Text],
+  index: ScanIndex,
+  window: Window,
+  rules: Rules,
+) -> Fault? {
+  if offline_since(place.reported, window, rules) is some(since) { return :offline(since) }
+  if place.missed_scan(rules) is some(moment) { return :missed_bike(moment) }
+  if is_stuck(place, covers, index) { return :stuck }
+
+  times = place.reported.count(span => is_recent_flicker(span, window, rules))
+  if times >= suspect_flickers_a_day { :flickering(times) } else { none }
+}
+
+// A sensor isn't blamed for the time by which the server's records lag.
+fn offline_since(spans: [Span], window: Window, rules: Rules) -> Moment? {
+  last = try spans.last()
+  is_out = last.state == :offline and window.recorded_until - last.start > rules.flicker
+  if is_out { last.start } else { none }
+}
+
+// Whether the scans show that a bike left without the sensor so much as flickering. Only a real
+// empty period shows that it works again.
+pub fn is_stuck(place: Space, covers: [Text], index: ScanIndex) -> Bool {
+  occupancy = place.current else return false
+  place.spans.any(span => {
+    if span.state != :occupied or not occupancy.includes(span.start) { return false }
+
+    here = scans.during(place.scans, span.start, span.end)
+    first = here.first() else return false
+    later = scans.during(index.of_bike(first.sticker), first.at, span.end)
+    here.any(scan => scan.sticker != first.sticker) or later.any(scan => not covers.has(scan.space))
+  })
+}
+
+// A blip over an empty space counts too.
+fn is_recent_flicker(span: Span, window: Window, rules: Rules) -> Bool {
+  span.length() <= rules.flicker and window.end - 24h < span.end < window.recorded_until
+}
