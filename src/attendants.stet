@@ -11,7 +11,7 @@ pub fn connect() -> Attendants {
   Attendants { api: feed.with_retries(web.from_env(url: "SCANS_URL", bearer: "SCANS_TOKEN")) }
 }
 
-data ScanReply is Json { sticker: Name, space: Name, at: Moment }
+data ScanReply is Json { sticker: Name, space: Name, at: Moment, wide: Bool = false }
 
 // Returns the scans in the window. Any others that the server sends are dropped, since there are
 // no sensor readings to go with them.
@@ -19,7 +19,7 @@ pub fn Attendants.scans(self, window: Window) -> List<Scan> {
   var found = List<Scan>()
   feed.for_each_item<ScanReply>(@api, "/scans", window, scan => {
     if window.start <= scan.at <= window.end {
-      found.push(Scan { sticker: scan.sticker, space: scan.space, at: scan.at })
+      found.push(Scan { sticker: scan.sticker, space: scan.space, at: scan.at, is_wide: scan.wide })
     }
   })
 

@@ -52,11 +52,12 @@ fn bike_row(bike: Bike, rules: Rules) -> List<Text> {
 }
 
 table explain(doubt: Doubt) -> Str {
-  :unscanned    => "no scan says which bike this is"
-  :scanned_late => "not scanned here early enough"
-  :outage       => "could have left while the sensor was out"
-  :flickering   => "could have left while the sensor flickered"
-  :stuck_sensor => "the sensor may be stuck"
+  :unscanned     => "no scan says which bike this is"
+  :scanned_late  => "not scanned here early enough"
+  :outage        => "could have left while the sensor was out"
+  :flickering    => "could have left while the sensor flickered"
+  :stuck_sensor  => "the sensor may be stuck"
+  :wide_neighbor => "a wide neighbor may have held the sensor on"
 }
 
 fn describe(fault: Fault) -> Text {

@@ -1,6 +1,11 @@
 // The attendants' sticker scans, and ways to look them up.
 
-pub data Scan { sticker: Text, space: Text, at: Moment }
+pub data Scan {
+  sticker: Text,
+  space: Text,
+  at: Moment,
+  is_wide: Bool = false,  // the attendant marked the bike as wide
+}
 
 // Each list is oldest first. Scans at the same moment keep the order that they came in.
 pub type ScanIndex { by_sticker: Map<Text, List<Scan>>, by_space: Map<Text, List<Scan>> }

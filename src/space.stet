@@ -8,12 +8,15 @@ pub type Space {
   pub readonly reported: List<Span>,  // what the sensor said
   pub readonly spans: List<Span>,     // the same, with an outage for each span that a scan refutes
   pub readonly scans: List<Scan>,     // oldest first
-  pub readonly current: Occupancy?,   // none if the space stands empty
+  pub readonly occupancies: List<Occupancy>,
+  pub readonly current: Occupancy?,  // none if the space stands empty
+  pub readonly occupant: Text?,      // the sticker of the bike that's here, if a scan says
 }
 
 // The time between two real empty periods. A bike was there, or may have been.
 pub data Occupancy {
-  start: Moment?,  // none if it began before the records do
+  start: Moment?,   // none if it began before the records do
+  settled: Moment,  // when the sensor first read steadily, by which time the bike had come
   end: Moment,
 }
 
@@ -25,14 +28,42 @@ pub fn Space.new(name: Str, take reported: List<Span>, index: ScanIndex, rules: 
     if is_refuted(span, here, rules) { Span { ..span, state: :offline } } else { span }
   })
 
-  current = if spans.last() is some(last) and not last.is_real_empty(rules.flicker) {
-    emptied = spans.last_where(span => span.is_real_empty(rules.flicker))
-    some(Occupancy { start: emptied?.end, end: last.end })
+  occupancies = occupancies_of(spans, rules)
+  current = if occupancies.last() is some(last) and last.end == spans.last()?.end {
+    some(last)
   } else {
     none
   }
 
-  Space { name, reported, spans, scans: here, current }
+  Space {
+    name,
+    reported,
+    spans,
+    scans: here,
+    occupancies,
+    current,
+    occupant: occupant_of(here, current, index),
+  }
+}
+
+fn occupancies_of(spans: [Span], rules: Rules) -> List<Occupancy> {
+  var found = List<Occupancy>()
+  for part in spans.split_where(span => span.is_real_empty(rules.flicker)) {
+    (some(first), some(last)) = (part.first(), part.last()) else continue
+    start = if first == spans[0] { none } else { some(first.start) }
+    settled = part.first_where(span => span.is_steady(rules.flicker))?.start else last.end
+    found.push(Occupancy { start, settled, end: last.end })
+  }
+
+  found
+}
+
+// A bike is only ever placed where its latest scan was made, which keeps it from being listed
+// twice.
+fn occupant_of(scans_here: [Scan], current: Occupancy?, index: ScanIndex) -> Text? {
+  scan = try scans_here.last()
+  latest = try index.of_bike(scan.sticker).last()
+  if latest.space == scan.space and (try current).includes(scan.at) { scan.sticker } else { none }
 }
 
 // Whether the sensor read empty while a bike was scanned there. A scan within a flicker of either
@@ -49,10 +80,11 @@ pub fn Space.missed_scan(self, rules: Rules) -> Moment? {
   if @reported.any(span => is_refuted(span, latest, rules)) { latest[0].at } else { none }
 }
 
-// Returns the last scan made here, unless the space has stood empty since.
-pub fn Space.current_scan(self) -> read Scan? {
-  scan = try @scans.last()
-  if (try @current).includes(scan.at) { scan } else { none }
+pub fn Space.scans_in(self, occupancy: Occupancy) -> [Scan] {
+  from self
+
+  first = @scans.first() else return []
+  scans.during(@scans, occupancy.start else first.at, occupancy.end)
 }
 
 // Whether the sensor has noticed anything since the space last stood empty.

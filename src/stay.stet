@@ -18,7 +18,7 @@ pub data Evidence {
 }
 
 // Why the shortest stay isn't longer.
-pub type Doubt = unscanned | scanned_late | outage | flickering | stuck_sensor
+pub type Doubt = unscanned | scanned_late | outage | flickering | stuck_sensor | wide_neighbor
 
 // Something that could have hidden a trip, up to the given moment.
 pub data BlindSpot { until: Moment, doubt: Doubt }

@@ -4,6 +4,7 @@ import ./scans { Scan, ScanIndex }
 import ./space { Space }
 import ./stay { BlindSpot, Evidence, Rules, Stay }
 import ./timeline { Change, Window }
+import ./wide
 
 // Each rack names its spaces in order, so those that follow each other are neighbors.
 pub data Aisle { name: Text, racks: List<List<Text>> }
@@ -49,31 +50,49 @@ pub fn survey(records: Records, rules: Rules) -> List<AisleFindings> {
 
 fn survey_rack(rack: [Space], index: ScanIndex, window: Window, rules: Rules) -> List<Finding> {
   var findings = List<Finding>()
-  for place in rack {
-    if bike_in(place, index, rules, window.end) is some(bike)
-        and bike.stay.verdict(rules.limit) != :within_limit {
-      findings.push(:bike(bike))
+  for (first, end) in wide.runs(rack, index, rules) {
+    run = rack[first..end]
+    spaces = run.map(place => place.name)
+    bike = if run.find_where(place => place.occupant is not none) is some(offset) {
+      some(scanned_bike(rack, first + offset, spaces, index, rules, window.end))
+    } else {
+      unscanned_bike(run, rules, window.end)
     }
 
-    if faults.fault_of(place, [place.name], index, window, rules) is some(fault) {
-      findings.push(:sensor(place.name, fault))
+    if bike is some(found) and found.stay.verdict(rules.limit) != :within_limit {
+      findings.push(:bike(found))
+    }
+
+    for place in run {
+      if faults.fault_of(place, spaces, index, window, rules) is some(fault) {
+        findings.push(:sensor(place.name, fault))
+      }
     }
   }
 
   findings
 }
 
-fn bike_in(place: Space, index: ScanIndex, rules: Rules, now: Moment) -> Bike? {
-  spaces: List<Text> = [place.name]
-  sticker = occupant(place, index) else {
-    if not place.is_tripped() { return none }
-    longest = stay.longest_stay(place.spans, place.scans.last()?.at, rules, now)
-    return Bike { spaces, sticker: none, stay: Stay { shortest: 0s, longest, doubt: :unscanned } }
-  }
+// Measures the occupant of the space at `position`, which stands in all of `spaces`.
+fn scanned_bike(
+  rack: [Space],
+  position: Int,
+  spaces: [Text],
+  index: ScanIndex,
+  rules: Rules,
+  now: Moment,
+) -> Bike {
+  place = rack[position]
+  sticker = place.occupant else panic("the caller found an occupant here")
 
   var blind_spots = List<BlindSpot>()
   if faults.is_stuck(place, spaces, index) {
     blind_spots.push(BlindSpot { until: now, doubt: :stuck_sensor })
+  }
+
+  for side in [position - 1, position + 1] {
+    neighbor = rack.get(side) else continue
+    blind_spots.append(wide.blind_spots(place, neighbor, index))
   }
 
   evidence = Evidence {
@@ -88,11 +107,12 @@ fn bike_in(place: Space, index: ScanIndex, rules: Rules, now: Moment) -> Bike? {
   Bike { spaces, sticker, stay: stay.measure(evidence, rules, now) }
 }
 
-// Returns the sticker of the bike in a space. A bike is only ever placed where its latest scan was
-// made, which keeps it from being listed twice.
-fn occupant(place: Space, index: ScanIndex) -> Str? {
-  from place
+// Whatever was last scanned in these spaces has gone, so this bike came after that.
+fn unscanned_bike(run: [Space], rules: Rules, now: Moment) -> Bike? {
+  if not run.any(place => place.is_tripped()) { return none }
 
-  scan = try place.current_scan()
-  if index.of_bike(scan.sticker).last()?.space == place.name { scan.sticker } else { none }
+  stays = run.map(place => stay.longest_stay(place.spans, place.scans.last()?.at, rules, now))
+  longest = try stays.max_by(length => length else forever)
+  spaces = run.map(place => place.name)
+  Bike { spaces, sticker: none, stay: Stay { shortest: 0s, longest, doubt: :unscanned } }
 }

@@ -139,3 +139,85 @@ test "twenty flickers in the last day make a sensor suspect, but don't save the 
   expect listed(changes, [scan_of("x", "A1", 2 * day)])
     == if times == 20 { "A1 x overdue, A1 flickered 20 times" } else { "A1 x overdue" }
 }
+
+// ## Wide bikes
+
+fn wide_scan(sticker: Str, name: Str, offset: Duration) -> Scan {
+  Scan { ..scan_of(sticker, name, offset), is_wide: true }
+}
+
+test "a bike that trips its neighbors is listed once" {
+  pair: List<(Str, Duration, State)> = [("A1", day, :occupied), ("A2", day + 30s, :occupied)]
+  expect listed(pair, []) == "A1+A2 ? unscanned"
+  expect listed(pair, [scan_of("w", each("A1", "A2"), 2 * day)]) == "A1+A2 w overdue"
+  expect listed(pair + [("A3", day, :occupied)], [scan_of("w", "A2", 2 * day)])
+    == "A1+A2+A3 w overdue"
+}
+
+test "sensors that tripped apart, or in different racks, are two bikes" {
+  expect listed(
+    [("A1", day, :occupied), ("A2", day + 31s, :occupied)],
+    [scan_of("x", "A1", 2 * day)],
+  ) == "A1 x overdue, A2 ? unscanned"
+  expect listed([("A4", day, :occupied), ("A5", day, :occupied)], [scan_of("x", "A4", 2 * day)])
+    == "A4 x overdue, A5 ? unscanned"
+}
+
+test "a scan in a wide bike's other space isn't a sighting elsewhere" {
+  expect listed(
+    [("A1", day, :occupied), ("A2", day, :occupied)],
+    [scan_of("w", "A1", 2 * day), scan_of("w", "A2", 20 * day), scan_of("w", "A1", 29 * day)],
+  ) == "A1+A2 w overdue"
+}
+
+test "an attendant can show that a bike is wide, by a mark or by scanning it in both spaces" {
+  apart: List<(Str, Duration, State)> = [("A1", day, :occupied), ("A2", day + 1h, :occupied)]
+  expect listed(apart, [wide_scan("w", each("A1", "A2"), 2 * day)]) == "A1+A2 w overdue"
+  expect listed(apart, [scan_of("w", "A1", 2 * day), scan_of("w", "A2", 2 * day + 9s)])
+    == "A1+A2 w overdue"
+}
+
+test "of two bikes whose sensors tripped together, either may be hiding the other's trips" {
+  expect listed(
+    [("A1", day, :occupied), ("A2", day, :occupied)],
+    [scan_of("w", "A1", 2 * day), scan_of("x", "A2", 3 * day)],
+  ) == "A1 w wide_neighbor, A2 x wide_neighbor"
+}
+
+test "a wide bike is proved once the bike that squeezed in beside it is seen elsewhere" {
+  expect listed(
+    [("A1", day, :occupied), ("A2", day, :occupied)],
+    [scan_of("x", "A2", 3 * day), scan_of("x", "street", 4 * day), scan_of("w", "A1", 5 * day)],
+  ) == "A1+A2 w overdue, A2 stuck"
+}
+
+test "a commuter stays doubtful for a whole limit after the wide neighbor leaves" {
+  (left_on, expected) = each((29, "A2 x wide_neighbor"), (10, "A2 x overdue"))
+  expect listed(
+    [("A1", day, :occupied), ("A2", day, :occupied), ("A1", left_on * day, :empty)],
+    [scan_of("w", "A1", 2 * day), scan_of("x", "A2", 3 * day), scan_of("x", "A2", 11 * day)],
+  ) == expected
+}
+
+test "a bike that's marked wide casts doubt on a neighbor that came first" {
+  expect listed(
+    [("A2", day, :occupied), ("A1", day + 2h, :occupied)],
+    [wide_scan("w", "A1", 2 * day), scan_of("x", "A2", 2 * day)],
+  ) == "A1 w overdue, A2 x wide_neighbor"
+}
+
+test "a wide bike may have come during an outage, or before the records begin" {
+  scanned = [scan_of("w", "A1", 6 * day), scan_of("x", "A2", 6 * day)]
+  expected = "A1 w wide_neighbor, A2 x wide_neighbor"
+  expect listed([("A1", 0s, :occupied), ("A2", 0s, :offline), ("A2", day, :occupied)], scanned)
+    == expected
+  expect listed(
+    [
+      ("A1", day, :occupied),
+      ("A1", 3 * day, :offline),
+      ("A2", 4 * day, :occupied),
+      ("A1", 5 * day, :occupied),
+    ],
+    scanned,
+  ) == expected
+}

@@ -1,0 +1,90 @@
+// Wide bikes, which trip the sensors beside their own. That can make one bike look like two, and
+// it can hide the trips of a commuter who parks next to it.
+import ./scans { Scan, ScanIndex }
+import ./space { Occupancy, Space }
+import ./stay { BlindSpot, Rules }
+
+// How far apart two sensors may report one bike being pushed in.
+const same_arrival = 30s
+
+// A bike's own space, and one on each side.
+const max_width = 3
+
+// Splits a rack into runs of spaces that hold at most one bike each. Returns each run's first
+// position, and the one after its last.
+pub fn runs(rack: [Space], index: ScanIndex, rules: Rules) -> List<(Int, Int)> {
+  var found = List<(Int, Int)>(), first = 0
+  for next in 1..=rack.size {
+    is_same_bike = next < rack.size
+      and next - first < max_width
+      and rack[first..next + 1].count(place => place.occupant is not none) <= 1
+      and may_share_a_bike(rack[next - 1], rack[next], index, rules)
+    if not is_same_bike {
+      found.push((first, next))
+      first = next
+    }
+  }
+
+  found
+}
+
+fn may_share_a_bike(left: Space, right: Space, index: ScanIndex, rules: Rules) -> Bool {
+  (some(on_left), some(on_right)) = (left.current, right.current) else return false
+  if not left.is_tripped() or not right.is_tripped() { return false }
+
+  began_together(left, on_left, right, on_right)
+    or left.scans_in(on_left).any(scan => scan.is_wide or was_also_in(scan, right, index, rules))
+    or right.scans_in(on_right).any(scan => scan.is_wide)
+}
+
+// Whether the bike was scanned in the other space too, too soon to have been on a trip.
+fn was_also_in(scan: Scan, other: Space, index: ScanIndex, rules: Rules) -> Bool {
+  around =
+    scans.during(index.of_bike(scan.sticker), scan.at - rules.flicker, scan.at + rules.flicker)
+  around.any(again => again.space == other.name)
+}
+
+// Whether one arrival could have tripped both sensors. That's so if they tripped at about the same
+// time, or if nobody can tell, because of an outage or because the records begin too late.
+fn began_together(left: Space, on_left: Occupancy, right: Space, on_right: Occupancy) -> Bool {
+  may_have_begun(on_left, on_right.start, on_right.settled)
+    or began_during_outage(on_left, right, on_right)
+    or began_during_outage(on_right, left, on_left)
+}
+
+// A wide bike may have taken the neighboring space over while its sensor was out.
+fn began_during_outage(occupancy: Occupancy, neighbor: Space, beside: Occupancy) -> Bool {
+  neighbor.spans.any(span => {
+    span.state == :offline
+      and beside.includes(span.start)
+      and may_have_begun(occupancy, span.start, span.end)
+  })
+}
+
+// With no `earliest`, the period reaches back past the start of the records.
+fn may_have_begun(occupancy: Occupancy, earliest: Moment?, latest: Moment) -> Bool {
+  if occupancy.start is some(start) and start - latest > same_arrival { return false }
+  if earliest is some(start) and start - occupancy.settled > same_arrival { return false }
+  true
+}
+
+// Returns the times until which other bikes in `neighbor` may have held the sensor of `place` on.
+// A neighbor that has since left still counts, since the trips that it hid stay hidden.
+pub fn blind_spots(place: Space, neighbor: Space, index: ScanIndex) -> List<BlindSpot> {
+  var spots = List<BlindSpot>()
+  here = place.current else return spots
+  for beside in neighbor.occupancies {
+    if not here.includes(beside.end) { continue }
+
+    is_together = began_together(place, here, neighbor, beside)
+    for scan in neighbor.scans_in(beside) {
+      if scan.sticker == place.occupant or not (is_together or scan.is_wide) { continue }
+
+      moved = scans.during(index.of_bike(scan.sticker), scan.at, beside.end)
+        .first_where(later => later.space != neighbor.name and later.space != place.name)
+      spots.push(BlindSpot { until: moved?.at else beside.end, doubt: :wide_neighbor })
+    }
+  }
+
+  spots
+}
