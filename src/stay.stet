@@ -7,10 +7,13 @@ pub data Rules {
   flicker: Duration,  // the longest break in a reading that can't hide a trip
 } where limit >= 0s, flicker >= 0s
 
+// A space that a bike stands in. A scan there from before `since` belongs to an earlier visit.
+pub data Cover { space: Text, since: Moment? }
+
 // All that's known about a bike, and about the space where it was last scanned.
 pub data Evidence {
   sticker: Str,
-  covers: [Text],      // the spaces that it stands in
+  covers: [Cover],     // the spaces that it stands in
   sightings: [Scan],   // the scans of this bike, anywhere
   scans_here: [Scan],  // the scans in its space, of any bike
   spans: [Span],
@@ -99,7 +102,12 @@ pub fn longest_stay(spans: [Span], absent_at: Moment?, rules: Rules, now: Moment
 
 // Returns the last time that the bike was scanned elsewhere, or another was scanned in its space.
 fn last_seen_absent(evidence: Evidence) -> Moment? {
-  elsewhere = evidence.sightings.filter(scan => not evidence.covers.has(scan.space))
+  elsewhere = evidence.sightings.filter(scan => {
+    not evidence.covers.any(
+      cover => cover.space == scan.space and (cover.since else scan.at) <= scan.at
+    )
+  })
+
   others = evidence.scans_here.filter(scan => scan.sticker != evidence.sticker)
   later(elsewhere.max_by(scan => scan.at)?.at, others.max_by(scan => scan.at)?.at)
 }
@@ -126,11 +134,17 @@ fn later(first: Moment?, second: Moment?) -> Moment? {
 
 // ## Terms for the claims
 
+spec fn is_in_place(evidence: Evidence, scan: Scan) -> Bool {
+  any cover in evidence.covers {
+    cover.space == scan.space and not (cover.since is some(since) and scan.at < since)
+  }
+}
+
 // From `start` on, the bike wasn't scanned elsewhere, no other was scanned in its space, and there
 // was no outside reason to distrust the sensor.
 spec fn is_uncontested_since(evidence: Evidence, start: Moment) -> Bool {
   (every spot in evidence.blind_spots { spot.until <= start })
-    and (every scan in evidence.sightings { scan.at < start or evidence.covers.has(scan.space) })
+    and (every scan in evidence.sightings { scan.at < start or is_in_place(evidence, scan) })
     and every scan in evidence.scans_here { scan.at < start or scan.sticker == evidence.sticker }
 }
 

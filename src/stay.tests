@@ -4,7 +4,7 @@ import ./timeline { State }
 // Measures the bike "x" in space A1, at the end of the sensor's readings.
 fn stay_of(readings: [(State, Duration)], scans: [Scan]) -> Stay {
   spans = spans_lasting(readings)
-  covers: List<Text> = ["A1"]
+  covers = [Cover { space: "A1", since: none }]
   sightings = scans.filter(one => one.sticker == "x")
   scans_here = scans.filter(one => one.space == "A1")
   evidence = Evidence { sticker: "x", covers, sightings, scans_here, spans, blind_spots: [] }

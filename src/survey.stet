@@ -2,7 +2,7 @@
 import ./faults { Fault }
 import ./scans { Scan, ScanIndex }
 import ./space { Space }
-import ./stay { BlindSpot, Evidence, Rules, Stay }
+import ./stay { BlindSpot, Cover, Evidence, Rules, Stay }
 import ./timeline { Change, Window }
 import ./wide
 
@@ -54,7 +54,7 @@ fn survey_rack(rack: [Space], index: ScanIndex, window: Window, rules: Rules) ->
     run = rack[first..end]
     spaces = run.map(place => place.name)
     bike = if run.find_where(place => place.occupant is not none) is some(offset) {
-      some(scanned_bike(rack, first + offset, spaces, index, rules, window.end))
+      some(scanned_bike(rack, first + offset, run, index, rules, window.end))
     } else {
       unscanned_bike(run, rules, window.end)
     }
@@ -73,17 +73,19 @@ fn survey_rack(rack: [Space], index: ScanIndex, window: Window, rules: Rules) ->
   findings
 }
 
-// Measures the occupant of the space at `position`, which stands in all of `spaces`.
+// Measures the occupant of the space at `position`, which stands in all of `run`.
 fn scanned_bike(
   rack: [Space],
   position: Int,
-  spaces: [Text],
+  run: [Space],
   index: ScanIndex,
   rules: Rules,
   now: Moment,
 ) -> Bike {
   place = rack[position]
   sticker = place.occupant else panic("the caller found an occupant here")
+  spaces = run.map(part => part.name)
+  covers = run.map(part => Cover { space: part.name, since: part.current?.start })
 
   var blind_spots = List<BlindSpot>()
   if faults.is_stuck(place, spaces, index) {
@@ -97,7 +99,7 @@ fn scanned_bike(
 
   evidence = Evidence {
     sticker,
-    covers: spaces,
+    covers,
     sightings: index.of_bike(sticker),
     scans_here: place.scans,
     spans: place.spans,

@@ -221,3 +221,22 @@ test "a wide bike may have come during an outage, or before the records begin" {
     scanned,
   ) == expected
 }
+
+test "a wide bike doesn't take in a space that filled after it was last scanned" {
+  expect listed(
+    [("A1", day, :occupied), ("A2", 3 * day, :occupied)],
+    [wide_scan("w", "A1", 2 * day)],
+  ) == "A1 w overdue, A2 ? unscanned"
+}
+
+test "a wide bike's earlier visit to the space beside it is a sighting elsewhere" {
+  expect listed(
+    [
+      ("A1", day, :occupied),
+      ("A2", day, :occupied),
+      ("A1", 20 * day, :empty),
+      ("A1", 21 * day, :occupied),
+    ],
+    [wide_scan("w", "A1", 2 * day), wide_scan("w", "A2", 22 * day)],
+  ) == "A1+A2 w scanned_late"
+}

@@ -32,9 +32,12 @@ fn may_share_a_bike(left: Space, right: Space, index: ScanIndex, rules: Rules) -
   (some(on_left), some(on_right)) = (left.current, right.current) else return false
   if not left.is_tripped() or not right.is_tripped() { return false }
 
-  began_together(left, on_left, right, on_right)
-    or left.scans_in(on_left).any(scan => scan.is_wide or was_also_in(scan, right, index, rules))
-    or right.scans_in(on_right).any(scan => scan.is_wide)
+  if began_together(left, on_left, right, on_right) { return true }
+
+  // A scan only explains a sensor that was already on when it was made.
+  left.scans_in(on_left).any(scan => {
+    on_right.includes(scan.at) and (scan.is_wide or was_also_in(scan, right, index, rules))
+  }) or right.scans_in(on_right).any(scan => on_left.includes(scan.at) and scan.is_wide)
 }
 
 // Whether the bike was scanned in the other space too, too soon to have been on a trip.
