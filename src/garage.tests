@@ -1,0 +1,189 @@
+// Plays out a rack hour by hour, where the truth is known, and checks the survey against it. The
+// survey sees only what the sensors and the attendants would have.
+import random
+import ./helpers { at, day }
+import ./scans { Scan }
+import ./stay { Rules }
+import ./survey { Aisle, Bike, Records }
+import ./timeline { Change, State, Window }
+
+const hours = 240
+const rack_size = 6
+const rules = Rules { limit: 3 * day, flicker: 2m }
+
+type Rider {
+  sticker: Text,
+  favorite: Int,
+  is_wide: Bool,   // it also trips the next space's sensor, and attendants mark it
+  mean_stay: Int,  // in hours
+  parked_at: Int? = none,
+  since: Moment = at(0s),
+  untraced: List<Int> = [],  // the spaces that it left with no sign so far that it did
+  is_scanned: Bool = false,  // since it last parked
+}
+
+fn Rider.trips(self, position: Int) -> Bool {
+  @parked_at == position or (@is_wide and @parked_at == position - 1)
+}
+
+type Garage {
+  rng: random.Rng,
+  riders: List<Rider> = [],
+  changes: Map<Text, List<Change>> = Map(),
+  scans: List<Scan> = [],
+  outage_hours_left: Int = 0,
+}
+
+fn space_name(position: Int) -> Text { "A{position}" }
+
+fn play(seed: u64) -> Garage {
+  var garage = Garage { rng: random.new(seed) }
+  for number in 0..7 {
+    favorite = garage.rng.below(rack_size)
+    is_wide = garage.rng.below(5) == 0
+    mean_stay = [4, 12, 60, 400][garage.rng.below(4)]
+    garage.riders.push(Rider { sticker: "bike-{number}", favorite, is_wide, mean_stay })
+  }
+
+  for hour in 0..hours {
+    garage.move_bikes(at(1h * hour))
+    garage.read_sensors(at(1h * hour))
+    garage.note_traces()
+    if garage.rng.below(10) == 0 { garage.make_round(at(1h * hour + 30m)) }
+  }
+
+  garage.rng.shuffle(edit garage.scans)
+  garage
+}
+
+// Riders mostly come back to the same space, which is the hardest case. One may take a space as
+// another leaves it. A wide bike stays for a round, since until then nothing can tell that it's
+// wide.
+fn Garage.move_bikes(edit self, now: Moment) {
+  for i in 0..@riders.size {
+    rider = @riders[i]
+    if rider.parked_at is some(position) {
+      may_leave = rider.is_scanned or not rider.is_wide
+      if may_leave and @rng.below(rider.mean_stay) == 0 {
+        @riders[i].parked_at = none
+        @riders[i].untraced.push(position)
+      }
+    } else if @rng.below(4) == 0 {
+      wanted = if @rng.below(5) == 0 { @rng.below(rack_size) } else { rider.favorite }
+      if @riders.any(other => other.parked_at == wanted) { continue }
+      if rider.untraced.has(wanted) { continue }
+      @riders[i] = Rider { ..rider, parked_at: wanted, since: now, is_scanned: false }
+    }
+  }
+}
+
+fn Garage.read_sensors(edit self, now: Moment) {
+  if @outage_hours_left > 0 {
+    @outage_hours_left -= 1
+  } else if @rng.below(150) == 0 {
+    @outage_hours_left = 1 + @rng.below(20)
+  }
+
+  for position in 0..rack_size {
+    edit log = @changes.get_or_insert(space_name(position), [])
+    if @outage_hours_left > 0 {
+      log.push(Change { at: now, state: :offline })
+      continue
+    }
+
+    is_tripped = @riders.any(rider => rider.trips(position))
+
+    state: State = if is_tripped { :occupied } else { :empty }
+    log.push(Change { at: now, state })
+
+    // Pushing a bike in makes its sensor flicker, and so does chance.
+    is_arrival = @riders.any(rider => rider.parked_at == position and rider.since == now)
+    if is_arrival or @rng.below(20) == 0 {
+      log.push(Change { at: now + 1s, state: if is_tripped { :empty } else { :occupied } })
+      log.push(Change { at: now + 1s * @rng.between(2, 100), state })
+    }
+  }
+}
+
+// If other bikes hold a sensor on for a whole trip and none of them is scanned, the records are
+// exactly those of a bike that stayed. No survey could tell, so riders don't make such trips.
+fn Garage.note_traces(edit self) {
+  for position in 0..rack_size {
+    holders = @riders.filter(rider => rider.trips(position))
+    if holders.is_empty() or holders.any(rider => rider.is_scanned) or @outage_hours_left > 0 {
+      for edit rider in @riders { rider.untraced.retain(left => left != position) }
+    }
+  }
+}
+
+fn Garage.make_round(edit self, now: Moment) {
+  for edit rider in @riders {
+    position = rider.parked_at else continue
+    if @rng.below(10) == 0 { continue }
+
+    @scans.push(Scan {
+      sticker: rider.sticker,
+      space: space_name(position),
+      at: now,
+      is_wide: rider.is_wide,
+    })
+
+    rider.is_scanned = true
+  }
+}
+
+fn Garage.listed(self, now: Moment, limit: Duration) -> List<Bike> {
+  records = Records {
+    window: Window { start: at(0s), recorded_until: now, end: now },
+    aisles: [
+      Aisle { name: "A", racks: [List.filled_by(rack_size, position => space_name(position))] },
+    ],
+    changes: @changes,
+    scans: @scans,
+  }
+
+  survey.survey(records, Rules { ..rules, limit })
+    .flat_map(aisle => aisle.findings)
+    .filter_map(finding => if finding is :bike(bike) { some(bike) } else { none })
+}
+
+// Returns how many bikes were proved overdue.
+fn check_against_truth(seed: u64) -> Int {
+  garage = play(seed)
+  now = at(1h * hours)
+  bikes = garage.listed(now, 0s)
+
+  stickers = bikes.filter_map(bike => bike.sticker)
+  spaces = bikes.flat_map(bike => bike.spaces)
+  expect Set.of(stickers).size == stickers.size and Set.of(spaces).size == spaces.size
+
+  var proved = 0
+  for rider in garage.riders {
+    position = rider.parked_at else continue
+    entry = bikes.first_where(
+      bike => bike.sticker == rider.sticker and bike.spaces.has(space_name(position))
+    )
+    expect entry is not none or not rider.is_scanned
+
+    // An attendant who follows the list would find this sticker, and tag the bike if it says so.
+    bike = entry else continue
+    expect bike.stay.shortest <= now - rider.since <= (bike.stay.longest else forever)
+    if bike.stay.verdict(rules.limit) == :overdue { proved += 1 }
+
+    if now - rider.since > rules.limit {
+      expect garage.listed(now, rules.limit).any(other => other.sticker == rider.sticker)
+    }
+  }
+
+  proved
+}
+
+test "each bike's true stay is between its shortest and its longest" (seed: u64) {
+  _ = check_against_truth(seed)
+}
+
+test "the simulated racks do have overstays that get proved" {
+  var proved = 0
+  for seed in 0..100 { proved += check_against_truth(u64(seed)) }
+  expect proved >= 30
+}
