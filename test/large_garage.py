@@ -1,0 +1,99 @@
+#!/usr/bin/env python3
+# Runs the built program over real sockets on a garage as large as Utrecht's: 12,500 spaces and
+# 84 days, with about two million sensor changes and a million scans. It checks every line.
+import datetime
+import http.server
+import itertools
+import json
+import os
+import subprocess
+import threading
+import time
+
+AISLES, SPACES, DAYS, PAGE_SIZE = 125, 100, 84, 20_000
+START = datetime.datetime(2027, 1, 1)
+DATES = [(START + datetime.timedelta(days=day)).strftime("%Y-%m-%d") for day in range(DAYS + 1)]
+NOW = f"{DATES[DAYS]}T00:00:00Z"
+
+# Every aisle has these, among commuters who take their bikes home each night.
+WRECK, WIDE, BESIDE_WIDE, UNSCANNED, BROKEN = 10, 20, 21, 30, 40
+PLACES = [(f"{aisle}-{number}", number) for aisle in range(AISLES) for number in range(SPACES)]
+
+
+def changes():
+    def change(space, day, clock, state):
+        return f'{{"space":"{space}","at":"{DATES[day]}T{clock}Z","state":"{state}"}}'
+
+    for day in range(DAYS):
+        for space, number in PLACES:
+            if day == 0:
+                yield change(space, day, "00:00:00", "empty")
+            if number == BROKEN:
+                yield change(space, day, "01:00:00", "offline")
+            elif number in (WRECK, WIDE, BESIDE_WIDE, UNSCANNED):
+                if day >= 44:
+                    yield change(space, day, "06:00:00", "occupied")
+                    yield change(space, day, "09:00:00", "empty")
+                    yield change(space, day, "09:00:20", "occupied")
+            else:
+                yield change(space, day, f"07:{number % 60:02}:00", "occupied")
+                yield change(space, day, "18:00:00", "empty")
+
+
+def scans():
+    for day in range(DAYS):
+        for space, number in PLACES:
+            if number in (BESIDE_WIDE, UNSCANNED, BROKEN) or (number in (WRECK, WIDE) and day < 44):
+                continue
+            yield f'{{"sticker":"NL-{space}","space":"{space}","at":"{DATES[day]}T12:00:00Z"}}'
+
+
+feeds = {"/changes": changes(), "/scans": scans()}
+cursors = itertools.count()
+
+
+class Servers(http.server.BaseHTTPRequestHandler):
+    def do_GET(self):
+        path = self.path.split("?")[0]
+        if path == "/garage":
+            aisles = [
+                {"name": str(aisle), "racks": [[f"{aisle}-{number}" for number in range(SPACES)]]}
+                for aisle in range(AISLES)
+            ]
+            body = json.dumps({"recorded_until": NOW, "aisles": aisles})
+        else:
+            items = list(itertools.islice(feeds[path], PAGE_SIZE))
+            cursor = json.dumps(str(next(cursors)) if items else None)
+            body = f'{{"items":[{",".join(items)}],"next":{cursor}}}'
+        self.send_response(200)
+        self.send_header("Content-Length", str(len(body)))
+        self.end_headers()
+        self.wfile.write(body.encode())
+
+    def log_message(self, *_):
+        pass
+
+
+server = http.server.ThreadingHTTPServer(("127.0.0.1", int(os.environ["PORT"])), Servers)
+threading.Thread(target=server.serve_forever, daemon=True).start()
+
+url = f"http://127.0.0.1:{server.server_port}"
+settings = {"SENSORS_URL": url, "SENSORS_TOKEN": "placeholder", "SCANS_URL": url, "SCANS_TOKEN": "placeholder"}
+began = time.monotonic()
+output = subprocess.check_output([os.environ["PROGRAM"], "--at", NOW], env={**os.environ, **settings}, text=True)
+print(f"took {time.monotonic() - began:.1f} s")
+
+expected = [f"Walking list for {DATES[DAYS]} 00:00 UTC, with a limit of 28 days"]
+for aisle in range(AISLES):
+    expected += [
+        f"Aisle {aisle}",
+        f"{aisle}-10 OVERDUE NL-{aisle}-10 39d 12h to 39d 18h",
+        f"{aisle}-20+{aisle}-21 OVERDUE NL-{aisle}-20 39d 12h to 39d 18h",
+        f"{aisle}-30 doubtful ? 0d 0h to 39d 18h no scan says which bike this is",
+        f"{aisle}-40 sensor offline since 2027-01-01 01:00 UTC",
+    ]
+expected.append("250 overdue, 125 doubtful, 125 suspect sensors")
+
+lines = [" ".join(line.split()) for line in output.splitlines() if line]
+for line, wanted in itertools.zip_longest(lines, expected):
+    assert line == wanted, (line, wanted)
