@@ -71,10 +71,17 @@ fn Garage.move_bikes(edit self, now: Moment) {
     } else if @rng.below(4) == 0 {
       wanted = if @rng.below(5) == 0 { @rng.below(rack_size) } else { rider.favorite }
       if @riders.any(other => other.parked_at == wanted) { continue }
-      if rider.untraced.has(wanted) { continue }
+      if @would_seem_to_have_stayed(rider, wanted) { continue }
       @riders[i] = Rider { ..rider, parked_at: wanted, since: now, is_scanned: false }
     }
   }
+}
+
+// Coming back beside the old space, under a sensor that's already on, looks like a wide bike that
+// never moved.
+fn Garage.would_seem_to_have_stayed(self, rider: Rider, wanted: Int) -> Bool {
+  is_on = @changes.get(space_name(wanted))?.last()?.state == :occupied
+  is_on and rider.untraced.any(left => (left - wanted).abs() <= 2)
 }
 
 fn Garage.read_sensors(edit self, now: Moment) {
