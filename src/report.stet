@@ -8,7 +8,8 @@ import ./survey { AisleFindings, Bike, Finding }
 import ./timeline { Window }
 
 pub fn walking_list(walk: [AisleFindings], window: Window, rules: Rules) -> Text {
-  var text = "Walking list for {minute(window.end)}, with a limit of {(rules.limit / 24h).with_noun("day", "days")}\n"
+  limit = (rules.limit / 24h).with_noun("day", "days")
+  var text = "Walking list for {minute(window.end)}, with a limit of {limit}\n"
   if window.end - window.recorded_until > rules.flicker {
     text.add(
       "The sensor records stop at {minute(window.recorded_until)}, so no stay can be proved.\n"
@@ -24,8 +25,8 @@ pub fn walking_list(walk: [AisleFindings], window: Window, rules: Rules) -> Text
   overdue = walk.sum(aisle => aisle.findings.count(finding => is_overdue(finding, rules)))
   bikes = walk.sum(aisle => aisle.findings.count(finding => finding is :bike(_)))
   sensors = walk.sum(aisle => aisle.findings.size) - bikes
-  text
-    + "\n{overdue} overdue, {bikes - overdue} doubtful, {sensors.with_noun("suspect sensor", "suspect sensors")}\n"
+  suspects = sensors.with_noun("suspect sensor", "suspect sensors")
+  text + "\n{overdue} overdue, {bikes - overdue} doubtful, {suspects}\n"
 }
 
 fn is_overdue(finding: Finding, rules: Rules) -> Bool {
