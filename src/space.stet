@@ -87,6 +87,14 @@ pub fn Space.scans_in(self, occupancy: Occupancy) -> [Scan] {
   scans.during(@scans, occupancy.start else first.at, occupancy.end)
 }
 
+// Returns the occupant's first scan here, if it took the space over from another bike with no real
+// empty period. Until then the other may have held the sensor on, while this one stood next door.
+pub fn Space.taken_over_at(self) -> Moment? {
+  here = @scans_in(try @current)
+  previous = try here.find_last_where(scan => scan.sticker != @occupant)
+  here.get(previous + 1)?.at
+}
+
 // Whether the sensor has noticed anything since the space last stood empty.
 pub fn Space.is_tripped(self) -> Bool {
   occupancy = @current else return false

@@ -92,6 +92,10 @@ fn scanned_bike(
     blind_spots.push(BlindSpot { until: now, doubt: :stuck_sensor })
   }
 
+  if place.taken_over_at() is some(until) {
+    blind_spots.push(BlindSpot { until, doubt: :scanned_late })
+  }
+
   for side in [position - 1, position + 1] {
     neighbor = rack.get(side) else continue
     blind_spots.append(wide.blind_spots(place, neighbor, index))

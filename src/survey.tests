@@ -240,3 +240,15 @@ test "a wide bike's earlier visit to the space beside it is a sighting elsewhere
     [wide_scan("w", "A1", 2 * day), wide_scan("w", "A2", 22 * day)],
   ) == "A1+A2 w scanned_late"
 }
+
+test "a wide bike that moves into its neighbor's space counts from its first scan there" {
+  expect listed(
+    [
+      ("A1", day, :occupied),
+      ("A2", day + 1h, :occupied),
+      ("A1", 20 * day, :empty),
+      ("A1", 20 * day + 9s, :occupied),
+    ],
+    [scan_of("x", "A1", 2 * day), wide_scan("w", "A2", 3 * day), wide_scan("w", "A1", 21 * day)],
+  ) == "A1+A2 w scanned_late"
+}
