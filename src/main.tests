@@ -169,3 +169,12 @@ test "wrong options are refused" {
 test "a missing setting is named" {
   scenarios.run(main, autostart: false, () => expect_refusal("", 2, "SENSORS_URL"))
 }
+
+test "an attendant's mark reaches the list" {
+  with_servers(() => {
+    body =
+      `{"items": [{"sticker": "cargo", "space": "A1", "at": "2027-01-21T09:00:00Z", "wide": true}]}`
+    set_peer_behavior("scans", Behavior { body })
+    expect run_command("--at 2027-02-25T09:00:00Z").stdout.contains("A1+A2  OVERDUE  cargo")
+  })
+}
