@@ -6,12 +6,41 @@
 - **May a sensor alone prove a stay?** Here it may not, since it can't tell one bike from the next
   and may be stuck. The shortest stay begins at a scan, so a bike that's first scanned late is only
   doubtful until the limit has passed since that scan.
+- **Is it acceptable that a trip with no trace counts as staying?** If a sensor stays on for the
+  whole of every trip and no scan gives that away, the records are those of a bike that never left.
+  That can happen on a stuck sensor that only one commuter uses, or beside a wide bike that's never
+  scanned, or that came later and wasn't marked `wide`. So attendants should scan every bike, and
+  mark the wide ones. Having them record empty spaces too would expose the stuck sensor.
 
 ## Rules that must always hold
 1. A bike is listed as overdue only when its shortest possible stay exceeds the limit.
 2. A sighting elsewhere or a real empty period restarts the count.
-3. A commuter is never called overdue because an outage, a faulty sensor or a wide neighbor hid
-   their trips.
+3. A commuter is never called overdue when the records show an outage, a faulty sensor or a wide
+   neighbor that could have hidden their trips.
 4. A brief flicker doesn't save a bike that never left.
 5. Each bike appears once, even when it covers two spaces.
 6. No list is printed from part of the data.
+
+## Other rules
+- A day is 24 hours, and times are printed in UTC. Stays are rounded outward to the hour, after the
+  verdict is made.
+- An outage longer than a flicker restarts the shortest stay at the next scan, but not the longest.
+  So do flickers that add up to more than one, with no longer occupied reading between them.
+- The time after the sensor server's `recorded_until` counts as an outage, and the list says so if
+  that's longer than a flicker.
+- Another bike's scan in the same space restarts the count, and so does a scan of the bike in a
+  space that isn't in the layout. Changes for such a space are ignored.
+- A bike is placed where its latest scan was made. Stickers and spaces are compared exactly.
+- An empty period isn't real if a bike was scanned there more than a flicker from both its ends. It
+  counts as an outage.
+- Up to three neighboring spaces are one bike if no two hold different scanned bikes, and their
+  sensors tripped within 30 seconds, or may have during an outage or before the records begin. So
+  are spaces that were both occupied when the bike was marked wide, or was scanned in both within a
+  flicker.
+- If sensors that tripped together hold different bikes, each is doubtful until the other has left
+  or been seen elsewhere, and its count starts at the next scan. A bike that's marked wide does the
+  same to both its neighbors. A longer `--history` can separate two bikes older than the records.
+- A sensor is suspect if it's offline or has never reported, read empty at the last scan in its
+  space, stayed on while a scanned bike left, or flickered 20 times in the last day. Only the first
+  of these that applies is listed. One that stayed on proves nothing until it has read really empty.
+- A malformed record, a blank name or a space that's twice in the layout stops the whole list.

@@ -1,4 +1,77 @@
 # Bikes That Never Left
 
-Joins a station garage's rack sensors to the attendants' sticker scans, to find the bikes that have
-stood there beyond the time limit.
+`overstays` joins a station garage's rack sensors to the attendants' sticker scans. It works out the
+shortest and longest time that each bike could have stood there, and prints a walking list:
+
+    Walking list for 2027-03-01 09:00 UTC, with a limit of 28 days
+
+    Aisle A
+      A1     OVERDUE   NL-1001  39d 0h to 40d 0h
+      A4+A5  OVERDUE   NL-1002  30d 2h to 30d 9h
+      A8     doubtful  NL-1003  3d 0h to 35d 4h   could have left while the sensor was out
+      A9     sensor                               offline since 2027-02-27 14:10 UTC
+
+    2 overdue, 1 doubtful, 1 suspect sensor
+
+- **OVERDUE:** even the shortest possible stay exceeds the limit. Check the sticker, and tag the bike.
+- **doubtful:** only the longest does. Scan the bike, but don't tag it. `?` is a bike that no scan
+  names, and "or more" means that it may have come before the records begin.
+- **sensor:** the sensor needs a technician.
+
+NOTES.md has the finer rules, and what the records can't show.
+
+## Running it
+
+    stet release -o out/overstays
+    export SENSORS_URL=https://sensors.example SENSORS_TOKEN=...
+    export SCANS_URL=https://scans.example SCANS_TOKEN=...
+    out/overstays --limit 14
+
+| Option | Default | Meaning |
+|-|-|-|
+| `--limit DAYS` | 28 | How long a bike may stay |
+| `--history DAYS` | three times the limit | How far back to read |
+| `--flicker TIME` | `2m` | The longest break in a reading to smooth over |
+| `--at TIME` | now | Make the list for another time, such as `2027-03-01T09:00:00Z` |
+
+It exits with 0 if it printed a list, 1 if a server couldn't be read or the list couldn't be written,
+and 2 for a wrong option or setting. A garage of 12,500 spaces, with three million records, takes
+about 3 seconds and 500 MB.
+
+## The servers
+Every call is a GET with the server's bearer token, over https unless the server is on the same
+machine. Times are RFC 3339.
+
+**Sensors, `/garage`** gives the aisles in walking order, and the time up to which the changes are
+complete. Spaces that follow each other in a rack are neighbors.
+
+    {"recorded_until": "2027-03-01T09:00:00Z",
+     "aisles": [{"name": "A", "racks": [["A1", "A2", "A3"], ["A4", "A5"]]}]}
+
+**Sensors, `/changes?from=TIME&until=TIME`** gives the changes in that period, and each sensor's last
+one before it. A state is `occupied`, `empty` or `offline`. An outage, even the server's own, is an
+`offline` for each sensor, and lasts until that sensor's next change.
+
+    {"items": [{"space": "A1", "at": "2027-01-20T09:30:00Z", "state": "occupied"}], "next": "p2"}
+
+**Attendants, `/scans?from=TIME&until=TIME`** gives the scans in that period. `wide` is optional, and
+marks a bike that reaches into the next space.
+
+    {"items": [{"sticker": "NL-1001", "space": "A1", "at": "2027-01-21T09:00:00Z", "wide": true}]}
+
+While a reply has a `next`, the call is made again with that as `cursor`. A page may be up to 16 MB.
+Items may come in any order, but those at the same moment must be in the order they happened.
+
+## What's proved, and what's tested
+**Proved,** of the readings and scans that were gathered for one bike:
+- Its row says OVERDUE exactly when its shortest stay exceeds the limit.
+- The shortest stay never reaches back past a scan of that bike. Since that scan, it wasn't seen
+  elsewhere, no other bike was scanned in its space, no empty period or outage was longer than a
+  flicker, and no stuck sensor or wide neighbor that was found casts doubt on it.
+- If there's a scan with none of those since, and only lone flickers, the bike gets the whole count
+  from that scan to its sensor's last occupied reading.
+
+**Only tested:** gathering those readings and scans, the longest stay, finding wide bikes and suspect
+sensors, listing each bike once, the rest of the list's wording, and printing no list when a server
+fails. The tests include simulated racks in which each bike's true stay is known, and has to lie
+between the two bounds. They leave out trips that leave no trace in the records.
