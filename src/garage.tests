@@ -11,6 +11,11 @@ const hours = 240
 const rack_size = 6
 const rules = Rules { limit: 3 * day, flicker: 2m }
 
+// What a run may have, beyond the flickers, outages and marked wide bikes that they all have.
+type Trouble =
+  | old_bikes       // the rack was in use before the records begin
+  | lagging_server  // the sensor server's records stop short of the list's time
+
 type Rider {
   sticker: Text,
   favorite: Int,
@@ -28,6 +33,9 @@ fn Rider.trips(self, position: Int) -> Bool {
 
 type Garage {
   rng: random.Rng,
+  troubles: List<Trouble>,
+  now: Moment,
+  recorded_until: Moment = at(0s),
   riders: List<Rider> = [],
   changes: Map<Text, List<Change>> = Map(),
   scans: List<Scan> = [],
@@ -36,8 +44,9 @@ type Garage {
 
 fn space_name(position: Int) -> Text { "A{position}" }
 
-fn play(seed: u64) -> Garage {
-  var garage = Garage { rng: random.new(seed) }
+fn play(seed: u64, troubles: [Trouble]) -> Garage {
+  now = if troubles.has(:old_bikes) { at(-2 * day) } else { at(0s) }
+  var garage = Garage { rng: random.new(seed), troubles, now }
   for number in 0..7 {
     favorite = garage.rng.below(rack_size)
     is_wide = garage.rng.below(5) == 0
@@ -45,15 +54,44 @@ fn play(seed: u64) -> Garage {
     garage.riders.push(Rider { sticker: "bike-{number}", favorite, is_wide, mean_stay })
   }
 
-  for hour in 0..hours {
-    garage.move_bikes(at(1h * hour))
-    garage.read_sensors(at(1h * hour))
-    garage.note_traces()
-    if garage.rng.below(10) == 0 { garage.make_round(at(1h * hour + 30m)) }
+  while garage.now < at(0s) { garage.play_hour() }
+
+  // Of all that came before, the sensor server gives only each sensor's last change.
+  for _, edit log in garage.changes {
+    log.dedup_by(change => change.state)
+    log = copy log.last_items(1)
   }
+
+  while garage.now < at(1h * hours) { garage.play_hour() }
+
+  garage.recorded_until = garage.now
+  if troubles.has(:lagging_server) { garage.fall_behind() }
 
   garage.rng.shuffle(edit garage.scans)
   garage
+}
+
+fn Garage.play_hour(edit self) {
+  @move_bikes(@now)
+  @read_sensors(@now)
+  @note_traces()
+  if @now >= at(0s) and @rng.below(10) == 0 { @make_round(@now + 30m) }
+  @now += 1h
+}
+
+// The lag is a flicker at most, or else bikes come and go while only some changes get through.
+fn Garage.fall_behind(edit self) {
+  if @rng.below(2) == 0 {
+    @recorded_until -= 1s * @rng.between(1, 120)
+    return
+  }
+
+  for _ in 0..@rng.between(1, 30) { @play_hour() }
+
+  recorded_until = @recorded_until
+  for _, edit log in @changes {
+    log.retain(change => change.at < recorded_until or @rng.below(2) == 0)
+  }
 }
 
 // Riders mostly come back to the same space, which is the hardest case. One may take a space as
@@ -139,9 +177,9 @@ fn Garage.make_round(edit self, now: Moment) {
   }
 }
 
-fn Garage.listed(self, now: Moment, limit: Duration) -> List<Bike> {
+fn Garage.listed(self, limit: Duration) -> List<Bike> {
   records = Records {
-    window: Window { start: at(0s), recorded_until: now, end: now },
+    window: Window { start: at(0s), recorded_until: @recorded_until, end: @now },
     aisles: [
       Aisle { name: "A", racks: [List.filled_by(rack_size, position => space_name(position))] },
     ],
@@ -155,10 +193,9 @@ fn Garage.listed(self, now: Moment, limit: Duration) -> List<Bike> {
 }
 
 // Returns how many bikes were proved overdue.
-fn check_against_truth(seed: u64) -> Int {
-  garage = play(seed)
-  now = at(1h * hours)
-  bikes = garage.listed(now, 0s)
+fn check_against_truth(garage: Garage) -> Int {
+  now = garage.now
+  bikes = garage.listed(0s)
 
   stickers = bikes.filter_map(bike => bike.sticker)
   spaces = bikes.flat_map(bike => bike.spaces)
@@ -178,7 +215,7 @@ fn check_against_truth(seed: u64) -> Int {
     if bike.stay.verdict(rules.limit) == :overdue { proved += 1 }
 
     if now - rider.since > rules.limit {
-      expect garage.listed(now, rules.limit).any(other => other.sticker == rider.sticker)
+      expect garage.listed(rules.limit).any(other => other.sticker == rider.sticker)
     }
   }
 
@@ -186,11 +223,41 @@ fn check_against_truth(seed: u64) -> Int {
 }
 
 test "each bike's true stay is between its shortest and its longest" (seed: u64) {
-  _ = check_against_truth(seed)
+  _ = check_against_truth(play(seed, []))
+}
+
+test "the bounds hold with each kind of trouble" (seed: u64) {
+  _ = check_against_truth(play(seed, [each(Trouble.all)]))
+}
+
+test "the bounds hold with several kinds of trouble at once" (seed: u64) {
+  var rng = random.new(seed)
+  _ = check_against_truth(play(seed, Trouble.all.filter(_ => rng.below(3) > 0)))
 }
 
 test "the simulated racks do have overstays that get proved" {
   var proved = 0
-  for seed in 0..100 { proved += check_against_truth(u64(seed)) }
+  for seed in 0..100 { proved += check_against_truth(play(u64(seed), [])) }
   expect proved >= 30
+}
+
+// Whether the trouble is still there to be dealt with when the list is made.
+fn Garage.ends_with(self, trouble: Trouble) -> Bool {
+  parked = @riders.filter(rider => rider.parked_at is not none)
+  match trouble {
+    :old_bikes => parked.any(rider => rider.since < at(0s))
+    :lagging_server => parked.any(rider => rider.since >= @recorded_until)
+  }
+}
+
+test "each kind of trouble does happen, and overstays still get proved" {
+  trouble = each(Trouble.all)
+  var troubled = 0, proved = 0
+  for seed in 0..50 {
+    garage = play(u64(seed), [trouble])
+    if garage.ends_with(trouble) { troubled += 1 }
+    proved += check_against_truth(garage)
+  }
+
+  expect troubled >= 10 and proved >= 5
 }
