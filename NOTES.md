@@ -36,7 +36,8 @@
 - Up to three neighboring spaces are one bike if no two hold different scanned bikes, and their
   sensors tripped within 30 seconds, or may have during an outage or before the records begin. So
   are spaces that were both occupied when the bike was marked wide, or was scanned in both within a
-  flicker.
+  flicker, even if its own sensor was out. Of four such spaces, a scanned bike keeps the one after
+  its own.
 - If sensors that tripped together hold different bikes, each is doubtful until the other has left
   or been seen elsewhere, and its count starts at the next scan. A bike that's marked wide does the
   same to both its neighbors. A longer `--history` can separate two bikes older than the records.

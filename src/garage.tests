@@ -15,11 +15,12 @@ const rules = Rules { limit: 3 * day, flicker: 2m }
 type Trouble =
   | old_bikes       // the rack was in use before the records begin
   | lagging_server  // the sensor server's records stop short of the list's time
+  | three_spaces    // some wide bikes trip the sensors on both sides
 
 type Rider {
   sticker: Text,
   favorite: Int,
-  is_wide: Bool,   // it also trips the next space's sensor, and attendants mark it
+  width: Int,      // with 2 it also trips the next space's sensor, and with 3 the one before too
   mean_stay: Int,  // in hours
   parked_at: Int? = none,
   since: Moment = at(0s),
@@ -28,7 +29,8 @@ type Rider {
 }
 
 fn Rider.trips(self, position: Int) -> Bool {
-  @parked_at == position or (@is_wide and @parked_at == position - 1)
+  own = @parked_at else return false
+  position == own or (@width >= 2 and position == own + 1) or (@width == 3 and position == own - 1)
 }
 
 type Garage {
@@ -49,9 +51,10 @@ fn play(seed: u64, troubles: [Trouble]) -> Garage {
   var garage = Garage { rng: random.new(seed), troubles, now }
   for number in 0..7 {
     favorite = garage.rng.below(rack_size)
-    is_wide = garage.rng.below(5) == 0
+    var width = if garage.rng.below(5) == 0 { 2 } else { 1 }
+    if troubles.has(:three_spaces) and garage.rng.below(4) == 0 { width = 3 }
     mean_stay = [4, 12, 60, 400][garage.rng.below(4)]
-    garage.riders.push(Rider { sticker: "bike-{number}", favorite, is_wide, mean_stay })
+    garage.riders.push(Rider { sticker: "bike-{number}", favorite, width, mean_stay })
   }
 
   while garage.now < at(0s) { garage.play_hour() }
@@ -101,7 +104,7 @@ fn Garage.move_bikes(edit self, now: Moment) {
   for i in 0..@riders.size {
     rider = @riders[i]
     if rider.parked_at is some(position) {
-      may_leave = rider.is_scanned or not rider.is_wide
+      may_leave = rider.is_scanned or rider.width == 1
       if may_leave and @rng.below(rider.mean_stay) == 0 {
         @riders[i].parked_at = none
         @riders[i].untraced.push(position)
@@ -170,7 +173,7 @@ fn Garage.make_round(edit self, now: Moment) {
       sticker: rider.sticker,
       space: space_name(position),
       at: now,
-      is_wide: rider.is_wide,
+      is_wide: rider.width > 1,
     })
 
     rider.is_scanned = true
@@ -192,6 +195,13 @@ fn Garage.listed(self, limit: Duration) -> List<Bike> {
     .filter_map(finding => if finding is :bike(bike) { some(bike) } else { none })
 }
 
+// Whether a space has no bike of its own, and the records show whose bike trips its sensor.
+fn Garage.is_known_overhang(self, name: Str) -> Bool {
+  position = name[1..].to_int() else panic("not a space of ours")
+  not @riders.any(rider => rider.parked_at == position)
+    and @riders.any(rider => rider.trips(position) and rider.is_scanned)
+}
+
 // Returns how many bikes were proved overdue.
 fn check_against_truth(garage: Garage) -> Int {
   now = garage.now
@@ -200,6 +210,11 @@ fn check_against_truth(garage: Garage) -> Int {
   stickers = bikes.filter_map(bike => bike.sticker)
   spaces = bikes.flat_map(bike => bike.spaces)
   expect Set.of(stickers).size == stickers.size and Set.of(spaces).size == spaces.size
+
+  // Nor is a bike listed again without its sticker, in a space that it only reaches into.
+  expect bikes.all(bike => {
+    bike.sticker is not none or not bike.spaces.all(name => garage.is_known_overhang(name))
+  })
 
   var proved = 0
   for rider in garage.riders {
@@ -247,6 +262,7 @@ fn Garage.ends_with(self, trouble: Trouble) -> Bool {
   match trouble {
     :old_bikes => parked.any(rider => rider.since < at(0s))
     :lagging_server => parked.any(rider => rider.since >= @recorded_until)
+    :three_spaces => parked.any(rider => rider.width == 3 and rider.is_scanned)
   }
 }
 

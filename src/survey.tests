@@ -252,3 +252,21 @@ test "a wide bike that moves into its neighbor's space counts from its first sca
     [scan_of("x", "A1", 2 * day), wide_scan("w", "A2", 3 * day), wide_scan("w", "A1", 21 * day)],
   ) == "A1+A2 w scanned_late"
 }
+
+test "a marked wide bike is listed once, even if its own sensor has been out since it came" {
+  (own, beside) = each(("A1", "A2"), ("A2", "A1"))
+  expect listed([(own, day, :offline), (beside, day, :occupied)], [wide_scan("w", own, 2 * day)])
+    == "A1+A2 w outage, {own} offline"
+}
+
+test "unscanned spaces before a wide bike don't cut it off from the space after it" {
+  expect listed(
+    [
+      ("A1", day, :occupied),
+      ("A2", day, :occupied),
+      ("A3", 2 * day, :occupied),
+      ("A4", 2 * day, :occupied),
+    ],
+    [wide_scan("w", "A3", 3 * day)],
+  ) == "A1+A2 ? unscanned, A3+A4 w overdue"
+}

@@ -19,6 +19,7 @@ pub fn runs(rack: [Space], index: ScanIndex, rules: Rules) -> List<(Int, Int)> {
       and next - first < max_width
       and rack[first..next + 1].count(place => place.occupant is not none) <= 1
       and may_share_a_bike(rack[next - 1], rack[next], index, rules)
+      and not (next - first == max_width - 1 and needs_next_space(rack, next, index, rules))
     if not is_same_bike {
       found.push((first, next))
       first = next
@@ -28,16 +29,31 @@ pub fn runs(rack: [Space], index: ScanIndex, rules: Rules) -> List<(Int, Int)> {
   found
 }
 
+// Whether a scanned bike goes on into the space after its own. If its own were the last of a full
+// run, that space would be listed as another bike.
+fn needs_next_space(rack: [Space], position: Int, index: ScanIndex, rules: Rules) -> Bool {
+  [own, after, ..] = rack[position..] else return false
+  own.occupant is not none and after.occupant is none and may_share_a_bike(own, after, index, rules)
+}
+
 fn may_share_a_bike(left: Space, right: Space, index: ScanIndex, rules: Rules) -> Bool {
   (some(on_left), some(on_right)) = (left.current, right.current) else return false
-  if not left.is_tripped() or not right.is_tripped() { return false }
+  if left.is_tripped() and right.is_tripped() and began_together(left, on_left, right, on_right) {
+    return true
+  }
 
-  if began_together(left, on_left, right, on_right) { return true }
+  reaches_into(left, right, index, rules) or reaches_into(right, left, index, rules)
+}
 
-  // A scan only explains a sensor that was already on when it was made.
-  left.scans_in(on_left).any(scan => {
-    on_right.includes(scan.at) and (scan.is_wide or was_also_in(scan, right, index, rules))
-  }) or right.scans_in(on_right).any(scan => on_left.includes(scan.at) and scan.is_wide)
+// Whether a scan shows that the bike in `place` trips the other sensor. Its own may have been out
+// since it came. A scan only explains a sensor that was already on when it was made.
+fn reaches_into(place: Space, other: Space, index: ScanIndex, rules: Rules) -> Bool {
+  (some(here), some(there)) = (place.current, other.current) else return false
+  if not other.is_tripped() or (place.occupant is none and not place.is_tripped()) { return false }
+
+  place.scans_in(here).any(scan => {
+    there.includes(scan.at) and (scan.is_wide or was_also_in(scan, other, index, rules))
+  })
 }
 
 // Whether the bike was scanned in the other space too, too soon to have been on a trip.
