@@ -39,8 +39,10 @@
   flicker, even if its own sensor was out. Of four such spaces, a scanned bike keeps the one after
   its own.
 - If sensors that tripped together hold different bikes, each is doubtful until the other has left
-  or been seen elsewhere, and its count starts at the next scan. A bike that's marked wide does the
-  same to both its neighbors. A longer `--history` can separate two bikes older than the records.
+  or been seen elsewhere, and its count starts at the next scan. A bike that any scan in the records
+  marked wide does the same to both its neighbors, and so does one that was scanned in a neighbor's
+  space and its own within a flicker. A longer `--history` can separate two bikes older than the
+  records.
 - A sensor is suspect if it's offline or has never reported, read empty at the last scan in its
   space, stayed on while a scanned bike left, or flickered 20 times in the last day. Only the first
   of these that applies is listed. One that stayed on proves nothing until it has read really empty.

@@ -9,6 +9,7 @@ import ./timeline { Change, State, Window }
 
 const hours = 240
 const rack_size = 6
+const all_positions = List.filled_by(rack_size, position => position)
 const rules = Rules { limit: 3 * day, flicker: 2m }
 
 // What a run may have, beyond the flickers, outages and marked wide bikes that they all have.
@@ -16,21 +17,33 @@ type Trouble =
   | old_bikes       // the rack was in use before the records begin
   | lagging_server  // the sensor server's records stop short of the list's time
   | three_spaces    // some wide bikes trip the sensors on both sides
+  | unmarked_wide   // attendants mark a wide bike only now and then, or never
 
 type Rider {
   sticker: Text,
   favorite: Int,
-  width: Int,      // with 2 it also trips the next space's sensor, and with 3 the one before too
+  width: Int,  // with 2 it also trips the next space's sensor, and with 3 the one before too
   mean_stay: Int,  // in hours
+  marks_in_four: Int,  // how many of its scans are marked wide
   parked_at: Int? = none,
   since: Moment = at(0s),
   untraced: List<Int> = [],  // the spaces that it left with no sign so far that it did
   is_scanned: Bool = false,  // since it last parked
+  is_marked: Bool = false,   // since it last parked
+  was_ever_marked: Bool = false,
+  tripped_together: List<Int> = [],  // the sensors that were seen to come on as it parked
 }
 
 fn Rider.trips(self, position: Int) -> Bool {
   own = @parked_at else return false
   position == own or (@width >= 2 and position == own + 1) or (@width == 3 and position == own - 1)
+}
+
+// Whether the records show that this bike is, or may be, what holds a sensor on.
+fn Rider.is_known_to_trip(self, position: Int) -> Bool {
+  @trips(position)
+    and @is_scanned
+    and (@parked_at == position or @was_ever_marked or @tripped_together.has(position))
 }
 
 type Garage {
@@ -54,7 +67,14 @@ fn play(seed: u64, troubles: [Trouble]) -> Garage {
     var width = if garage.rng.below(5) == 0 { 2 } else { 1 }
     if troubles.has(:three_spaces) and garage.rng.below(4) == 0 { width = 3 }
     mean_stay = [4, 12, 60, 400][garage.rng.below(4)]
-    garage.riders.push(Rider { sticker: "bike-{number}", favorite, width, mean_stay })
+    marks_in_four = if troubles.has(:unmarked_wide) { garage.rng.below(2) } else { 4 }
+    garage.riders.push(Rider {
+      sticker: "bike-{number}",
+      favorite,
+      width,
+      mean_stay,
+      marks_in_four,
+    })
   }
 
   while garage.now < at(0s) { garage.play_hour() }
@@ -64,6 +84,9 @@ fn play(seed: u64, troubles: [Trouble]) -> Garage {
     log.dedup_by(change => change.state)
     log = copy log.last_items(1)
   }
+
+  // Any sensors that are on as the records begin may have come on together.
+  for edit rider in garage.riders { rider.tripped_together = all_positions }
 
   while garage.now < at(1h * hours) { garage.play_hour() }
 
@@ -113,16 +136,29 @@ fn Garage.move_bikes(edit self, now: Moment) {
       wanted = if @rng.below(5) == 0 { @rng.below(rack_size) } else { rider.favorite }
       if @riders.any(other => other.parked_at == wanted) { continue }
       if @would_seem_to_have_stayed(rider, wanted) { continue }
-      @riders[i] = Rider { ..rider, parked_at: wanted, since: now, is_scanned: false }
+      @riders[i] = Rider {
+        ..rider,
+        parked_at: wanted,
+        since: now,
+        is_scanned: false,
+        is_marked: false,
+      }
+
+      @riders[i].tripped_together = all_positions.filter(position => {
+        @last_reading(wanted) == :empty and @last_reading(position) == :empty
+      })
     }
   }
+}
+
+fn Garage.last_reading(self, position: Int) -> State? {
+  @changes.get(space_name(position))?.last()?.state
 }
 
 // Coming back beside the old space, under a sensor that's already on, looks like a wide bike that
 // never moved.
 fn Garage.would_seem_to_have_stayed(self, rider: Rider, wanted: Int) -> Bool {
-  is_on = @changes.get(space_name(wanted))?.last()?.state == :occupied
-  is_on and rider.untraced.any(left => (left - wanted).abs() <= 2)
+  @last_reading(wanted) == :occupied and rider.untraced.any(left => (left - wanted).abs() <= 2)
 }
 
 fn Garage.read_sensors(edit self, now: Moment) {
@@ -153,12 +189,14 @@ fn Garage.read_sensors(edit self, now: Moment) {
   }
 }
 
-// If other bikes hold a sensor on for a whole trip and none of them is scanned, the records are
+// If other bikes hold a sensor on for a whole trip and nothing shows that they do, the records are
 // exactly those of a bike that stayed. No survey could tell, so riders don't make such trips.
 fn Garage.note_traces(edit self) {
   for position in 0..rack_size {
     holders = @riders.filter(rider => rider.trips(position))
-    if holders.is_empty() or holders.any(rider => rider.is_scanned) or @outage_hours_left > 0 {
+    if holders.is_empty()
+        or holders.any(rider => rider.is_known_to_trip(position))
+        or @outage_hours_left > 0 {
       for edit rider in @riders { rider.untraced.retain(left => left != position) }
     }
   }
@@ -169,14 +207,13 @@ fn Garage.make_round(edit self, now: Moment) {
     position = rider.parked_at else continue
     if @rng.below(10) == 0 { continue }
 
-    @scans.push(Scan {
-      sticker: rider.sticker,
-      space: space_name(position),
-      at: now,
-      is_wide: rider.width > 1,
-    })
-
+    is_wide = rider.width > 1 and (rider.marks_in_four == 4 or @rng.below(4) < rider.marks_in_four)
+    @scans.push(Scan { sticker: rider.sticker, space: space_name(position), at: now, is_wide })
     rider.is_scanned = true
+    if is_wide {
+      rider.is_marked = true
+      rider.was_ever_marked = true
+    }
   }
 }
 
@@ -198,8 +235,10 @@ fn Garage.listed(self, limit: Duration) -> List<Bike> {
 // Whether a space has no bike of its own, and the records show whose bike trips its sensor.
 fn Garage.is_known_overhang(self, name: Str) -> Bool {
   position = name[1..].to_int() else panic("not a space of ours")
-  not @riders.any(rider => rider.parked_at == position)
-    and @riders.any(rider => rider.trips(position) and rider.is_scanned)
+  not @riders.any(rider => rider.parked_at == position) and @riders.any(rider => {
+    is_seen = rider.tripped_together.has(position) and rider.since < @recorded_until
+    rider.trips(position) and (rider.is_marked or (rider.is_scanned and is_seen))
+  })
 }
 
 // Returns how many bikes were proved overdue.
@@ -263,6 +302,8 @@ fn Garage.ends_with(self, trouble: Trouble) -> Bool {
     :old_bikes => parked.any(rider => rider.since < at(0s))
     :lagging_server => parked.any(rider => rider.since >= @recorded_until)
     :three_spaces => parked.any(rider => rider.width == 3 and rider.is_scanned)
+    :unmarked_wide =>
+      parked.any(rider => rider.width > 1 and rider.is_scanned and not rider.is_marked)
   }
 }
 

@@ -8,13 +8,18 @@ pub data Scan {
 }
 
 // Each list is oldest first. Scans at the same moment keep the order that they came in.
-pub type ScanIndex { by_sticker: Map<Text, List<Scan>>, by_space: Map<Text, List<Scan>> }
+pub type ScanIndex {
+  by_sticker: Map<Text, List<Scan>>,
+  by_space: Map<Text, List<Scan>>,
+  marked_wide: Set<Text>,  // stickers
+}
 
 pub fn ScanIndex.new(scans: [Scan]) -> ScanIndex {
   sorted = scans.sorted_by(scan => scan.at)
   ScanIndex {
     by_sticker: sorted.group_by(scan => scan.sticker),
     by_space: sorted.group_by(scan => scan.space),
+    marked_wide: Set.of(scans.filter(scan => scan.is_wide).map(scan => scan.sticker)),
   }
 }
 
@@ -29,6 +34,9 @@ pub fn ScanIndex.in_space(self, name: Str) -> [Scan] {
 
   @by_space.get(name) else []
 }
+
+// Whether any scan of the bike, anywhere, marked it as wide.
+pub fn ScanIndex.was_marked_wide(self, sticker: Str) -> Bool { @marked_wide.has(sticker) }
 
 // Returns the scans from `start` to `end`, both included, of a list that's oldest first.
 pub fn during(scans: [Scan], start: Moment, end: Moment) -> [Scan] {

@@ -98,7 +98,7 @@ fn scanned_bike(
 
   for side in [position - 1, position + 1] {
     neighbor = rack.get(side) else continue
-    blind_spots.append(wide.blind_spots(place, neighbor, index))
+    blind_spots.append(wide.blind_spots(place, neighbor, index, rules))
   }
 
   evidence = Evidence {

@@ -270,3 +270,26 @@ test "unscanned spaces before a wide bike don't cut it off from the space after 
     [wide_scan("w", "A3", 3 * day)],
   ) == "A1+A2 ? unscanned, A3+A4 w overdue"
 }
+
+test "a bike that was marked wide on an earlier visit still casts doubt on its neighbor" {
+  (earlier, expected) = each(
+    (wide_scan("w", "street", 1h), "A1 w overdue, A2 x wide_neighbor"),
+    (scan_of("w", "street", 1h), "A1 w overdue, A2 x overdue"),
+  )
+  expect listed(
+    [("A2", day, :occupied), ("A1", day + 2h, :occupied)],
+    [earlier, scan_of("w", "A1", 2 * day), scan_of("x", "A2", 2 * day)],
+  ) == expected
+}
+
+test "a bike that was scanned in both spaces casts doubt on one that squeezes in later" {
+  expect listed(
+    [
+      ("A1", day, :occupied),
+      ("A2", day + 1h, :occupied),
+      ("A2", 3 * day, :empty),
+      ("A2", 3 * day + 9s, :occupied),
+    ],
+    [scan_of("w", "A1", 2 * day), scan_of("w", "A2", 2 * day + 9s), scan_of("x", "A2", 4 * day)],
+  ) == "A1+A2 x wide_neighbor"
+}

@@ -89,7 +89,12 @@ fn may_have_begun(occupancy: Occupancy, earliest: Moment?, latest: Moment) -> Bo
 
 // Returns the times until which other bikes in `neighbor` may have held the sensor of `place` on.
 // A neighbor that has since left still counts, since the trips that it hid stay hidden.
-pub fn blind_spots(place: Space, neighbor: Space, index: ScanIndex) -> List<BlindSpot> {
+pub fn blind_spots(
+  place: Space,
+  neighbor: Space,
+  index: ScanIndex,
+  rules: Rules,
+) -> List<BlindSpot> {
   var spots = List<BlindSpot>()
   here = place.current else return spots
   for beside in neighbor.occupancies {
@@ -97,7 +102,11 @@ pub fn blind_spots(place: Space, neighbor: Space, index: ScanIndex) -> List<Blin
 
     is_together = began_together(place, here, neighbor, beside)
     for scan in neighbor.scans_in(beside) {
-      if scan.sticker == place.occupant or not (is_together or scan.is_wide) { continue }
+      if scan.sticker == place.occupant { continue }
+
+      // A bike is no narrower on the rounds when the attendant forgets the mark.
+      is_wide = index.was_marked_wide(scan.sticker) or was_also_in(scan, place, index, rules)
+      if not (is_together or is_wide) { continue }
 
       moved = scans.during(index.of_bike(scan.sticker), scan.at, beside.end)
         .first_where(later => later.space != neighbor.name and later.space != place.name)
