@@ -45,5 +45,6 @@
   records.
 - A sensor is suspect if it's offline or has never reported, read empty at the last scan in its
   space, stayed on while a scanned bike left, or flickered 20 times in the last day. Only the first
-  of these that applies is listed. One that stayed on proves nothing until it has read really empty.
+  of these that applies is listed. One that stayed on proves nothing until it has read really empty,
+  and a wide bike's count doesn't start at a scan in its space.
 - A malformed record, a blank name or a space that's twice in the layout stops the whole list.

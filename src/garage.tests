@@ -2,9 +2,10 @@
 // survey sees only what the sensors and the attendants would have.
 import random
 import ./helpers { at, day }
+import ./faults { Fault }
 import ./scans { Scan }
 import ./stay { Rules }
-import ./survey { Aisle, Bike, Records }
+import ./survey { Aisle, Bike, Finding, Records }
 import ./timeline { Change, State, Window }
 
 const hours = 240
@@ -18,6 +19,7 @@ type Trouble =
   | lagging_server  // the sensor server's records stop short of the list's time
   | three_spaces    // some wide bikes trip the sensors on both sides
   | unmarked_wide   // attendants mark a wide bike only now and then, or never
+  | stuck_sensor    // a sensor stays on, whatever is there
 
 type Rider {
   sticker: Text,
@@ -46,18 +48,29 @@ fn Rider.is_known_to_trip(self, position: Int) -> Bool {
     and (@parked_at == position or @was_ever_marked or @tripped_together.has(position))
 }
 
+type Condition = working | stuck
+
+type Sensor {
+  condition: Condition = :working,
+  is_exposed: Bool = false,   // the records show what's wrong with it
+  stuck_under: Text? = none,  // the first bike scanned there since it stuck, or was last out
+}
+
 type Garage {
   rng: random.Rng,
   troubles: List<Trouble>,
   now: Moment,
   recorded_until: Moment = at(0s),
   riders: List<Rider> = [],
+  sensors: List<Sensor> = List.filled(rack_size, Sensor {}),
   changes: Map<Text, List<Change>> = Map(),
   scans: List<Scan> = [],
   outage_hours_left: Int = 0,
+  is_behind: Bool = false,
 }
 
 fn space_name(position: Int) -> Text { "A{position}" }
+fn position_of(name: Str) -> Int { name[1..].to_int() else panic("not a space of ours") }
 
 fn play(seed: u64, troubles: [Trouble]) -> Garage {
   now = if troubles.has(:old_bikes) { at(-2 * day) } else { at(0s) }
@@ -99,6 +112,7 @@ fn play(seed: u64, troubles: [Trouble]) -> Garage {
 
 fn Garage.play_hour(edit self) {
   @move_bikes(@now)
+  @break_and_mend_sensors()
   @read_sensors(@now)
   @note_traces()
   if @now >= at(0s) and @rng.below(10) == 0 { @make_round(@now + 30m) }
@@ -112,6 +126,7 @@ fn Garage.fall_behind(edit self) {
     return
   }
 
+  @is_behind = true
   for _ in 0..@rng.between(1, 30) { @play_hour() }
 
   recorded_until = @recorded_until
@@ -161,6 +176,21 @@ fn Garage.would_seem_to_have_stayed(self, rider: Rider, wanted: Int) -> Bool {
   @last_reading(wanted) == :occupied and rider.untraced.any(left => (left - wanted).abs() <= 2)
 }
 
+fn Garage.break_and_mend_sensors(edit self) {
+  if @is_behind { return }
+
+  for position in 0..rack_size {
+    match @sensors[position].condition {
+      :working => if @troubles.has(:stuck_sensor)
+          and @last_reading(position) == :occupied
+          and @rng.below(150) == 0 {
+        @sensors[position].condition = :stuck
+      }
+      :stuck => if @rng.below(150) == 0 { @sensors[position] = Sensor {} }
+    }
+  }
+}
+
 fn Garage.read_sensors(edit self, now: Moment) {
   if @outage_hours_left > 0 {
     @outage_hours_left -= 1
@@ -172,6 +202,12 @@ fn Garage.read_sensors(edit self, now: Moment) {
     edit log = @changes.get_or_insert(space_name(position), [])
     if @outage_hours_left > 0 {
       log.push(Change { at: now, state: :offline })
+      @sensors[position].stuck_under = none
+      continue
+    }
+
+    if @sensors[position].condition == :stuck {
+      log.push(Change { at: now, state: :occupied })
       continue
     }
 
@@ -189,14 +225,13 @@ fn Garage.read_sensors(edit self, now: Moment) {
   }
 }
 
-// If other bikes hold a sensor on for a whole trip and nothing shows that they do, the records are
-// exactly those of a bike that stayed. No survey could tell, so riders don't make such trips.
+// If a fault or other bikes hold a sensor on for a whole trip and nothing shows that, the records
+// are exactly those of a bike that stayed. No survey could tell, so riders don't make such trips.
 fn Garage.note_traces(edit self) {
   for position in 0..rack_size {
-    holders = @riders.filter(rider => rider.trips(position))
-    if holders.is_empty()
-        or holders.any(rider => rider.is_known_to_trip(position))
-        or @outage_hours_left > 0 {
+    if @last_reading(position) != :occupied
+        or @sensors[position].is_exposed
+        or @riders.any(rider => rider.is_known_to_trip(position)) {
       for edit rider in @riders { rider.untraced.retain(left => left != position) }
     }
   }
@@ -214,10 +249,23 @@ fn Garage.make_round(edit self, now: Moment) {
       rider.is_marked = true
       rider.was_ever_marked = true
     }
+
+    if @outage_hours_left == 0 and not @is_behind {
+      for other, edit sensor in @sensors { sensor.note_scan(rider.sticker, position - other) }
+    }
   }
 }
 
-fn Garage.listed(self, limit: Duration) -> List<Bike> {
+// A bike has been scanned `distance` spaces along. A near one might be a wide bike's other end.
+fn Sensor.note_scan(edit self, sticker: Str, distance: Int) {
+  if @condition != :stuck { return }
+  if distance == 0 and @stuck_under is none { @stuck_under = sticker }
+
+  has_left = if @stuck_under == sticker { distance.abs() > 2 } else { distance == 0 }
+  if has_left { @is_exposed = true }
+}
+
+fn Garage.findings(self, limit: Duration) -> List<Finding> {
   records = Records {
     window: Window { start: at(0s), recorded_until: @recorded_until, end: @now },
     aisles: [
@@ -227,14 +275,26 @@ fn Garage.listed(self, limit: Duration) -> List<Bike> {
     scans: @scans,
   }
 
-  survey.survey(records, Rules { ..rules, limit })
-    .flat_map(aisle => aisle.findings)
-    .filter_map(finding => if finding is :bike(bike) { some(bike) } else { none })
+  survey.survey(records, Rules { ..rules, limit }).flat_map(aisle => aisle.findings)
+}
+
+fn Garage.listed(self, limit: Duration) -> List<Bike> {
+  @findings(limit).filter_map(finding => if finding is :bike(bike) { some(bike) } else { none })
+}
+
+// Returns each sensor's listed fault, by position.
+fn Garage.listed_faults(self) -> List<Fault?> {
+  var found = List<Fault?>.filled(rack_size, none)
+  for finding in @findings(rules.limit) {
+    if finding is :sensor(name, fault) { found[position_of(name)] = fault }
+  }
+
+  found
 }
 
 // Whether a space has no bike of its own, and the records show whose bike trips its sensor.
 fn Garage.is_known_overhang(self, name: Str) -> Bool {
-  position = name[1..].to_int() else panic("not a space of ours")
+  position = position_of(name)
   not @riders.any(rider => rider.parked_at == position) and @riders.any(rider => {
     is_seen = rider.tripped_together.has(position) and rider.since < @recorded_until
     rider.trips(position) and (rider.is_marked or (rider.is_scanned and is_seen))
@@ -254,6 +314,10 @@ fn check_against_truth(garage: Garage) -> Int {
   expect bikes.all(bike => {
     bike.sticker is not none or not bike.spaces.all(name => garage.is_known_overhang(name))
   })
+
+  for position, fault in garage.listed_faults() {
+    if garage.sensors[position].is_exposed { expect fault is not none }
+  }
 
   var proved = 0
   for rider in garage.riders {
@@ -304,6 +368,7 @@ fn Garage.ends_with(self, trouble: Trouble) -> Bool {
     :three_spaces => parked.any(rider => rider.width == 3 and rider.is_scanned)
     :unmarked_wide =>
       parked.any(rider => rider.width > 1 and rider.is_scanned and not rider.is_marked)
+    :stuck_sensor => parked.any(rider => @sensors[rider.parked_at else 0].is_exposed)
   }
 }
 

@@ -92,6 +92,13 @@ fn scanned_bike(
     blind_spots.push(BlindSpot { until: now, doubt: :stuck_sensor })
   }
 
+  // The bike may have moved over from a stuck sensor, so its scans there can't start the count.
+  for part in run {
+    if part.name == place.name or not faults.is_stuck(part, spaces, index) { continue }
+    scan = part.scans.last_where(scan => scan.sticker == sticker) else continue
+    blind_spots.push(BlindSpot { until: scan.at + 1us, doubt: :stuck_sensor })
+  }
+
   if place.taken_over_at() is some(until) {
     blind_spots.push(BlindSpot { until, doubt: :scanned_late })
   }

@@ -293,3 +293,15 @@ test "a bike that was scanned in both spaces casts doubt on one that squeezes in
     [scan_of("w", "A1", 2 * day), scan_of("w", "A2", 2 * day + 9s), scan_of("x", "A2", 4 * day)],
   ) == "A1+A2 x wide_neighbor"
 }
+
+test "a wide bike may have moved over from a stuck sensor" {
+  expect listed(
+    [("A1", day, :occupied), ("A2", day, :occupied)],
+    [
+      scan_of("x", "A1", 2 * day),
+      scan_of("x", "street", 3 * day),
+      wide_scan("w", "A1", 4 * day),
+      wide_scan("w", "A2", 29 * day),
+    ],
+  ) == "A1+A2 w scanned_late, A1 stuck"
+}
