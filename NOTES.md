@@ -32,7 +32,8 @@
   space that isn't in the layout. Changes for such a space are ignored.
 - A bike is placed where its latest scan was made. Stickers and spaces are compared exactly.
 - An empty period isn't real if a bike was scanned there more than a flicker from both its ends. It
-  counts as an outage.
+  counts as an outage, and so do the others back to the sensor's last occupied reading that was
+  longer than a flicker, and on to its next.
 - Up to three neighboring spaces are one bike if no two hold different scanned bikes, and their
   sensors tripped within 30 seconds, or may have during an outage or before the records begin. So
   are spaces that were both occupied when the bike was marked wide, or was scanned in both within a
@@ -45,6 +46,7 @@
   records.
 - A sensor is suspect if it's offline or has never reported, read empty at the last scan in its
   space, stayed on while a scanned bike left, or flickered 20 times in the last day. Only the first
-  of these that applies is listed. One that stayed on proves nothing until it has read really empty,
-  and a wide bike's count doesn't start at a scan in its space.
+  of these that applies is listed. One that stayed on proves nothing until it has read really empty.
+- A wide bike's count starts after its last scan in another of its spaces, if that space's sensor is
+  stuck, or has had an outage or another wide neighbor since the scan.
 - A malformed record, a blank name or a space that's twice in the layout stops the whole list.

@@ -20,6 +20,7 @@ type Trouble =
   | three_spaces    // some wide bikes trip the sensors on both sides
   | unmarked_wide   // attendants mark a wide bike only now and then, or never
   | stuck_sensor    // a sensor stays on, whatever is there
+  | blind_sensor    // a sensor reads empty, whatever is there
 
 type Rider {
   sticker: Text,
@@ -48,10 +49,11 @@ fn Rider.is_known_to_trip(self, position: Int) -> Bool {
     and (@parked_at == position or @was_ever_marked or @tripped_together.has(position))
 }
 
-type Condition = working | stuck
+type Condition = working | stuck | blind
 
 type Sensor {
   condition: Condition = :working,
+  was_blind: Bool = false,    // and hasn't noticed a bike since
   is_exposed: Bool = false,   // the records show what's wrong with it
   stuck_under: Text? = none,  // the first bike scanned there since it stuck, or was last out
 }
@@ -65,6 +67,7 @@ type Garage {
   sensors: List<Sensor> = List.filled(rack_size, Sensor {}),
   changes: Map<Text, List<Change>> = Map(),
   scans: List<Scan> = [],
+  missed_last_scan: List<Bool> = List.filled(rack_size, false),  // by position
   outage_hours_left: Int = 0,
   is_behind: Bool = false,
 }
@@ -101,7 +104,10 @@ fn play(seed: u64, troubles: [Trouble]) -> Garage {
   // Any sensors that are on as the records begin may have come on together.
   for edit rider in garage.riders { rider.tripped_together = all_positions }
 
-  while garage.now < at(1h * hours) { garage.play_hour() }
+  // Until a round finds a bike on a blind sensor, the records are those of an empty space.
+  while garage.now < at(1h * hours) or garage.riders.any(rider => garage.is_overlooked(rider)) {
+    garage.play_hour()
+  }
 
   garage.recorded_until = garage.now
   if troubles.has(:lagging_server) { garage.fall_behind() }
@@ -110,9 +116,14 @@ fn play(seed: u64, troubles: [Trouble]) -> Garage {
   garage
 }
 
+fn Garage.is_overlooked(self, rider: Rider) -> Bool {
+  sensor = @sensors[rider.parked_at else return false]
+  sensor.condition == :blind and not sensor.is_exposed
+}
+
 fn Garage.play_hour(edit self) {
-  @move_bikes(@now)
   @break_and_mend_sensors()
+  @move_bikes(@now)
   @read_sensors(@now)
   @note_traces()
   if @now >= at(0s) and @rng.below(10) == 0 { @make_round(@now + 30m) }
@@ -137,12 +148,12 @@ fn Garage.fall_behind(edit self) {
 
 // Riders mostly come back to the same space, which is the hardest case. One may take a space as
 // another leaves it. A wide bike stays for a round, since until then nothing can tell that it's
-// wide.
+// wide, and so does a bike on a blind sensor.
 fn Garage.move_bikes(edit self, now: Moment) {
   for i in 0..@riders.size {
     rider = @riders[i]
     if rider.parked_at is some(position) {
-      may_leave = rider.is_scanned or rider.width == 1
+      may_leave = (rider.is_scanned or rider.width == 1) and not @is_overlooked(rider)
       if may_leave and @rng.below(rider.mean_stay) == 0 {
         @riders[i].parked_at = none
         @riders[i].untraced.push(position)
@@ -159,9 +170,8 @@ fn Garage.move_bikes(edit self, now: Moment) {
         is_marked: false,
       }
 
-      @riders[i].tripped_together = all_positions.filter(position => {
-        @last_reading(wanted) == :empty and @last_reading(position) == :empty
-      })
+      @riders[i].tripped_together =
+        all_positions.filter(position => { @is_seen_empty(wanted) and @is_seen_empty(position) })
     }
   }
 }
@@ -170,10 +180,15 @@ fn Garage.last_reading(self, position: Int) -> State? {
   @changes.get(space_name(position))?.last()?.state
 }
 
-// Coming back beside the old space, under a sensor that's already on, looks like a wide bike that
-// never moved.
+fn Garage.is_seen_empty(self, position: Int) -> Bool {
+  @last_reading(position) == :empty and not @sensors[position].was_blind
+}
+
+// Coming back beside the old space, under a sensor that's already on or is blind, looks like a wide
+// bike that never moved.
 fn Garage.would_seem_to_have_stayed(self, rider: Rider, wanted: Int) -> Bool {
-  @last_reading(wanted) == :occupied and rider.untraced.any(left => (left - wanted).abs() <= 2)
+  is_hidden = @last_reading(wanted) == :occupied or @sensors[wanted].was_blind
+  is_hidden and rider.untraced.any(left => (left - wanted).abs() <= 2)
 }
 
 fn Garage.break_and_mend_sensors(edit self) {
@@ -181,12 +196,18 @@ fn Garage.break_and_mend_sensors(edit self) {
 
   for position in 0..rack_size {
     match @sensors[position].condition {
-      :working => if @troubles.has(:stuck_sensor)
-          and @last_reading(position) == :occupied
-          and @rng.below(150) == 0 {
-        @sensors[position].condition = :stuck
+      :working => {
+        is_on = @last_reading(position) == :occupied
+        if @troubles.has(:stuck_sensor) and is_on and @rng.below(150) == 0 {
+          @sensors[position].condition = :stuck
+        } else if @troubles.has(:blind_sensor) and @rng.below(300) == 0 {
+          @sensors[position] = Sensor { condition: :blind, was_blind: true }
+        }
       }
       :stuck => if @rng.below(150) == 0 { @sensors[position] = Sensor {} }
+      :blind => if @sensors[position].is_exposed and @rng.below(50) == 0 {
+        @sensors[position] = Sensor { was_blind: true }
+      }
     }
   }
 }
@@ -211,7 +232,9 @@ fn Garage.read_sensors(edit self, now: Moment) {
       continue
     }
 
-    is_tripped = @riders.any(rider => rider.trips(position))
+    is_tripped =
+      @sensors[position].condition == :working and @riders.any(rider => rider.trips(position))
+    if is_tripped { @sensors[position].was_blind = false }
 
     state: State = if is_tripped { :occupied } else { :empty }
     log.push(Change { at: now, state })
@@ -250,7 +273,9 @@ fn Garage.make_round(edit self, now: Moment) {
       rider.was_ever_marked = true
     }
 
-    if @outage_hours_left == 0 and not @is_behind {
+    is_recorded = @outage_hours_left == 0 and not @is_behind
+    @missed_last_scan[position] = is_recorded and @sensors[position].condition == :blind
+    if is_recorded {
       for other, edit sensor in @sensors { sensor.note_scan(rider.sticker, position - other) }
     }
   }
@@ -258,6 +283,7 @@ fn Garage.make_round(edit self, now: Moment) {
 
 // A bike has been scanned `distance` spaces along. A near one might be a wide bike's other end.
 fn Sensor.note_scan(edit self, sticker: Str, distance: Int) {
+  if @condition == :blind and distance == 0 { @is_exposed = true }
   if @condition != :stuck { return }
   if distance == 0 and @stuck_under is none { @stuck_under = sticker }
 
@@ -316,7 +342,11 @@ fn check_against_truth(garage: Garage) -> Int {
   })
 
   for position, fault in garage.listed_faults() {
-    if garage.sensors[position].is_exposed { expect fault is not none }
+    sensor = garage.sensors[position]
+    if sensor.condition == :stuck and sensor.is_exposed { expect fault is not none }
+    if fault is not some(:offline(_)) {
+      expect (fault is some(:missed_bike(_))) == garage.missed_last_scan[position]
+    }
   }
 
   var proved = 0
@@ -368,7 +398,8 @@ fn Garage.ends_with(self, trouble: Trouble) -> Bool {
     :three_spaces => parked.any(rider => rider.width == 3 and rider.is_scanned)
     :unmarked_wide =>
       parked.any(rider => rider.width > 1 and rider.is_scanned and not rider.is_marked)
-    :stuck_sensor => parked.any(rider => @sensors[rider.parked_at else 0].is_exposed)
+    :stuck_sensor | :blind_sensor =>
+      parked.any(rider => @sensors[rider.parked_at else 0].is_exposed)
   }
 }
 

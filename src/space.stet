@@ -6,7 +6,7 @@ import ./timeline { Span }
 pub type Space {
   pub readonly name: Text,
   pub readonly reported: List<Span>,  // what the sensor said
-  pub readonly spans: List<Span>,     // the same, with an outage for each span that a scan refutes
+  pub readonly spans: List<Span>,     // the same, with an outage for each empty span that's false
   pub readonly scans: List<Scan>,     // oldest first
   pub readonly occupancies: List<Occupancy>,
   pub readonly current: Occupancy?,  // none if the space stands empty
@@ -24,10 +24,7 @@ pub fn Occupancy.includes(self, moment: Moment) -> Bool { (@start else moment) <
 
 pub fn Space.new(name: Str, take reported: List<Span>, index: ScanIndex, rules: Rules) -> Space {
   here = index.in_space(name)
-  spans = reported.map(span => {
-    if is_refuted(span, here, rules) { Span { ..span, state: :offline } } else { span }
-  })
-
+  spans = without_false_empties(reported, here, rules)
   occupancies = occupancies_of(spans, rules)
   current = if occupancies.last() is some(last) and last.end == spans.last()?.end {
     some(last)
@@ -44,6 +41,27 @@ pub fn Space.new(name: Str, take reported: List<Span>, index: ScanIndex, rules: 
     current,
     occupant: occupant_of(here, current, index),
   }
+}
+
+// A sensor that read empty under a bike may have been blind since its last steady reading, and may
+// be until its next. Otherwise a blip or an outage would make a real empty period of the rest.
+fn without_false_empties(reported: [Span], scans_here: [Scan], rules: Rules) -> List<Span> {
+  var spans = copy reported, first = 0, is_blind = false
+  for index, span in reported {
+    if span.is_steady(rules.flicker) {
+      first = index + 1
+      is_blind = false
+    } else if is_blind or is_refuted(span, scans_here, rules) {
+      for i in first..index + 1 {
+        if spans[i].state == :empty { spans[i].state = :offline }
+      }
+
+      first = index + 1
+      is_blind = true
+    }
+  }
+
+  spans
 }
 
 fn occupancies_of(spans: [Span], rules: Rules) -> List<Occupancy> {

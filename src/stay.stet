@@ -65,7 +65,7 @@ pub fn measure(evidence: Evidence, rules: Rules, now: Moment) -> Stay {
   }
 
   absent_at = last_seen_absent(evidence)
-  blind_spot = last_blind_spot(evidence, rules)
+  blind_spot = last_blind_spot(evidence.spans, evidence.blind_spots, rules)
   first_scan = evidence.sightings
     .filter(scan => is_unbroken_since(scan.at, absent_at, blind_spot))
     .min_by(scan => scan.at)
@@ -112,9 +112,10 @@ fn last_seen_absent(evidence: Evidence) -> Moment? {
   later(elsewhere.max_by(scan => scan.at)?.at, others.max_by(scan => scan.at)?.at)
 }
 
-fn last_blind_spot(evidence: Evidence, rules: Rules) -> BlindSpot? {
-  other = evidence.blind_spots.max_by(spot => spot.until)
-  gap = timeline.gaps(evidence.spans, rules.flicker).max_by(span => span.end) else return other
+// Returns the latest of `spots`, and of those that the sensor's own readings show.
+pub fn last_blind_spot(spans: [Span], spots: [BlindSpot], rules: Rules) -> BlindSpot? {
+  other = spots.max_by(spot => spot.until)
+  gap = timeline.gaps(spans, rules.flicker).max_by(span => span.end) else return other
   if other is some(spot) and spot.until > gap.end { return spot }
 
   BlindSpot { until: gap.end, doubt: if gap.state == :offline { :outage } else { :flickering } }

@@ -54,7 +54,7 @@ fn survey_rack(rack: [Space], index: ScanIndex, window: Window, rules: Rules) ->
     run = rack[first..end]
     spaces = run.map(place => place.name)
     bike = if run.find_where(place => place.occupant is not none) is some(offset) {
-      some(scanned_bike(rack, first + offset, run, index, rules, window.end))
+      some(scanned_bike(rack, first, end, first + offset, index, rules, window.end))
     } else {
       unscanned_bike(run, rules, window.end)
     }
@@ -73,39 +73,35 @@ fn survey_rack(rack: [Space], index: ScanIndex, window: Window, rules: Rules) ->
   findings
 }
 
-// Measures the occupant of the space at `position`, which stands in all of `run`.
+// Measures the occupant of the space at `position`, which stands in all those from `first` to
+// `end`.
 fn scanned_bike(
   rack: [Space],
+  first: Int,
+  end: Int,
   position: Int,
-  run: [Space],
   index: ScanIndex,
   rules: Rules,
   now: Moment,
 ) -> Bike {
   place = rack[position]
   sticker = place.occupant else panic("the caller found an occupant here")
+  run = rack[first..end]
   spaces = run.map(part => part.name)
   covers = run.map(part => Cover { space: part.name, since: part.current?.start })
 
   var blind_spots = List<BlindSpot>()
-  if faults.is_stuck(place, spaces, index) {
-    blind_spots.push(BlindSpot { until: now, doubt: :stuck_sensor })
-  }
-
-  // The bike may have moved over from a stuck sensor, so its scans there can't start the count.
-  for part in run {
-    if part.name == place.name or not faults.is_stuck(part, spaces, index) { continue }
-    scan = part.scans.last_where(scan => scan.sticker == sticker) else continue
-    blind_spots.push(BlindSpot { until: scan.at + 1us, doubt: :stuck_sensor })
+  for other in first..end {
+    spots = hidden_until(rack, other, sticker, spaces, index, rules, now)
+    if other == position {
+      blind_spots.append(spots)
+    } else if last_weak_scan(rack[other], sticker, spots, rules) is some(spot) {
+      blind_spots.push(spot)
+    }
   }
 
   if place.taken_over_at() is some(until) {
     blind_spots.push(BlindSpot { until, doubt: :scanned_late })
-  }
-
-  for side in [position - 1, position + 1] {
-    neighbor = rack.get(side) else continue
-    blind_spots.append(wide.blind_spots(place, neighbor, index, rules))
   }
 
   evidence = Evidence {
@@ -118,6 +114,37 @@ fn scanned_bike(
   }
 
   Bike { spaces, sticker, stay: stay.measure(evidence, rules, now) }
+}
+
+// Returns what could have held the sensor at `position` on while this bike was away.
+fn hidden_until(
+  rack: [Space],
+  position: Int,
+  sticker: Str,
+  covers: [Text],
+  index: ScanIndex,
+  rules: Rules,
+  now: Moment,
+) -> List<BlindSpot> {
+  var spots = List<BlindSpot>()
+  if faults.is_stuck(rack[position], covers, index) {
+    spots.push(BlindSpot { until: now, doubt: :stuck_sensor })
+  }
+
+  for side in [position - 1, position + 1] {
+    neighbor = rack.get(side) else continue
+    spots.append(wide.blind_spots(rack[position], neighbor, sticker, index, rules))
+  }
+
+  spots
+}
+
+// A scan in a wide bike's other space can't start the count if that sensor has had a blind spot
+// since. The bike may have stood there, and moved over unnoticed.
+fn last_weak_scan(part: Space, sticker: Str, spots: [BlindSpot], rules: Rules) -> BlindSpot? {
+  spot = try stay.last_blind_spot(part.spans, spots, rules)
+  scan = try part.scans.last_where(scan => scan.sticker == sticker and scan.at < spot.until)
+  BlindSpot { ..spot, until: scan.at + 1us }
 }
 
 // Whatever was last scanned in these spaces has gone, so this bike came after that.

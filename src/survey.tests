@@ -106,6 +106,22 @@ test "a sensor that reads empty under a bike neither clears it nor proves it" {
     == "A1 x outage, A1 missed a bike"
 }
 
+test "a blip or an outage doesn't clear a bike that its sensor misses" {
+  (state, length) = each((State.occupied, 9s), (State.offline, 1h))
+  start = each(10, 25) * day
+  expect listed(
+    [("A1", start, state), ("A1", start + length, :empty)],
+    [scan_of("x", "A1", 20 * day)],
+  ) == "A1 x outage, A1 missed a bike"
+}
+
+test "a sensor that missed a bike is trusted again once it has read steadily" {
+  expect listed(
+    [("A1", 3 * day, :occupied), ("A1", 3 * day + 3m, :empty)],
+    [scan_of("x", "A1", 2 * day)],
+  ) == "A1 missed a bike"
+}
+
 test "a scan just after the bike left is put down to the clocks" {
   expect listed(
     [("A1", day, :occupied), ("A1", 2 * day, :empty)],
@@ -304,4 +320,18 @@ test "a wide bike may have moved over from a stuck sensor" {
       wide_scan("w", "A2", 29 * day),
     ],
   ) == "A1+A2 w scanned_late, A1 stuck"
+}
+
+test "a bike may have moved over from a sensor that missed it" {
+  expect listed(
+    [("A2", day, :occupied), ("A1", 25 * day, :occupied)],
+    [scan_of("x", "A1", 2 * day), scan_of("x", "A2", 29 * day)],
+  ) == "A1+A2 x scanned_late, A1 missed a bike"
+}
+
+test "a bike may have moved over from a sensor that a wide neighbor held on" {
+  expect listed(
+    [("A1", day, :occupied), ("A2", day, :occupied), ("A3", 5 * day, :occupied)],
+    [scan_of("x", "A2", 2 * day), wide_scan("w", "A3", 6 * day), scan_of("x", "A1", 29 * day)],
+  ) == "A1+A2 x scanned_late, A3 w overdue"
 }

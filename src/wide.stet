@@ -87,11 +87,12 @@ fn may_have_begun(occupancy: Occupancy, earliest: Moment?, latest: Moment) -> Bo
   true
 }
 
-// Returns the times until which other bikes in `neighbor` may have held the sensor of `place` on.
-// A neighbor that has since left still counts, since the trips that it hid stay hidden.
+// Returns the times until which bikes in `neighbor`, other than `sticker`, may have held the sensor
+// of `place` on. One that has since left still counts, since the trips that it hid stay hidden.
 pub fn blind_spots(
   place: Space,
   neighbor: Space,
+  sticker: Str,
   index: ScanIndex,
   rules: Rules,
 ) -> List<BlindSpot> {
@@ -102,7 +103,7 @@ pub fn blind_spots(
 
     is_together = began_together(place, here, neighbor, beside)
     for scan in neighbor.scans_in(beside) {
-      if scan.sticker == place.occupant { continue }
+      if scan.sticker == sticker { continue }
 
       // A bike is no narrower on the rounds when the attendant forgets the mark.
       is_wide = index.was_marked_wide(scan.sticker) or was_also_in(scan, place, index, rules)
