@@ -39,6 +39,8 @@
   are spaces that were both occupied when the bike was marked wide, or was scanned in both within a
   flicker, even if its own sensor was out. Of four such spaces, a scanned bike keeps the one after
   its own.
+- If a wide bike is within the limit, but a sensor that it reaches has been on for longer with no
+  scan there, that space is listed as a `?`.
 - If sensors that tripped together hold different bikes, each is doubtful until the other has left
   or been seen elsewhere, and its count starts at the next scan. A bike that any scan in the records
   marked wide does the same to both its neighbors, and so does one that was scanned in a neighbor's

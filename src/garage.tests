@@ -21,6 +21,7 @@ type Trouble =
   | unmarked_wide   // attendants mark a wide bike only now and then, or never
   | stuck_sensor    // a sensor stays on, whatever is there
   | blind_sensor    // a sensor reads empty, whatever is there
+  | lost_sticker    // some bikes can't be scanned
 
 type Rider {
   sticker: Text,
@@ -28,6 +29,7 @@ type Rider {
   width: Int,  // with 2 it also trips the next space's sensor, and with 3 the one before too
   mean_stay: Int,  // in hours
   marks_in_four: Int,  // how many of its scans are marked wide
+  has_sticker: Bool,
   parked_at: Int? = none,
   since: Moment = at(0s),
   untraced: List<Int> = [],  // the spaces that it left with no sign so far that it did
@@ -84,12 +86,14 @@ fn play(seed: u64, troubles: [Trouble]) -> Garage {
     if troubles.has(:three_spaces) and garage.rng.below(4) == 0 { width = 3 }
     mean_stay = [4, 12, 60, 400][garage.rng.below(4)]
     marks_in_four = if troubles.has(:unmarked_wide) { garage.rng.below(2) } else { 4 }
+    has_sticker = not (troubles.has(:lost_sticker) and width == 1 and garage.rng.below(3) == 0)
     garage.riders.push(Rider {
       sticker: "bike-{number}",
       favorite,
       width,
       mean_stay,
       marks_in_four,
+      has_sticker,
     })
   }
 
@@ -161,6 +165,7 @@ fn Garage.move_bikes(edit self, now: Moment) {
     } else if @rng.below(4) == 0 {
       wanted = if @rng.below(5) == 0 { @rng.below(rack_size) } else { rider.favorite }
       if @riders.any(other => other.parked_at == wanted) { continue }
+      if not rider.has_sticker and @sensors[wanted].condition == :blind { continue }
       if @would_seem_to_have_stayed(rider, wanted) { continue }
       @riders[i] = Rider {
         ..rider,
@@ -184,11 +189,14 @@ fn Garage.is_seen_empty(self, position: Int) -> Bool {
   @last_reading(position) == :empty and not @sensors[position].was_blind
 }
 
-// Coming back beside the old space, under a sensor that's already on or is blind, looks like a wide
-// bike that never moved.
+// Coming back beside the old space, under a sensor that's already on or next to one that's blind,
+// looks like a wide bike that never moved.
 fn Garage.would_seem_to_have_stayed(self, rider: Rider, wanted: Int) -> Bool {
-  is_hidden = @last_reading(wanted) == :occupied or @sensors[wanted].was_blind
-  is_hidden and rider.untraced.any(left => (left - wanted).abs() <= 2)
+  rider.untraced.any(left => {
+    between = @sensors[min(left, wanted)..max(left, wanted) + 1]
+    (left - wanted).abs() <= 2
+      and (@last_reading(wanted) == :occupied or between.any(sensor => sensor.was_blind))
+  })
 }
 
 fn Garage.break_and_mend_sensors(edit self) {
@@ -198,9 +206,12 @@ fn Garage.break_and_mend_sensors(edit self) {
     match @sensors[position].condition {
       :working => {
         is_on = @last_reading(position) == :occupied
+
+        // Nothing would ever be recorded of a bike with no sticker on a blind sensor.
+        can_be_exposed = @riders.all(rider => rider.has_sticker or rider.parked_at != position)
         if @troubles.has(:stuck_sensor) and is_on and @rng.below(150) == 0 {
           @sensors[position].condition = :stuck
-        } else if @troubles.has(:blind_sensor) and @rng.below(300) == 0 {
+        } else if @troubles.has(:blind_sensor) and can_be_exposed and @rng.below(300) == 0 {
           @sensors[position] = Sensor { condition: :blind, was_blind: true }
         }
       }
@@ -263,7 +274,7 @@ fn Garage.note_traces(edit self) {
 fn Garage.make_round(edit self, now: Moment) {
   for edit rider in @riders {
     position = rider.parked_at else continue
-    if @rng.below(10) == 0 { continue }
+    if not rider.has_sticker or @rng.below(10) == 0 { continue }
 
     is_wide = rider.width > 1 and (rider.marks_in_four == 4 or @rng.below(4) < rider.marks_in_four)
     @scans.push(Scan { sticker: rider.sticker, space: space_name(position), at: now, is_wide })
@@ -352,6 +363,12 @@ fn check_against_truth(garage: Garage) -> Int {
   var proved = 0
   for rider in garage.riders {
     position = rider.parked_at else continue
+
+    // Scanned or not, a bike that's over the limit has an attendant sent to its space.
+    if now - rider.since > rules.limit {
+      expect garage.listed(rules.limit).any(bike => bike.spaces.has(space_name(position)))
+    }
+
     entry = bikes.first_where(
       bike => bike.sticker == rider.sticker and bike.spaces.has(space_name(position))
     )
@@ -396,6 +413,7 @@ fn Garage.ends_with(self, trouble: Trouble) -> Bool {
     :old_bikes => parked.any(rider => rider.since < at(0s))
     :lagging_server => parked.any(rider => rider.since >= @recorded_until)
     :three_spaces => parked.any(rider => rider.width == 3 and rider.is_scanned)
+    :lost_sticker => parked.any(rider => not rider.has_sticker and @now - rider.since > rules.limit)
     :unmarked_wide =>
       parked.any(rider => rider.width > 1 and rider.is_scanned and not rider.is_marked)
     :stuck_sensor | :blind_sensor =>

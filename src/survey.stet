@@ -53,14 +53,8 @@ fn survey_rack(rack: [Space], index: ScanIndex, window: Window, rules: Rules) ->
   for (first, end) in wide.runs(rack, index, rules) {
     run = rack[first..end]
     spaces = run.map(place => place.name)
-    bike = if run.find_where(place => place.occupant is not none) is some(offset) {
-      some(scanned_bike(rack, first, end, first + offset, index, rules, window.end))
-    } else {
-      unscanned_bike(run, rules, window.end)
-    }
-
-    if bike is some(found) and found.stay.verdict(rules.limit) != :within_limit {
-      findings.push(:bike(found))
+    if bike_to_list(rack, first, end, index, rules, window.end) is some(bike) {
+      findings.push(:bike(bike))
     }
 
     for place in run {
@@ -71,6 +65,26 @@ fn survey_rack(rack: [Space], index: ScanIndex, window: Window, rules: Rules) ->
   }
 
   findings
+}
+
+// Returns the bike in the spaces from `first` to `end`, if it may be over the limit.
+fn bike_to_list(
+  rack: [Space],
+  first: Int,
+  end: Int,
+  index: ScanIndex,
+  rules: Rules,
+  now: Moment,
+) -> Bike? {
+  run = rack[first..end]
+  if run.find_where(place => place.occupant is not none) is some(offset) {
+    scanned = scanned_bike(rack, first, end, first + offset, index, rules, now)
+    if scanned.stay.verdict(rules.limit) != :within_limit { return scanned }
+  }
+
+  // A wide bike that came lately doesn't explain a sensor that has been on for longer.
+  unscanned = try unscanned_bike(run, rules, now)
+  if unscanned.stay.verdict(rules.limit) != :within_limit { unscanned } else { none }
 }
 
 // Measures the occupant of the space at `position`, which stands in all those from `first` to
@@ -147,12 +161,18 @@ fn last_weak_scan(part: Space, sticker: Str, spots: [BlindSpot], rules: Rules) -
   BlindSpot { ..spot, until: scan.at + 1us }
 }
 
-// Whatever was last scanned in these spaces has gone, so this bike came after that.
+// Measures what's in the spaces that have no occupant. Whatever was last scanned in them has gone,
+// so this bike came after that.
 fn unscanned_bike(run: [Space], rules: Rules, now: Moment) -> Bike? {
-  if not run.any(place => place.is_tripped()) { return none }
+  if not run.any(place => place.occupant is none and place.is_tripped()) { return none }
 
-  stays = run.map(place => stay.longest_stay(place.spans, place.scans.last()?.at, rules, now))
+  var spaces = List<Text>(), stays = List<Duration?>()
+  for place in run {
+    if place.occupant is not none { continue }
+    spaces.push(place.name)
+    stays.push(stay.longest_stay(place.spans, place.scans.last()?.at, rules, now))
+  }
+
   longest = try stays.max_by(length => length else forever)
-  spaces = run.map(place => place.name)
   Bike { spaces, sticker: none, stay: Stay { shortest: 0s, longest, doubt: :unscanned } }
 }

@@ -335,3 +335,10 @@ test "a bike may have moved over from a sensor that a wide neighbor held on" {
     [scan_of("x", "A2", 2 * day), wide_scan("w", "A3", 6 * day), scan_of("x", "A1", 29 * day)],
   ) == "A1+A2 x scanned_late, A3 w overdue"
 }
+
+test "a wide bike that came lately doesn't hide an unscanned one that has stood for long" {
+  expect listed(
+    [("A2", day, :occupied), ("A1", 29 * day, :occupied)],
+    [wide_scan("w", "A1", 29 * day + 1h)],
+  ) == "A2 ? unscanned"
+}
