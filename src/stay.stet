@@ -49,15 +49,27 @@ pub fn measure(evidence: Evidence, rules: Rules, now: Moment) -> Stay {
   // Some scan of the bike is at least that old, and nothing since then suggests a trip.
   claim if result.shortest > 0s {
     any scan in evidence.sightings {
-      is_undisturbed_since(evidence, scan.at, rules) and any span in evidence.spans {
-        span.state == :occupied and result.shortest <= span.end - scan.at
-      }
+      is_undisturbed_since(evidence, scan.at, rules)
+        and has_no_break_since(evidence.spans, scan.at, rules)
+        and any span in evidence.spans {
+          span.state == :occupied and result.shortest <= span.end - scan.at
+        }
     }
   }
 
   // A bike that never left gets the whole count, however many lone flickers there were.
   claim every scan in evidence.sightings {
     if has_only_flickered_since(evidence, scan.at, rules) {
+      every span in evidence.spans {
+        if span.state == :occupied { result.shortest >= span.end - scan.at }
+      }
+    }
+  }
+
+  // So it does through bursts of flickers that add up to no more than one.
+  claim every scan in evidence.sightings {
+    if is_uncontested_since(evidence, scan.at)
+        and has_no_break_since(evidence.spans, scan.at, rules) {
       every span in evidence.spans {
         if span.state == :occupied { result.shortest >= span.end - scan.at }
       }
@@ -152,6 +164,12 @@ spec fn is_uncontested_since(evidence: Evidence, start: Moment) -> Bool {
 spec fn is_undisturbed_since(evidence: Evidence, start: Moment, rules: Rules) -> Bool {
   is_uncontested_since(evidence, start) and every span in evidence.spans {
     span.end <= start or span.state == :occupied or span.end - span.start <= rules.flicker
+  }
+}
+
+pub spec fn has_no_break_since(spans: [Span], start: Moment, rules: Rules) -> Bool {
+  every i in 0..spans.size {
+    spans[i].end <= start or not timeline.ends_break(spans, i, rules.flicker)
   }
 }
 

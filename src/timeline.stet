@@ -67,13 +67,35 @@ pub fn gaps(spans: [Span], flicker: Duration) -> List<Span> {
     any i in 0..spans.size { spans[i] == gap and not is_harmless(spans, i, flicker) }
   }
 
+  // Flickers are a gap exactly when they add up to more than one.
+  claim every i in 0..spans.size {
+    if ends_break(spans, i, flicker) { result.has(spans[i]) }
+  }
+
+  claim every gap in result {
+    any i in 0..spans.size { spans[i] == gap and ends_break(spans, i, flicker) }
+  }
+
   var found = List<Span>(), unconfirmed = 0s
+  spec var since = 0
   for index, span in spans {
+    invariant 0 <= since <= index and (since == 0 or spans[since - 1].is_steady(flicker))
+    invariant every i in since..index { not spans[i].is_steady(flicker) }
+    invariant unconfirmed == time_off(spans, since, index)
+    invariant every i in 0..index {
+      if ends_break(spans, i, flicker) { found.has(spans[i]) }
+    }
+
+    invariant every gap in found {
+      any i in 0..index { spans[i] == gap and ends_break(spans, i, flicker) }
+    }
+
     invariant unconfirmed >= 0s
     invariant if index == 0 or spans[index - 1].is_steady(flicker) { unconfirmed == 0s }
 
     if span.is_steady(flicker) {
       unconfirmed = 0s
+      spec since = index + 1
     } else if span.state != :occupied {
       unconfirmed += span.length()
       if unconfirmed > flicker { found.push(span) }
@@ -92,4 +114,24 @@ pub spec fn is_harmless(spans: [Span], index: Int, flicker: Duration) -> Bool {
   if index == 0 { return true }
   before = spans[index - 1]
   before.state == :occupied and before.end - before.start > flicker
+}
+
+// Whether the span at `last` ends a stretch in which the sensor was empty or out for more than a
+// flicker in all, and never read occupied for longer than one.
+pub spec fn ends_break(spans: [Span], last: Int, flicker: Duration) -> Bool {
+  0 <= last < spans.size and spans[last].state != :occupied and any first in 0..last + 1 {
+    time_off(spans, first, last + 1) > flicker and every i in first..last + 1 {
+      spans[i].state != :occupied or spans[i].end - spans[i].start <= flicker
+    }
+  }
+}
+
+// How long the spans from `first` to before `end` are empty or offline.
+pub spec fn time_off(spans: [Span], first: Int, end: Int) -> Duration {
+  claim result >= 0s
+  decreases end
+
+  if not (0 <= first < end <= spans.size) { return 0s }
+  span = spans[end - 1]
+  time_off(spans, first, end - 1) + if span.state == :occupied { 0s } else { span.end - span.start }
 }
