@@ -76,6 +76,15 @@ pub fn measure(evidence: Evidence, rules: Rules, now: Moment) -> Stay {
     }
   }
 
+  // The longest stay reaches back to the last sign that the bike wasn't there, and no further.
+  claim every moment: Moment {
+    if is_absent_at(evidence, moment, rules) {
+      result.longest is some(longest) and longest <= now - moment
+    }
+  }
+
+  claim if result.longest is some(longest) { is_absent_at(evidence, now - longest, rules) }
+
   absent_at = last_seen_absent(evidence)
   blind_spot = last_blind_spot(evidence.spans, evidence.blind_spots, rules)
   first_scan = evidence.sightings
@@ -106,6 +115,11 @@ pub fn longest_stay(spans: [Span], absent_at: Moment?, rules: Rules, now: Moment
     if span.state == :empty and span.end - span.start > rules.flicker {
       result is some(longest) and longest <= now - span.end
     }
+  }
+
+  // Nothing else cuts it short, which could drop a doubtful bike from the list.
+  claim if result is some(longest) {
+    absent_at == now - longest or was_emptied_until(spans, now - longest, rules)
   }
 
   emptied = spans.filter(span => span.is_real_empty(rules.flicker)).max_by(span => span.end)
@@ -151,6 +165,19 @@ spec fn is_in_place(evidence: Evidence, scan: Scan) -> Bool {
   any cover in evidence.covers {
     cover.space == scan.space and not (cover.since is some(since) and scan.at < since)
   }
+}
+
+// Whether an empty period that was longer than a flicker ended at `moment`.
+pub spec fn was_emptied_until(spans: [Span], moment: Moment, rules: Rules) -> Bool {
+  any span in spans {
+    span.state == :empty and span.end - span.start > rules.flicker and span.end == moment
+  }
+}
+
+spec fn is_absent_at(evidence: Evidence, moment: Moment, rules: Rules) -> Bool {
+  was_emptied_until(evidence.spans, moment, rules)
+    or (any scan in evidence.sightings { scan.at == moment and not is_in_place(evidence, scan) })
+    or any scan in evidence.scans_here { scan.at == moment and scan.sticker != evidence.sticker }
 }
 
 // From `start` on, the bike wasn't scanned elsewhere, no other was scanned in its space, and there
