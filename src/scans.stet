@@ -15,12 +15,31 @@ pub type ScanIndex {
 }
 
 pub fn ScanIndex.new(scans: [Scan]) -> ScanIndex {
+  claim result.is_index_of(scans)
+
   sorted = scans.sorted_by(scan => scan.at)
-  ScanIndex {
+  prove is_oldest_first(sorted)
+  prove every scan in scans { sorted.has(scan) }
+  prove every scan in sorted { scans.has(scan) }
+  index = ScanIndex {
     by_sticker: sorted.group_by(scan => scan.sticker),
     by_space: sorted.group_by(scan => scan.space),
     marked_wide: Set.of(scans.filter(scan => scan.is_wide).map(scan => scan.sticker)),
   }
+
+  prove every sticker: Text {
+    index.of_bike(sticker) == sorted.filter(scan => scan.sticker == sticker)
+  }
+
+  prove every name: Text {
+    index.in_space(name) == sorted.filter(scan => scan.space == name)
+  }
+
+  prove every sticker: Text { is_oldest_first(index.of_bike(sticker)) }
+  prove every name: Text { is_oldest_first(index.in_space(name)) }
+  prove every scan in sorted { index.of_bike(scan.sticker).has(scan) }
+  prove every scan in sorted { index.in_space(scan.space).has(scan) }
+  index
 }
 
 pub fn ScanIndex.of_bike(self, sticker: Str) -> [Scan] {
@@ -42,4 +61,32 @@ pub fn ScanIndex.was_marked_wide(self, sticker: Str) -> Bool { @marked_wide.has(
 pub fn during(scans: [Scan], start: Moment, end: Moment) -> [Scan] {
   rest = scans[scans.partition_point(scan => scan.at < start)..]
   rest[..rest.partition_point(scan => scan.at <= end)]
+}
+
+// ## Terms for the claims
+
+// Whether each scan can be looked up by its sticker and by its space, and nothing else can.
+pub spec fn ScanIndex.is_index_of(self, scans: [Scan]) -> Bool {
+  (every scan in scans {
+    @of_bike(scan.sticker).has(scan) and @in_space(scan.space).has(scan)
+  })
+    and (every sticker: Text {
+      is_oldest_first(@of_bike(sticker))
+        and every scan in @of_bike(sticker) { scans.has(scan) and scan.sticker == sticker }
+    })
+    and every name: Text {
+      is_oldest_first(@in_space(name))
+        and every scan in @in_space(name) { scans.has(scan) and scan.space == name }
+    }
+}
+
+pub spec fn is_oldest_first(scans: [Scan]) -> Bool {
+  every j in 0..scans.size {
+    every i in 0..j { scans[i].at <= scans[j].at }
+  }
+}
+
+// Where a bike was last scanned. It's blank for one that never was.
+pub spec fn ScanIndex.last_space(self, sticker: Str) -> Text {
+  @of_bike(sticker).last()?.space else ""
 }

@@ -24,20 +24,47 @@ pub RepeatedSpace is Shown {
 }
 
 pub fn Sensors.garage(self) -> Garage {
+  claim if succeeds { survey.has_each_space_once(result.aisles) }
+
   reply = @api.get_json<GarageReply>("/garage")
   aisles = reply.aisles.map(aisle => Aisle {
     name: aisle.name,
     racks: aisle.racks.map(rack => rack.map(name => "{name}")),
   })
 
-  // A space that was named twice would have its bike listed twice.
-  var seen = Set<Text>()
-  for name in aisles.flat_map(aisle => aisle.racks.flat_map(rack => rack)) {
-    if seen.has(name) { fail RepeatedSpace { name } }
-    seen.add(name)
-  }
-
+  refuse_repeats(aisles)
   Garage { recorded_until: reply.recorded_until, aisles }
+}
+
+// A space that was named twice would have its bike listed twice.
+fn refuse_repeats(aisles: [Aisle]) {
+  claim if succeeds { survey.has_each_space_once(aisles) }
+
+  var seen = Set<Text>()
+  for i, aisle in aisles {
+    invariant every other: Text {
+      survey.times_named(aisles[..i], other) == if seen.has(other) { 1 } else { 0 }
+    }
+
+    for j, rack in aisle.racks {
+      invariant every other: Text {
+        survey.times_named(aisles[..i], other) + survey.times_in_racks(aisle.racks[..j], other)
+          == if seen.has(other) { 1 } else { 0 }
+      }
+
+      for k, name in rack {
+        invariant every other: Text {
+          survey.times_named(aisles[..i], other)
+              + survey.times_in_racks(aisle.racks[..j], other)
+              + rack[..k].count(one => one == other)
+            == if seen.has(other) { 1 } else { 0 }
+        }
+
+        if seen.has(name) { fail RepeatedSpace { name } }
+        seen.add(name)
+      }
+    }
+  }
 }
 
 // Returns each space's changes in the window, and its last one before that.

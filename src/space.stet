@@ -23,6 +23,11 @@ pub data Occupancy {
 pub fn Occupancy.includes(self, moment: Moment) -> Bool { (@start else moment) <= moment <= @end }
 
 pub fn Space.new(name: Str, take reported: List<Span>, index: ScanIndex, rules: Rules) -> Space {
+  claim result.name == name
+  claim if every scan in index.in_space(name) { scan.space == name } {
+    result.is_where_last_scanned(index)
+  }
+
   here = index.in_space(name)
   spans = without_false_empties(reported, here, rules)
   occupancies = occupancies_of(spans, rules)
@@ -117,4 +122,10 @@ pub fn Space.taken_over_at(self) -> Moment? {
 pub fn Space.is_tripped(self) -> Bool {
   occupancy = @current else return false
   @spans.any(span => span.state == :occupied and occupancy.includes(span.start))
+}
+
+// ## Terms for the claims
+
+pub spec fn Space.is_where_last_scanned(self, index: ScanIndex) -> Bool {
+  if @occupant is some(sticker) { index.last_space(sticker) == @name } else { true }
 }

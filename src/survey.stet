@@ -29,17 +29,42 @@ pub data AisleFindings { aisle: Text, findings: List<Finding> }
 
 // Returns the findings in walking order, and leaves out the aisles that have none.
 pub fn survey(records: Records, rules: Rules) -> List<AisleFindings> {
+  proved require has_each_space_once(records.aisles)
+
+  // Each bike appears once, whether it's known by its sticker or only by its spaces.
+  claim every sticker: Text {
+    result.sum(aisle => rows_with_sticker(aisle.findings, sticker)) <= 1
+  }
+
+  claim every name: Text {
+    result.sum(aisle => rows_with_space(aisle.findings, name)) <= 1
+  }
+
   index = ScanIndex(records.scans)
   var walk = List<AisleFindings>()
-  for aisle in records.aisles {
-    var findings = List<Finding>()
-    for names in aisle.racks {
-      rack = names.map(name => {
-        spans = timeline.spans_of(records.changes.get(name) else [], records.window)
-        Space(name, spans, index, rules)
-      })
+  for aisle_number, aisle in records.aisles {
+    invariant every name: Text {
+      walk.sum(done => rows_with_space(done.findings, name))
+        <= times_named(records.aisles[..aisle_number], name)
+    }
 
-      findings.append(survey_rack(rack, index, records.window, rules))
+    invariant every sticker: Text {
+      walk.sum(done => rows_with_sticker(done.findings, sticker))
+        <= times_named(records.aisles[..aisle_number], index.last_space(sticker))
+    }
+
+    var findings = List<Finding>()
+    for rack_number, names in aisle.racks {
+      invariant every name: Text {
+        rows_with_space(findings, name) <= times_in_racks(aisle.racks[..rack_number], name)
+      }
+
+      invariant every sticker: Text {
+        rows_with_sticker(findings, sticker)
+          <= times_in_racks(aisle.racks[..rack_number], index.last_space(sticker))
+      }
+
+      findings.append(survey_rack(names, records, index, rules))
     }
 
     if not findings.is_empty() { walk.push(AisleFindings { aisle: aisle.name, findings }) }
@@ -48,16 +73,62 @@ pub fn survey(records: Records, rules: Rules) -> List<AisleFindings> {
   walk
 }
 
-fn survey_rack(rack: [Space], index: ScanIndex, window: Window, rules: Rules) -> List<Finding> {
+fn survey_rack(names: [Text], records: Records, index: ScanIndex, rules: Rules) -> List<Finding> {
+  proved require index.is_index_of(records.scans)
+  claim every name: Text {
+    rows_with_space(result, name) <= names.count(other => other == name)
+  }
+
+  claim every sticker: Text {
+    rows_with_sticker(result, sticker) <= names.count(other => other == index.last_space(sticker))
+  }
+
+  window = records.window
+  rack = names.map(name => {
+    spans = timeline.spans_of(records.changes.get(name) else [], window)
+    Space(name, spans, index, rules)
+  })
+
+  prove rack.size == names.size
+  prove every i in 0..rack.size {
+    rack[i].name == names[i] and rack[i].is_where_last_scanned(index)
+  }
+
+  prove rack.map(place => place.name) == names
+
   var findings = List<Finding>()
-  for (first, end) in wide.runs(rack, index, rules) {
+  runs = wide.runs(rack, index, rules)
+  for number, (first, end) in runs {
+    invariant every name: Text {
+      rows_with_space(findings, name)
+        <= names[..wide.run_start(runs, number)].count(other => other == name)
+    }
+
+    invariant every sticker: Text {
+      rows_with_sticker(findings, sticker) <= rows_with_space(findings, index.last_space(sticker))
+    }
+
     run = rack[first..end]
     spaces = run.map(place => place.name)
+    prove spaces == names[first..end]
     if bike_to_list(rack, first, end, index, rules, window.end) is some(bike) {
+      prove every name: Text {
+        bike.spaces.count(other => other == name) <= spaces.count(other => other == name)
+      }
+
       findings.push(:bike(bike))
     }
 
+    spec before = findings
     for place in run {
+      invariant every name: Text {
+        rows_with_space(findings, name) == rows_with_space(before, name)
+      }
+
+      invariant every sticker: Text {
+        rows_with_sticker(findings, sticker) == rows_with_sticker(before, sticker)
+      }
+
       if faults.fault_of(place, spaces, index, window, rules) is some(fault) {
         findings.push(:sensor(place.name, fault))
       }
@@ -76,6 +147,13 @@ fn bike_to_list(
   rules: Rules,
   now: Moment,
 ) -> Bike? {
+  proved require 0 <= first < end <= rack.size
+  proved require every place in rack { place.is_where_last_scanned(index) }
+  claim if result is some(bike) { is_among(bike.spaces, rack[first..end]) }
+  claim if result is some(bike) and bike.sticker is some(sticker) {
+    bike.spaces.has(index.last_space(sticker))
+  }
+
   run = rack[first..end]
   if run.find_where(place => place.occupant is not none) is some(offset) {
     scanned = scanned_bike(rack, first, end, first + offset, index, rules, now)
@@ -98,6 +176,10 @@ fn scanned_bike(
   rules: Rules,
   now: Moment,
 ) -> Bike {
+  proved require 0 <= first <= position < end <= rack.size
+  claim result.sticker == rack[position].occupant
+  claim result.spaces == rack[first..end].map(part => part.name)
+
   place = rack[position]
   sticker = place.occupant else panic("the caller found an occupant here")
   run = rack[first..end]
@@ -164,10 +246,14 @@ fn last_weak_scan(part: Space, sticker: Str, spots: [BlindSpot], rules: Rules) -
 // Measures what's in the spaces that have no occupant. Whatever was last scanned in them has gone,
 // so this bike came after that.
 fn unscanned_bike(run: [Space], rules: Rules, now: Moment) -> Bike? {
+  claim if result is some(bike) { bike.sticker is none and is_among(bike.spaces, run) }
+
   if not run.any(place => place.occupant is none and place.is_tripped()) { return none }
 
   var spaces = List<Text>(), stays = List<Duration?>()
-  for place in run {
+  for number, place in run {
+    invariant is_among(spaces, run[..number])
+
     if place.occupant is not none { continue }
     spaces.push(place.name)
     stays.push(stay.longest_stay(place.spans, place.scans.last()?.at, rules, now))
@@ -175,4 +261,37 @@ fn unscanned_bike(run: [Space], rules: Rules, now: Moment) -> Bike? {
 
   longest = try stays.max_by(length => length else forever)
   Bike { spaces, sticker: none, stay: Stay { shortest: 0s, longest, doubt: :unscanned } }
+}
+
+// ## Terms for the claims
+
+pub spec fn has_each_space_once(aisles: [Aisle]) -> Bool {
+  every name: Text { times_named(aisles, name) <= 1 }
+}
+
+pub spec fn times_named(aisles: [Aisle], name: Str) -> Int {
+  aisles.sum(aisle => times_in_racks(aisle.racks, name))
+}
+
+pub spec fn times_in_racks(racks: [List<Text>], name: Str) -> Int {
+  racks.sum(names => names.count(other => other == name))
+}
+
+spec fn rows_with_sticker(findings: [Finding], sticker: Str) -> Int {
+  findings.count(finding => finding is :bike(bike) and bike.sticker == sticker)
+}
+
+// A row that named a space twice would count twice.
+spec fn rows_with_space(findings: [Finding], name: Str) -> Int {
+  findings.sum(finding => if finding is :bike(bike) {
+    bike.spaces.count(other => other == name)
+  } else {
+    0
+  })
+}
+
+spec fn is_among(names: [Text], run: [Space]) -> Bool {
+  every name: Text {
+    names.count(other => other == name) <= run.count(place => place.name == name)
+  }
 }

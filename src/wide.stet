@@ -13,8 +13,18 @@ const max_width = 3
 // Splits a rack into runs of spaces that hold at most one bike each. Returns each run's first
 // position, and the one after its last.
 pub fn runs(rack: [Space], index: ScanIndex, rules: Rules) -> List<(Int, Int)> {
+  // Each space is in exactly one run, and no run has two scanned bikes.
+  claim are_runs_of(result, rack, rack.size)
+
   var found = List<(Int, Int)>(), first = 0
-  for next in 1..=rack.size {
+  for next in 1..rack.size + 1 {
+    invariant are_runs_of(found, rack, first)
+    invariant if next <= rack.size {
+      first < next and has_one_occupant_at_most(rack, first, next)
+    } else {
+      first == rack.size
+    }
+
     is_same_bike = next < rack.size
       and next - first < max_width
       and rack[first..next + 1].count(place => place.occupant is not none) <= 1
@@ -116,4 +126,24 @@ pub fn blind_spots(
   }
 
   spots
+}
+
+// ## Terms for the claims
+
+// Whether the runs follow each other with no hole or overlap, from the rack's start to `end`.
+pub spec fn are_runs_of(found: [(Int, Int)], rack: [Space], end: Int) -> Bool {
+  run_start(found, found.size) == end and every i in 0..found.size {
+    found[i].0 == run_start(found, i)
+      and 0 <= found[i].0 < found[i].1 <= rack.size
+      and has_one_occupant_at_most(rack, found[i].0, found[i].1)
+  }
+}
+
+pub spec fn run_start(found: [(Int, Int)], number: Int) -> Int {
+  if 0 < number <= found.size { found[number - 1].1 } else { 0 }
+}
+
+pub spec fn has_one_occupant_at_most(rack: [Space], first: Int, end: Int) -> Bool {
+  0 <= first <= end <= rack.size
+    and rack[first..end].count(place => place.occupant is not none) <= 1
 }
