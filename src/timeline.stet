@@ -17,12 +17,33 @@ pub data Window { start: Moment, recorded_until: Moment, end: Moment }
 // earlier. The sensor counts as offline wherever nothing is known of it. The changes may be in any
 // order, but those at the same moment are taken in the order given.
 pub fn spans_of(changes: [Change], window: Window) -> List<Span> {
-  known =
-    changes.filter(change => change.at <= window.recorded_until).sorted_by(change => change.at)
+  claim is_timeline_of(result, changes, window)
+
+  known = changes.sorted_by(change => change.at)
+  prove every j in 0..known.size {
+    every i in 0..j { known[i].at <= known[j].at }
+  }
+
+  prove every change in changes { known.has(change) }
+  prove every i in 0..known.size {
+    if i + 1 == known.size or known[i + 1].at > known[i].at {
+      any k in 0..changes.size {
+        changes[k] == known[i] and is_latest(changes, k, known[i].at)
+      }
+    }
+  }
+
+  proof readings_in_order(changes, known, window)
+
   var spans = List<Span>()
   var current = Change { at: window.start, state: :offline }
-  for change in known {
-    extend(edit spans, current, change.at)
+  for number, change in known {
+    invariant current
+      == if number == 0 { Change { at: window.start, state: :offline } } else { known[number - 1] }
+    invariant is_timeline_until(spans, changes, window, min(current.at, window.recorded_until))
+
+    spec before = spans
+    extend(edit spans, current, min(change.at, window.recorded_until))
     current = change
   }
 
@@ -34,6 +55,18 @@ pub fn spans_of(changes: [Change], window: Window) -> List<Span> {
 // A repeated state joins the span before it. Otherwise a sensor that said "empty" once a minute
 // would seem to have nothing but brief flickers.
 fn extend(edit spans: List<Span>, change: Change, end: Moment) {
+  claim every changes: List<Change> {
+    every window: Window {
+      if change.at < end
+          and is_timeline_until(old spans, changes, window, change.at)
+          and holds_between(changes, window, change.state, change.at, end) {
+        is_timeline_until(spans, changes, window, end)
+      }
+    }
+  }
+
+  claim if end <= change.at { spans == old spans }
+
   if end <= change.at { return }
   if edit spans.last() is some(last) and last.state == change.state {
     last.end = end
@@ -103,6 +136,101 @@ pub fn gaps(spans: [Span], flicker: Duration) -> List<Span> {
   }
 
   found
+}
+
+// ## Terms for the claims
+
+// What the server's records say that the sensor read at a moment: the state of its last change.
+pub spec fn reading_at(changes: [Change], window: Window, moment: Moment) -> State {
+  opaque
+
+  claim every i in 0..changes.size {
+    if moment < window.recorded_until and is_latest(changes, i, moment) {
+      result == changes[i].state
+    }
+  }
+
+  claim if moment >= window.recorded_until or every change in changes { change.at > moment } {
+    result == :offline
+  }
+
+  if moment >= window.recorded_until { return :offline }
+  for i in 0..changes.size {
+    if is_latest(changes, i, moment) { return changes[i].state }
+  }
+
+  :offline
+}
+
+// Of changes at the same time, the one that was given last counts.
+pub spec fn is_latest(changes: [Change], i: Int, moment: Moment) -> Bool {
+  0 <= i < changes.size and changes[i].at <= moment and every j in 0..changes.size {
+    changes[j].at > moment
+      or changes[j].at < changes[i].at
+      or (changes[j].at == changes[i].at and j <= i)
+  }
+}
+
+// Whether the sensor read `state` all the time from `start` to just before `end`.
+pub spec fn holds_between(
+  changes: [Change],
+  window: Window,
+  state: State,
+  start: Moment,
+  end: Moment,
+) -> Bool {
+  every moment: Moment {
+    if start <= moment < end { reading_at(changes, window, moment) == state }
+  }
+}
+
+// Whether the spans cover the window, and each is a whole period in which the sensor read its
+// state.
+pub spec fn is_timeline_of(spans: [Span], changes: [Change], window: Window) -> Bool {
+  is_timeline_until(spans, changes, window, window.end)
+}
+
+pub spec fn is_timeline_until(
+  spans: [Span],
+  changes: [Change],
+  window: Window,
+  end: Moment,
+) -> Bool {
+  if spans.size == 0 { return end <= window.start }
+  spans[0].start <= window.start
+    and spans[spans.size - 1].end == end
+    and (every i in 1..spans.size {
+      spans[i - 1].end == spans[i].start and spans[i - 1].state != spans[i].state
+    })
+    and every span in spans {
+      holds_between(changes, window, span.state, span.start, span.end)
+    }
+}
+
+proof fn readings_in_order(changes: [Change], known: [Change], window: Window) {
+  require every j in 0..known.size {
+    every i in 0..j { known[i].at <= known[j].at }
+  }
+
+  require every change in changes { known.has(change) }
+  require every i in 0..known.size {
+    if i + 1 == known.size or known[i + 1].at > known[i].at {
+      any k in 0..changes.size {
+        changes[k] == known[i] and is_latest(changes, k, known[i].at)
+      }
+    }
+  }
+
+  claim holds_between(changes, window, :offline, window.start, known.first()?.at else window.end)
+  claim every i in 0..known.size {
+    holds_between(
+      changes,
+      window,
+      known[i].state,
+      known[i].at,
+      min(known.get(i + 1)?.at else window.end, window.recorded_until),
+    )
+  }
 }
 
 // Whether a span reads occupied, or is a brief flicker that comes first or after a steady reading.
