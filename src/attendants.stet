@@ -16,8 +16,14 @@ data ScanReply is Json { sticker: Name, space: Name, at: Moment, wide: Bool = fa
 // Returns the scans in the window. Any others that the server sends are dropped, since there are
 // no sensor readings to go with them.
 pub fn Attendants.scans(self, window: Window) -> List<Scan> {
+  claim if succeeds {
+    every scan in result { window.start <= scan.at <= window.end }
+  }
+
   var found = List<Scan>()
   feed.for_each_item<ScanReply>(@api, "/scans", window, scan => {
+    invariant every kept in found { window.start <= kept.at <= window.end }
+
     if window.start <= scan.at <= window.end {
       found.push(Scan { sticker: scan.sticker, space: scan.space, at: scan.at, is_wide: scan.wide })
     }

@@ -33,7 +33,7 @@ fn read_records(
   start: Moment,
   end: Moment,
 ) -> Records {
-  claim if succeeds { survey.has_each_space_once(result.aisles) }
+  claim if succeeds { result.is_well_formed() }
 
   garage = sensor_server.garage() catch e {
     fail ReadFailure { message: "can't read the sensor server: {e}" }

@@ -23,10 +23,8 @@ pub data Occupancy {
 pub fn Occupancy.includes(self, moment: Moment) -> Bool { (@start else moment) <= moment <= @end }
 
 pub fn Space.new(name: Str, take reported: List<Span>, index: ScanIndex, rules: Rules) -> Space {
-  claim result.name == name
-  claim if every scan in index.in_space(name) { scan.space == name } {
-    result.is_where_last_scanned(index)
-  }
+  claim result.name == name and result.reported == old reported
+  claim if every scan in index.in_space(name) { scan.space == name } { result.is_joined_to(index) }
 
   here = index.in_space(name)
   spans = without_false_empties(reported, here, rules)
@@ -51,13 +49,19 @@ pub fn Space.new(name: Str, take reported: List<Span>, index: ScanIndex, rules: 
 // A sensor that read empty under a bike may have been blind since its last steady reading, and may
 // be until its next. Otherwise a blip or an outage would make a real empty period of the rest.
 fn without_false_empties(reported: [Span], scans_here: [Scan], rules: Rules) -> List<Span> {
+  claim differs_only_in_empties(result, reported)
+
   var spans = copy reported, first = 0, is_blind = false
   for index, span in reported {
+    invariant differs_only_in_empties(spans, reported)
+
     if span.is_steady(rules.flicker) {
       first = index + 1
       is_blind = false
     } else if is_blind or is_refuted(span, scans_here, rules) {
       for i in first..index + 1 {
+        invariant differs_only_in_empties(spans, reported)
+
         if spans[i].state == :empty { spans[i].state = :offline }
       }
 
@@ -128,4 +132,20 @@ pub fn Space.is_tripped(self) -> Bool {
 
 pub spec fn Space.is_where_last_scanned(self, index: ScanIndex) -> Bool {
   if @occupant is some(sticker) { index.last_space(sticker) == @name } else { true }
+}
+
+pub spec fn Space.is_joined_to(self, index: ScanIndex) -> Bool {
+  @scans == index.in_space(@name)
+    and differs_only_in_empties(@spans, @reported)
+    and @is_where_last_scanned(index)
+}
+
+// Whether the spans are as reported, except that some empty ones may have become outages.
+pub spec fn differs_only_in_empties(spans: [Span], reported: [Span]) -> Bool {
+  spans.size == reported.size and every i in 0..spans.size {
+    spans[i].start == reported[i].start
+      and spans[i].end == reported[i].end
+      and (spans[i].state == reported[i].state
+        or (reported[i].state == :empty and spans[i].state == :offline))
+  }
 }

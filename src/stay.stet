@@ -48,13 +48,7 @@ pub fn Stay.verdict(self, limit: Duration) -> Verdict {
 pub fn measure(evidence: Evidence, rules: Rules, now: Moment) -> Stay {
   // Some scan of the bike is at least that old, and nothing since then suggests a trip.
   claim if result.shortest > 0s {
-    any scan in evidence.sightings {
-      is_undisturbed_since(evidence, scan.at, rules)
-        and has_no_break_since(evidence.spans, scan.at, rules)
-        and any span in evidence.spans {
-          span.state == :occupied and result.shortest <= span.end - scan.at
-        }
-    }
+    any scan in evidence.sightings { proves(evidence, scan, result.shortest, rules) }
   }
 
   // A bike that never left gets the whole count, however many lone flickers there were.
@@ -186,6 +180,13 @@ spec fn is_uncontested_since(evidence: Evidence, start: Moment) -> Bool {
   (every spot in evidence.blind_spots { spot.until <= start })
     and (every scan in evidence.sightings { scan.at < start or is_in_place(evidence, scan) })
     and every scan in evidence.scans_here { scan.at < start or scan.sticker == evidence.sticker }
+}
+
+// Whether the sensor carries a stay on from `scan` for at least `length`.
+pub spec fn proves(evidence: Evidence, scan: Scan, length: Duration, rules: Rules) -> Bool {
+  is_undisturbed_since(evidence, scan.at, rules)
+    and has_no_break_since(evidence.spans, scan.at, rules)
+    and any span in evidence.spans { span.state == :occupied and length <= span.end - scan.at }
 }
 
 spec fn is_undisturbed_since(evidence: Evidence, start: Moment, rules: Rules) -> Bool {

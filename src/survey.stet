@@ -1,9 +1,11 @@
 // Walks the garage space by space, and works out what an attendant has to look at.
+part survey_terms, proofs/survey
+
 import ./faults { Fault }
 import ./scans { Scan, ScanIndex }
 import ./space { Space }
 import ./stay { BlindSpot, Cover, Evidence, Rules, Stay }
-import ./timeline { Change, Window }
+import ./timeline { Change, Span, Window }
 import ./wide
 
 // Each rack names its spaces in order, so those that follow each other are neighbors.
@@ -29,7 +31,7 @@ pub data AisleFindings { aisle: Text, findings: List<Finding> }
 
 // Returns the findings in walking order, and leaves out the aisles that have none.
 pub fn survey(records: Records, rules: Rules) -> List<AisleFindings> {
-  proved require has_each_space_once(records.aisles)
+  proved require records.is_well_formed()
 
   // Each bike appears once, whether it's known by its sticker or only by its spaces.
   claim every sticker: Text {
@@ -40,9 +42,13 @@ pub fn survey(records: Records, rules: Rules) -> List<AisleFindings> {
     result.sum(aisle => rows_with_space(aisle.findings, name)) <= 1
   }
 
+  // No shortest stay reaches back past a sighting elsewhere, an empty period or an outage.
+  claim every aisle in result { are_borne_out(aisle.findings, records, rules) }
+
   index = ScanIndex(records.scans)
   var walk = List<AisleFindings>()
   for aisle_number, aisle in records.aisles {
+    invariant every done in walk { are_borne_out(done.findings, records, rules) }
     invariant every name: Text {
       walk.sum(done => rows_with_space(done.findings, name))
         <= times_named(records.aisles[..aisle_number], name)
@@ -55,6 +61,7 @@ pub fn survey(records: Records, rules: Rules) -> List<AisleFindings> {
 
     var findings = List<Finding>()
     for rack_number, names in aisle.racks {
+      invariant are_borne_out(findings, records, rules)
       invariant every name: Text {
         rows_with_space(findings, name) <= times_in_racks(aisle.racks[..rack_number], name)
       }
@@ -75,6 +82,8 @@ pub fn survey(records: Records, rules: Rules) -> List<AisleFindings> {
 
 fn survey_rack(names: [Text], records: Records, index: ScanIndex, rules: Rules) -> List<Finding> {
   proved require index.is_index_of(records.scans)
+  proved require records.has_rack(names)
+  claim are_borne_out(result, records, rules)
   claim every name: Text {
     rows_with_space(result, name) <= names.count(other => other == name)
   }
@@ -95,10 +104,12 @@ fn survey_rack(names: [Text], records: Records, index: ScanIndex, rules: Rules) 
   }
 
   prove rack.map(place => place.name) == names
+  prove every place in rack { is_view_of(place, records, index) }
 
   var findings = List<Finding>()
   runs = wide.runs(rack, index, rules)
   for number, (first, end) in runs {
+    invariant are_borne_out(findings, records, rules)
     invariant every name: Text {
       rows_with_space(findings, name)
         <= names[..wide.run_start(runs, number)].count(other => other == name)
@@ -111,7 +122,8 @@ fn survey_rack(names: [Text], records: Records, index: ScanIndex, rules: Rules) 
     run = rack[first..end]
     spaces = run.map(place => place.name)
     prove spaces == names[first..end]
-    if bike_to_list(rack, first, end, index, rules, window.end) is some(bike) {
+    prove records.has_neighbors(spaces)
+    if bike_to_list(rack, first, end, records, index, rules) is some(bike) {
       prove every name: Text {
         bike.spaces.count(other => other == name) <= spaces.count(other => other == name)
       }
@@ -121,6 +133,7 @@ fn survey_rack(names: [Text], records: Records, index: ScanIndex, rules: Rules) 
 
     spec before = findings
     for place in run {
+      invariant are_borne_out(findings, records, rules)
       invariant every name: Text {
         rows_with_space(findings, name) == rows_with_space(before, name)
       }
@@ -143,12 +156,15 @@ fn bike_to_list(
   rack: [Space],
   first: Int,
   end: Int,
+  records: Records,
   index: ScanIndex,
   rules: Rules,
-  now: Moment,
 ) -> Bike? {
   proved require 0 <= first < end <= rack.size
-  proved require every place in rack { place.is_where_last_scanned(index) }
+  proved require index.is_index_of(records.scans)
+  proved require every place in rack { is_view_of(place, records, index) }
+  proved require records.has_neighbors(rack[first..end].map(place => place.name))
+  claim if result is some(bike) { is_borne_out(bike, records, rules) }
   claim if result is some(bike) { is_among(bike.spaces, rack[first..end]) }
   claim if result is some(bike) and bike.sticker is some(sticker) {
     bike.spaces.has(index.last_space(sticker))
@@ -156,12 +172,12 @@ fn bike_to_list(
 
   run = rack[first..end]
   if run.find_where(place => place.occupant is not none) is some(offset) {
-    scanned = scanned_bike(rack, first, end, first + offset, index, rules, now)
+    scanned = scanned_bike(rack, first, end, first + offset, records, index, rules)
     if scanned.stay.verdict(rules.limit) != :within_limit { return scanned }
   }
 
   // A wide bike that came lately doesn't explain a sensor that has been on for longer.
-  unscanned = try unscanned_bike(run, rules, now)
+  unscanned = try unscanned_bike(run, rules, records.window.end)
   if unscanned.stay.verdict(rules.limit) != :within_limit { unscanned } else { none }
 }
 
@@ -172,14 +188,18 @@ fn scanned_bike(
   first: Int,
   end: Int,
   position: Int,
+  records: Records,
   index: ScanIndex,
   rules: Rules,
-  now: Moment,
 ) -> Bike {
   proved require 0 <= first <= position < end <= rack.size
+  proved require index.is_index_of(records.scans) and is_view_of(rack[position], records, index)
+  proved require records.has_neighbors(rack[first..end].map(place => place.name))
+  claim is_borne_out(result, records, rules)
   claim result.sticker == rack[position].occupant
   claim result.spaces == rack[first..end].map(part => part.name)
 
+  now = records.window.end
   place = rack[position]
   sticker = place.occupant else panic("the caller found an occupant here")
   run = rack[first..end]
@@ -209,7 +229,11 @@ fn scanned_bike(
     blind_spots,
   }
 
-  Bike { spaces, sticker, stay: stay.measure(evidence, rules, now) }
+  bike = Bike { spaces, sticker, stay: stay.measure(evidence, rules, now) }
+  prove bike.spaces[position - first] == place.name
+  prove every cover in covers { bike.spaces.has(cover.space) }
+  proof evidence_bears_out(bike, evidence, place, records, index, rules)
+  bike
 }
 
 // Returns what could have held the sensor at `position` on while this bike was away.
@@ -246,7 +270,9 @@ fn last_weak_scan(part: Space, sticker: Str, spots: [BlindSpot], rules: Rules) -
 // Measures what's in the spaces that have no occupant. Whatever was last scanned in them has gone,
 // so this bike came after that.
 fn unscanned_bike(run: [Space], rules: Rules, now: Moment) -> Bike? {
-  claim if result is some(bike) { bike.sticker is none and is_among(bike.spaces, run) }
+  claim if result is some(bike) {
+    bike.sticker is none and bike.stay.shortest == 0s and is_among(bike.spaces, run)
+  }
 
   if not run.any(place => place.occupant is none and place.is_tripped()) { return none }
 
@@ -261,37 +287,4 @@ fn unscanned_bike(run: [Space], rules: Rules, now: Moment) -> Bike? {
 
   longest = try stays.max_by(length => length else forever)
   Bike { spaces, sticker: none, stay: Stay { shortest: 0s, longest, doubt: :unscanned } }
-}
-
-// ## Terms for the claims
-
-pub spec fn has_each_space_once(aisles: [Aisle]) -> Bool {
-  every name: Text { times_named(aisles, name) <= 1 }
-}
-
-pub spec fn times_named(aisles: [Aisle], name: Str) -> Int {
-  aisles.sum(aisle => times_in_racks(aisle.racks, name))
-}
-
-pub spec fn times_in_racks(racks: [List<Text>], name: Str) -> Int {
-  racks.sum(names => names.count(other => other == name))
-}
-
-spec fn rows_with_sticker(findings: [Finding], sticker: Str) -> Int {
-  findings.count(finding => finding is :bike(bike) and bike.sticker == sticker)
-}
-
-// A row that named a space twice would count twice.
-spec fn rows_with_space(findings: [Finding], name: Str) -> Int {
-  findings.sum(finding => if finding is :bike(bike) {
-    bike.spaces.count(other => other == name)
-  } else {
-    0
-  })
-}
-
-spec fn is_among(names: [Text], run: [Space]) -> Bool {
-  every name: Text {
-    names.count(other => other == name) <= run.count(place => place.name == name)
-  }
 }

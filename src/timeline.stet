@@ -1,4 +1,5 @@
 // What one rack sensor said over time, and where that leaves room for a bike to have left.
+part proofs/timeline
 
 pub type State = occupied | empty | offline
 
@@ -184,6 +185,13 @@ pub spec fn holds_between(
   }
 }
 
+// Whether the sensor was empty or out all the time from `start` to just before `end`.
+pub spec fn is_off_between(changes: [Change], window: Window, start: Moment, end: Moment) -> Bool {
+  every moment: Moment {
+    if start <= moment < end { reading_at(changes, window, moment) != :occupied }
+  }
+}
+
 // Whether the spans cover the window, and each is a whole period in which the sensor read its
 // state.
 pub spec fn is_timeline_of(spans: [Span], changes: [Change], window: Window) -> Bool {
@@ -205,32 +213,6 @@ pub spec fn is_timeline_until(
     and every span in spans {
       holds_between(changes, window, span.state, span.start, span.end)
     }
-}
-
-proof fn readings_in_order(changes: [Change], known: [Change], window: Window) {
-  require every j in 0..known.size {
-    every i in 0..j { known[i].at <= known[j].at }
-  }
-
-  require every change in changes { known.has(change) }
-  require every i in 0..known.size {
-    if i + 1 == known.size or known[i + 1].at > known[i].at {
-      any k in 0..changes.size {
-        changes[k] == known[i] and is_latest(changes, k, known[i].at)
-      }
-    }
-  }
-
-  claim holds_between(changes, window, :offline, window.start, known.first()?.at else window.end)
-  claim every i in 0..known.size {
-    holds_between(
-      changes,
-      window,
-      known[i].state,
-      known[i].at,
-      min(known.get(i + 1)?.at else window.end, window.recorded_until),
-    )
-  }
 }
 
 // Whether a span reads occupied, or is a brief flicker that comes first or after a steady reading.

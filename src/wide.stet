@@ -13,14 +13,14 @@ const max_width = 3
 // Splits a rack into runs of spaces that hold at most one bike each. Returns each run's first
 // position, and the one after its last.
 pub fn runs(rack: [Space], index: ScanIndex, rules: Rules) -> List<(Int, Int)> {
-  // Each space is in exactly one run, and no run has two scanned bikes.
+  // Each space is in exactly one run, and no run has two scanned bikes or more than three spaces.
   claim are_runs_of(result, rack, rack.size)
 
   var found = List<(Int, Int)>(), first = 0
   for next in 1..rack.size + 1 {
     invariant are_runs_of(found, rack, first)
     invariant if next <= rack.size {
-      first < next and has_one_occupant_at_most(rack, first, next)
+      first < next <= first + 3 and has_one_occupant_at_most(rack, first, next)
     } else {
       first == rack.size
     }
@@ -135,6 +135,7 @@ pub spec fn are_runs_of(found: [(Int, Int)], rack: [Space], end: Int) -> Bool {
   run_start(found, found.size) == end and every i in 0..found.size {
     found[i].0 == run_start(found, i)
       and 0 <= found[i].0 < found[i].1 <= rack.size
+      and found[i].1 - found[i].0 <= 3
       and has_one_occupant_at_most(rack, found[i].0, found[i].1)
   }
 }

@@ -1,0 +1,103 @@
+// Lemmas that carry what's proved of one bike's evidence back to the servers' records.
+part of survey
+
+proof fn same_time_off(spans: [Span], reported: [Span], first: Int, end: Int) {
+  require space.differs_only_in_empties(spans, reported)
+  claim timeline.time_off(spans, first, end) == timeline.time_off(reported, first, end)
+  decreases end
+
+  if 0 <= first < end <= spans.size { same_time_off(spans, reported, first, end - 1) }
+}
+
+proof fn same_breaks(spans: [Span], reported: [Span], last: Int, flicker: Duration) {
+  require space.differs_only_in_empties(spans, reported)
+  claim if timeline.ends_break(reported, last, flicker) {
+    timeline.ends_break(spans, last, flicker)
+  }
+
+  prove every first in 0..last + 1 {
+    timeline.time_off(spans, first, last + 1) == timeline.time_off(reported, first, last + 1)
+  } by {
+    same_time_off(spans, reported, first, last + 1)
+  }
+}
+
+proof fn unbroken_spans_agree(
+  place: Space,
+  records: Records,
+  index: ScanIndex,
+  start: Moment,
+  rules: Rules,
+) {
+  require is_view_of(place, records, index), stay.has_no_break_since(place.spans, start, rules)
+  claim sensor_agrees(records.changes_in(place.name), records.window, start, rules)
+
+  changes = records.changes_in(place.name)
+  window = records.window
+  prove every i in 0..place.reported.size {
+    place.reported[i].end <= start or not timeline.ends_break(place.reported, i, rules.flicker)
+  } by {
+    same_breaks(place.spans, place.reported, i, rules.flicker)
+  }
+
+  prove stay.has_no_break_since(place.reported, start, rules)
+  prove every off: Moment {
+    every on: Moment {
+      if window.start <= off
+          and start < on <= window.end
+          and timeline.is_off_between(changes, window, off, on) {
+        on - off <= rules.flicker
+      }
+    }
+  } by {
+    if on - off > rules.flicker {
+      timeline.long_absence_is_a_break(place.reported, changes, window, off, on, rules.flicker)
+    }
+  }
+}
+
+proof fn occupied_spans_are_recorded(place: Space, records: Records, index: ScanIndex) {
+  require is_view_of(place, records, index)
+  claim every span in place.spans {
+    if span.state == :occupied { span.end <= records.window.recorded_until }
+  }
+
+  prove every span in place.reported {
+    if span.state == :occupied { span.end <= records.window.recorded_until }
+  } by {
+    prove timeline.reading_at(records.changes_in(place.name), records.window, span.end - 1us)
+      == :occupied
+  }
+}
+
+proof fn evidence_bears_out(
+  bike: Bike,
+  evidence: Evidence,
+  place: Space,
+  records: Records,
+  index: ScanIndex,
+  rules: Rules,
+) {
+  require index.is_index_of(records.scans), is_view_of(place, records, index)
+  require records.has_neighbors(bike.spaces), bike.spaces.has(place.name)
+  require bike.sticker == evidence.sticker, place.occupant == evidence.sticker
+  require evidence.sightings == index.of_bike(evidence.sticker),
+    evidence.scans_here == place.scans,
+    evidence.spans == place.spans
+  require every cover in evidence.covers { bike.spaces.has(cover.space) }
+  require bike.stay.shortest <= 0s
+    or any scan in evidence.sightings { stay.proves(evidence, scan, bike.stay.shortest, rules) }
+  claim is_borne_out(bike, records, rules)
+
+  if bike.stay.shortest > 0s
+      and evidence.sightings.first_where(
+        scan => stay.proves(evidence, scan, bike.stay.shortest, rules)
+      ) is some(first) {
+    last = evidence.sightings[evidence.sightings.size - 1]
+    prove last.space == place.name and records.scans.has(last) and records.scans.has(first)
+    prove scans_agree(records.scans, first, last, bike.spaces)
+    unbroken_spans_agree(place, records, index, first.at, rules)
+    occupied_spans_are_recorded(place, records, index)
+    prove bike.stay.shortest <= records.window.recorded_until - first.at
+  }
+}
