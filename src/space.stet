@@ -1,4 +1,6 @@
 // One space in a rack: its sensor's readings joined to the scans that were made there.
+part proofs/space
+
 import ./scans { Scan, ScanIndex }
 import ./stay { Rules }
 import ./timeline { Span }
@@ -25,6 +27,12 @@ pub fn Occupancy.includes(self, moment: Moment) -> Bool { (@start else moment) <
 pub fn Space.new(name: Str, take reported: List<Span>, index: ScanIndex, rules: Rules) -> Space {
   claim result.name == name and result.reported == old reported
   claim if every scan in index.in_space(name) { scan.space == name } { result.is_joined_to(index) }
+
+  claim every since: Moment {
+    if was_never_emptied_since(result.spans, since, rules) { result.has_stood_since(since) }
+  }
+
+  claim result.holds_its_last_scan(index)
 
   here = index.in_space(name)
   spans = without_false_empties(reported, here, rules)
@@ -74,8 +82,29 @@ fn without_false_empties(reported: [Span], scans_here: [Scan], rules: Rules) -> 
 }
 
 fn occupancies_of(spans: [Span], rules: Rules) -> List<Occupancy> {
+  claim every since: Moment {
+    if was_never_emptied_since(spans, since, rules) {
+      result.last() is some(last)
+        and last.end == spans[spans.size - 1].end
+        and (last.start else since) <= since
+    }
+  }
+
   var found = List<Occupancy>()
-  for part in spans.split_where(span => span.is_real_empty(rules.flicker)) {
+  parts = spans.split_where(span => span.is_real_empty(rules.flicker))
+  proof last_part_is_the_tail(spans, rules.flicker)
+  for number, part in parts {
+    invariant if number > 0 and parts[number - 1].size > 0 {
+      found.last() is some(occupancy)
+        and occupancy.end == parts[number - 1].last()?.end
+        and occupancy.start
+          == if parts[number - 1][0] == spans.first() {
+            none
+          } else {
+            some(parts[number - 1][0].start)
+          }
+    }
+
     (some(first), some(last)) = (part.first(), part.last()) else continue
     start = if first == spans[0] { none } else { some(first.start) }
     settled = part.first_where(span => span.is_steady(rules.flicker))?.start else last.end
@@ -147,5 +176,34 @@ pub spec fn differs_only_in_empties(spans: [Span], reported: [Span]) -> Bool {
       and spans[i].end == reported[i].end
       and (spans[i].state == reported[i].state
         or (reported[i].state == :empty and spans[i].state == :offline))
+  }
+}
+
+// Whether the spans follow each other to after `since`, and no real empty period ends after it.
+pub spec fn was_never_emptied_since(spans: [Span], since: Moment, rules: Rules) -> Bool {
+  spans.size > 0
+    and spans[spans.size - 1].end > since
+    and (every i in 1..spans.size { spans[i - 1].end == spans[i].start })
+    and every span in spans {
+      span.end <= since or span.state != :empty or span.end - span.start <= rules.flicker
+    }
+}
+
+pub spec fn Space.has_stood_since(self, since: Moment) -> Bool {
+  @current is some(occupancy)
+    and occupancy.end == @spans.last()?.end
+    and (occupancy.start else since) <= since
+}
+
+// Whether the bike that was last scanned here is the occupant, if it wasn't scanned elsewhere later
+// and the space hasn't stood empty since.
+pub spec fn Space.holds_its_last_scan(self, index: ScanIndex) -> Bool {
+  scan = @scans.last() else return @occupant is none
+  if index.of_bike(scan.sticker).last()?.space == scan.space
+      and @current is some(occupancy)
+      and occupancy.includes(scan.at) {
+    @occupant == scan.sticker
+  } else {
+    @occupant is none
   }
 }

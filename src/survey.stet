@@ -45,9 +45,20 @@ pub fn survey(records: Records, rules: Rules) -> List<AisleFindings> {
   // No shortest stay reaches back past a sighting elsewhere, an empty period or an outage.
   claim every aisle in result { are_borne_out(aisle.findings, records, rules) }
 
+  // No bike that may be over the limit is left out.
+  claim every name: Text {
+    if times_named(records.aisles, name) > 0 { is_covered(result, name, records, rules) }
+  }
+
   index = ScanIndex(records.scans)
   var walk = List<AisleFindings>()
   for aisle_number, aisle in records.aisles {
+    invariant every name: Text {
+      if times_named(records.aisles[..aisle_number], name) > 0 {
+        is_covered(walk, name, records, rules)
+      }
+    }
+
     invariant every done in walk { are_borne_out(done.findings, records, rules) }
     invariant every name: Text {
       walk.sum(done => rows_with_space(done.findings, name))
@@ -61,6 +72,12 @@ pub fn survey(records: Records, rules: Rules) -> List<AisleFindings> {
 
     var findings = List<Finding>()
     for rack_number, names in aisle.racks {
+      invariant every name: Text {
+        if times_in_racks(aisle.racks[..rack_number], name) > 0 {
+          covers_space(findings, name, records, rules)
+        }
+      }
+
       invariant are_borne_out(findings, records, rules)
       invariant every name: Text {
         rows_with_space(findings, name) <= times_in_racks(aisle.racks[..rack_number], name)
@@ -82,7 +99,8 @@ pub fn survey(records: Records, rules: Rules) -> List<AisleFindings> {
 
 fn survey_rack(names: [Text], records: Records, index: ScanIndex, rules: Rules) -> List<Finding> {
   proved require index.is_index_of(records.scans)
-  proved require records.has_rack(names)
+  proved require records.has_rack(names) and records.is_well_formed()
+  claim every name in names { covers_space(result, name, records, rules) }
   claim are_borne_out(result, records, rules)
   claim every name: Text {
     rows_with_space(result, name) <= names.count(other => other == name)
@@ -104,11 +122,15 @@ fn survey_rack(names: [Text], records: Records, index: ScanIndex, rules: Rules) 
   }
 
   prove rack.map(place => place.name) == names
-  prove every place in rack { is_view_of(place, records, index) }
+  prove every place in rack { is_view_of(place, records, index, rules) }
 
   var findings = List<Finding>()
   runs = wide.runs(rack, index, rules)
   for number, (first, end) in runs {
+    invariant every i in 0..wide.run_start(runs, number) {
+      covers_space(findings, names[i], records, rules)
+    }
+
     invariant are_borne_out(findings, records, rules)
     invariant every name: Text {
       rows_with_space(findings, name)
@@ -132,7 +154,9 @@ fn survey_rack(names: [Text], records: Records, index: ScanIndex, rules: Rules) 
     }
 
     spec before = findings
+    prove every i in 0..end { covers_space(findings, names[i], records, rules) }
     for place in run {
+      invariant every i in 0..end { covers_space(findings, names[i], records, rules) }
       invariant are_borne_out(findings, records, rules)
       invariant every name: Text {
         rows_with_space(findings, name) == rows_with_space(before, name)
@@ -162,8 +186,17 @@ fn bike_to_list(
 ) -> Bike? {
   proved require 0 <= first < end <= rack.size
   proved require index.is_index_of(records.scans)
-  proved require every place in rack { is_view_of(place, records, index) }
+  proved require every place in rack { is_view_of(place, records, index, rules) }
   proved require records.has_neighbors(rack[first..end].map(place => place.name))
+  proved require wide.has_one_occupant_at_most(rack, first, end) and records.is_well_formed()
+  claim every i in first..end {
+    every since: Moment {
+      if may_have_overstayed(records, rack[i].name, since, rules) {
+        result is some(bike) and accounts_for(bike, rack[i].name, since, records)
+      }
+    }
+  }
+
   claim if result is some(bike) { is_borne_out(bike, records, rules) }
   claim if result is some(bike) { is_among(bike.spaces, rack[first..end]) }
   claim if result is some(bike) and bike.sticker is some(sticker) {
@@ -171,6 +204,24 @@ fn bike_to_list(
   }
 
   run = rack[first..end]
+  prove every i in first..end {
+    every since: Moment {
+      if may_have_overstayed(records, rack[i].name, since, rules) {
+        seems_to_have_stood(rack[i], since, records, index, rules)
+      }
+    }
+  } by {
+    overstay_shows(rack[i], since, records, index, rules)
+  }
+
+  prove every i in first..end {
+    every j in first..end {
+      i == j or rack[i].occupant is none or rack[j].occupant is none
+    }
+  } by {
+    if i != j { one_occupant(rack, first, end, min(i, j), max(i, j)) }
+  }
+
   if run.find_where(place => place.occupant is not none) is some(offset) {
     scanned = scanned_bike(rack, first, end, first + offset, records, index, rules)
     if scanned.stay.verdict(rules.limit) != :within_limit { return scanned }
@@ -193,9 +244,16 @@ fn scanned_bike(
   rules: Rules,
 ) -> Bike {
   proved require 0 <= first <= position < end <= rack.size
-  proved require index.is_index_of(records.scans) and is_view_of(rack[position], records, index)
+  proved require index.is_index_of(records.scans)
+    and is_view_of(rack[position], records, index, rules)
   proved require records.has_neighbors(rack[first..end].map(place => place.name))
   claim is_borne_out(result, records, rules)
+  claim every since: Moment {
+    if seems_to_have_stood(rack[position], since, records, index, rules) {
+      reaches_back(result.stay.longest, since, records.window.end)
+    }
+  }
+
   claim result.sticker == rack[position].occupant
   claim result.spaces == rack[first..end].map(part => part.name)
 
@@ -231,6 +289,7 @@ fn scanned_bike(
 
   bike = Bike { spaces, sticker, stay: stay.measure(evidence, rules, now) }
   prove bike.spaces[position - first] == place.name
+  prove covers[position - first] == Cover { space: place.name, since: place.current?.start }
   prove every cover in covers { bike.spaces.has(cover.space) }
   proof evidence_bears_out(bike, evidence, place, records, index, rules)
   bike
@@ -274,17 +333,34 @@ fn unscanned_bike(run: [Space], rules: Rules, now: Moment) -> Bike? {
     bike.sticker is none and bike.stay.shortest == 0s and is_among(bike.spaces, run)
   }
 
+  claim every place in run {
+    if place.occupant is none and place.is_tripped() {
+      result is some(bike) and bike.spaces.has(place.name) and every since: Moment {
+        if space.was_never_emptied_since(place.spans, since, rules)
+            and every scan in place.scans { scan.at < since } {
+          reaches_back(bike.stay.longest, since, now)
+        }
+      }
+    }
+  }
+
   if not run.any(place => place.occupant is none and place.is_tripped()) { return none }
 
   var spaces = List<Text>(), stays = List<Duration?>()
   for number, place in run {
     invariant is_among(spaces, run[..number])
+    invariant every i in 0..number {
+      if run[i].occupant is none {
+        spaces.has(run[i].name)
+          and stays.has(stay.longest_stay(run[i].spans, run[i].scans.last()?.at, rules, now))
+      }
+    }
 
     if place.occupant is not none { continue }
     spaces.push(place.name)
     stays.push(stay.longest_stay(place.spans, place.scans.last()?.at, rules, now))
   }
 
-  longest = try stays.max_by(length => length else forever)
+  longest = try stays.max_by(length => (length is none, length else 0s))
   Bike { spaces, sticker: none, stay: Stay { shortest: 0s, longest, doubt: :unscanned } }
 }

@@ -342,3 +342,18 @@ test "a wide bike that came lately doesn't hide an unscanned one that has stood 
     [wide_scan("w", "A1", 29 * day + 1h)],
   ) == "A2 ? unscanned"
 }
+
+test "a stay with no known start is longer than one that a wrong clock dates to 1970" {
+  long_ago = -57 * 365 * day
+  findings = findings_for(
+    [
+      ("A1", long_ago - day, :empty),
+      ("A1", long_ago, :occupied),
+      ("A2", long_ago, :occupied),
+      ("A1", 0s, :occupied),
+      ("A2", 0s, :occupied),
+    ],
+    [],
+  )
+  expect findings is [:bike(bike)] and bike.spaces == ["A1", "A2"] and bike.stay.longest is none
+}

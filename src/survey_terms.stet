@@ -111,7 +111,75 @@ spec fn sensor_agrees(changes: [Change], window: Window, start: Moment, rules: R
     }
 }
 
-spec fn is_view_of(place: Space, records: Records, index: ScanIndex) -> Bool {
+spec fn is_view_of(place: Space, records: Records, index: ScanIndex, rules: Rules) -> Bool {
   place.is_joined_to(index)
+    and place.holds_its_last_scan(index)
+    and (every since: Moment {
+      if space.was_never_emptied_since(place.spans, since, rules) { place.has_stood_since(since) }
+    })
     and timeline.is_timeline_of(place.reported, records.changes_in(place.name), records.window)
+}
+
+// Whether the records allow that one bike has stood in a space from `since` until now, and that's
+// longer than the limit. Something was noticed there, the space was never empty for longer than a
+// flicker, and if a bike was scanned there, it was the only one and was scanned nowhere else.
+spec fn may_have_overstayed(records: Records, name: Str, since: Moment, rules: Rules) -> Bool {
+  opaque
+  (window, changes) = (records.window, records.changes_in(name))
+  window.end - since > rules.limit
+    and window.start <= since
+    and ((any scan in records.scans { scan.space == name and scan.at >= since })
+      or any moment: Moment {
+        moment >= since and timeline.reading_at(changes, window, moment) == :occupied
+      })
+    and (every start: Moment {
+      every end: Moment {
+        if end > since and timeline.holds_between(changes, window, :empty, start, end) {
+          end - start <= rules.flicker
+        }
+      }
+    })
+    and every here in records.scans {
+      if here.space == name and here.at >= since {
+        every scan in records.scans {
+          scan.at < since or (scan.sticker == here.sticker) == (scan.space == name)
+        }
+      }
+    }
+}
+
+// Whether a row sends an attendant to the space. If the bike was scanned, the row also has its
+// sticker, and a longest stay that reaches back to `since`.
+spec fn accounts_for(bike: Bike, name: Str, since: Moment, records: Records) -> Bool {
+  bike.spaces.has(name) and every scan in records.scans {
+    if scan.space == name and scan.at >= since {
+      bike.sticker == scan.sticker and reaches_back(bike.stay.longest, since, records.window.end)
+    }
+  }
+}
+
+spec fn reaches_back(longest: Duration?, since: Moment, now: Moment) -> Bool {
+  if longest is some(length) { length >= now - since } else { true }
+}
+
+spec fn covers_space(findings: [Finding], name: Str, records: Records, rules: Rules) -> Bool {
+  every since: Moment {
+    if may_have_overstayed(records, name, since, rules) {
+      any finding in findings {
+        finding is :bike(bike) and accounts_for(bike, name, since, records)
+      }
+    }
+  }
+}
+
+spec fn is_covered(walk: [AisleFindings], name: Str, records: Records, rules: Rules) -> Bool {
+  every since: Moment {
+    if may_have_overstayed(records, name, since, rules) {
+      any aisle in walk {
+        any finding in aisle.findings {
+          finding is :bike(bike) and accounts_for(bike, name, since, records)
+        }
+      }
+    }
+  }
 }

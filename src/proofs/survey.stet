@@ -29,7 +29,8 @@ proof fn unbroken_spans_agree(
   start: Moment,
   rules: Rules,
 ) {
-  require is_view_of(place, records, index), stay.has_no_break_since(place.spans, start, rules)
+  require is_view_of(place, records, index, rules),
+    stay.has_no_break_since(place.spans, start, rules)
   claim sensor_agrees(records.changes_in(place.name), records.window, start, rules)
 
   changes = records.changes_in(place.name)
@@ -56,8 +57,13 @@ proof fn unbroken_spans_agree(
   }
 }
 
-proof fn occupied_spans_are_recorded(place: Space, records: Records, index: ScanIndex) {
-  require is_view_of(place, records, index)
+proof fn occupied_spans_are_recorded(
+  place: Space,
+  records: Records,
+  index: ScanIndex,
+  rules: Rules,
+) {
+  require is_view_of(place, records, index, rules)
   claim every span in place.spans {
     if span.state == :occupied { span.end <= records.window.recorded_until }
   }
@@ -78,7 +84,7 @@ proof fn evidence_bears_out(
   index: ScanIndex,
   rules: Rules,
 ) {
-  require index.is_index_of(records.scans), is_view_of(place, records, index)
+  require index.is_index_of(records.scans), is_view_of(place, records, index, rules)
   require records.has_neighbors(bike.spaces), bike.spaces.has(place.name)
   require bike.sticker == evidence.sticker, place.occupant == evidence.sticker
   require evidence.sightings == index.of_bike(evidence.sticker),
@@ -97,7 +103,79 @@ proof fn evidence_bears_out(
     prove last.space == place.name and records.scans.has(last) and records.scans.has(first)
     prove scans_agree(records.scans, first, last, bike.spaces)
     unbroken_spans_agree(place, records, index, first.at, rules)
-    occupied_spans_are_recorded(place, records, index)
+    occupied_spans_are_recorded(place, records, index, rules)
     prove bike.stay.shortest <= records.window.recorded_until - first.at
+  }
+}
+
+// What `may_have_overstayed` comes to, for a space that was built from the records.
+spec fn seems_to_have_stood(
+  place: Space,
+  since: Moment,
+  records: Records,
+  index: ScanIndex,
+  rules: Rules,
+) -> Bool {
+  records.window.end - since > rules.limit
+    and space.was_never_emptied_since(place.spans, since, rules)
+    and place.has_stood_since(since)
+    and (every scan in records.scans {
+      if scan.space == place.name and scan.at >= since { place.occupant == scan.sticker }
+    })
+    and (every scan in place.scans { scan.at < since or place.occupant == scan.sticker })
+    and if place.occupant is some(sticker) {
+      every scan in index.of_bike(sticker) { scan.at < since or scan.space == place.name }
+    } else {
+      place.is_tripped()
+    }
+}
+
+proof fn one_occupant(rack: [Space], first: Int, end: Int, i: Int, j: Int) {
+  require wide.has_one_occupant_at_most(rack, first, end), first <= i < j < end
+  claim rack[i].occupant is none or rack[j].occupant is none
+}
+
+proof fn overstay_shows(
+  place: Space,
+  since: Moment,
+  records: Records,
+  index: ScanIndex,
+  rules: Rules,
+) {
+  require index.is_index_of(records.scans), is_view_of(place, records, index, rules)
+  require records.is_well_formed(), may_have_overstayed(records, place.name, since, rules)
+  claim seems_to_have_stood(place, since, records, index, rules)
+
+  (window, changes) = (records.window, records.changes_in(place.name))
+  prove window.start <= since < window.end
+  prove every span in place.reported {
+    span.end <= since or span.state != :empty or span.end - span.start <= rules.flicker
+  }
+
+  prove space.was_never_emptied_since(place.spans, since, rules)
+  prove place.has_stood_since(since)
+  if records.scans.first_where(scan => scan.space == place.name and scan.at >= since)
+      is some(here) {
+    prove place.scans.has(here) and index.of_bike(here.sticker).has(here)
+    last = place.scans[place.scans.size - 1]
+    prove last.at >= since and records.scans.has(last) and last.sticker == here.sticker
+    latest = index.of_bike(here.sticker)[index.of_bike(here.sticker).size - 1]
+    prove latest.at >= since and records.scans.has(latest) and latest.space == place.name
+    prove place.occupant == here.sticker
+  } else {
+    prove every scan in place.scans { scan.at < since }
+    if place.occupant is some(sticker) {
+      latest = index.of_bike(sticker)[index.of_bike(sticker).size - 1]
+      prove records.scans.has(latest) and latest.space == place.name and latest.at < since
+    } else {
+      prove every moment: Moment {
+        if moment >= since and timeline.reading_at(changes, window, moment) == :occupied {
+          place.is_tripped()
+        }
+      } by {
+        timeline.spans_cover(place.reported, changes, window, moment)
+        timeline.spans_are_in_order(place.reported, changes, window)
+      }
+    }
   }
 }
