@@ -16,6 +16,7 @@ data ScanReply is Json { sticker: Name, space: Name, at: Moment, wide: Bool = fa
 // Returns the scans in the window. Any others that the server sends are dropped, since there are
 // no sensor readings to go with them.
 pub fn Attendants.scans(self, window: Window) -> List<Scan> {
+  claim if succeeds { feed.for_each_item<ScanReply> returned _ }
   claim if succeeds {
     every scan in result { window.start <= scan.at <= window.end }
   }

@@ -23,6 +23,12 @@ pub fn for_each_item<T: Json + Owned>(
   window: Window,
   handle: fn(take T),
 ) {
+  claim if succeeds {
+    any web.Client.get_json<Page<T>>(_, _) returned page { page.next is none }
+  }
+
+  claim if succeeds { web.Client.get_json<Page<T>> never failed _ }
+
   query = path.add_query_param("from", "{window.start}").add_query_param("until", "{window.end}")
   var cursor: Text? = none
   var used = Set<Text>()

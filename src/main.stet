@@ -34,6 +34,7 @@ fn read_records(
   end: Moment,
 ) -> Records {
   claim if succeeds { result.is_well_formed() }
+  claim if succeeds { Sensors.changes returned _ and Attendants.scans returned _ }
 
   garage = sensor_server.garage() catch e {
     fail ReadFailure { message: "can't read the sensor server: {e}" }
@@ -53,6 +54,9 @@ fn read_records(
 }
 
 fn main() -> u8 {
+  // No list is printed from part of the data.
+  claim before io.write_stdout(_) { read_records returned _ }
+
   options = cli.read<Options>("overstays") catch e { return cli.report(e) }
   (sensor_server, scan_server) = (sensors.connect(), attendants.connect()) catch e {
     return io.report(2, "overstays: {e}")

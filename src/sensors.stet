@@ -69,6 +69,8 @@ fn refuse_repeats(aisles: [Aisle]) {
 
 // Returns each space's changes in the window, and its last one before that.
 pub fn Sensors.changes(self, window: Window) -> Map<Text, List<Change>> {
+  claim if succeeds { feed.for_each_item<ChangeReply> returned _ }
+
   var by_space = Map<Text, List<Change>>()
   feed.for_each_item<ChangeReply>(@api, "/changes", window, change => {
     by_space.get_or_insert(change.space, []).push(Change { at: change.at, state: change.state })
