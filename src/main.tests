@@ -178,3 +178,46 @@ test "an attendant's mark reaches the list" {
     expect run_command("--at 2027-02-25T09:00:00Z").stdout.contains("A1+A2  OVERDUE  cargo")
   })
 }
+
+// The proofs begin at the decoded records, so these follow each kind of record in from the wire.
+
+// Returns the wreck's row on 2027-03-01, if a feed has some more items after its usual ones.
+fn wreck_row(peer: Str, path: Str, items: [Text]) -> Text {
+  set_peer_behavior(peer, Behavior { path, body: "\{\"items\": [{items.join(",")}]}" })
+  run = run_command("--at 2027-03-01T09:00:00Z")
+  expect run.exit_code == 0 and run.stderr == ""
+  rows = run.stdout.lines().filter(line => line.contains("wreck"))
+  rows.map(row => row.words().list().join(" ")).join("\n")
+}
+
+test "the sensor server's empty periods and outages reach the list, with ties in their order" {
+  (state, until, expected) = each(
+    ("empty", "09:02:00", "A1 OVERDUE wreck 39d 0h to 40d 0h"),
+    ("empty", "09:02:00.001", ""),
+    ("offline", "09:02:00", "A1 OVERDUE wreck 39d 0h to 40d 0h"),
+    (
+      "offline",
+      "09:02:00.001",
+      "A1 doubtful wreck 0d 0h to 40d 0h could have left while the sensor was out",
+    ),
+    ("offline", "09:00:00", "A1 OVERDUE wreck 39d 0h to 40d 0h"),
+  )
+  more: List<Text> = [
+    "\{\"space\": \"A1\", \"at\": \"2027-02-20T09:00:00Z\", \"state\": \"{state}\"}",
+    "\{\"space\": \"A1\", \"at\": \"2027-02-20T{until}Z\", \"state\": \"occupied\"}",
+  ]
+  with_servers(() => {
+    expect wreck_row("sensors", "/changes", changes + more) == expected
+  })
+}
+
+test "a sighting elsewhere reaches the list, unless it's after the list's time" {
+  (moment, expected) = each(
+    ("2027-03-01T09:00:00Z", ""),
+    ("2027-03-01T09:00:01Z", "A1 OVERDUE wreck 39d 0h to 40d 0h"),
+  )
+  more: List<Text> = ["\{\"sticker\": \"wreck\", \"space\": \"street\", \"at\": \"{moment}\"}"]
+  with_servers(() => {
+    expect wreck_row("scans", "/scans", scans + more) == expected
+  })
+}

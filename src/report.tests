@@ -56,3 +56,58 @@ test "a name from a server can't forge a line" {
   ]
   expect walking_list(walk, window(), usual_rules).lines().size == 6
 }
+
+type Minutes = Int where 0 <= it <= 50_000
+data Entry { shortest: Minutes, slack: Minutes?, is_sensor: Bool }
+
+// Reads "3d" and "4h" back.
+fn printed_length(days: Str, hours: Str) -> Duration {
+  (some(d), some(h)) =
+    (days.trim_suffix("d").to_int(), hours.trim_suffix("h").to_int()) else panic("not a length")
+  day * d + 1h * h
+}
+
+test "each finding is printed once, in order, with true bounds" (aisles: List<List<Entry>>) {
+  var walk = List<AisleFindings>(), all = List<(Text, Entry)>()
+  for entries in aisles {
+    var findings = List<Finding>()
+    for entry in entries {
+      name = "S{all.size}"
+      longest = entry.slack.map(slack => 1m * (entry.shortest + slack))
+      findings.push(
+        if entry.is_sensor {
+          :sensor(name, :stuck)
+        } else {
+          bike(name, "NL-{name}", 1m * entry.shortest, longest, :outage)
+        }
+      )
+      all.push((name, entry))
+    }
+
+    walk.push(AisleFindings { aisle: "A", findings })
+  }
+
+  text = walking_list(walk, window(), usual_rules)
+  rows = text.lines().filter(line => line.starts_with("  "))
+  expect rows.size == all.size
+
+  var overdue = 0
+  for i, (name, entry) in all {
+    words = rows[i].words().list()
+    expect words[0] == name and (words[1] == "sensor") == entry.is_sensor
+    if entry.is_sensor { continue }
+
+    expect words[2] == "NL-{name}" and (words[1] == "OVERDUE") == (entry.shortest > 14 * 24 * 60)
+    if words[1] == "OVERDUE" { overdue += 1 }
+
+    expect 0s <= 1m * entry.shortest - printed_length(words[3], words[4]) < 1h
+    expect words[5] == if entry.slack is none { "or" } else { "to" }
+    if entry.slack is some(slack) {
+      expect 0s <= printed_length(words[6], words[7]) - 1m * (entry.shortest + slack) < 1h
+    }
+  }
+
+  sensors = all.count(((_, entry)) => entry.is_sensor)
+  doubtful = all.size - sensors - overdue
+  expect text.contains("\n{overdue} overdue, {doubtful} doubtful, {sensors.with_commas()} suspect")
+}
