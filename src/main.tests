@@ -221,3 +221,20 @@ test "a sighting elsewhere reaches the list, unless it's after the list's time" 
     expect wreck_row("scans", "/scans", scans + more) == expected
   })
 }
+
+test "a lag counts as an outage once it's longer than the flicker that was asked for" {
+  (options, overdue) = each(("", 0), ("--flicker 3m", 1))
+  with_servers(() => {
+    body = garage("2027-03-01T08:57:00Z", layout)
+    set_peer_behavior("sensors", Behavior { path: "/garage", body })
+    run = run_command("--at 2027-03-01T09:00:00Z {options}")
+    expect run.stdout.contains("\n{overdue} overdue, {1 - overdue} doubtful")
+  })
+}
+
+test "--history says how far back to read" {
+  with_servers(() => {
+    expect run_command("--at 2027-03-01T09:00:00Z --history 30").exit_code == 0
+    expect Peers.queries == ["2027-01-30T09:00:00.000Z 2027-03-01T09:00:00.000Z"]
+  })
+}

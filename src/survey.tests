@@ -80,6 +80,14 @@ test "a bike that moved is listed once, where it was last scanned" {
   ) == "B1 x overdue, A1 ? unscanned"
 }
 
+test "an unscanned bike came after the last scan in its space" {
+  (scanned_on, expected) = each((25, ""), (15, "A1 ? unscanned"))
+  expect listed(
+    [("A1", day, :occupied), ("A1", 26 * day, :empty), ("A1", 26 * day + 9s, :occupied)],
+    [scan_of("x", "A1", scanned_on * day), scan_of("x", "street", 27 * day)],
+  ) == expected
+}
+
 test "a scan outside the layout is a sighting elsewhere" {
   expect listed(
     [("A1", day, :occupied)],
@@ -127,6 +135,10 @@ test "a scan just after the bike left is put down to the clocks" {
     [("A1", day, :occupied), ("A1", 2 * day, :empty)],
     [scan_of("x", "A1", 2 * day + 1m)],
   ) == ""
+}
+
+test "a scan just before the sensor came on is put down to the clocks" {
+  expect listed([("A1", day, :occupied)], [scan_of("x", "A1", day - 1m)]) == "A1 ? unscanned"
 }
 
 test "a commuter on a stuck sensor is only doubtful" {
@@ -356,4 +368,40 @@ test "a stay with no known start is longer than one that a wrong clock dates to 
     [],
   )
   expect findings is [:bike(bike)] and bike.spaces == ["A1", "A2"] and bike.stay.longest is none
+}
+
+test "no bike is wider than three spaces" {
+  all_four = ["A1", "A2", "A3", "A4"].map(name => (name, day, State.occupied))
+  expect listed(all_four, [scan_of("w", "A2", 2 * day)]) == "A1+A2+A3 w overdue, A4 ? unscanned"
+  expect listed(all_four, [scan_of("w", "A3", 2 * day), scan_of("x", "A4", 2 * day)])
+    == "A1+A2+A3 w wide_neighbor, A4 x wide_neighbor"
+}
+
+test "a space whose sensor has noticed nothing isn't joined to the bike beside it" {
+  readings: List<(Str, Duration, State)> = [("A1", day, :occupied), ("A2", day, :offline)]
+  expect listed(readings, [wide_scan("w", "A1", 2 * day)]) == "A1 w overdue, A2 offline"
+  expect listed(readings, [
+    wide_scan("w", "A2", 2 * day),
+    scan_of("w", "street", 3 * day),
+    scan_of("x", "A1", 4 * day),
+  ]) == "A1 x overdue, A2 offline"
+}
+
+test "scans in two spaces more than a flicker apart are a move, and not a wide bike" {
+  expect listed(
+    [("A1", day, :occupied), ("A2", day + 1h, :occupied)],
+    [scan_of("x", "A1", 2 * day), scan_of("x", "A2", 2 * day + 3m)],
+  ) == "A1 ? unscanned, A1 stuck, A2 x overdue"
+}
+
+test "a sensor may flicker for a while as a wide bike is pushed in" {
+  expect listed(
+    [
+      ("A1", day, :occupied),
+      ("A1", day + 1s, :empty),
+      ("A1", day + 100s, :occupied),
+      ("A2", day + 100s, :occupied),
+    ],
+    [scan_of("w", "A1", 2 * day)],
+  ) == "A1+A2 w overdue"
 }
