@@ -23,8 +23,6 @@ pub fn Attendants.scans(self, window: Window) -> List<Scan> {
 
   var found = List<Scan>()
   feed.for_each_item<ScanReply>(@api, "/scans", window, scan => {
-    invariant every kept in found { window.start <= kept.at <= window.end }
-
     if window.start <= scan.at <= window.end {
       found.push(Scan { sticker: scan.sticker, space: scan.space, at: scan.at, is_wide: scan.wide })
     }

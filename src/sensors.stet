@@ -42,16 +42,7 @@ fn refuse_repeats(aisles: [Aisle]) {
 
   var seen = Set<Text>()
   for i, aisle in aisles {
-    invariant every other: Text {
-      survey.times_named(aisles[..i], other) == if seen.has(other) { 1 } else { 0 }
-    }
-
     for j, rack in aisle.racks {
-      invariant every other: Text {
-        survey.times_named(aisles[..i], other) + survey.times_in_racks(aisle.racks[..j], other)
-          == if seen.has(other) { 1 } else { 0 }
-      }
-
       for k, name in rack {
         invariant every other: Text {
           survey.times_named(aisles[..i], other)

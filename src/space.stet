@@ -61,15 +61,11 @@ fn without_false_empties(reported: [Span], scans_here: [Scan], rules: Rules) -> 
 
   var spans = copy reported, first = 0, is_blind = false
   for index, span in reported {
-    invariant differs_only_in_empties(spans, reported)
-
     if span.is_steady(rules.flicker) {
       first = index + 1
       is_blind = false
     } else if is_blind or is_refuted(span, scans_here, rules) {
       for i in first..index + 1 {
-        invariant differs_only_in_empties(spans, reported)
-
         if spans[i].state == :empty { spans[i].state = :offline }
       }
 

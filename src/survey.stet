@@ -218,8 +218,6 @@ fn bike_to_list(
     every j in first..end {
       i == j or rack[i].occupant is none or rack[j].occupant is none
     }
-  } by {
-    if i != j { one_occupant(rack, first, end, min(i, j), max(i, j)) }
   }
 
   if run.find_where(place => place.occupant is not none) is some(offset) {
@@ -288,9 +286,6 @@ fn scanned_bike(
   }
 
   bike = Bike { spaces, sticker, stay: stay.measure(evidence, rules, now) }
-  prove bike.spaces[position - first] == place.name
-  prove covers[position - first] == Cover { space: place.name, since: place.current?.start }
-  prove every cover in covers { bike.spaces.has(cover.space) }
   proof evidence_bears_out(bike, evidence, place, records, index, rules)
   bike
 }

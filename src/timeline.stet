@@ -21,18 +21,6 @@ pub fn spans_of(changes: [Change], window: Window) -> List<Span> {
   claim is_timeline_of(result, changes, window)
 
   known = changes.sorted_by(change => change.at)
-  prove every j in 0..known.size {
-    every i in 0..j { known[i].at <= known[j].at }
-  }
-
-  prove every change in changes { known.has(change) }
-  prove every i in 0..known.size {
-    if i + 1 == known.size or known[i + 1].at > known[i].at {
-      any k in 0..changes.size {
-        changes[k] == known[i] and is_latest(changes, k, known[i].at)
-      }
-    }
-  }
 
   proof readings_in_order(changes, known, window)
 

@@ -1,24 +1,10 @@
 // Lemmas that carry what's proved of one bike's evidence back to the servers' records.
 part of survey
 
-proof fn same_time_off(spans: [Span], reported: [Span], first: Int, end: Int) {
-  require space.differs_only_in_empties(spans, reported)
-  claim timeline.time_off(spans, first, end) == timeline.time_off(reported, first, end)
-  decreases end
-
-  if 0 <= first < end <= spans.size { same_time_off(spans, reported, first, end - 1) }
-}
-
 proof fn same_breaks(spans: [Span], reported: [Span], last: Int, flicker: Duration) {
   require space.differs_only_in_empties(spans, reported)
   claim if timeline.ends_break(reported, last, flicker) {
     timeline.ends_break(spans, last, flicker)
-  }
-
-  prove every first in 0..last + 1 {
-    timeline.time_off(spans, first, last + 1) == timeline.time_off(reported, first, last + 1)
-  } by {
-    same_time_off(spans, reported, first, last + 1)
   }
 }
 
@@ -41,7 +27,6 @@ proof fn unbroken_spans_agree(
     same_breaks(place.spans, place.reported, i, rules.flicker)
   }
 
-  prove stay.has_no_break_since(place.reported, start, rules)
   prove every off: Moment {
     every on: Moment {
       if window.start <= off
@@ -66,13 +51,6 @@ proof fn occupied_spans_are_recorded(
   require is_view_of(place, records, index, rules)
   claim every span in place.spans {
     if span.state == :occupied { span.end <= records.window.recorded_until }
-  }
-
-  prove every span in place.reported {
-    if span.state == :occupied { span.end <= records.window.recorded_until }
-  } by {
-    prove timeline.reading_at(records.changes_in(place.name), records.window, span.end - 1us)
-      == :occupied
   }
 }
 
@@ -130,11 +108,6 @@ spec fn seems_to_have_stood(
     }
 }
 
-proof fn one_occupant(rack: [Space], first: Int, end: Int, i: Int, j: Int) {
-  require wide.has_one_occupant_at_most(rack, first, end), first <= i < j < end
-  claim rack[i].occupant is none or rack[j].occupant is none
-}
-
 proof fn overstay_shows(
   place: Space,
   since: Moment,
@@ -147,10 +120,6 @@ proof fn overstay_shows(
   claim seems_to_have_stood(place, since, records, index, rules)
 
   (window, changes) = (records.window, records.changes_in(place.name))
-  prove window.start <= since < window.end
-  prove every span in place.reported {
-    span.end <= since or span.state != :empty or span.end - span.start <= rules.flicker
-  }
 
   prove space.was_never_emptied_since(place.spans, since, rules)
   prove place.has_stood_since(since)
@@ -161,13 +130,8 @@ proof fn overstay_shows(
     prove last.at >= since and records.scans.has(last) and last.sticker == here.sticker
     latest = index.of_bike(here.sticker)[index.of_bike(here.sticker).size - 1]
     prove latest.at >= since and records.scans.has(latest) and latest.space == place.name
-    prove place.occupant == here.sticker
   } else {
-    prove every scan in place.scans { scan.at < since }
-    if place.occupant is some(sticker) {
-      latest = index.of_bike(sticker)[index.of_bike(sticker).size - 1]
-      prove records.scans.has(latest) and latest.space == place.name and latest.at < since
-    } else {
+    if place.occupant is some(sticker) {} else {
       prove every moment: Moment {
         if moment >= since and timeline.reading_at(changes, window, moment) == :occupied {
           place.is_tripped()

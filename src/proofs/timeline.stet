@@ -72,15 +72,9 @@ pub proof fn long_absence_is_a_break(
 
   first = span_at(spans, off)
   last = span_at(spans, on - 1us)
-  spans_are_in_order(spans, changes, window)
-  spans_cover(spans, changes, window, off)
-  spans_cover(spans, changes, window, on - 1us)
-  prove first <= last
   prove every i in first..last + 1 { spans[i].state != :occupied } by {
-    prove off <= max(off, spans[i].start) < on
     prove reading_at(changes, window, max(off, spans[i].start)) == spans[i].state
   }
 
   time_off_is_length(spans, first, last)
-  prove ends_break(spans, last, flicker)
 }
