@@ -53,40 +53,11 @@ pub fn survey(records: Records, rules: Rules) -> List<AisleFindings> {
   index = ScanIndex(records.scans)
   var walk = List<AisleFindings>()
   for aisle_number, aisle in records.aisles {
-    invariant every name: Text {
-      if times_named(records.aisles[..aisle_number], name) > 0 {
-        is_covered(walk, name, records, rules)
-      }
-    }
-
-    invariant every done in walk { are_borne_out(done.findings, records, rules) }
-    invariant every name: Text {
-      walk.sum(done => rows_with_space(done.findings, name))
-        <= times_named(records.aisles[..aisle_number], name)
-    }
-
-    invariant every sticker: Text {
-      walk.sum(done => rows_with_sticker(done.findings, sticker))
-        <= times_named(records.aisles[..aisle_number], index.last_space(sticker))
-    }
+    invariant is_right_for_aisles(walk, records.aisles[..aisle_number], records, index, rules)
 
     var findings = List<Finding>()
     for rack_number, names in aisle.racks {
-      invariant every name: Text {
-        if times_in_racks(aisle.racks[..rack_number], name) > 0 {
-          covers_space(findings, name, records, rules)
-        }
-      }
-
-      invariant are_borne_out(findings, records, rules)
-      invariant every name: Text {
-        rows_with_space(findings, name) <= times_in_racks(aisle.racks[..rack_number], name)
-      }
-
-      invariant every sticker: Text {
-        rows_with_sticker(findings, sticker)
-          <= times_in_racks(aisle.racks[..rack_number], index.last_space(sticker))
-      }
+      invariant is_right_for_racks(findings, aisle.racks[..rack_number], records, index, rules)
 
       findings.append(survey_rack(names, records, index, rules))
     }
@@ -100,15 +71,7 @@ pub fn survey(records: Records, rules: Rules) -> List<AisleFindings> {
 fn survey_rack(names: [Text], records: Records, index: ScanIndex, rules: Rules) -> List<Finding> {
   proved require index.is_index_of(records.scans)
   proved require records.has_rack(names) and records.is_well_formed()
-  claim every name in names { covers_space(result, name, records, rules) }
-  claim are_borne_out(result, records, rules)
-  claim every name: Text {
-    rows_with_space(result, name) <= names.count(other => other == name)
-  }
-
-  claim every sticker: Text {
-    rows_with_sticker(result, sticker) <= names.count(other => other == index.last_space(sticker))
-  }
+  claim is_right_for_spaces(result, names, records, index, rules)
 
   window = records.window
   rack = names.map(name => {
@@ -127,19 +90,13 @@ fn survey_rack(names: [Text], records: Records, index: ScanIndex, rules: Rules) 
   var findings = List<Finding>()
   runs = wide.runs(rack, index, rules)
   for number, (first, end) in runs {
-    invariant every i in 0..wide.run_start(runs, number) {
-      covers_space(findings, names[i], records, rules)
-    }
-
-    invariant are_borne_out(findings, records, rules)
-    invariant every name: Text {
-      rows_with_space(findings, name)
-        <= names[..wide.run_start(runs, number)].count(other => other == name)
-    }
-
-    invariant every sticker: Text {
-      rows_with_sticker(findings, sticker) <= rows_with_space(findings, index.last_space(sticker))
-    }
+    invariant is_right_for_spaces(
+      findings,
+      names[..wide.run_start(runs, number)],
+      records,
+      index,
+      rules,
+    )
 
     run = rack[first..end]
     spaces = run.map(place => place.name)
@@ -153,18 +110,8 @@ fn survey_rack(names: [Text], records: Records, index: ScanIndex, rules: Rules) 
       findings.push(:bike(bike))
     }
 
-    spec before = findings
-    prove every i in 0..end { covers_space(findings, names[i], records, rules) }
     for place in run {
-      invariant every i in 0..end { covers_space(findings, names[i], records, rules) }
-      invariant are_borne_out(findings, records, rules)
-      invariant every name: Text {
-        rows_with_space(findings, name) == rows_with_space(before, name)
-      }
-
-      invariant every sticker: Text {
-        rows_with_sticker(findings, sticker) == rows_with_sticker(before, sticker)
-      }
+      invariant is_right_for_spaces(findings, names[..end], records, index, rules)
 
       if faults.fault_of(place, spaces, index, window, rules) is some(fault) {
         findings.push(:sensor(place.name, fault))

@@ -30,19 +30,7 @@ spec fn rows_with_space(findings: [Finding], name: Str) -> Int {
   })
 }
 
-spec fn is_among(names: [Text], run: [Space]) -> Bool {
-  every name: Text {
-    names.count(other => other == name) <= run.count(place => place.name == name)
-  }
-}
-
 spec fn Records.changes_in(self, name: Str) -> List<Change> { @changes.get(name) else [] }
-
-spec fn Records.has_rack(self, names: [Text]) -> Bool {
-  any aisle in @aisles {
-    any rack in aisle.racks { rack == names }
-  }
-}
 
 // Whether these are at most three spaces that follow each other in a rack.
 spec fn Records.has_neighbors(self, names: [Text]) -> Bool {
@@ -111,15 +99,6 @@ spec fn sensor_agrees(changes: [Change], window: Window, start: Moment, rules: R
     }
 }
 
-spec fn is_view_of(place: Space, records: Records, index: ScanIndex, rules: Rules) -> Bool {
-  place.is_joined_to(index)
-    and place.holds_its_last_scan(index)
-    and (every since: Moment {
-      if space.was_never_emptied_since(place.spans, since, rules) { place.has_stood_since(since) }
-    })
-    and timeline.is_timeline_of(place.reported, records.changes_in(place.name), records.window)
-}
-
 // Whether the records allow that one bike has stood in a space from `since` until now, and that's
 // longer than the limit. Something was noticed there, the space was never empty for longer than a
 // flicker, and if a bike was scanned there, it was the only one and was scanned nowhere else.
@@ -160,16 +139,6 @@ spec fn accounts_for(bike: Bike, name: Str, since: Moment, records: Records) -> 
 
 spec fn reaches_back(longest: Duration?, since: Moment, now: Moment) -> Bool {
   if longest is some(length) { length >= now - since } else { true }
-}
-
-spec fn covers_space(findings: [Finding], name: Str, records: Records, rules: Rules) -> Bool {
-  every since: Moment {
-    if may_have_overstayed(records, name, since, rules) {
-      any finding in findings {
-        finding is :bike(bike) and accounts_for(bike, name, since, records)
-      }
-    }
-  }
 }
 
 spec fn is_covered(walk: [AisleFindings], name: Str, records: Records, rules: Rules) -> Bool {

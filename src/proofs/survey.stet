@@ -1,6 +1,99 @@
 // Lemmas that carry what's proved of one bike's evidence back to the servers' records.
 part of survey
 
+// ## What's true of the part of the garage that has been walked
+
+spec fn is_right_for_spaces(
+  findings: [Finding],
+  names: [Text],
+  records: Records,
+  index: ScanIndex,
+  rules: Rules,
+) -> Bool {
+  are_borne_out(findings, records, rules)
+    and (every name in names { covers_space(findings, name, records, rules) })
+    and (every name: Text {
+      rows_with_space(findings, name) <= names.count(other => other == name)
+    })
+    and every sticker: Text {
+      rows_with_sticker(findings, sticker) <= rows_with_space(findings, index.last_space(sticker))
+    }
+}
+
+spec fn is_right_for_racks(
+  findings: [Finding],
+  racks: [List<Text>],
+  records: Records,
+  index: ScanIndex,
+  rules: Rules,
+) -> Bool {
+  are_borne_out(findings, records, rules)
+    and (every name: Text {
+      if times_in_racks(racks, name) > 0 { covers_space(findings, name, records, rules) }
+    })
+    and (every name: Text {
+      rows_with_space(findings, name) <= times_in_racks(racks, name)
+    })
+    and every sticker: Text {
+      rows_with_sticker(findings, sticker) <= times_in_racks(racks, index.last_space(sticker))
+    }
+}
+
+spec fn is_right_for_aisles(
+  walk: [AisleFindings],
+  aisles: [Aisle],
+  records: Records,
+  index: ScanIndex,
+  rules: Rules,
+) -> Bool {
+  (every done in walk { are_borne_out(done.findings, records, rules) })
+    and (every name: Text {
+      if times_named(aisles, name) > 0 { is_covered(walk, name, records, rules) }
+    })
+    and (every name: Text {
+      walk.sum(done => rows_with_space(done.findings, name)) <= times_named(aisles, name)
+    })
+    and every sticker: Text {
+      walk.sum(done => rows_with_sticker(done.findings, sticker))
+        <= times_named(aisles, index.last_space(sticker))
+    }
+}
+
+spec fn is_among(names: [Text], run: [Space]) -> Bool {
+  every name: Text {
+    names.count(other => other == name) <= run.count(place => place.name == name)
+  }
+}
+
+spec fn Records.has_rack(self, names: [Text]) -> Bool {
+  any aisle in @aisles {
+    any rack in aisle.racks { rack == names }
+  }
+}
+
+// Whether a space is what the records say of it.
+spec fn is_view_of(place: Space, records: Records, index: ScanIndex, rules: Rules) -> Bool {
+  place.is_joined_to(index)
+    and place.holds_its_last_scan(index)
+    and (every since: Moment {
+      if space.was_never_emptied_since(place.spans, since, rules) { place.has_stood_since(since) }
+    })
+    and timeline.is_timeline_of(place.reported, records.changes_in(place.name), records.window)
+}
+
+spec fn covers_space(findings: [Finding], name: Str, records: Records, rules: Rules) -> Bool {
+  every since: Moment {
+    if may_have_overstayed(records, name, since, rules) {
+      any finding in findings {
+        finding is :bike(bike) and accounts_for(bike, name, since, records)
+      }
+    }
+  }
+}
+
+// ## The shortest stay
+
+// Calling a false empty period an outage doesn't change how long the sensor was off.
 proof fn same_breaks(spans: [Span], reported: [Span], last: Int, flicker: Duration) {
   require space.differs_only_in_empties(spans, reported)
   claim if timeline.ends_break(reported, last, flicker) {
@@ -86,6 +179,8 @@ proof fn evidence_bears_out(
   }
 }
 
+// ## The longest stay
+
 // What `may_have_overstayed` comes to, for a space that was built from the records.
 spec fn seems_to_have_stood(
   place: Space,
@@ -130,16 +225,14 @@ proof fn overstay_shows(
     prove last.at >= since and records.scans.has(last) and last.sticker == here.sticker
     latest = index.of_bike(here.sticker)[index.of_bike(here.sticker).size - 1]
     prove latest.at >= since and records.scans.has(latest) and latest.space == place.name
-  } else {
-    if place.occupant is some(sticker) {} else {
-      prove every moment: Moment {
-        if moment >= since and timeline.reading_at(changes, window, moment) == :occupied {
-          place.is_tripped()
-        }
-      } by {
-        timeline.spans_cover(place.reported, changes, window, moment)
-        timeline.spans_are_in_order(place.reported, changes, window)
+  } else if place.occupant is none {
+    prove every moment: Moment {
+      if moment >= since and timeline.reading_at(changes, window, moment) == :occupied {
+        place.is_tripped()
       }
+    } by {
+      timeline.spans_cover(place.reported, changes, window, moment)
+      timeline.spans_are_in_order(place.reported, changes, window)
     }
   }
 }
