@@ -11,6 +11,12 @@
   That can happen on a stuck sensor that only one commuter uses, or beside a wide bike that's never
   scanned, or that came later and wasn't marked `wide`. So attendants should scan every bike, and
   mark the wide ones. Having them record empty spaces too would expose the stuck sensor.
+- **Is it acceptable that a sensor which misses a bike restarts its count, if no round finds the
+  bike meanwhile?** Those records are exactly a real empty period's.
+- **Should a wide bike's scan in its second space still count as "in place" once another bike is
+  scanned there?** Here it becomes a sighting elsewhere, which can take the wide bike off the list
+  for a whole limit, and get its sensor listed as stuck. So attendants should scan a wide bike in
+  one space, and mark it.
 
 ## Rules that must always hold
 1. A bike is listed as overdue only when its shortest possible stay exceeds the limit.
@@ -20,6 +26,8 @@
 4. A brief flicker doesn't save a bike that never left.
 5. Each bike appears once, even when it covers two spaces.
 6. No list is printed from part of the data.
+7. If a bike in a rack was scanned or sensed, and its longest stay exceeds the limit, its space is
+   on the list.
 
 ## Other rules
 - A day is 24 hours, and times are printed in UTC. Stays are rounded outward to the hour, after the

@@ -63,15 +63,45 @@ While a reply has a `next`, the call is made again with that as `cursor`. A page
 Items may come in any order, but those at the same moment must be in the order they happened.
 
 ## What's proved, and what's tested
-**Proved,** of the readings and scans that were gathered for one bike:
-- Its row says OVERDUE exactly when its shortest stay exceeds the limit.
-- The shortest stay never reaches back past a scan of that bike. Since that scan, it wasn't seen
-  elsewhere, no other bike was scanned in its space, no empty period or outage was longer than a
-  flicker, and no stuck sensor or wide neighbor that was found casts doubt on it.
-- If there's a scan with none of those since, and only lone flickers, the bike gets the whole count
-  from that scan to its sensor's last occupied reading.
+**Proved,** from the servers' decoded records to the findings that the list is printed from:
+- **No bike is listed twice.** No sticker is in two bikes' rows, and no space is. A layout that
+  names a space twice is refused.
+- **The shortest stay is borne out by the records.** The bike has a scan that's at least that old,
+  counting back from where the sensor records stop. Since that scan:
+  - it was scanned only in its row's spaces, which are at most three neighbors in a rack
+  - no other bike was scanned in the space where it was last scanned
+  - that space's sensor was never empty or out for longer than a flicker, either at one go or in
+    flickers that add up with no longer occupied reading between them.
+- **A space where one bike may have stood too long is on the list.** That's so if there's a period
+  within the history that ends now and is longer than the limit, in which:
+  - the space read occupied or had a scan at some time
+  - there was no part of an empty period that was longer than a flicker
+  - any bike that was scanned there was the only one, and was scanned nowhere else. The row then
+    has that bike's sticker, and a longest stay that covers the period.
 
-**Only tested:** gathering those readings and scans, the longest stay, finding wide bikes and suspect
-sensors, listing each bike once, the rest of the list's wording, and printing no list when a server
-fails. The tests include simulated racks in which each bike's true stay is known, and has to lie
-between the two bounds. They leave out trips that leave no trace in the records.
+**Proved,** of the evidence that was gathered for one scanned bike:
+- Its row says OVERDUE exactly when its shortest stay exceeds the limit.
+- The shortest stay doesn't reach back past a stuck sensor or a wide neighbor that was found.
+- If there's a scan with no such doubt since, no sighting elsewhere, no other bike in its space and
+  no flickers that add up to more than one, the bike gets the whole count from that scan to its
+  sensor's last occupied reading.
+- The longest stay reaches back exactly to the last real empty period, sighting elsewhere or scan
+  of another bike in its space. With none of those, it's open-ended.
+
+**Proved,** of the calls: the list is printed only after each feed has given a page with no `next`,
+and no request for a page has failed for good.
+
+**Only tested:**
+- Finding wide bikes, stuck sensors and false empty periods, and listing suspect sensors. So it's
+  only tested that a commuter beside a wide bike is spared, that a wide bike's other space isn't
+  listed as a `?`, and that no needless doubt keeps a bike from being OVERDUE.
+- That a bike within the limit stays off the list.
+- Following the cursors, and decoding each item into the records.
+- Printing each finding once and in walking order, with its stays rounded outward.
+
+The tests include simulated racks in which each bike's true stay is known, and has to lie between
+the two bounds. They have flickers, outages, stuck sensors, sensors that miss a bike, marked and
+unmarked wide bikes over two or three spaces, bikes with no sticker, bikes older than the records
+and a sensor server that lags. They leave out what no records could show: a trip with no trace, and
+a bike that a sensor misses and no round finds. They also leave out scans of a wide bike in its
+second space, which have only plain tests.
