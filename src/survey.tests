@@ -149,6 +149,26 @@ test "a commuter on a stuck sensor is only doubtful" {
   ) == "A1 x stuck_sensor, A1 stuck"
 }
 
+test "a sensor that was on while a bike stood elsewhere, and didn't notice it come, is stuck" {
+  scanned = [scan_of("x", "street", 4 * day), scan_of("x", "A1", 6 * day)]
+  expected = "A1 x stuck_sensor, A1 stuck"
+  expect listed([("A1", day, :occupied)], scanned) == expected
+
+  // It makes no difference that the bike left in a flicker or an outage.
+  (state, length) = each((State.empty, 5s), (State.offline, 1h))
+  expect listed(
+    [("A1", day, :occupied), ("A1", 3 * day, state), ("A1", 3 * day + length, :occupied)],
+    scanned + [scan_of("x", "A1", 2 * day)],
+  ) == expected
+}
+
+test "a sighting elsewhere just after the sensor came on is put down to the clocks" {
+  expect listed(
+    [("A1", day, :occupied)],
+    [scan_of("x", "street", day + 1m), scan_of("x", "A1", 2 * day)],
+  ) == "A1 x overdue"
+}
+
 test "a stuck sensor is trusted again once it has read empty" {
   expect listed(
     [("A1", day, :occupied), ("A1", 5 * day, :empty), ("A1", 6 * day, :occupied)],
