@@ -55,9 +55,12 @@ type Condition = working | stuck | blind
 
 type Sensor {
   condition: Condition = :working,
-  was_blind: Bool = false,    // and hasn't noticed a bike since
-  is_exposed: Bool = false,   // the records show what's wrong with it
-  stuck_under: Text? = none,  // the first bike scanned there since it stuck, or was last out
+  was_blind: Bool = false,   // and hasn't noticed a bike since
+  is_exposed: Bool = false,  // the records show what's wrong with it
+
+  // The bikes that were scanned on it, and well away from it, since it stuck or last changed.
+  seen_here: Set<Text> = Set(),
+  seen_away: Set<Text> = Set(),
 }
 
 type Garage {
@@ -234,12 +237,18 @@ fn Garage.read_sensors(edit self, now: Moment) {
     edit log = @changes.get_or_insert(space_name(position), [])
     if @outage_hours_left > 0 {
       log.push(Change { at: now, state: :offline })
-      @sensors[position].stuck_under = none
+      @sensors[position].note_change()
       continue
     }
 
     if @sensors[position].condition == :stuck {
       log.push(Change { at: now, state: :occupied })
+      if @rng.below(50) == 0 {
+        log.push(Change { at: now + 1s, state: :empty })
+        log.push(Change { at: now + 9s, state: :occupied })
+        @sensors[position].note_change()
+      }
+
       continue
     }
 
@@ -296,10 +305,16 @@ fn Garage.make_round(edit self, now: Moment) {
 fn Sensor.note_scan(edit self, sticker: Str, distance: Int) {
   if @condition == :blind and distance == 0 { @is_exposed = true }
   if @condition != :stuck { return }
-  if distance == 0 and @stuck_under is none { @stuck_under = sticker }
+  if distance == 0 { @seen_here.add(sticker) }
+  if distance.abs() > 2 { @seen_away.add(sticker) }
 
-  has_left = if @stuck_under == sticker { distance.abs() > 2 } else { distance == 0 }
-  if has_left { @is_exposed = true }
+  // Under one unbroken reading of a sensor that works, no bike comes or goes.
+  if @seen_here.size > 1 or @seen_here.has_any(@seen_away) { @is_exposed = true }
+}
+
+fn Sensor.note_change(edit self) {
+  @seen_here = Set()
+  @seen_away = Set()
 }
 
 fn Garage.findings(self, limit: Duration) -> List<Finding> {
