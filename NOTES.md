@@ -55,8 +55,9 @@
   space and its own within a flicker. A longer `--history` can separate two bikes older than the
   records.
 - A sensor is suspect if it's offline or has never reported, read empty at the last scan in its
-  space, stayed on while a scanned bike left, or flickered 20 times in the last day. Only the first
-  of these that applies is listed. One that stayed on proves nothing until it has read really empty.
+  space, stayed on while a scanned bike came or left, or flickered 20 times in the last day. Only
+  the first of these that applies is listed. One that stayed on proves nothing until it has read
+  really empty.
 - A wide bike's count starts after its last scan in another of its spaces, if that space's sensor is
   stuck, or has had an outage or another wide neighbor since the scan.
 - A malformed record, a blank name or a space that's twice in the layout stops the whole list.

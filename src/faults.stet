@@ -23,7 +23,7 @@ pub fn fault_of(
 ) -> Fault? {
   if offline_since(place.reported, window, rules) is some(since) { return :offline(since) }
   if place.missed_scan(rules) is some(moment) { return :missed_bike(moment) }
-  if is_stuck(place, covers, index) { return :stuck }
+  if is_stuck(place, covers, index, rules) { return :stuck }
 
   times = place.reported.count(span => is_recent_flicker(span, window, rules))
   if times >= suspect_flickers_a_day { :flickering(times) } else { none }
@@ -36,17 +36,21 @@ fn offline_since(spans: [Span], window: Window, rules: Rules) -> Moment? {
   if is_out { last.start } else { none }
 }
 
-// Whether the scans show that a bike left without the sensor so much as flickering. Only a real
-// empty period shows that it works again.
-pub fn is_stuck(place: Space, covers: [Text], index: ScanIndex) -> Bool {
+// Whether the scans show that a bike came or left without the sensor so much as flickering. Only a
+// real empty period shows that it works again.
+pub fn is_stuck(place: Space, covers: [Text], index: ScanIndex, rules: Rules) -> Bool {
   occupancy = place.current else return false
   place.spans.any(span => {
     if span.state != :occupied or not occupancy.includes(span.start) { return false }
 
     here = scans.during(place.scans, span.start, span.end)
     first = here.first() else return false
-    later = scans.during(index.of_bike(first.sticker), first.at, span.end)
-    here.any(scan => scan.sticker != first.sticker) or later.any(scan => not covers.has(scan.space))
+
+    // A scan on the way in may seem later than the arrival, since the clocks may differ a little.
+    parked_by = min(first.at, span.start + rules.flicker)
+    sightings = scans.during(index.of_bike(first.sticker), parked_by, span.end)
+    here.any(scan => scan.sticker != first.sticker)
+      or sightings.any(scan => not covers.has(scan.space))
   })
 }
 

@@ -65,7 +65,7 @@ fn describe(fault: Fault) -> Text {
   match fault {
     :offline(since) => "offline since {minute(since)}"
     :missed_bike(scanned_at) => "read empty under a bike at {minute(scanned_at)}"
-    :stuck => "stayed occupied when a bike left"
+    :stuck => "stayed occupied when a bike came or left"
     :flickering(times) => "flickered {times} times in the last day"
   }
 }

@@ -248,7 +248,7 @@ fn hidden_until(
   now: Moment,
 ) -> List<BlindSpot> {
   var spots = List<BlindSpot>()
-  if faults.is_stuck(rack[position], covers, index) {
+  if faults.is_stuck(rack[position], covers, index, rules) {
     spots.push(BlindSpot { until: now, doubt: :stuck_sensor })
   }
 

@@ -408,10 +408,12 @@ test "a space whose sensor has noticed nothing isn't joined to the bike beside i
 }
 
 test "scans in two spaces more than a flicker apart are a move, and not a wide bike" {
-  expect listed(
-    [("A1", day, :occupied), ("A2", day + 1h, :occupied)],
-    [scan_of("x", "A1", 2 * day), scan_of("x", "A2", 2 * day + 3m)],
-  ) == "A1 ? unscanned, A1 stuck, A2 x overdue"
+  apart: List<(Str, Duration, State)> = [("A1", day, :occupied), ("A2", day + 1h, :occupied)]
+  scanned = [scan_of("x", "A1", 2 * day), scan_of("x", "A2", 2 * day + 3m)]
+  expect listed(apart, scanned) == "A1 ? unscanned, A1 stuck, A2 x stuck_sensor, A2 stuck"
+
+  noticed = apart + [("A2", 2 * day + 1m, :empty), ("A2", 2 * day + 70s, :occupied)]
+  expect listed(noticed, scanned) == "A1 ? unscanned, A1 stuck, A2 x overdue"
 }
 
 test "a sensor may flicker for a while as a wide bike is pushed in" {
