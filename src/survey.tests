@@ -397,6 +397,21 @@ test "no bike is wider than three spaces" {
     == "A1+A2+A3 w wide_neighbor, A4 x wide_neighbor"
 }
 
+test "a bike over three spaces casts doubt on one end, even if it's scanned at the other" {
+  all_three = ["A1", "A2", "A3"].map(name => (name, day, State.occupied))
+  scanned = [wide_scan("w", "A1", 3 * day), scan_of("x", "A3", 5 * day)]
+  expected = "A1+A2 w wide_neighbor, A3 x wide_neighbor"
+  expect listed(all_three, scanned) == expected
+  expect listed(all_three, scanned + [wide_scan("w", "A2", 2 * day)]) == expected
+}
+
+test "a wide neighbor hasn't left just because it's scanned in its other space" {
+  expect listed(
+    [("A3", day, :occupied), ("A1", 2 * day, :occupied), ("A2", 2 * day, :occupied)],
+    [wide_scan("w", "A2", 3 * day), wide_scan("w", "A1", 4 * day), scan_of("x", "A3", 5 * day)],
+  ) == "A1+A2 w overdue, A3 x wide_neighbor"
+}
+
 test "a space whose sensor has noticed nothing isn't joined to the bike beside it" {
   readings: List<(Str, Duration, State)> = [("A1", day, :occupied), ("A2", day, :offline)]
   expect listed(readings, [wide_scan("w", "A1", 2 * day)]) == "A1 w overdue, A2 offline"
