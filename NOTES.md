@@ -49,11 +49,12 @@
   its own.
 - If a wide bike is within the limit, but a sensor that it reaches has been on for longer with no
   scan there, that space is listed as a `?`.
-- If sensors that tripped together hold different bikes, each is doubtful until the other has left
-  or been seen elsewhere, and its count starts at the next scan. A bike that any scan in the records
-  marked wide does the same to both its neighbors, and so does one that was scanned in a neighbor's
-  space and its own within a flicker. A longer `--history` can separate two bikes older than the
-  records.
+- If two or three neighboring sensors that tripped together hold different bikes, each is doubtful
+  until the other has left or been seen elsewhere, and its count starts at the next scan. A scan one
+  space further along isn't elsewhere, since that may be the same bike's far end. A bike that any
+  scan in the records marked wide does the same to both its neighbors, and so does one that was
+  scanned in a neighbor's space and its own within a flicker. A longer `--history` can separate two
+  bikes older than the records.
 - A sensor is suspect if it's offline or has never reported, read empty at the last scan in its
   space, stayed on while a scanned bike came or left, or flickered 20 times in the last day. Only
   the first of these that applies is listed. One that stayed on proves nothing until it has read

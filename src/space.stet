@@ -139,6 +139,11 @@ pub fn Space.scans_in(self, occupancy: Occupancy) -> [Scan] {
   scans.during(@scans, occupancy.start else first.at, occupancy.end)
 }
 
+pub fn Space.occupancy_at(self, moment: Moment) -> Occupancy? {
+  occupancy = try @occupancies.get(@occupancies.partition_point(other => other.end < moment))
+  if occupancy.includes(moment) { occupancy } else { none }
+}
+
 // Returns the occupant's first scan here, if it took the space over from another bike with no real
 // empty period. Until then the other may have held the sensor on, while this one stood next door.
 pub fn Space.taken_over_at(self) -> Moment? {

@@ -252,9 +252,10 @@ fn hidden_until(
     spots.push(BlindSpot { until: now, doubt: :stuck_sensor })
   }
 
-  for side in [position - 1, position + 1] {
-    neighbor = rack.get(side) else continue
-    spots.append(wide.blind_spots(rack[position], neighbor, sticker, index, rules))
+  for side in [-1, 1] {
+    neighbor = rack.get(position + side) else continue
+    beyond = rack.get(position + 2 * side)
+    spots.append(wide.blind_spots(rack[position], neighbor, beyond, sticker, index, rules))
   }
 
   spots

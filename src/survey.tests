@@ -405,6 +405,14 @@ test "a bike over three spaces casts doubt on one end, even if it's scanned at t
   expect listed(all_three, scanned + [wide_scan("w", "A2", 2 * day)]) == expected
 }
 
+test "a bike two spaces away casts no doubt unless all three sensors tripped together" {
+  scanned = [scan_of("x", "A1", 2 * day), wide_scan("w", "A3", 3 * day)]
+  expect listed([("A1", day, :occupied), ("A3", day, :occupied)], scanned)
+    == "A1 x overdue, A3 w overdue"
+  expect listed([("A1", day, :occupied), ("A2", 1h, :offline), ("A3", 2 * day, :occupied)], scanned)
+    == "A1 x overdue, A2 offline, A3 w overdue"
+}
+
 test "a wide neighbor hasn't left just because it's scanned in its other space" {
   expect listed(
     [("A3", day, :occupied), ("A1", 2 * day, :occupied), ("A2", 2 * day, :occupied)],

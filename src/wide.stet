@@ -97,35 +97,51 @@ fn may_have_begun(occupancy: Occupancy, earliest: Moment?, latest: Moment) -> Bo
   true
 }
 
-// Returns the times until which bikes in `neighbor`, other than `sticker`, may have held the sensor
-// of `place` on. One that has since left still counts, since the trips that it hid stay hidden.
+// Returns the times until which bikes other than `sticker` may have held the sensor of `place` on,
+// from the side where `neighbor` and then `beyond` are. One that has since left still counts, since
+// the trips that it hid stay hidden.
 pub fn blind_spots(
   place: Space,
   neighbor: Space,
+  beyond: read Space?,
   sticker: Str,
   index: ScanIndex,
   rules: Rules,
 ) -> List<BlindSpot> {
   var spots = List<BlindSpot>()
   here = place.current else return spots
+  reach: List<Text> = [place.name, neighbor.name, beyond?.name else neighbor.name]
   for beside in neighbor.occupancies {
     if not here.includes(beside.end) { continue }
 
     is_together = began_together(place, here, neighbor, beside)
     for scan in neighbor.scans_in(beside) {
-      if scan.sticker == sticker { continue }
-
       // A bike is no narrower on the rounds when the attendant forgets the mark.
       is_wide = index.was_marked_wide(scan.sticker) or was_also_in(scan, place, index, rules)
-      if not (is_together or is_wide) { continue }
+      if scan.sticker != sticker and (is_together or is_wide) {
+        spots.push(held_on_by(scan, beside.end, reach, index))
+      }
+    }
 
-      moved = scans.during(index.of_bike(scan.sticker), scan.at, beside.end)
-        .first_where(later => later.space != neighbor.name and later.space != place.name)
-      spots.push(BlindSpot { until: moved?.at else beside.end, doubt: :wide_neighbor })
+    // A bike over three spaces may have been scanned at its far end.
+    far = beyond else continue
+    for scan in far.scans_in(beside) {
+      there = far.occupancy_at(scan.at) else continue
+      if scan.sticker != sticker and is_together and began_together(place, here, far, there) {
+        spots.push(held_on_by(scan, min(beside.end, there.end), reach, index))
+      }
     }
   }
 
   spots
+}
+
+// A scanned bike may hold a sensor on until `end`, or until it's seen outside the spaces in
+// `reach`.
+fn held_on_by(scan: Scan, end: Moment, reach: [Text], index: ScanIndex) -> BlindSpot {
+  moved = scans.during(index.of_bike(scan.sticker), scan.at, end)
+    .first_where(later => not reach.has(later.space))
+  BlindSpot { until: moved?.at else end, doubt: :wide_neighbor }
 }
 
 // ## Terms for the claims
