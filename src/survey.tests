@@ -162,6 +162,13 @@ test "a sensor that was on while a bike stood elsewhere, and didn't notice it co
   ) == expected
 }
 
+test "a scan just before the sensor came on still shows that it's stuck" {
+  expect listed(
+    [("A1", day, :occupied)],
+    [scan_of("y", "A1", day - 1m), scan_of("x", "A1", 2 * day)],
+  ) == "A1 x stuck_sensor, A1 stuck"
+}
+
 test "a sighting elsewhere just after the sensor came on is put down to the clocks" {
   expect listed(
     [("A1", day, :occupied)],
@@ -403,6 +410,14 @@ test "a bike over three spaces casts doubt on one end, even if it's scanned at t
   expected = "A1+A2 w wide_neighbor, A3 x wide_neighbor"
   expect listed(all_three, scanned) == expected
   expect listed(all_three, scanned + [wide_scan("w", "A2", 2 * day)]) == expected
+}
+
+test "a wide neighbor counts even if the clocks put its scan just outside its stay" {
+  offset = each(2 * day - 1m, 25 * day + 1m)
+  expect listed(
+    [("A2", day, :occupied), ("A1", 2 * day, :occupied), ("A1", 25 * day, :empty)],
+    [scan_of("x", "A2", day + 1h), wide_scan("w", "A1", offset)],
+  ) == "A2 x wide_neighbor"
 }
 
 test "a bike two spaces away casts no doubt unless all three sensors tripped together" {
