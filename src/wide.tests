@@ -1,5 +1,5 @@
 // A commuter parks in a space that a wide bike reaches into, so the sensor there misses every trip.
-// Wherever the attendants scan the wide bike, the commuter mustn't get a count that's too long.
+// Wherever and whenever the wide bike is scanned, the commuter mustn't get a count that's too long.
 import random
 import ./helpers { at, day, scan_of, usual_rules }
 import ./survey { Aisle, Records }
@@ -17,6 +17,7 @@ test "no commuter's count reaches back past a trip that a wide bike hid" (seed: 
   left_on = rng.between(came_on + 1, 40)  // The list is made on day 30.
   last_trip = day * min(left_on, 30) - 1h
   was_commuter_first = rng.below(2) == 0
+  skew = 1s * rng.between(-119, 119)  // of the attendants' clock
 
   var changes = Map<Text, List<Change>>()
   for name in names { changes[name] = [Change { at: at(0s), state: :empty }] }
@@ -38,10 +39,12 @@ test "no commuter's count reaches back past a trip that a wide bike hid" (seed: 
 
   // Under a sensor that was already on, only a mark next door can show what reaches into the space.
   days_there = min(left_on, 30) - came_on
+  last_chance = min(day * left_on, 30 * day - 1h)
   for number in 0..rng.between(1, 4) {
     must_show = was_commuter_first and number == 0
     position = if must_show { own } else { scannable[rng.below(scannable.size)] }
-    offset = day * (came_on + rng.below(days_there)) + 1h * rng.between(1, 22)
+    on_a_round = day * (came_on + rng.below(days_there)) + 1h * rng.between(1, 22)
+    offset = [on_a_round, on_a_round, day * came_on, last_chance][rng.below(4)] + skew
     is_wide = must_show or rng.below(2) == 0
     scanned.push(Scan { ..scan_of("wide", names[position], offset), is_wide })
   }
