@@ -42,6 +42,8 @@
 - An empty period isn't real if a bike was scanned there more than a flicker from both its ends. It
   counts as an outage, and so do the others back to the sensor's last occupied reading that was
   longer than a flicker, and on to its next.
+- The two servers' clocks may differ by a flicker. A scan that close to an arrival or a departure
+  can cast doubt on another bike, but only one from after the sensor came on starts a count.
 - Up to three neighboring spaces are one bike if no two hold different scanned bikes, and their
   sensors tripped within 30 seconds, or may have during an outage or before the records begin. So
   are spaces that were both occupied when the bike was marked wide, or was scanned in both within a

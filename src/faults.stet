@@ -43,10 +43,11 @@ pub fn is_stuck(place: Space, covers: [Text], index: ScanIndex, rules: Rules) ->
   place.spans.any(span => {
     if span.state != :occupied or not occupancy.includes(span.start) { return false }
 
-    here = scans.during(place.scans, span.start, span.end)
+    // The clocks may differ a little, so a scan here may seem to be from before the bike came, and
+    // one on its way in may seem to be from after.
+    earliest = if span.start == occupancy.start { span.start - rules.flicker } else { span.start }
+    here = scans.during(place.scans, earliest, span.end)
     first = here.first() else return false
-
-    // A scan on the way in may seem later than the arrival, since the clocks may differ a little.
     parked_by = min(first.at, span.start + rules.flicker)
     sightings = scans.during(index.of_bike(first.sticker), parked_by, span.end)
     here.any(scan => scan.sticker != first.sticker)

@@ -139,9 +139,22 @@ pub fn Space.scans_in(self, occupancy: Occupancy) -> [Scan] {
   scans.during(@scans, occupancy.start else first.at, occupancy.end)
 }
 
-pub fn Space.occupancy_at(self, moment: Moment) -> Occupancy? {
-  occupancy = try @occupancies.get(@occupancies.partition_point(other => other.end < moment))
-  if occupancy.includes(moment) { occupancy } else { none }
+// Returns the scans here that may have been made during an occupancy, since the two servers' clocks
+// may differ a little. Those that are just outside it can cast doubt, though they prove nothing.
+pub fn Space.scans_around(self, occupancy: Occupancy, rules: Rules) -> [Scan] {
+  from self
+
+  first = @scans.first() else return []
+  start = occupancy.start else first.at
+  scans.during(@scans, start - rules.flicker, occupancy.end + rules.flicker)
+}
+
+// Returns the occupancies that a scan may have been made during.
+pub fn Space.occupancies_around(self, scan: Scan, rules: Rules) -> [Occupancy] {
+  from self
+
+  rest = @occupancies[@occupancies.partition_point(one => one.end < scan.at - rules.flicker)..]
+  rest[..rest.partition_point(one => (one.start else scan.at) <= scan.at + rules.flicker)]
 }
 
 // Returns the occupant's first scan here, if it took the space over from another bike with no real

@@ -115,7 +115,7 @@ pub fn blind_spots(
     if not here.includes(beside.end) { continue }
 
     is_together = began_together(place, here, neighbor, beside)
-    for scan in neighbor.scans_in(beside) {
+    for scan in neighbor.scans_around(beside, rules) {
       // A bike is no narrower on the rounds when the attendant forgets the mark.
       is_wide = index.was_marked_wide(scan.sticker) or was_also_in(scan, place, index, rules)
       if scan.sticker != sticker and (is_together or is_wide) {
@@ -125,10 +125,11 @@ pub fn blind_spots(
 
     // A bike over three spaces may have been scanned at its far end.
     far = beyond else continue
-    for scan in far.scans_in(beside) {
-      there = far.occupancy_at(scan.at) else continue
-      if scan.sticker != sticker and is_together and began_together(place, here, far, there) {
-        spots.push(held_on_by(scan, min(beside.end, there.end), reach, index))
+    for scan in far.scans_around(beside, rules) {
+      for there in far.occupancies_around(scan, rules) {
+        if scan.sticker != sticker and is_together and began_together(place, here, far, there) {
+          spots.push(held_on_by(scan, min(beside.end, there.end), reach, index))
+        }
       }
     }
   }
