@@ -410,9 +410,17 @@ test "the bounds hold with each kind of trouble" (seed: u64) {
   _ = check_against_truth(play(seed, [each(Trouble.all)]))
 }
 
-test "the bounds hold with several kinds of trouble at once" (seed: u64) {
+fn check_with_several_troubles(seed: u64) {
   var rng = random.new(seed)
   _ = check_against_truth(play(seed, Trouble.all.filter(_ => rng.below(3) > 0)))
+}
+
+test "the bounds hold with several kinds of trouble at once" (seed: u64) {
+  check_with_several_troubles(seed)
+}
+
+test "the bounds hold in a rack where a wide bike moves over and another takes its space" {
+  check_with_several_troubles(12_669_195_694_363_946_761)
 }
 
 test "the simulated racks do have overstays that get proved" {

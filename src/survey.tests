@@ -361,6 +361,25 @@ test "a wide bike may have moved over from a stuck sensor" {
   ) == "A1+A2 w scanned_late, A1 stuck"
 }
 
+test "a wide bike may have moved over from a space where another was scanned since" {
+  expect listed(
+    [
+      ("A2", day, :occupied),
+      ("A1", 2 * day, :occupied),
+      ("A1", 20 * day, :empty),
+      ("A1", 20 * day + 9s, :occupied),
+      ("A1", 22 * day, :empty),
+      ("A1", 22 * day + 9s, :occupied),
+    ],
+    [
+      wide_scan("w", "A1", 3 * day),
+      scan_of("x", "A1", 21 * day),
+      scan_of("x", "street", 23 * day),
+      wide_scan("w", "A2", 25 * day),
+    ],
+  ) == "A1+A2 w scanned_late"
+}
+
 test "a bike may have moved over from a sensor that missed it" {
   expect listed(
     [("A2", day, :occupied), ("A1", 25 * day, :occupied)],
