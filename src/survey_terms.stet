@@ -62,6 +62,7 @@ spec fn is_borne_out(bike: Bike, records: Records, rules: Rules) -> Bool {
           and bike.stay.shortest <= records.window.recorded_until - first.at
           and bike.spaces.has(last.space)
           and scans_agree(records.scans, first, last, bike.spaces)
+          and was_never_replaced(records.scans, first)
           and sensor_agrees(records.changes_in(last.space), records.window, first.at, rules)
       }
     })
@@ -77,6 +78,19 @@ spec fn scans_agree(all: [Scan], first: Scan, last: Scan, spaces: [Text]) -> Boo
       } else {
         scan.space != last.space
       }
+  }
+}
+
+// From `first` on, wherever the bike was scanned, no other was scanned there afterward.
+spec fn was_never_replaced(all: [Scan], first: Scan) -> Bool {
+  every own in all {
+    every other in all {
+      if own.sticker == first.sticker
+          and own.space == other.space
+          and first.at <= own.at <= other.at {
+        other.sticker == first.sticker
+      }
+    }
   }
 }
 
