@@ -62,5 +62,5 @@
   the first of these that applies is listed. One that stayed on proves nothing until it has read
   really empty.
 - A wide bike's count starts after its last scan in another of its spaces, if that space's sensor is
-  stuck, or has had an outage or another wide neighbor since the scan.
+  stuck, or the space has since had an outage, another wide neighbor or another bike's scan.
 - A malformed record, a blank name or a space that's twice in the layout stops the whole list.

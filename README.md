@@ -69,9 +69,9 @@ Items may come in any order, but those at the same moment must be in the order t
 - **The shortest stay is borne out by the records.** The bike has a scan that's at least that old,
   counting back from where the sensor records stop. Since that scan:
   - it was scanned only in its row's spaces, which are at most three neighbors in a rack
-  - no other bike was scanned in the space where it was last scanned
-  - that space's sensor was never empty or out for longer than a flicker, either at one go or in
-    flickers that add up with no longer occupied reading between them.
+  - no other bike was scanned in a space after it was, or at all in the space of its last scan
+  - that last space's sensor was never empty or out for longer than a flicker, either at one go or
+    in flickers that add up with no longer occupied reading between them.
 - **A space where one bike may have stood too long is on the list.** That's so if there's a period
   within the history that ends now and is longer than the limit, in which:
   - the space read occupied or had a scan at some time

@@ -190,7 +190,7 @@ fn scanned_bike(
 ) -> Bike {
   proved require 0 <= first <= position < end <= rack.size
   proved require index.is_index_of(records.scans)
-    and is_view_of(rack[position], records, index, rules)
+  proved require every place in rack { is_view_of(place, records, index, rules) }
   proved require records.has_neighbors(rack[first..end].map(place => place.name))
   claim is_borne_out(result, records, rules)
   claim every since: Moment {
@@ -211,6 +211,10 @@ fn scanned_bike(
 
   var blind_spots = List<BlindSpot>()
   for other in first..end {
+    invariant every i in first..other { covers_replacements(blind_spots, rack[i].scans, sticker) }
+
+    if last_replaced_scan(rack[other], sticker) is some(spot) { blind_spots.push(spot) }
+
     spots = hidden_until(rack, other, sticker, spaces, index, rules, now)
     if other == position {
       blind_spots.append(spots)
@@ -221,6 +225,10 @@ fn scanned_bike(
 
   if place.taken_over_at() is some(until) {
     blind_spots.push(BlindSpot { until, doubt: :scanned_late })
+  }
+
+  prove every name in spaces {
+    covers_replacements(blind_spots, index.in_space(name), sticker)
   }
 
   evidence = Evidence {
@@ -267,6 +275,18 @@ fn last_weak_scan(part: Space, sticker: Str, spots: [BlindSpot], rules: Rules) -
   spot = try stay.last_blind_spot(part.spans, spots, rules)
   scan = try part.scans.last_where(scan => scan.sticker == sticker and scan.at < spot.until)
   BlindSpot { ..spot, until: scan.at + 1us }
+}
+
+// Nor can a scan that another bike's has followed in the same space. A wide bike may have given
+// that space up, and moved over.
+fn last_replaced_scan(part: Space, sticker: Str) -> BlindSpot? {
+  claim every own in part.scans {
+    if is_replaced(own, part.scans, sticker) { result is some(spot) and own.at + 1us <= spot.until }
+  }
+
+  other = try part.scans.filter(scan => scan.sticker != sticker).max_by(scan => scan.at)
+  earlier = part.scans.filter(scan => scan.sticker == sticker and scan.at <= other.at)
+  BlindSpot { until: (try earlier.max_by(scan => scan.at)).at + 1us, doubt: :scanned_late }
 }
 
 // Measures what's in the spaces that have no occupant. Whatever was last scanned in them has gone,

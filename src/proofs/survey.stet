@@ -93,6 +93,19 @@ spec fn covers_space(findings: [Finding], name: Str, records: Records, rules: Ru
 
 // ## The shortest stay
 
+// Whether `own` is a scan of the bike, and another bike's follows it.
+spec fn is_replaced(own: Scan, here: [Scan], sticker: Str) -> Bool {
+  own.sticker == sticker and any other in here { other.sticker != sticker and own.at <= other.at }
+}
+
+spec fn covers_replacements(spots: [BlindSpot], here: [Scan], sticker: Str) -> Bool {
+  every own in here {
+    if is_replaced(own, here, sticker) {
+      any spot in spots { own.at + 1us <= spot.until }
+    }
+  }
+}
+
 // Calling a false empty period an outage doesn't change how long the sensor was off.
 proof fn same_breaks(spans: [Span], reported: [Span], last: Int, flicker: Duration) {
   require space.differs_only_in_empties(spans, reported)
@@ -162,6 +175,10 @@ proof fn evidence_bears_out(
     evidence.scans_here == place.scans,
     evidence.spans == place.spans
   require every cover in evidence.covers { bike.spaces.has(cover.space) }
+  require every name in bike.spaces {
+    covers_replacements(evidence.blind_spots, index.in_space(name), evidence.sticker)
+  }
+
   require bike.stay.shortest <= 0s
     or any scan in evidence.sightings { stay.proves(evidence, scan, bike.stay.shortest, rules) }
   claim is_borne_out(bike, records, rules)
@@ -173,6 +190,7 @@ proof fn evidence_bears_out(
     last = evidence.sightings[evidence.sightings.size - 1]
     prove last.space == place.name and records.scans.has(last) and records.scans.has(first)
     prove scans_agree(records.scans, first, last, bike.spaces)
+    prove was_never_replaced(records.scans, first)
     unbroken_spans_agree(place, records, index, first.at, rules)
     occupied_spans_are_recorded(place, records, index, rules)
     prove bike.stay.shortest <= records.window.recorded_until - first.at
