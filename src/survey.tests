@@ -195,6 +195,18 @@ test "twenty flickers in the last day make a sensor suspect, but don't save the 
     == if times == 20 { "A1 x overdue, A1 flickered 20 times" } else { "A1 x overdue" }
 }
 
+// It takes a second or two, and minutes if the work grows with the square of the blips.
+test "a sensor that blips all the time beside a wreck doesn't hold up the list" {
+  var changes: List<(Str, Duration, State)> = [("A1", -300 * day, :occupied)]
+  for number in 0..190_000 {
+    start = 150s * number - 300 * day + 1h + 1s
+    changes.extend([("A2", start, :occupied), ("A2", start + 3s, :empty)])
+  }
+
+  expect listed(changes + [("A1", 0s, :occupied)], [scan_of("x", "A1", day)])
+    .starts_with("A1 x overdue, A2 flickered")
+}
+
 // ## Wide bikes
 
 fn wide_scan(sticker: Str, name: Str, offset: Duration) -> Scan {
