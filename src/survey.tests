@@ -195,16 +195,39 @@ test "twenty flickers in the last day make a sensor suspect, but don't save the 
     == if times == 20 { "A1 x overdue, A1 flickered 20 times" } else { "A1 x overdue" }
 }
 
-// It takes a second or two, and minutes if the work grows with the square of the blips.
-test "a sensor that blips all the time beside a wreck doesn't hold up the list" {
-  var changes: List<(Str, Duration, State)> = [("A1", -300 * day, :occupied)]
+// Returns the changes of a sensor that has had a brief blip every 150 seconds for most of a year.
+fn chatter(name: Str, usual: State, blip: State) -> List<(Str, Duration, State)> {
+  var changes = List<(Str, Duration, State)>()
   for number in 0..190_000 {
     start = 150s * number - 300 * day + 1h + 1s
-    changes.extend([("A2", start, :occupied), ("A2", start + 3s, :empty)])
+    changes.extend([(name, start, blip), (name, start + 3s, usual)])
   }
 
-  expect listed(changes + [("A1", 0s, :occupied)], [scan_of("x", "A1", day)])
+  changes + [(name, 0s, usual)]
+}
+
+const old_wreck: List<(Str, Duration, State)> = [
+  ("A1", -300 * day, :occupied),
+  ("A1", 0s, :occupied),
+]
+
+// These run into a test's limit on steps if the work grows with the square of the blips.
+test "a sensor that blips all the time beside a wreck doesn't hold up the list" {
+  expect listed(old_wreck + chatter("A2", :empty, :occupied), [scan_of("x", "A1", day)])
     .starts_with("A1 x overdue, A2 flickered")
+}
+
+test "no kind of chatter holds up the list, under a wreck or within two spaces of it" {
+  (name, usual, blip) = each(
+    ("A1", State.occupied, State.empty),
+    ("A1", State.occupied, State.offline),
+    ("A2", State.empty, State.offline),
+    ("A2", State.occupied, State.offline),
+    ("A3", State.empty, State.occupied),
+  )
+  rounds = List.filled_by(30, number => scan_of("x", "A1", number * day + 12h))
+  found = listed(old_wreck + chatter(name, usual, blip), rounds)
+  expect found.starts_with("A1 x overdue") and found.contains("{name} flickered")
 }
 
 // ## Wide bikes
