@@ -218,16 +218,16 @@ test "a sensor that blips all the time beside a wreck doesn't hold up the list" 
 }
 
 test "no kind of chatter holds up the list, under a wreck or within two spaces of it" {
-  (name, usual, blip) = each(
-    ("A1", State.occupied, State.empty),
-    ("A1", State.occupied, State.offline),
-    ("A2", State.empty, State.offline),
-    ("A2", State.occupied, State.offline),
-    ("A3", State.empty, State.occupied),
+  (name, usual, blip, spaces) = each(
+    ("A1", State.occupied, State.empty, "A1"),
+    ("A1", State.occupied, State.offline, "A1"),
+    ("A2", State.empty, State.offline, "A1"),
+    ("A2", State.occupied, State.offline, "A1+A2"),  // Both came on before the records begin.
+    ("A3", State.empty, State.occupied, "A1"),
   )
   rounds = List.filled_by(30, number => scan_of("x", "A1", number * day + 12h))
-  found = listed(old_wreck + chatter(name, usual, blip), rounds)
-  expect found.starts_with("A1 x overdue") and found.contains("{name} flickered")
+  expect listed(old_wreck + chatter(name, usual, blip), rounds)
+    == "{spaces} x overdue, {name} flickered 520 times"
 }
 
 // ## Wide bikes

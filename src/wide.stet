@@ -114,8 +114,13 @@ pub fn blind_spots(
   for beside in neighbor.occupancies {
     if not here.includes(beside.end) { continue }
 
+    // A faulty sensor has an occupancy for each blip, so only those with a scan get a closer look.
+    seen = neighbor.scans_around(beside, rules)
+    seen_beyond = beyond?.scans_around(beside, rules) else []
+    if seen.is_empty() and seen_beyond.is_empty() { continue }
+
     is_together = began_together(place, here, neighbor, beside)
-    for scan in neighbor.scans_around(beside, rules) {
+    for scan in seen {
       // A bike is no narrower on the rounds when the attendant forgets the mark.
       is_wide = index.was_marked_wide(scan.sticker) or was_also_in(scan, place, index, rules)
       if scan.sticker != sticker and (is_together or is_wide) {
@@ -125,7 +130,7 @@ pub fn blind_spots(
 
     // A bike over three spaces may have been scanned at its far end.
     far = beyond else continue
-    for scan in far.scans_around(beside, rules) {
+    for scan in seen_beyond {
       for there in far.occupancies_around(scan, rules) {
         if scan.sticker != sticker and is_together and began_together(place, here, far, there) {
           spots.push(held_on_by(scan, min(beside.end, there.end), reach, index))
