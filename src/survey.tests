@@ -312,6 +312,24 @@ test "a wide bike may have come during an outage, or before the records begin" {
   ) == expected
 }
 
+test "a flicker as a commuter parks next door doesn't save a wreck, though an outage does" {
+  (state, length, expected) = each(
+    (State.empty, 2m, "A1 w overdue"),
+    (State.offline, 2m, "A1 w overdue"),
+    (State.offline, 2m + 1s, "A1 w wide_neighbor"),
+  )
+  expect listed(
+    [
+      ("A1", day, :occupied),
+      ("A1", 25 * day, state),
+      ("A1", 25 * day + length, :occupied),
+      ("A2", 25 * day + 5s, :occupied),
+      ("A2", 25 * day + 9h, :empty),
+    ],
+    [scan_of("w", "A1", 2 * day), scan_of("x", "A2", 25 * day + 3h)],
+  ) == expected
+}
+
 test "a wide bike doesn't take in a space that filled after it was last scanned" {
   expect listed(
     [("A1", day, :occupied), ("A2", 3 * day, :occupied)],
