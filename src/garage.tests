@@ -455,3 +455,32 @@ test "each kind of trouble does happen, and overstays still get proved" {
 
   expect troubled >= 10 and proved >= 5
 }
+
+// Adds lone flickers to the occupied readings. They come on the hour, as the bikes do.
+fn Garage.add_flickers(edit self) {
+  window = Window { start: at(0s), recorded_until: @recorded_until, end: @now }
+  for _, edit log in @changes {
+    for span in timeline.spans_of(log, window) {
+      for hour in 1..hours {
+        start = at(1h * hour)
+        is_lone = span.start + 10m < start < span.end - 10m
+        if span.state != :occupied or not is_lone or @rng.below(4) > 0 { continue }
+
+        log.push(Change { at: start, state: if @rng.below(2) == 0 { :empty } else { :offline } })
+        log.push(Change { at: start + 1s * @rng.between(1, 120), state: :occupied })
+      }
+    }
+  }
+}
+
+test "more flickers, empty or offline, never shorten a bike's count" (seed: u64) {
+  var garage = play(seed, [])
+  before = garage.listed(0s)
+  garage.add_flickers()
+  after = garage.listed(0s)
+  for bike in before.filter(bike => bike.stay.shortest > 0s) {
+    expect after.any(
+      same => same.sticker == bike.sticker and same.stay.shortest >= bike.stay.shortest
+    )
+  }
+}
