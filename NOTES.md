@@ -33,7 +33,8 @@
 - A day is 24 hours, and times are printed in UTC. Stays are rounded outward to the hour, after the
   verdict is made.
 - An outage longer than a flicker restarts the shortest stay at the next scan, but not the longest.
-  So do flickers that add up to more than one, with no longer occupied reading between them.
+  So do flickers that add up to more than one, with no longer occupied reading between them. A
+  briefer outage is just a flicker.
 - The time after the sensor server's `recorded_until` counts as an outage, and the list says so if
   that's longer than a flicker.
 - Another bike's scan in the same space restarts the count, and so does a scan of the bike in a

@@ -473,10 +473,12 @@ fn Garage.add_flickers(edit self) {
   }
 }
 
-test "more flickers, empty or offline, never shorten a bike's count" (seed: u64) {
+test "more flickers, empty or offline, never shorten a count or make it too long" (seed: u64) {
   var garage = play(seed, [])
   before = garage.listed(0s)
   garage.add_flickers()
+  _ = check_against_truth(garage)
+
   after = garage.listed(0s)
   for bike in before.filter(bike => bike.stay.shortest > 0s) {
     expect after.any(

@@ -9,6 +9,7 @@ pub type Space {
   pub readonly name: Text,
   pub readonly reported: List<Span>,  // what the sensor said
   pub readonly spans: List<Span>,     // the same, with an outage for each empty span that's false
+  pub readonly outages: List<Span>,   // the offline ones that are more than a flicker
   pub readonly scans: List<Scan>,     // oldest first
   pub readonly occupancies: List<Occupancy>,
   pub readonly current: Occupancy?,  // none if the space stands empty
@@ -46,6 +47,7 @@ pub fn Space.new(name: Str, take reported: List<Span>, index: ScanIndex, rules: 
   Space {
     name,
     reported,
+    outages: outages_of(spans, rules),
     spans,
     scans: here,
     occupancies,
@@ -75,6 +77,19 @@ fn without_false_empties(reported: [Span], scans_here: [Scan], rules: Rules) -> 
   }
 
   spans
+}
+
+// Returns the offline spans, except those that are smoothed over between two steady readings.
+fn outages_of(spans: [Span], rules: Rules) -> List<Span> {
+  var found = List<Span>()
+  for part in spans.split_where(span => span.is_steady(rules.flicker)) {
+    offline = part.filter(span => span.state == :offline)
+    if not offline.is_empty() and not timeline.gaps(part, rules.flicker).is_empty() {
+      found.append(offline)
+    }
+  }
+
+  found
 }
 
 fn occupancies_of(spans: [Span], rules: Rules) -> List<Occupancy> {

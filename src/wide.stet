@@ -83,10 +83,8 @@ fn began_together(left: Space, on_left: Occupancy, right: Space, on_right: Occup
 
 // A wide bike may have taken the neighboring space over while its sensor was out.
 fn began_during_outage(occupancy: Occupancy, neighbor: Space, beside: Occupancy) -> Bool {
-  neighbor.spans.any(span => {
-    span.state == :offline
-      and beside.includes(span.start)
-      and may_have_begun(occupancy, span.start, span.end)
+  neighbor.outages.any(span => {
+    beside.includes(span.start) and may_have_begun(occupancy, span.start, span.end)
   })
 }
 
