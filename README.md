@@ -79,6 +79,8 @@ Items may come in any order, but those at the same moment must be in the order t
   - any bike that was scanned there was the only one, and was scanned nowhere else. The row then
     has that bike's sticker, and a longest stay that covers the period.
 
+  That leaves out a wide bike that's scanned in two spaces, which can drop off the list (NOTES.md).
+
 **Proved,** of the evidence that was gathered for one scanned bike:
 - Its row says OVERDUE exactly when its shortest stay exceeds the limit.
 - The shortest stay doesn't reach back past a stuck sensor or a wide neighbor that was found.
@@ -104,4 +106,5 @@ the two bounds. They have flickers, outages, stuck sensors, sensors that miss a 
 unmarked wide bikes over two or three spaces, bikes with no sticker, bikes older than the records
 and a sensor server that lags. They leave out what no records could show: a trip with no trace, and
 a bike that a sensor misses and no round finds. They also leave out scans of a wide bike in its
-second space, which have only plain tests.
+other spaces, and clocks that differ. A smaller simulation has those, but checks only that the
+commuter beside the wide bike is spared.
