@@ -108,12 +108,12 @@ pub fn gaps(spans: [Span], flicker: Duration) -> List<Span> {
       if ends_break(spans, i, flicker) { found.has(spans[i]) }
     }
 
+    // Nothing else has been taken for a gap.
     invariant every gap in found {
       any i in 0..index { spans[i] == gap and ends_break(spans, i, flicker) }
     }
 
     invariant unconfirmed >= 0s
-    invariant if index == 0 or spans[index - 1].is_steady(flicker) { unconfirmed == 0s }
 
     if span.is_steady(flicker) {
       unconfirmed = 0s

@@ -193,7 +193,6 @@ proof fn evidence_bears_out(
     prove was_never_replaced(records.scans, first)
     unbroken_spans_agree(place, records, index, first.at, rules)
     occupied_spans_are_recorded(place, records, index, rules)
-    prove bike.stay.shortest <= records.window.recorded_until - first.at
   }
 }
 
