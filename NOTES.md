@@ -1,23 +1,10 @@
 # Notes
 
 ## Open questions about the spec
-- **What do the two servers look like?** SPEC.md gives no API, so README.md defines one.
-- **What's the limit?** SPEC.md gives none. It's 28 days unless `--limit` says otherwise.
-- **May a sensor alone prove a stay?** Here it may not, since it can't tell one bike from the next
-  and may be stuck. The shortest stay begins at a scan, so a bike that's first scanned late is only
-  doubtful until the limit has passed since that scan.
-- **Is it acceptable that a trip with no trace counts as staying?** If a sensor stays on for the
-  whole of every trip and no scan gives that away, the records are those of a bike that never left,
-  and a commuter is called overdue. That can happen on a stuck sensor that only one commuter uses,
-  or beside a wide bike that's never scanned, or that came later and wasn't marked `wide` in the
-  space next door. So attendants should scan every bike, and mark the wide ones. Having them record
-  empty spaces too would expose the stuck sensor.
 - **How many changes of bike with only a flicker between them show that a sensor is stuck?** Here
   none do, since each could be a quick swap. So a stuck sensor that flickers between rounds is
   trusted, even after ten different bikes, and can get the next commuter called overdue. Distrusting
   it after one or two would keep a wreck that came in a quick swap from being proved.
-- **Is it acceptable that a sensor which misses a bike restarts its count, if no round finds the
-  bike meanwhile?** Those records are exactly a real empty period's.
 - **If a wide bike is scanned in both its spaces, should it keep its count when something happens in
   just one?** Here it doesn't. Another bike's scan in the second space, or a real empty period
   there, takes it off the list for a whole limit, though its own sensor stayed on and every round
@@ -25,9 +12,6 @@
   drop out of the history. The alternative is to list it as doubtful at once, which bends the spec's
   rule on restarting. Meanwhile attendants should scan a wide bike only in its own space, and mark
   it.
-- **Should a wreck be proved beside a bike that may be wide, if both stay?** Here it's doubtful for
-  as long as they do. That's so for two neighbors that are both older than the records, and on the
-  clear side of a marked wide bike. Someone has to judge those by eye.
 
 ## Rules that must always hold
 1. A bike is listed as overdue only when its shortest possible stay exceeds the limit.
@@ -41,6 +25,13 @@
    on the list.
 
 ## Other rules
+- The two servers' APIs are as README.md gives them, and the limit is 28 days by default.
+- A sensor alone proves no stay, since it can't tell one bike from the next and may be stuck. The
+  shortest stay begins at a scan, so a bike that's first scanned late is only doubtful until the
+  limit has passed since that scan.
+- A trip that leaves no trace counts as staying.
+- A sensor that misses a bike restarts its count, if no round finds the bike meanwhile.
+- A wreck beside a bike that may be wide stays doubtful for as long as both stand there.
 - A day is 24 hours, and times are printed in UTC. Stays are rounded outward to the hour, after the
   verdict is made.
 - An outage longer than a flicker restarts the shortest stay at the next scan, but not the longest.

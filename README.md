@@ -18,7 +18,18 @@ shortest and longest time that each bike could have stood there, and prints a wa
   names, and "or more" means that it may have come before the records begin.
 - **sensor:** the sensor needs a technician.
 
-NOTES.md has the finer rules, and what the records can't show.
+NOTES.md has the finer rules.
+
+## Limits
+- **A trip that leaves no trace counts as staying.** If a sensor stays on for the whole of every
+  trip and no scan gives that away, a commuter is called overdue. That can happen on a stuck sensor
+  that only one commuter uses, or beside a wide bike that's never scanned, or that came later and
+  wasn't marked `wide` in the space next door. So scan every bike, and mark the wide ones.
+- **A sensor that misses a bike restarts its count,** if no round finds the bike meanwhile. Those
+  records are exactly a real empty period's.
+- **A wreck beside a bike that may be wide stays doubtful** for as long as both stand there. That's
+  so for two neighbors that are both older than the records, and on the clear side of a marked wide
+  bike. Someone has to judge those by eye.
 
 ## Running it
 
