@@ -3,6 +3,8 @@ import server/scenarios {
   Behavior, FakeResponse, PeerRequest, Peers, checkpoint, peer_address, run_command, set_peer,
   set_peer_behavior,
 }
+import ./helpers { at, day }
+import ./timeline { State }
 
 with scenarios
 
@@ -183,7 +185,7 @@ test "an attendant's mark reaches the list" {
 
 // Returns the wreck's row on 2027-03-01, if a feed has some more items after its usual ones.
 fn wreck_row(peer: Str, path: Str, items: [Text]) -> Text {
-  set_peer_behavior(peer, Behavior { path, body: "\{\"items\": [{items.join(",")}]}" })
+  set_peer_behavior(peer, Behavior { path, body: one_page(items) })
   run = run_command("--at 2027-03-01T09:00:00Z")
   expect run.exit_code == 0 and run.stderr == ""
   rows = run.stdout.lines().filter(line => line.contains("wreck"))
@@ -237,4 +239,85 @@ test "--history says how far back to read" {
     expect run_command("--at 2027-03-01T09:00:00Z --history 30").exit_code == 0
     expect Peers.queries == ["2027-01-30T09:00:00.000Z 2027-03-01T09:00:00.000Z"]
   })
+}
+
+// ## Whole lists for one rack on day 60, which is 2027-03-02
+
+const day_60 = at(60 * day)
+
+fn scan_item(sticker: Str, name: Str, offset: Duration, wide: Str? = none) -> Text {
+  mark = if wide is some(value) { ", \"wide\": {value}" } else { "" }
+  "\{\"sticker\": \"{sticker}\", \"space\": \"{name}\", \"at\": \"{at(offset)}\"{mark}}"
+}
+
+// Serves A1 to A4, which read empty from day -40 until `readings` say otherwise.
+fn with_rack(readings: [(Str, Duration, State)], scanned: [Text], scene: fn()) {
+  all_empty = ["A1", "A2", "A3", "A4"].map(name => (name, -40 * day, State.empty))
+  reported = (all_empty + readings).map(((name, offset, state)) => {
+    "\{\"space\": \"{name}\", \"at\": \"{at(offset)}\", \"state\": \"{state.name}\"}"
+  })
+
+  with_servers(() => {
+    body = garage("{day_60}", `[{"name": "A", "racks": [["A1", "A2", "A3", "A4"]]}]`)
+    set_peer_behavior("sensors", Behavior { path: "/garage", body })
+    set_peer_behavior("sensors", Behavior { path: "/changes", body: one_page(reported) })
+    set_peer_behavior("scans", Behavior { path: "/scans", body: one_page(scanned) })
+    scene()
+  })
+}
+
+fn one_page(items: [Text]) -> Text { "\{\"items\": [{items.join(",")}]}" }
+
+fn printed_list(arguments: Str) -> Text {
+  run = run_command(arguments)
+  expect run.exit_code == 0 and run.stderr == ""
+  run.stdout
+}
+
+fn rows_of(list: Str) -> List<Text> {
+  list.lines().filter(line => line.starts_with("  ")).map(row => row.words().list().join(" "))
+}
+
+fn expect_rows(readings: [(Str, Duration, State)], scanned: [Text], expected: [Text]) {
+  with_rack(readings, scanned, () => { expect rows_of(printed_list("--at {day_60}")) == expected })
+}
+
+const scanned_once_in_a2: List<Text> = [
+  scan_item("w", "A1", 2 * day, "true"),
+  scan_item("w", "A1", 44 * day, "true"),
+  scan_item("w", "A2", 44 * day + 10s, "true"),
+  scan_item("w", "A1", 58 * day, "true"),
+]
+
+test "a wide wreck keeps its row when its second space reads empty for a while" {
+  expect_rows(
+    [
+      ("A1", day, :occupied),
+      ("A2", day, :occupied),
+      ("A2", 50 * day, :empty),
+      ("A2", 50 * day + 5m, :occupied),
+    ],
+    scanned_once_in_a2,
+    ["A1+A2 doubtful w 2d 0h to 59d 0h not scanned here early enough"],
+  )
+}
+
+test "a wide wreck keeps its row when another bike is scanned in its second space" {
+  expect_rows(
+    [("A1", day, :occupied), ("A2", day, :occupied)],
+    scanned_once_in_a2 + [scan_item("c", "A2", 52 * day)],
+    [
+      "A1 doubtful w 0d 0h to 59d 0h a wide neighbor may have held the sensor on",
+      "A1 sensor stayed occupied when a bike came or left",
+      "A2 sensor stayed occupied when a bike came or left",
+    ],
+  )
+}
+
+test "a narrow bike that was scanned next door had moved, which cuts both its stays" {
+  expect_rows(
+    [("A1", day, :occupied), ("A2", 40 * day, :occupied), ("A2", 50 * day, :empty)],
+    [scan_item("n", "A1", 2 * day), scan_item("n", "A2", 44 * day), scan_item("n", "A1", 58 * day)],
+    ["A1 sensor stayed occupied when a bike came or left"],
+  )
 }
