@@ -73,3 +73,52 @@ test "no commuter's count reaches back past a trip that a wide bike hid" (seed: 
 
   for bike in rack.rows_of("commuter", 0s) { expect bike.stay.shortest <= 30 * day - last_trip }
 }
+
+// The wreck came on day 1. Until `upset_on`, rounds scan it in any of its spaces. From then on
+// anything may happen in the others, and it's scanned only in its own.
+test "a wide wreck's longest stay is its true one, wherever it was scanned" (seed: u64) {
+  var rng = random.new(seed), rack = Rack {}
+  side = [-1, 1][rng.below(2)]
+  shape = rng.below(3)
+  others: List<Int> = match shape {
+    0 => [own + side]
+    1 => [own + side, own - side]
+    else => [own + side, own + 2 * side]
+  }
+
+  upset_on = rng.between(4, 28)
+  skew = 1s * rng.between(-119, 119)  // of the attendants' clock
+
+  // Under a sensor that was already on, only a mark or a scan in both shows that the bike is wide.
+  came_together = shape == 2 or rng.below(2) == 0
+  shown_at = day * rng.between(2, upset_on - 1) + 30m + skew
+  is_marked = rng.below(2) == 0
+  rack.read(own, day, :occupied)
+  rack.scan("wreck", own, shown_at, is_wide: is_marked)
+  for number, other in others {
+    rack.read(other, if came_together { day } else { 1h * (number + 1) }, :occupied)
+    if not came_together and not is_marked { rack.scan("wreck", other, shown_at + 10s) }
+  }
+
+  for _ in 0..rng.between(1, 5) {
+    on_a_round = day * rng.between(2, upset_on - 1) + 1h * rng.between(1, 22)
+    offset = [on_a_round, on_a_round, day * upset_on][rng.below(3)]
+    rack.scan("wreck", others[rng.below(others.size)], offset + skew)
+  }
+
+  for today in upset_on..30 {
+    other = others[rng.below(others.size)]
+    if rng.below(3) == 0 { rack.read(other, day * today, State.all[rng.below(3)]) }
+    if rng.below(6) == 0 {
+      rack.scan("commuter", other, day * today + 12h, is_wide: rng.below(2) == 0)
+    }
+  }
+
+  rack.scan("wreck", own, 29 * day + 1h + skew)
+  expect rack.rows_of("wreck", usual_rules.limit).map(bike => bike.stay.longest) == [29 * day]
+
+  // A sighting in any space that it can't reach is still a sign that it was away.
+  away_at = day * rng.between(2, 28) + 5m
+  rack.scan("wreck", [0, own - 2 * side, 6][rng.below(3)], away_at)
+  expect rack.rows_of("wreck", 0s).map(bike => bike.stay.longest) == [30 * day - away_at]
+}
