@@ -5,13 +5,6 @@
   none do, since each could be a quick swap. So a stuck sensor that flickers between rounds is
   trusted, even after ten different bikes, and can get the next commuter called overdue. Distrusting
   it after one or two would keep a wreck that came in a quick swap from being proved.
-- **If a wide bike is scanned in both its spaces, should it keep its count when something happens in
-  just one?** Here it doesn't. Another bike's scan in the second space, or a real empty period
-  there, takes it off the list for a whole limit, though its own sensor stayed on and every round
-  found it. A sensor may also be listed as stuck, which keeps the bike doubtful until those scans
-  drop out of the history. The alternative is to list it as doubtful at once, which bends the spec's
-  rule on restarting. Meanwhile attendants should scan a wide bike only in its own space, and mark
-  it.
 
 ## Rules that must always hold
 1. A bike is listed as overdue only when its shortest possible stay exceeds the limit.
@@ -23,6 +16,8 @@
 6. No list is printed from part of the data.
 7. If a bike in a rack was scanned or sensed, and its longest stay exceeds the limit, its space is
    on the list.
+8. A wide bike doesn't lose its row just because it was once scanned in a space that it was
+   covering.
 
 ## Other rules
 - The two servers' APIs are as README.md gives them, and the limit is 28 days by default.
@@ -52,6 +47,14 @@
   are spaces that were both occupied when the bike was marked wide, or was scanned in both within a
   flicker, even if its own sensor was out. Of four such spaces, a scanned bike keeps the one after
   its own.
+- A scan in a bike's other space doesn't cut its longest stay if the spaces were one bike at that
+  scan, whatever happens there afterward. It still cuts the shortest, once the bike no longer covers
+  that space. The rule above is applied to the readings at that scan, give or take a flicker:
+  - Only the bike's own marks and double scans count. They may be earlier or later, if neither space
+    read really empty in between.
+  - A space held the bike that was last scanned in it by then, unless that one had been seen
+    elsewhere, or this one was scanned there within a flicker.
+  - Of four such spaces, the bike may have covered any three.
 - If a wide bike is within the limit, but a sensor that it reaches has been on for longer with no
   scan there, that space is listed as a `?`.
 - If two or three neighboring sensors that tripped together hold different bikes, each is doubtful

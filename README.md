@@ -30,6 +30,8 @@ NOTES.md has the finer rules.
 - **A wreck beside a bike that may be wide stays doubtful** for as long as both stand there. That's
   so for two neighbors that are both older than the records, and on the clear side of a marked wide
   bike. Someone has to judge those by eye.
+- **A wide bike whose latest scan was in its second space can drop off the list** until its next
+  scan, if that space then reads empty or another bike is scanned there. So scan it in its own.
 
 ## Running it
 
@@ -90,7 +92,7 @@ Items may come in any order, but those at the same moment must be in the order t
   - any bike that was scanned there was the only one, and was scanned nowhere else. The row then
     has that bike's sticker, and a longest stay that covers the period.
 
-  That leaves out a wide bike that's scanned in two spaces, which can drop off the list (NOTES.md).
+  That leaves out a wide bike that's scanned in two spaces. It's only tested that it keeps its row.
 
 **Proved,** of the evidence that was gathered for one scanned bike:
 - Its row says OVERDUE exactly when its shortest stay exceeds the limit.
@@ -99,7 +101,8 @@ Items may come in any order, but those at the same moment must be in the order t
   no flickers that add up to more than one, the bike gets the whole count from that scan to its
   sensor's last occupied reading.
 - The longest stay reaches back exactly to the last real empty period, sighting elsewhere or scan
-  of another bike in its space. With none of those, it's open-ended.
+  of another bike in its space. With none of those, it's open-ended. A scan in a space that the bike
+  was found to be covering at the time isn't a sighting elsewhere.
 
 **Proved,** of the calls: the list is printed only after each feed has given a page with no `next`,
 and no request for a page has failed for good.
@@ -117,5 +120,5 @@ the two bounds. They have flickers, outages, stuck sensors, sensors that miss a 
 unmarked wide bikes over two or three spaces, bikes with no sticker, bikes older than the records
 and a sensor server that lags. They leave out what no records could show: a trip with no trace, and
 a bike that a sensor misses and no round finds. They also leave out scans of a wide bike in its
-other spaces, and clocks that differ. A smaller simulation has those, but checks only that the
-commuter beside the wide bike is spared.
+other spaces, and clocks that differ. Smaller simulations have those, and check that the commuter
+beside a wide bike is spared, and that a wide wreck's longest stay is its true one.

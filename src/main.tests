@@ -298,7 +298,7 @@ test "a wide wreck keeps its row when its second space reads empty for a while" 
       ("A2", 50 * day + 5m, :occupied),
     ],
     scanned_once_in_a2,
-    ["A1+A2 doubtful w 2d 0h to 59d 0h not scanned here early enough"],
+    ["A1+A2 doubtful w 2d 0h to 59d 0h could have left while the sensor flickered"],
   )
 }
 
@@ -307,7 +307,7 @@ test "a wide wreck keeps its row when another bike is scanned in its second spac
     [("A1", day, :occupied), ("A2", day, :occupied)],
     scanned_once_in_a2 + [scan_item("c", "A2", 52 * day)],
     [
-      "A1 doubtful w 0d 0h to 59d 0h a wide neighbor may have held the sensor on",
+      "A1 doubtful w 0d 0h to 59d 0h the sensor may be stuck",
       "A1 sensor stayed occupied when a bike came or left",
       "A2 sensor stayed occupied when a bike came or left",
     ],

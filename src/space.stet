@@ -180,9 +180,18 @@ pub fn Space.taken_over_at(self) -> Moment? {
   here.get(previous + 1)?.at
 }
 
+// Returns the sticker of the bike that was here at a moment in an occupancy, by the scans until
+// then.
+pub fn Space.occupant_at(self, occupancy: Occupancy, moment: Moment, index: ScanIndex) -> Text? {
+  scan = try @scans_in(occupancy).last_where(scan => scan.at <= moment)
+  latest = try scans.during(index.of_bike(scan.sticker), scan.at, moment).last()
+  if latest.space == scan.space { scan.sticker } else { none }
+}
+
 // Whether the sensor has noticed anything since the space last stood empty.
-pub fn Space.is_tripped(self) -> Bool {
-  occupancy = @current else return false
+pub fn Space.is_tripped(self) -> Bool { @was_tripped_in(@current else return false) }
+
+pub fn Space.was_tripped_in(self, occupancy: Occupancy) -> Bool {
   @spans.any(span => span.state == :occupied and occupancy.includes(span.start))
 }
 

@@ -13,9 +13,10 @@ pub data Cover { space: Text, since: Moment? }
 // All that's known about a bike, and about the space where it was last scanned.
 pub data Evidence {
   sticker: Str,
-  covers: [Cover],     // the spaces that it stands in
-  sightings: [Scan],   // the scans of this bike, anywhere
-  scans_here: [Scan],  // the scans in its space, of any bike
+  covers: [Cover],       // the spaces that it stands in
+  sightings: [Scan],     // the scans of this bike, anywhere
+  overhangs: Set<Scan>,  // those in another space that it was covering at the time
+  scans_here: [Scan],    // the scans in its space, of any bike
   spans: [Span],
   blind_spots: [BlindSpot],  // those that the sensor's own readings don't show
 }
@@ -79,10 +80,14 @@ pub fn measure(evidence: Evidence, rules: Rules, now: Moment) -> Stay {
 
   claim if result.longest is some(longest) { is_absent_at(evidence, now - longest, rules) }
 
-  absent_at = last_seen_absent(evidence)
+  // A scan in a space that the bike no longer covers may have been a move, so it cuts the shortest
+  // stay. But if the bike was covering that space then, it's no proof that it was away.
+  may_have_left_at = last_seen_absent(evidence, except: Set())
+  absent_at = last_seen_absent(evidence, except: evidence.overhangs)
+
   blind_spot = last_blind_spot(evidence.spans, evidence.blind_spots, rules)
   first_scan = evidence.sightings
-    .filter(scan => is_unbroken_since(scan.at, absent_at, blind_spot))
+    .filter(scan => is_unbroken_since(scan.at, may_have_left_at, blind_spot))
     .min_by(scan => scan.at)
   last_reading = evidence.spans.filter(span => span.state == :occupied).max_by(span => span.end)
 
@@ -121,11 +126,12 @@ pub fn longest_stay(spans: [Span], absent_at: Moment?, rules: Rules, now: Moment
 }
 
 // Returns the last time that the bike was scanned elsewhere, or another was scanned in its space.
-fn last_seen_absent(evidence: Evidence) -> Moment? {
+fn last_seen_absent(evidence: Evidence, except: Set<Scan>) -> Moment? {
   elsewhere = evidence.sightings.filter(scan => {
-    not evidence.covers.any(
-      cover => cover.space == scan.space and (cover.since else scan.at) <= scan.at
-    )
+    not except.has(scan)
+      and not evidence.covers.any(
+        cover => cover.space == scan.space and (cover.since else scan.at) <= scan.at
+      )
   })
 
   others = evidence.scans_here.filter(scan => scan.sticker != evidence.sticker)
@@ -170,7 +176,9 @@ pub spec fn was_emptied_until(spans: [Span], moment: Moment, rules: Rules) -> Bo
 
 spec fn is_absent_at(evidence: Evidence, moment: Moment, rules: Rules) -> Bool {
   was_emptied_until(evidence.spans, moment, rules)
-    or (any scan in evidence.sightings { scan.at == moment and not is_in_place(evidence, scan) })
+    or (any scan in evidence.sightings {
+      scan.at == moment and not is_in_place(evidence, scan) and not evidence.overhangs.has(scan)
+    })
     or any scan in evidence.scans_here { scan.at == moment and scan.sticker != evidence.sticker }
 }
 

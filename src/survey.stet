@@ -231,10 +231,13 @@ fn scanned_bike(
     covers_replacements(blind_spots, index.in_space(name), sticker)
   }
 
+  sightings = index.of_bike(sticker)
+  overhangs = sightings.filter(scan => wide.is_overhang(scan, rack, position, index, rules))
   evidence = Evidence {
     sticker,
     covers,
-    sightings: index.of_bike(sticker),
+    sightings,
+    overhangs: Set.of(overhangs),
     scans_here: place.scans,
     spans: place.spans,
     blind_spots,

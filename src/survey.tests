@@ -349,6 +349,53 @@ test "a wide bike's earlier visit to the space beside it is a sighting elsewhere
   ) == "A1+A2 w scanned_late"
 }
 
+// Returns the longest stay of "w" in days, or 0 if it has no row. It's in A1 from day 1, and is
+// scanned there on day 29.
+fn longest_in_a1(changes: [(Str, Duration, State)], scanned: [Scan]) -> Int {
+  in_a1: List<(Str, Duration, State)> = [("A1", day, :occupied)]
+  for finding in findings_for(in_a1 + changes, scanned + [scan_of("w", "A1", 29 * day)]) {
+    if finding is :bike(bike) and bike.sticker == "w" {
+      return (bike.stay.longest else forever) / day
+    }
+  }
+
+  0
+}
+
+test "only its own mark, made while both were occupied, shows that a bike covered the next space" {
+  (mark, expected) = each(
+    (wide_scan("w", "A1", 7 * day), 29),
+    (wide_scan("w", "A1", 12 * day), 29),
+    (wide_scan("w", "A1", 4 * day), 20),
+    (wide_scan("w", "A1", 22 * day), 20),
+    (wide_scan("x", "A2", each(7, 12) * day), 20),
+  )
+  expect longest_in_a1(
+    [("A2", 5 * day, :occupied), ("A2", 20 * day, :empty)],
+    [mark, scan_of("w", "A2", 10 * day)],
+  ) == expected
+}
+
+test "spaces weren't one bike while another bike stood in the first of them, or between them" {
+  readings: List<(Str, Duration, State)> = [
+    ("A2", day, :occupied),
+    ("A3", day, :occupied),
+    ("A3", 20 * day, :empty),
+  ]
+  (name, since_x) = each(("A1", 25), ("A2", 29))
+  scanned = [scan_of("x", name, 5 * day), scan_of("w", "A3", 10 * day)]
+  expect longest_in_a1(readings, scanned) == 20
+  expect longest_in_a1(readings, scanned + [scan_of("x", "street", 11 * day)]) == 20
+  expect longest_in_a1(readings, scanned + [scan_of("x", "street", 9 * day)]) == since_x
+  expect longest_in_a1(readings, scanned + [scan_of("w", name, 10 * day + 9s)]) == since_x
+}
+
+test "a bike wasn't covering a space that's too far along, or beyond an empty one" {
+  (tripped, name) = each((["A2", "A3", "A4"][..], "A4"), (["A3"][..], "A3"))
+  readings = tripped.map(other => (other, day, State.occupied))
+  expect longest_in_a1(readings, [wide_scan("w", name, 10 * day)]) == 20
+}
+
 test "a wide bike that moves into its neighbor's space counts from its first scan there" {
   expect listed(
     [

@@ -48,22 +48,23 @@ fn needs_next_space(rack: [Space], position: Int, index: ScanIndex, rules: Rules
 
 fn may_share_a_bike(left: Space, right: Space, index: ScanIndex, rules: Rules) -> Bool {
   (some(on_left), some(on_right)) = (left.current, right.current) else return false
-  if left.is_tripped() and right.is_tripped() and began_together(left, on_left, right, on_right) {
-    return true
-  }
-
-  reaches_into(left, right, index, rules) or reaches_into(right, left, index, rules)
+  tripped_together(left, on_left, right, on_right)
+    or reaches_into(left, right, index, rules)
+    or reaches_into(right, left, index, rules)
 }
 
 // Whether a scan shows that the bike in `place` trips the other sensor. Its own may have been out
-// since it came. A scan only explains a sensor that was already on when it was made.
+// since it came.
 fn reaches_into(place: Space, other: Space, index: ScanIndex, rules: Rules) -> Bool {
   (some(here), some(there)) = (place.current, other.current) else return false
   if not other.is_tripped() or (place.occupant is none and not place.is_tripped()) { return false }
 
-  place.scans_in(here).any(scan => {
-    there.includes(scan.at) and (scan.is_wide or was_also_in(scan, other, index, rules))
-  })
+  place.scans_in(here).any(scan => shows_reach(scan, other, there, index, rules))
+}
+
+// A scan only explains a sensor that was already on when it was made.
+fn shows_reach(scan: Scan, other: Space, there: Occupancy, index: ScanIndex, rules: Rules) -> Bool {
+  there.includes(scan.at) and (scan.is_wide or was_also_in(scan, other, index, rules))
 }
 
 // Whether the bike was scanned in the other space too, too soon to have been on a trip.
@@ -71,6 +72,12 @@ fn was_also_in(scan: Scan, other: Space, index: ScanIndex, rules: Rules) -> Bool
   around =
     scans.during(index.of_bike(scan.sticker), scan.at - rules.flicker, scan.at + rules.flicker)
   around.any(again => again.space == other.name)
+}
+
+fn tripped_together(left: Space, on_left: Occupancy, right: Space, on_right: Occupancy) -> Bool {
+  left.was_tripped_in(on_left)
+    and right.was_tripped_in(on_right)
+    and began_together(left, on_left, right, on_right)
 }
 
 // Whether one arrival could have tripped both sensors. That's so if they tripped at about the same
@@ -93,6 +100,64 @@ fn may_have_begun(occupancy: Occupancy, earliest: Moment?, latest: Moment) -> Bo
   if occupancy.start is some(start) and start - latest > same_arrival { return false }
   if earliest is some(start) and start - occupancy.settled > same_arrival { return false }
   true
+}
+
+// Whether the bike at `position` was scanned in another space that it was covering at the time,
+// whatever has happened there since.
+pub fn is_overhang(
+  scan: Scan,
+  rack: [Space],
+  position: Int,
+  index: ScanIndex,
+  rules: Rules,
+) -> Bool {
+  for other in max(position - max_width + 1, 0)..min(position + max_width, rack.size) {
+    if other == position or rack[other].name != scan.space { continue }
+
+    for left in min(position, other)..max(position, other) {
+      if not were_one_bike(rack[left], rack[left + 1], scan, index, rules) { return false }
+    }
+
+    return true
+  }
+
+  false
+}
+
+// This is `may_share_a_bike` for the time of a scan, and for the bike that was scanned.
+fn were_one_bike(left: Space, right: Space, scan: Scan, index: ScanIndex, rules: Rules) -> Bool {
+  left.occupancies_around(scan, rules).any(on_left => {
+    right.occupancies_around(scan, rules).any(on_right => {
+      not held_another(left, on_left, scan, index, rules)
+        and not held_another(right, on_right, scan, index, rules)
+        and (tripped_together(left, on_left, right, on_right)
+          or reached_into(scan.sticker, left, on_left, right, on_right, index, rules)
+          or reached_into(scan.sticker, right, on_right, left, on_left, index, rules))
+    })
+  })
+}
+
+// Whether a space held a different bike at the time of a scan. If a bike is scanned in two spaces
+// within a flicker, it doesn't matter which came first.
+fn held_another(place: Space, here: Occupancy, scan: Scan, index: ScanIndex, rules: Rules) -> Bool {
+  place.occupant_at(here, scan.at, index) is some(sticker)
+    and sticker != scan.sticker
+    and not was_also_in(scan, place, index, rules)
+}
+
+// Whether one of this bike's scans in `place` shows that it tripped the other sensor.
+fn reached_into(
+  sticker: Str,
+  place: Space,
+  here: Occupancy,
+  other: Space,
+  there: Occupancy,
+  index: ScanIndex,
+  rules: Rules,
+) -> Bool {
+  other.was_tripped_in(there) and place.scans_in(here).any(scan => {
+    scan.sticker == sticker and shows_reach(scan, other, there, index, rules)
+  })
 }
 
 // Returns the times until which bikes other than `sticker` may have held the sensor of `place` on,
