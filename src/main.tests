@@ -321,3 +321,37 @@ test "a narrow bike that was scanned next door had moved, which cuts both its st
     ["A1 sensor stayed occupied when a bike came or left"],
   )
 }
+
+// A1 reads occupied from day 1, but for a break on day 5 and a flicker on day 12.
+fn with_two_breaks(state: State, length: Duration) -> List<(Str, Duration, State)> {
+  [
+    ("A1", day, :occupied),
+    ("A1", 5 * day, state),
+    ("A1", 5 * day + length, :occupied),
+    ("A1", 12 * day, :empty),
+    ("A1", 12 * day + 10s, :occupied),
+  ]
+}
+
+const three_in_turn: List<Text> = [
+  scan_item("a", "A1", 2 * day),
+  scan_item("b", "A1", 9 * day),
+  scan_item("c", "A1", 16 * day),
+  scan_item("c", "A1", 58 * day),
+]
+
+test "a sensor that only flickered through two changes of bike is stuck" {
+  expect_rows(with_two_breaks(:empty, 10s), three_in_turn, [
+    "A1 doubtful c 0d 0h to 51d 0h the sensor may be stuck",
+    "A1 sensor stayed occupied when a bike came or left",
+  ])
+}
+
+test "one change of bike in a flicker may be a quick swap, even after another in an outage" {
+  expected: List<Text> = ["A1 OVERDUE c 44d 0h to 51d 0h"]
+  if each(true, false) {
+    expect_rows(with_two_breaks(:empty, 10s), three_in_turn[1..], expected)
+  } else {
+    expect_rows(with_two_breaks(:offline, 1h), three_in_turn, expected)
+  }
+}
