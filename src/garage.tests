@@ -61,6 +61,9 @@ type Sensor {
   // The bikes that were scanned on it, and well away from it, since it stuck or last changed.
   seen_here: Set<Text> = Set(),
   seen_away: Set<Text> = Set(),
+
+  last_seen: Text? = none,  // the bike that was last scanned on it, since it stuck or was last out
+  swaps: Int = 0,           // how often the next scan there was of another bike
 }
 
 type Garage {
@@ -238,6 +241,7 @@ fn Garage.read_sensors(edit self, now: Moment) {
     if @outage_hours_left > 0 {
       log.push(Change { at: now, state: :offline })
       @sensors[position].note_change()
+      @sensors[position].last_seen = none
       continue
     }
 
@@ -305,11 +309,19 @@ fn Garage.make_round(edit self, now: Moment) {
 fn Sensor.note_scan(edit self, sticker: Str, distance: Int) {
   if @condition == :blind and distance == 0 { @is_exposed = true }
   if @condition != :stuck { return }
-  if distance == 0 { @seen_here.add(sticker) }
+  if distance == 0 {
+    @seen_here.add(sticker)
+    if @last_seen is some(previous) and previous != sticker { @swaps += 1 }
+    @last_seen = sticker
+  }
+
   if distance.abs() > 2 { @seen_away.add(sticker) }
 
   // Under one unbroken reading of a sensor that works, no bike comes or goes.
   if @seen_here.size > 1 or @seen_here.has_any(@seen_away) { @is_exposed = true }
+
+  // One bike may take another's place in a flicker, but that doesn't happen twice.
+  if @swaps >= 2 { @is_exposed = true }
 }
 
 fn Sensor.note_change(edit self) {
