@@ -1,10 +1,7 @@
 # Notes
 
 ## Open questions about the spec
-- **How many changes of bike with only a flicker between them show that a sensor is stuck?** Here
-  none do, since each could be a quick swap. So a stuck sensor that flickers between rounds is
-  trusted, even after ten different bikes, and can get the next commuter called overdue. Distrusting
-  it after one or two would keep a wreck that came in a quick swap from being proved.
+None.
 
 ## Rules that must always hold
 1. A bike is listed as overdue only when its shortest possible stay exceeds the limit.
@@ -18,6 +15,7 @@
    on the list.
 8. A wide bike doesn't lose its row just because it was once scanned in a space that it was
    covering.
+9. No bike is overdue on a sensor that has only flickered through two changes of bike.
 
 ## Other rules
 - The two servers' APIs are as README.md gives them, and the limit is 28 days by default.
@@ -67,6 +65,10 @@
   space, stayed on while a scanned bike came or left, or flickered 20 times in the last day. Only
   the first of these that applies is listed. One that stayed on proves nothing until it has read
   really empty.
+- A sensor also counts as having stayed on once the sticker has changed twice, from one scan in its
+  space to the next, since the space last read really empty. A change back to an earlier sticker
+  counts. A change doesn't if an outage, or flickers that add up to more than one, fell between its
+  two scans, or if either scan was made during an outage.
 - A wide bike's count starts after its last scan in another of its spaces, if that space's sensor is
   stuck, or the space has since had an outage, another wide neighbor or another bike's scan.
 - A malformed record, a blank name or a space that's twice in the layout stops the whole list.

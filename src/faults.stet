@@ -1,11 +1,14 @@
 // The signs that a sensor needs a technician.
 import ./scans { ScanIndex }
-import ./space { Space }
+import ./space { Occupancy, Space }
 import ./stay { Rules }
 import ./timeline { Span, Window }
 
 // A healthy sensor flickers now and then, as bikes beside it are pushed in and pulled out.
 const suspect_flickers_a_day = 20
+
+// One change of bike with only a flicker may be a quick swap.
+const suspect_swaps = 2
 
 pub type Fault =
   | offline(since: Moment)
@@ -36,10 +39,13 @@ fn offline_since(spans: [Span], window: Window, rules: Rules) -> Moment? {
   if is_out { last.start } else { none }
 }
 
-// Whether the scans show that a bike came or left without the sensor so much as flickering. Only a
-// real empty period shows that it works again.
+// Whether the scans show that a bike came or left without the sensor so much as flickering, or that
+// bikes keep changing with no more than a flicker. Only a real empty period shows that it works
+// again.
 pub fn is_stuck(place: Space, covers: [Text], index: ScanIndex, rules: Rules) -> Bool {
   occupancy = place.current else return false
+  if swaps_in(place, occupancy, rules) >= suspect_swaps { return true }
+
   place.spans.any(span => {
     if span.state != :occupied or not occupancy.includes(span.start) { return false }
 
@@ -53,6 +59,24 @@ pub fn is_stuck(place: Space, covers: [Text], index: ScanIndex, rules: Rules) ->
     here.any(scan => scan.sticker != first.sticker)
       or sightings.any(scan => not covers.has(scan.space))
   })
+}
+
+// Counts the changes of sticker from one scan to the next that the sensor's readings leave no gap
+// for.
+fn swaps_in(place: Space, occupancy: Occupancy, rules: Rules) -> Int {
+  here = place.scans_around(occupancy, rules)
+  var swaps = 0
+  for next in 1..here.size {
+    (earlier, later) = (here[next - 1], here[next])
+    if earlier.sticker == later.sticker { continue }
+
+    // By the clocks, the first scan may seem to be from before the sensor came on.
+    since = max(earlier.at, occupancy.start else earlier.at)
+    readings = timeline.between(place.spans, since, later.at)
+    if timeline.gaps(readings, rules.flicker).is_empty() { swaps += 1 }
+  }
+
+  swaps
 }
 
 // A blip over an empty space counts too.

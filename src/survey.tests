@@ -183,6 +183,44 @@ test "a stuck sensor is trusted again once it has read empty" {
   ) == "A1 x overdue"
 }
 
+// Lists A1, which comes on on day 1 and flickers on day 10, where "c" is scanned on day 12.
+fn after_two_changes(breaks: [(Duration, State)], a_at: Duration, b_at: Duration) -> Text {
+  readings: List<(Duration, State)> = [
+    (day, :occupied),
+    (10 * day, :empty),
+    (10 * day + 9s, :occupied),
+  ]
+  listed((readings + breaks).map(((offset, state)) => ("A1", offset, state)), [
+    scan_of("a", "A1", a_at),
+    scan_of("b", "A1", b_at),
+    scan_of("c", "A1", 12 * day),
+  ])
+}
+
+test "a change of bike counts from a scan just before the sensor came on" {
+  flicker: List<(Duration, State)> = [(5 * day, :empty), (5 * day + 9s, :occupied)]
+  expect after_two_changes(flicker, day - 1m, 7 * day) == "A1 c stuck_sensor, A1 stuck"
+  expect after_two_changes(flicker, day - 3m, 7 * day) == "A1 c overdue"
+}
+
+test "a change of bike doesn't count if either scan was made during an outage" {
+  (a_at, b_at) =
+    each((2 * day, 5 * day + 1s), (6 * day - 1s, 7 * day), (5 * day + 1s, 5 * day + 2s))
+  expect after_two_changes([(5 * day, :offline), (6 * day, :occupied)], a_at, b_at)
+    == "A1 c overdue"
+}
+
+test "only the flickers between its two scans excuse a change of bike" {
+  burst: List<(Duration, State)> = [
+    (5 * day, :empty),
+    (5 * day + 90s, :occupied),
+    (5 * day + 100s, :empty),
+    (5 * day + 190s, :occupied),
+  ]
+  (a_at, b_at) = each((2 * day, 5 * day + 95s), (5 * day + 95s, 7 * day))
+  expect after_two_changes(burst, a_at, b_at) == "A1 c stuck_sensor, A1 stuck"
+}
+
 test "twenty flickers in the last day make a sensor suspect, but don't save the bike" {
   times = each(19, 20)
   var changes: List<(Str, Duration, State)> = [("A1", day, :occupied)]

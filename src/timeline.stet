@@ -65,6 +65,12 @@ fn extend(edit spans: List<Span>, change: Change, end: Moment) {
   spans.push(Span { start: change.at, end, state: change.state })
 }
 
+// Returns the spans that end after `start` and begin before `end`, of a list that's oldest first.
+pub fn between(spans: [Span], start: Moment, end: Moment) -> [Span] {
+  rest = spans[spans.partition_point(span => span.end <= start)..]
+  rest[..rest.partition_point(span => span.start < end)]
+}
+
 // Whether the sensor read "occupied" for longer than a blip.
 pub fn Span.is_steady(self, flicker: Duration) -> Bool {
   @state == :occupied and @length() > flicker
