@@ -250,15 +250,16 @@ fn scan_item(sticker: Str, name: Str, offset: Duration, wide: Str? = none) -> Te
   "\{\"sticker\": \"{sticker}\", \"space\": \"{name}\", \"at\": \"{at(offset)}\"{mark}}"
 }
 
-// Serves A1 to A4, which read empty from day -40 until `readings` say otherwise.
-fn with_rack(readings: [(Str, Duration, State)], scanned: [Text], scene: fn()) {
+// Serves A1 to A4, which read empty from day -40 until `readings` say otherwise. The sensor records
+// stop `lag` before day 60.
+fn with_rack(readings: [(Str, Duration, State)], scanned: [Text], lag: Duration, scene: fn()) {
   all_empty = ["A1", "A2", "A3", "A4"].map(name => (name, -40 * day, State.empty))
   reported = (all_empty + readings).map(((name, offset, state)) => {
     "\{\"space\": \"{name}\", \"at\": \"{at(offset)}\", \"state\": \"{state.name}\"}"
   })
 
   with_servers(() => {
-    body = garage("{day_60}", `[{"name": "A", "racks": [["A1", "A2", "A3", "A4"]]}]`)
+    body = garage("{day_60 - lag}", `[{"name": "A", "racks": [["A1", "A2", "A3", "A4"]]}]`)
     set_peer_behavior("sensors", Behavior { path: "/garage", body })
     set_peer_behavior("sensors", Behavior { path: "/changes", body: one_page(reported) })
     set_peer_behavior("scans", Behavior { path: "/scans", body: one_page(scanned) })
@@ -279,7 +280,9 @@ fn rows_of(list: Str) -> List<Text> {
 }
 
 fn expect_rows(readings: [(Str, Duration, State)], scanned: [Text], expected: [Text]) {
-  with_rack(readings, scanned, () => { expect rows_of(printed_list("--at {day_60}")) == expected })
+  with_rack(readings, scanned, 0s, () => {
+    expect rows_of(printed_list("--at {day_60}")) == expected
+  })
 }
 
 const scanned_once_in_a2: List<Text> = [
@@ -354,4 +357,28 @@ test "one change of bike in a flicker may be a quick swap, even after another in
   } else {
     expect_rows(with_two_breaks(:offline, 1h), three_in_turn, expected)
   }
+}
+
+// The program takes a few milliseconds to start, so it reads the clock just short of day 60.
+fn list_without_at(arguments: Str = "") -> Text {
+  scenarios.move_clock(day_60 - 100ms - Clock.now())
+  printed_list(arguments)
+}
+
+test "a sensor server that's a few minutes behind gets a list for when its records stop" {
+  (lag, heading) = each((3m, "2027-03-01 23:57 UTC"), (15m, "2027-03-01 23:45 UTC"))
+  with_rack([("A1", day, :occupied)], [scan_item("x", "A1", 2 * day)], lag, () => {
+    list = list_without_at()
+    expect rows_of(list) == ["A1 OVERDUE x 57d 23h to 59d 0h"]
+    expect list.starts_with("Walking list for {heading}") and not list.contains("records stop")
+  })
+}
+
+test "a sensor server that's sixteen minutes behind proves nothing" {
+  with_rack([("A1", day, :occupied)], [scan_item("x", "A1", 2 * day)], 16m, () => {
+    list = list_without_at()
+    expect rows_of(list)
+      == ["A1 doubtful x 0d 0h to 59d 0h could have left while the sensor was out"]
+    expect list.contains("The sensor records stop at 2027-03-01 23:44 UTC")
+  })
 }
