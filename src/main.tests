@@ -382,3 +382,25 @@ test "a sensor server that's sixteen minutes behind proves nothing" {
     expect list.contains("The sensor records stop at 2027-03-01 23:44 UTC")
   })
 }
+
+type LagSeconds = Int where -60 <= it <= 1_200
+type FlickerMinutes = Int where 0 <= it <= 16
+
+// Moving the list's time moves both ends of its history. So one bike is first scanned at the
+// earliest moment that may be read, and another is seen elsewhere while the server lags.
+test "whatever the lag, the list is the one that --at prints for the right time" (
+  lag_seconds: LagSeconds,
+  flicker_minutes: FlickerMinutes,
+) {
+  (lag, flicker) = (1s * lag_seconds, 1m * flicker_minutes)
+  scanned = [
+    scan_item("old", "A1", -24 * day - lag),
+    scan_item("moved", "A3", 2 * day),
+    scan_item("moved", "street", 60 * day - 500ms),
+  ]
+  with_rack([("A1", -30 * day, :occupied), ("A3", day, :occupied)], scanned, lag, () => {
+    right_time = day_60 - if flicker < lag <= 15m { lag } else { 50ms }
+    expect list_without_at("--flicker {flicker}")
+      == printed_list("--flicker {flicker} --at {right_time}")
+  })
+}
