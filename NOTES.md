@@ -30,8 +30,9 @@ None.
 - An outage longer than a flicker restarts the shortest stay at the next scan, but not the longest.
   So do flickers that add up to more than one, with no longer occupied reading between them. A
   briefer outage is just a flicker.
-- The time after the sensor server's `recorded_until` counts as an outage, and the list says so if
-  that's longer than a flicker.
+- With no `--at`, the list is made for the sensor server's `recorded_until`, if that's more than a
+  flicker ago and at most 15 minutes ago. Otherwise the time after `recorded_until` counts as an
+  outage, and the list says so if that's longer than a flicker.
 - Another bike's scan in the same space restarts the count, and so does a scan of the bike in a
   space that isn't in the layout. Changes for such a space are ignored.
 - A bike is placed where its latest scan was made. Stickers and spaces are compared exactly.

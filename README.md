@@ -47,6 +47,9 @@ NOTES.md has the finer rules.
 | `--flicker TIME` | `2m` | The longest break in a reading to smooth over |
 | `--at TIME` | now | Make the list for another time, such as `2027-03-01T09:00:00Z` |
 
+With no `--at`, if the sensor server is more than a flicker behind but at most 15 minutes, the list
+is made for the time when its records stop. The heading has that time, and later scans are left out.
+
 It exits with 0 if it printed a list, 1 if a server couldn't be read or the list couldn't be written,
 and 2 for a wrong option or setting. A garage of 12,500 spaces, with three million records, takes
 about 3 seconds and 500 MB.
@@ -112,7 +115,7 @@ and no request for a page has failed for good.
   only tested that a commuter beside a wide bike is spared, that a wide bike's other space isn't
   listed as a `?`, and that no needless doubt keeps a bike from being OVERDUE.
 - That a bike within the limit stays off the list.
-- Following the cursors, and decoding each item into the records.
+- Choosing the list's time, following the cursors, and decoding each item into the records.
 - Printing each finding once and in walking order, with its stays rounded outward.
 
 The tests include simulated racks in which each bike's true stay is known, and has to lie between

@@ -27,19 +27,29 @@ type Flicker = Duration where it >= 0s, "can't be negative"
 
 type ReadFailure { message: LogLine }
 
-fn read_records(
-  sensor_server: Sensors,
-  scan_server: Attendants,
-  start: Moment,
-  end: Moment,
-) -> Records {
+// A list that's any older isn't made unless --at asks for it.
+const max_list_age = 15m
+
+// Returns the time to make the list for if there's no --at. A lag that's longer than a flicker
+// would count as an outage of every sensor, and then nobody would be overdue.
+fn default_time(now: Moment, recorded_until: Moment, flicker: Duration) -> Moment {
+  if flicker < now - recorded_until <= max_list_age { recorded_until } else { now }
+}
+
+fn read_records(sensor_server: Sensors, scan_server: Attendants, options: Options) -> Records {
   claim if succeeds { result.is_well_formed() }
   claim if succeeds { Sensors.changes returned _ and Attendants.scans returned _ }
 
+  var end = options.at else Clock.now()
   garage = sensor_server.garage() catch e {
     fail ReadFailure { message: "can't read the sensor server: {e}" }
   }
 
+  if options.at is none {
+    end = default_time(end, garage.recorded_until, options.flicker)
+  }
+
+  start = end - 24h * (options.history else (3 * options.limit))
   window = Window { start, recorded_until: max(start, min(garage.recorded_until, end)), end }
   (changes, scans) = tasks.all(
     () => sensor_server.changes(window) catch e {
@@ -63,9 +73,7 @@ fn main() -> u8 {
   }
 
   rules = Rules { limit: 24h * options.limit, flicker: options.flicker }
-  end = options.at else Clock.now()
-  start = end - 24h * (options.history else (3 * options.limit))
-  records = read_records(sensor_server, scan_server, start, end) catch failure {
+  records = read_records(sensor_server, scan_server, options) catch failure {
     return io.report(1, "overstays: {failure.message}")
   }
 

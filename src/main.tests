@@ -383,6 +383,11 @@ test "a sensor server that's sixteen minutes behind proves nothing" {
   })
 }
 
+test "a lag moves the list's time from just over a flicker to exactly fifteen minutes" {
+  (lag, age) = each((2m, 0s), (2m + 1us, 2m + 1us), (15m, 15m), (15m + 1us, 0s), (-5m, 0s))
+  expect default_time(day_60, day_60 - lag, 2m) == day_60 - age
+}
+
 type LagSeconds = Int where -60 <= it <= 1_200
 type FlickerMinutes = Int where 0 <= it <= 16
 
