@@ -409,3 +409,11 @@ test "whatever the lag, the list is the one that --at prints for the right time"
       == printed_list("--flicker {flicker} --at {right_time}")
   })
 }
+
+test "a scan whose mark is null has no mark" {
+  expect_rows(
+    [("A1", day, :occupied)],
+    [scan_item("x", "A1", 2 * day, "null")],
+    ["A1 OVERDUE x 58d 0h to 59d 0h"],
+  )
+}
