@@ -62,10 +62,16 @@ fn garage(recorded_until: Str, aisles: Str) -> Text {
   "\{\"recorded_until\": \"{recorded_until}\", \"aisles\": {aisles}}"
 }
 
-// Sends two items at a time. The cursor has characters that a URL has to escape.
+// Sends two items at a time. The cursor has characters that a URL has to escape, and a blank one is
+// like none.
 fn page(items: [Text], request: PeerRequest) -> FakeResponse {
-  cursor = request.query.get("cursor") else "+&0"
-  first = cursor.trim_prefix("+&").to_int() else panic("not a cursor of ours")
+  cursor = request.query.get("cursor") else ""
+  first = if cursor == "" {
+    0
+  } else {
+    cursor.trim_prefix("+&").to_int() else panic("not a cursor of ours")
+  }
+
   next = if first + 2 < items.size { "\"+&{first + 2}\"" } else { "null" }
   FakeResponse {
     body: "\{\"items\": [{items[first..].first_items(2).join(",")}], \"next\": {next}}",
@@ -416,4 +422,32 @@ test "a scan whose mark is null has no mark" {
     [scan_item("x", "A1", 2 * day, "null")],
     ["A1 OVERDUE x 58d 0h to 59d 0h"],
   )
+}
+
+// The two APIs have no other optional fields.
+test "a mark or a next page is absent whether it's left out or null, and only true is a mark" {
+  (mark, is_marked) = each(
+    ("", false),
+    (`, "wide": null`, false),
+    (`, "wide": false`, false),
+    (`, "wide": true`, true),
+  )
+  next = each("", `, "next": null`)
+  item = "\{\"sticker\": \"x\", \"space\": \"A1\", \"at\": \"2027-01-21T09:00:00Z\"{mark}}"
+  with_servers(() => {
+    set_peer_behavior("scans", Behavior { body: "\{\"items\": [{item}]{next}}" })
+    spaces = if is_marked { "A1+A2" } else { "A1" }
+    expect rows_of(printed_list("--at 2027-02-25T09:00:00Z"))[0].starts_with("{spaces} OVERDUE x")
+  })
+}
+
+test "any other mark, or a blank next page, stops the list" {
+  (body, message) = each(
+    (one_page([scan_item("x", "A1", 30 * day, each(`""`, `"true"`, "0"))]), "wide"),
+    (`{"items": [], "next": ""}`, "circle"),
+  )
+  with_servers(() => {
+    set_peer_behavior("scans", Behavior { body })
+    expect_refusal("", 1, message)
+  })
 }
