@@ -70,13 +70,14 @@ one before it. A state is `occupied`, `empty` or `offline`. An outage, even the 
 
     {"items": [{"space": "A1", "at": "2027-01-20T09:30:00Z", "state": "occupied"}], "next": "p2"}
 
-**Attendants, `/scans?from=TIME&until=TIME`** gives the scans in that period. `wide` is optional, and
-marks a bike that reaches into the next space.
+**Attendants, `/scans?from=TIME&until=TIME`** gives the scans in that period. `"wide": true` marks a
+bike that reaches into the next space. A scan has no mark if that's false, null or left out.
 
     {"items": [{"sticker": "NL-1001", "space": "A1", "at": "2027-01-21T09:00:00Z", "wide": true}]}
 
-While a reply has a `next`, the call is made again with that as `cursor`. A page may be up to 16 MB.
-Items may come in any order, but those at the same moment must be in the order they happened.
+While a reply has a `next`, the call is made again with that as `cursor`. On the last page it's
+null or left out, and not `""`. A page may be up to 16 MB. Items may come in any order, but those at
+the same moment must be in the order they happened.
 
 ## What's proved, and what's tested
 **Proved,** from the servers' decoded records to the findings that the list is printed from:

@@ -11,7 +11,7 @@ pub fn connect() -> Attendants {
   Attendants { api: feed.with_retries(web.from_env(url: "SCANS_URL", bearer: "SCANS_TOKEN")) }
 }
 
-data ScanReply is Json { sticker: Name, space: Name, at: Moment, wide: Bool = false }
+data ScanReply is Json { sticker: Name, space: Name, at: Moment, wide: Bool? }
 
 // Returns the scans in the window. Any others that the server sends are dropped, since there are
 // no sensor readings to go with them.
@@ -24,7 +24,8 @@ pub fn Attendants.scans(self, window: Window) -> List<Scan> {
   var found = List<Scan>()
   feed.for_each_item<ScanReply>(@api, "/scans", window, scan => {
     if window.start <= scan.at <= window.end {
-      found.push(Scan { sticker: scan.sticker, space: scan.space, at: scan.at, is_wide: scan.wide })
+      is_wide = scan.wide == true
+      found.push(Scan { sticker: scan.sticker, space: scan.space, at: scan.at, is_wide })
     }
   })
 
