@@ -451,3 +451,36 @@ test "any other mark, or a blank next page, stops the list" {
     expect_refusal("", 1, message)
   })
 }
+
+const each_may_hide_the_other: List<Text> = [
+  "A1 doubtful w 0d 0h to 55d 0h a wide neighbor may have held the sensor on",
+  "A2 doubtful c 0d 0h to 59d 0h a wide neighbor may have held the sensor on",
+]
+
+test "a wide neighbor may have come during brief outages that add up to more than a flicker" {
+  expect_rows(
+    [
+      ("A2", day, :occupied),
+      ("A2", 5 * day - 60s, :offline),
+      ("A1", 5 * day, :occupied),
+      ("A2", 5 * day + 30s, :occupied),
+      ("A2", 5 * day + 40s, :offline),
+      ("A2", 5 * day + 130s, :occupied),
+    ],
+    [scan_item("w", "A1", 7 * day), scan_item("c", "A2", 7 * day)],
+    each_may_hide_the_other,
+  )
+}
+
+test "a wide neighbor may have come while the sensor read empty under a bike" {
+  expect_rows(
+    [
+      ("A2", day, :occupied),
+      ("A2", 4 * day, :empty),
+      ("A1", 5 * day, :occupied),
+      ("A2", 6 * day, :occupied),
+    ],
+    [scan_item("c", "A2", 5 * day), scan_item("w", "A1", 7 * day), scan_item("c", "A2", 7 * day)],
+    each_may_hide_the_other,
+  )
+}

@@ -122,3 +122,32 @@ test "a wide wreck's longest stay is its true one, wherever it was scanned" (see
   rack.scan("wreck", [0, own - 2 * side, 6][rng.below(3)], away_at)
   expect rack.rows_of("wreck", 0s).map(bike => bike.stay.longest) == [30 * day - away_at]
 }
+
+// The wide bike is never marked, so only the commuter's sensor being out can show that it's wide.
+test "no commuter is proved beside a bike that came while their sensor was out" (seed: u64) {
+  var rng = random.new(seed), rack = Rack {}
+  hidden = own + [-1, 1][rng.below(2)]
+  rack.read(hidden, day, :occupied)
+
+  // The sensor is out at one go, or in pieces that are each no more than a flicker.
+  pieces = rng.between(1, 4)
+  is_blind = pieces == 1 and rng.below(2) == 0
+  arrival_piece = rng.below(pieces)
+  var offset = day * rng.between(2, 10)
+  for piece in 0..pieces {
+    length = 1s * if pieces == 1 { rng.between(241, 90_000) } else { rng.between(61, 120) }
+    is_offline = not is_blind and (piece == arrival_piece or rng.below(2) == 0)
+    rack.read(hidden, offset, if is_offline { :offline } else { :empty })
+    rack.read(hidden, offset + length, :occupied)
+    if is_blind { rack.scan("commuter", hidden, offset + length / 2) }
+    if piece == arrival_piece {
+      rack.read(own, offset + length * rng.between(0, 10) / 10, :occupied)
+    }
+
+    offset += length + 1s * rng.between(1, 120)
+  }
+
+  rack.scan("wide", own, day * rng.between(12, 29))
+  rack.scan("commuter", hidden, day * rng.between(12, 29))
+  expect rack.rows_of("commuter", 0s).map(bike => bike.stay.shortest) == [0s]
+}
