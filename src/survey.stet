@@ -231,13 +231,11 @@ fn scanned_bike(
     covers_replacements(blind_spots, index.in_space(name), sticker)
   }
 
-  sightings = index.of_bike(sticker)
-  overhangs = sightings.filter(scan => wide.is_overhang(scan, rack, position, index, rules))
   evidence = Evidence {
     sticker,
     covers,
-    sightings,
-    overhangs: Set.of(overhangs),
+    sightings: index.of_bike(sticker),
+    overhangs: wide.overhangs(rack, position, sticker, spaces, index, rules),
     scans_here: place.scans,
     spans: place.spans,
     blind_spots,

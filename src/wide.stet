@@ -102,15 +102,29 @@ fn may_have_begun(occupancy: Occupancy, earliest: Moment?, latest: Moment) -> Bo
   true
 }
 
-// Whether the bike at `position` was scanned in another space that it was covering at the time,
-// whatever has happened there since.
-pub fn is_overhang(
-  scan: Scan,
+// Returns the scans of the bike at `position` in other spaces that it was covering at the time,
+// whatever has happened there since. `covers` is the spaces that it stands in now.
+pub fn overhangs(
   rack: [Space],
   position: Int,
+  sticker: Str,
+  covers: [Text],
   index: ScanIndex,
   rules: Rules,
-) -> Bool {
+) -> Set<Scan> {
+  var found = Set<Scan>()
+  for scan in reverse index.of_bike(sticker) {
+    if is_overhang(scan, rack, position, index, rules) {
+      found.add(scan)
+    } else if not covers.has(scan.space) {
+      break  // No stay reaches back past a sighting elsewhere, so the earlier scans don't matter.
+    }
+  }
+
+  found
+}
+
+fn is_overhang(scan: Scan, rack: [Space], position: Int, index: ScanIndex, rules: Rules) -> Bool {
   for other in max(position - max_width + 1, 0)..min(position + max_width, rack.size) {
     if other == position or rack[other].name != scan.space { continue }
 
