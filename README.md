@@ -96,7 +96,8 @@ the same moment must be in the order they happened.
   - any bike that was scanned there was the only one, and was scanned nowhere else. The row then
     has that bike's sticker, and a longest stay that covers the period.
 
-  That leaves out a wide bike that's scanned in two spaces. It's only tested that it keeps its row.
+  That leaves out a wide bike that's scanned in two spaces. It's only tested that it keeps its row,
+  if its latest scan was in its own.
 
 **Proved,** of the evidence that was gathered for one scanned bike:
 - Its row says OVERDUE exactly when its shortest stay exceeds the limit.
@@ -114,7 +115,8 @@ and no request for a page has failed for good.
 **Only tested:**
 - Finding wide bikes, stuck sensors and false empty periods, and listing suspect sensors. So it's
   only tested that a commuter beside a wide bike is spared, that a wide bike's other space isn't
-  listed as a `?`, and that no needless doubt keeps a bike from being OVERDUE.
+  listed as a `?`, that no bike is OVERDUE on a sensor that only flickered through two changes of
+  bike, and that no needless doubt keeps a bike from being OVERDUE.
 - That a bike within the limit stays off the list.
 - Choosing the list's time, following the cursors, and decoding each item into the records.
 - Printing each finding once and in walking order, with its stays rounded outward.
