@@ -5,11 +5,13 @@ None.
 
 ## Rules that must always hold
 1. A bike is listed as overdue only when its shortest possible stay exceeds the limit.
-2. A sighting elsewhere or a real empty period restarts the count.
+2. A sighting elsewhere, a real empty period or a seal's break restarts the count. No bike is OVERDUE
+   or CHECK on time from before one, whatever its seal says.
 3. A commuter is never called overdue when the records show an outage, a faulty sensor or a wide
-   neighbor that could have hidden their trips.
+   neighbor that could have hidden their trips. In a shortest stay, a seal vouches only for the time
+   between two of that bike's scans that show it intact.
 4. A brief flicker doesn't save a bike that never left.
-5. Each bike appears once, even when it covers two spaces.
+5. Each bike appears once, even when it covers two spaces, and no space is in two bikes' rows.
 6. No list is printed from part of the data.
 7. If a bike in a rack was scanned or sensed, and its longest stay exceeds the limit, its space is
    on the list.
@@ -24,12 +26,13 @@ None.
   limit has passed since that scan.
 - A trip that leaves no trace counts as staying.
 - A sensor that misses a bike restarts its count, if no round finds the bike meanwhile.
-- A wreck beside a bike that may be wide stays doubtful for as long as both stand there.
+- A wreck beside a bike that may be wide is never OVERDUE while both stand there. It stays doubtful,
+  or is CHECK once it has worn a seal for longer than the limit.
 - A day is 24 hours, and times are printed in UTC. Stays are rounded outward to the hour, after the
   verdict is made.
 - An outage longer than a flicker restarts the shortest stay at the next scan, but not the longest.
   So do flickers that add up to more than one, with no longer occupied reading between them. A
-  briefer outage is just a flicker.
+  briefer outage is just a flicker. A seal can change that, as below.
 - With no `--at`, the list is made for the sensor server's `recorded_until`, if that's more than a
   flicker ago and at most 15 minutes ago. Otherwise the time after `recorded_until` counts as an
   outage, and the list says so if that's longer than a flicker.
@@ -72,4 +75,29 @@ None.
   two scans, or if either scan was made during an outage.
 - A wide bike's count starts after its last scan in another of its spaces, if that space's sensor is
   stuck, or the space has since had an outage, another wide neighbor or another bike's scan.
-- A malformed record, a blank name or a space that's twice in the layout stops the whole list.
+- A malformed record, a blank name or seal, or a space that's twice in the layout stops the whole
+  list.
+- A bike wears a seal from its first scan with that number, until a break, a real empty period, a
+  sighting elsewhere or another bike's scan in its space. A later scan with the number starts afresh.
+  Those last three are just what cuts the longest stay, so a scan in a space that the bike was
+  covering doesn't end the wearing. Numbers are compared exactly, and only among one bike's scans.
+- The sealed period runs from the first to the last scan that shows the seal that's worn now, both
+  included. In the shortest stay:
+  - An outage, or flickers that add up, wholly within the period cuts nothing. Breaks in the reading
+    with no longer occupied reading between them count as one, so all of them have to be within it.
+  - Any other doubt from an outage, flickers or a wide neighbor that ends within the period cuts only
+    at the period's first scan.
+  - A doubt that lasts beyond the period cuts as if there were no seal. So does one that's still
+    there at the list's time, and a stuck sensor's.
+  - The same goes for such doubts in a wide bike's other spaces. A seal lifts no other cut.
+- A break is a scan with `seal_broken`, or with another number than the seal that the bike wears. The
+  shortest stay begins there at the earliest. If the bike wore a seal, the longest begins no earlier
+  than the last scan that showed it intact. A break has no reason of its own in a doubtful row.
+- If those two scans were in one space, with no outage or flickers that add up between them, that
+  sensor counts as having stayed on, even once the bike has gone.
+- A seal that's scanned up to a flicker before the sensor came on can be found broken later, but only
+  a scan from after the sensor came on starts the wearing.
+- A bike that isn't OVERDUE, but has worn its seal for longer than the limit, is CHECK.
+- With `--seal-after DAYS`, a scanned bike that's within the limit, wears no seal and has a longest
+  stay of more than DAYS gets a `seal` row. If its other spaces are listed as a `?`, that row names
+  only the space of its latest scan, and both rows come before those of the spaces' sensors.
