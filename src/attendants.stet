@@ -11,7 +11,14 @@ pub fn connect() -> Attendants {
   Attendants { api: feed.with_retries(web.from_env(url: "SCANS_URL", bearer: "SCANS_TOKEN")) }
 }
 
-data ScanReply is Json { sticker: Name, space: Name, at: Moment, wide: Bool? }
+data ScanReply is Json {
+  sticker: Name,
+  space: Name,
+  at: Moment,
+  wide: Bool?,
+  seal: Name?,
+  seal_broken: Bool?,
+}
 
 // Returns the scans in the window. Any others that the server sends are dropped, since there are
 // no sensor readings to go with them.
@@ -24,8 +31,14 @@ pub fn Attendants.scans(self, window: Window) -> List<Scan> {
   var found = List<Scan>()
   feed.for_each_item<ScanReply>(@api, "/scans", window, scan => {
     if window.start <= scan.at <= window.end {
-      is_wide = scan.wide == true
-      found.push(Scan { sticker: scan.sticker, space: scan.space, at: scan.at, is_wide })
+      found.push(Scan {
+        sticker: scan.sticker,
+        space: scan.space,
+        at: scan.at,
+        is_wide: scan.wide == true,
+        seal: scan.seal,
+        is_seal_broken: scan.seal_broken == true,
+      })
     }
   })
 

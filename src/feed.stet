@@ -4,7 +4,7 @@ import json { Json }
 import web
 import ./timeline { Window }
 
-// The name of an aisle, a space or a sticker.
+// The name of an aisle, a space, a sticker or a seal.
 pub type Name = Text where not it.is_blank(), "can't be blank"
 
 // Every call only reads, so one that fails can be made again.

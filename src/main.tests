@@ -424,7 +424,7 @@ test "a scan whose mark is null has no mark" {
   )
 }
 
-// The two APIs have no other optional fields.
+// The two APIs' only other optional fields are the seals', which are tested below.
 test "a mark or a next page is absent whether it's left out or null, and only true is a mark" {
   (mark, is_marked) = each(
     ("", false),
@@ -483,4 +483,32 @@ test "a wide neighbor may have come while the sensor read empty under a bike" {
     [scan_item("c", "A2", 5 * day), scan_item("w", "A1", 7 * day), scan_item("c", "A2", 7 * day)],
     each_may_hide_the_other,
   )
+}
+
+// ## Seals
+
+// A scan on the given day, with any other fields written out.
+fn scan_with(sticker: Str, name: Str, on: Int, fields: Str) -> Text {
+  "{scan_item(sticker, name, on * day).trim_suffix("}")}, {fields}}"
+}
+
+test "a seal field that's null, or false, says nothing" {
+  fields = each(`"seal": null, "seal_broken": null`, `"seal_broken": false`)
+  expect_rows(
+    [("A1", day, :occupied)],
+    [scan_with("x", "A1", 2, fields), scan_with("x", "A1", 50, fields)],
+    ["A1 OVERDUE x 58d 0h to 59d 0h"],
+  )
+}
+
+test "a blank seal, or a seal field of another type, stops the list" {
+  (fields, message) = each(
+    (`"seal": ""`, "blank"),
+    (`"seal": " "`, "blank"),
+    (`"seal": 1`, "seal"),
+    (`"seal_broken": "true"`, "seal_broken"),
+  )
+  with_rack([("A1", day, :occupied)], [scan_with("x", "A1", 2, fields)], 0s, () => {
+    expect_refusal("--at {day_60}", 1, message)
+  })
 }

@@ -4,7 +4,9 @@ pub data Scan {
   sticker: Text,
   space: Text,
   at: Moment,
-  is_wide: Bool = false,  // the attendant marked the bike as wide
+  is_wide: Bool = false,         // the attendant marked the bike as wide
+  seal: Text? = none,            // the number of a seal that the attendant put on, or found intact
+  is_seal_broken: Bool = false,  // the attendant found that a seal was snapped or gone
 }
 
 // Each list is oldest first. Scans at the same moment keep the order that they came in.
