@@ -1,5 +1,6 @@
 // The shortest and longest time that one bike could have stood where it is now.
 import ./scans { Scan }
+import ./seals { Break }
 import ./timeline { Span }
 
 pub data Rules {
@@ -14,7 +15,7 @@ pub data Cover { space: Text, since: Moment? }
 pub data Evidence {
   sticker: Str,
   covers: [Cover],       // the spaces that it stands in
-  sightings: [Scan],     // the scans of this bike, anywhere
+  sightings: [Scan],     // the scans of this bike, anywhere, oldest first
   overhangs: Set<Scan>,  // those in another space that it was covering at the time
   scans_here: [Scan],    // the scans in its space, of any bike
   spans: [Span],
@@ -85,9 +86,16 @@ pub fn measure(evidence: Evidence, rules: Rules, now: Moment) -> Stay {
   may_have_left_at = last_seen_absent(evidence, except: Set())
   absent_at = last_seen_absent(evidence, except: evidence.overhangs)
 
+  // The trip that broke a seal may have been at any time since that was last seen intact.
+  breaks = seal_breaks(evidence, absent_at, rules)
+  broken_at = breaks.map(one => one.found.at).max()
+  intact_at = breaks.filter_map(one => one.intact?.at).max()
+
   blind_spot = last_blind_spot(evidence.spans, evidence.blind_spots, rules)
   first_scan = evidence.sightings
-    .filter(scan => is_unbroken_since(scan.at, may_have_left_at, blind_spot))
+    .filter(
+      scan => is_unbroken_since(scan.at, may_have_left_at, later(broken_at, blind_spot?.until))
+    )
     .min_by(scan => scan.at)
   last_reading = evidence.spans.filter(span => span.state == :occupied).max_by(span => span.end)
 
@@ -104,7 +112,23 @@ pub fn measure(evidence: Evidence, rules: Rules, now: Moment) -> Stay {
     Doubt.scanned_late
   }
 
-  Stay { shortest, longest: longest_stay(evidence.spans, absent_at, rules, now), doubt }
+  longest = longest_stay(evidence.spans, later(absent_at, intact_at), rules, now)
+  Stay { shortest, longest, doubt }
+}
+
+// Returns the breaks since the bike was last away. By the clocks, a seal may seem to have been put
+// on just before the sensor came on.
+fn seal_breaks(evidence: Evidence, absent_at: Moment?, rules: Rules) -> List<Break> {
+  arrived_at = last_emptied(evidence.spans, rules).map(moment => moment - rules.flicker)
+  seals.breaks(seal_checks_since(evidence.sightings, absent_at, arrived_at))
+}
+
+// Returns the scans that say anything about a seal, since the bike was last seen to be away and
+// from its arrival on.
+fn seal_checks_since(sightings: [Scan], absent_at: Moment?, arrived_at: Moment?) -> List<Scan> {
+  sightings.filter(scan => {
+    seals.is_check(scan) and is_unbroken_since(scan.at, absent_at, arrived_at)
+  })
 }
 
 // Counts from the sensor's last real empty period, or from `absent_at` if that's later.
@@ -121,8 +145,12 @@ pub fn longest_stay(spans: [Span], absent_at: Moment?, rules: Rules, now: Moment
     absent_at == now - longest or was_emptied_until(spans, now - longest, rules)
   }
 
-  emptied = spans.filter(span => span.is_real_empty(rules.flicker)).max_by(span => span.end)
-  later(emptied?.end, absent_at).map(start => now - start)
+  later(last_emptied(spans, rules), absent_at).map(start => now - start)
+}
+
+// Returns the end of the last real empty period.
+fn last_emptied(spans: [Span], rules: Rules) -> Moment? {
+  spans.filter(span => span.is_real_empty(rules.flicker)).max_by(span => span.end)?.end
 }
 
 // Returns the last time that the bike was scanned elsewhere, or another was scanned in its space.
@@ -148,9 +176,9 @@ pub fn last_blind_spot(spans: [Span], spots: [BlindSpot], rules: Rules) -> Blind
 }
 
 // A sighting elsewhere at the very same moment counts against the scan.
-fn is_unbroken_since(start: Moment, absent_at: Moment?, blind_spot: BlindSpot?) -> Bool {
+fn is_unbroken_since(start: Moment, absent_at: Moment?, earliest: Moment?) -> Bool {
   if absent_at is some(moment) and moment >= start { return false }
-  if blind_spot is some(spot) and spot.until > start { return false }
+  if earliest is some(moment) and moment > start { return false }
   true
 }
 

@@ -1,4 +1,4 @@
-import ./helpers { day, scan_of, spans_lasting, usual_rules }
+import ./helpers { broken, day, scan_of, sealed, spans_lasting, usual_rules }
 import ./timeline { State }
 
 // Measures the bike "x" in space A1, at the end of the sensor's readings.
@@ -83,4 +83,41 @@ test "a bike that took over a space in a flicker doesn't inherit the count" {
     [scan_of("x", "A1", 20 * day + 30s)],
   )
   expect stay == Stay { shortest: 2h, longest: none, doubt: :scanned_late }
+}
+
+// ## Seals
+
+fn x_on(number: Int) -> Scan { scan_of("x", "A1", number * day) }
+
+const from_day_1: List<(State, Duration)> = [(:empty, day), (:occupied, 29 * day)]
+
+test "a break cuts the shortest stay there, and the longest where the seal was last intact" {
+  found = each(broken(x_on(20)), sealed(x_on(20), "s1"), broken(sealed(x_on(20), "S1")))
+  scans = [x_on(2), sealed(x_on(5), "S1"), sealed(x_on(10), "S1"), x_on(15), found]
+  stay = stay_of(from_day_1, scans)
+  expect stay.shortest == 10 * day and stay.longest == 20 * day
+}
+
+test "a break cuts only the shortest stay of a bike that wore no seal" {
+  stay = stay_of(from_day_1, [x_on(2), broken(x_on(20))])
+  expect stay == Stay { shortest: 10 * day, longest: 29 * day, doubt: :scanned_late }
+
+  again = stay_of(from_day_1, [sealed(x_on(5), "S1"), broken(x_on(10)), broken(x_on(20))])
+  expect again.shortest == 10 * day and again.longest == 25 * day
+}
+
+test "another number is no break once the wearing has ended" {
+  (first, later) = (sealed(x_on(2), "S1"), [x_on(12), sealed(x_on(20), "S2")])
+  ending = each(broken(x_on(12)), scan_of("x", "B7", 10 * day), scan_of("y", "A1", 10 * day))
+  expect stay_of(from_day_1, [first, ending, later[0], later[1]]).shortest == 18 * day
+
+  emptied: List<(State, Duration)> = [(:occupied, 9 * day), (:empty, day), (:occupied, 20 * day)]
+  expect stay_of(emptied, [first, later[0], later[1]]).shortest == 18 * day
+}
+
+test "a seal that's scanned just before the sensor came on can be found broken" {
+  (early, shortest) = each((2m, 10 * day), (2m + 1us, 28 * day))
+  first = sealed(scan_of("x", "A1", day - early), "S1")
+  stay = stay_of(from_day_1, [first, x_on(2), sealed(x_on(20), "S2")])
+  expect stay.shortest == shortest and stay.longest == 29 * day
 }
