@@ -1,8 +1,10 @@
 // The signs that a sensor needs a technician.
-import ./scans { ScanIndex }
+import ./scans { Scan, ScanIndex }
+import ./seals
 import ./space { Occupancy, Space }
 import ./stay { Rules }
 import ./timeline { Span, Window }
+import ./wide
 
 // A healthy sensor flickers now and then, as bikes beside it are pushed in and pulled out.
 const suspect_flickers_a_day = 20
@@ -16,17 +18,20 @@ pub type Fault =
   | stuck
   | flickering(times: Int)
 
-// Returns a sensor's most telling fault. `covers` is the spaces that the bike there stands in.
+// Returns the most telling fault of the sensor at `position`. `covers` is the spaces that the bike
+// there stands in.
 pub fn fault_of(
-  place: Space,
+  rack: [Space],
+  position: Int,
   covers: [Text],
   index: ScanIndex,
   window: Window,
   rules: Rules,
 ) -> Fault? {
+  place = rack[position]
   if offline_since(place.reported, window, rules) is some(since) { return :offline(since) }
   if place.missed_scan(rules) is some(moment) { return :missed_bike(moment) }
-  if is_stuck(place, covers, index, rules) { return :stuck }
+  if is_stuck(rack, position, covers, index, rules) { return :stuck }
 
   times = place.reported.count(span => is_recent_flicker(span, window, rules))
   if times >= suspect_flickers_a_day { :flickering(times) } else { none }
@@ -40,11 +45,19 @@ fn offline_since(spans: [Span], window: Window, rules: Rules) -> Moment? {
 }
 
 // Whether the scans show that a bike came or left without the sensor so much as flickering, or that
-// bikes keep changing with no more than a flicker. Only a real empty period shows that it works
-// again.
-pub fn is_stuck(place: Space, covers: [Text], index: ScanIndex, rules: Rules) -> Bool {
+// bikes keep changing or a seal was broken with no more than a flicker. Only a real empty period
+// shows that it works again.
+pub fn is_stuck(
+  rack: [Space],
+  position: Int,
+  covers: [Text],
+  index: ScanIndex,
+  rules: Rules,
+) -> Bool {
+  place = rack[position]
   occupancy = place.current else return false
   if swaps_in(place, occupancy, rules) >= suspect_swaps { return true }
+  if missed_a_break(rack, position, occupancy, covers, index, rules) { return true }
 
   place.spans.any(span => {
     if span.state != :occupied or not occupancy.includes(span.start) { return false }
@@ -68,15 +81,48 @@ fn swaps_in(place: Space, occupancy: Occupancy, rules: Rules) -> Int {
   var swaps = 0
   for next in 1..here.size {
     (earlier, later) = (here[next - 1], here[next])
-    if earlier.sticker == later.sticker { continue }
-
-    // By the clocks, the first scan may seem to be from before the sensor came on.
-    since = max(earlier.at, occupancy.start else earlier.at)
-    readings = timeline.between(place.spans, since, later.at)
-    if timeline.gaps(readings, rules.flicker).is_empty() { swaps += 1 }
+    if earlier.sticker != later.sticker and stayed_on(place, occupancy, earlier, later, rules) {
+      swaps += 1
+    }
   }
 
   swaps
+}
+
+// Whether some bike's seal was broken between two scans here that the readings leave no gap
+// between. That bike may have gone since.
+fn missed_a_break(
+  rack: [Space],
+  position: Int,
+  occupancy: Occupancy,
+  covers: [Text],
+  index: ScanIndex,
+  rules: Rules,
+) -> Bool {
+  place = rack[position]
+  sealed = place.scans_around(occupancy, rules).filter(scan => scan.seal is not none)
+  Set.of(sealed.map(scan => scan.sticker)).any(sticker => {
+    sightings = scans.during(index.of_bike(sticker), sealed[0].at, occupancy.end)
+    seals.breaks(sightings.filter(scan => seals.is_check(scan))).any(one => {
+      (some(intact), found) = (one.intact, one.found) else return false
+
+      // After a sighting elsewhere the bike wore no seal. Another bike's scan here needs no test,
+      // since that makes two changes of sticker.
+      intact.space == place.name
+        and found.space == place.name
+        and stayed_on(place, occupancy, intact, found, rules)
+        and scans.during(sightings, intact.at, found.at).all(scan => {
+          covers.has(scan.space) or wide.is_overhang(scan, rack, position, index, rules)
+        })
+    })
+  })
+}
+
+// Whether there was no outage between two scans in a space, and no flickers that add up.
+fn stayed_on(place: Space, occupancy: Occupancy, earlier: Scan, later: Scan, rules: Rules) -> Bool {
+  // By the clocks, the first scan may seem to be from before the sensor came on.
+  since = max(earlier.at, occupancy.start else earlier.at)
+  timeline.gaps(timeline.between(place.spans, since, later.at), rules.flicker).is_empty()
 }
 
 // A blip over an empty space counts too.

@@ -1,6 +1,6 @@
 // Draws the history of one space, which has a scan every day, and checks it against the signs of a
 // stuck sensor.
-import ./helpers { at, day, scan_of, usual_rules }
+import ./helpers { at, broken, day, scan_of, sealed, usual_rules }
 import ./scans { Scan }
 import ./survey { Aisle, Finding, Records }
 import ./timeline { Change, State }
@@ -68,4 +68,16 @@ test "a sensor is distrusted exactly when bikes changed on it unnoticed, or twic
     expect findings.has(:sensor("A1", :stuck)) == should_be_stuck
     expect findings[0] is :bike(bike) and (bike.stay.shortest == 0s) == should_be_stuck
   }
+}
+
+test "a broken seal shows a stuck sensor unless the readings leave a gap for the trip" {
+  kind = each(Break.all)
+  scanned = [sealed(scan_of("a", "A1", day), "S1"), broken(scan_of("a", "A1", 3 * day))]
+  expect findings_for([(2 * day, kind)], scanned, 9 * day).has(:sensor("A1", :stuck))
+    == (kind is :unbroken | :flicker | :brief_outage | :short_burst)
+
+  // A gap at another time excuses nothing, but a later empty period shows that the sensor works.
+  expect findings_for([(1h, kind)], scanned, 9 * day).has(:sensor("A1", :stuck))
+  expect findings_for([(4 * day, kind)], scanned, 9 * day).has(:sensor("A1", :stuck))
+    == (kind != :real_empty)
 }

@@ -492,6 +492,10 @@ fn scan_with(sticker: Str, name: Str, on: Int, fields: Str) -> Text {
   "{scan_item(sticker, name, on * day).trim_suffix("}")}, {fields}}"
 }
 
+fn sealed_item(sticker: Str, name: Str, on: Int, number: Str) -> Text {
+  scan_with(sticker, name, on, "\"seal\": \"{number}\"")
+}
+
 test "a seal field that's null, or false, says nothing" {
   fields = each(`"seal": null, "seal_broken": null`, `"seal_broken": false`)
   expect_rows(
@@ -510,5 +514,16 @@ test "a blank seal, or a seal field of another type, stops the list" {
   )
   with_rack([("A1", day, :occupied)], [scan_with("x", "A1", 2, fields)], 0s, () => {
     expect_refusal("--at {day_60}", 1, message)
+  })
+}
+
+test "a seal that's broken under a sensor that stayed on shows that it's stuck" {
+  found = scan_with("c", "A1", 47, each(`"seal_broken": true`, `"seal": "S2"`))
+  scanned = [scan_item("c", "A1", 2 * day), sealed_item("c", "A1", 40, "S1"), found]
+  stuck = "A1 sensor stayed occupied when a bike came or left"
+  with_rack([("A1", day, :occupied)], scanned, 0s, () => {
+    expect rows_of(printed_list("--at {day_60}")) == [stuck]
+    expect rows_of(printed_list("--at {day_60} --limit 14"))
+      == ["A1 doubtful c 0d 0h to 20d 0h the sensor may be stuck", stuck]
   })
 }

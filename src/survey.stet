@@ -110,11 +110,11 @@ fn survey_rack(names: [Text], records: Records, index: ScanIndex, rules: Rules) 
       findings.push(:bike(bike))
     }
 
-    for place in run {
+    for position in first..end {
       invariant is_right_for_spaces(findings, names[..end], records, index, rules)
 
-      if faults.fault_of(place, spaces, index, window, rules) is some(fault) {
-        findings.push(:sensor(place.name, fault))
+      if faults.fault_of(rack, position, spaces, index, window, rules) is some(fault) {
+        findings.push(:sensor(rack[position].name, fault))
       }
     }
   }
@@ -257,7 +257,7 @@ fn hidden_until(
   now: Moment,
 ) -> List<BlindSpot> {
   var spots = List<BlindSpot>()
-  if faults.is_stuck(rack[position], covers, index, rules) {
+  if faults.is_stuck(rack, position, covers, index, rules) {
     spots.push(BlindSpot { until: now, doubt: :stuck_sensor })
   }
 

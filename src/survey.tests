@@ -1,4 +1,4 @@
-import ./helpers { at, day, scan_of, usual_rules }
+import ./helpers { at, broken, day, scan_of, sealed, usual_rules }
 import ./timeline { State }
 
 // Surveys two aisles on day 30. Every space is empty from day 0 until a change says otherwise.
@@ -621,4 +621,45 @@ test "a sensor may flicker for a while as a wide bike is pushed in" {
     ],
     [scan_of("w", "A1", 2 * day)],
   ) == "A1+A2 w overdue"
+}
+
+// ## Seals
+
+fn flicker_at(name: Str, offset: Duration) -> List<(Str, Duration, State)> {
+  [(name, offset, :empty), (name, offset + 9s, :occupied)]
+}
+
+const a1_from_day_1: List<(Str, Duration, State)> = [("A1", day, :occupied)]
+
+test "a sensor that missed a seal's break is still distrusted under the next bike" {
+  (last, expected) = each(
+    (broken(scan_of("c", "A1", 4 * day)), "A1 x stuck_sensor, A1 stuck"),
+    (sealed(scan_of("c", "A1", 4 * day), "S1"), "A1 x overdue"),
+  )
+  first = sealed(scan_of("c", "A1", each(2 * day, day - 1m)), "S1")
+  next = sealed(scan_of("x", "A1", 6 * day), "S2")
+  expect listed(a1_from_day_1 + flicker_at("A1", 5 * day), [first, last, next]) == expected
+}
+
+test "a break doesn't blame the sensor if the bike no longer wore a seal" {
+  readings = a1_from_day_1 + flicker_at("A1", 3 * day) + flicker_at("A1", 5 * day)
+  found = broken(scan_of("x", "A1", 6 * day))
+  expect listed(readings, [scan_of("x", "A1", 2 * day), found]) == "A1 x overdue"
+
+  first = sealed(scan_of("x", "A1", 2 * day), "S1")
+  expect listed(readings, [first, scan_of("x", "street", 4 * day), found]) == "A1 x overdue"
+}
+
+test "a wide bike's break blames a sensor only if both scans were in its space" {
+  both = a1_from_day_1 + [("A2", day, State.occupied)]
+  (first, found) = (sealed(scan_of("w", "A1", 2 * day), "S1"), broken(scan_of("w", "A1", 6 * day)))
+  beside = scan_of("w", "A2", 4 * day)
+  expect listed(both, [first, beside, found]) == "A1+A2 w stuck_sensor, A1 stuck"
+  expect listed(both, [first, sealed(beside, "S1"), found]) == "A1+A2 w overdue"
+  expect listed(both, [first, broken(beside), found]) == "A1+A2 w overdue"
+
+  // The scan beside it doesn't become a sighting elsewhere when that space empties.
+  flickers = flicker_at("A1", 3 * day) + flicker_at("A1", 5 * day)
+  expect listed(both + flickers + [("A2", 9 * day, State.empty)], [first, beside, found])
+    == "A1 w stuck_sensor, A1 stuck"
 }

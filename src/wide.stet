@@ -124,7 +124,14 @@ pub fn overhangs(
   found
 }
 
-fn is_overhang(scan: Scan, rack: [Space], position: Int, index: ScanIndex, rules: Rules) -> Bool {
+// Whether a scan was in another space that the bike at `position` was covering at the time.
+pub fn is_overhang(
+  scan: Scan,
+  rack: [Space],
+  position: Int,
+  index: ScanIndex,
+  rules: Rules,
+) -> Bool {
   for other in max(position - max_width + 1, 0)..min(position + max_width, rack.size) {
     if other == position or rack[other].name != scan.space { continue }
 
