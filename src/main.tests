@@ -527,3 +527,52 @@ test "a seal that's broken under a sensor that stayed on shows that it's stuck" 
       == ["A1 doubtful c 0d 0h to 20d 0h the sensor may be stuck", stuck]
   })
 }
+
+// A1 reads occupied from day 1, but for one break.
+fn with_one_break(state: State, start: Duration, length: Duration) -> List<(Str, Duration, State)> {
+  [("A1", day, :occupied), ("A1", start, state), ("A1", start + length, :occupied)]
+}
+
+// "x" is sealed on day 10, and the seal is looked at again on day 52 or isn't.
+fn sealed_on_day_10(is_seen_again: Bool) -> List<Text> {
+  last = if is_seen_again {
+    sealed_item("x", "A1", 52, "S1")
+  } else {
+    scan_item("x", "A1", 52 * day)
+  }
+
+  [scan_item("x", "A1", 2 * day), sealed_item("x", "A1", 10, "S1"), last]
+}
+
+test "a bike that has worn its seal for longer than the limit is to be checked" {
+  with_rack(with_one_break(:offline, 50 * day, 5m), sealed_on_day_10(false), 0s, () => {
+    list = printed_list("--at {day_60}")
+    expect rows_of(list) == ["A1 CHECK x 8d 0h to 59d 0h tag it if seal S1 is intact"]
+    expect list.ends_with("\n0 overdue, 0 doubtful, 0 suspect sensors, 1 to check\n")
+  })
+}
+
+test "one scan can find a seal broken and put a new one on" {
+  renewal = scan_with("x", "A1", 20, `"seal_broken": true, "seal": "S2"`)
+  expect_rows(
+    with_one_break(:offline, 15 * day, 1h),
+    [scan_item("x", "A1", 2 * day), sealed_item("x", "A1", 10, "S1"), renewal],
+    ["A1 OVERDUE x 40d 0h to 50d 0h tag it if seal S2 is intact"],
+  )
+}
+
+test "a bike on a stuck sensor is to be checked, by its own seal and not by the last bike's" {
+  (sealed_on, expected) = each(
+    (20, "A1 CHECK x 0d 0h to 58d 0h tag it if seal S1 is intact"),
+    (32, "A1 doubtful x 0d 0h to 58d 0h the sensor may be stuck"),
+  )
+  expect_rows(
+    [("A1", day, :occupied)],
+    [
+      sealed_item("a", "A1", 2, "S1"),
+      sealed_item("x", "A1", sealed_on, "S1"),
+      sealed_item("x", "A1", 58, "S1"),
+    ],
+    [expected, "A1 sensor stayed occupied when a bike came or left"],
+  )
+}

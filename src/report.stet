@@ -3,7 +3,7 @@ import printf
 import time
 import unicode
 import ./faults { Fault }
-import ./stay { Doubt, Rules, Stay }
+import ./stay { Doubt, Rules, Stay, Verdict }
 import ./survey { AisleFindings, Bike, Finding }
 import ./timeline { Window }
 
@@ -22,15 +22,26 @@ pub fn walking_list(walk: [AisleFindings], window: Window, rules: Rules) -> Text
     for line in unicode.format_table(rows, []).lines() { text.add("  {line}\n") }
   }
 
-  overdue = walk.sum(aisle => aisle.findings.count(finding => is_overdue(finding, rules)))
+  text + "\n{totals(walk, rules)}\n"
+}
+
+fn totals(walk: [AisleFindings], rules: Rules) -> Text {
+  overdue = count_bikes(walk, :overdue, rules)
+  to_check = count_bikes(walk, :check, rules)
   bikes = walk.sum(aisle => aisle.findings.count(finding => finding is :bike(_)))
   sensors = walk.sum(aisle => aisle.findings.size) - bikes
   suspects = sensors.with_noun("suspect sensor", "suspect sensors")
-  text + "\n{overdue} overdue, {bikes - overdue} doubtful, {suspects}\n"
+  var line = "{overdue} overdue, {bikes - overdue - to_check} doubtful, {suspects}"
+  if to_check > 0 { line.add(", {to_check} to check") }
+  line
 }
 
-fn is_overdue(finding: Finding, rules: Rules) -> Bool {
-  finding is :bike(bike) and bike.stay.verdict(rules.limit) == :overdue
+fn count_bikes(walk: [AisleFindings], verdict: Verdict, rules: Rules) -> Int {
+  walk.sum(aisle => {
+    aisle.findings.count(
+      finding => finding is :bike(bike) and bike.stay.verdict(rules.limit) == verdict
+    )
+  })
 }
 
 fn row(finding: Finding, rules: Rules) -> List<Text> {
@@ -45,10 +56,12 @@ fn bike_row(bike: Bike, rules: Rules) -> List<Text> {
 
   spaces = bike.spaces.join("+")
   sticker: Text = bike.sticker else "?"
-  if bike.stay.verdict(rules.limit) == :overdue {
-    [spaces, "OVERDUE", sticker, bounds(bike.stay)]
-  } else {
-    [spaces, "doubtful", sticker, bounds(bike.stay), explain(bike.stay.doubt)]
+  stays = bounds(bike.stay)
+  advice = bike.stay.seal.map(seal => "tag it if seal {seal.number} is intact") else ""
+  match bike.stay.verdict(rules.limit) {
+    :overdue => [spaces, "OVERDUE", sticker, stays, advice]
+    :check => [spaces, "CHECK", sticker, stays, advice]
+    :doubtful | :within_limit => [spaces, "doubtful", sticker, stays, explain(bike.stay.doubt)]
   }
 }
 

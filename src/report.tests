@@ -44,6 +44,39 @@ test "the list has a table for each aisle, with stays rounded outward" {
     """
 }
 
+fn sealed_bike(space: Str, number: Str, shortest: Duration, worn_for: Duration) -> Finding {
+  seal = stay.WornSeal { number, worn_for }
+  measured = Stay { shortest, longest: 20 * day, doubt: :outage, seal }
+  :bike(Bike { spaces: [space], sticker: "x", stay: measured })
+}
+
+test "a seal is named if the bike is overdue, or has worn it for longer than the limit" {
+  findings = [
+    sealed_bike("A1", "S1", 15 * day, day),
+    sealed_bike("A2", "S2", day, 14 * day + 1us),
+    sealed_bike("A3", "S3", day, 14 * day),
+    bike("A4", "y", 15 * day, 20 * day, :outage),
+  ]
+  expect walking_list([AisleFindings { aisle: "A", findings }], window(), usual_rules) == """
+    Walking list for 2027-01-31 00:00 UTC, with a limit of 14 days
+
+    Aisle A
+      A1  OVERDUE   x  15d 0h to 20d 0h  tag it if seal S1 is intact
+      A2  CHECK     x  1d 0h to 20d 0h   tag it if seal S2 is intact
+      A3  doubtful  x  1d 0h to 20d 0h   could have left while the sensor was out
+      A4  OVERDUE   y  15d 0h to 20d 0h
+
+    2 overdue, 1 doubtful, 0 suspect sensors, 1 to check
+
+    """
+}
+
+test "a seal's number can't forge a line" {
+  findings = [sealed_bike("A1", "S1\nA2  OVERDUE", each(day, 15 * day), 15 * day)]
+  list = walking_list([AisleFindings { aisle: "A", findings }], window(), usual_rules)
+  expect list.lines().size == 6
+}
+
 test "the list says when the sensor server is behind" {
   expect walking_list([], window(3h), usual_rules).contains("records stop at 2027-01-30 21:00 UTC")
   expect not walking_list([], window(2m), usual_rules).contains("records stop")

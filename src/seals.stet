@@ -8,6 +8,9 @@ pub data Break {
   intact: Scan?,  // the last scan that showed that seal, if the bike wore one
 }
 
+// A seal that a bike wears, and the first and last scans that showed it intact.
+pub data Seal { number: Text, first: Moment, last: Moment }
+
 // Whether a scan says anything about a seal.
 pub fn is_check(scan: Scan) -> Bool { scan.seal is not none or scan.is_seal_broken }
 
@@ -27,4 +30,20 @@ pub fn breaks(checks: [Scan]) -> List<Break> {
   }
 
   found
+}
+
+// Returns the seal that a bike wears after its checks, which are oldest first.
+pub fn worn(checks: [Scan]) -> Seal? {
+  var seal: Seal? = none
+  for scan in checks {
+    first = if seal is some(kept) and kept.number == scan.seal and not scan.is_seal_broken {
+      kept.first
+    } else {
+      scan.at
+    }
+
+    seal = scan.seal.map(number => Seal { number, first, last: scan.at })
+  }
+
+  seal
 }

@@ -1,6 +1,6 @@
 // The shortest and longest time that one bike could have stood where it is now.
 import ./scans { Scan }
-import ./seals { Break }
+import ./seals { Break, Seal }
 import ./timeline { Span }
 
 pub data Rules {
@@ -32,9 +32,12 @@ pub data Stay {
   shortest: Duration,
   longest: Duration?,  // none if the bike may have come before the records begin
   doubt: Doubt,
+  seal: WornSeal? = none,
 }
 
-pub type Verdict = overdue | doubtful | within_limit
+pub data WornSeal { number: Text, worn_for: Duration }
+
+pub type Verdict = overdue | check | doubtful | within_limit
 
 pub fn Stay.verdict(self, limit: Duration) -> Verdict {
   claim (result == :overdue) == (@shortest > limit)
@@ -42,7 +45,8 @@ pub fn Stay.verdict(self, limit: Duration) -> Verdict {
     == (@shortest <= limit and @longest is some(longest) and longest <= limit)
 
   if @shortest > limit { return :overdue }
-  if @longest is some(longest) and longest <= limit { :within_limit } else { :doubtful }
+  if @longest is some(longest) and longest <= limit { return :within_limit }
+  if @seal is some(seal) and seal.worn_for > limit { :check } else { :doubtful }
 }
 
 // Only a scan says which bike is in a space, so the shortest stay begins at a scan, and the sensor
@@ -91,6 +95,7 @@ pub fn measure(evidence: Evidence, rules: Rules, now: Moment) -> Stay {
   broken_at = breaks.map(one => one.found.at).max()
   intact_at = breaks.filter_map(one => one.intact?.at).max()
 
+  seal = worn_seal(evidence, rules)
   blind_spot = last_blind_spot(evidence.spans, evidence.blind_spots, rules)
   first_scan = evidence.sightings
     .filter(
@@ -113,7 +118,14 @@ pub fn measure(evidence: Evidence, rules: Rules, now: Moment) -> Stay {
   }
 
   longest = longest_stay(evidence.spans, later(absent_at, intact_at), rules, now)
-  Stay { shortest, longest, doubt }
+  worn = seal.map(one => WornSeal { number: one.number, worn_for: now - one.first })
+  Stay { shortest, longest, doubt, seal: worn }
+}
+
+// Returns the seal that the bike wears. Whatever restarts both its stays ends the wearing too.
+pub fn worn_seal(evidence: Evidence, rules: Rules) -> Seal? {
+  absent_at = last_seen_absent(evidence, except: evidence.overhangs)
+  seals.worn(seal_checks_since(evidence.sightings, absent_at, last_emptied(evidence.spans, rules)))
 }
 
 // Returns the breaks since the bike was last away. By the clocks, a seal may seem to have been put

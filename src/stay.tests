@@ -121,3 +121,24 @@ test "a seal that's scanned just before the sensor came on can be found broken" 
   stay = stay_of(from_day_1, [first, x_on(2), sealed(x_on(20), "S2")])
   expect stay.shortest == shortest and stay.longest == 29 * day
 }
+
+test "a seal is worn from its first scan since whatever last ended the wearing" {
+  (between, days) = each(
+    (x_on(10), 28),
+    (broken(x_on(10)), 10),
+    (sealed(x_on(10), "S2"), 10),
+    (broken(sealed(x_on(10), "S1")), 20),
+    (sealed(scan_of("x", "B7", 10 * day), "S1"), 10),
+    (sealed(scan_of("y", "A1", 10 * day), "S1"), 10),
+  )
+  scans = [sealed(x_on(2), "S1"), between, sealed(x_on(20), "S1"), x_on(25)]
+  expect stay_of(from_day_1, scans).seal == WornSeal { number: "S1", worn_for: days * day }
+}
+
+test "a seal isn't worn after a break, or if it was only scanned before the bike came" {
+  first = sealed(x_on(2), "S1")
+  expect stay_of(from_day_1, [first, broken(x_on(2))]).seal is none
+  expect stay_of(from_day_1, [scan_of("x", "B7", 2 * day), first]).seal is none
+  expect stay_of(from_day_1, [sealed(scan_of("x", "A1", day - 1us), "S1"), x_on(2)]).seal is none
+  expect stay_of(from_day_1, [sealed(x_on(1), "S1")]).seal?.worn_for == 29 * day
+}
