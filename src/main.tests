@@ -576,3 +576,31 @@ test "a bike on a stuck sensor is to be checked, by its own seal and not by the 
     [expected, "A1 sensor stayed occupied when a bike came or left"],
   )
 }
+
+test "a seal vouches for an outage between its scans, and from its first scan in one before" {
+  (start, length, stays) =
+    each((50 * day, 5m, "58d 0h to 59d 0h"), (9 * day, 2 * day, "50d 0h to 59d 0h"))
+  expect_rows(with_one_break(:offline, start, length), sealed_on_day_10(true), [
+    "A1 OVERDUE x {stays} tag it if seal S1 is intact",
+  ])
+}
+
+test "a seal vouches for a bike once its wide neighbor has left, and till then it's to be checked" {
+  both: List<(Str, Duration, State)> = [("A1", day, :occupied), ("A2", day, :occupied)]
+  scanned = [
+    scan_item("w", "A1", 2 * day),
+    scan_item("c", "A2", 2 * day),
+    sealed_item("c", "A2", 10, "S2"),
+    sealed_item("c", "A2", 45, "S2"),
+  ]
+  if each(true, false) {
+    expect_rows(both + [("A1", 40 * day, State.empty)], scanned, [
+      "A2 OVERDUE c 50d 0h to 59d 0h tag it if seal S2 is intact",
+    ])
+  } else {
+    expect_rows(both, scanned, [
+      "A1 doubtful w 0d 0h to 59d 0h a wide neighbor may have held the sensor on",
+      "A2 CHECK c 0d 0h to 59d 0h tag it if seal S2 is intact",
+    ])
+  }
+}

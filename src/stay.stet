@@ -19,7 +19,7 @@ pub data Evidence {
   overhangs: Set<Scan>,  // those in another space that it was covering at the time
   scans_here: [Scan],    // the scans in its space, of any bike
   spans: [Span],
-  blind_spots: [BlindSpot],  // those that the sensor's own readings don't show
+  blind_spots: [BlindSpot],  // those that the sensor's own readings don't show, under its seal
 }
 
 // Why the shortest stay isn't longer.
@@ -27,6 +27,19 @@ pub type Doubt = unscanned | scanned_late | outage | flickering | stuck_sensor |
 
 // Something that could have hidden a trip, up to the given moment.
 pub data BlindSpot { until: Moment, doubt: Doubt }
+
+// A doubt that ends between two scans of a seal can only have hidden a trip before the first. One
+// that's still there hasn't ended, even if the seal is scanned at this very moment.
+pub fn BlindSpot.under(self, seal: Seal?, now: Moment) -> BlindSpot {
+  if seal is some(worn)
+      and @doubt is :outage | :flickering | :wide_neighbor
+      and worn.first <= @until <= worn.last
+      and @until < now {
+    BlindSpot { ..self, until: worn.first }
+  } else {
+    self
+  }
+}
 
 pub data Stay {
   shortest: Duration,
@@ -96,7 +109,7 @@ pub fn measure(evidence: Evidence, rules: Rules, now: Moment) -> Stay {
   intact_at = breaks.filter_map(one => one.intact?.at).max()
 
   seal = worn_seal(evidence, rules)
-  blind_spot = last_blind_spot(evidence.spans, evidence.blind_spots, rules)
+  blind_spot = last_blind_spot(evidence.spans, evidence.blind_spots, seal, rules, now)
   first_scan = evidence.sightings
     .filter(
       scan => is_unbroken_since(scan.at, may_have_left_at, later(broken_at, blind_spot?.until))
@@ -179,12 +192,26 @@ fn last_seen_absent(evidence: Evidence, except: Set<Scan>) -> Moment? {
 }
 
 // Returns the latest of `spots`, and of those that the sensor's own readings show.
-pub fn last_blind_spot(spans: [Span], spots: [BlindSpot], rules: Rules) -> BlindSpot? {
+pub fn last_blind_spot(
+  spans: [Span],
+  spots: [BlindSpot],
+  seal: Seal?,
+  rules: Rules,
+  now: Moment,
+) -> BlindSpot? {
   other = spots.max_by(spot => spot.until)
-  gap = timeline.gaps(spans, rules.flicker).max_by(span => span.end) else return other
-  if other is some(spot) and spot.until > gap.end { return spot }
+  gap = open_gaps(spans, seal, rules, now).max_by(span => span.end) else return other
+  doubt: Doubt = if gap.state == :offline { :outage } else { :flickering }
+  own = BlindSpot { until: gap.end, doubt }.under(seal, now)
+  if other is some(spot) and spot.until > own.until { spot } else { own }
+}
 
-  BlindSpot { until: gap.end, doubt: if gap.state == :offline { :outage } else { :flickering } }
+// Returns the gaps in the readings, except those that are wholly between two scans of the seal.
+fn open_gaps(spans: [Span], seal: Seal?, rules: Rules, now: Moment) -> List<Span> {
+  gaps = timeline.gaps(spans, rules.flicker)
+  worn = seal else return gaps
+  start = timeline.settled_from(spans, worn.first, rules.flicker) else return gaps
+  gaps.filter(gap => not (start <= gap.start and gap.end <= worn.last and gap.end < now))
 }
 
 // A sighting elsewhere at the very same moment counts against the scan.

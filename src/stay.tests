@@ -142,3 +142,46 @@ test "a seal isn't worn after a break, or if it was only scanned before the bike
   expect stay_of(from_day_1, [sealed(scan_of("x", "A1", day - 1us), "S1"), x_on(2)]).seal is none
   expect stay_of(from_day_1, [sealed(x_on(1), "S1")]).seal?.worn_for == 29 * day
 }
+
+// Returns the shortest stay on day 30 of a bike that's scanned on days 2 and 25, and with its seal
+// on days 10 and 20. Its sensor reads occupied, but for `readings` from `start` on.
+fn sealed_shortest(start: Duration, readings: [(State, Duration)]) -> Duration {
+  var all: List<(State, Duration)> = [(:occupied, start)], end = start
+  for (state, length) in readings {
+    all.push((state, length))
+    end += length
+  }
+
+  all.push((:occupied, 30 * day - end))
+  stay_of(all, [x_on(2), sealed(x_on(10), "S1"), sealed(x_on(20), "S1"), x_on(25)]).shortest
+}
+
+test "the sealed period includes both of its scans, and no more" {
+  (start, end, days) = each(
+    (10 * day, 20 * day, 28),
+    (10 * day - 1us, 20 * day, 20),
+    (10 * day, 20 * day + 1us, 5),
+    (5 * day, 6 * day, 20),
+    (21 * day, 22 * day, 5),
+  )
+  expect sealed_shortest(start, [(:offline, end - start)]) == days * day
+}
+
+test "flickers that add up have to be within the sealed period together" {
+  (start, days) =
+    each((10 * day, 28), (10 * day - 95s, 20), (20 * day - 190s, 28), (20 * day - 95s, 5))
+  expect sealed_shortest(start, [(:empty, 90s), (:occupied, 10s), (:empty, 90s)]) == days * day
+}
+
+test "a lone flicker at the first scan doesn't keep a seal from vouching for a later outage" {
+  expect sealed_shortest(10 * day - 30s, [(:empty, 1m), (:occupied, day), (:offline, day)])
+    == 28 * day
+}
+
+test "a seal that's scanned at the list's time doesn't vouch for an outage that hasn't ended" {
+  stay = stay_of(
+    [(:occupied, 29 * day), (:offline, day)],
+    [sealed(x_on(2), "S1"), sealed(x_on(30), "S1")],
+  )
+  expect stay.shortest == 0s and stay.verdict(usual_rules.limit) == :check
+}

@@ -3,6 +3,7 @@ part survey_terms, proofs/survey
 
 import ./faults { Fault }
 import ./scans { Scan, ScanIndex }
+import ./seals { Seal }
 import ./space { Space }
 import ./stay { BlindSpot, Cover, Evidence, Rules, Stay }
 import ./timeline { Change, Span, Window }
@@ -209,6 +210,17 @@ fn scanned_bike(
   spaces = run.map(part => part.name)
   covers = run.map(part => Cover { space: part.name, since: part.current?.start })
 
+  var evidence = Evidence {
+    sticker,
+    covers,
+    sightings: index.of_bike(sticker),
+    overhangs: wide.overhangs(rack, position, sticker, spaces, index, rules),
+    scans_here: place.scans,
+    spans: place.spans,
+    blind_spots: [],
+  }
+
+  seal = stay.worn_seal(evidence, rules)
   var blind_spots = List<BlindSpot>()
   for other in first..end {
     invariant every i in first..other { covers_replacements(blind_spots, rack[i].scans, sticker) }
@@ -216,9 +228,10 @@ fn scanned_bike(
     if last_replaced_scan(rack[other], sticker) is some(spot) { blind_spots.push(spot) }
 
     spots = hidden_until(rack, other, sticker, spaces, index, rules, now)
+      .map(spot => spot.under(seal, now))
     if other == position {
       blind_spots.append(spots)
-    } else if last_weak_scan(rack[other], sticker, spots, rules) is some(spot) {
+    } else if last_weak_scan(rack[other], sticker, spots, seal, rules, now) is some(spot) {
       blind_spots.push(spot)
     }
   }
@@ -231,16 +244,7 @@ fn scanned_bike(
     covers_replacements(blind_spots, index.in_space(name), sticker)
   }
 
-  evidence = Evidence {
-    sticker,
-    covers,
-    sightings: index.of_bike(sticker),
-    overhangs: wide.overhangs(rack, position, sticker, spaces, index, rules),
-    scans_here: place.scans,
-    spans: place.spans,
-    blind_spots,
-  }
-
+  evidence.blind_spots = blind_spots
   bike = Bike { spaces, sticker, stay: stay.measure(evidence, rules, now) }
   proof evidence_bears_out(bike, evidence, place, records, index, rules)
   bike
@@ -272,8 +276,15 @@ fn hidden_until(
 
 // A scan in a wide bike's other space can't start the count if that sensor has had a blind spot
 // since. The bike may have stood there, and moved over unnoticed.
-fn last_weak_scan(part: Space, sticker: Str, spots: [BlindSpot], rules: Rules) -> BlindSpot? {
-  spot = try stay.last_blind_spot(part.spans, spots, rules)
+fn last_weak_scan(
+  part: Space,
+  sticker: Str,
+  spots: [BlindSpot],
+  seal: Seal?,
+  rules: Rules,
+  now: Moment,
+) -> BlindSpot? {
+  spot = try stay.last_blind_spot(part.spans, spots, seal, rules, now)
   scan = try part.scans.last_where(scan => scan.sticker == sticker and scan.at < spot.until)
   BlindSpot { ..spot, until: scan.at + 1us }
 }

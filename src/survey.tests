@@ -663,3 +663,60 @@ test "a wide bike's break blames a sensor only if both scans were in its space" 
   expect listed(both + flickers + [("A2", 9 * day, State.empty)], [first, beside, found])
     == "A1 w stuck_sensor, A1 stuck"
 }
+
+// Returns the shortest stay in days of "w", which covers A1 and A2. It's scanned in A2 on the given
+// day, and in A1 with its seal on days 10 and 20.
+fn sealed_wide_shortest(
+  changes: [(Str, Duration, State)],
+  in_a2_on: Int,
+  others: [Scan] = [],
+) -> Int {
+  scanned: List<Scan> = [
+    scan_of("w", "A2", in_a2_on * day),
+    sealed(scan_of("w", "A1", 10 * day), "S1"),
+    sealed(scan_of("w", "A1", 20 * day), "S1"),
+  ]
+  both = a1_from_day_1 + [("A2", day, State.occupied)]
+  [:bike(bike), ..] = findings_for(both + changes, scanned + others) else panic("it has no row")
+  bike.stay.shortest / day
+}
+
+test "a seal vouches for an outage in a wide bike's other space, unless that lasts beyond it" {
+  (start, end, in_a2_on, days) =
+    each((15, 16, 2, 28), (9, 11, 2, 20), (9, 16, 12, 20), (19, 21, 12, 10))
+  outage: List<(Str, Duration, State)> = [
+    ("A2", start * day, :offline),
+    ("A2", end * day, :occupied),
+  ]
+  expect sealed_wide_shortest(outage, in_a2_on) == days
+}
+
+test "a seal vouches for a wide neighbor of a wide bike's other space, once that has left" {
+  (left_on, days) = each((20, 20), (21, 10))
+  neighbor: List<(Str, Duration, State)> = [
+    ("A3", 5 * day, :occupied),
+    ("A3", left_on * day, :empty),
+  ]
+  expect sealed_wide_shortest(neighbor, 12, [wide_scan("n", "A3", 6 * day)]) == days
+}
+
+test "a seal that's scanned at the list's time doesn't end a doubt that's still there" {
+  scanned = [sealed(scan_of("x", "A1", 3 * day), "S1"), sealed(scan_of("x", "A1", 30 * day), "S1")]
+  expect listed(a1_from_day_1, [scan_of("y", "A1", 2 * day), scanned[0], scanned[1]])
+    == "A1 x stuck_sensor, A1 stuck"
+  expect listed(a1_from_day_1 + [("A2", day, State.occupied)], [
+    scan_of("w", "A2", 2 * day),
+    scanned[0],
+    scanned[1],
+  ]) == "A1 x wide_neighbor, A2 w wide_neighbor"
+}
+
+test "a scan in a space that a wide bike was covering doesn't end the wearing of its seal" {
+  readings = a1_from_day_1 + [("A2", day, State.occupied), ("A2", 20 * day, State.empty)]
+  findings = findings_for(readings, [
+    sealed(scan_of("w", "A1", 2 * day), "S1"),
+    scan_of("w", "A2", 19 * day),
+    scan_of("w", "A1", 25 * day),
+  ])
+  expect findings[0] is :bike(bike) and bike.stay.verdict(usual_rules.limit) == :check
+}

@@ -133,6 +133,14 @@ pub fn gaps(spans: [Span], flicker: Duration) -> List<Span> {
   found
 }
 
+// Returns the time from which no gap has any part before `moment`, or adds up with a flicker that
+// has. It's none if the sensor hasn't read steadily since it was last off before then.
+pub fn settled_from(spans: [Span], moment: Moment, flicker: Duration) -> Moment? {
+  off = spans.find_last_where(span => span.state != :occupied and span.start < moment)
+    else return moment
+  max(moment, (try spans[off..].first_where(span => span.is_steady(flicker))).start)
+}
+
 // ## Terms for the claims
 
 // What the server's records say that the sensor read at a moment: the state of its last change.
