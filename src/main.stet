@@ -12,14 +12,20 @@ import ./timeline { Window }
 // Lists overdue bikes, doubtful cases and suspect sensors. SENSORS_URL, SENSORS_TOKEN, SCANS_URL
 // and SCANS_TOKEN say how to reach the two servers.
 data Options {
-  limit: Days = 28,       // how many days a bike may stay
-  history: Days?,         // how many days of records to read, by default three times the limit
+  limit: Days = 28,  // how many days a bike may stay
+  history: Days?,  // how many days of records to read, by default three times the limit
   flicker: Flicker = 2m,  // the longest break in a reading to smooth over
-  at: Moment?,            // make the list for this time instead of now, as in 2027-03-01T09:00:00Z
-} where history is not some(days) or days > limit, "--history must be longer than --limit"
+  at: Moment?,  // make the list for this time instead of now, as in 2027-03-01T09:00:00Z
+  seal_after: Days?,  // also list the bikes to seal, which may have stood for more days than this
+}
+  where history is not some(days) or days > limit, "--history must be longer than --limit",
+    seal_after is not some(days) or days < limit, "--seal-after must be less than --limit"
 
 Options is cli.Cli {
-  limit as "--limit DAYS", history as "--history DAYS", at as "--at TIME"
+  limit as "--limit DAYS",
+  history as "--history DAYS",
+  at as "--at TIME",
+  seal_after as "--seal-after DAYS"
 }
 
 type Days = Int where 1 <= it <= 36_500
@@ -72,7 +78,8 @@ fn main() -> u8 {
     return io.report(2, "overstays: {e}")
   }
 
-  rules = Rules { limit: 24h * options.limit, flicker: options.flicker }
+  seal_after = options.seal_after.map(days => 24h * days)
+  rules = Rules { limit: 24h * options.limit, flicker: options.flicker, seal_after }
   records = read_records(sensor_server, scan_server, options) catch failure {
     return io.report(1, "overstays: {failure.message}")
   }

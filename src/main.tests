@@ -604,3 +604,69 @@ test "a seal vouches for a bike once its wide neighbor has left, and till then i
     ])
   }
 }
+
+test "a real empty period restarts the count and the wearing, whatever the seal says" {
+  with_rack(with_one_break(:empty, 50 * day, 5m), sealed_on_day_10(true), 0s, () => {
+    expect rows_of(printed_list("--at {day_60} {each("", "--seal-after 7")}")) == []
+  })
+}
+
+test "--seal-after lists a bike with no seal that may have stood for longer than that" {
+  with_rack(with_one_break(:empty, 50 * day, 5m), sealed_on_day_10(false), 0s, () => {
+    list = printed_list("--at {day_60} --seal-after 7")
+    expect rows_of(list) == ["A1 seal x 8d 0h to 10d 0h"]
+    expect list.ends_with("\n0 overdue, 0 doubtful, 0 suspect sensors, 1 to seal\n")
+    expect rows_of(printed_list("--at {day_60} --seal-after 10")) == []
+  })
+}
+
+test "a bike to seal was scanned, and has stood for more than the days given and at most the limit" {
+  (came, expected) = each(
+    (53 * day, ""),
+    (53 * day - 1s, "A1 seal x 2d 0h to 7d 1h"),
+    (32 * day, "A1 seal x 2d 0h to 28d 0h"),
+    (32 * day - 1s, "A1 doubtful x 2d 0h to 28d 1h not scanned here early enough"),
+  )
+  readings: List<(Str, Duration, State)> = [("A1", came, :occupied), ("A3", 40 * day, :occupied)]
+  with_rack(readings, [scan_item("x", "A1", 58 * day)], 0s, () => {
+    expect rows_of(printed_list("--at {day_60} --seal-after 7")).join("\n") == expected
+  })
+}
+
+test "a wide bike to seal leaves to a `?` the spaces that were on for longer" {
+  (older, came, expected) = each(
+    ("A1", 45 * day, "A1+A2 seal w 9d 0h to 10d 0h"),
+    (
+      "A1",
+      day,
+      "A1 doubtful ? 0d 0h to 59d 0h no scan says which bike this is; A2 seal w 9d 0h to 10d 0h",
+    ),
+    (
+      "A3",
+      day,
+      "A2 seal w 9d 0h to 10d 0h; A3 doubtful ? 0d 0h to 59d 0h no scan says which bike this is",
+    ),
+  )
+  readings: List<(Str, Duration, State)> = [(older, came, :occupied), ("A2", 50 * day, :occupied)]
+  with_rack(readings, [scan_item("w", "A2", 51 * day, "true")], 0s, () => {
+    expect rows_of(printed_list("--at {day_60} --seal-after 7")).join("; ") == expected
+  })
+}
+
+test "the last line counts the bikes to check, and then those to seal" {
+  readings = with_one_break(:offline, 50 * day, 5m) + [("A3", 45 * day, State.occupied)]
+  with_rack(readings, sealed_on_day_10(false) + [scan_item("y", "A3", 46 * day)], 0s, () => {
+    expect printed_list("--at {day_60} --seal-after 7")
+      .ends_with("\n0 overdue, 0 doubtful, 0 suspect sensors, 1 to check, 1 to seal\n")
+  })
+}
+
+test "--seal-after is a whole number of days, from 1 to just under the limit" {
+  with_servers(() => {
+    for days in ["0", "28", "1.5", "14 --limit 14"] {
+      expect_refusal("--seal-after {days}", 2, "--seal-after")
+    }
+
+    for days in ["1", "27", "28 --limit 29"] { _ = printed_list("--seal-after {days}") }
+  })
+}

@@ -3,7 +3,7 @@ import printf
 import time
 import unicode
 import ./faults { Fault }
-import ./stay { Doubt, Rules, Stay, Verdict }
+import ./stay { Doubt, Rules, Stay }
 import ./survey { AisleFindings, Bike, Finding }
 import ./timeline { Window }
 
@@ -26,22 +26,31 @@ pub fn walking_list(walk: [AisleFindings], window: Window, rules: Rules) -> Text
 }
 
 fn totals(walk: [AisleFindings], rules: Rules) -> Text {
-  overdue = count_bikes(walk, :overdue, rules)
-  to_check = count_bikes(walk, :check, rules)
-  bikes = walk.sum(aisle => aisle.findings.count(finding => finding is :bike(_)))
-  sensors = walk.sum(aisle => aisle.findings.size) - bikes
+  kinds = walk.flat_map(aisle => aisle.findings.filter_map(finding => {
+    if finding is :bike(bike) { some(kind_of(bike.stay, rules)) } else { none }
+  }))
+
+  overdue = kinds.count(kind => kind == :overdue)
+  doubtful = kinds.count(kind => kind == :doubtful)
+  to_check = kinds.count(kind => kind == :check)
+  to_seal = kinds.count(kind => kind == :seal)
+  sensors = walk.sum(aisle => aisle.findings.size) - kinds.size
   suspects = sensors.with_noun("suspect sensor", "suspect sensors")
-  var line = "{overdue} overdue, {bikes - overdue - to_check} doubtful, {suspects}"
+  var line = "{overdue} overdue, {doubtful} doubtful, {suspects}"
   if to_check > 0 { line.add(", {to_check} to check") }
+  if to_seal > 0 { line.add(", {to_seal} to seal") }
   line
 }
 
-fn count_bikes(walk: [AisleFindings], verdict: Verdict, rules: Rules) -> Int {
-  walk.sum(aisle => {
-    aisle.findings.count(
-      finding => finding is :bike(bike) and bike.stay.verdict(rules.limit) == verdict
-    )
-  })
+type RowKind = overdue | check | doubtful | seal
+
+fn kind_of(measured: Stay, rules: Rules) -> RowKind {
+  if measured.needs_seal(rules) { return :seal }
+  match measured.verdict(rules.limit) {
+    :overdue => :overdue
+    :check => :check
+    :doubtful | :within_limit => :doubtful
+  }
 }
 
 fn row(finding: Finding, rules: Rules) -> List<Text> {
@@ -58,10 +67,11 @@ fn bike_row(bike: Bike, rules: Rules) -> List<Text> {
   sticker: Text = bike.sticker else "?"
   stays = bounds(bike.stay)
   advice = bike.stay.seal.map(seal => "tag it if seal {seal.number} is intact") else ""
-  match bike.stay.verdict(rules.limit) {
+  match kind_of(bike.stay, rules) {
     :overdue => [spaces, "OVERDUE", sticker, stays, advice]
     :check => [spaces, "CHECK", sticker, stays, advice]
-    :doubtful | :within_limit => [spaces, "doubtful", sticker, stays, explain(bike.stay.doubt)]
+    :doubtful => [spaces, "doubtful", sticker, stays, explain(bike.stay.doubt)]
+    :seal => [spaces, "seal", sticker, stays]
   }
 }
 

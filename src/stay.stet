@@ -5,7 +5,8 @@ import ./timeline { Span }
 
 pub data Rules {
   limit: Duration,
-  flicker: Duration,  // the longest break in a reading that can't hide a trip
+  flicker: Duration,             // the longest break in a reading that can't hide a trip
+  seal_after: Duration? = none,  // how long a bike may stand before it should be sealed
 } where limit >= 0s, flicker >= 0s
 
 // A space that a bike stands in. A scan there from before `since` belongs to an earlier visit.
@@ -60,6 +61,12 @@ pub fn Stay.verdict(self, limit: Duration) -> Verdict {
   if @shortest > limit { return :overdue }
   if @longest is some(longest) and longest <= limit { return :within_limit }
   if @seal is some(seal) and seal.worn_for > limit { :check } else { :doubtful }
+}
+
+// Whether a bike that's within the limit may have stood long enough to be given a seal.
+pub fn Stay.needs_seal(self, rules: Rules) -> Bool {
+  (some(longest), some(seal_after)) = (@longest, rules.seal_after) else return false
+  @verdict(rules.limit) == :within_limit and @seal is none and longest > seal_after
 }
 
 // Only a scan says which bike is in a space, so the shortest stay begins at a scan, and the sensor

@@ -103,13 +103,7 @@ fn survey_rack(names: [Text], records: Records, index: ScanIndex, rules: Rules) 
     spaces = run.map(place => place.name)
     prove spaces == names[first..end]
     prove records.has_neighbors(spaces)
-    if bike_to_list(rack, first, end, records, index, rules) is some(bike) {
-      prove every name: Text {
-        bike.spaces.count(other => other == name) <= spaces.count(other => other == name)
-      }
-
-      findings.push(:bike(bike))
-    }
+    findings.append(bikes_to_list(rack, first, end, records, index, rules))
 
     for position in first..end {
       invariant is_right_for_spaces(findings, names[..end], records, index, rules)
@@ -123,33 +117,28 @@ fn survey_rack(names: [Text], records: Records, index: ScanIndex, rules: Rules) 
   findings
 }
 
-// Returns the bike in the spaces from `first` to `end`, if it may be over the limit.
-fn bike_to_list(
+// Returns the bike in the spaces from `first` to `end` that may be over the limit, and the one that
+// should be sealed.
+fn bikes_to_list(
   rack: [Space],
   first: Int,
   end: Int,
   records: Records,
   index: ScanIndex,
   rules: Rules,
-) -> Bike? {
+) -> List<Finding> {
   proved require 0 <= first < end <= rack.size
   proved require index.is_index_of(records.scans)
   proved require every place in rack { is_view_of(place, records, index, rules) }
   proved require records.has_neighbors(rack[first..end].map(place => place.name))
   proved require wide.has_one_occupant_at_most(rack, first, end) and records.is_well_formed()
-  claim every i in first..end {
-    every since: Moment {
-      if may_have_overstayed(records, rack[i].name, since, rules) {
-        result is some(bike) and accounts_for(bike, rack[i].name, since, records)
-      }
-    }
-  }
-
-  claim if result is some(bike) { is_borne_out(bike, records, rules) }
-  claim if result is some(bike) { is_among(bike.spaces, rack[first..end]) }
-  claim if result is some(bike) and bike.sticker is some(sticker) {
-    bike.spaces.has(index.last_space(sticker))
-  }
+  claim is_right_for_spaces(
+    result,
+    rack[first..end].map(place => place.name),
+    records,
+    index,
+    rules,
+  )
 
   run = rack[first..end]
   prove every i in first..end {
@@ -168,14 +157,24 @@ fn bike_to_list(
     }
   }
 
+  var to_seal: (Int, Bike)? = none
   if run.find_where(place => place.occupant is not none) is some(offset) {
     scanned = scanned_bike(rack, first, end, first + offset, records, index, rules)
-    if scanned.stay.verdict(rules.limit) != :within_limit { return scanned }
+    if scanned.stay.verdict(rules.limit) != :within_limit { return [:bike(scanned)] }
+    if scanned.stay.needs_seal(rules) { to_seal = (offset, scanned) }
   }
 
   // A wide bike that came lately doesn't explain a sensor that has been on for longer.
-  unscanned = try unscanned_bike(run, rules, records.window.end)
-  if unscanned.stay.verdict(rules.limit) != :within_limit { unscanned } else { none }
+  if unscanned_bike(run, rules, records.window.end) is some(unscanned)
+      and unscanned.stay.verdict(rules.limit) != :within_limit {
+    (offset, scanned) = to_seal else return [:bike(unscanned)]
+
+    // That row has all of the other spaces.
+    own = Finding.bike(Bike { ..scanned, spaces: [run[offset].name] })
+    return if offset == 0 { [own, :bike(unscanned)] } else { [:bike(unscanned), own] }
+  }
+
+  if to_seal is some((_, scanned)) { [:bike(scanned)] } else { [] }
 }
 
 // Measures the occupant of the space at `position`, which stands in all those from `first` to
