@@ -37,6 +37,8 @@ type Rider {
   is_marked: Bool = false,   // since it last parked
   was_ever_marked: Bool = false,
   tripped_together: List<Int> = [],  // the sensors that were seen to come on as it parked
+  seal: Text? = none,                // the one that's on it, intact
+  has_snapped_seal: Bool = false,
 }
 
 fn Rider.trips(self, position: Int) -> Bool {
@@ -78,14 +80,16 @@ type Garage {
   missed_last_scan: List<Bool> = List.filled(rack_size, false),  // by position
   outage_hours_left: Int = 0,
   is_behind: Bool = false,
+  sealing: random.Rng? = none,  // if attendants use seals, which change nothing else that happens
 }
 
 fn space_name(position: Int) -> Text { "A{position}" }
 fn position_of(name: Str) -> Int { name[1..].to_int() else panic("not a space of ours") }
 
-fn play(seed: u64, troubles: [Trouble]) -> Garage {
+fn play(seed: u64, troubles: [Trouble], has_seals: Bool = false) -> Garage {
   now = if troubles.has(:old_bikes) { at(-2 * day) } else { at(0s) }
   var garage = Garage { rng: random.new(seed), troubles, now }
+  if has_seals { garage.sealing = random.new(~seed) }
   for number in 0..7 {
     favorite = garage.rng.below(rack_size)
     var width = if garage.rng.below(5) == 0 { 2 } else { 1 }
@@ -166,6 +170,7 @@ fn Garage.move_bikes(edit self, now: Moment) {
       may_leave = (rider.is_scanned or rider.width == 1) and not @is_overlooked(rider)
       if may_leave and @rng.below(rider.mean_stay) == 0 {
         @riders[i].parked_at = none
+        if @riders[i].seal.take() is not none { @riders[i].has_snapped_seal = true }
         @riders[i].untraced.push(position)
       }
     } else if @rng.below(4) == 0 {
@@ -290,7 +295,9 @@ fn Garage.make_round(edit self, now: Moment) {
     if not rider.has_sticker or @rng.below(10) == 0 { continue }
 
     is_wide = rider.width > 1 and (rider.marks_in_four == 4 or @rng.below(4) < rider.marks_in_four)
-    @scans.push(Scan { sticker: rider.sticker, space: space_name(position), at: now, is_wide })
+    var scan = Scan { sticker: rider.sticker, space: space_name(position), at: now, is_wide }
+    if edit @sealing is some(rng) { rider.look_at_seal(edit scan, edit rng) }
+    @scans.push(scan)
     rider.is_scanned = true
     if is_wide {
       rider.is_marked = true
@@ -303,6 +310,17 @@ fn Garage.make_round(edit self, now: Moment) {
       for other, edit sensor in @sensors { sensor.note_scan(rider.sticker, position - other) }
     }
   }
+}
+
+// An attendant may overlook the seal, or put on a new one and not say that the last had snapped.
+// Different bikes get the same numbers.
+fn Rider.look_at_seal(edit self, edit scan: Scan, edit rng: random.Rng) {
+  if rng.below(5) == 0 { return }
+
+  scan.is_seal_broken = @has_snapped_seal and rng.below(3) > 0
+  @has_snapped_seal = false
+  if @seal is none and rng.below(3) > 0 { @seal = "S{scan.at.seconds()}" }
+  scan.seal = @seal
 }
 
 // A bike has been scanned `distance` spaces along. A near one might be a wide bike's other end.
@@ -329,7 +347,7 @@ fn Sensor.note_change(edit self) {
   @seen_away = Set()
 }
 
-fn Garage.findings(self, limit: Duration) -> List<Finding> {
+fn Garage.findings(self, limit: Duration, seal_after: Duration? = none) -> List<Finding> {
   records = Records {
     window: Window { start: at(0s), recorded_until: @recorded_until, end: @now },
     aisles: [
@@ -339,7 +357,7 @@ fn Garage.findings(self, limit: Duration) -> List<Finding> {
     scans: @scans,
   }
 
-  survey.survey(records, Rules { ..rules, limit }).flat_map(aisle => aisle.findings)
+  survey.survey(records, Rules { ..rules, limit, seal_after }).flat_map(aisle => aisle.findings)
 }
 
 fn Garage.listed(self, limit: Duration) -> List<Bike> {
@@ -405,6 +423,11 @@ fn check_against_truth(garage: Garage) -> Int {
     bike = entry else continue
     expect bike.stay.shortest <= now - rider.since <= (bike.stay.longest else forever)
     if bike.stay.verdict(rules.limit) == :overdue { proved += 1 }
+
+    // Nor is a bike tagged too soon by an attendant who finds its seal intact.
+    if bike.stay.seal is some(seal) and seal.number == rider.seal {
+      expect seal.worn_for <= now - rider.since
+    }
 
     if now - rider.since > rules.limit {
       expect garage.listed(rules.limit).any(other => other.sticker == rider.sticker)
@@ -497,4 +520,48 @@ test "more flickers, empty or offline, never shorten a count or make it too long
       same => same.sticker == bike.sticker and same.stay.shortest >= bike.stay.shortest
     )
   }
+}
+
+// ## Seals
+
+fn play_with_seals(seed: u64) -> Garage {
+  var rng = random.new(seed)
+  play(seed, Trouble.all.filter(_ => rng.below(3) == 0), has_seals: true)
+}
+
+test "the bounds hold when attendants use seals" (seed: u64) {
+  _ = check_against_truth(play_with_seals(seed))
+}
+
+test "seals do prove more overstays, and send attendants to check others" {
+  var without = 0, with_seals = 0, to_check = 0
+  for seed in 0..50 {
+    garage = play(u64(seed), [], has_seals: true)
+    without += check_against_truth(play(u64(seed), []))
+    with_seals += check_against_truth(garage)
+    to_check += garage.listed(rules.limit).count(bike => bike.stay.verdict(rules.limit) == :check)
+  }
+
+  expect with_seals >= without + 5 and to_check >= 5
+}
+
+test "asking for the bikes to seal adds just those, and lists no space twice" (seed: u64) {
+  garage = play_with_seals(seed)
+  findings = garage.findings(rules.limit, seal_after: day)
+  expect findings.filter(finding => {
+    finding is not :bike(bike) or bike.stay.verdict(rules.limit) != :within_limit
+  }) == garage.findings(rules.limit)
+
+  bikes = findings.filter_map(finding => if finding is :bike(bike) { some(bike) } else { none })
+  spaces = bikes.flat_map(bike => bike.spaces)
+  expect Set.of(spaces).size == spaces.size
+
+  to_seal = bikes.filter(bike => bike.stay.verdict(rules.limit) == :within_limit)
+  unsealed = garage.listed(0s).filter(bike => {
+    bike.sticker is not none
+      and bike.stay.seal is none
+      and day < (bike.stay.longest else forever) <= rules.limit
+  })
+
+  expect to_seal.map(bike => bike.sticker) == unsealed.map(bike => bike.sticker)
 }
