@@ -36,7 +36,7 @@ pub fn Attendants.scans(self, window: Window) -> List<Scan> {
         space: scan.space,
         at: scan.at,
         is_wide: scan.wide == true,
-        seal: scan.seal,
+        seal: scan.seal.map(number => Frozen.of<Text>(number)),
         is_seal_broken: scan.seal_broken == true,
       })
     }

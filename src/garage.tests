@@ -320,7 +320,7 @@ fn Rider.look_at_seal(edit self, edit scan: Scan, edit rng: random.Rng) {
   scan.is_seal_broken = @has_snapped_seal and rng.below(3) > 0
   @has_snapped_seal = false
   if @seal is none and rng.below(3) > 0 { @seal = "S{scan.at.seconds()}" }
-  scan.seal = @seal
+  if @seal is some(number) { scan = helpers.sealed(scan, number) }
 }
 
 // A bike has been scanned `distance` spaces along. A near one might be a wide bike's other end.

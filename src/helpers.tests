@@ -23,5 +23,5 @@ pub fn scan_of(sticker: Str, space: Str, offset: Duration) -> Scan {
   Scan { sticker, space, at: at(offset) }
 }
 
-pub fn sealed(scan: Scan, number: Str) -> Scan { Scan { ..scan, seal: number } }
+pub fn sealed(scan: Scan, number: Str) -> Scan { Scan { ..scan, seal: Frozen.of(number) } }
 pub fn broken(scan: Scan) -> Scan { Scan { ..scan, is_seal_broken: true } }

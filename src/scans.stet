@@ -5,8 +5,11 @@ pub data Scan {
   space: Text,
   at: Moment,
   is_wide: Bool = false,         // the attendant marked the bike as wide
-  seal: Text? = none,            // the number of a seal that the attendant put on, or found intact
   is_seal_broken: Bool = false,  // the attendant found that a seal was snapped or gone
+
+  // The number of a seal that the attendant put on, or found intact. A bare Text would make each of
+  // a million scans much larger, even those with no seal.
+  seal: Frozen<Text>? = none,
 }
 
 // Each list is oldest first. Scans at the same moment keep the order that they came in.

@@ -36,13 +36,13 @@ pub fn breaks(checks: [Scan]) -> List<Break> {
 pub fn worn(checks: [Scan]) -> Seal? {
   var seal: Seal? = none
   for scan in checks {
-    first = if seal is some(kept) and kept.number == scan.seal and not scan.is_seal_broken {
+    first = if seal is some(kept) and kept.number == scan.seal?.value and not scan.is_seal_broken {
       kept.first
     } else {
       scan.at
     }
 
-    seal = scan.seal.map(number => Seal { number, first, last: scan.at })
+    seal = scan.seal.map(number => Seal { number: number.value, first, last: scan.at })
   }
 
   seal

@@ -1,6 +1,6 @@
 // Draws the history of one bike, which is scanned at noon every day, and compares its row with a
 // plain model of the rules for seals.
-import ./helpers { at, day, scan_of, usual_rules }
+import ./helpers { at, day, scan_of, sealed, usual_rules }
 import ./stay { Rules, WornSeal }
 import ./survey { Aisle, Finding, Records }
 import ./timeline { Change, State, Window }
@@ -114,13 +114,13 @@ fn check_against_model(days: [(Morning, Noon)]) {
       }
       :seen_elsewhere | :other_bike => {
         (sticker, name) = if morning == :other_bike { ("y", "A1") } else { ("x", "street") }
-        scanned.push(Scan { ..scan_of(sticker, name, day * today + 2h), seal: "S1" })
+        scanned.push(sealed(scan_of(sticker, name, day * today + 2h), "S1"))
         model.restart(start + 1h)
       }
     }
 
-    scan = scan_of("x", "A1", day * today + 12h)
-    scanned.push(Scan { ..scan, seal: noon.number, is_seal_broken: noon.is_broken })
+    scan = Scan { ..scan_of("x", "A1", day * today + 12h), is_seal_broken: noon.is_broken }
+    scanned.push(if noon.number is some(number) { sealed(scan, number) } else { scan })
     model.scan(noon, scan.at)
 
     now = at(day * (today + 1))

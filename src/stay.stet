@@ -144,6 +144,8 @@ pub fn measure(evidence: Evidence, rules: Rules, now: Moment) -> Stay {
 
 // Returns the seal that the bike wears. Whatever restarts both its stays ends the wearing too.
 pub fn worn_seal(evidence: Evidence, rules: Rules) -> Seal? {
+  if not evidence.sightings.any(scan => seals.is_check(scan)) { return none }  // Most have none.
+
   absent_at = last_seen_absent(evidence, except: evidence.overhangs)
   seals.worn(seal_checks_since(evidence.sightings, absent_at, last_emptied(evidence.spans, rules)))
 }
