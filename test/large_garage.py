@@ -17,6 +17,7 @@ NOW = f"{DATES[DAYS]}T00:00:00Z"
 
 # Every aisle has these, among commuters who take their bikes home each night.
 WRECK, WIDE, BESIDE_WIDE, UNSCANNED, BROKEN = 10, 20, 21, 30, 40
+SEALED, UNCHECKED, TO_SEAL = 50, 60, 70
 PLACES = [(f"{aisle}-{number}", number) for aisle in range(AISLES) for number in range(SPACES)]
 
 
@@ -35,6 +36,15 @@ def changes():
                     yield change(space, day, "06:00:00", "occupied")
                     yield change(space, day, "09:00:00", "empty")
                     yield change(space, day, "09:00:20", "occupied")
+            elif number in (SEALED, UNCHECKED):
+                if day >= 44:
+                    yield change(space, day, "06:00:00", "occupied")
+                if day == 70:
+                    yield change(space, day, "09:00:00", "offline")
+                    yield change(space, day, "09:05:00", "occupied")
+            elif number == TO_SEAL:
+                if day == 74:
+                    yield change(space, day, "06:00:00", "occupied")
             else:
                 yield change(space, day, f"07:{number % 60:02}:00", "occupied")
                 yield change(space, day, "18:00:00", "empty")
@@ -45,7 +55,15 @@ def scans():
         for space, number in PLACES:
             if number in (BESIDE_WIDE, UNSCANNED, BROKEN) or (number in (WRECK, WIDE) and day < 44):
                 continue
-            yield f'{{"sticker":"NL-{space}","space":"{space}","at":"{DATES[day]}T12:00:00Z"}}'
+            if (number in (SEALED, UNCHECKED) and day < 44) or (number == TO_SEAL and day < 74):
+                continue
+
+            seal = ""
+            if number == SEALED or (number == UNCHECKED and day == 44):
+                seal = ',"seal":"S1"'
+            elif number > TO_SEAL:  # These commuters get a new seal every day.
+                seal = f',"seal_broken":true,"seal":"S{day}"'
+            yield f'{{"sticker":"NL-{space}","space":"{space}","at":"{DATES[day]}T12:00:00Z"{seal}}}'
 
 
 feeds = {"/changes": changes(), "/scans": scans()}
@@ -80,7 +98,8 @@ threading.Thread(target=server.serve_forever, daemon=True).start()
 url = f"http://127.0.0.1:{server.server_port}"
 settings = {"SENSORS_URL": url, "SENSORS_TOKEN": "placeholder", "SCANS_URL": url, "SCANS_TOKEN": "placeholder"}
 began = time.monotonic()
-output = subprocess.check_output([os.environ["PROGRAM"], "--at", NOW], env={**os.environ, **settings}, text=True)
+command = [os.environ["PROGRAM"], "--at", NOW, "--seal-after", "7"]
+output = subprocess.check_output(command, env={**os.environ, **settings}, text=True)
 print(f"took {time.monotonic() - began:.1f} s")
 
 expected = [f"Walking list for {DATES[DAYS]} 00:00 UTC, with a limit of 28 days"]
@@ -91,8 +110,11 @@ for aisle in range(AISLES):
         f"{aisle}-20+{aisle}-21 OVERDUE NL-{aisle}-20 39d 12h to 39d 18h",
         f"{aisle}-30 doubtful ? 0d 0h to 39d 18h no scan says which bike this is",
         f"{aisle}-40 sensor offline since 2027-01-01 01:00 UTC",
+        f"{aisle}-50 OVERDUE NL-{aisle}-50 39d 12h to 39d 18h tag it if seal S1 is intact",
+        f"{aisle}-60 CHECK NL-{aisle}-60 13d 12h to 39d 18h tag it if seal S1 is intact",
+        f"{aisle}-70 seal NL-{aisle}-70 9d 12h to 9d 18h",
     ]
-expected.append("250 overdue, 125 doubtful, 125 suspect sensors")
+expected.append("375 overdue, 125 doubtful, 125 suspect sensors, 125 to check, 125 to seal")
 
 lines = [" ".join(line.split()) for line in output.splitlines() if line]
 for line, wanted in itertools.zip_longest(lines, expected):
