@@ -62,6 +62,7 @@ fn row(finding: Finding, rules: Rules) -> List<Text> {
 
 fn bike_row(bike: Bike, rules: Rules) -> List<Text> {
   claim (result[1] == "OVERDUE") == (bike.stay.shortest > rules.limit)
+  claim (result[1] == "CHECK") == (bike.stay.verdict(rules.limit) == :check)
 
   spaces = bike.spaces.join("+")
   sticker: Text = bike.sticker else "?"

@@ -16,8 +16,63 @@ pub fn is_check(scan: Scan) -> Bool { scan.seal is not none or scan.is_seal_brok
 
 // Returns the breaks among one bike's checks, which are oldest first.
 pub fn breaks(checks: [Scan]) -> List<Break> {
+  // Nothing else is taken for a break.
+  claim if are_checks(checks) {
+    every one in result { is_among(one, checks) }
+  }
+
+  // No snapped seal is missed, and no change of number.
+  claim every scan in checks {
+    if scan.is_seal_broken {
+      any one in result { one.found == scan }
+    }
+  }
+
+  claim if are_checks(checks) {
+    every j in 0..checks.size {
+      every i in 0..j {
+        if ends_seal(checks[i], checks[j]) {
+          any one in result {
+            follows(one, checks[i]) and (one.found == checks[j] or one.found.seal != checks[i].seal)
+          }
+        }
+      }
+    }
+  }
+
   var found = List<Break>()
   for number, scan in checks {
+    invariant if are_checks(checks) {
+      every one in found { is_among(one, checks) }
+    }
+
+    invariant every i in 0..number {
+      if checks[i].is_seal_broken {
+        any one in found { one.found == checks[i] }
+      }
+    }
+
+    invariant if are_checks(checks) {
+      every i in 0..number {
+        if checks[i].seal is not none and checks[i].seal != checks[number - 1].seal {
+          any one in found { follows(one, checks[i]) and one.found.seal != checks[i].seal }
+        }
+      }
+    }
+
+    invariant if are_checks(checks) {
+      every j in 0..number {
+        every i in 0..j {
+          if ends_seal(checks[i], checks[j]) {
+            any one in found {
+              follows(one, checks[i])
+                and (one.found == checks[j] or one.found.seal != checks[i].seal)
+            }
+          }
+        }
+      }
+    }
+
     intact: Scan? = if checks.get(number - 1) is some(last) and last.seal is not none {
       last
     } else {
@@ -34,8 +89,14 @@ pub fn breaks(checks: [Scan]) -> List<Break> {
 
 // Returns the seal that a bike wears after its checks, which are oldest first.
 pub fn worn(checks: [Scan]) -> Seal? {
+  claim result?.number == checks.last()?.seal?.value
+  claim if are_checks(checks) and result is some(seal) { seal.is_shown_by(checks) }
+
   var seal: Seal? = none
-  for scan in checks {
+  for done, scan in checks {
+    invariant seal?.number == checks[..done].last()?.seal?.value
+    invariant if are_checks(checks) and seal is some(kept) { kept.is_shown_by(checks[..done]) }
+
     first = if seal is some(kept) and kept.number == scan.seal?.value and not scan.is_seal_broken {
       kept.first
     } else {
@@ -46,4 +107,83 @@ pub fn worn(checks: [Scan]) -> Seal? {
   }
 
   seal
+}
+
+// ## Terms for the claims
+
+pub spec fn says_anything(scan: Scan) -> Bool { scan.seal is not none or scan.is_seal_broken }
+
+pub spec fn are_checks(checks: [Scan]) -> Bool {
+  scans.is_oldest_first(checks) and every scan in checks { says_anything(scan) }
+}
+
+// Whether `found` contradicts the seal that `intact` showed.
+pub spec fn ends_seal(intact: Scan, found: Scan) -> Bool {
+  intact.seal is not none
+    and (found.is_seal_broken or (found.seal is not none and found.seal != intact.seal))
+}
+
+pub spec fn is_among(one: Break, checks: [Scan]) -> Bool {
+  checks.has(one.found)
+    and if one.intact is some(intact) {
+      checks.has(intact) and intact.at <= one.found.at and ends_seal(intact, one.found)
+    } else {
+      one.found.is_seal_broken
+    }
+}
+
+// Whether a seal that was last intact at `scan`, or later, was broken.
+pub spec fn follows(one: Break, scan: Scan) -> Bool {
+  one.intact is some(intact) and scan.at <= intact.at
+}
+
+// Whether one bike's scans show the seal at both ends of its period, and nothing else since it
+// began.
+pub spec fn Seal.is_shown_by(self, sightings: [Scan]) -> Bool {
+  (any scan in sightings { scan.at == @first and scan.seal?.value == @number })
+    and (any scan in sightings { scan.at == @last and scan.seal?.value == @number })
+    and every scan in sightings {
+      if scan.at > @first and says_anything(scan) {
+        scan.seal?.value == @number and not scan.is_seal_broken
+      }
+    }
+}
+
+// Whether the time from `start` to `end` is within the sealed period.
+pub spec fn vouches(seal: Seal?, start: Moment, end: Moment) -> Bool {
+  seal is some(worn) and worn.first <= start and end <= worn.last
+}
+
+// Whether `found` contradicts the seal that `intact` showed, and nothing did before it.
+pub spec fn is_first_to_end(sightings: [Scan], intact: Scan, found: Scan) -> Bool {
+  intact.at < found.at and ends_seal(intact, found) and every scan in sightings {
+    if intact.at <= scan.at < found.at and says_anything(scan) { scan.seal == intact.seal }
+  }
+}
+
+// Whether no scan after `start` found a seal broken, or another in place of one shown from then on.
+pub spec fn has_no_break_after(sightings: [Scan], start: Moment) -> Bool {
+  every found in sightings {
+    found.at <= start
+      or (not found.is_seal_broken and every intact in sightings {
+        intact.at < start or not is_first_to_end(sightings, intact, found)
+      })
+  }
+}
+
+// Whether no scan after `start` found a seal broken, or contradicts any earlier one.
+pub spec fn is_uncontradicted_after(sightings: [Scan], start: Moment) -> Bool {
+  every found in sightings {
+    found.at <= start
+      or (not found.is_seal_broken
+        and every intact in sightings { intact.at > found.at or not ends_seal(intact, found) })
+  }
+}
+
+// Whether a seal was shown at `moment`, and is contradicted by a scan from then on.
+pub spec fn was_broken_from(sightings: [Scan], moment: Moment) -> Bool {
+  any intact in sightings {
+    intact.at == moment
+      and any found in sightings { moment <= found.at and ends_seal(intact, found) }
+  }
 }

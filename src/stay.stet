@@ -1,6 +1,6 @@
 // The shortest and longest time that one bike could have stood where it is now.
 import ./scans { Scan }
-import ./seals { Break, Seal }
+import ./seals { Seal }
 import ./timeline { Span }
 
 pub data Rules {
@@ -16,7 +16,7 @@ pub data Cover { space: Text, since: Moment? }
 pub data Evidence {
   sticker: Str,
   covers: [Cover],       // the spaces that it stands in
-  sightings: [Scan],     // the scans of this bike, anywhere, oldest first
+  sightings: [Scan],     // the scans of this bike, anywhere
   overhangs: Set<Scan>,  // those in another space that it was covering at the time
   scans_here: [Scan],    // the scans in its space, of any bike
   spans: [Span],
@@ -32,6 +32,10 @@ pub data BlindSpot { until: Moment, doubt: Doubt }
 // A doubt that ends between two scans of a seal can only have hidden a trip before the first. One
 // that's still there hasn't ended, even if the seal is scanned at this very moment.
 pub fn BlindSpot.under(self, seal: Seal?, now: Moment) -> BlindSpot {
+  claim result.doubt == @doubt and result.until <= @until
+  claim result.until == @until
+    or (@doubt != :stuck_sensor and seals.vouches(seal, result.until, @until))
+
   if seal is some(worn)
       and @doubt is :outage | :flickering | :wide_neighbor
       and worn.first <= @until <= worn.last
@@ -57,6 +61,11 @@ pub fn Stay.verdict(self, limit: Duration) -> Verdict {
   claim (result == :overdue) == (@shortest > limit)
   claim (result == :within_limit)
     == (@shortest <= limit and @longest is some(longest) and longest <= limit)
+  claim (result == :check)
+    == (result != :overdue
+      and result != :within_limit
+      and @seal is some(seal)
+      and seal.worn_for > limit)
 
   if @shortest > limit { return :overdue }
   if @longest is some(longest) and longest <= limit { return :within_limit }
@@ -74,12 +83,35 @@ pub fn Stay.needs_seal(self, rules: Rules) -> Bool {
 pub fn measure(evidence: Evidence, rules: Rules, now: Moment) -> Stay {
   // Some scan of the bike is at least that old, and nothing since then suggests a trip.
   claim if result.shortest > 0s {
-    any scan in evidence.sightings { proves(evidence, scan, result.shortest, rules) }
+    any scan in evidence.sightings {
+      proves(evidence, scan, result.shortest, worn_seal(evidence, rules), rules)
+    }
+  }
+
+  // Nor does it reach back past the break of a seal that was put on before that scan.
+  claim every intact in evidence.sightings {
+    every found in evidence.sightings {
+      if seals.is_first_to_end(evidence.sightings, intact, found)
+          and was_never_away_from(evidence, intact.at, rules)
+          and result.shortest > 0s {
+        any span in evidence.spans {
+          span.state == :occupied and result.shortest <= span.end - found.at
+        }
+      }
+    }
+  }
+
+  // No seal has been worn since before a break, a real empty period or a sighting elsewhere.
+  claim if result.seal is some(worn) {
+    worn_seal(evidence, rules) is some(seal)
+      and worn.number == seal.number
+      and worn.worn_for == now - seal.first
   }
 
   // A bike that never left gets the whole count, however many lone flickers there were.
   claim every scan in evidence.sightings {
-    if has_only_flickered_since(evidence, scan.at, rules) {
+    if has_only_flickered_since(evidence, scan.at, rules)
+        and seals.is_uncontradicted_after(evidence.sightings, scan.at) {
       every span in evidence.spans {
         if span.state == :occupied { result.shortest >= span.end - scan.at }
       }
@@ -89,7 +121,8 @@ pub fn measure(evidence: Evidence, rules: Rules, now: Moment) -> Stay {
   // So it does through bursts of flickers that add up to no more than one.
   claim every scan in evidence.sightings {
     if is_uncontested_since(evidence, scan.at)
-        and has_no_break_since(evidence.spans, scan.at, rules) {
+        and seals.is_uncontradicted_after(evidence.sightings, scan.at)
+        and has_no_break_since(evidence.spans, scan.at, none, rules) {
       every span in evidence.spans {
         if span.state == :occupied { result.shortest >= span.end - scan.at }
       }
@@ -103,7 +136,18 @@ pub fn measure(evidence: Evidence, rules: Rules, now: Moment) -> Stay {
     }
   }
 
-  claim if result.longest is some(longest) { is_absent_at(evidence, now - longest, rules) }
+  claim every intact in evidence.sightings {
+    every found in evidence.sightings {
+      if intact.at < found.at and seals.ends_seal(intact, found) {
+        result.longest is some(longest) and longest <= now - intact.at
+      }
+    }
+  }
+
+  claim if result.longest is some(longest) {
+    is_absent_at(evidence, now - longest, rules)
+      or seals.was_broken_from(evidence.sightings, now - longest)
+  }
 
   // A scan in a space that the bike no longer covers may have been a move, so it cuts the shortest
   // stay. But if the bike was covering that space then, it's no proof that it was away.
@@ -111,9 +155,9 @@ pub fn measure(evidence: Evidence, rules: Rules, now: Moment) -> Stay {
   absent_at = last_seen_absent(evidence, except: evidence.overhangs)
 
   // The trip that broke a seal may have been at any time since that was last seen intact.
-  breaks = seal_breaks(evidence, absent_at, rules)
-  broken_at = breaks.map(one => one.found.at).max()
-  intact_at = breaks.filter_map(one => one.intact?.at).max()
+  // By the clocks, it may seem to have been put on just before the sensor came on.
+  arrived_at = last_emptied(evidence.spans, rules).map(moment => moment - rules.flicker)
+  (broken_at, intact_at) = last_break(evidence.sightings, absent_at, arrived_at)
 
   seal = worn_seal(evidence, rules)
   blind_spot = last_blind_spot(evidence.spans, evidence.blind_spots, seal, rules, now)
@@ -123,6 +167,27 @@ pub fn measure(evidence: Evidence, rules: Rules, now: Moment) -> Stay {
     )
     .min_by(scan => scan.at)
   last_reading = evidence.spans.filter(span => span.state == :occupied).max_by(span => span.end)
+
+  prove if first_scan is some(scan) { is_uncontested_since(evidence, scan.at) }
+  prove if first_scan is some(scan) { has_no_break_since(evidence.spans, scan.at, seal, rules) }
+  prove every span in evidence.spans {
+    if span.is_real_empty(rules.flicker) and seal is some(worn) { span.end <= worn.first }
+  }
+
+  prove if first_scan is some(scan) { is_undisturbed_since(evidence, scan.at, seal, rules) }
+  prove if first_scan is some(scan) { is_unbroken_since(scan.at, absent_at, arrived_at) }
+  prove if first_scan is some(scan) { seals.has_no_break_after(evidence.sightings, scan.at) }
+
+  prove if absent_at is some(moment) { is_absent_at(evidence, moment, rules) }
+  prove if last_emptied(evidence.spans, rules) is some(moment) {
+    is_absent_at(evidence, moment, rules)
+  }
+
+  prove every intact in evidence.sightings {
+    if was_never_away_from(evidence, intact.at, rules) {
+      is_unbroken_since(intact.at, absent_at, arrived_at)
+    }
+  }
 
   shortest = if first_scan is some(scan) and last_reading is some(span) and scan.at < span.end {
     span.end - scan.at
@@ -144,25 +209,78 @@ pub fn measure(evidence: Evidence, rules: Rules, now: Moment) -> Stay {
 
 // Returns the seal that the bike wears. Whatever restarts both its stays ends the wearing too.
 pub fn worn_seal(evidence: Evidence, rules: Rules) -> Seal? {
+  claim if result is some(seal) { seal.is_shown_by(evidence.sightings) }
+  claim if result is some(seal) {
+    every moment: Moment {
+      if is_absent_at(evidence, moment, rules) { moment <= seal.first }
+    }
+  }
+
   if not evidence.sightings.any(scan => seals.is_check(scan)) { return none }  // Most have none.
 
   absent_at = last_seen_absent(evidence, except: evidence.overhangs)
   seals.worn(seal_checks_since(evidence.sightings, absent_at, last_emptied(evidence.spans, rules)))
 }
 
-// Returns the breaks since the bike was last away. By the clocks, a seal may seem to have been put
-// on just before the sensor came on.
-fn seal_breaks(evidence: Evidence, absent_at: Moment?, rules: Rules) -> List<Break> {
-  arrived_at = last_emptied(evidence.spans, rules).map(moment => moment - rules.flicker)
-  seals.breaks(seal_checks_since(evidence.sightings, absent_at, arrived_at))
+// Returns the time of the last break since the bike was away, and the last time that a seal which
+// was then found broken had been intact.
+fn last_break(sightings: [Scan], absent_at: Moment?, arrived_at: Moment?) -> (Moment?, Moment?) {
+  claim every found in sightings {
+    if found.is_seal_broken and is_unbroken_since(found.at, absent_at, arrived_at) {
+      result.0 is some(moment) and found.at <= moment
+    }
+  }
+
+  claim every intact in sightings {
+    every found in sightings {
+      if intact.at < found.at
+          and seals.ends_seal(intact, found)
+          and is_unbroken_since(intact.at, absent_at, arrived_at) {
+        (result.1 is some(moment) and intact.at <= moment)
+          and if seals.is_first_to_end(sightings, intact, found) {
+            result.0 is some(last) and found.at <= last
+          }
+      }
+    }
+  }
+
+  claim every start: Moment {
+    if seals.is_uncontradicted_after(sightings, start) { (result.0 else start) <= start }
+  }
+
+  claim if result.1 is some(moment) { seals.was_broken_from(sightings, moment) }
+
+  checks = seal_checks_since(sightings, absent_at, arrived_at)
+  breaks = seals.breaks(checks)
+  prove every one in breaks { sightings.has(one.found) and seals.says_anything(one.found) }
+  prove every intact in checks {
+    every found in checks {
+      if seals.is_first_to_end(sightings, intact, found) {
+        any one in breaks { found.at <= one.found.at }
+      }
+    }
+  }
+
+  (breaks.map(one => one.found.at).max(), breaks.filter_map(one => one.intact?.at).max())
 }
 
 // Returns the scans that say anything about a seal, since the bike was last seen to be away and
-// from its arrival on.
+// from its arrival on, oldest first.
 fn seal_checks_since(sightings: [Scan], absent_at: Moment?, arrived_at: Moment?) -> List<Scan> {
-  sightings.filter(scan => {
-    seals.is_check(scan) and is_unbroken_since(scan.at, absent_at, arrived_at)
-  })
+  claim seals.are_checks(result)
+  claim every scan in result {
+    sightings.has(scan) and is_unbroken_since(scan.at, absent_at, arrived_at)
+  }
+
+  claim every scan in sightings {
+    if seals.says_anything(scan) and is_unbroken_since(scan.at, absent_at, arrived_at) {
+      result.has(scan)
+    }
+  }
+
+  sightings
+    .filter(scan => seals.is_check(scan) and is_unbroken_since(scan.at, absent_at, arrived_at))
+    .sorted_by(scan => scan.at)
 }
 
 // Counts from the sensor's last real empty period, or from `absent_at` if that's later.
@@ -208,6 +326,27 @@ pub fn last_blind_spot(
   rules: Rules,
   now: Moment,
 ) -> BlindSpot? {
+  claim every spot in spots { result is some(last) and spot.until <= last.until }
+  claim every i in 0..spans.size {
+    if timeline.ends_break(spans, i, rules.flicker) { is_allowed_for(spans[i], result, seal) }
+  }
+
+  claim every span in spans {
+    if span.state != :occupied and span.end - span.start > rules.flicker {
+      is_allowed_for(span, result, seal)
+    }
+  }
+
+  // There's no other doubt.
+  claim if result is some(last) and not spots.has(last) {
+    (any i in 0..spans.size {
+      last.until <= spans[i].end and timeline.ends_break(spans, i, rules.flicker)
+    })
+      and any i in 0..spans.size {
+        last.until <= spans[i].end and not timeline.is_harmless(spans, i, rules.flicker)
+      }
+  }
+
   other = spots.max_by(spot => spot.until)
   gap = open_gaps(spans, seal, rules, now).max_by(span => span.end) else return other
   doubt: Doubt = if gap.state == :offline { :outage } else { :flickering }
@@ -258,6 +397,18 @@ spec fn is_absent_at(evidence: Evidence, moment: Moment, rules: Rules) -> Bool {
     or any scan in evidence.scans_here { scan.at == moment and scan.sticker != evidence.sticker }
 }
 
+// Whether all of a gap is before the blind spot ends, or else is within the sealed period.
+spec fn is_allowed_for(gap: Span, spot: BlindSpot?, seal: Seal?) -> Bool {
+  seals.vouches(seal, gap.start, gap.end)
+    or (spot is some(last) and (gap.end <= last.until or seals.vouches(seal, last.until, gap.end)))
+}
+
+spec fn was_never_away_from(evidence: Evidence, start: Moment, rules: Rules) -> Bool {
+  every moment: Moment {
+    if is_absent_at(evidence, moment, rules) { moment < start }
+  }
+}
+
 // From `start` on, the bike wasn't scanned elsewhere, no other was scanned in its space, and there
 // was no outside reason to distrust the sensor.
 spec fn is_uncontested_since(evidence: Evidence, start: Moment) -> Bool {
@@ -266,22 +417,36 @@ spec fn is_uncontested_since(evidence: Evidence, start: Moment) -> Bool {
     and every scan in evidence.scans_here { scan.at < start or scan.sticker == evidence.sticker }
 }
 
-// Whether the sensor carries a stay on from `scan` for at least `length`.
-pub spec fn proves(evidence: Evidence, scan: Scan, length: Duration, rules: Rules) -> Bool {
-  is_undisturbed_since(evidence, scan.at, rules)
-    and has_no_break_since(evidence.spans, scan.at, rules)
+// Whether the sensor and the seal carry a stay on from `scan` for at least `length`.
+pub spec fn proves(
+  evidence: Evidence,
+  scan: Scan,
+  length: Duration,
+  seal: Seal?,
+  rules: Rules,
+) -> Bool {
+  is_undisturbed_since(evidence, scan.at, seal, rules)
+    and has_no_break_since(evidence.spans, scan.at, seal, rules)
+    and seals.has_no_break_after(evidence.sightings, scan.at)
+    and (if seal is some(worn) { worn.is_shown_by(evidence.sightings) })
     and any span in evidence.spans { span.state == :occupied and length <= span.end - scan.at }
 }
 
-spec fn is_undisturbed_since(evidence: Evidence, start: Moment, rules: Rules) -> Bool {
+// No seal vouches for a real empty period.
+spec fn is_undisturbed_since(evidence: Evidence, start: Moment, seal: Seal?, rules: Rules) -> Bool {
   is_uncontested_since(evidence, start) and every span in evidence.spans {
-    span.end <= start or span.state == :occupied or span.end - span.start <= rules.flicker
+    span.end <= start
+      or span.state == :occupied
+      or span.end - span.start <= rules.flicker
+      or (span.state == :offline and seals.vouches(seal, max(span.start, start), span.end))
   }
 }
 
-pub spec fn has_no_break_since(spans: [Span], start: Moment, rules: Rules) -> Bool {
+pub spec fn has_no_break_since(spans: [Span], start: Moment, seal: Seal?, rules: Rules) -> Bool {
   every i in 0..spans.size {
-    spans[i].end <= start or not timeline.ends_break(spans, i, rules.flicker)
+    spans[i].end <= start
+      or not timeline.ends_break(spans, i, rules.flicker)
+      or seals.vouches(seal, max(spans[i].start, start), spans[i].end)
   }
 }
 

@@ -43,7 +43,8 @@ pub fn survey(records: Records, rules: Rules) -> List<AisleFindings> {
     result.sum(aisle => rows_with_space(aisle.findings, name)) <= 1
   }
 
-  // No shortest stay reaches back past a sighting elsewhere, an empty period or an outage.
+  // No shortest stay reaches back past a sighting elsewhere, an empty period, a seal's break or an
+  // outage that no seal vouches for.
   claim every aisle in result { are_borne_out(aisle.findings, records, rules) }
 
   // No bike that may be over the limit is left out.
@@ -171,6 +172,12 @@ fn bikes_to_list(
 
     // That row has all of the other spaces.
     own = Finding.bike(Bike { ..scanned, spaces: [run[offset].name] })
+    prove every name: Text {
+      unscanned.spaces.count(other => other == name)
+          + (if run[offset].name == name { 1 } else { 0 })
+        <= run.count(place => place.name == name)
+    }
+
     return if offset == 0 { [own, :bike(unscanned)] } else { [:bike(unscanned), own] }
   }
 
@@ -245,7 +252,15 @@ fn scanned_bike(
 
   evidence.blind_spots = blind_spots
   bike = Bike { spaces, sticker, stay: stay.measure(evidence, rules, now) }
-  proof evidence_bears_out(bike, evidence, place, records, index, rules)
+  proof evidence_bears_out(
+    bike,
+    evidence,
+    stay.worn_seal(evidence, rules),
+    place,
+    records,
+    index,
+    rules,
+  )
   bike
 }
 
@@ -304,7 +319,7 @@ fn last_replaced_scan(part: Space, sticker: Str) -> BlindSpot? {
 // so this bike came after that.
 fn unscanned_bike(run: [Space], rules: Rules, now: Moment) -> Bike? {
   claim if result is some(bike) {
-    bike.sticker is none and bike.stay.shortest == 0s and is_among(bike.spaces, run)
+    bike.sticker is none and bike.stay.shortest == 0s and are_unscanned(bike.spaces, run)
   }
 
   claim every place in run {
@@ -322,7 +337,7 @@ fn unscanned_bike(run: [Space], rules: Rules, now: Moment) -> Bike? {
 
   var spaces = List<Text>(), stays = List<Duration?>()
   for number, place in run {
-    invariant is_among(spaces, run[..number])
+    invariant are_unscanned(spaces, run[..number])
     invariant every i in 0..number {
       if run[i].occupant is none {
         spaces.has(run[i].name)

@@ -46,8 +46,24 @@ spec fn Records.has_neighbors(self, names: [Text]) -> Bool {
 
 spec fn are_borne_out(findings: [Finding], records: Records, rules: Rules) -> Bool {
   every finding in findings {
-    if finding is :bike(bike) { is_borne_out(bike, records, rules) }
+    if finding is :bike(bike) {
+      is_borne_out(bike, records, rules) or is_narrowed(bike, records, rules)
+    }
   }
+}
+
+// A row for a bike to seal may name just one of the spaces that bear its stay out.
+spec fn is_narrowed(bike: Bike, records: Records, rules: Rules) -> Bool {
+  bike.stay.verdict(rules.limit) == :within_limit and any whole: Bike {
+    is_borne_out(whole, records, rules)
+      and whole.sticker == bike.sticker
+      and whole.stay == bike.stay
+      and every name in bike.spaces { whole.spaces.has(name) }
+  }
+}
+
+spec fn Records.scans_of(self, sticker: Str) -> List<Scan> {
+  @scans.filter(scan => scan.sticker == sticker)
 }
 
 // Whether the bike has a scan that's at least as old as its shortest stay, and nothing in the
@@ -63,7 +79,17 @@ spec fn is_borne_out(bike: Bike, records: Records, rules: Rules) -> Bool {
           and bike.spaces.has(last.space)
           and scans_agree(records.scans, first, last, bike.spaces)
           and was_never_replaced(records.scans, first)
-          and sensor_agrees(records.changes_in(last.space), records.window, first.at, rules)
+          and seals.has_no_break_after(records.scans_of(first.sticker), first.at)
+          and any seal: Seal? {
+            (if seal is some(worn) { worn.is_shown_by(records.scans_of(first.sticker)) })
+              and sensor_agrees(
+                records.changes_in(last.space),
+                records.window,
+                first.at,
+                seal,
+                rules,
+              )
+          }
       }
     })
 }
@@ -95,27 +121,34 @@ spec fn was_never_replaced(all: [Scan], first: Scan) -> Bool {
 }
 
 // Since `start`, the sensor was never empty or out for longer than a flicker, at one go or in a
-// burst.
-spec fn sensor_agrees(changes: [Change], window: Window, start: Moment, rules: Rules) -> Bool {
+// burst, except within the sealed period.
+spec fn sensor_agrees(
+  changes: [Change],
+  window: Window,
+  start: Moment,
+  seal: Seal?,
+  rules: Rules,
+) -> Bool {
   opaque
   (every off: Moment {
     every on: Moment {
       if window.start <= off
           and start < on <= window.end
           and timeline.is_off_between(changes, window, off, on) {
-        on - off <= rules.flicker
+        on - off <= rules.flicker or seals.vouches(seal, on - 1us, on)
       }
     }
   })
     and any spans: List<Span> {
       timeline.is_timeline_of(spans, changes, window)
-        and stay.has_no_break_since(spans, start, rules)
+        and stay.has_no_break_since(spans, start, seal, rules)
     }
 }
 
 // Whether the records allow that one bike has stood in a space from `since` until now, and that's
 // longer than the limit. Something was noticed there, the space was never empty for longer than a
-// flicker, and if a bike was scanned there, it was the only one and was scanned nowhere else.
+// flicker, and if a bike was scanned there, it was the only one, was scanned nowhere else, and had
+// no seal that a scan contradicts.
 spec fn may_have_overstayed(records: Records, name: Str, since: Moment, rules: Rules) -> Bool {
   opaque
   (window, changes) = (records.window, records.changes_in(name))
@@ -132,10 +165,17 @@ spec fn may_have_overstayed(records: Records, name: Str, since: Moment, rules: R
         }
       }
     })
-    and every here in records.scans {
+    and (every here in records.scans {
       if here.space == name and here.at >= since {
         every scan in records.scans {
           scan.at < since or (scan.sticker == here.sticker) == (scan.space == name)
+        }
+      }
+    })
+    and every intact in records.scans {
+      every found in records.scans {
+        if intact.space == name and found.space == name and since < intact.at <= found.at {
+          not seals.ends_seal(intact, found)
         }
       }
     }

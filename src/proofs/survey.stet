@@ -59,9 +59,10 @@ spec fn is_right_for_aisles(
     }
 }
 
-spec fn is_among(names: [Text], run: [Space]) -> Bool {
+spec fn are_unscanned(names: [Text], run: [Space]) -> Bool {
   every name: Text {
-    names.count(other => other == name) <= run.count(place => place.name == name)
+    names.count(other => other == name)
+      <= run.count(place => place.name == name and place.occupant is none)
   }
 }
 
@@ -119,16 +120,19 @@ proof fn unbroken_spans_agree(
   records: Records,
   index: ScanIndex,
   start: Moment,
+  seal: Seal?,
   rules: Rules,
 ) {
   require is_view_of(place, records, index, rules),
-    stay.has_no_break_since(place.spans, start, rules)
-  claim sensor_agrees(records.changes_in(place.name), records.window, start, rules)
+    stay.has_no_break_since(place.spans, start, seal, rules)
+  claim sensor_agrees(records.changes_in(place.name), records.window, start, seal, rules)
 
   changes = records.changes_in(place.name)
   window = records.window
   prove every i in 0..place.reported.size {
-    place.reported[i].end <= start or not timeline.ends_break(place.reported, i, rules.flicker)
+    place.reported[i].end <= start
+      or not timeline.ends_break(place.reported, i, rules.flicker)
+      or seals.vouches(seal, max(place.reported[i].start, start), place.reported[i].end)
   } by {
     same_breaks(place.spans, place.reported, i, rules.flicker)
   }
@@ -138,7 +142,7 @@ proof fn unbroken_spans_agree(
       if window.start <= off
           and start < on <= window.end
           and timeline.is_off_between(changes, window, off, on) {
-        on - off <= rules.flicker
+        on - off <= rules.flicker or seals.vouches(seal, on - 1us, on)
       }
     }
   } by {
@@ -160,9 +164,18 @@ proof fn occupied_spans_are_recorded(
   }
 }
 
+// What's said of seals doesn't depend on the order of a bike's scans.
+proof fn same_seals(sightings: [Scan], recorded: [Scan], start: Moment, seal: Seal?) {
+  require every scan in sightings { recorded.has(scan) }
+  require every scan in recorded { sightings.has(scan) }
+  claim if seals.has_no_break_after(sightings, start) { seals.has_no_break_after(recorded, start) }
+  claim if seal is some(worn) and worn.is_shown_by(sightings) { worn.is_shown_by(recorded) }
+}
+
 proof fn evidence_bears_out(
   bike: Bike,
   evidence: Evidence,
+  seal: Seal?,
   place: Space,
   records: Records,
   index: ScanIndex,
@@ -179,19 +192,22 @@ proof fn evidence_bears_out(
     covers_replacements(evidence.blind_spots, index.in_space(name), evidence.sticker)
   }
 
-  require bike.stay.shortest <= 0s
-    or any scan in evidence.sightings { stay.proves(evidence, scan, bike.stay.shortest, rules) }
+  require bike.stay.shortest <= 0s or any scan in evidence.sightings {
+    stay.proves(evidence, scan, bike.stay.shortest, seal, rules)
+  }
+
   claim is_borne_out(bike, records, rules)
 
   if bike.stay.shortest > 0s
       and evidence.sightings.first_where(
-        scan => stay.proves(evidence, scan, bike.stay.shortest, rules)
+        scan => stay.proves(evidence, scan, bike.stay.shortest, seal, rules)
       ) is some(first) {
     last = evidence.sightings[evidence.sightings.size - 1]
     prove last.space == place.name and records.scans.has(last) and records.scans.has(first)
     prove scans_agree(records.scans, first, last, bike.spaces)
     prove was_never_replaced(records.scans, first)
-    unbroken_spans_agree(place, records, index, first.at, rules)
+    same_seals(evidence.sightings, records.scans_of(first.sticker), first.at, seal)
+    unbroken_spans_agree(place, records, index, first.at, seal, rules)
     occupied_spans_are_recorded(place, records, index, rules)
   }
 }
@@ -214,7 +230,10 @@ spec fn seems_to_have_stood(
     })
     and (every scan in place.scans { scan.at < since or place.occupant == scan.sticker })
     and if place.occupant is some(sticker) {
-      every scan in index.of_bike(sticker) { scan.at < since or scan.space == place.name }
+      (every scan in index.of_bike(sticker) { scan.at < since or scan.space == place.name })
+        and every moment: Moment {
+          moment <= since or not seals.was_broken_from(index.of_bike(sticker), moment)
+        }
     } else {
       place.is_tripped()
     }

@@ -68,7 +68,9 @@ pub proof fn long_absence_is_a_break(
 ) {
   require is_timeline_of(spans, changes, window), is_off_between(changes, window, off, on)
   require window.start <= off, on <= window.end, on - off > flicker >= 0s
-  claim any i in 0..spans.size { on <= spans[i].end and ends_break(spans, i, flicker) }
+  claim any i in 0..spans.size {
+    spans[i].start < on <= spans[i].end and ends_break(spans, i, flicker)
+  }
 
   first = span_at(spans, off)
   last = span_at(spans, on - 1us)
