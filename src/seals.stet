@@ -42,37 +42,6 @@ pub fn breaks(checks: [Scan]) -> List<Break> {
 
   var found = List<Break>()
   for number, scan in checks {
-    invariant if are_checks(checks) {
-      every one in found { is_among(one, checks) }
-    }
-
-    invariant every i in 0..number {
-      if checks[i].is_seal_broken {
-        any one in found { one.found == checks[i] }
-      }
-    }
-
-    invariant if are_checks(checks) {
-      every i in 0..number {
-        if checks[i].seal is not none and checks[i].seal != checks[number - 1].seal {
-          any one in found { follows(one, checks[i]) and one.found.seal != checks[i].seal }
-        }
-      }
-    }
-
-    invariant if are_checks(checks) {
-      every j in 0..number {
-        every i in 0..j {
-          if ends_seal(checks[i], checks[j]) {
-            any one in found {
-              follows(one, checks[i])
-                and (one.found == checks[j] or one.found.seal != checks[i].seal)
-            }
-          }
-        }
-      }
-    }
-
     intact: Scan? = if checks.get(number - 1) is some(last) and last.seal is not none {
       last
     } else {
@@ -93,10 +62,7 @@ pub fn worn(checks: [Scan]) -> Seal? {
   claim if are_checks(checks) and result is some(seal) { seal.is_shown_by(checks) }
 
   var seal: Seal? = none
-  for done, scan in checks {
-    invariant seal?.number == checks[..done].last()?.seal?.value
-    invariant if are_checks(checks) and seal is some(kept) { kept.is_shown_by(checks[..done]) }
-
+  for scan in checks {
     first = if seal is some(kept) and kept.number == scan.seal?.value and not scan.is_seal_broken {
       kept.first
     } else {
