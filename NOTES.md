@@ -1,7 +1,14 @@
 # Notes
 
 ## Open questions about the spec
-None.
+The rules for seals leave these open. Each is decided on the side of not tagging.
+- Has an outage or a wide neighbor that's still there at the list's time ended within the sealed
+  period, if the seal is scanned at that very moment? It's taken not to have.
+- A wide bike is scanned in its other space within the sealed period, and that space has an outage
+  after the period. Does the seal vouch for that scan? It's taken not to, so the count starts after
+  it.
+- Does a bike wear a seal that was scanned just before its sensor came on? That's taken to be enough
+  for a later break, but not to start the wearing.
 
 ## Rules that must always hold
 1. A bike is listed as overdue only when its shortest possible stay exceeds the limit.

@@ -7,16 +7,30 @@ shortest and longest time that each bike could have stood there, and prints a wa
 
     Aisle A
       A1     OVERDUE   NL-1001  39d 0h to 40d 0h
-      A4+A5  OVERDUE   NL-1002  30d 2h to 30d 9h
+      A4+A5  OVERDUE   NL-1002  30d 2h to 30d 9h  tag it if seal S7 is intact
+      A7     CHECK     NL-1004  8d 0h to 45d 1h   tag it if seal S9 is intact
       A8     doubtful  NL-1003  3d 0h to 35d 4h   could have left while the sensor was out
       A9     sensor                               offline since 2027-02-27 14:10 UTC
+      A12    seal      NL-1005  8d 0h to 10d 0h
 
-    2 overdue, 1 doubtful, 1 suspect sensor
+    2 overdue, 1 doubtful, 1 suspect sensor, 1 to check, 1 to seal
 
-- **OVERDUE:** even the shortest possible stay exceeds the limit. Check the sticker, and tag the bike.
-- **doubtful:** only the longest does. Scan the bike, but don't tag it. `?` is a bike that no scan
-  names, and "or more" means that it may have come before the records begin.
+- **OVERDUE:** even the shortest possible stay exceeds the limit. Check the sticker, and tag the
+  bike. If the row names a seal, tag it only if that very seal is intact.
+- **CHECK:** the sensor can't prove the stay, but the bike was sealed longer ago than the limit.
+  Check the sticker, and tag the bike only if the seal that the row names is intact.
+- **doubtful:** only the longest stay exceeds the limit. Scan the bike, and seal it if it has no
+  seal, but don't tag it. `?` is a bike that no scan names, and "or more" means that it may have
+  come before the records begin.
+- **seal:** with `--seal-after`, a bike that's within the limit, but has stood for a while. Put a
+  seal on it, and scan it with the number. Don't tag it.
 - **sensor:** the sensor needs a technician.
+
+A seal is a numbered strip through the spokes and the rack, which snaps when the bike is taken out.
+Whenever you scan a sealed bike, record the number if the seal is intact. If it's snapped or gone,
+record it as broken, and don't tag the bike. One scan can do that and record a new seal too. Between
+two scans that show it intact, a seal vouches for the bike through an outage, flickers or a wide
+neighbor, so the count goes on.
 
 NOTES.md has the finer rules.
 
@@ -24,14 +38,20 @@ NOTES.md has the finer rules.
 - **A trip that leaves no trace counts as staying.** If a sensor stays on for the whole of every
   trip and no scan gives that away, a commuter is called overdue. That can happen on a stuck sensor
   that only one commuter uses, or beside a wide bike that's never scanned, or that came later and
-  wasn't marked `wide` in the space next door. So scan every bike, and mark the wide ones.
+  wasn't marked `wide` in the space next door. So scan every bike, and mark the wide ones. A seal
+  lifts this from when it's put on, since the next trip snaps it.
 - **A sensor that misses a bike restarts its count,** if no round finds the bike meanwhile. Those
-  records are exactly a real empty period's.
+  records are exactly a real empty period's. A seal doesn't lift this.
 - **A wreck beside a bike that may be wide stays doubtful** for as long as both stand there. That's
   so for two neighbors that are both older than the records, and on the clear side of a marked wide
-  bike. Someone has to judge those by eye.
+  bike. A seal lifts this, and does the same for a wreck on a stuck sensor: once it has been worn for
+  longer than the limit, the row says CHECK.
 - **A wide bike whose latest scan was in its second space can drop off the list** until its next
-  scan, if that space then reads empty or another bike is scanned there. So scan it in its own.
+  scan, if that space then reads empty or another bike is scanned there. So scan it in its own. A
+  seal doesn't lift this.
+- **A seal that snaps by accident restarts a wreck's count,** since it looks just like a trip. If the
+  sensor stayed on, it's also listed as stuck, and proves nothing until it has read empty. So put a
+  new seal on, which makes the wreck CHECK when the limit has passed again.
 
 ## Running it
 
@@ -46,13 +66,14 @@ NOTES.md has the finer rules.
 | `--history DAYS` | three times the limit | How far back to read |
 | `--flicker TIME` | `2m` | The longest break in a reading to smooth over |
 | `--at TIME` | now | Make the list for another time, such as `2027-03-01T09:00:00Z` |
+| `--seal-after DAYS` | none | List the unsealed bikes that may have stood for longer. From 1 to one less than the limit |
 
 With no `--at`, if the sensor server is more than a flicker behind but at most 15 minutes, the list
 is made for the time when its records stop. The heading has that time, and later scans are left out.
 
 It exits with 0 if it printed a list, 1 if a server couldn't be read or the list couldn't be written,
 and 2 for a wrong option or setting. A garage of 12,500 spaces, with three million records, takes
-about 3 seconds and 500 MB.
+about 3 seconds and 600 MB.
 
 ## The servers
 Every call is a GET with the server's bearer token, over https unless the server is on the same
@@ -75,6 +96,10 @@ bike that reaches into the next space. A scan has no mark if that's false, null 
 
     {"items": [{"sticker": "NL-1001", "space": "A1", "at": "2027-01-21T09:00:00Z", "wide": true}]}
 
+`"seal": "S1"` says that the attendant put that seal on, or found it intact, and can't be blank.
+`"seal_broken": true` says that one was snapped or gone. A scan may have both. Either says nothing if
+it's null or left out, and nor does `"seal_broken": false`.
+
 While a reply has a `next`, the call is made again with that as `cursor`. On the last page it's
 null or left out, and not `""`. A page may be up to 16 MB. Items may come in any order, but those at
 the same moment must be in the order they happened.
@@ -85,29 +110,41 @@ the same moment must be in the order they happened.
   names a space twice is refused.
 - **The shortest stay is borne out by the records.** The bike has a scan that's at least that old,
   counting back from where the sensor records stop. Since that scan:
-  - it was scanned only in its row's spaces, which are at most three neighbors in a rack
+  - it was scanned only in its row's spaces, which are at most three neighbors in a rack. A `seal`
+    row may name fewer of them.
   - no other bike was scanned in a space after it was, or at all in the space of its last scan
+  - no later scan found its seal broken, or another number in place of one that was shown since
   - that last space's sensor was never empty or out for longer than a flicker, either at one go or
-    in flickers that add up with no longer occupied reading between them.
+    in flickers that add up with no longer occupied reading between them. The one exception is the
+    time between two of the bike's scans that show the same seal, with no break after the first.
 - **A space where one bike may have stood too long is on the list.** That's so if there's a period
   within the history that ends now and is longer than the limit, in which:
   - the space read occupied or had a scan at some time
   - there was no part of an empty period that was longer than a flicker
   - any bike that was scanned there was the only one, and was scanned nowhere else. The row then
     has that bike's sticker, and a longest stay that covers the period.
+  - no seal that a scan showed was found broken or replaced, at that scan or a later one.
 
   That leaves out a wide bike that's scanned in two spaces. It's only tested that it keeps its row,
   if its latest scan was in its own.
 
 **Proved,** of the evidence that was gathered for one scanned bike:
-- Its row says OVERDUE exactly when its shortest stay exceeds the limit.
-- The shortest stay doesn't reach back past a stuck sensor or a wide neighbor that was found.
-- If there's a scan with no such doubt since, no sighting elsewhere, no other bike in its space and
-  no flickers that add up to more than one, the bike gets the whole count from that scan to its
-  sensor's last occupied reading.
-- The longest stay reaches back exactly to the last real empty period, sighting elsewhere or scan
-  of another bike in its space. With none of those, it's open-ended. A scan in a space that the bike
-  was found to be covering at the time isn't a sighting elsewhere.
+- Its row says OVERDUE exactly when its shortest stay exceeds the limit. Of the others that may be
+  over the limit, it says CHECK exactly when the seal has been worn for longer than that.
+- The wearing is counted from a scan that showed that seal, and there has been no break, real empty
+  period, sighting elsewhere or other bike in its space since.
+- The shortest stay doesn't reach back past a real empty period, whatever the seal says, or past a
+  scan with another number than the seal that was worn.
+- Nor does it reach back past a stuck sensor or a wide neighbor that was found. A seal can move a
+  wide neighbor's doubt only from within the sealed period, and not to before it. It never moves a
+  stuck sensor's.
+- If there's a scan with no such doubt since, no sighting elsewhere, no other bike in its space, no
+  flickers that add up to more than one, and no broken seal or number unlike an earlier one, the bike
+  gets the whole count from that scan to its sensor's last occupied reading.
+- The longest stay reaches back no further than the last real empty period, sighting elsewhere, scan
+  of another bike in its space, or scan of a seal that was later found broken or replaced. It begins
+  at one of those, or at a scan that has both a seal and a break. With none, it's open-ended. A scan
+  in a space that the bike was found to be covering at the time isn't a sighting elsewhere.
 
 **Proved,** of the calls: the list is printed only after each feed has given a page with no `next`,
 and no request for a page has failed for good.
@@ -117,14 +154,19 @@ and no request for a page has failed for good.
   only tested that a commuter beside a wide bike is spared, that a wide bike's other space isn't
   listed as a `?`, that no bike is OVERDUE on a sensor that only flickered through two changes of
   bike, and that no needless doubt keeps a bike from being OVERDUE.
-- That a bike within the limit stays off the list.
+- That a bike within the limit stays off the list, unless it's one to seal, and choosing those.
+- That a seal is counted from its first scan and lifts all the doubts that it should, that it's
+  applied rightly to a wide bike's other spaces, and that its break shows a stuck sensor.
 - Choosing the list's time, following the cursors, and decoding each item into the records.
-- Printing each finding once and in walking order, with its stays rounded outward.
+- Printing each finding once and in walking order, with its stays rounded outward and its seal's
+  number, and the counts in the last line.
 
 The tests include simulated racks in which each bike's true stay is known, and has to lie between
 the two bounds. They have flickers, outages, stuck sensors, sensors that miss a bike, marked and
-unmarked wide bikes over two or three spaces, bikes with no sticker, bikes older than the records
-and a sensor server that lags. They leave out what no records could show: a trip with no trace, and
-a bike that a sensor misses and no round finds. They also leave out scans of a wide bike in its
-other spaces, and clocks that differ. Smaller simulations have those, and check that the commuter
-beside a wide bike is spared, and that a wide wreck's longest stay is its true one.
+unmarked wide bikes over two or three spaces, bikes with no sticker, bikes older than the records,
+seals and a sensor server that lags. They leave out what no records could show: a trip with no
+trace, a bike that a sensor misses and no round finds, and a seal that snaps by accident. They also
+leave out scans of a wide bike in its other spaces, and clocks that differ. Smaller simulations have
+those, and check that the commuter beside a wide bike is spared, and that a wide wreck's longest
+stay is its true one. A plain model of the rules for seals is compared with one bike's stays, day by
+day.
