@@ -155,7 +155,7 @@ pub fn measure(evidence: Evidence, rules: Rules, now: Moment) -> Stay {
   absent_at = last_seen_absent(evidence, except: evidence.overhangs)
 
   // The trip that broke a seal may have been at any time since that was last seen intact.
-  // By the clocks, it may seem to have been put on just before the sensor came on.
+  // By the clocks, a seal may seem to have been put on just before the sensor came on.
   arrived_at = last_emptied(evidence.spans, rules).map(moment => moment - rules.flicker)
   (broken_at, intact_at) = last_break(evidence.sightings, absent_at, arrived_at)
 
@@ -168,6 +168,7 @@ pub fn measure(evidence: Evidence, rules: Rules, now: Moment) -> Stay {
     .min_by(scan => scan.at)
   last_reading = evidence.spans.filter(span => span.state == :occupied).max_by(span => span.end)
 
+  // The first scan has each thing that `proves` asks of it.
   prove if first_scan is some(scan) { is_uncontested_since(evidence, scan.at) }
   prove if first_scan is some(scan) { has_no_break_since(evidence.spans, scan.at, seal, rules) }
   prove every span in evidence.spans {
@@ -178,6 +179,7 @@ pub fn measure(evidence: Evidence, rules: Rules, now: Moment) -> Stay {
   prove if first_scan is some(scan) { is_unbroken_since(scan.at, absent_at, arrived_at) }
   prove if first_scan is some(scan) { seals.has_no_break_after(evidence.sightings, scan.at) }
 
+  // No seal is overlooked that was shown since the bike was last away.
   prove if absent_at is some(moment) { is_absent_at(evidence, moment, rules) }
   prove if last_emptied(evidence.spans, rules) is some(moment) {
     is_absent_at(evidence, moment, rules)
