@@ -1,14 +1,15 @@
 # Notes
 
 ## Open questions about the spec
-The rules for seals leave these open. Each is decided on the side of not tagging.
-- Has an outage or a wide neighbor that's still there at the list's time ended within the sealed
-  period, if the seal is scanned at that very moment? It's taken not to have.
-- A wide bike is scanned in its other space within the sealed period, and that space has an outage
-  after the period. Does the seal vouch for that scan? It's taken not to, so the count starts after
-  it.
-- Does a bike wear a seal that was scanned just before its sensor came on? That's taken to be enough
-  for a later break, but not to start the wearing.
+The rules for new stickers leave these open. Each is decided by taking a number to name one bike
+for good.
+- Do the old sticker's scans in other spaces count as the bike's? They're taken to. Otherwise a new
+  sticker would hide a sighting elsewhere, or put one bike in two rows, against rules 2 and 5.
+- Whose is a scan of the old sticker after it was replaced? It's taken to be the same bike's, and the
+  row still shows the new one. So a `replaces` that names another bike's sticker by mistake makes one
+  bike of the two.
+- If a sticker is put back and then replaced by the same one as before, is that only saying it again?
+  It's taken as a new replacement, so that the row shows what's on the bike.
 
 ## Rules that must always hold
 1. A bike is listed as overdue only when its shortest possible stay exceeds the limit.
@@ -25,6 +26,8 @@ The rules for seals leave these open. Each is decided on the side of not tagging
 8. A wide bike doesn't lose its row just because it was once scanned in a space that it was
    covering.
 9. No bike is overdue on a sensor that has only flickered through two changes of bike.
+10. A new sticker doesn't save a bike that never left, if the scan names the old one.
+11. With no `replaces` in the records, each sticker is a bike of its own, and is shown as scanned.
 
 ## Other rules
 - The two servers' APIs are as README.md gives them, and the limit is 28 days by default.
@@ -46,6 +49,12 @@ The rules for seals leave these open. Each is decided on the side of not tagging
 - Another bike's scan in the same space restarts the count, and so does a scan of the bike in a
   space that isn't in the layout. Changes for such a space are ignored.
 - A bike is placed where its latest scan was made. Stickers and spaces are compared exactly.
+- A scan's `replaces` makes one bike of its sticker and the one that it names, in all of their scans,
+  earlier or later and in any space. In these rules, going from one to the other is no change of
+  sticker or of bike. It says nothing if it names the scan's own sticker, or one that no scan within
+  the history has, so two bikes that both name such a sticker stay two.
+- A row shows the bike's newest sticker alone. If two replace the same one, that's the one that first
+  said so later. A sticker that was replaced is the newest again only if it replaces the newest.
 - An empty period isn't real if a bike was scanned there more than a flicker from both its ends. It
   counts as an outage, and so do the others back to the sensor's last occupied reading that was
   longer than a flicker, and on to its next.
@@ -82,8 +91,8 @@ The rules for seals leave these open. Each is decided on the side of not tagging
   two scans, or if either scan was made during an outage.
 - A wide bike's count starts after its last scan in another of its spaces, if that space's sensor is
   stuck, or the space has since had an outage, another wide neighbor or another bike's scan.
-- A malformed record, a blank name or seal, or a space that's twice in the layout stops the whole
-  list.
+- A malformed record, a blank name, seal or `replaces`, or a space that's twice in the layout stops
+  the whole list.
 - A bike wears a seal from its first scan with that number, until a break, a real empty period, a
   sighting elsewhere or another bike's scan in its space. A later scan with the number starts afresh.
   Those last three are just what cuts the longest stay, so a scan in a space that the bike was
@@ -95,8 +104,10 @@ The rules for seals leave these open. Each is decided on the side of not tagging
   - Any other doubt from an outage, flickers or a wide neighbor that ends within the period cuts only
     at the period's first scan.
   - A doubt that lasts beyond the period cuts as if there were no seal. So does one that's still
-    there at the list's time, and a stuck sensor's.
-  - The same goes for such doubts in a wide bike's other spaces. A seal lifts no other cut.
+    there at the list's time, even if the seal is scanned at that very moment, and a stuck sensor's.
+  - The same goes for such doubts in a wide bike's other spaces. If one of those has an outage after
+    the period, the count starts after the bike's scans there, even those within the period.
+  - A seal lifts no other cut.
 - A break is a scan with `seal_broken`, or with another number than the seal that the bike wears. The
   shortest stay begins there at the earliest. If the bike wore a seal, the longest begins no earlier
   than the last scan that showed it intact. A break has no reason of its own in a doubtful row.
