@@ -3,6 +3,7 @@ import json { Json }
 import web
 import ./feed { Name }
 import ./scans { Scan }
+import ./stickers { Replacement }
 import ./timeline { Window }
 
 pub type Attendants { api: web.Client }
@@ -18,19 +19,24 @@ data ScanReply is Json {
   wide: Bool?,
   seal: Name?,
   seal_broken: Bool?,
+  replaces: Name?,
 }
 
-// Returns the scans in the window. Any others that the server sends are dropped, since there are
-// no sensor readings to go with them.
+// Returns the scans in the window, each with its bike's newest sticker. Any others that the server
+// sends are dropped, since there are no sensor readings to go with them.
 pub fn Attendants.scans(self, window: Window) -> List<Scan> {
   claim if succeeds { feed.for_each_item<ScanReply> returned _ }
   claim if succeeds {
     every scan in result { window.start <= scan.at <= window.end }
   }
 
-  var found = List<Scan>()
+  var found = List<Scan>(), replacements = List<Replacement>()
   feed.for_each_item<ScanReply>(@api, "/scans", window, scan => {
     if window.start <= scan.at <= window.end {
+      if scan.replaces is some(old_sticker) {
+        replacements.push(Replacement { old_sticker, new_sticker: scan.sticker, at: scan.at })
+      }
+
       found.push(Scan {
         sticker: scan.sticker,
         space: scan.space,
@@ -42,5 +48,6 @@ pub fn Attendants.scans(self, window: Window) -> List<Scan> {
     }
   })
 
+  stickers.use_newest(edit found, replacements)
   found
 }

@@ -670,3 +670,72 @@ test "--seal-after is a whole number of days, from 1 to just under the limit" {
     for days in ["1", "27", "28 --limit 29"] { _ = printed_list("--seal-after {days}") }
   })
 }
+
+// ## New stickers
+
+// A scan in A1 that says which sticker its own replaces.
+fn replacing(sticker: Str, on: Int, old_sticker: Str) -> Text {
+  scan_with(sticker, "A1", on, "\"replaces\": \"{old_sticker}\"")
+}
+
+const a1_from_day_1: List<(Str, Duration, State)> = [("A1", day, :occupied)]
+const x_then_y: List<Text> = [scan_item("x", "A1", 2 * day), replacing("y", 40, "x")]
+
+test "a wreck keeps its count under a new sticker, and its sensor isn't blamed" {
+  expect_rows(a1_from_day_1, x_then_y, ["A1 OVERDUE y 58d 0h to 59d 0h"])
+}
+
+test "the count goes on through another sticker, in whatever order the scans are sent" {
+  scanned =
+    x_then_y + [replacing("y", 41, "x"), replacing("z", 50, "y"), scan_item("z", "A1", 58 * day)]
+  expect_rows(a1_from_day_1, each(scanned, scanned.reversed()), ["A1 OVERDUE z 58d 0h to 59d 0h"])
+}
+
+test "a bike keeps its seal under a new sticker, so another number is a break" {
+  (number, expected) = each(
+    ("S1", "A1 OVERDUE y 58d 0h to 59d 0h tag it if seal S1 is intact"),
+    ("S2", "A1 doubtful y 8d 0h to 50d 0h could have left while the sensor was out"),
+  )
+  last = scan_with("y", "A1", 52, "\"replaces\": \"x\", \"seal\": \"{number}\"")
+  expect_rows(
+    with_one_break(:offline, 50 * day, 5m),
+    [scan_item("x", "A1", 2 * day), sealed_item("x", "A1", 10, "S1"), last],
+    [expected],
+  )
+}
+
+test "a bike keeps its wide mark under a new sticker" {
+  expect_rows(
+    a1_from_day_1 + [("A2", day + 1h, State.occupied)],
+    [scan_item("x", "A1", 2 * day, "true"), replacing("y", 40, "x")],
+    ["A1+A2 OVERDUE y 58d 0h to 59d 0h"],
+  )
+}
+
+test "a scan that replaces an unknown sticker starts a count like any other" {
+  expect_rows(a1_from_day_1, [replacing("y", 20, "q")], ["A1 OVERDUE y 40d 0h to 59d 0h"])
+}
+
+test "a new sticker is a change of bike unless it names the old one exactly" {
+  named = each(`"q"`, `"y"`, "null", `"X"`, `"x "`)
+  expect_rows(
+    a1_from_day_1,
+    [x_then_y[0], scan_with("y", "A1", 40, "\"replaces\": {named}")],
+    [
+      "A1 doubtful y 0d 0h to 58d 0h the sensor may be stuck",
+      "A1 sensor stayed occupied when a bike came or left",
+    ],
+  )
+}
+
+test "a `replaces` that's blank, or of another type, stops the list" {
+  (named, message) = each((`""`, "blank"), (`" "`, "blank"), ("1", "replaces"))
+  scanned = [x_then_y[0], scan_with("y", "A1", 40, "\"replaces\": {named}")]
+  with_rack(a1_from_day_1, scanned, 0s, () => expect_refusal("--at {day_60}", 1, message))
+}
+
+test "a list for before the new sticker shows the old one" {
+  with_rack(a1_from_day_1, x_then_y, 0s, () => {
+    expect rows_of(printed_list("--at {at(35 * day)}")) == ["A1 OVERDUE x 33d 0h to 34d 0h"]
+  })
+}

@@ -17,7 +17,7 @@ pub data Records {
   window: Window,
   aisles: List<Aisle>,
   changes: Map<Text, List<Change>>,  // by space
-  scans: List<Scan>,
+  scans: List<Scan>,                 // each with its bike's newest sticker
 }
 
 pub data Bike {
