@@ -683,7 +683,7 @@ fn sealed_wide_shortest(
 
 test "a seal vouches for an outage in a wide bike's other space, unless that lasts beyond it" {
   (start, end, in_a2_on, days) =
-    each((15, 16, 2, 28), (9, 11, 2, 20), (9, 16, 12, 20), (19, 21, 12, 10))
+    each((15, 16, 2, 28), (9, 11, 2, 20), (9, 16, 12, 20), (19, 21, 12, 10), (22, 23, 12, 10))
   outage: List<(Str, Duration, State)> = [
     ("A2", start * day, :offline),
     ("A2", end * day, :occupied),
