@@ -739,3 +739,69 @@ test "a list for before the new sticker shows the old one" {
     expect rows_of(printed_list("--at {at(35 * day)}")) == ["A1 OVERDUE x 33d 0h to 34d 0h"]
   })
 }
+
+test "a new sticker doesn't hide a sighting of the old one elsewhere, before it or after" {
+  (away_on, stays) = each((20, "0d 0h to 40d 0h"), (45, "0d 0h to 15d 0h"))
+  scanned = x_then_y + [scan_item("x", "street", away_on * day), scan_item("y", "A1", 58 * day)]
+  with_rack(a1_from_day_1, scanned, 0s, () => {
+    expect rows_of(printed_list("--at {day_60} --limit 14")) == [
+      "A1 doubtful y {stays} the sensor may be stuck",
+      "A1 sensor stayed occupied when a bike came or left",
+    ]
+  })
+}
+
+test "a new sticker doesn't carry the count over a real empty period" {
+  expect_rows(with_one_break(:empty, 30 * day, 5m), x_then_y, [
+    "A1 doubtful y 20d 0h to 30d 0h not scanned here early enough",
+  ])
+}
+
+test "a bike that moved and got a new sticker isn't listed under the old one too" {
+  readings: List<(Str, Duration, State)> = [("A3", day, :occupied), ("A1", 19 * day, :occupied)]
+  expect_rows(
+    readings,
+    [scan_item("x", "A3", 2 * day), replacing("y", 20, "x")],
+    [
+      "A1 OVERDUE y 40d 0h to 41d 0h",
+      "A3 doubtful ? 0d 0h to 58d 0h no scan says which bike this is",
+      "A3 sensor stayed occupied when a bike came or left",
+    ],
+  )
+}
+
+test "a wide bike is one bike, though its old sticker was scanned in its other space" {
+  expect_rows(
+    a1_from_day_1 + [("A2", day, State.occupied)],
+    [scan_item("x", "A2", 2 * day), replacing("y", 40, "x")],
+    ["A1+A2 OVERDUE y 58d 0h to 59d 0h"],
+  )
+}
+
+test "a wide bike with a new sticker still casts doubt on its neighbor" {
+  expect_rows(
+    [("A2", day, :occupied), ("A1", 5 * day, :occupied)],
+    [scan_item("c", "A2", 2 * day), scan_item("x", "A1", 6 * day, "true"), replacing("y", 7, "x")],
+    [
+      "A1 OVERDUE y 54d 0h to 55d 0h",
+      "A2 doubtful c 0d 0h to 59d 0h a wide neighbor may have held the sensor on",
+    ],
+  )
+}
+
+test "a wreck isn't saved by a later scan of its old sticker, or by naming that late" {
+  between = scan_item(each("x", "y"), "A1", each(39, 41) * day)
+  expect_rows(a1_from_day_1, x_then_y + [between], ["A1 OVERDUE y 58d 0h to 59d 0h"])
+}
+
+test "a sticker that was only scanned before the history or after the list's time is unknown" {
+  scanned = [
+    scan_item("q", "A1", each(-25 * day, 61 * day)),
+    replacing("x", 2, "q"),
+    replacing("y", 40, "q"),
+  ]
+  expect_rows(a1_from_day_1, scanned, [
+    "A1 doubtful y 0d 0h to 58d 0h the sensor may be stuck",
+    "A1 sensor stayed occupied when a bike came or left",
+  ])
+}
