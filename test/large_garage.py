@@ -16,8 +16,9 @@ DATES = [(START + datetime.timedelta(days=day)).strftime("%Y-%m-%d") for day in 
 NOW = f"{DATES[DAYS]}T00:00:00Z"
 
 # Every aisle has these, among commuters who take their bikes home each night.
-WRECK, WIDE, BESIDE_WIDE, UNSCANNED, BROKEN = 10, 20, 21, 30, 40
+WRECK, RELABELED_WRECK, WIDE, BESIDE_WIDE, UNSCANNED, BROKEN = 10, 15, 20, 21, 30, 40
 SEALED, UNCHECKED, TO_SEAL = 50, 60, 70
+RELABELED = (RELABELED_WRECK, *range(90, SPACES))  # These get a new sticker every day.
 PLACES = [(f"{aisle}-{number}", number) for aisle in range(AISLES) for number in range(SPACES)]
 
 
@@ -31,7 +32,7 @@ def changes():
                 yield change(space, day, "00:00:00", "empty")
             if number == BROKEN:
                 yield change(space, day, "01:00:00", "offline")
-            elif number in (WRECK, WIDE, BESIDE_WIDE, UNSCANNED):
+            elif number in (WRECK, RELABELED_WRECK, WIDE, BESIDE_WIDE, UNSCANNED):
                 if day >= 44:
                     yield change(space, day, "06:00:00", "occupied")
                     yield change(space, day, "09:00:00", "empty")
@@ -55,7 +56,7 @@ def scans():
         for space, number in PLACES:
             if number in (BESIDE_WIDE, UNSCANNED, BROKEN) or (number in (WRECK, WIDE) and day < 44):
                 continue
-            if (number in (SEALED, UNCHECKED) and day < 44) or (number == TO_SEAL and day < 74):
+            if (number in (RELABELED_WRECK, SEALED, UNCHECKED) and day < 44) or (number == TO_SEAL and day < 74):
                 continue
 
             seal = ""
@@ -63,7 +64,10 @@ def scans():
                 seal = ',"seal":"S1"'
             elif number > TO_SEAL:  # These commuters get a new seal every day.
                 seal = f',"seal_broken":true,"seal":"S{day}"'
-            yield f'{{"sticker":"NL-{space}","space":"{space}","at":"{DATES[day]}T12:00:00Z"{seal}}}'
+            sticker = f'"sticker":"NL-{space}"'
+            if number in RELABELED:
+                sticker = f'"sticker":"NL-{space}/{day}","replaces":"NL-{space}/{day - 1}"'
+            yield f'{{{sticker},"space":"{space}","at":"{DATES[day]}T12:00:00Z"{seal}}}'
 
 
 feeds = {"/changes": changes(), "/scans": scans()}
@@ -107,6 +111,7 @@ for aisle in range(AISLES):
     expected += [
         f"Aisle {aisle}",
         f"{aisle}-10 OVERDUE NL-{aisle}-10 39d 12h to 39d 18h",
+        f"{aisle}-15 OVERDUE NL-{aisle}-15/{DAYS - 1} 39d 12h to 39d 18h",
         f"{aisle}-20+{aisle}-21 OVERDUE NL-{aisle}-20 39d 12h to 39d 18h",
         f"{aisle}-30 doubtful ? 0d 0h to 39d 18h no scan says which bike this is",
         f"{aisle}-40 sensor offline since 2027-01-01 01:00 UTC",
@@ -114,7 +119,7 @@ for aisle in range(AISLES):
         f"{aisle}-60 CHECK NL-{aisle}-60 13d 12h to 39d 18h tag it if seal S1 is intact",
         f"{aisle}-70 seal NL-{aisle}-70 9d 12h to 9d 18h",
     ]
-expected.append("375 overdue, 125 doubtful, 125 suspect sensors, 125 to check, 125 to seal")
+expected.append("500 overdue, 125 doubtful, 125 suspect sensors, 125 to check, 125 to seal")
 
 lines = [" ".join(line.split()) for line in output.splitlines() if line]
 for line, wanted in itertools.zip_longest(lines, expected):
