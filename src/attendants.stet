@@ -25,7 +25,10 @@ data ScanReply is Json {
 // Returns the scans in the window, each with its bike's newest sticker. Any others that the server
 // sends are dropped, since there are no sensor readings to go with them.
 pub fn Attendants.scans(self, window: Window) -> List<Scan> {
-  claim if succeeds { feed.for_each_item<ScanReply> returned _ }
+  claim if succeeds {
+    feed.for_each_item<ScanReply> returned _ and stickers.use_newest returned _
+  }
+
   claim if succeeds {
     every scan in result { window.start <= scan.at <= window.end }
   }
