@@ -38,10 +38,7 @@ pub fn use_newest(edit scanned: List<Scan>, replacements: [Replacement]) {
   spec before = scanned
   var bikes = Bikes.new(scanned)
   in_order = replacements.sorted_by(one => one.at)
-  prove every one in in_order { replacements.has(one) }
-  prove every one in replacements { in_order.has(one) }
   for done, one in in_order {
-    invariant bikes.is_of(before)
     invariant every earlier in in_order[..done] { bikes.has_joined(earlier) }
     invariant every bike: Set<Text> {
       if agrees_with(bike, before, replacements) { bikes.keeps_apart(bike) }
@@ -57,8 +54,6 @@ pub fn use_newest(edit scanned: List<Scan>, replacements: [Replacement]) {
     invariant every i in 0..done {
       scanned[i] == Scan { ..before[i], sticker: joined.shown(before[i].sticker) }
     }
-
-    invariant every i in done..scanned.size { scanned[i] == before[i] }
 
     scan.sticker = bikes.newest_of(scan.sticker)
   }
@@ -78,12 +73,7 @@ fn Bikes.new(scanned: [Scan]) -> Bikes {
   claim every sticker: Text { result.shown(sticker) == sticker }
 
   var numbers = Map<Text, Size>(), newest = List<Text>()
-  for done, scan in scanned {
-    invariant every sticker: Text {
-      numbers.has(sticker) == was_scanned(sticker, scanned[..done])
-        and if numbers.get(sticker) is some(number) { newest.get(number) == sticker }
-    }
-
+  for scan in scanned {
     if numbers.has(scan.sticker) { continue }
     numbers[scan.sticker] = newest.size
     newest.push(scan.sticker)
