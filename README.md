@@ -32,6 +32,16 @@ record it as broken, and don't tag the bike. One scan can do that and record a n
 two scans that show it intact, a seal vouches for the bike through an outage, flickers or a wide
 neighbor, so the count goes on.
 
+**Whenever you put a new sticker on a bike, record the old number with the scan.** The bike then keeps
+its count, its wide mark and its seal, and its row shows the new sticker alone.
+
+If you can't read the old number, leave it out, and don't guess. The list then takes it for a change
+of bike, so the count restarts, and the bike may drop off the list for a while. If the old sticker was
+scanned there and the sensor has stayed on since, that's also listed as stuck, and the bike can't be
+OVERDUE until it has read empty. So seal the bike, or record the seal that it has, which makes it
+CHECK when the limit has passed again. If you learn the old number later, record it with any scan of
+the new sticker, and the count comes back.
+
 NOTES.md has the finer rules.
 
 ## Limits
@@ -52,6 +62,8 @@ NOTES.md has the finer rules.
 - **A seal that snaps by accident restarts a wreck's count,** since it looks just like a trip. If the
   sensor stayed on, it's also listed as stuck, and proves nothing until it has read empty. So put a
   new seal on, which makes the wreck CHECK when the limit has passed again.
+- **A wrong old number makes one bike of two,** if it's another scanned bike's. They then share one
+  row at most, and each one's scans count as the other's sightings elsewhere.
 
 ## Running it
 
@@ -100,12 +112,22 @@ bike that reaches into the next space. A scan has no mark if that's false, null 
 `"seal_broken": true` says that one was snapped or gone. A scan may have both. Either says nothing if
 it's null or left out, and nor does `"seal_broken": false`.
 
+`"replaces": "NL-1001"` says that the attendant put the scan's sticker on the bike that had that one,
+and can't be blank. It says nothing if it's null or left out, or names the scan's own sticker, or one
+that no scan in the records has. A sticker's number must never be given to another bike.
+
 While a reply has a `next`, the call is made again with that as `cursor`. On the last page it's
 null or left out, and not `""`. A page may be up to 16 MB. Items may come in any order, but those at
 the same moment must be in the order they happened.
 
 ## What's proved, and what's tested
-**Proved,** from the servers' decoded records to the findings that the list is printed from:
+**Proved,** of the step that gives each decoded scan its bike's newest sticker:
+- No scan is lost, and nothing but its sticker changes. With no `replaces`, nothing changes at all.
+- All the scans of a sticker, and of one that it replaces, end up with the same sticker.
+- No scan gets a sticker that isn't linked to its own by `replaces`, directly or through other
+  scanned stickers.
+
+**Proved,** from the records after that step to the findings that the list is printed from:
 - **No bike is listed twice.** No sticker is in two bikes' rows, and no space is. A layout that
   names a space twice is refused.
 - **The shortest stay is borne out by the records.** The bike has a scan that's at least that old,
@@ -157,6 +179,7 @@ and no request for a page has failed for good.
 - That a bike within the limit stays off the list, unless it's one to seal, and choosing those.
 - That a seal is counted from its first scan and lifts all the doubts that it should, that it's
   applied rightly to a wide bike's other spaces, and that its break shows a stuck sensor.
+- That the sticker which a row shows is the newest of the bike's.
 - Choosing the list's time, following the cursors, and decoding each item into the records.
 - Printing each finding once and in walking order, with its stays rounded outward and its seal's
   number, and the counts in the last line.
@@ -169,4 +192,4 @@ trace, a bike that a sensor misses and no round finds, and a seal that snaps by 
 leave out scans of a wide bike in its other spaces, and clocks that differ. Smaller simulations have
 those, and check that the commuter beside a wide bike is spared, and that a wide wreck's longest
 stay is its true one. A plain model of the rules for seals is compared with one bike's stays, day by
-day.
+day. New stickers are tested on generated rounds in which it's known which bike each scan was of.
