@@ -32,15 +32,15 @@ record it as broken, and don't tag the bike. One scan can do that and record a n
 two scans that show it intact, a seal vouches for the bike through an outage, flickers or a wide
 neighbor, so the count goes on.
 
-**Whenever you put a new sticker on a bike, record the old number with the scan.** The bike then keeps
-its count, its wide mark and its seal, and its row shows the new sticker alone.
+**Whenever you put a new sticker on a bike, record the old number with the scan.** The bike then
+keeps its count, its wide mark and its seal, and its row shows the new sticker alone.
 
 If you can't read the old number, leave it out, and don't guess. The list then takes it for a change
-of bike, so the count restarts, and the bike may drop off the list for a while. If the old sticker was
-scanned there and the sensor has stayed on since, that's also listed as stuck, and the bike can't be
-OVERDUE until it has read empty. So seal the bike, or record the seal that it has, which makes it
-CHECK when the limit has passed again. If you learn the old number later, record it with any scan of
-the new sticker, and the count comes back.
+of bike, so the count restarts, and the bike may drop off the list for a while. If the old sticker
+was scanned there and the sensor has stayed on since, that's also listed as stuck, and the bike
+can't be OVERDUE until it has read empty. So seal the bike, or record the seal that it has, which
+makes it CHECK when the limit has passed again. If you learn the old number later, record it with
+any scan of the new sticker, and the count comes back.
 
 NOTES.md has the finer rules.
 
@@ -63,7 +63,7 @@ NOTES.md has the finer rules.
   sensor stayed on, it's also listed as stuck, and proves nothing until it has read empty. So put a
   new seal on, which makes the wreck CHECK when the limit has passed again.
 - **A wrong old number makes one bike of two,** if it's another scanned bike's. They then share one
-  row at most, and each one's scans count as the other's sightings elsewhere.
+  row at most, and either can lose its own count or be given the other's.
 
 ## Running it
 
@@ -112,9 +112,9 @@ bike that reaches into the next space. A scan has no mark if that's false, null 
 `"seal_broken": true` says that one was snapped or gone. A scan may have both. Either says nothing if
 it's null or left out, and nor does `"seal_broken": false`.
 
-`"replaces": "NL-1001"` says that the attendant put the scan's sticker on the bike that had that one,
-and can't be blank. It says nothing if it's null or left out, or names the scan's own sticker, or one
-that no scan in the records has. A sticker's number must never be given to another bike.
+`"replaces": "NL-1001"` says that the attendant put the scan's sticker on the bike that had that
+one, and can't be blank. It says nothing if it's null or left out, or names the scan's own sticker,
+or one that no scan in the records has. A sticker's number must never be given to another bike.
 
 While a reply has a `next`, the call is made again with that as `cursor`. On the last page it's
 null or left out, and not `""`. A page may be up to 16 MB. Items may come in any order, but those at
@@ -180,7 +180,8 @@ and no request for a page has failed for good.
 - That a seal is counted from its first scan and lifts all the doubts that it should, that it's
   applied rightly to a wide bike's other spaces, and that its break shows a stuck sensor.
 - That the sticker which a row shows is the newest of the bike's.
-- Choosing the list's time, following the cursors, and decoding each item into the records.
+- Choosing the list's time, following the cursors, and decoding each item into the records, with its
+  `replaces`.
 - Printing each finding once and in walking order, with its stays rounded outward and its seal's
   number, and the counts in the last line.
 
