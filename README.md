@@ -121,69 +121,78 @@ null or left out, and not `""`. A page may be up to 16 MB. Items may come in any
 the same moment must be in the order they happened.
 
 ## What's proved, and what's tested
-**Proved,** of the step that gives each decoded scan its bike's newest sticker:
-- No scan is lost, and nothing but its sticker changes. With no `replaces`, nothing changes at all.
-- All the scans of a sticker, and of one that it replaces, end up with the same sticker.
-- No scan gets a sticker that isn't linked to its own by `replaces`, directly or through other
-  scanned stickers.
+The proofs are about what the records show. That no commuter is called overdue also depends on
+noticing stuck sensors and wide bikes, which is only tested. REVIEWS.md has cases that are missed.
 
-**Proved,** from the records after that step to the findings that the list is printed from:
-- **No bike is listed twice.** No sticker is in two bikes' rows, and no space is. A layout that
-  names a space twice is refused.
+**Proved, of reading the servers:**
+- The list is printed only after the changes and the scans have each given a page with no `next`, and
+  no request for a page has failed for good.
+- A layout that names a space twice is refused.
+
+**Proved, of new stickers:**
+- Applying `replaces` loses no scan, and changes nothing but stickers. With no `replaces`, it changes
+  nothing at all.
+- A sticker and the one that it replaces are one bike, in all of their scans.
+- Two stickers are one bike only if `replaces` links them, directly or through other scanned stickers.
+
+**Proved, of the list against the records:**
+- **No sticker is in two bikes' rows, and no space is.**
+- **A row says OVERDUE exactly when its shortest stay exceeds the limit.**
 - **The shortest stay is borne out by the records.** The bike has a scan that's at least that old,
   counting back from where the sensor records stop. Since that scan:
-  - it was scanned only in its row's spaces, which are at most three neighbors in a rack. A `seal`
+  - It was scanned only in its row's spaces, which are at most three neighbors in a rack. A `seal`
     row may name fewer of them.
-  - no other bike was scanned in a space after it was, or at all in the space of its last scan
-  - no later scan found its seal broken, or another number in place of one that was shown since
-  - that last space's sensor was never empty or out for longer than a flicker, either at one go or
-    in flickers that add up with no longer occupied reading between them. The one exception is the
-    time between two of the bike's scans that show the same seal, with no break after the first.
-- **A space where one bike may have stood too long is on the list.** That's so if there's a period
-  within the history that ends now and is longer than the limit, in which:
-  - the space read occupied or had a scan at some time
-  - there was no part of an empty period that was longer than a flicker
-  - any bike that was scanned there was the only one, and was scanned nowhere else. The row then
-    has that bike's sticker, and a longest stay that covers the period.
-  - no seal that a scan showed was found broken or replaced, at that scan or a later one.
+  - No other bike was scanned in its latest space, or after it in any of its other spaces.
+  - No later scan found its seal broken, and no seal that it showed was swapped for another.
+  - The sensor in its latest space was never empty or out for longer than a flicker. Flickers add up,
+    unless there's a longer occupied reading between them. The one exception is the time between two
+    scans that show the same seal, if that hasn't been broken since.
+- **A space where one bike may have stood too long is on the list.** That's so if, for longer than the
+  limit and up to the list's time, the records show that:
+  - The space read occupied at some time, or had a scan.
+  - It never read empty for longer than a flicker.
+  - Any bike that was scanned there was the only one, and was scanned nowhere else. The row then has
+    that bike's sticker, and a longest stay that covers all of that time.
+  - No scan there showed a seal that was then found broken or swapped, or had both a seal and a break.
 
-  That leaves out a wide bike that's scanned in two spaces. It's only tested that it keeps its row,
-  if its latest scan was in its own.
+  That leaves out a wide bike that's scanned in two spaces, which can lose its row if its latest scan
+  wasn't in its own.
 
-**Proved,** of the evidence that was gathered for one scanned bike:
-- Its row says OVERDUE exactly when its shortest stay exceeds the limit. Of the others that may be
-  over the limit, it says CHECK exactly when the seal has been worn for longer than that.
-- The wearing is counted from a scan that showed that seal, and there has been no break, real empty
-  period, sighting elsewhere or other bike in its space since.
-- The shortest stay doesn't reach back past a real empty period, whatever the seal says, or past a
-  scan with another number than the seal that was worn.
-- Nor does it reach back past a stuck sensor or a wide neighbor that was found. A seal can move a
-  wide neighbor's doubt only from within the sealed period, and not to before it. It never moves a
-  stuck sensor's.
-- If there's a scan with no such doubt since, no sighting elsewhere, no other bike in its space, no
-  flickers that add up to more than one, and no broken seal or number unlike an earlier one, the bike
-  gets the whole count from that scan to its sensor's last occupied reading.
-- The longest stay reaches back no further than the last real empty period, sighting elsewhere, scan
-  of another bike in its space, or scan of a seal that was later found broken or replaced. It begins
-  at one of those, or at a scan that has both a seal and a break. With none, it's open-ended. A scan
-  in a space that the bike was found to be covering at the time isn't a sighting elsewhere.
-
-**Proved,** of the calls: the list is printed only after each feed has given a page with no `next`,
-and no request for a page has failed for good.
+**Proved, of one scanned bike's stays.** These rules take as given which empty periods are real, which
+spaces the bike covered, and what doubts there are, such as a stuck sensor or a wide neighbor. Finding
+those and passing them on is only tested. A bike *was away* when its space was really empty, another
+bike was scanned there, or it was scanned in a space that it wasn't covering.
+- The shortest stay doesn't reach back past a time when the bike was away, whatever its seal says, or
+  past a scan with another number than the seal that it wore.
+- Nor does it reach back past a doubt. A seal can set aside a wide neighbor's doubt only for the time
+  between its scans, and never a stuck sensor's.
+- A bike gets the whole count from a scan to its sensor's last occupied reading, if since that scan:
+  - There was no doubt, no other bike in its space, and no scan of it outside the spaces that it
+    covers now.
+  - The sensor was never empty or out for longer than a flicker, at one go or added up.
+  - No scan found a seal broken, or with a number unlike an earlier one.
+- The longest stay begins when the bike was last away, or at the last scan of a seal that was then
+  found broken or swapped, whichever is later. A later scan with both a seal and a break may begin it
+  too. With none of these, it's open-ended.
+- A row says CHECK exactly when the bike isn't OVERDUE, may be over the limit, and is counted as
+  having worn a seal for longer than the limit. That count starts at a scan that showed the seal, and
+  since then there has been no break, and the bike hasn't been away.
 
 **Only tested:**
-- Finding wide bikes, stuck sensors and false empty periods, and listing suspect sensors. So it's
-  only tested that a commuter beside a wide bike is spared, that a wide bike's other space isn't
-  listed as a `?`, that no bike is OVERDUE on a sensor that only flickered through two changes of
-  bike, and that no needless doubt keeps a bike from being OVERDUE.
-- That a bike within the limit stays off the list, unless it's one to seal, and choosing those.
-- That a seal is counted from its first scan and lifts all the doubts that it should, that it's
-  applied rightly to a wide bike's other spaces, and that its break shows a stuck sensor.
+- That a commuter is spared on a stuck sensor or beside a wide bike. That includes a sensor that only
+  flickered while the sticker in its space changed twice.
+- That no needless doubt keeps a bike from being OVERDUE.
+- That a wide bike's other space isn't listed again as a `?`, and that it keeps its row if its latest
+  scan was in its own.
+- Listing suspect sensors, and the bikes to seal, and no other bike that's within the limit.
+- That a bike's seal is noticed at all and counted from its first scan, that it lifts all the doubts
+  that it should, that it's applied rightly to a wide bike's other spaces, and that its break shows a
+  stuck sensor.
 - That the sticker which a row shows is the newest of the bike's.
-- Choosing the list's time, following the cursors, and decoding each item into the records, with its
-  `replaces`.
-- Printing each finding once and in walking order, with its stays rounded outward and its seal's
-  number, and the counts in the last line.
+- Applying the options, choosing the list's time, following the cursors, and decoding each item into
+  the records, with its `replaces`.
+- Printing each row once and in walking order, with its stays rounded outward and its seal's number,
+  and the counts in the last line.
 
 The tests include simulated racks in which each bike's true stay is known, and has to lie between
 the two bounds. They have flickers, outages, stuck sensors, sensors that miss a bike, marked and
