@@ -81,3 +81,74 @@ A technician can be sent to a sound sensor:
   listed as stuck.
 - Eleven dips of 5 seconds, 5 seconds apart, are listed as `flickered 21 times`, since the readings
   between them count too.
+
+## 2027-01-09, of 80078e0
+A second review of the same code, where the one above didn't look. I ran the built program against
+fake servers, and found four more bugs. The first three get a commuter tagged.
+
+I tried how evidence fares as days pass and spaces join or part, scans at the clocks' edges, and
+long histories. These went as they should:
+- Old numbers that are learned late or out of order, and stickers that are put back.
+- Lags against the real clock, and a sensor server whose clock is ahead.
+- Base URLs with a path or a query, each token going with its own server's calls, gzip, a byte order
+  mark, 204 and 429, a missing or doubled field, and unusual forms of RFC 3339.
+- A rack of 100 wide wrecks, with three rounds a day for three years, took 17 s.
+
+The days, the racks and the options are as in the review above, and A1 reads occupied from day 1 in
+each case that doesn't say otherwise.
+
+### Bugs
+**1. A stuck sensor is trusted again, and its commuter is OVERDUE, once the next space joins the row.**
+- Input: A2 reads occupied from day 3.9 to day 4.1, and again from day 59. `c` is scanned in A1 on
+  day 2, in A2 on day 4, and in A1 on days 6 and 59.5. Only the last scan is marked wide.
+- Right: `A1+A2 doubtful c 0d 0h to 56d 0h the sensor may be stuck`, and
+  `A1 sensor stayed occupied when a bike came or left`. A1 didn't even flicker while `c` went to A2
+  and came back, and hasn't read empty since, so rule 3 in NOTES.md forbids OVERDUE. The program
+  prints just those rows if day 4's visit is to B1. It also finds A1 stuck without the mark.
+- Got: `A1+A2 OVERDUE c 54d 0h to 56d 0h`, and no sensor row. Both its stays take day 4 for a move.
+- It needs no mark. Let A1 be offline for the first five minutes of day 20, let A2 come on for good
+  a minute into that, and scan `c` on day 21 too. That gives `A1+A2 OVERDUE c 39d 0h to 56d 0h`.
+
+**2. A commuter is OVERDUE beside a marked wide bike that was scanned in the commuter's space.**
+- Input: A2 also reads occupied from day 1. `w` is scanned in A1 on day 4, marked wide. A1 reads empty
+  for 20 seconds on day 5. `c` is scanned in A1 on days 6 and 59, with no mark.
+- Right: `c` is doubtful, by rule 3. `w` covered both spaces, was never seen elsewhere, and A2 never
+  so much as flickered, so it may still stand there and hold A1 on. If its scan names A2, the row is
+  `A1 doubtful c 0d 0h to 59d 0h a wide neighbor may have held the sensor on`. README.md's limit is
+  only for a wide bike that's never scanned, or that came later.
+- Got: `A1+A2 OVERDUE c 54d 0h to 56d 0h` and no other row, so the commuter is tagged in the wreck's
+  place. An hour's outage in place of the flicker does the same.
+
+**3. A stuck sensor that nobody mends is trusted again when the scan that exposed it leaves the history.**
+- Input: `x` is scanned in A1 on day 2, and `c` there every day from day 3. `--at` is day 87.
+- Right: `c` is doubtful and A1 is listed as stuck, as on day 86, or with `--history 90`. NOTES.md
+  says that such a sensor "proves nothing until it has read really empty", and README.md says so too.
+  Neither makes an exception for the history. If one was meant, the fault is in those sentences.
+- Got: `A1 OVERDUE c 84d 0h to 86d 0h`, and no sensor row, though the program can see that this
+  reading began before its scans do. With `--limit 7` it happens on day 24.
+
+**4. A scan exactly a flicker from the end of an empty period makes all of that period false.**
+- Input: A1 reads empty from day 2 on. `c` is scanned there exactly two minutes into day 2.
+- Right: no rows, as with a scan one second earlier. NOTES.md asks for a scan "more than a flicker
+  from both its ends".
+- Got: `A1 doubtful c 0d 0h to 59d 0h could have left while the sensor was out`, and
+  `A1 sensor read empty under a bike at 2027-01-03 00:02 UTC`. A scan before an arrival does the same.
+  With `--flicker 0s`, so does one at the very second that the sensor comes on.
+
+### For the owner to decide
+- **A wide wreck that's nudged clear of its second space isn't OVERDUE, and its sound sensor is listed
+  as stuck.** A2 reads occupied from day 1 to day 5. `w` is scanned in A1 and ten seconds later in A2
+  on day 2, marked wide, and in A1 daily after that. It's `doubtful w 0d 0h to 59d 0h`, and stays
+  doubtful until day 87. Without the scan in A2 it's OVERDUE. An earlier ticket kept the sensor rows
+  as they were, but README.md's limits don't name this.
+- **Marks and seals leave the history too.** A commuter beside a wreck that came later, and was marked
+  wide only on day 4, turns OVERDUE on day 89, though both are scanned daily. A seal that was last
+  recorded more than 84 days ago no longer makes a wreck CHECK.
+- A commuter on a stuck sensor is OVERDUE though every scan marks the bike wide, and the only sensor
+  that it could reach goes off every evening.
+- A commuter leaves, is scanned 90 seconds later by the clocks, and a wreck comes 90 seconds after
+  that. The sensor saw the three empty minutes, yet it's listed as stuck, and the wreck stays doubtful.
+- One stray scan in an empty space on day 2 still gives a doubtful row and a sensor row on day 60, if
+  there's no later scan there. A bike that has just parked there is listed under the stray sticker.
+- A scan with `sticker` and `replaces` the wrong way round leaves the old sticker in the OVERDUE row,
+  though 49 later rounds scan the new one. The attendant won't find that sticker on the bike.
