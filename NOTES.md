@@ -1,17 +1,11 @@
 # Notes
 
 ## Open questions about the spec
-The rules for new stickers leave these open. Each is decided by taking a number to name one bike
-for good.
-- Do the old sticker's scans in other spaces count as the bike's? They're taken to. Otherwise a new
-  sticker would hide a sighting elsewhere, or put one bike in two rows, against rules 2 and 5.
-- Whose is a scan of the old sticker after it was replaced? It's taken to be the same bike's, and the
-  row still shows the new one. So a `replaces` that names another bike's sticker by mistake makes one
-  bike of the two.
-- If a sticker is put back and then replaced by the same one as before, is that only saying it again?
-  It's taken as a new replacement, so that the row shows what's on the bike.
+None.
 
 ## Rules that must always hold
+A scan counts only while it's within the history, in these rules and in all the others.
+
 1. A bike is listed as overdue only when its shortest possible stay exceeds the limit.
 2. A sighting elsewhere, a real empty period or a seal's break restarts the count. No bike is OVERDUE
    or CHECK on time from before one, whatever its seal says.
@@ -53,8 +47,11 @@ for good.
   earlier or later and in any space. In these rules, going from one to the other is no change of
   sticker or of bike. It says nothing if it names the scan's own sticker, or one that no scan within
   the history has, so two bikes that both name such a sticker stay two.
+- A number names one bike for good. So a scan of the old sticker after it was replaced is the same
+  bike's, and a `replaces` that names another bike's sticker by mistake makes one bike of the two.
 - A row shows the bike's newest sticker alone. If two replace the same one, that's the one that first
   said so later. A sticker that was replaced is the newest again only if it replaces the newest.
+  If it's then replaced by the same one as before, that's a new replacement.
 - An empty period isn't real if a bike was scanned there more than a flicker from both its ends. It
   counts as an outage, and so do the others back to the sensor's last occupied reading that was
   longer than a flicker, and on to its next.
@@ -84,7 +81,7 @@ for good.
 - A sensor is suspect if it's offline or has never reported, read empty at the last scan in its
   space, stayed on while a scanned bike came or left, or flickered 20 times in the last day. Only
   the first of these that applies is listed. One that stayed on proves nothing until it has read
-  really empty.
+  really empty, or the scans that exposed it have left the history.
 - A sensor also counts as having stayed on once the sticker has changed twice, from one scan in its
   space to the next, since the space last read really empty. A change back to an earlier sticker
   counts. A change doesn't if an outage, or flickers that add up to more than one, fell between its

@@ -38,9 +38,9 @@ keeps its count, its wide mark and its seal, and its row shows the new sticker a
 If you can't read the old number, leave it out, and don't guess. The list then takes it for a change
 of bike, so the count restarts, and the bike may drop off the list for a while. If the old sticker
 was scanned there and the sensor has stayed on since, that's also listed as stuck, and the bike
-can't be OVERDUE until it has read empty. So seal the bike, or record the seal that it has, which
-makes it CHECK when the limit has passed again. If you learn the old number later, record it with
-any scan of the new sticker, and the count comes back.
+can't be OVERDUE until it has read empty, or that scan has left the history. So seal the bike, or
+record the seal that it has, which makes it CHECK when the limit has passed again. If you learn the
+old number later, record it with any scan of the new sticker, and the count comes back.
 
 NOTES.md has the finer rules.
 
@@ -60,8 +60,14 @@ NOTES.md has the finer rules.
   scan, if that space then reads empty or another bike is scanned there. So scan it in its own. A
   seal doesn't lift this.
 - **A seal that snaps by accident restarts a wreck's count,** since it looks just like a trip. If the
-  sensor stayed on, it's also listed as stuck, and proves nothing until it has read empty. So put a
-  new seal on, which makes the wreck CHECK when the limit has passed again.
+  sensor stayed on, it's also listed as stuck, and proves nothing until it has read empty, or the
+  seal's last scan has left the history. So put a new seal on, which makes the wreck CHECK when the
+  limit has passed again.
+- **A scan counts only while it's within the history,** which is 84 days by default. So a stuck
+  sensor that nobody mends is trusted again once the scan that exposed it is older than that. Its
+  row goes, and its commuter can be called overdue. Wide marks and seals lapse in the same way. So
+  have a listed sensor mended before then, and run with a longer `--history` until it is. Mark wide
+  bikes and record seals on every round.
 - **A wrong old number makes one bike of two,** if it's another scanned bike's. They then share one
   row at most, and either can lose its own count or be given the other's.
 

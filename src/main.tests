@@ -365,6 +365,17 @@ test "one change of bike in a flicker may be a quick swap, even after another in
   }
 }
 
+test "a stuck sensor is trusted again once the scan that exposed it has left the history" {
+  scanned = [scan_item("x", "A1", 2 * day), scan_item("c", "A1", 3 * day)]
+  with_rack([("A1", day, :occupied)], scanned, 0s, () => {
+    expect rows_of(printed_list("--at {day_60} --history 58")) == [
+      "A1 doubtful c 0d 0h to 58d 0h the sensor may be stuck",
+      "A1 sensor stayed occupied when a bike came or left",
+    ]
+    expect rows_of(printed_list("--at {day_60} --history 57")) == ["A1 OVERDUE c 57d 0h to 59d 0h"]
+  })
+}
+
 // The program takes a few milliseconds to start, so it reads the clock just short of day 60.
 fn list_without_at(arguments: Str = "") -> Text {
   scenarios.move_clock(day_60 - 100ms - Clock.now())
