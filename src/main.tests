@@ -247,7 +247,7 @@ test "--history says how far back to read" {
   })
 }
 
-// ## Whole lists for one rack on day 60, which is 2027-03-02
+// ## Whole lists on day 60, which is 2027-03-02
 
 const day_60 = at(60 * day)
 
@@ -256,16 +256,16 @@ fn scan_item(sticker: Str, name: Str, offset: Duration, wide: Str? = none) -> Te
   "\{\"sticker\": \"{sticker}\", \"space\": \"{name}\", \"at\": \"{at(offset)}\"{mark}}"
 }
 
-// Serves A1 to A4, which read empty from day -40 until `readings` say otherwise. The sensor records
-// stop `lag` before day 60.
+// Serves a rack of A1 to A4, and B1 in another. They read empty from day -40 until `readings` say
+// otherwise. The sensor records stop `lag` before day 60.
 fn with_rack(readings: [(Str, Duration, State)], scanned: [Text], lag: Duration, scene: fn()) {
-  all_empty = ["A1", "A2", "A3", "A4"].map(name => (name, -40 * day, State.empty))
+  all_empty = ["A1", "A2", "A3", "A4", "B1"].map(name => (name, -40 * day, State.empty))
   reported = (all_empty + readings).map(((name, offset, state)) => {
     "\{\"space\": \"{name}\", \"at\": \"{at(offset)}\", \"state\": \"{state.name}\"}"
   })
 
   with_servers(() => {
-    body = garage("{day_60 - lag}", `[{"name": "A", "racks": [["A1", "A2", "A3", "A4"]]}]`)
+    body = garage("{day_60 - lag}", `[{"name": "A", "racks": [["A1", "A2", "A3", "A4"], ["B1"]]}]`)
     set_peer_behavior("sensors", Behavior { path: "/garage", body })
     set_peer_behavior("sensors", Behavior { path: "/changes", body: one_page(reported) })
     set_peer_behavior("scans", Behavior { path: "/scans", body: one_page(scanned) })
@@ -815,4 +815,57 @@ test "a sticker that was only scanned before the history or after the list's tim
     "A1 doubtful y 0d 0h to 58d 0h the sensor may be stuck",
     "A1 sensor stayed occupied when a bike came or left",
   ])
+}
+
+// ## Trips that a sensor missed
+
+const a1_is_stuck = "A1 sensor stayed occupied when a bike came or left"
+
+// "c" stands in another space from day 3.9 to day 4.1.
+fn visit_to(name: Str) -> List<(Str, Duration, State)> {
+  [(name, day * 39 / 10, :occupied), (name, day * 41 / 10, :empty)]
+}
+
+fn there_and_back(name: Str) -> List<Text> {
+  [scan_item("c", "A1", 2 * day), scan_item("c", name, 4 * day), scan_item("c", "A1", 6 * day)]
+}
+
+test "a sensor that only flickered while a bike went elsewhere and came back is stuck" {
+  stuck: List<Text> = ["A1 doubtful c 0d 0h to 56d 0h the sensor may be stuck", a1_is_stuck]
+  trusted: List<Text> = ["A1 OVERDUE c 54d 0h to 56d 0h"]
+  (state, first, second, expected) = each(
+    (State.empty, 20s, 20s, stuck),
+    (State.offline, 5s, 5s, stuck),
+    (State.offline, 1h, 5s, trusted),
+  )
+  expect_rows(
+    with_one_break(state, 3 * day, first) + with_one_break(state, 5 * day, second) + visit_to("B1"),
+    there_and_back("B1") + [scan_item("c", "A1", 59 * day)],
+    expected,
+  )
+}
+
+const stuck_and_joined: List<Text> = [
+  "A1+A2 doubtful c 0d 0h to 56d 0h the sensor may be stuck",
+  a1_is_stuck,
+]
+
+test "a visit next door shows a stuck sensor, though a mark later joins that space to the row" {
+  // With no scan before the visit, the sensor still stayed on as the bike came.
+  first = each(0, 1)
+  expect_rows(
+    a1_from_day_1 + visit_to("A2") + [("A2", 59 * day, State.occupied)],
+    there_and_back("A2")[first..] + [scan_item("c", "A1", 59 * day + 12h, "true")],
+    stuck_and_joined,
+  )
+}
+
+test "a visit next door shows a stuck sensor, though an outage later joins that space to the row" {
+  expect_rows(
+    with_one_break(:offline, 20 * day, 5m)
+      + visit_to("A2")
+      + [("A2", 20 * day + 1m, State.occupied)],
+    there_and_back("A2") + [scan_item("c", "A1", 21 * day), scan_item("c", "A1", 59 * day + 12h)],
+    stuck_and_joined,
+  )
 }
