@@ -70,6 +70,54 @@ test "a sensor is distrusted exactly when bikes changed on it unnoticed, or twic
   }
 }
 
+// Each day's scan is of the first sticker. Before it, a round may find the second in the street,
+// with a flicker on each side, so that no one reading shows the trip.
+fn check_trips(days: [(Break, Sticker, Sticker?)]) {
+  var breaks = List<(Duration, Break)>(), scanned = List<Scan>()
+
+  // The bikes that were scanned here, and then away, since the readings last left a gap.
+  var seen_here = Set<Sticker>(), went_away = Set<Sticker>()
+  var swaps = 0, has_come_back = false
+  for today, (kind, sticker, away) in days {
+    breaks.extend([(day * today + 1h, kind), (day * today + 2h, :flicker)])
+    if kind is :long_burst | :outage | :real_empty {
+      seen_here = Set()
+      went_away = Set()
+    }
+
+    if kind == :real_empty {
+      swaps = 0
+      has_come_back = false
+    }
+
+    if away is some(other) {
+      scanned.push(scan_of(other.name, "street", day * today + 3h))
+      if seen_here.has(other) { went_away.add(other) }
+    }
+
+    breaks.push((day * today + 4h, :flicker))
+    scanned.push(scan_of(sticker.name, "A1", day * today + 12h))
+    if seen_here.size > 0 and days[today - 1].1 != sticker { swaps += 1 }
+    if went_away.has(sticker) { has_come_back = true }
+    seen_here.add(sticker)
+
+    findings = findings_for(breaks, scanned, day * (today + 1))
+    should_be_stuck = has_come_back or swaps >= 2
+    expect findings.has(:sensor("A1", :stuck)) == should_be_stuck
+    expect findings[0] is :bike(bike) and (bike.stay.shortest == 0s) == should_be_stuck
+  }
+}
+
+test "a flickering sensor is distrusted exactly when it missed any bike's trip, or two changes" (
+  days: List<(Break, Sticker, Sticker?)>,
+) {
+  check_trips(days)
+}
+
+test "that's so with any break during a trip, and any before the next bike comes" {
+  check_trips([(:unbroken, :a, none), (each(Break.all), :a, :a), (each(Break.all), :b, none)])
+}
+
 test "a broken seal shows a stuck sensor unless the readings leave a gap for the trip" {
   kind = each(Break.all)
   scanned = [sealed(scan_of("a", "A1", day), "S1"), broken(scan_of("a", "A1", 3 * day))]

@@ -66,6 +66,9 @@ type Sensor {
 
   last_seen: Text? = none,  // the bike that was last scanned on it, since it stuck or was last out
   swaps: Int = 0,           // how often the next scan there was of another bike
+
+  // The bikes that were scanned on it since then, and whether each was then seen well away from it.
+  went_away: Map<Text, Bool> = Map(),
 }
 
 type Garage {
@@ -247,6 +250,7 @@ fn Garage.read_sensors(edit self, now: Moment) {
       log.push(Change { at: now, state: :offline })
       @sensors[position].note_change()
       @sensors[position].last_seen = none
+      @sensors[position].went_away = Map()
       continue
     }
 
@@ -331,9 +335,16 @@ fn Sensor.note_scan(edit self, sticker: Str, distance: Int) {
     @seen_here.add(sticker)
     if @last_seen is some(previous) and previous != sticker { @swaps += 1 }
     @last_seen = sticker
+
+    // A sensor that works does more than flicker while a bike goes away and comes back.
+    if @went_away.get(sticker) == true { @is_exposed = true }
+    @went_away[sticker] = false
   }
 
-  if distance.abs() > 2 { @seen_away.add(sticker) }
+  if distance.abs() > 2 {
+    @seen_away.add(sticker)
+    if @went_away.has(sticker) { @went_away[sticker] = true }
+  }
 
   // Under one unbroken reading of a sensor that works, no bike comes or goes.
   if @seen_here.size > 1 or @seen_here.has_any(@seen_away) { @is_exposed = true }

@@ -151,3 +151,49 @@ test "no commuter is proved beside a bike that came while their sensor was out" 
   rack.scan("commuter", hidden, day * rng.between(12, 29))
   expect rack.rows_of("commuter", 0s).map(bike => bike.stay.shortest) == [0s]
 }
+
+// The commuter's sensor is stuck. A round finds the bike in a space that it wasn't covering, which
+// may be part of its row by the time of the list.
+test "no commuter is proved on a sensor that missed a visit to any other space" (seed: u64) {
+  var rng = random.new(seed), rack = Rack {}
+  visited = own + [-2, -1, 1, 2][rng.below(4)]
+  visit_at = day * rng.between(3, 10)
+  rack.read(own, day, :occupied)
+  rack.read(visited, visit_at - 1h, :occupied)
+  rack.scan("commuter", visited, visit_at)
+  rack.read(visited, visit_at + 1h, :empty)
+  rack.scan("commuter", own, visit_at + 12h)
+
+  // Unless the bike was scanned before it went, it may have come in a flicker.
+  if rng.below(3) > 0 {
+    rack.scan("commuter", own, 2 * day)
+    for hour in [-9, -3, 3, 9] {
+      if rng.below(2) == 0 { continue }
+      rack.read(own, visit_at + 1h * hour, if rng.below(2) == 0 { :empty } else { :offline })
+      rack.read(own, visit_at + 1h * hour + 1s * rng.between(1, 120), :occupied)
+    }
+  }
+
+  // The spaces as far as that one fill up, and may be joined by an outage, a mark or a double scan.
+  filled_at = day * rng.between(12, 25)
+  for position in min(own, visited)..=max(own, visited) {
+    rack.read(position, filled_at, :occupied)
+  }
+
+  match rng.below(4) {
+    0 => {
+      rack.read(own, filled_at - 1m, :offline)
+      rack.read(own, filled_at + 4m, :occupied)
+    }
+    1 => rack.scan("commuter", own, filled_at + 1h, is_wide: true)
+    2 => {
+      rack.scan("commuter", own + (visited - own).sign(), filled_at + 1h)
+      rack.scan("commuter", own, filled_at + 1h + 10s)
+    }
+    else => {}
+  }
+
+  rack.scan("commuter", own, 29 * day)
+  expect rack.rows_of("commuter", 0s).map(bike => (bike.stay.shortest, bike.stay.doubt))
+    == [(0s, :stuck_sensor)]
+}
