@@ -22,6 +22,8 @@ A scan counts only while it's within the history, in these rules and in all the 
 9. No bike is overdue on a sensor that has only flickered through two changes of bike.
 10. A new sticker doesn't save a bike that never left, if the scan names the old one.
 11. With no `replaces` in the records, each sticker is a bike of its own, and is shown as scanned.
+12. If a sensor only flickered while the scans show that a bike went elsewhere and came back, no bike
+    is OVERDUE on it until it has read really empty.
 
 ## Other rules
 - The two servers' APIs are as README.md gives them, and the limit is 28 days by default.
@@ -86,6 +88,11 @@ A scan counts only while it's within the history, in these rules and in all the 
   space to the next, since the space last read really empty. A change back to an earlier sticker
   counts. A change doesn't if an outage, or flickers that add up to more than one, fell between its
   two scans, or if either scan was made during an outage.
+- So it does once any bike was scanned in its space, then elsewhere, then there again, with the same
+  exceptions for the two scans in its space. Elsewhere is any space that the bike wasn't covering at
+  that scan, by the rule above, even one that later joins its row.
+- A scan in a space that later joins the row also shows that a bike came or left under an unbroken
+  reading, if that space has read really empty since and the bike wasn't covering it.
 - A wide bike's count starts after its last scan in another of its spaces, if that space's sensor is
   stuck, or the space has since had an outage, another wide neighbor or another bike's scan.
 - A malformed record, a blank name, seal or `replaces`, or a space that's twice in the layout stops

@@ -186,7 +186,8 @@ bike was scanned there, or it was scanned in a space that it wasn't covering.
 
 **Only tested:**
 - That a commuter is spared on a stuck sensor or beside a wide bike. That includes a sensor that only
-  flickered while the sticker in its space changed twice.
+  flickered while the sticker in its space changed twice, or while a bike went elsewhere and came
+  back.
 - That no needless doubt keeps a bike from being OVERDUE.
 - That a wide bike's other space isn't listed again as a `?`, and that it keeps its row if its latest
   scan was in its own.

@@ -2,7 +2,7 @@
 import ./scans { Scan, ScanIndex }
 import ./seals
 import ./space { Occupancy, Space }
-import ./stay { Rules }
+import ./stay { Cover, Rules }
 import ./timeline { Span, Window }
 import ./wide
 
@@ -23,7 +23,7 @@ pub type Fault =
 pub fn fault_of(
   rack: [Space],
   position: Int,
-  covers: [Text],
+  covers: [Cover],
   index: ScanIndex,
   window: Window,
   rules: Rules,
@@ -45,19 +45,20 @@ fn offline_since(spans: [Span], window: Window, rules: Rules) -> Moment? {
 }
 
 // Whether the scans show that a bike came or left without the sensor so much as flickering, or that
-// bikes keep changing or a seal was broken with no more than a flicker. Only a real empty period
-// shows that it works again.
+// bikes keep changing, one made a trip or a seal was broken with no more than flickers. Only a real
+// empty period shows that it works again.
 pub fn is_stuck(
   rack: [Space],
   position: Int,
-  covers: [Text],
+  covers: [Cover],
   index: ScanIndex,
   rules: Rules,
 ) -> Bool {
   place = rack[position]
   occupancy = place.current else return false
   if swaps_in(place, occupancy, rules) >= suspect_swaps { return true }
-  if missed_a_break(rack, position, occupancy, covers, index, rules) { return true }
+  if missed_a_trip(rack, position, occupancy, index, rules) { return true }
+  if missed_a_break(place, occupancy, index, rules) { return true }
 
   place.spans.any(span => {
     if span.state != :occupied or not occupancy.includes(span.start) { return false }
@@ -69,8 +70,14 @@ pub fn is_stuck(
     first = here.first() else return false
     parked_by = min(first.at, span.start + rules.flicker)
     sightings = scans.during(index.of_bike(first.sticker), parked_by, span.end)
-    here.any(scan => scan.sticker != first.sticker)
-      or sightings.any(scan => not covers.has(scan.space))
+    here.any(scan => scan.sticker != first.sticker) or sightings.any(scan => {
+      cover = covers.first_where(one => one.space == scan.space) else return true
+
+      // A space's joining the row doesn't excuse an earlier visit to it.
+      scan.space != place.name
+        and not cover.includes(scan)
+        and not wide.is_overhang(scan, rack, position, index, rules)
+    })
   })
 }
 
@@ -89,31 +96,52 @@ fn swaps_in(place: Space, occupancy: Occupancy, rules: Rules) -> Int {
   swaps
 }
 
-// Whether some bike's seal was broken between two scans here that the readings leave no gap
-// between. That bike may have gone since.
-fn missed_a_break(
+// Whether some bike was scanned here, then elsewhere and then here again, and the readings leave no
+// gap for that. The bike may have gone since.
+fn missed_a_trip(
   rack: [Space],
   position: Int,
   occupancy: Occupancy,
-  covers: [Text],
   index: ScanIndex,
   rules: Rules,
 ) -> Bool {
   place = rack[position]
+  here = place.scans_around(occupancy, rules)
+  (some(first), some(last)) = (here.first(), here.last()) else return false
+  Set.of(here.map(scan => scan.sticker[..])).any(sticker => {
+    sightings = scans.during(index.of_bike(sticker), first.at, last.at)
+    var previous: Int? = none
+    for next, later in sightings {
+      if later.space != place.name { continue }
+      if previous is some(earlier)
+          and sightings[earlier + 1..next].any(
+            scan => not wide.is_overhang(scan, rack, position, index, rules)
+          )
+          and stayed_on(place, occupancy, sightings[earlier], later, rules) {
+        return true
+      }
+
+      previous = next
+    }
+
+    false
+  })
+}
+
+// Whether some bike's seal was broken between two scans here that the readings leave no gap
+// between. That bike may have gone since.
+fn missed_a_break(place: Space, occupancy: Occupancy, index: ScanIndex, rules: Rules) -> Bool {
   sealed = place.scans_around(occupancy, rules).filter(scan => scan.seal is not none)
   Set.of(sealed.map(scan => scan.sticker)).any(sticker => {
     sightings = scans.during(index.of_bike(sticker), sealed[0].at, occupancy.end)
     seals.breaks(sightings.filter(scan => seals.is_check(scan))).any(one => {
       (some(intact), found) = (one.intact, one.found) else return false
 
-      // After a sighting elsewhere the bike wore no seal. Another bike's scan here needs no test,
-      // since that makes two changes of sticker.
+      // Whatever ended the wearing in between needs no test. A sighting elsewhere makes a trip, and
+      // another bike's scan here makes two changes of sticker.
       intact.space == place.name
         and found.space == place.name
         and stayed_on(place, occupancy, intact, found, rules)
-        and scans.during(sightings, intact.at, found.at).all(scan => {
-          covers.has(scan.space) or wide.is_overhang(scan, rack, position, index, rules)
-        })
     })
   })
 }

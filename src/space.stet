@@ -2,7 +2,7 @@
 part proofs/space
 
 import ./scans { Scan, ScanIndex }
-import ./stay { Rules }
+import ./stay { Cover, Rules }
 import ./timeline { Span }
 
 pub type Space {
@@ -146,6 +146,9 @@ pub fn Space.missed_scan(self, rules: Rules) -> Moment? {
   latest = @scans.last_items(1)
   if @reported.any(span => is_refuted(span, latest, rules)) { latest[0].at } else { none }
 }
+
+// Returns this space as one that a bike stands in now.
+pub fn Space.cover(self) -> Cover { Cover { space: @name, since: @current?.start } }
 
 pub fn Space.scans_in(self, occupancy: Occupancy) -> [Scan] {
   from self

@@ -106,10 +106,11 @@ fn survey_rack(names: [Text], records: Records, index: ScanIndex, rules: Rules) 
     prove records.has_neighbors(spaces)
     findings.append(bikes_to_list(rack, first, end, records, index, rules))
 
+    covers = run.map(place => place.cover())
     for position in first..end {
       invariant is_right_for_spaces(findings, names[..end], records, index, rules)
 
-      if faults.fault_of(rack, position, spaces, index, window, rules) is some(fault) {
+      if faults.fault_of(rack, position, covers, index, window, rules) is some(fault) {
         findings.push(:sensor(rack[position].name, fault))
       }
     }
@@ -214,7 +215,7 @@ fn scanned_bike(
   sticker = place.occupant else panic("the caller found an occupant here")
   run = rack[first..end]
   spaces = run.map(part => part.name)
-  covers = run.map(part => Cover { space: part.name, since: part.current?.start })
+  covers = run.map(part => part.cover())
 
   var evidence = Evidence {
     sticker,
@@ -233,7 +234,7 @@ fn scanned_bike(
 
     if last_replaced_scan(rack[other], sticker) is some(spot) { blind_spots.push(spot) }
 
-    spots = hidden_until(rack, other, sticker, spaces, index, rules, now)
+    spots = hidden_until(rack, other, sticker, covers, index, rules, now)
       .map(spot => spot.under(seal, now))
     if other == position {
       blind_spots.append(spots)
@@ -269,7 +270,7 @@ fn hidden_until(
   rack: [Space],
   position: Int,
   sticker: Str,
-  covers: [Text],
+  covers: [Cover],
   index: ScanIndex,
   rules: Rules,
   now: Moment,

@@ -646,8 +646,10 @@ test "a break doesn't blame the sensor if the bike no longer wore a seal" {
   found = broken(scan_of("x", "A1", 6 * day))
   expect listed(readings, [scan_of("x", "A1", 2 * day), found]) == "A1 x overdue"
 
+  // A sighting elsewhere ends the wearing too, but that trip shows the sensor to be stuck.
   first = sealed(scan_of("x", "A1", 2 * day), "S1")
-  expect listed(readings, [first, scan_of("x", "street", 4 * day), found]) == "A1 x overdue"
+  expect listed(readings, [first, scan_of("x", "street", 4 * day), found])
+    == "A1 x stuck_sensor, A1 stuck"
 }
 
 test "a wide bike's break blames a sensor only if both scans were in its space" {
