@@ -869,3 +869,40 @@ test "a visit next door shows a stuck sensor, though an outage later joins that 
     stuck_and_joined,
   )
 }
+
+// ## Wide bikes that may still be there
+
+const a1_and_a2_from_day_1 = a1_from_day_1 + [("A2", day, State.occupied)]
+
+fn w_then_c(mark: Str?) -> List<Text> {
+  [
+    scan_item("w", "A1", 4 * day, mark),
+    scan_item("c", "A1", 6 * day),
+    scan_item("c", "A1", 59 * day),
+  ]
+}
+
+test "a commuter isn't tagged where a wide bike was scanned, unless that space has read empty" {
+  doubted: List<Text> = [
+    "A1+A2 doubtful c 0d 0h to 56d 0h a wide neighbor may have held the sensor on",
+  ]
+  apart: List<Text> = [
+    "A1 OVERDUE c 54d 0h to 54d 23h",
+    "A2 doubtful ? 0d 0h to 59d 0h no scan says which bike this is",
+  ]
+  (state, length, expected) =
+    each((State.empty, 20s, doubted), (State.offline, 1h, doubted), (State.empty, 1h, apart))
+  expect_rows(
+    a1_and_a2_from_day_1 + with_one_break(state, 5 * day, length),
+    w_then_c(each(some("true"), none)),
+    expected,
+  )
+}
+
+test "the count in a wide bike's place starts once its other space has read empty" {
+  expect_rows(
+    a1_and_a2_from_day_1 + with_one_break(:empty, 5 * day, 20s) + [("A2", 20 * day, State.empty)],
+    w_then_c("true") + [scan_item("c", "A1", 21 * day)],
+    ["A1 OVERDUE c 39d 0h to 56d 0h"],
+  )
+}
