@@ -197,3 +197,48 @@ test "no commuter is proved on a sensor that missed a visit to any other space" 
   expect rack.rows_of("commuter", 0s).map(bike => (bike.stay.shortest, bike.stay.doubt))
     == [(0s, :stuck_sensor)]
 }
+
+// The wide bike is only ever scanned in `own`. A commuter then parks there, while the wide bike
+// stays in its other spaces and may still reach into that one.
+test "a count in a wide bike's space starts when that has gone, or the space was empty" (
+  seed: u64,
+) {
+  var rng = random.new(seed), rack = Rack {}
+  side = [-1, 1][rng.below(2)]
+  shape = rng.below(3)
+  others: List<Int> = match shape {
+    0 => [own + side]
+    1 => [own + side, own - side]
+    else => [own + side, own + 2 * side]
+  }
+
+  // Under a sensor that was already on, only a mark shows that the bike is wide.
+  came_together = rng.below(2) == 0
+  is_marked = rng.below(2) == 0
+  rack.read(own, day, :occupied)
+  for number, other in others {
+    rack.read(other, if came_together { day } else { 1h * (number + 1) }, :occupied)
+  }
+
+  // The clocks may put a scan just before the arrival, where only the sensors can show its width.
+  scanned_at = if came_together and rng.below(3) == 0 { day - 1m } else { day * rng.between(2, 4) }
+  rack.scan("wide", own, scanned_at, is_wide: is_marked)
+
+  (state, length) = [(State.empty, 2m), (State.offline, 1h), (State.empty, 121s)][rng.below(3)]
+  rack.read(own, 5 * day, state)
+  rack.read(own, 5 * day + length, :occupied)
+  for today in 6..30 { rack.scan("commuter", own, day * today + 12h) }
+
+  left_on = rng.between(6, 40)  // The list is made on day 30.
+  if rng.below(2) == 0 {
+    for other in others { rack.read(other, day * left_on, :empty) }
+  } else if left_on < 30 {
+    rack.scan("wide", 0, day * left_on)
+  }
+
+  was_emptied = length == 121s
+  first_day = if (came_together or is_marked) and not was_emptied { left_on } else { 6 }
+  came_after = if was_emptied { 5 * day + length } else { max(scanned_at, day) }
+  expect rack.rows_of("commuter", 0s).map(bike => (bike.stay.shortest, bike.stay.longest))
+    == [(max(0s, 30 * day - day * first_day - 12h), some(30 * day - came_after))]
+}
