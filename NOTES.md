@@ -80,6 +80,9 @@ A scan counts only while it's within the history, in these rules and in all the 
   scan in the records marked wide does the same to both its neighbors, and so does one that was
   scanned in a neighbor's space and its own within a flicker. A longer `--history` can separate two
   bikes older than the records.
+- A bike that was covering a neighboring space at its scan casts that doubt on a later bike in the
+  scanned space, as if its scan had named the other, unless the scanned space has read really empty
+  since. That cuts only the shortest stay.
 - A sensor is suspect if it's offline or has never reported, read empty at the last scan in its
   space, stayed on while a scanned bike came or left, or flickered 20 times in the last day. Only
   the first of these that applies is listed. One that stayed on proves nothing until it has read

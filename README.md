@@ -185,9 +185,9 @@ bike was scanned there, or it was scanned in a space that it wasn't covering.
   since then there has been no break, and the bike hasn't been away.
 
 **Only tested:**
-- That a commuter is spared on a stuck sensor or beside a wide bike. That includes a sensor that only
-  flickered while the sticker in its space changed twice, or while a bike went elsewhere and came
-  back.
+- That a commuter is spared on a stuck sensor, beside a wide bike or in a space where one was scanned.
+  That includes a sensor that only flickered while the sticker in its space changed twice, or while a
+  bike went elsewhere and came back.
 - That no needless doubt keeps a bike from being OVERDUE.
 - That a wide bike's other space isn't listed again as a `?`, and that it keeps its row if its latest
   scan was in its own.

@@ -148,14 +148,26 @@ pub fn is_overhang(
 // This is `may_share_a_bike` for the time of a scan, and for the bike that was scanned.
 fn were_one_bike(left: Space, right: Space, scan: Scan, index: ScanIndex, rules: Rules) -> Bool {
   left.occupancies_around(scan, rules).any(on_left => {
-    right.occupancies_around(scan, rules).any(on_right => {
-      not held_another(left, on_left, scan, index, rules)
-        and not held_another(right, on_right, scan, index, rules)
-        and (tripped_together(left, on_left, right, on_right)
-          or reached_into(scan.sticker, left, on_left, right, on_right, index, rules)
-          or reached_into(scan.sticker, right, on_right, left, on_left, index, rules))
-    })
+    right.occupancies_around(scan, rules)
+      .any(on_right => covered_both(scan, left, on_left, right, on_right, index, rules))
   })
+}
+
+// Whether the bike was in both of these occupancies at the time of its scan.
+fn covered_both(
+  scan: Scan,
+  left: Space,
+  on_left: Occupancy,
+  right: Space,
+  on_right: Occupancy,
+  index: ScanIndex,
+  rules: Rules,
+) -> Bool {
+  not held_another(left, on_left, scan, index, rules)
+    and not held_another(right, on_right, scan, index, rules)
+    and (tripped_together(left, on_left, right, on_right)
+      or reached_into(scan.sticker, left, on_left, right, on_right, index, rules)
+      or reached_into(scan.sticker, right, on_right, left, on_left, index, rules))
 }
 
 // Whether a space held a different bike at the time of a scan. If a bike is scanned in two spaces
@@ -219,6 +231,18 @@ pub fn blind_spots(
         if scan.sticker != sticker and is_together and began_together(place, here, far, there) {
           spots.push(held_on_by(scan, min(beside.end, there.end), reach, index))
         }
+      }
+    }
+  }
+
+  // A bike that was scanned in this very space may have stayed on in the one beside it.
+  for scan in place.scans_around(here, rules) {
+    if scan.sticker == sticker { continue }
+
+    for beside in neighbor.occupancies_around(scan, rules) {
+      if here.includes(beside.end)
+          and covered_both(scan, place, here, neighbor, beside, index, rules) {
+        spots.push(held_on_by(scan, beside.end, reach, index))
       }
     }
   }
