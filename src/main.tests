@@ -906,3 +906,21 @@ test "the count in a wide bike's place starts once its other space has read empt
     ["A1 OVERDUE c 39d 0h to 56d 0h"],
   )
 }
+
+test "a bike that's scanned in both its spaces within a flicker casts doubt on its other side" {
+  (apart, commuter) = each(
+    (20s, "A1 doubtful c 0d 0h to 59d 0h a wide neighbor may have held the sensor on"),
+    (121s, "A1 OVERDUE c 58d 0h to 59d 0h"),
+  )
+  expect_rows(
+    a1_from_day_1 + [("A2", 3 * day, State.occupied), ("A3", 3 * day, State.occupied)],
+    [
+      scan_item("c", "A1", 2 * day),
+      scan_item("w", "A3", 4 * day),
+      scan_item("w", "A2", 4 * day + apart),
+      scan_item("w", "A2", 59 * day),
+      scan_item("c", "A1", 59 * day),
+    ],
+    [commuter, "A2+A3 OVERDUE w 56d 0h to 57d 0h"],
+  )
+}
