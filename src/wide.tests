@@ -4,7 +4,8 @@ import ./helpers { at, day, scan_of, usual_rules }
 import ./survey { Aisle, Bike, Records }
 import ./timeline { Change, State, Window }
 
-const names: List<Text> = ["A0", "A1", "A2", "A3", "A4", "A5", "A6"]
+// The last two spaces are in a rack of their own.
+const names: List<Text> = ["A0", "A1", "A2", "A3", "A4", "A5", "A6", "B0", "B1"]
 const own = 3  // the wide bike's space
 
 // Every space is empty from day 0 until a reading says otherwise.
@@ -26,7 +27,7 @@ fn Rack.rows_of(self, sticker: Str, limit: Duration) -> List<Bike> {
 
   records = Records {
     window: Window { start: at(0s), recorded_until: at(30 * day), end: at(30 * day) },
-    aisles: [Aisle { name: "A", racks: [names] }],
+    aisles: [Aisle { name: "A", racks: [names[..7], names[7..]] }],
     changes,
     scans: @scanned,
   }
@@ -241,4 +242,60 @@ test "a count in a wide bike's space starts when that has gone, or the space was
   came_after = if was_emptied { 5 * day + length } else { max(scanned_at, day) }
   expect rack.rows_of("commuter", 0s).map(bike => (bike.stay.shortest, bike.stay.longest))
     == [(max(0s, 30 * day - day * first_day - 12h), some(30 * day - came_after))]
+}
+
+// Something on day 2 may show that the bike is wide, where it stays or somewhere else. Nothing else
+// does, since the commuter's sensor was on long before the bike came to stand beside it.
+test "a double scan in occupied neighbors casts the same doubt as a mark, and no other does" {
+  (commuter, first, second, are_neighbors) = each(
+    (own - 1, own, own + 1, true),
+    (own + 1, own, own - 1, true),
+    (own - 1, 5, 6, true),
+    (own + 1, 7, 8, true),
+    (own - 1, own, own + 2, false),
+    (own - 1, 5, 5, false),
+    (own - 1, 6, 7, false),
+  )
+  apart = each(-121s, -2m, 0s, 2m, 121s)
+
+  // The second sensor reads occupied from day 1, but for this.
+  (state, start, end, may_be_occupied) = each(
+    (State.occupied, -1h, 1h, true),
+    (State.empty, -1m, 1m, true),
+    (State.offline, -day, 1h, true),
+    (State.empty, -day, 1h, false),
+    (State.empty, -1h, 1h, false),
+  )
+
+  var rack = Rack {}
+  rack.read(commuter, 1h, :occupied)
+  rack.scan("commuter", commuter, 2h)
+  for position in [first, second] { rack.read(position, day, :occupied) }
+  rack.read(second, 2 * day + start, state)
+  rack.read(second, 2 * day + end, :occupied)
+  for position in [first, second] { rack.read(position, 3 * day, :empty) }
+  rack.read(own, 4 * day, :occupied)
+  rack.scan("wide", own, 5 * day)
+
+  var marked = copy rack
+  is_shown_wide = are_neighbors and -2m <= apart <= 2m and may_be_occupied
+  marked.scan("wide", first, 2 * day, is_wide: is_shown_wide)
+  rack.scan("wide", first, 2 * day)
+  rack.scan("wide", second, 2 * day + apart)
+  expect rack.rows_of("commuter", 0s) == marked.rows_of("commuter", 0s)
+  expect (rack.rows_of("commuter", 0s)[0].stay.shortest == 0s) == is_shown_wide
+}
+
+test "a double scan counts as the clocks allow, but not if the bike was just moved along" {
+  (left_first, came_to_second, is_shown_wide) =
+    each((day, 0s, true), (day, 130s, true), (5s, 10s, false))
+  var rack = Rack {}
+  rack.read(own - 1, 1h, :occupied)
+  rack.scan("commuter", own - 1, 2h)
+  rack.read(own + 1, day, :occupied)
+  rack.read(own + 1, 2 * day + left_first, :empty)
+  rack.read(own, 2 * day + came_to_second, :occupied)
+  rack.scan("wide", own + 1, 2 * day)
+  rack.scan("wide", own, 2 * day + 20s)
+  expect (rack.rows_of("commuter", 0s)[0].stay.shortest == 0s) == is_shown_wide
 }
