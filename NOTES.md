@@ -1,7 +1,8 @@
 # Notes
 
 ## Open questions about the spec
-None.
+- Is a space "occupied" at a double scan if its sensor was offline? It's taken to be, since that
+  spares the commuter. One that read really empty isn't, since that scan may have been a slip.
 
 ## Rules that must always hold
 A scan counts only while it's within the history, in these rules and in all the others.
@@ -76,10 +77,12 @@ A scan counts only while it's within the history, in these rules and in all the 
   scan there, that space is listed as a `?`.
 - If two or three neighboring sensors that tripped together hold different bikes, each is doubtful
   until the other has left or been seen elsewhere, and its count starts at the next scan. A scan one
-  space further along isn't elsewhere, since that may be the same bike's far end. A bike that any
-  scan in the records marked wide does the same to both its neighbors, and so does one that was
-  scanned in a neighbor's space and its own within a flicker. A longer `--history` can separate two
-  bikes older than the records.
+  space further along isn't elsewhere, since that may be the same bike's far end. A longer
+  `--history` can separate two bikes older than the records.
+- A bike casts that doubt on both its neighbors if any scan marked it wide, or if it was ever scanned
+  in two neighboring, occupied spaces within a flicker, in any rack. They were occupied if, at some
+  moment within a flicker of either scan, neither sensor read really empty. Even if they weren't, the
+  bike casts doubt on those two spaces.
 - A bike that was covering a neighboring space at its scan casts that doubt on a later bike in the
   scanned space, as if its scan had named the other, unless the scanned space has read really empty
   since. That cuts only the shortest stay.

@@ -48,14 +48,16 @@ NOTES.md has the finer rules.
 - **A trip that leaves no trace counts as staying.** If a sensor stays on for the whole of every
   trip and no scan gives that away, a commuter is called overdue. That can happen on a stuck sensor
   that only one commuter uses, or beside a wide bike that's never scanned, or that came later and
-  wasn't marked `wide` in the space next door. So scan every bike, and mark the wide ones. A seal
-  lifts this from when it's put on, since the next trip snaps it.
+  wasn't scanned in the space next door, or was never shown to be wide. So scan every bike, and mark
+  the wide ones, or scan them in both their spaces within a flicker. A seal lifts this from when it's
+  put on, since the next trip snaps it.
 - **A sensor that misses a bike restarts its count,** if no round finds the bike meanwhile. Those
   records are exactly a real empty period's. A seal doesn't lift this.
 - **A wreck beside a bike that may be wide stays doubtful** for as long as both stand there. That's
-  so for two neighbors that are both older than the records, and on the clear side of a marked wide
-  bike. A seal lifts this, and does the same for a wreck on a stuck sensor: once it has been worn for
-  longer than the limit, the row says CHECK.
+  so for two neighbors that are both older than the records, and on the clear side of a bike that was
+  marked wide or scanned in two spaces at once. It's also so where a wide bike was scanned before the
+  wreck came, until one of that bike's spaces has read empty. A seal lifts this, and does the same for
+  a wreck on a stuck sensor: once it has been worn for longer than the limit, the row says CHECK.
 - **A wide bike whose latest scan was in its second space can drop off the list** until its next
   scan, if that space then reads empty or another bike is scanned there. So scan it in its own. A
   seal doesn't lift this.

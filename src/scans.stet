@@ -16,7 +16,7 @@ pub data Scan {
 pub type ScanIndex {
   by_sticker: Map<Text, List<Scan>>,
   by_space: Map<Text, List<Scan>>,
-  marked_wide: Set<Text>,  // stickers
+  known_wide: Set<Text>,  // stickers
 }
 
 pub fn ScanIndex.new(scans: [Scan]) -> ScanIndex {
@@ -29,7 +29,7 @@ pub fn ScanIndex.new(scans: [Scan]) -> ScanIndex {
   index = ScanIndex {
     by_sticker: sorted.group_by(scan => scan.sticker),
     by_space: sorted.group_by(scan => scan.space),
-    marked_wide: Set.of(scans.filter(scan => scan.is_wide).map(scan => scan.sticker)),
+    known_wide: Set.of(scans.filter(scan => scan.is_wide).map(scan => scan.sticker)),
   }
 
   prove every sticker: Text {
@@ -59,8 +59,10 @@ pub fn ScanIndex.in_space(self, name: Str) -> [Scan] {
   @by_space.get(name) else []
 }
 
-// Whether any scan of the bike, anywhere, marked it as wide.
-pub fn ScanIndex.was_marked_wide(self, sticker: Str) -> Bool { @marked_wide.has(sticker) }
+// Whether any scan of the bike, anywhere, marked it as wide, or was added as showing that.
+pub fn ScanIndex.is_known_wide(self, sticker: Str) -> Bool { @known_wide.has(sticker) }
+
+pub fn ScanIndex.add_wide(edit self, stickers: Set<Text>) { @known_wide.add_all(stickers) }
 
 // Returns the scans from `start` to `end`, both included, of a list that's oldest first.
 pub fn during(scans: [Scan], start: Moment, end: Moment) -> [Scan] {

@@ -52,7 +52,9 @@ pub fn survey(records: Records, rules: Rules) -> List<AisleFindings> {
     if times_named(records.aisles, name) > 0 { is_covered(result, name, records, rules) }
   }
 
-  index = ScanIndex(records.scans)
+  var index = ScanIndex(records.scans)
+  index.add_wide(shown_wide(records, index, rules))
+
   var walk = List<AisleFindings>()
   for aisle_number, aisle in records.aisles {
     invariant is_right_for_aisles(walk, records.aisles[..aisle_number], records, index, rules)
@@ -70,16 +72,37 @@ pub fn survey(records: Records, rules: Rules) -> List<AisleFindings> {
   walk
 }
 
+// Returns the bikes that were scanned in two neighboring, occupied spaces within a flicker. Like a
+// mark, that counts wherever the bike stands later, so it has to be known before any rack is
+// walked.
+fn shown_wide(records: Records, index: ScanIndex, rules: Rules) -> Set<Text> {
+  var stickers = Set<Text>()
+  for names in records.aisles.flat_map(aisle => aisle.racks) {
+    for next in 1..names.size {
+      doubles = wide.double_scans(names[next - 1], names[next], index, rules)
+      if doubles.is_empty() { continue }
+
+      (left, right) = (records.spans_in(names[next - 1]), records.spans_in(names[next]))
+      for scan in doubles {
+        if wide.were_both_occupied(left, right, scan, rules) { stickers.add(scan.sticker) }
+      }
+    }
+  }
+
+  stickers
+}
+
+fn Records.spans_in(self, name: Str) -> List<Span> {
+  timeline.spans_of(@changes.get(name) else [], @window)
+}
+
 fn survey_rack(names: [Text], records: Records, index: ScanIndex, rules: Rules) -> List<Finding> {
   proved require index.is_index_of(records.scans)
   proved require records.has_rack(names) and records.is_well_formed()
   claim is_right_for_spaces(result, names, records, index, rules)
 
   window = records.window
-  rack = names.map(name => {
-    spans = timeline.spans_of(records.changes.get(name) else [], window)
-    Space(name, spans, index, rules)
-  })
+  rack = names.map(name => Space(name, records.spans_in(name), index, rules))
 
   prove rack.size == names.size
   prove every i in 0..rack.size {

@@ -3,6 +3,7 @@
 import ./scans { Scan, ScanIndex }
 import ./space { Occupancy, Space }
 import ./stay { BlindSpot, Rules }
+import ./timeline { Span }
 
 // How far apart two sensors may report one bike being pushed in.
 const same_arrival = 30s
@@ -64,14 +65,31 @@ fn reaches_into(place: Space, other: Space, index: ScanIndex, rules: Rules) -> B
 
 // A scan only explains a sensor that was already on when it was made.
 fn shows_reach(scan: Scan, other: Space, there: Occupancy, index: ScanIndex, rules: Rules) -> Bool {
-  there.includes(scan.at) and (scan.is_wide or was_also_in(scan, other, index, rules))
+  there.includes(scan.at) and (scan.is_wide or was_also_in(scan, other.name, index, rules))
 }
 
 // Whether the bike was scanned in the other space too, too soon to have been on a trip.
-fn was_also_in(scan: Scan, other: Space, index: ScanIndex, rules: Rules) -> Bool {
+fn was_also_in(scan: Scan, other: Str, index: ScanIndex, rules: Rules) -> Bool {
   around =
     scans.during(index.of_bike(scan.sticker), scan.at - rules.flicker, scan.at + rules.flicker)
-  around.any(again => again.space == other.name)
+  around.any(again => again.space == other)
+}
+
+// Returns the scans in either of two spaces whose bike was also scanned in the other.
+pub fn double_scans(left: Str, right: Str, index: ScanIndex, rules: Rules) -> List<Scan> {
+  index.in_space(left).filter(scan => was_also_in(scan, right, index, rules))
+    + index.in_space(right).filter(scan => was_also_in(scan, left, index, rules))
+}
+
+// Whether there's a moment at which a scan may have been made, by the clocks, and neither sensor
+// read really empty. A bike that was only moved along was never in both spaces at once.
+pub fn were_both_occupied(left: [Span], right: [Span], scan: Scan, rules: Rules) -> Bool {
+  (start, end) = (scan.at - rules.flicker, scan.at + rules.flicker + 1us)
+  timeline.between(left, start, end).any(on_left => {
+    not on_left.is_real_empty(rules.flicker)
+      and timeline.between(right, max(start, on_left.start), min(end, on_left.end))
+        .any(on_right => not on_right.is_real_empty(rules.flicker))
+  })
 }
 
 fn tripped_together(left: Space, on_left: Occupancy, right: Space, on_right: Occupancy) -> Bool {
@@ -175,7 +193,7 @@ fn covered_both(
 fn held_another(place: Space, here: Occupancy, scan: Scan, index: ScanIndex, rules: Rules) -> Bool {
   place.occupant_at(here, scan.at, index) is some(sticker)
     and sticker != scan.sticker
-    and not was_also_in(scan, place, index, rules)
+    and not was_also_in(scan, place.name, index, rules)
 }
 
 // Whether one of this bike's scans in `place` shows that it tripped the other sensor.
@@ -218,7 +236,7 @@ pub fn blind_spots(
     is_together = began_together(place, here, neighbor, beside)
     for scan in seen {
       // A bike is no narrower on the rounds when the attendant forgets the mark.
-      is_wide = index.was_marked_wide(scan.sticker) or was_also_in(scan, place, index, rules)
+      is_wide = index.is_known_wide(scan.sticker) or was_also_in(scan, place.name, index, rules)
       if scan.sticker != sticker and (is_together or is_wide) {
         spots.push(held_on_by(scan, beside.end, reach, index))
       }
