@@ -924,3 +924,16 @@ test "a bike that's scanned in both its spaces within a flicker casts doubt on i
     [commuter, "A2+A3 OVERDUE w 56d 0h to 57d 0h"],
   )
 }
+
+test "a wide wreck keeps its row when its latest scan is in a space that once read empty" {
+  (on, shortest) = each((58, "2d 0h"), (57, "3d 0h"))
+  expect_rows(
+    a1_and_a2_from_day_1 + [("A2", 50 * day, State.empty), ("A2", 50 * day + 5m, State.occupied)],
+    [
+      scan_item("w", "A1", 2 * day, "true"),
+      scan_item("w", "A1", on * day, "true"),
+      scan_item("w", "A2", 58 * day + 10s, "true"),
+    ],
+    ["A1+A2 doubtful w {shortest} to 59d 0h could have left while the sensor flickered"],
+  )
+}
