@@ -722,3 +722,16 @@ test "a scan in a space that a wide bike was covering doesn't end the wearing of
   ])
   expect findings[0] is :bike(bike) and bike.stay.verdict(usual_rules.limit) == :check
 }
+
+test "a wide bike's other space lends it a longest stay up to a break, but no seal" {
+  (last, longest) = each(
+    (sealed(wide_scan("w", "A2", 26 * day), "S1"), 29 * day),
+    (sealed(wide_scan("w", "A2", 26 * day), "S2"), 25 * day),
+  )
+  readings = a1_from_day_1 + [("A2", 20 * day, State.occupied)]
+  findings = findings_for(readings, [sealed(scan_of("w", "A1", 5 * day), "S1"), last])
+  expect findings.first() is some(:bike(bike))
+    and bike.stay.longest == longest
+    and bike.stay.shortest == 4 * day
+    and bike.stay.seal?.worn_for == 4 * day
+}

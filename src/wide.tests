@@ -299,3 +299,58 @@ test "a double scan counts as the clocks allow, but not if the bike was just mov
   rack.scan("wide", own, 2 * day + 20s)
   expect (rack.rows_of("commuter", 0s)[0].stay.shortest == 0s) == is_shown_wide
 }
+
+// The wreck came on day 1, and each round scans it in all of its spaces, in any order. Any of the
+// sensors may lose it for a while, so the best that the records allow is the one that last did so
+// longest ago.
+test "a wide wreck has its best space's longest stay, whichever scan came last" (seed: u64) {
+  var rng = random.new(seed), rack = Rack {}
+  var spaces: List<Int> = if rng.below(2) == 0 { [own, own + 1] } else { [own - 1, own, own + 1] }
+  var best = 0s
+  for position in spaces {
+    rack.read(position, day, :occupied)
+    var since = day
+    for today in 2..29 {
+      if rng.below(30) > 0 { continue }
+      state: State = if rng.below(3) == 0 { :offline } else { :empty }
+      rack.read(position, day * today, state)
+      rack.read(position, day * today + 5m, :occupied)
+      if state == :empty { since = day * today + 5m }
+    }
+
+    best = max(best, 30 * day - since)
+  }
+
+  is_marked = rng.below(2) == 0
+  for today in 2..30 {
+    if today < 29 and rng.below(3) > 0 { continue }
+    rng.shuffle(edit spaces)
+    for number, position in spaces {
+      rack.scan("wreck", position, day * today + 12h + 10s * number, is_wide: is_marked)
+    }
+  }
+
+  expect rack.rows_of("wreck", 0s).map(bike => (bike.spaces.size, bike.stay.longest))
+    == [(spaces.size, some(best))]
+
+  // A sighting out of its reach is a sign that it was away from all of them.
+  away_at = day * rng.between(2, 28) + 1h
+  rack.scan("wreck", 0, away_at)
+  expect rack.rows_of("wreck", 0s).map(bike => bike.stay.longest) == [min(best, 30 * day - away_at)]
+}
+
+test "a space lends a wide bike its longest stay only if that was the last bike scanned there" {
+  (scanned, days) = each(
+    ([("wreck", 2)][..], 29),
+    ([("other", 2), ("wreck", 3)][..], 28),
+    ([("wreck", 2), ("other", 3)][..], 5),
+    ([("other", 2)][..], 5),
+  )
+  var rack = Rack {}
+  rack.read(own, day, :occupied)
+  for (sticker, on) in scanned { rack.scan(sticker, own, day * on) }
+  rack.scan("other", 0, 4 * day)
+  rack.read(own + 1, 25 * day, :occupied)
+  rack.scan("wreck", own + 1, 26 * day, is_wide: true)
+  expect rack.rows_of("wreck", 0s).map(bike => bike.stay.longest) == [day * days]
+}
