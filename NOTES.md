@@ -3,6 +3,9 @@
 ## Open questions about the spec
 - Is a space "occupied" at a double scan if its sensor was offline? It's taken to be, since that
   spares the commuter. One that read really empty isn't, since that scan may have been a slip.
+- Does a wide wreck still cover both its spaces, for rule 13, if the space of its latest scan reads
+  really empty after that scan? It's taken not to until its next scan, since nothing shows what came
+  back there. So it can still drop off the list until then, as README.md's limits say.
 
 ## Rules that must always hold
 A scan counts only while it's within the history, in these rules and in all the others.
@@ -25,6 +28,8 @@ A scan counts only while it's within the history, in these rules and in all the 
 11. With no `replaces` in the records, each sticker is a bike of its own, and is shown as scanned.
 12. If a sensor only flickered while the scans show that a bike went elsewhere and came back, no bike
     is OVERDUE on it until it has read really empty.
+13. A wide wreck that's scanned in both its spaces keeps its row while it covers both, whichever scan
+    came last.
 
 ## Other rules
 - The two servers' APIs are as README.md gives them, and the limit is 28 days by default.
@@ -73,6 +78,8 @@ A scan counts only while it's within the history, in these rules and in all the 
   - A space held the bike that was last scanned in it by then, unless that one had been seen
     elsewhere, or this one was scanned there within a flicker.
   - Of four such spaces, the bike may have covered any three.
+- A bike's longest stay is the longest that any space in its row gives it, among those where it was
+  the last bike scanned. Its shortest stay and its seal go by the space of its latest scan.
 - If a wide bike is within the limit, but a sensor that it reaches has been on for longer with no
   scan there, that space is listed as a `?`.
 - If two or three neighboring sensors that tripped together hold different bikes, each is doubtful

@@ -59,8 +59,8 @@ NOTES.md has the finer rules.
   wreck came, until one of that bike's spaces has read empty. A seal lifts this, and does the same for
   a wreck on a stuck sensor: once it has been worn for longer than the limit, the row says CHECK.
 - **A wide bike whose latest scan was in its second space can drop off the list** until its next
-  scan, if that space then reads empty or another bike is scanned there. So scan it in its own. A
-  seal doesn't lift this.
+  scan, if that space reads empty afterward, or another bike is then scanned there. So scan it last in
+  its own. A seal doesn't lift this.
 - **A seal that snaps by accident restarts a wreck's count,** since it looks just like a trip. If the
   sensor stayed on, it's also listed as stuck, and proves nothing until it has read empty, or the
   seal's last scan has left the history. So put a new seal on, which makes the wreck CHECK when the
@@ -163,8 +163,7 @@ noticing stuck sensors and wide bikes, which is only tested. REVIEWS.md has case
     that bike's sticker, and a longest stay that covers all of that time.
   - No scan there showed a seal that was then found broken or swapped, or had both a seal and a break.
 
-  That leaves out a wide bike that's scanned in two spaces, which can lose its row if its latest scan
-  wasn't in its own.
+  That leaves out a wide bike that's scanned in two spaces, whose row is only tested.
 
 **Proved, of one scanned bike's stays.** These rules take as given which empty periods are real, which
 spaces the bike covered, and what doubts there are, such as a stuck sensor or a wide neighbor. Finding
@@ -179,9 +178,9 @@ bike was scanned there, or it was scanned in a space that it wasn't covering.
     covers now.
   - The sensor was never empty or out for longer than a flicker, at one go or added up.
   - No scan found a seal broken, or with a number unlike an earlier one.
-- The longest stay begins when the bike was last away, or at the last scan of a seal that was then
-  found broken or swapped, whichever is later. A later scan with both a seal and a break may begin it
-  too. With none of these, it's open-ended.
+- The longest stay that one space gives begins when the bike was last away, or at the last scan of a
+  seal that was then found broken or swapped, whichever is later. A later scan with both a seal and a
+  break may begin it too. With none of these, it's open-ended.
 - A row says CHECK exactly when the bike isn't OVERDUE, may be over the limit, and is counted as
   having worn a seal for longer than the limit. That count starts at a scan that showed the seal, and
   since then there has been no break, and the bike hasn't been away.
@@ -191,8 +190,8 @@ bike was scanned there, or it was scanned in a space that it wasn't covering.
   That includes a sensor that only flickered while the sticker in its space changed twice, or while a
   bike went elsewhere and came back.
 - That no needless doubt keeps a bike from being OVERDUE.
-- That a wide bike's other space isn't listed again as a `?`, and that it keeps its row if its latest
-  scan was in its own.
+- That a wide bike's other space isn't listed again as a `?`, and that it keeps its row, with the
+  longest stay that any of its spaces gives it, whichever was scanned last.
 - Listing suspect sensors, and the bikes to seal, and no other bike that's within the limit.
 - That a bike's seal is noticed at all and counted from its first scan, that it lifts all the doubts
   that it should, that it's applied rightly to a wide bike's other spaces, and that its break shows a
@@ -210,5 +209,5 @@ seals and a sensor server that lags. They leave out what no records could show: 
 trace, a bike that a sensor misses and no round finds, and a seal that snaps by accident. They also
 leave out scans of a wide bike in its other spaces, and clocks that differ. Smaller simulations have
 those, and check that the commuter beside a wide bike is spared, and that a wide wreck's longest
-stay is its true one. A plain model of the rules for seals is compared with one bike's stays, day by
+stay reaches back to its arrival. A plain model of the rules for seals is compared with one bike's stays, day by
 day. New stickers are tested on generated rounds in which it's known which bike each scan was of.

@@ -240,16 +240,7 @@ fn scanned_bike(
   spaces = run.map(part => part.name)
   covers = run.map(part => part.cover())
 
-  var evidence = Evidence {
-    sticker,
-    covers,
-    sightings: index.of_bike(sticker),
-    overhangs: wide.overhangs(rack, position, sticker, spaces, index, rules),
-    scans_here: place.scans,
-    spans: place.spans,
-    blind_spots: [],
-  }
-
+  var evidence = evidence_at(rack, position, sticker, covers, index, rules)
   seal = stay.worn_seal(evidence, rules)
   var blind_spots = List<BlindSpot>()
   for other in first..end {
@@ -275,7 +266,18 @@ fn scanned_bike(
   }
 
   evidence.blind_spots = blind_spots
-  bike = Bike { spaces, sticker, stay: stay.measure(evidence, rules, now) }
+  own = stay.measure(evidence, rules, now)
+
+  // A wide bike may have stood in another of its spaces all along, whichever was scanned last.
+  var longest = own.longest
+  for other in first..end {
+    if other != position and rack[other].scans.last()?.sticker == sticker {
+      there = evidence_at(rack, other, sticker, covers, index, rules)
+      longest = longer(longest, stay.measure(there, rules, now).longest)
+    }
+  }
+
+  bike = Bike { spaces, sticker, stay: Stay { ..own, longest } }
   proof evidence_bears_out(
     bike,
     evidence,
@@ -287,6 +289,29 @@ fn scanned_bike(
   )
   bike
 }
+
+// Returns what the space at `position` shows of a bike that stands in it, with no blind spots yet.
+fn evidence_at(
+  rack: [Space],
+  position: Int,
+  sticker: Str,
+  covers: [Cover],
+  index: ScanIndex,
+  rules: Rules,
+) -> Evidence {
+  Evidence {
+    sticker,
+    covers,
+    sightings: index.of_bike(sticker),
+    overhangs: wide.overhangs(rack, position, sticker, covers, index, rules),
+    scans_here: rack[position].scans,
+    spans: rack[position].spans,
+    blind_spots: [],
+  }
+}
+
+// A stay with no known start is longer than any other.
+fn longer(first: Duration?, second: Duration?) -> Duration? { max(try first, try second) }
 
 // Returns what could have held the sensor at `position` on while this bike was away.
 fn hidden_until(

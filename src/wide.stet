@@ -2,7 +2,7 @@
 // it can hide the trips of a commuter who parks next to it.
 import ./scans { Scan, ScanIndex }
 import ./space { Occupancy, Space }
-import ./stay { BlindSpot, Rules }
+import ./stay { BlindSpot, Cover, Rules }
 import ./timeline { Span }
 
 // How far apart two sensors may report one bike being pushed in.
@@ -126,7 +126,7 @@ pub fn overhangs(
   rack: [Space],
   position: Int,
   sticker: Str,
-  covers: [Text],
+  covers: [Cover],
   index: ScanIndex,
   rules: Rules,
 ) -> Set<Scan> {
@@ -134,7 +134,7 @@ pub fn overhangs(
   for scan in reverse index.of_bike(sticker) {
     if is_overhang(scan, rack, position, index, rules) {
       found.add(scan)
-    } else if not covers.has(scan.space) {
+    } else if not covers.any(cover => cover.space == scan.space) {
       break  // No stay reaches back past a sighting elsewhere, so the earlier scans don't matter.
     }
   }

@@ -77,7 +77,7 @@ test "no commuter's count reaches back past a trip that a wide bike hid" (seed: 
 
 // The wreck came on day 1. Until `upset_on`, rounds scan it in any of its spaces. From then on
 // anything may happen in the others, and it's scanned only in its own.
-test "a wide wreck's longest stay is its true one, wherever it was scanned" (seed: u64) {
+test "a wide wreck's longest stay reaches its arrival, wherever it was scanned" (seed: u64) {
   var rng = random.new(seed), rack = Rack {}
   side = [-1, 1][rng.below(2)]
   shape = rng.below(3)
@@ -116,7 +116,21 @@ test "a wide wreck's longest stay is its true one, wherever it was scanned" (see
   }
 
   rack.scan("wreck", own, 29 * day + 1h + skew)
-  expect rack.rows_of("wreck", usual_rules.limit).map(bike => bike.stay.longest) == [29 * day]
+  rows = rack.rows_of("wreck", usual_rules.limit)
+
+  // It may also have been what tripped another sensor in its row a few hours sooner, if it was the
+  // last bike scanned there and that never read empty.
+  var came = day
+  for number, other in others {
+    if not came_together
+        and rows.any(bike => bike.spaces.has(names[other]))
+        and rack.scanned.last_where(scan => scan.space == names[other])?.sticker == "wreck"
+        and not rack.readings.any(((position, _, state)) => position == other and state == :empty) {
+      came = min(came, 1h * (number + 1))
+    }
+  }
+
+  expect rows.map(bike => bike.stay.longest) == [30 * day - came]
 
   // A sighting in any space that it can't reach is still a sign that it was away.
   away_at = day * rng.between(2, 28) + 5m
