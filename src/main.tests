@@ -498,9 +498,11 @@ test "a wide neighbor may have come while the sensor read empty under a bike" {
 
 // ## Seals
 
+fn with_fields(item: Str, fields: Str) -> Text { "{item.trim_suffix("}")}, {fields}}" }
+
 // A scan on the given day, with any other fields written out.
 fn scan_with(sticker: Str, name: Str, on: Int, fields: Str) -> Text {
-  "{scan_item(sticker, name, on * day).trim_suffix("}")}, {fields}}"
+  with_fields(scan_item(sticker, name, on * day), fields)
 }
 
 fn sealed_item(sticker: Str, name: Str, on: Int, number: Str) -> Text {
@@ -935,5 +937,22 @@ test "a wide wreck keeps its row when its latest scan is in a space that once re
       scan_item("w", "A2", 58 * day + 10s, "true"),
     ],
     ["A1+A2 doubtful w {shortest} to 59d 0h could have left while the sensor flickered"],
+  )
+}
+
+// ## Scans that are sent twice
+
+test "a scan that renews a seal is no second break when it comes again within a flicker" {
+  once: List<Text> = ["A1 OVERDUE x 50d 0h to 54d 12h tag it if seal S2 is intact"]
+  twice: List<Text> = ["A1 CHECK x 0d 0h to 50d 0h tag it if seal S2 is intact", a1_is_stuck]
+  (later, expected) = each((0s, once), (20s, once), (120s, once), (121s, twice))
+  renewals = [0s, later].map(delay => {
+    with_fields(scan_item("x", "A1", 10 * day + delay), `"seal_broken": true, "seal": "S2"`)
+  })
+
+  expect_rows(
+    with_one_break(:empty, 5 * day, 12h),
+    renewals + [sealed_item("x", "A1", 2, "S1")],
+    expected,
   )
 }
