@@ -956,3 +956,40 @@ test "a scan that renews a seal is no second break when it comes again within a 
     expected,
   )
 }
+
+type Sticker = x | y
+type Spot = a1 | a2 | street
+type Number = s1 | s2
+
+// A scan with any of the API's fields. Its round is on one of a few days, so that some coincide.
+data Sent {
+  sticker: Sticker,
+  space: Spot,
+  round: Round,
+  is_wide: Bool,
+  seal: Number?,
+  is_seal_broken: Bool,
+  replaces: Sticker?,
+}
+
+type Round = Int where 1 <= it <= 5
+
+fn Sent.item(self) -> Text {
+  var fields = "\"seal_broken\": {@is_seal_broken}"
+  if @seal is some(number) { fields.add(", \"seal\": \"{number.name}\"") }
+  if @replaces is some(other) { fields.add(", \"replaces\": \"{other.name}\"") }
+  with_fields(
+    scan_item(@sticker.name, @space.name.upper_ascii(), 10 * day * @round, "{@is_wide}"),
+    fields,
+  )
+}
+
+test "whichever scans are sent twice in a row, the list is the same" (sent: List<(Sent, Bool)>) {
+  once = sent.map(((scan, _)) => scan.item())
+  twice = sent.flat_map(((scan, is_repeated)) => List.filled(1 + Int(is_repeated), scan.item()))
+  with_rack(a1_and_a2_from_day_1 + with_one_break(:offline, 25 * day, 1h), once, 0s, () => {
+    expected = printed_list("--at {day_60} --limit 5 --history 84")
+    set_peer_behavior("scans", Behavior { path: "/scans", body: one_page(twice) })
+    expect printed_list("--at {day_60} --limit 5 --history 84") == expected
+  })
+}
