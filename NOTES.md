@@ -30,6 +30,7 @@ A scan counts only while it's within the history, in these rules and in all the 
     is OVERDUE on it until it has read really empty.
 13. A wide wreck that's scanned in both its spaces keeps its row while it covers both, whichever scan
     came last.
+14. A scan that's sent twice in a row gives the same list as one that's sent once.
 
 ## Other rules
 - The two servers' APIs are as README.md gives them, and the limit is 28 days by default.
@@ -130,6 +131,9 @@ A scan counts only while it's within the history, in these rules and in all the 
   than the last scan that showed it intact. A break has no reason of its own in a doubtful row.
 - If those two scans were in one space, with no outage or flickers that add up between them, that
   sensor counts as having stayed on, even once the bike has gone.
+- A scan with both a seal and `seal_broken` is no second break if it repeats one of the same bike's
+  from at most a flicker before, with the same space, the same number and `seal_broken`. It only
+  shows the new seal intact. The earlier one may itself be such a repeat.
 - A seal that's scanned up to a flicker before the sensor came on can be found broken later, but only
   a scan from after the sensor came on starts the wearing.
 - A bike that isn't OVERDUE, but has worn its seal for longer than the limit, is CHECK.

@@ -118,7 +118,8 @@ bike that reaches into the next space. A scan has no mark if that's false, null 
 
 `"seal": "S1"` says that the attendant put that seal on, or found it intact, and can't be blank.
 `"seal_broken": true` says that one was snapped or gone. A scan may have both. Either says nothing if
-it's null or left out, and nor does `"seal_broken": false`.
+it's null or left out, and nor does `"seal_broken": false`. If a scan with both comes again within a
+flicker, for the same bike, space and number, that's no second break.
 
 `"replaces": "NL-1001"` says that the attendant put the scan's sticker on the bike that had that
 one, and can't be blank. It says nothing if it's null or left out, or names the scan's own sticker,
@@ -142,6 +143,10 @@ noticing stuck sensors and wide bikes, which is only tested. REVIEWS.md has case
   nothing at all.
 - A sticker and the one that it replaces are one bike, in all of their scans.
 - Two stickers are one bike only if `replaces` links them, directly or through other scanned stickers.
+
+**Proved, of scans that are sent twice:** a scan with both a seal and a break loses the break exactly
+when one before it, by at most a flicker, had a break and the same bike, space and number. Nothing
+else in any scan changes. Below, the records are the scans as these two steps leave them.
 
 **Proved, of the list against the records:**
 - **No sticker is in two bikes' rows, and no space is.**
@@ -196,6 +201,7 @@ bike was scanned there, or it was scanned in a space that it wasn't covering.
 - That a bike's seal is noticed at all and counted from its first scan, that it lifts all the doubts
   that it should, that it's applied rightly to a wide bike's other spaces, and that its break shows a
   stuck sensor.
+- That sending a scan twice leaves the whole list as it was.
 - That the sticker which a row shows is the newest of the bike's.
 - Applying the options, choosing the list's time, following the cursors, and decoding each item into
   the records, with its `replaces`.

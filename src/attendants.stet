@@ -3,6 +3,7 @@ import json { Json }
 import web
 import ./feed { Name }
 import ./scans { Scan }
+import ./seals
 import ./stickers { Replacement }
 import ./timeline { Window }
 
@@ -22,11 +23,14 @@ data ScanReply is Json {
   replaces: Name?,
 }
 
-// Returns the scans in the window, each with its bike's newest sticker. Any others that the server
-// sends are dropped, since there are no sensor readings to go with them.
-pub fn Attendants.scans(self, window: Window) -> List<Scan> {
+// Returns the scans in the window, each with its bike's newest sticker, and with no break that's
+// only a repeat. Any others that the server sends are dropped, since there are no sensor readings
+// to go with them.
+pub fn Attendants.scans(self, window: Window, flicker: Duration) -> List<Scan> {
   claim if succeeds {
-    feed.for_each_item<ScanReply> returned _ and stickers.use_newest returned _
+    feed.for_each_item<ScanReply> returned _
+      and stickers.use_newest returned _
+      and seals.drop_repeated_breaks returned _
   }
 
   claim if succeeds {
@@ -52,5 +56,7 @@ pub fn Attendants.scans(self, window: Window) -> List<Scan> {
   })
 
   stickers.use_newest(edit found, replacements)
+  found.sort_by(scan => scan.at)
+  seals.drop_repeated_breaks(edit found, flicker)
   found
 }

@@ -61,7 +61,7 @@ fn read_records(sensor_server: Sensors, scan_server: Attendants, options: Option
     () => sensor_server.changes(window) catch e {
       fail ReadFailure { message: "can't read the sensor server: {e}" }
     },
-    () => scan_server.scans(window) catch e {
+    () => scan_server.scans(window, options.flicker) catch e {
       fail ReadFailure { message: "can't read the attendants' server: {e}" }
     },
   )

@@ -993,3 +993,30 @@ test "whichever scans are sent twice in a row, the list is the same" (sent: List
     expect printed_list("--at {day_60} --limit 5 --history 84") == expected
   })
 }
+
+test "a renewal is a repeat only in the same space, with the same number and the same bike" {
+  (sticker, name, fields, stays) = each(
+    ("y", "A1", `"seal": "S2", "replaces": "x"`, "OVERDUE y 50d 0h to 59d 0h"),
+    ("x", "A1", `"seal": "S3"`, "CHECK x 0d 0h to 50d 0h"),
+    ("x", "A2", `"seal": "S2"`, "OVERDUE x 49d 23h to 50d 0h"),
+  )
+  again = scan_item(sticker, name, 10 * day + 20s)
+  scanned = [
+    with_fields(again, "\"seal_broken\": true, {fields}"),
+    scan_with("x", "A1", 10, `"seal_broken": true, "seal": "S2"`),
+  ]
+  with_rack(a1_and_a2_from_day_1, scanned, 0s, () => {
+    expect rows_of(printed_list("--at {day_60}"))[0].starts_with("A1+A2 {stays}")
+  })
+}
+
+test "a repeat may follow another, each within the flicker that was asked for" {
+  (flicker, verdict) = each(("5m", "OVERDUE"), ("299s", "CHECK"))
+  scanned = [0s, 5m, 10m].map(delay => {
+    with_fields(scan_item("x", "A1", 10 * day + delay), `"seal_broken": true, "seal": "S2"`)
+  })
+
+  with_rack(a1_from_day_1, scanned, 0s, () => {
+    expect rows_of(printed_list("--at {day_60} --flicker {flicker}"))[0].starts_with("A1 {verdict}")
+  })
+}

@@ -14,6 +14,30 @@ pub data Seal { number: Text, first: Moment, last: Moment }
 // Whether a scan says anything about a seal.
 pub fn is_check(scan: Scan) -> Bool { scan.seal is not none or scan.is_seal_broken }
 
+// A scan that records both a break and a new seal may be sent twice, and would then seem to find
+// that new seal broken. This leaves each repeat just showing it intact.
+pub fn drop_repeated_breaks(edit scanned: List<Scan>, flicker: Duration) {
+  proved require scans.is_oldest_first(scanned)
+
+  // Each repeat loses its break, and nothing else changes.
+  claim scanned.size == (old scanned).size and every i in 0..scanned.size {
+    scanned[i] == Scan {
+      ..(old scanned)[i],
+      is_seal_broken: (old scanned)[i].is_seal_broken and not is_repeat(old scanned, i, flicker),
+    }
+  }
+
+  var last_sent = Map<(Text, Text, Text), Moment>()  // by sticker, space and seal
+  for edit scan in scanned {
+    if not scan.is_seal_broken { continue }
+    number = scan.seal else continue
+    key = (scan.sticker, scan.space, number.value)
+    is_again = last_sent.get(key) is some(moment) and scan.at - moment <= flicker
+    last_sent[key] = scan.at
+    if is_again { scan.is_seal_broken = false }
+  }
+}
+
 // Returns the breaks among one bike's checks, which are oldest first.
 pub fn breaks(checks: [Scan]) -> List<Break> {
   // Nothing else is taken for a break.
@@ -78,6 +102,17 @@ pub fn worn(checks: [Scan]) -> Seal? {
 // ## Terms for the claims
 
 pub spec fn says_anything(scan: Scan) -> Bool { scan.seal is not none or scan.is_seal_broken }
+
+// Whether an earlier scan, at most a flicker before, had a break and the same bike, space and seal.
+spec fn is_repeat(all: [Scan], i: Int, flicker: Duration) -> Bool {
+  0 <= i < all.size and all[i].seal is not none and any first in 0..i {
+    all[first].is_seal_broken
+      and all[first].sticker == all[i].sticker
+      and all[first].space == all[i].space
+      and all[first].seal == all[i].seal
+      and all[i].at - all[first].at <= flicker
+  }
+}
 
 pub spec fn are_checks(checks: [Scan]) -> Bool {
   scans.is_oldest_first(checks) and every scan in checks { says_anything(scan) }

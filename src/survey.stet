@@ -17,7 +17,7 @@ pub data Records {
   window: Window,
   aisles: List<Aisle>,
   changes: Map<Text, List<Change>>,  // by space
-  scans: List<Scan>,                 // each with its bike's newest sticker
+  scans: List<Scan>,                 // each with its bike's newest sticker, and no break twice
 }
 
 pub data Bike {
