@@ -186,7 +186,8 @@ pub fn Space.taken_over_at(self) -> Moment? {
 // Returns the sticker of the bike that was here at a moment in an occupancy, by the scans until
 // then.
 pub fn Space.occupant_at(self, occupancy: Occupancy, moment: Moment, index: ScanIndex) -> Text? {
-  scan = try @scans_in(occupancy).last_where(scan => scan.at <= moment)
+  here = @scans_in(occupancy)
+  scan = try here[..here.partition_point(scan => scan.at <= moment)].last()
   latest = try scans.during(index.of_bike(scan.sticker), scan.at, moment).last()
   if latest.space == scan.space { scan.sticker } else { none }
 }
