@@ -20,15 +20,24 @@ pub fn drop_repeated_breaks(edit scanned: List<Scan>, flicker: Duration) {
   proved require scans.is_oldest_first(scanned)
 
   // Each repeat loses its break, and nothing else changes.
-  claim scanned.size == (old scanned).size and every i in 0..scanned.size {
-    scanned[i] == Scan {
-      ..(old scanned)[i],
-      is_seal_broken: (old scanned)[i].is_seal_broken and not is_repeat(old scanned, i, flicker),
-    }
-  }
+  claim scanned.size == (old scanned).size
+    and every i in 0..scanned.size { scanned[i] == counted_once(old scanned, i, flicker) }
 
+  spec sent = scanned
   var last_sent = Map<(Text, Text, Text), Moment>()  // by sticker, space and seal
-  for edit scan in scanned {
+  for done, edit scan in scanned {
+    invariant scanned.size == sent.size
+    invariant every i in 0..done { scanned[i] == counted_once(sent, i, flicker) }
+    invariant every i in 0..done {
+      if renewal_of(sent[i]) is some(key) {
+        last_sent.get(key) is some(moment) and sent[i].at <= moment
+      }
+    }
+
+    invariant every key, moment in last_sent {
+      any i in 0..done { renewal_of(sent[i]) == key and sent[i].at == moment }
+    }
+
     if not scan.is_seal_broken { continue }
     number = scan.seal else continue
     key = (scan.sticker, scan.space, number.value)
@@ -103,15 +112,19 @@ pub fn worn(checks: [Scan]) -> Seal? {
 
 pub spec fn says_anything(scan: Scan) -> Bool { scan.seal is not none or scan.is_seal_broken }
 
-// Whether an earlier scan, at most a flicker before, had a break and the same bike, space and seal.
-spec fn is_repeat(all: [Scan], i: Int, flicker: Duration) -> Bool {
-  0 <= i < all.size and all[i].seal is not none and any first in 0..i {
-    all[first].is_seal_broken
-      and all[first].sticker == all[i].sticker
-      and all[first].space == all[i].space
-      and all[first].seal == all[i].seal
-      and all[i].at - all[first].at <= flicker
+// The bike, the space and the number, of a scan that records both a break and a new seal.
+spec fn renewal_of(scan: Scan) -> (Text, Text, Text)? {
+  if scan.is_seal_broken { (scan.sticker, scan.space, (try scan.seal).value) } else { none }
+}
+
+// A scan, without its break if an earlier one recorded the same renewal at most a flicker before.
+spec fn counted_once(all: [Scan], i: Int, flicker: Duration) -> Scan? {
+  scan = try all.get(i)
+  is_repeat = renewal_of(scan) is not none and any first in 0..i {
+    renewal_of(all[first]) == renewal_of(scan) and scan.at - all[first].at <= flicker
   }
+
+  Scan { ..scan, is_seal_broken: scan.is_seal_broken and not is_repeat }
 }
 
 pub spec fn are_checks(checks: [Scan]) -> Bool {
