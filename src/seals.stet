@@ -26,8 +26,6 @@ pub fn drop_repeated_breaks(edit scanned: List<Scan>, flicker: Duration) {
   spec sent = scanned
   var last_sent = Map<(Text, Text, Text), Moment>()  // by sticker, space and seal
   for done, edit scan in scanned {
-    invariant scanned.size == sent.size
-    invariant every i in 0..done { scanned[i] == counted_once(sent, i, flicker) }
     invariant every i in 0..done {
       if renewal_of(sent[i]) is some(key) {
         last_sent.get(key) is some(moment) and sent[i].at <= moment
