@@ -105,8 +105,9 @@ A scan counts only while it's within the history, in these rules and in all the 
 - So it does once any bike was scanned in its space, then elsewhere, then there again, with the same
   exceptions for the two scans in its space. Elsewhere is any space that the bike wasn't covering at
   that scan, by the rule above, even one that later joins its row.
-- A scan in a space that later joins the row also shows that a bike came or left under an unbroken
-  reading, if that space has read really empty since and the bike wasn't covering it.
+- One unbroken reading shows a stuck sensor if its bike was also scanned in a space outside its row.
+  So it does for a space in the row, if the bike wasn't covering that at the scan, and it has read
+  really empty since the bike was scanned in both.
 - A wide bike's count starts after its last scan in another of its spaces, if that space's sensor is
   stuck, or the space has since had an outage, another wide neighbor or another bike's scan.
 - A malformed record, a blank name, seal or `replaces`, or a space that's twice in the layout stops

@@ -73,9 +73,10 @@ pub fn is_stuck(
     here.any(scan => scan.sticker != first.sticker) or sightings.any(scan => {
       cover = covers.first_where(one => one.space == scan.space) else return true
 
-      // A space's joining the row doesn't excuse an earlier visit to it.
+      // A space's joining the row doesn't take back what the two scans had shown before then.
       scan.space != place.name
-        and not cover.includes(scan)
+        and cover.since is some(since)
+        and max(first.at, scan.at) < since
         and not wide.is_overhang(scan, rack, position, index, rules)
     })
   })

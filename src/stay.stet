@@ -12,10 +12,6 @@ pub data Rules {
 // A space that a bike stands in. A scan there from before `since` belongs to an earlier visit.
 pub data Cover { space: Text, since: Moment? }
 
-pub fn Cover.includes(self, scan: Scan) -> Bool {
-  @space == scan.space and (@since else scan.at) <= scan.at
-}
-
 // All that's known about a bike, and about the space where it was last scanned.
 pub data Evidence {
   sticker: Str,
@@ -314,7 +310,10 @@ fn last_emptied(spans: [Span], rules: Rules) -> Moment? {
 // Returns the last time that the bike was scanned elsewhere, or another was scanned in its space.
 fn last_seen_absent(evidence: Evidence, except: Set<Scan>) -> Moment? {
   elsewhere = evidence.sightings.filter(scan => {
-    not except.has(scan) and not evidence.covers.any(cover => cover.includes(scan))
+    not except.has(scan)
+      and not evidence.covers.any(
+        cover => cover.space == scan.space and (cover.since else scan.at) <= scan.at
+      )
   })
 
   others = evidence.scans_here.filter(scan => scan.sticker != evidence.sticker)

@@ -387,6 +387,18 @@ test "a wide bike's earlier visit to the space beside it is a sighting elsewhere
   ) == "A1+A2 w scanned_late"
 }
 
+test "a sensor isn't blamed for being on before a wide bike was first scanned in its space" {
+  expect listed(
+    [
+      ("A1", day, :occupied),
+      ("A2", day + 1h, :occupied),
+      ("A1", 5 * day, :empty),
+      ("A1", 5 * day + 5m, :occupied),
+    ],
+    [scan_of("w", "A1", 2 * day), scan_of("w", "A1", 6 * day), scan_of("w", "A2", 6 * day + 9s)],
+  ) == "A1+A2 w overdue"
+}
+
 // Returns the longest stay of "w" in days, or 0 if it has no row. It's in A1 from day 1, and is
 // scanned there on day 29.
 fn longest_in_a1(changes: [(Str, Duration, State)], scanned: [Scan]) -> Int {
