@@ -18,6 +18,8 @@ NOW = f"{DATES[DAYS]}T00:00:00Z"
 # Every aisle has these, among commuters who take their bikes home each night.
 WRECK, RELABELED_WRECK, WIDE, BESIDE_WIDE, UNSCANNED, BROKEN = 10, 15, 20, 21, 30, 40
 SEALED, UNCHECKED, TO_SEAL = 50, 60, 70
+SCANNED_IN_BOTH = (24, 25)  # One wide wreck, whose second sensor loses it once.
+STUCK = 35  # Its commuter is once found in the street.
 RELABELED = (RELABELED_WRECK, *range(90, SPACES))  # These get a new sticker every day.
 PLACES = [(f"{aisle}-{number}", number) for aisle in range(AISLES) for number in range(SPACES)]
 
@@ -32,11 +34,12 @@ def changes():
                 yield change(space, day, "00:00:00", "empty")
             if number == BROKEN:
                 yield change(space, day, "01:00:00", "offline")
-            elif number in (WRECK, RELABELED_WRECK, WIDE, BESIDE_WIDE, UNSCANNED):
+            elif number in (WRECK, RELABELED_WRECK, WIDE, BESIDE_WIDE, UNSCANNED, STUCK, *SCANNED_IN_BOTH):
                 if day >= 44:
                     yield change(space, day, "06:00:00", "occupied")
                     yield change(space, day, "09:00:00", "empty")
-                    yield change(space, day, "09:00:20", "occupied")
+                    is_lost = number == SCANNED_IN_BOTH[1] and day == 74
+                    yield change(space, day, "09:05:00" if is_lost else "09:00:20", "occupied")
             elif number in (SEALED, UNCHECKED):
                 if day >= 44:
                     yield change(space, day, "06:00:00", "occupied")
@@ -58,16 +61,30 @@ def scans():
                 continue
             if (number in (RELABELED_WRECK, SEALED, UNCHECKED) and day < 44) or (number == TO_SEAL and day < 74):
                 continue
+            if number in (STUCK, *SCANNED_IN_BOTH) and day < 44:
+                continue
+            if number in SCANNED_IN_BOTH:
+                sticker = f"NL-{space.split('-')[0]}-{SCANNED_IN_BOTH[0]}"
+                yield f'{{"sticker":"{sticker}","space":"{space}","at":"{DATES[day]}T12:00:{number}Z"}}'
+                continue
+            if number == STUCK and day == 50:
+                yield f'{{"sticker":"NL-{space}","space":"street","at":"{DATES[day]}T12:00:00Z"}}'
+                continue
 
             seal = ""
-            if number == SEALED or (number == UNCHECKED and day == 44):
+            if number == SEALED and day == 44:
+                seal = ',"seal_broken":true,"seal":"S1"'
+            elif number == SEALED or (number == UNCHECKED and day == 44):
                 seal = ',"seal":"S1"'
             elif number > TO_SEAL:  # These commuters get a new seal every day.
                 seal = f',"seal_broken":true,"seal":"S{day}"'
             sticker = f'"sticker":"NL-{space}"'
             if number in RELABELED:
                 sticker = f'"sticker":"NL-{space}/{day}","replaces":"NL-{space}/{day - 1}"'
-            yield f'{{{sticker},"space":"{space}","at":"{DATES[day]}T12:00:00Z"{seal}}}'
+            scan = f'{{{sticker},"space":"{space}","at":"{DATES[day]}T12:00:00Z"{seal}}}'
+            yield scan
+            if number == SEALED:  # Each of its scans is sent twice.
+                yield scan
 
 
 feeds = {"/changes": changes(), "/scans": scans()}
@@ -113,13 +130,16 @@ for aisle in range(AISLES):
         f"{aisle}-10 OVERDUE NL-{aisle}-10 39d 12h to 39d 18h",
         f"{aisle}-15 OVERDUE NL-{aisle}-15/{DAYS - 1} 39d 12h to 39d 18h",
         f"{aisle}-20+{aisle}-21 OVERDUE NL-{aisle}-20 39d 12h to 39d 18h",
+        f"{aisle}-24+{aisle}-25 doubtful NL-{aisle}-24 9d 11h to 39d 18h could have left while the sensor flickered",
         f"{aisle}-30 doubtful ? 0d 0h to 39d 18h no scan says which bike this is",
+        f"{aisle}-35 doubtful NL-{aisle}-35 0d 0h to 33d 12h the sensor may be stuck",
+        f"{aisle}-35 sensor stayed occupied when a bike came or left",
         f"{aisle}-40 sensor offline since 2027-01-01 01:00 UTC",
         f"{aisle}-50 OVERDUE NL-{aisle}-50 39d 12h to 39d 18h tag it if seal S1 is intact",
         f"{aisle}-60 CHECK NL-{aisle}-60 13d 12h to 39d 18h tag it if seal S1 is intact",
         f"{aisle}-70 seal NL-{aisle}-70 9d 12h to 9d 18h",
     ]
-expected.append("500 overdue, 125 doubtful, 125 suspect sensors, 125 to check, 125 to seal")
+expected.append("500 overdue, 375 doubtful, 250 suspect sensors, 125 to check, 125 to seal")
 
 lines = [" ".join(line.split()) for line in output.splitlines() if line]
 for line, wanted in itertools.zip_longest(lines, expected):
