@@ -56,8 +56,9 @@ NOTES.md has the finer rules.
 - **A wreck beside a bike that may be wide stays doubtful** for as long as both stand there. That's
   so for two neighbors that are both older than the records, and on the clear side of a bike that was
   marked wide or scanned in two spaces at once. It's also so where a wide bike was scanned before the
-  wreck came, until one of that bike's spaces has read empty. A seal lifts this, and does the same for
-  a wreck on a stuck sensor: once it has been worn for longer than the limit, the row says CHECK.
+  wreck came, until that bike is seen elsewhere or its spaces read empty. A seal lifts this, and does
+  the same for a wreck on a stuck sensor: once it has been worn for longer than the limit, the row
+  says CHECK.
 - **A wide bike whose latest scan was in its second space can drop off the list** until its next
   scan, if that space reads empty afterward, or another bike is then scanned there. So scan it last in
   its own. A seal doesn't lift this.
@@ -131,7 +132,8 @@ the same moment must be in the order they happened.
 
 ## What's proved, and what's tested
 The proofs are about what the records show. That no commuter is called overdue also depends on
-noticing stuck sensors and wide bikes, which is only tested. REVIEWS.md has cases that are missed.
+noticing stuck sensors and wide bikes, which is only tested. REVIEWS.md has cases that were
+missed when each review was made, and some still are.
 
 **Proved, of reading the servers:**
 - The list is printed only after the changes and the scans have each given a page with no `next`, and
@@ -146,7 +148,7 @@ noticing stuck sensors and wide bikes, which is only tested. REVIEWS.md has case
 
 **Proved, of scans that are sent twice:** a scan with both a seal and a break loses the break exactly
 when one before it, by at most a flicker, had a break and the same bike, space and number. Nothing
-else in any scan changes. Below, the records are the scans as these two steps leave them.
+else in any scan changes. The proofs below take the scans as this and `replaces` leave them.
 
 **Proved, of the list against the records:**
 - **No sticker is in two bikes' rows, and no space is.**
@@ -214,6 +216,7 @@ unmarked wide bikes over two or three spaces, bikes with no sticker, bikes older
 seals and a sensor server that lags. They leave out what no records could show: a trip with no
 trace, a bike that a sensor misses and no round finds, and a seal that snaps by accident. They also
 leave out scans of a wide bike in its other spaces, and clocks that differ. Smaller simulations have
-those, and check that the commuter beside a wide bike is spared, and that a wide wreck's longest
-stay reaches back to its arrival. A plain model of the rules for seals is compared with one bike's stays, day by
-day. New stickers are tested on generated rounds in which it's known which bike each scan was of.
+those, and check that the commuter beside a wide bike or in its place is spared, and that a wide
+wreck's longest stay reaches back to its arrival. A plain model of the rules for seals is compared
+with one bike's stays, day by day. New stickers are tested on generated rounds in which it's known
+which bike each scan was of.
