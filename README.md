@@ -62,6 +62,8 @@ NOTES.md has the finer rules.
 - **A wide bike whose latest scan was in its second space can drop off the list** until its next
   scan, if that space reads empty afterward, or another bike is then scanned there. So scan it last in
   its own. A seal doesn't lift this.
+- **A wide wreck that's nudged clear of its second space turns doubtful,** if it was scanned in both
+  before then. Its sound sensor is listed as stuck.
 - **A seal that snaps by accident restarts a wreck's count,** since it looks just like a trip. If the
   sensor stayed on, it's also listed as stuck, and proves nothing until it has read empty, or the
   seal's last scan has left the history. So put a new seal on, which makes the wreck CHECK when the
@@ -73,6 +75,10 @@ NOTES.md has the finer rules.
   bikes and record seals on every round.
 - **A wrong old number makes one bike of two,** if it's another scanned bike's. They then share one
   row at most, and either can lose its own count or be given the other's.
+- **A slip in a scan can't be taken back,** whether it's in the space, the sticker, the seal or
+  `replaces`. It can cost a wreck its row, and have a sound sensor listed. With `sticker` and
+  `replaces` the wrong way round, the row shows the old sticker.
+- **A bike that's scanned in a space that the layout lacks gets no row,** and there's no warning.
 
 ## Running it
 
@@ -132,8 +138,7 @@ the same moment must be in the order they happened.
 
 ## What's proved, and what's tested
 The proofs are about what the records show. That no commuter is called overdue also depends on
-noticing stuck sensors and wide bikes, which is only tested. REVIEWS.md has cases that were
-missed when each review was made, and some still are.
+noticing stuck sensors and wide bikes, which is only tested.
 
 **Proved, of reading the servers:**
 - The list is printed only after the changes and the scans have each given a page with no `next`, and
