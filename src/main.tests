@@ -1020,3 +1020,74 @@ test "a repeat may follow another, each within the flicker that was asked for" {
     expect rows_of(printed_list("--at {day_60} --flicker {flicker}"))[0].starts_with("A1 {verdict}")
   })
 }
+
+// ## Edges that no other test shows
+
+const out_under_c = "A1 doubtful c 0d 0h to 59d 0h could have left while the sensor was out"
+
+test "a scan refutes an empty period if it's at least a flicker from both ends" {
+  refuted: List<Text> = [out_under_c, "A1 sensor read empty under a bike at 2027-01-03 00:02 UTC"]
+  (delay, expected) = each((2m, refuted), (2m - 1s, List<Text>()))
+  expect_rows(
+    a1_from_day_1 + [("A1", 2 * day, State.empty)],
+    [scan_item("c", "A1", 2 * day + delay)],
+    expected,
+  )
+}
+
+test "a sensor that missed a bike and is now offline is listed only as offline" {
+  expect_rows(
+    a1_from_day_1 + [("A1", 2 * day, State.empty), ("A1", 50 * day, State.offline)],
+    [scan_item("c", "A1", 3 * day)],
+    [out_under_c, "A1 sensor offline since 2027-02-20 00:00 UTC"],
+  )
+}
+
+test "a sensor that flickered twenty times in the last day is listed after its wreck" {
+  var readings = copy a1_from_day_1
+  for hour in 1..=20 {
+    start = 59 * day + 1h * hour
+    readings.extend([("A1", start, :empty), ("A1", start + 5s, :occupied)])
+  }
+
+  expect_rows(
+    readings,
+    [scan_item("x", "A1", 2 * day)],
+    ["A1 OVERDUE x 58d 0h to 59d 0h", "A1 sensor flickered 20 times in the last day"],
+  )
+}
+
+test "a missed trip counts from a scan just before the sensor came on" {
+  expect_rows(
+    with_one_break(:empty, 3 * day, 20s) + with_one_break(:empty, 5 * day, 20s) + visit_to("B1"),
+    [scan_item("c", "A1", day - 1m), scan_item("c", "B1", 4 * day), scan_item("c", "A1", 6 * day)],
+    ["A1 doubtful c 0d 0h to 56d 0h the sensor may be stuck", a1_is_stuck],
+  )
+}
+
+test "a bike wasn't covering the next space while another bike stood there" {
+  expect_rows(
+    a1_and_a2_from_day_1 + [("A1", 20 * day, State.empty)],
+    [scan_item("x", "A2", 5 * day), scan_item("w", "A1", 10 * day), scan_item("w", "A2", 59 * day)],
+    [
+      "A2 doubtful w 0d 0h to 50d 0h the sensor may be stuck",
+      "A2 sensor stayed occupied when a bike came or left",
+    ],
+  )
+}
+
+test "of two stickers that replace the same one, the later is shown, though it's sent first" {
+  expect_rows(
+    a1_from_day_1,
+    [replacing("z", 50, "x"), replacing("y", 40, "x"), scan_item("x", "A1", 2 * day)],
+    ["A1 OVERDUE z 58d 0h to 59d 0h"],
+  )
+}
+
+test "a `replaces` from after the list's time says nothing, though the server sends it" {
+  expect_rows(
+    a1_from_day_1,
+    [scan_item("x", "A1", 2 * day), scan_item("y", "A1", 40 * day), replacing("y", 61, "x")],
+    ["A1 doubtful y 0d 0h to 58d 0h the sensor may be stuck", a1_is_stuck],
+  )
+}
