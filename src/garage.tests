@@ -4,14 +4,14 @@ import random
 import ./helpers { at, day }
 import ./faults { Fault }
 import ./scans { Scan }
-import ./stay { Rules }
-import ./survey { Aisle, Bike, Finding, Records }
+import ./scenes { Scene, bikes_in }
+import ./survey { Aisle, Bike }
 import ./timeline { Change, State, Window }
 
 const hours = 240
 const rack_size = 6
 const all_positions = List.filled_by(rack_size, position => position)
-const rules = Rules { limit: 3 * day, flicker: 2m }
+const limit = 3 * day
 
 // What a run may have, beyond the flickers, outages and marked wide bikes that they all have.
 type Trouble =
@@ -358,27 +358,24 @@ fn Sensor.note_change(edit self) {
   @seen_away = Set()
 }
 
-fn Garage.findings(self, limit: Duration, seal_after: Duration? = none) -> List<Finding> {
-  records = Records {
-    window: Window { start: at(0s), recorded_until: @recorded_until, end: @now },
-    aisles: [
-      Aisle { name: "A", racks: [List.filled_by(rack_size, position => space_name(position))] },
-    ],
+// Returns what the two servers would have said.
+fn Garage.scene(self) -> Scene {
+  names = List.filled_by(rack_size, position => space_name(position))
+  Scene {
+    aisles: [Aisle { name: "A", racks: [names] }],
     changes: @changes,
     scans: @scans,
+    now: @now,
+    lag: @now - @recorded_until,
   }
-
-  survey.survey(records, Rules { ..rules, limit, seal_after }).flat_map(aisle => aisle.findings)
 }
 
-fn Garage.listed(self, limit: Duration) -> List<Bike> {
-  @findings(limit).filter_map(finding => if finding is :bike(bike) { some(bike) } else { none })
-}
+fn Garage.listed(self, over: Duration) -> List<Bike> { bikes_in(@scene().findings(over)) }
 
 // Returns each sensor's listed fault, by position.
 fn Garage.listed_faults(self) -> List<Fault?> {
   var found = List<Fault?>.filled(rack_size, none)
-  for finding in @findings(rules.limit) {
+  for finding in @scene().findings(limit) {
     if finding is :sensor(name, fault) { found[position_of(name)] = fault }
   }
 
@@ -421,8 +418,8 @@ fn check_against_truth(garage: Garage) -> Int {
     position = rider.parked_at else continue
 
     // Scanned or not, a bike that's over the limit has an attendant sent to its space.
-    if now - rider.since > rules.limit {
-      expect garage.listed(rules.limit).any(bike => bike.spaces.has(space_name(position)))
+    if now - rider.since > limit {
+      expect garage.listed(limit).any(bike => bike.spaces.has(space_name(position)))
     }
 
     entry = bikes.first_where(
@@ -433,15 +430,15 @@ fn check_against_truth(garage: Garage) -> Int {
     // An attendant who follows the list would find this sticker, and tag the bike if it says so.
     bike = entry else continue
     expect bike.stay.shortest <= now - rider.since <= (bike.stay.longest else forever)
-    if bike.stay.verdict(rules.limit) == :overdue { proved += 1 }
+    if bike.stay.verdict(limit) == :overdue { proved += 1 }
 
     // Nor is a bike tagged too soon by an attendant who finds its seal intact.
     if bike.stay.seal is some(seal) and seal.number == rider.seal {
       expect seal.worn_for <= now - rider.since
     }
 
-    if now - rider.since > rules.limit {
-      expect garage.listed(rules.limit).any(other => other.sticker == rider.sticker)
+    if now - rider.since > limit {
+      expect garage.listed(limit).any(other => other.sticker == rider.sticker)
     }
   }
 
@@ -482,7 +479,7 @@ fn Garage.ends_with(self, trouble: Trouble) -> Bool {
     :old_bikes => parked.any(rider => rider.since < at(0s))
     :lagging_server => parked.any(rider => rider.since >= @recorded_until)
     :three_spaces => parked.any(rider => rider.width == 3 and rider.is_scanned)
-    :lost_sticker => parked.any(rider => not rider.has_sticker and @now - rider.since > rules.limit)
+    :lost_sticker => parked.any(rider => not rider.has_sticker and @now - rider.since > limit)
     :unmarked_wide =>
       parked.any(rider => rider.width > 1 and rider.is_scanned and not rider.is_marked)
     :stuck_sensor | :blind_sensor =>
@@ -550,7 +547,7 @@ test "seals do prove more overstays, and send attendants to check others" {
     garage = play(u64(seed), [], has_seals: true)
     without += check_against_truth(play(u64(seed), []))
     with_seals += check_against_truth(garage)
-    to_check += garage.listed(rules.limit).count(bike => bike.stay.verdict(rules.limit) == :check)
+    to_check += garage.listed(limit).count(bike => bike.stay.verdict(limit) == :check)
   }
 
   expect with_seals >= without + 5 and to_check >= 5
@@ -558,20 +555,20 @@ test "seals do prove more overstays, and send attendants to check others" {
 
 test "asking for the bikes to seal adds just those, and lists no space twice" (seed: u64) {
   garage = play_with_seals(seed)
-  findings = garage.findings(rules.limit, seal_after: day)
+  findings = garage.scene().findings(limit, seal_after: day)
   expect findings.filter(finding => {
-    finding is not :bike(bike) or bike.stay.verdict(rules.limit) != :within_limit
-  }) == garage.findings(rules.limit)
+    finding is not :bike(bike) or bike.stay.verdict(limit) != :within_limit
+  }) == garage.scene().findings(limit)
 
-  bikes = findings.filter_map(finding => if finding is :bike(bike) { some(bike) } else { none })
+  bikes = bikes_in(findings)
   spaces = bikes.flat_map(bike => bike.spaces)
   expect Set.of(spaces).size == spaces.size
 
-  to_seal = bikes.filter(bike => bike.stay.verdict(rules.limit) == :within_limit)
+  to_seal = bikes.filter(bike => bike.stay.verdict(limit) == :within_limit)
   unsealed = garage.listed(0s).filter(bike => {
     bike.sticker is not none
       and bike.stay.seal is none
-      and day < (bike.stay.longest else forever) <= rules.limit
+      and day < (bike.stay.longest else forever) <= limit
   })
 
   expect to_seal.map(bike => bike.sticker) == unsealed.map(bike => bike.sticker)

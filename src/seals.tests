@@ -1,9 +1,9 @@
 // Draws the history of one bike, which is scanned at noon every day, and compares its row with a
 // plain model of the rules for seals.
-import ./helpers { at, day, scan_of, sealed, usual_rules }
-import ./stay { Rules, WornSeal }
-import ./survey { Aisle, Finding, Records }
-import ./timeline { Change, State, Window }
+import ./helpers { at, day, scan_of, sealed }
+import ./scenes { Scene }
+import ./stay { WornSeal }
+import ./timeline { State }
 
 // What happens before the day's scan. The last two are in an outage, which keeps them from showing
 // a stuck sensor.
@@ -81,30 +81,14 @@ fn Model.shortest(self, now: Moment) -> Duration {
   now - (@scanned_at.first_where(moment => moment >= earliest) else now)
 }
 
-// With a limit of no time, every bike has a row.
-fn findings_for(changes: [Change], scanned: [Scan], now: Moment) -> List<Finding> {
-  records = Records {
-    window: Window { start: at(0s), recorded_until: now, end: now },
-    aisles: [Aisle { name: "A", racks: [["A1"]] }],
-    changes: Map.of_pairs([("A1", copy changes)]),
-    scans: scanned,
-  }
-
-  survey.survey(records, Rules { ..usual_rules, limit: 0s }).flat_map(aisle => aisle.findings)
-}
-
 fn check_against_model(days: [(Morning, Noon)]) {
-  var changes: List<Change> = [Change { at: at(0s), state: :occupied }]
-  var scanned = List<Scan>(), model = Model {}
+  var scene = Scene.one_space(), model = Model {}
   for today, (morning, noon) in days {
-    start = at(day * today + 1h)
-    var end = start
-    for (state, length) in readings_of(morning) {
-      changes.push(Change { at: end, state })
-      end += length
-    }
+    readings = readings_of(morning)
+    scene.interrupt("A1", day * today + 1h, readings)
 
-    changes.push(Change { at: end, state: :occupied })
+    start = at(day * today + 1h)
+    end = start + readings.sum(((_, length)) => length)
     match morning {
       :quiet | :flicker => {}
       :burst | :outage | :outage_past_noon => model.gaps.push((start, end))
@@ -114,17 +98,18 @@ fn check_against_model(days: [(Morning, Noon)]) {
       }
       :seen_elsewhere | :other_bike => {
         (sticker, name) = if morning == :other_bike { ("y", "A1") } else { ("x", "street") }
-        scanned.push(sealed(scan_of(sticker, name, day * today + 2h), "S1"))
+        scene.scans.push(sealed(scan_of(sticker, name, day * today + 2h), "S1"))
         model.restart(start + 1h)
       }
     }
 
     scan = Scan { ..scan_of("x", "A1", day * today + 12h), is_seal_broken: noon.is_broken }
-    scanned.push(if noon.number is some(number) { sealed(scan, number) } else { scan })
+    scene.scans.push(if noon.number is some(number) { sealed(scan, number) } else { scan })
     model.scan(noon, scan.at)
 
     now = at(day * (today + 1))
-    findings = findings_for(changes, scanned, now)
+    scene.now = now
+    findings = scene.findings(0s)
     :bike(bike) = findings[0] else panic("the bike has no row")
     expect findings.has(:sensor("A1", :stuck)) == model.is_stuck
     expect bike.stay.shortest == model.shortest(now)

@@ -1,24 +1,16 @@
 import ./helpers { at, broken, day, scan_of, sealed, usual_rules }
+import ./scenes { Scene }
 import ./timeline { State }
 
-// Surveys two aisles on day 30. Every space is empty from day 0 until a change says otherwise.
-fn findings_for(changes: [(Str, Duration, State)], scanned: [Scan]) -> List<Finding> {
-  aisles: List<Aisle> = [
+// Surveys two aisles on day 30. Every space is empty from day 0 until a reading says otherwise.
+fn on_day_30(readings: [(Str, Duration, State)], scanned: [Scan]) -> List<Finding> {
+  var scene = Scene.empty([
     Aisle { name: "B", racks: [["B1"]] },
     Aisle { name: "A", racks: [["A1", "A2", "A3", "A4"], ["A5"]] },
-  ]
-  var by_space = Map<Text, List<Change>>()
-  for name in ["B1", "A1", "A2", "A3", "A4", "A5"] {
-    by_space[name] = [Change { at: at(0s), state: :empty }]
-  }
-
-  for (name, offset, state) in changes {
-    by_space.get_or_insert(name, []).push(Change { at: at(offset), state })
-  }
-
-  window = Window { start: at(0s), recorded_until: at(30 * day), end: at(30 * day) }
-  records = Records { window, aisles, changes: by_space, scans: scanned }
-  survey(records, usual_rules).flat_map(aisle => aisle.findings)
+  ])
+  for (name, offset, state) in readings { scene.read(name, offset, state) }
+  scene.scans.extend(scanned)
+  scene.findings(usual_rules.limit)
 }
 
 fn describe(finding: Finding) -> Text {
@@ -42,7 +34,7 @@ fn describe(finding: Finding) -> Text {
 }
 
 fn listed(changes: [(Str, Duration, State)], scanned: [Scan]) -> Text {
-  findings_for(changes, scanned).map(finding => describe(finding)).join(", ")
+  on_day_30(changes, scanned).map(finding => describe(finding)).join(", ")
 }
 
 test "an empty garage has no findings" { expect listed([], []) == "" }
@@ -403,7 +395,7 @@ test "a sensor isn't blamed for being on before a wide bike was first scanned in
 // scanned there on day 29.
 fn longest_in_a1(changes: [(Str, Duration, State)], scanned: [Scan]) -> Int {
   in_a1: List<(Str, Duration, State)> = [("A1", day, :occupied)]
-  for finding in findings_for(in_a1 + changes, scanned + [scan_of("w", "A1", 29 * day)]) {
+  for finding in on_day_30(in_a1 + changes, scanned + [scan_of("w", "A1", 29 * day)]) {
     if finding is :bike(bike) and bike.sticker == "w" {
       return (bike.stay.longest else forever) / day
     }
@@ -553,7 +545,7 @@ test "a wide bike that came lately doesn't hide an unscanned one that has stood 
 
 test "a stay with no known start is longer than one that a wrong clock dates to 1970" {
   long_ago = -57 * 365 * day
-  findings = findings_for(
+  findings = on_day_30(
     [
       ("A1", long_ago - day, :empty),
       ("A1", long_ago, :occupied),
@@ -691,7 +683,7 @@ fn sealed_wide_shortest(
     sealed(scan_of("w", "A1", 20 * day), "S1"),
   ]
   both = a1_from_day_1 + [("A2", day, State.occupied)]
-  [:bike(bike), ..] = findings_for(both + changes, scanned + others) else panic("it has no row")
+  [:bike(bike), ..] = on_day_30(both + changes, scanned + others) else panic("it has no row")
   bike.stay.shortest / day
 }
 
@@ -727,7 +719,7 @@ test "a seal that's scanned at the list's time doesn't end a doubt that's still 
 
 test "a scan in a space that a wide bike was covering doesn't end the wearing of its seal" {
   readings = a1_from_day_1 + [("A2", day, State.occupied), ("A2", 20 * day, State.empty)]
-  findings = findings_for(readings, [
+  findings = on_day_30(readings, [
     sealed(scan_of("w", "A1", 2 * day), "S1"),
     scan_of("w", "A2", 19 * day),
     scan_of("w", "A1", 25 * day),
@@ -741,7 +733,7 @@ test "a wide bike's other space lends it a longest stay up to a break, but no se
     (sealed(wide_scan("w", "A2", 26 * day), "S2"), 25 * day),
   )
   readings = a1_from_day_1 + [("A2", 20 * day, State.occupied)]
-  findings = findings_for(readings, [sealed(scan_of("w", "A1", 5 * day), "S1"), last])
+  findings = on_day_30(readings, [sealed(scan_of("w", "A1", 5 * day), "S1"), last])
   expect findings.first() is some(:bike(bike))
     and bike.stay.longest == longest
     and bike.stay.shortest == 4 * day

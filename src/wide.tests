@@ -1,8 +1,9 @@
 // Draws racks with one wide bike, where the true stays are known, and surveys them on day 30.
 import random
-import ./helpers { at, day, scan_of, usual_rules }
-import ./survey { Aisle, Bike, Records }
-import ./timeline { Change, State, Window }
+import ./helpers { day, scan_of, usual_rules }
+import ./scenes { Scene, bikes_in }
+import ./survey { Aisle, Bike }
+import ./timeline { State }
 
 // The last two spaces are in a rack of their own.
 const names: List<Text> = ["A0", "A1", "A2", "A3", "A4", "A5", "A6", "B0", "B1"]
@@ -20,22 +21,10 @@ fn Rack.scan(edit self, sticker: Str, position: Int, offset: Duration, is_wide: 
 }
 
 fn Rack.rows_of(self, sticker: Str, limit: Duration) -> List<Bike> {
-  var changes = Map.of(names, name => (name, List.filled(1, Change { at: at(0s), state: :empty })))
-  for (position, offset, state) in @readings {
-    changes.get_or_insert(names[position], []).push(Change { at: at(offset), state })
-  }
-
-  records = Records {
-    window: Window { start: at(0s), recorded_until: at(30 * day), end: at(30 * day) },
-    aisles: [Aisle { name: "A", racks: [names[..7], names[7..]] }],
-    changes,
-    scans: @scanned,
-  }
-
-  survey.survey(records, Rules { ..usual_rules, limit })
-    .flat_map(aisle => aisle.findings)
-    .filter_map(finding => if finding is :bike(bike) { some(bike) } else { none })
-    .filter(bike => bike.sticker == sticker)
+  var scene = Scene.empty([Aisle { name: "A", racks: [names[..7], names[7..]] }])
+  for (position, offset, state) in @readings { scene.read(names[position], offset, state) }
+  scene.scans = @scanned
+  bikes_in(scene.findings(limit)).filter(bike => bike.sticker == sticker)
 }
 
 // A commuter parks in a space that the wide bike reaches into, so that sensor misses every trip.
