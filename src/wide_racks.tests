@@ -1,6 +1,7 @@
 // Draws racks with one wide bike, where the true stays are known, and surveys them on day 30.
 import random
 import ./helpers { day, scan_of, usual_rules }
+import ./scans { Scan }
 import ./scenes { Scene, bikes_in }
 import ./survey { Aisle, Bike }
 import ./timeline { State }
