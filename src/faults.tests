@@ -1,8 +1,189 @@
-// Draws the history of one space, which has a scan every day, and checks it against the signs of a
-// stuck sensor.
-import ./helpers { at, broken, day, scan_of, sealed, usual_rules }
-import ./scenes { Scene }
+// The signs that a sensor needs a technician, and what they mean for the bike on it.
+import ./helpers { Reading, a1_from_day_1, at, broken, day, flicker_at, scan_of, sealed, wide_scan }
+import ./scenes { Scene, listed }
 import ./timeline { State }
+
+// ## Sensors that are offline, miss a bike or flicker
+
+test "an offline sensor is suspect, and the bike under it is doubtful" {
+  expect listed(
+    [
+      ("A1", day, :occupied),
+      ("A1", 29 * day, :offline),
+      ("A3", day, :offline),
+      ("A5", 30 * day - 2m, :offline),
+    ],
+    [scan_of("x", "A1", 2 * day)],
+  ) == "A1 x outage, A1 offline, A3 offline"
+}
+
+test "a sensor that reads empty under a bike neither clears it nor proves it" {
+  expect listed([], [scan_of("x", "A1", 2 * day), scan_of("x", "A1", 29 * day)])
+    == "A1 x outage, A1 missed a bike"
+}
+
+test "a blip or an outage doesn't clear a bike that its sensor misses" {
+  (state, length) = each((State.occupied, 9s), (State.offline, 1h))
+  start = each(10, 25) * day
+  expect listed(
+    [("A1", start, state), ("A1", start + length, :empty)],
+    [scan_of("x", "A1", 20 * day)],
+  ) == "A1 x outage, A1 missed a bike"
+}
+
+test "a sensor that missed a bike is trusted again once it has read steadily" {
+  expect listed(
+    [("A1", 3 * day, :occupied), ("A1", 3 * day + 3m, :empty)],
+    [scan_of("x", "A1", 2 * day)],
+  ) == "A1 missed a bike"
+}
+
+test "twenty flickers in the last day make a sensor suspect, but don't save the bike" {
+  times = each(19, 20)
+  var changes: List<Reading> = [("A1", day, :occupied)]
+  for hour in -5..=times {
+    start = 29 * day + 1h * hour - 30m
+    changes.extend([("A1", start, :empty), ("A1", start + 5s, :occupied)])
+  }
+
+  expect listed(changes, [scan_of("x", "A1", 2 * day)])
+    == if times == 20 { "A1 x overdue, A1 flickered 20 times" } else { "A1 x overdue" }
+}
+
+// ## Stuck sensors that missed a move
+
+test "a commuter on a stuck sensor is only doubtful" {
+  giveaway = each(scan_of("y", "A1", 2 * day), scan_of("x", "street", 4 * day))
+  expect listed(
+    [("A1", day, :occupied), ("A1", 5 * day, :empty), ("A1", 5 * day + 1s, :occupied)],
+    [giveaway, scan_of("x", "A1", 3 * day), scan_of("x", "A1", 6 * day)],
+  ) == "A1 x stuck_sensor, A1 stuck"
+}
+
+test "a sensor that was on while a bike stood elsewhere, and didn't notice it come, is stuck" {
+  scanned = [scan_of("x", "street", 4 * day), scan_of("x", "A1", 6 * day)]
+  expected = "A1 x stuck_sensor, A1 stuck"
+  expect listed([("A1", day, :occupied)], scanned) == expected
+
+  // It makes no difference that the bike left in a flicker or an outage.
+  (state, length) = each((State.empty, 5s), (State.offline, 1h))
+  expect listed(
+    [("A1", day, :occupied), ("A1", 3 * day, state), ("A1", 3 * day + length, :occupied)],
+    scanned + [scan_of("x", "A1", 2 * day)],
+  ) == expected
+}
+
+test "a scan just before the sensor came on still shows that it's stuck" {
+  expect listed(
+    [("A1", day, :occupied)],
+    [scan_of("y", "A1", day - 1m), scan_of("x", "A1", 2 * day)],
+  ) == "A1 x stuck_sensor, A1 stuck"
+}
+
+test "a sighting elsewhere just after the sensor came on is put down to the clocks" {
+  expect listed(
+    [("A1", day, :occupied)],
+    [scan_of("x", "street", day + 1m), scan_of("x", "A1", 2 * day)],
+  ) == "A1 x overdue"
+}
+
+test "a sensor isn't blamed for being on before a wide bike was first scanned in its space" {
+  expect listed(
+    [
+      ("A1", day, :occupied),
+      ("A2", day + 1h, :occupied),
+      ("A1", 5 * day, :empty),
+      ("A1", 5 * day + 5m, :occupied),
+    ],
+    [scan_of("w", "A1", 2 * day), scan_of("w", "A1", 6 * day), scan_of("w", "A2", 6 * day + 9s)],
+  ) == "A1+A2 w overdue"
+}
+
+test "a stuck sensor is trusted again once it has read empty" {
+  expect listed(
+    [("A1", day, :occupied), ("A1", 5 * day, :empty), ("A1", 6 * day, :occupied)],
+    [scan_of("y", "A1", 2 * day), scan_of("x", "A1", 3 * day), scan_of("x", "A1", 7 * day)],
+  ) == "A1 x overdue"
+}
+
+// ## Stuck sensors that missed two swaps
+
+// Lists A1, which comes on on day 1 and flickers on day 10, where "c" is scanned on day 12.
+fn after_two_changes(breaks: [(Duration, State)], a_at: Duration, b_at: Duration) -> Text {
+  readings: List<(Duration, State)> = [
+    (day, :occupied),
+    (10 * day, :empty),
+    (10 * day + 9s, :occupied),
+  ]
+  listed((readings + breaks).map(((offset, state)) => ("A1", offset, state)), [
+    scan_of("a", "A1", a_at),
+    scan_of("b", "A1", b_at),
+    scan_of("c", "A1", 12 * day),
+  ])
+}
+
+test "a change of bike counts from a scan just before the sensor came on" {
+  flicker: List<(Duration, State)> = [(5 * day, :empty), (5 * day + 9s, :occupied)]
+  expect after_two_changes(flicker, day - 1m, 7 * day) == "A1 c stuck_sensor, A1 stuck"
+  expect after_two_changes(flicker, day - 3m, 7 * day) == "A1 c overdue"
+}
+
+test "a change of bike doesn't count if either scan was made during an outage" {
+  (a_at, b_at) =
+    each((2 * day, 5 * day + 1s), (6 * day - 1s, 7 * day), (5 * day + 1s, 5 * day + 2s))
+  expect after_two_changes([(5 * day, :offline), (6 * day, :occupied)], a_at, b_at)
+    == "A1 c overdue"
+}
+
+test "only the flickers between its two scans excuse a change of bike" {
+  burst: List<(Duration, State)> = [
+    (5 * day, :empty),
+    (5 * day + 90s, :occupied),
+    (5 * day + 100s, :empty),
+    (5 * day + 190s, :occupied),
+  ]
+  (a_at, b_at) = each((2 * day, 5 * day + 95s), (5 * day + 95s, 7 * day))
+  expect after_two_changes(burst, a_at, b_at) == "A1 c stuck_sensor, A1 stuck"
+}
+
+// ## Stuck sensors that missed a seal's break
+
+test "a sensor that missed a seal's break is still distrusted under the next bike" {
+  (last, expected) = each(
+    (broken(scan_of("c", "A1", 4 * day)), "A1 x stuck_sensor, A1 stuck"),
+    (sealed(scan_of("c", "A1", 4 * day), "S1"), "A1 x overdue"),
+  )
+  first = sealed(scan_of("c", "A1", each(2 * day, day - 1m)), "S1")
+  next = sealed(scan_of("x", "A1", 6 * day), "S2")
+  expect listed(a1_from_day_1 + flicker_at("A1", 5 * day), [first, last, next]) == expected
+}
+
+test "a break doesn't blame the sensor if the bike no longer wore a seal" {
+  readings = a1_from_day_1 + flicker_at("A1", 3 * day) + flicker_at("A1", 5 * day)
+  found = broken(scan_of("x", "A1", 6 * day))
+  expect listed(readings, [scan_of("x", "A1", 2 * day), found]) == "A1 x overdue"
+
+  // A sighting elsewhere ends the wearing too, but that trip shows the sensor to be stuck.
+  first = sealed(scan_of("x", "A1", 2 * day), "S1")
+  expect listed(readings, [first, scan_of("x", "street", 4 * day), found])
+    == "A1 x stuck_sensor, A1 stuck"
+}
+
+test "a wide bike's break blames a sensor only if both scans were in its space" {
+  both = a1_from_day_1 + [("A2", day, State.occupied)]
+  (first, found) = (sealed(scan_of("w", "A1", 2 * day), "S1"), broken(scan_of("w", "A1", 6 * day)))
+  beside = scan_of("w", "A2", 4 * day)
+  expect listed(both, [first, beside, found]) == "A1+A2 w stuck_sensor, A1 stuck"
+  expect listed(both, [first, sealed(beside, "S1"), found]) == "A1+A2 w overdue"
+  expect listed(both, [first, broken(beside), found]) == "A1+A2 w overdue"
+
+  // The scan beside it doesn't become a sighting elsewhere when that space empties.
+  flickers = flicker_at("A1", 3 * day) + flicker_at("A1", 5 * day)
+  expect listed(both + flickers + [("A2", 9 * day, State.empty)], [first, beside, found])
+    == "A1 w stuck_sensor, A1 stuck"
+}
+
+// ## Drawn histories of one space, which has a scan every day
 
 type Sticker = a | b | c
 

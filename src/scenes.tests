@@ -1,5 +1,5 @@
 // Sets up a garage's records for a test, and surveys them with no servers in between.
-import ./helpers { at, day, usual_rules }
+import ./helpers { Reading, at, day, usual_rules }
 import ./scans { Scan }
 import ./stay { Rules }
 import ./survey { Aisle, Bike, Finding, Records }
@@ -58,4 +58,42 @@ pub fn Scene.findings(self, limit: Duration, seal_after: Duration? = none) -> Li
 
 pub fn bikes_in(findings: [Finding]) -> List<Bike> {
   findings.filter_map(finding => if finding is :bike(bike) { some(bike) } else { none })
+}
+
+// ## Cases that are written out
+
+// Surveys two aisles on day 30. Every space is empty from day 0 until a reading says otherwise.
+pub fn on_day_30(readings: [Reading], scanned: [Scan]) -> List<Finding> {
+  var scene = Scene.empty([
+    Aisle { name: "B", racks: [["B1"]] },
+    Aisle { name: "A", racks: [["A1", "A2", "A3", "A4"], ["A5"]] },
+  ])
+  for (name, offset, state) in readings { scene.read(name, offset, state) }
+  scene.scans.extend(scanned)
+  scene.findings(usual_rules.limit)
+}
+
+// The same, in a few words for each finding.
+pub fn listed(readings: [Reading], scanned: [Scan]) -> Text {
+  on_day_30(readings, scanned).map(finding => describe(finding)).join(", ")
+}
+
+fn describe(finding: Finding) -> Text {
+  match finding {
+    :bike(bike) => {
+      verdict = if bike.stay.verdict(usual_rules.limit) == :overdue {
+        "overdue"
+      } else {
+        bike.stay.doubt.name
+      }
+
+      "{bike.spaces.join("+")} {bike.sticker else "?"} {verdict}"
+    }
+    :sensor(space, fault) => match fault {
+      :offline(_) => "{space} offline"
+      :missed_bike(_) => "{space} missed a bike"
+      :stuck => "{space} stuck"
+      :flickering(times) => "{space} flickered {times} times"
+    }
+  }
 }
