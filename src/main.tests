@@ -3,7 +3,7 @@ import server/scenarios {
   Behavior, FakeResponse, PeerRequest, Peers, checkpoint, peer_address, run_command, set_peer,
   set_peer_behavior,
 }
-import ./helpers { at, day }
+import ./helpers { Reading, a1_from_day_1, at, day }
 import ./timeline { State }
 
 with scenarios
@@ -189,15 +189,6 @@ test "an attendant's mark reaches the list" {
 
 // The proofs begin at the decoded records, so these follow each kind of record in from the wire.
 
-// Returns the wreck's row on 2027-03-01, if a feed has some more items after its usual ones.
-fn wreck_row(peer: Str, path: Str, items: [Text]) -> Text {
-  set_peer_behavior(peer, Behavior { path, body: one_page(items) })
-  run = run_command("--at 2027-03-01T09:00:00Z")
-  expect run.exit_code == 0 and run.stderr == ""
-  rows = run.stdout.lines().filter(line => line.contains("wreck"))
-  rows.map(row => row.words().list().join(" ")).join("\n")
-}
-
 test "the sensor server's empty periods and outages reach the list, with ties in their order" {
   (state, until, expected) = each(
     ("empty", "09:02:00", "A1 OVERDUE wreck 39d 0h to 40d 0h"),
@@ -215,18 +206,19 @@ test "the sensor server's empty periods and outages reach the list, with ties in
     "\{\"space\": \"A1\", \"at\": \"2027-02-20T{until}Z\", \"state\": \"occupied\"}",
   ]
   with_servers(() => {
-    expect wreck_row("sensors", "/changes", changes + more) == expected
+    set_peer_behavior("sensors", Behavior { path: "/changes", body: one_page(changes + more) })
+    expect rows_of(printed_list("--at 2027-03-01T09:00:00Z")).join("\n") == expected
   })
 }
 
 test "a sighting elsewhere reaches the list, unless it's after the list's time" {
-  (moment, expected) = each(
-    ("2027-03-01T09:00:00Z", ""),
-    ("2027-03-01T09:00:01Z", "A1 OVERDUE wreck 39d 0h to 40d 0h"),
-  )
-  more: List<Text> = ["\{\"sticker\": \"wreck\", \"space\": \"street\", \"at\": \"{moment}\"}"]
+  gone: List<Text> = ["A1 doubtful ? 0d 0h to 39d 0h no scan says which bike this is", a1_is_stuck]
+  still_there: List<Text> = ["A1 OVERDUE wreck 39d 0h to 40d 0h"]
+  (delay, expected) = each((0s, gone), (1s, still_there))
+  more = [scan_item("wreck", "street", 59 * day + 9h + delay)]
   with_servers(() => {
-    expect wreck_row("scans", "/scans", scans + more) == expected
+    set_peer_behavior("scans", Behavior { path: "/scans", body: one_page(scans + more) })
+    expect rows_of(printed_list("--at 2027-03-01T09:00:00Z")) == expected
   })
 }
 
@@ -251,14 +243,18 @@ test "--history says how far back to read" {
 
 const day_60 = at(60 * day)
 
-fn scan_item(sticker: Str, name: Str, offset: Duration, wide: Str? = none) -> Text {
-  mark = if wide is some(value) { ", \"wide\": {value}" } else { "" }
-  "\{\"sticker\": \"{sticker}\", \"space\": \"{name}\", \"at\": \"{at(offset)}\"{mark}}"
+// Any other fields are written out, as in `"seal": "S1"`.
+fn scan_item(sticker: Str, name: Str, offset: Duration, fields: Str = "") -> Text {
+  rest = if fields == "" { "" } else { ", {fields}" }
+  "\{\"sticker\": \"{sticker}\", \"space\": \"{name}\", \"at\": \"{at(offset)}\"{rest}}"
 }
+
+const marked = `"wide": true`
+const a1_is_stuck = "A1 sensor stayed occupied when a bike came or left"
 
 // Serves a rack of A1 to A4, and B1 in another. They read empty from day -40 until `readings` say
 // otherwise. The sensor records stop `lag` before day 60.
-fn with_rack(readings: [(Str, Duration, State)], scanned: [Text], lag: Duration, scene: fn()) {
+fn with_rack(readings: [Reading], scanned: [Text], lag: Duration, scene: fn()) {
   all_empty = ["A1", "A2", "A3", "A4", "B1"].map(name => (name, -40 * day, State.empty))
   reported = (all_empty + readings).map(((name, offset, state)) => {
     "\{\"space\": \"{name}\", \"at\": \"{at(offset)}\", \"state\": \"{state.name}\"}"
@@ -285,17 +281,17 @@ fn rows_of(list: Str) -> List<Text> {
   list.lines().filter(line => line.starts_with("  ")).map(row => row.words().list().join(" "))
 }
 
-fn expect_rows(readings: [(Str, Duration, State)], scanned: [Text], expected: [Text]) {
+fn expect_rows(readings: [Reading], scanned: [Text], expected: [Text]) {
   with_rack(readings, scanned, 0s, () => {
     expect rows_of(printed_list("--at {day_60}")) == expected
   })
 }
 
 const scanned_once_in_a2: List<Text> = [
-  scan_item("w", "A1", 2 * day, "true"),
-  scan_item("w", "A1", 44 * day, "true"),
-  scan_item("w", "A2", 44 * day + 10s, "true"),
-  scan_item("w", "A1", 58 * day, "true"),
+  scan_item("w", "A1", 2 * day, marked),
+  scan_item("w", "A1", 44 * day, marked),
+  scan_item("w", "A2", 44 * day + 10s, marked),
+  scan_item("w", "A1", 58 * day, marked),
 ]
 
 test "a wide wreck keeps its row when its second space reads empty for a while" {
@@ -312,27 +308,23 @@ test "a wide wreck keeps its row when its second space reads empty for a while" 
 }
 
 test "a wide wreck keeps its row when another bike is scanned in its second space" {
-  expect_rows(
-    [("A1", day, :occupied), ("A2", day, :occupied)],
-    scanned_once_in_a2 + [scan_item("c", "A2", 52 * day)],
-    [
-      "A1 doubtful w 0d 0h to 59d 0h the sensor may be stuck",
-      "A1 sensor stayed occupied when a bike came or left",
-      "A2 sensor stayed occupied when a bike came or left",
-    ],
-  )
+  expect_rows(a1_and_a2_from_day_1, scanned_once_in_a2 + [scan_item("c", "A2", 52 * day)], [
+    "A1 doubtful w 0d 0h to 59d 0h the sensor may be stuck",
+    a1_is_stuck,
+    "A2 sensor stayed occupied when a bike came or left",
+  ])
 }
 
 test "a narrow bike that was scanned next door had moved, which cuts both its stays" {
   expect_rows(
     [("A1", day, :occupied), ("A2", 40 * day, :occupied), ("A2", 50 * day, :empty)],
     [scan_item("n", "A1", 2 * day), scan_item("n", "A2", 44 * day), scan_item("n", "A1", 58 * day)],
-    ["A1 sensor stayed occupied when a bike came or left"],
+    [a1_is_stuck],
   )
 }
 
 // A1 reads occupied from day 1, but for a break on day 5 and a flicker on day 12.
-fn with_two_breaks(state: State, length: Duration) -> List<(Str, Duration, State)> {
+fn with_two_breaks(state: State, length: Duration) -> List<Reading> {
   [
     ("A1", day, :occupied),
     ("A1", 5 * day, state),
@@ -352,7 +344,7 @@ const three_in_turn: List<Text> = [
 test "a sensor that only flickered through two changes of bike is stuck" {
   expect_rows(with_two_breaks(:empty, 10s), three_in_turn, [
     "A1 doubtful c 0d 0h to 51d 0h the sensor may be stuck",
-    "A1 sensor stayed occupied when a bike came or left",
+    a1_is_stuck,
   ])
 }
 
@@ -367,11 +359,9 @@ test "one change of bike in a flicker may be a quick swap, even after another in
 
 test "a stuck sensor is trusted again once the scan that exposed it has left the history" {
   scanned = [scan_item("x", "A1", 2 * day), scan_item("c", "A1", 3 * day)]
-  with_rack([("A1", day, :occupied)], scanned, 0s, () => {
-    expect rows_of(printed_list("--at {day_60} --history 58")) == [
-      "A1 doubtful c 0d 0h to 58d 0h the sensor may be stuck",
-      "A1 sensor stayed occupied when a bike came or left",
-    ]
+  with_rack(a1_from_day_1, scanned, 0s, () => {
+    expect rows_of(printed_list("--at {day_60} --history 58"))
+      == ["A1 doubtful c 0d 0h to 58d 0h the sensor may be stuck", a1_is_stuck]
     expect rows_of(printed_list("--at {day_60} --history 57")) == ["A1 OVERDUE c 57d 0h to 59d 0h"]
   })
 }
@@ -384,7 +374,7 @@ fn list_without_at(arguments: Str = "") -> Text {
 
 test "a sensor server that's a few minutes behind gets a list for when its records stop" {
   (lag, heading) = each((3m, "2027-03-01 23:57 UTC"), (15m, "2027-03-01 23:45 UTC"))
-  with_rack([("A1", day, :occupied)], [scan_item("x", "A1", 2 * day)], lag, () => {
+  with_rack(a1_from_day_1, [scan_item("x", "A1", 2 * day)], lag, () => {
     list = list_without_at()
     expect rows_of(list) == ["A1 OVERDUE x 57d 23h to 59d 0h"]
     expect list.starts_with("Walking list for {heading}") and not list.contains("records stop")
@@ -392,7 +382,7 @@ test "a sensor server that's a few minutes behind gets a list for when its recor
 }
 
 test "a sensor server that's sixteen minutes behind proves nothing" {
-  with_rack([("A1", day, :occupied)], [scan_item("x", "A1", 2 * day)], 16m, () => {
+  with_rack(a1_from_day_1, [scan_item("x", "A1", 2 * day)], 16m, () => {
     list = list_without_at()
     expect rows_of(list)
       == ["A1 doubtful x 0d 0h to 59d 0h could have left while the sensor was out"]
@@ -429,32 +419,29 @@ test "whatever the lag, the list is the one that --at prints for the right time"
 
 test "a scan whose mark is null has no mark" {
   expect_rows(
-    [("A1", day, :occupied)],
-    [scan_item("x", "A1", 2 * day, "null")],
+    a1_from_day_1,
+    [scan_item("x", "A1", 2 * day, `"wide": null`)],
     ["A1 OVERDUE x 58d 0h to 59d 0h"],
   )
 }
 
-// The two APIs' only other optional fields are the seals', which are tested below.
+// The only other optional fields are `seal`, `seal_broken` and `replaces`, which have their own
+// tests.
 test "a mark or a next page is absent whether it's left out or null, and only true is a mark" {
-  (mark, is_marked) = each(
-    ("", false),
-    (`, "wide": null`, false),
-    (`, "wide": false`, false),
-    (`, "wide": true`, true),
-  )
+  mark = each("", `"wide": null`, `"wide": false`, marked)
   next = each("", `, "next": null`)
-  item = "\{\"sticker\": \"x\", \"space\": \"A1\", \"at\": \"2027-01-21T09:00:00Z\"{mark}}"
+  item = scan_item("x", "A1", 20 * day + 9h, mark)
   with_servers(() => {
     set_peer_behavior("scans", Behavior { body: "\{\"items\": [{item}]{next}}" })
-    spaces = if is_marked { "A1+A2" } else { "A1" }
+    spaces = if mark == marked { "A1+A2" } else { "A1" }
     expect rows_of(printed_list("--at 2027-02-25T09:00:00Z"))[0].starts_with("{spaces} OVERDUE x")
   })
 }
 
 test "any other mark, or a blank next page, stops the list" {
+  mark = each(`"wide": ""`, `"wide": "true"`, `"wide": 0`)
   (body, message) = each(
-    (one_page([scan_item("x", "A1", 30 * day, each(`""`, `"true"`, "0"))]), "wide"),
+    (one_page([scan_item("x", "A1", 30 * day, mark)]), "wide"),
     (`{"items": [], "next": ""}`, "circle"),
   )
   with_servers(() => {
@@ -498,22 +485,11 @@ test "a wide neighbor may have come while the sensor read empty under a bike" {
 
 // ## Seals
 
-fn with_fields(item: Str, fields: Str) -> Text { "{item.trim_suffix("}")}, {fields}}" }
-
-// A scan on the given day, with any other fields written out.
-fn scan_with(sticker: Str, name: Str, on: Int, fields: Str) -> Text {
-  with_fields(scan_item(sticker, name, on * day), fields)
-}
-
-fn sealed_item(sticker: Str, name: Str, on: Int, number: Str) -> Text {
-  scan_with(sticker, name, on, "\"seal\": \"{number}\"")
-}
-
 test "a seal field that's null, or false, says nothing" {
   fields = each(`"seal": null, "seal_broken": null`, `"seal_broken": false`)
   expect_rows(
-    [("A1", day, :occupied)],
-    [scan_with("x", "A1", 2, fields), scan_with("x", "A1", 50, fields)],
+    a1_from_day_1,
+    [scan_item("x", "A1", 2 * day, fields), scan_item("x", "A1", 50 * day, fields)],
     ["A1 OVERDUE x 58d 0h to 59d 0h"],
   )
 }
@@ -525,36 +501,35 @@ test "a blank seal, or a seal field of another type, stops the list" {
     (`"seal": 1`, "seal"),
     (`"seal_broken": "true"`, "seal_broken"),
   )
-  with_rack([("A1", day, :occupied)], [scan_with("x", "A1", 2, fields)], 0s, () => {
+  with_rack(a1_from_day_1, [scan_item("x", "A1", 2 * day, fields)], 0s, () => {
     expect_refusal("--at {day_60}", 1, message)
   })
 }
 
 test "a seal that's broken under a sensor that stayed on shows that it's stuck" {
-  found = scan_with("c", "A1", 47, each(`"seal_broken": true`, `"seal": "S2"`))
-  scanned = [scan_item("c", "A1", 2 * day), sealed_item("c", "A1", 40, "S1"), found]
-  stuck = "A1 sensor stayed occupied when a bike came or left"
-  with_rack([("A1", day, :occupied)], scanned, 0s, () => {
-    expect rows_of(printed_list("--at {day_60}")) == [stuck]
+  found = scan_item("c", "A1", 47 * day, each(`"seal_broken": true`, `"seal": "S2"`))
+  scanned = [scan_item("c", "A1", 2 * day), scan_item("c", "A1", 40 * day, `"seal": "S1"`), found]
+  with_rack(a1_from_day_1, scanned, 0s, () => {
+    expect rows_of(printed_list("--at {day_60}")) == [a1_is_stuck]
     expect rows_of(printed_list("--at {day_60} --limit 14"))
-      == ["A1 doubtful c 0d 0h to 20d 0h the sensor may be stuck", stuck]
+      == ["A1 doubtful c 0d 0h to 20d 0h the sensor may be stuck", a1_is_stuck]
   })
 }
 
 // A1 reads occupied from day 1, but for one break.
-fn with_one_break(state: State, start: Duration, length: Duration) -> List<(Str, Duration, State)> {
+fn with_one_break(state: State, start: Duration, length: Duration) -> List<Reading> {
   [("A1", day, :occupied), ("A1", start, state), ("A1", start + length, :occupied)]
 }
 
 // "x" is sealed on day 10, and the seal is looked at again on day 52 or isn't.
 fn sealed_on_day_10(is_seen_again: Bool) -> List<Text> {
   last = if is_seen_again {
-    sealed_item("x", "A1", 52, "S1")
+    scan_item("x", "A1", 52 * day, `"seal": "S1"`)
   } else {
     scan_item("x", "A1", 52 * day)
   }
 
-  [scan_item("x", "A1", 2 * day), sealed_item("x", "A1", 10, "S1"), last]
+  [scan_item("x", "A1", 2 * day), scan_item("x", "A1", 10 * day, `"seal": "S1"`), last]
 }
 
 test "a bike that has worn its seal for longer than the limit is to be checked" {
@@ -566,10 +541,10 @@ test "a bike that has worn its seal for longer than the limit is to be checked" 
 }
 
 test "one scan can find a seal broken and put a new one on" {
-  renewal = scan_with("x", "A1", 20, `"seal_broken": true, "seal": "S2"`)
+  renewal = scan_item("x", "A1", 20 * day, `"seal_broken": true, "seal": "S2"`)
   expect_rows(
     with_one_break(:offline, 15 * day, 1h),
-    [scan_item("x", "A1", 2 * day), sealed_item("x", "A1", 10, "S1"), renewal],
+    [scan_item("x", "A1", 2 * day), scan_item("x", "A1", 10 * day, `"seal": "S1"`), renewal],
     ["A1 OVERDUE x 40d 0h to 50d 0h tag it if seal S2 is intact"],
   )
 }
@@ -580,13 +555,13 @@ test "a bike on a stuck sensor is to be checked, by its own seal and not by the 
     (32, "A1 doubtful x 0d 0h to 58d 0h the sensor may be stuck"),
   )
   expect_rows(
-    [("A1", day, :occupied)],
+    a1_from_day_1,
     [
-      sealed_item("a", "A1", 2, "S1"),
-      sealed_item("x", "A1", sealed_on, "S1"),
-      sealed_item("x", "A1", 58, "S1"),
+      scan_item("a", "A1", 2 * day, `"seal": "S1"`),
+      scan_item("x", "A1", sealed_on * day, `"seal": "S1"`),
+      scan_item("x", "A1", 58 * day, `"seal": "S1"`),
     ],
-    [expected, "A1 sensor stayed occupied when a bike came or left"],
+    [expected, a1_is_stuck],
   )
 }
 
@@ -599,19 +574,18 @@ test "a seal vouches for an outage between its scans, and from its first scan in
 }
 
 test "a seal vouches for a bike once its wide neighbor has left, and till then it's to be checked" {
-  both: List<(Str, Duration, State)> = [("A1", day, :occupied), ("A2", day, :occupied)]
   scanned = [
     scan_item("w", "A1", 2 * day),
     scan_item("c", "A2", 2 * day),
-    sealed_item("c", "A2", 10, "S2"),
-    sealed_item("c", "A2", 45, "S2"),
+    scan_item("c", "A2", 10 * day, `"seal": "S2"`),
+    scan_item("c", "A2", 45 * day, `"seal": "S2"`),
   ]
   if each(true, false) {
-    expect_rows(both + [("A1", 40 * day, State.empty)], scanned, [
+    expect_rows(a1_and_a2_from_day_1 + [("A1", 40 * day, State.empty)], scanned, [
       "A2 OVERDUE c 50d 0h to 59d 0h tag it if seal S2 is intact",
     ])
   } else {
-    expect_rows(both, scanned, [
+    expect_rows(a1_and_a2_from_day_1, scanned, [
       "A1 doubtful w 0d 0h to 59d 0h a wide neighbor may have held the sensor on",
       "A2 CHECK c 0d 0h to 59d 0h tag it if seal S2 is intact",
     ])
@@ -640,7 +614,7 @@ test "a bike to seal was scanned, and has stood for more than the days given and
     (32 * day, "A1 seal x 2d 0h to 28d 0h"),
     (32 * day - 1s, "A1 doubtful x 2d 0h to 28d 1h not scanned here early enough"),
   )
-  readings: List<(Str, Duration, State)> = [("A1", came, :occupied), ("A3", 40 * day, :occupied)]
+  readings: List<Reading> = [("A1", came, :occupied), ("A3", 40 * day, :occupied)]
   with_rack(readings, [scan_item("x", "A1", 58 * day)], 0s, () => {
     expect rows_of(printed_list("--at {day_60} --seal-after 7")).join("\n") == expected
   })
@@ -660,8 +634,8 @@ test "a wide bike to seal leaves to a `?` the spaces that were on for longer" {
       "A2 seal w 9d 0h to 10d 0h; A3 doubtful ? 0d 0h to 59d 0h no scan says which bike this is",
     ),
   )
-  readings: List<(Str, Duration, State)> = [(older, came, :occupied), ("A2", 50 * day, :occupied)]
-  with_rack(readings, [scan_item("w", "A2", 51 * day, "true")], 0s, () => {
+  readings: List<Reading> = [(older, came, :occupied), ("A2", 50 * day, :occupied)]
+  with_rack(readings, [scan_item("w", "A2", 51 * day, marked)], 0s, () => {
     expect rows_of(printed_list("--at {day_60} --seal-after 7")).join("; ") == expected
   })
 }
@@ -686,21 +660,21 @@ test "--seal-after is a whole number of days, from 1 to just under the limit" {
 
 // ## New stickers
 
-// A scan in A1 that says which sticker its own replaces.
-fn replacing(sticker: Str, on: Int, old_sticker: Str) -> Text {
-  scan_with(sticker, "A1", on, "\"replaces\": \"{old_sticker}\"")
-}
-
-const a1_from_day_1: List<(Str, Duration, State)> = [("A1", day, :occupied)]
-const x_then_y: List<Text> = [scan_item("x", "A1", 2 * day), replacing("y", 40, "x")]
+const x_then_y: List<Text> = [
+  scan_item("x", "A1", 2 * day),
+  scan_item("y", "A1", 40 * day, `"replaces": "x"`),
+]
 
 test "a wreck keeps its count under a new sticker, and its sensor isn't blamed" {
   expect_rows(a1_from_day_1, x_then_y, ["A1 OVERDUE y 58d 0h to 59d 0h"])
 }
 
 test "the count goes on through another sticker, in whatever order the scans are sent" {
-  scanned =
-    x_then_y + [replacing("y", 41, "x"), replacing("z", 50, "y"), scan_item("z", "A1", 58 * day)]
+  scanned = x_then_y + [
+    scan_item("y", "A1", 41 * day, `"replaces": "x"`),
+    scan_item("z", "A1", 50 * day, `"replaces": "y"`),
+    scan_item("z", "A1", 58 * day),
+  ]
   expect_rows(a1_from_day_1, each(scanned, scanned.reversed()), ["A1 OVERDUE z 58d 0h to 59d 0h"])
 }
 
@@ -709,10 +683,10 @@ test "a bike keeps its seal under a new sticker, so another number is a break" {
     ("S1", "A1 OVERDUE y 58d 0h to 59d 0h tag it if seal S1 is intact"),
     ("S2", "A1 doubtful y 8d 0h to 50d 0h could have left while the sensor was out"),
   )
-  last = scan_with("y", "A1", 52, "\"replaces\": \"x\", \"seal\": \"{number}\"")
+  last = scan_item("y", "A1", 52 * day, "\"replaces\": \"x\", \"seal\": \"{number}\"")
   expect_rows(
     with_one_break(:offline, 50 * day, 5m),
-    [scan_item("x", "A1", 2 * day), sealed_item("x", "A1", 10, "S1"), last],
+    [scan_item("x", "A1", 2 * day), scan_item("x", "A1", 10 * day, `"seal": "S1"`), last],
     [expected],
   )
 }
@@ -720,30 +694,31 @@ test "a bike keeps its seal under a new sticker, so another number is a break" {
 test "a bike keeps its wide mark under a new sticker" {
   expect_rows(
     a1_from_day_1 + [("A2", day + 1h, State.occupied)],
-    [scan_item("x", "A1", 2 * day, "true"), replacing("y", 40, "x")],
+    [scan_item("x", "A1", 2 * day, marked), scan_item("y", "A1", 40 * day, `"replaces": "x"`)],
     ["A1+A2 OVERDUE y 58d 0h to 59d 0h"],
   )
 }
 
 test "a scan that replaces an unknown sticker starts a count like any other" {
-  expect_rows(a1_from_day_1, [replacing("y", 20, "q")], ["A1 OVERDUE y 40d 0h to 59d 0h"])
+  expect_rows(
+    a1_from_day_1,
+    [scan_item("y", "A1", 20 * day, `"replaces": "q"`)],
+    ["A1 OVERDUE y 40d 0h to 59d 0h"],
+  )
 }
 
 test "a new sticker is a change of bike unless it names the old one exactly" {
   named = each(`"q"`, `"y"`, "null", `"X"`, `"x "`)
   expect_rows(
     a1_from_day_1,
-    [x_then_y[0], scan_with("y", "A1", 40, "\"replaces\": {named}")],
-    [
-      "A1 doubtful y 0d 0h to 58d 0h the sensor may be stuck",
-      "A1 sensor stayed occupied when a bike came or left",
-    ],
+    [x_then_y[0], scan_item("y", "A1", 40 * day, "\"replaces\": {named}")],
+    ["A1 doubtful y 0d 0h to 58d 0h the sensor may be stuck", a1_is_stuck],
   )
 }
 
 test "a `replaces` that's blank, or of another type, stops the list" {
   (named, message) = each((`""`, "blank"), (`" "`, "blank"), ("1", "replaces"))
-  scanned = [x_then_y[0], scan_with("y", "A1", 40, "\"replaces\": {named}")]
+  scanned = [x_then_y[0], scan_item("y", "A1", 40 * day, "\"replaces\": {named}")]
   with_rack(a1_from_day_1, scanned, 0s, () => expect_refusal("--at {day_60}", 1, message))
 }
 
@@ -757,10 +732,8 @@ test "a new sticker doesn't hide a sighting of the old one elsewhere, before it 
   (away_on, stays) = each((20, "0d 0h to 40d 0h"), (45, "0d 0h to 15d 0h"))
   scanned = x_then_y + [scan_item("x", "street", away_on * day), scan_item("y", "A1", 58 * day)]
   with_rack(a1_from_day_1, scanned, 0s, () => {
-    expect rows_of(printed_list("--at {day_60} --limit 14")) == [
-      "A1 doubtful y {stays} the sensor may be stuck",
-      "A1 sensor stayed occupied when a bike came or left",
-    ]
+    expect rows_of(printed_list("--at {day_60} --limit 14"))
+      == ["A1 doubtful y {stays} the sensor may be stuck", a1_is_stuck]
   })
 }
 
@@ -771,10 +744,10 @@ test "a new sticker doesn't carry the count over a real empty period" {
 }
 
 test "a bike that moved and got a new sticker isn't listed under the old one too" {
-  readings: List<(Str, Duration, State)> = [("A3", day, :occupied), ("A1", 19 * day, :occupied)]
+  readings: List<Reading> = [("A3", day, :occupied), ("A1", 19 * day, :occupied)]
   expect_rows(
     readings,
-    [scan_item("x", "A3", 2 * day), replacing("y", 20, "x")],
+    [scan_item("x", "A3", 2 * day), scan_item("y", "A1", 20 * day, `"replaces": "x"`)],
     [
       "A1 OVERDUE y 40d 0h to 41d 0h",
       "A3 doubtful ? 0d 0h to 58d 0h no scan says which bike this is",
@@ -785,8 +758,8 @@ test "a bike that moved and got a new sticker isn't listed under the old one too
 
 test "a wide bike is one bike, though its old sticker was scanned in its other space" {
   expect_rows(
-    a1_from_day_1 + [("A2", day, State.occupied)],
-    [scan_item("x", "A2", 2 * day), replacing("y", 40, "x")],
+    a1_and_a2_from_day_1,
+    [scan_item("x", "A2", 2 * day), scan_item("y", "A1", 40 * day, `"replaces": "x"`)],
     ["A1+A2 OVERDUE y 58d 0h to 59d 0h"],
   )
 }
@@ -794,7 +767,11 @@ test "a wide bike is one bike, though its old sticker was scanned in its other s
 test "a wide bike with a new sticker still casts doubt on its neighbor" {
   expect_rows(
     [("A2", day, :occupied), ("A1", 5 * day, :occupied)],
-    [scan_item("c", "A2", 2 * day), scan_item("x", "A1", 6 * day, "true"), replacing("y", 7, "x")],
+    [
+      scan_item("c", "A2", 2 * day),
+      scan_item("x", "A1", 6 * day, marked),
+      scan_item("y", "A1", 7 * day, `"replaces": "x"`),
+    ],
     [
       "A1 OVERDUE y 54d 0h to 55d 0h",
       "A2 doubtful c 0d 0h to 59d 0h a wide neighbor may have held the sensor on",
@@ -810,21 +787,19 @@ test "a wreck isn't saved by a later scan of its old sticker, or by naming that 
 test "a sticker that was only scanned before the history or after the list's time is unknown" {
   scanned = [
     scan_item("q", "A1", each(-25 * day, 61 * day)),
-    replacing("x", 2, "q"),
-    replacing("y", 40, "q"),
+    scan_item("x", "A1", 2 * day, `"replaces": "q"`),
+    scan_item("y", "A1", 40 * day, `"replaces": "q"`),
   ]
   expect_rows(a1_from_day_1, scanned, [
     "A1 doubtful y 0d 0h to 58d 0h the sensor may be stuck",
-    "A1 sensor stayed occupied when a bike came or left",
+    a1_is_stuck,
   ])
 }
 
 // ## Trips that a sensor missed
 
-const a1_is_stuck = "A1 sensor stayed occupied when a bike came or left"
-
 // "c" stands in another space from day 3.9 to day 4.1.
-fn visit_to(name: Str) -> List<(Str, Duration, State)> {
+fn visit_to(name: Str) -> List<Reading> {
   [(name, day * 39 / 10, :occupied), (name, day * 41 / 10, :empty)]
 }
 
@@ -857,7 +832,7 @@ test "a visit next door shows a stuck sensor, though a mark later joins that spa
   first = each(0, 1)
   expect_rows(
     a1_from_day_1 + visit_to("A2") + [("A2", 59 * day, State.occupied)],
-    there_and_back("A2")[first..] + [scan_item("c", "A1", 59 * day + 12h, "true")],
+    there_and_back("A2")[first..] + [scan_item("c", "A1", 59 * day + 12h, marked)],
     stuck_and_joined,
   )
 }
@@ -876,7 +851,7 @@ test "a visit next door shows a stuck sensor, though an outage later joins that 
 
 const a1_and_a2_from_day_1 = a1_from_day_1 + [("A2", day, State.occupied)]
 
-fn w_then_c(mark: Str?) -> List<Text> {
+fn w_then_c(mark: Str) -> List<Text> {
   [
     scan_item("w", "A1", 4 * day, mark),
     scan_item("c", "A1", 6 * day),
@@ -896,7 +871,7 @@ test "a commuter isn't tagged where a wide bike was scanned, unless that space h
     each((State.empty, 20s, doubted), (State.offline, 1h, doubted), (State.empty, 1h, apart))
   expect_rows(
     a1_and_a2_from_day_1 + with_one_break(state, 5 * day, length),
-    w_then_c(each(some("true"), none)),
+    w_then_c(each(marked, "")),
     expected,
   )
 }
@@ -904,7 +879,7 @@ test "a commuter isn't tagged where a wide bike was scanned, unless that space h
 test "the count in a wide bike's place starts once its other space has read empty" {
   expect_rows(
     a1_and_a2_from_day_1 + with_one_break(:empty, 5 * day, 20s) + [("A2", 20 * day, State.empty)],
-    w_then_c("true") + [scan_item("c", "A1", 21 * day)],
+    w_then_c(marked) + [scan_item("c", "A1", 21 * day)],
     ["A1 OVERDUE c 39d 0h to 56d 0h"],
   )
 }
@@ -932,9 +907,9 @@ test "a wide wreck keeps its row when its latest scan is in a space that once re
   expect_rows(
     a1_and_a2_from_day_1 + [("A2", 50 * day, State.empty), ("A2", 50 * day + 5m, State.occupied)],
     [
-      scan_item("w", "A1", 2 * day, "true"),
-      scan_item("w", "A1", on * day, "true"),
-      scan_item("w", "A2", 58 * day + 10s, "true"),
+      scan_item("w", "A1", 2 * day, marked),
+      scan_item("w", "A1", on * day, marked),
+      scan_item("w", "A2", 58 * day + 10s, marked),
     ],
     ["A1+A2 doubtful w {shortest} to 59d 0h could have left while the sensor flickered"],
   )
@@ -942,17 +917,17 @@ test "a wide wreck keeps its row when its latest scan is in a space that once re
 
 // ## Scans that are sent twice
 
+const renewed = `"seal_broken": true, "seal": "S2"`
+
 test "a scan that renews a seal is no second break when it comes again within a flicker" {
   once: List<Text> = ["A1 OVERDUE x 50d 0h to 54d 12h tag it if seal S2 is intact"]
   twice: List<Text> = ["A1 CHECK x 0d 0h to 50d 0h tag it if seal S2 is intact", a1_is_stuck]
   (later, expected) = each((0s, once), (20s, once), (120s, once), (121s, twice))
-  renewals = [0s, later].map(delay => {
-    with_fields(scan_item("x", "A1", 10 * day + delay), `"seal_broken": true, "seal": "S2"`)
-  })
+  renewals = [0s, later].map(delay => scan_item("x", "A1", 10 * day + delay, renewed))
 
   expect_rows(
     with_one_break(:empty, 5 * day, 12h),
-    renewals + [sealed_item("x", "A1", 2, "S1")],
+    renewals + [scan_item("x", "A1", 2 * day, `"seal": "S1"`)],
     expected,
   )
 }
@@ -975,13 +950,10 @@ data Sent {
 type Round = Int where 1 <= it <= 5
 
 fn Sent.item(self) -> Text {
-  var fields = "\"seal_broken\": {@is_seal_broken}"
+  var fields = "\"wide\": {@is_wide}, \"seal_broken\": {@is_seal_broken}"
   if @seal is some(number) { fields.add(", \"seal\": \"{number.name}\"") }
   if @replaces is some(other) { fields.add(", \"replaces\": \"{other.name}\"") }
-  with_fields(
-    scan_item(@sticker.name, @space.name.upper_ascii(), 10 * day * @round, "{@is_wide}"),
-    fields,
-  )
+  scan_item(@sticker.name, @space.name.upper_ascii(), 10 * day * @round, fields)
 }
 
 test "whichever scans are sent twice in a row, the list is the same" (sent: List<(Sent, Bool)>) {
@@ -1000,10 +972,9 @@ test "a renewal is a repeat only in the same space, with the same number and the
     ("x", "A1", `"seal": "S3"`, "CHECK x 0d 0h to 50d 0h"),
     ("x", "A2", `"seal": "S2"`, "OVERDUE x 49d 23h to 50d 0h"),
   )
-  again = scan_item(sticker, name, 10 * day + 20s)
   scanned = [
-    with_fields(again, "\"seal_broken\": true, {fields}"),
-    scan_with("x", "A1", 10, `"seal_broken": true, "seal": "S2"`),
+    scan_item(sticker, name, 10 * day + 20s, "\"seal_broken\": true, {fields}"),
+    scan_item("x", "A1", 10 * day, renewed),
   ]
   with_rack(a1_and_a2_from_day_1, scanned, 0s, () => {
     expect rows_of(printed_list("--at {day_60}"))[0].starts_with("A1+A2 {stays}")
@@ -1012,9 +983,7 @@ test "a renewal is a repeat only in the same space, with the same number and the
 
 test "a repeat may follow another, each within the flicker that was asked for" {
   (flicker, verdict) = each(("5m", "OVERDUE"), ("299s", "CHECK"))
-  scanned = [0s, 5m, 10m].map(delay => {
-    with_fields(scan_item("x", "A1", 10 * day + delay), `"seal_broken": true, "seal": "S2"`)
-  })
+  scanned = [0s, 5m, 10m].map(delay => scan_item("x", "A1", 10 * day + delay, renewed))
 
   with_rack(a1_from_day_1, scanned, 0s, () => {
     expect rows_of(printed_list("--at {day_60} --flicker {flicker}"))[0].starts_with("A1 {verdict}")
@@ -1079,7 +1048,11 @@ test "a bike wasn't covering the next space while another bike stood there" {
 test "of two stickers that replace the same one, the later is shown, though it's sent first" {
   expect_rows(
     a1_from_day_1,
-    [replacing("z", 50, "x"), replacing("y", 40, "x"), scan_item("x", "A1", 2 * day)],
+    [
+      scan_item("z", "A1", 50 * day, `"replaces": "x"`),
+      scan_item("y", "A1", 40 * day, `"replaces": "x"`),
+      scan_item("x", "A1", 2 * day),
+    ],
     ["A1 OVERDUE z 58d 0h to 59d 0h"],
   )
 }
@@ -1087,7 +1060,11 @@ test "of two stickers that replace the same one, the later is shown, though it's
 test "a `replaces` from after the list's time says nothing, though the server sends it" {
   expect_rows(
     a1_from_day_1,
-    [scan_item("x", "A1", 2 * day), scan_item("y", "A1", 40 * day), replacing("y", 61, "x")],
+    [
+      scan_item("x", "A1", 2 * day),
+      scan_item("y", "A1", 40 * day),
+      scan_item("y", "A1", 61 * day, `"replaces": "x"`),
+    ],
     ["A1 doubtful y 0d 0h to 58d 0h the sensor may be stuck", a1_is_stuck],
   )
 }
