@@ -12,6 +12,12 @@ pub fn at(offset: Duration) -> Moment { Moment.from_seconds(1_798_761_600) + off
 pub type Reading = (Str, Duration, State)
 
 pub const a1_from_day_1: List<Reading> = [("A1", day, :occupied)]
+pub const a1_and_a2_from_day_1 = a1_from_day_1 + [("A2", day, State.occupied)]
+
+// A1 reads occupied from day 1, but for one break.
+pub fn with_one_break(state: State, start: Duration, length: Duration) -> List<Reading> {
+  [("A1", day, :occupied), ("A1", start, state), ("A1", start + length, :occupied)]
+}
 
 pub fn flicker_at(name: Str, offset: Duration) -> List<Reading> {
   [(name, offset, :empty), (name, offset + 9s, :occupied)]
