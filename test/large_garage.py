@@ -14,77 +14,240 @@ AISLES, SPACES, DAYS, PAGE_SIZE = 125, 100, 84, 20_000
 START = datetime.datetime(2027, 1, 1)
 DATES = [(START + datetime.timedelta(days=day)).strftime("%Y-%m-%d") for day in range(DAYS + 1)]
 NOW = f"{DATES[DAYS]}T00:00:00Z"
+WRECKS_COME = 44  # the day
 
-# Every aisle has these, among commuters who take their bikes home each night.
-WRECK, RELABELED_WRECK, WIDE, BESIDE_WIDE, UNSCANNED, BROKEN = 10, 15, 20, 21, 30, 40
-SEALED, UNCHECKED, TO_SEAL = 50, 60, 70
-SCANNED_IN_BOTH = (24, 25)  # One wide wreck, whose second sensor loses it once.
-STUCK = 35  # Its commuter is once found in the street.
-RELABELED = (RELABELED_WRECK, *range(90, SPACES))  # These get a new sticker every day.
-PLACES = [(f"{aisle}-{number}", number) for aisle in range(AISLES) for number in range(SPACES)]
+
+def change(space, day, clock, state):
+    return f'{{"space":"{space}","at":"{DATES[day]}T{clock}Z","state":"{state}"}}'
+
+
+def scan(sticker, space, day, fields="", clock="12:00:00"):
+    return f'{{"sticker":"{sticker}","space":"{space}","at":"{DATES[day]}T{clock}Z"{fields}}}'
+
+
+class Space:
+    """Each subclass is one kind of space. It gives a day's records, and its rows on the list."""
+
+    def __init__(self, aisle, number):
+        self.number = number
+        self.name = f"{aisle}-{number}"
+        self.next_door = f"{aisle}-{number + 1}"
+        self.sticker = f"NL-{self.name}"
+
+    def changes(self, day):
+        return []
+
+    def scans(self, day):
+        return []
+
+    def rows(self):
+        return []
+
+    def scan_new_sticker(self, day, fields=""):
+        replaces = f',"replaces":"{self.sticker}/{day - 1}"'
+        return scan(f"{self.sticker}/{day}", self.name, day, replaces + fields)
+
+
+class Commuter(Space):
+    """Takes the bike home each night."""
+
+    def changes(self, day):
+        yield change(self.name, day, f"07:{self.number % 60:02}:00", "occupied")
+        yield change(self.name, day, "18:00:00", "empty")
+
+    def scans(self, day):
+        yield scan(self.sticker, self.name, day)
+
+
+def renewed(number):
+    return f',"seal_broken":true,"seal":"{number}"'
+
+
+class SealedCommuter(Commuter):
+    """Gets a new seal every day."""
+
+    def scans(self, day):
+        yield scan(self.sticker, self.name, day, renewed(f"S{day}"))
+
+
+class RelabeledCommuter(Commuter):
+    """Gets a new seal and a new sticker every day."""
+
+    def scans(self, day):
+        yield self.scan_new_sticker(day, renewed(f"S{day}"))
+
+
+class Wreck(Space):
+    """Never leaves, though its sensor flickers every morning."""
+
+    def changes(self, day):
+        if day >= WRECKS_COME:
+            yield change(self.name, day, "06:00:00", "occupied")
+            yield change(self.name, day, "09:00:00", "empty")
+            yield change(self.name, day, self.reads_occupied_again(day), "occupied")
+
+    def reads_occupied_again(self, day):
+        return "09:00:20"
+
+    def scans(self, day):
+        if day >= WRECKS_COME:
+            yield scan(self.sticker, self.name, day)
+
+    def rows(self):
+        yield f"{self.name} OVERDUE {self.sticker} 39d 12h to 39d 18h"
+
+
+class RelabeledWreck(Wreck):
+    """Gets a new sticker every day."""
+
+    def scans(self, day):
+        if day >= WRECKS_COME:
+            yield self.scan_new_sticker(day)
+
+    def rows(self):
+        yield f"{self.name} OVERDUE {self.sticker}/{DAYS - 1} 39d 12h to 39d 18h"
+
+
+class UnscannedWreck(Wreck):
+    def scans(self, day):
+        return []
+
+    def rows(self):
+        yield f"{self.name} doubtful ? 0d 0h to 39d 18h no scan says which bike this is"
+
+
+class WideWreck(Wreck):
+    """Also trips the next space's sensor, and is only scanned in its own."""
+
+    def rows(self):
+        yield f"{self.name}+{self.next_door} OVERDUE {self.sticker} 39d 12h to 39d 18h"
+
+
+class BesideWideWreck(UnscannedWreck):
+    def rows(self):
+        return []
+
+
+class DoubleScannedWreck(Wreck):
+    """A wide wreck that's scanned in its own space, and a second later in the next."""
+
+    def scans(self, day):
+        if day >= WRECKS_COME:
+            yield scan(self.sticker, self.name, day, clock="12:00:24")
+            yield scan(self.sticker, self.next_door, day, clock="12:00:25")
+
+    def rows(self):
+        reason = "could have left while the sensor flickered"
+        yield f"{self.name}+{self.next_door} doubtful {self.sticker} 9d 11h to 39d 18h {reason}"
+
+
+class BesideDoubleScannedWreck(BesideWideWreck):
+    """Its sensor loses the wreck once."""
+
+    def reads_occupied_again(self, day):
+        return "09:05:00" if day == 74 else "09:00:20"
+
+
+class StuckSensor(Wreck):
+    """Its records are a wreck's, but its commuter is once found in the street."""
+
+    def scans(self, day):
+        if day >= WRECKS_COME:
+            yield scan(self.sticker, "street" if day == 50 else self.name, day)
+
+    def rows(self):
+        yield f"{self.name} doubtful {self.sticker} 0d 0h to 33d 12h the sensor may be stuck"
+        yield f"{self.name} sensor stayed occupied when a bike came or left"
+
+
+class OfflineSensor(Space):
+    def changes(self, day):
+        yield change(self.name, day, "01:00:00", "offline")
+
+    def rows(self):
+        yield f"{self.name} sensor offline since 2027-01-01 01:00 UTC"
+
+
+class WreckWithOutage(Space):
+    def changes(self, day):
+        if day >= WRECKS_COME:
+            yield change(self.name, day, "06:00:00", "occupied")
+        if day == 70:
+            yield change(self.name, day, "09:00:00", "offline")
+            yield change(self.name, day, "09:05:00", "occupied")
+
+
+class SealedWreck(WreckWithOutage):
+    """Every round records its seal, and each of its scans is sent twice."""
+
+    def scans(self, day):
+        if day >= WRECKS_COME:
+            seal = renewed("S1") if day == WRECKS_COME else ',"seal":"S1"'
+            yield from [scan(self.sticker, self.name, day, seal)] * 2
+
+    def rows(self):
+        yield f"{self.name} OVERDUE {self.sticker} 39d 12h to 39d 18h tag it if seal S1 is intact"
+
+
+class WreckToCheck(WreckWithOutage):
+    """Only the first round records its seal."""
+
+    def scans(self, day):
+        if day >= WRECKS_COME:
+            yield scan(self.sticker, self.name, day, ',"seal":"S1"' if day == WRECKS_COME else "")
+
+    def rows(self):
+        yield f"{self.name} CHECK {self.sticker} 13d 12h to 39d 18h tag it if seal S1 is intact"
+
+
+class BikeToSeal(Space):
+    def changes(self, day):
+        if day == 74:
+            yield change(self.name, day, "06:00:00", "occupied")
+
+    def scans(self, day):
+        if day >= 74:
+            yield scan(self.sticker, self.name, day)
+
+    def rows(self):
+        yield f"{self.name} seal {self.sticker} 9d 12h to 9d 18h"
+
+
+# Every aisle has these, by the space's number. The rest are plain commuters.
+KINDS = {
+    10: Wreck,
+    15: RelabeledWreck,
+    20: WideWreck,
+    21: BesideWideWreck,
+    24: DoubleScannedWreck,
+    25: BesideDoubleScannedWreck,
+    30: UnscannedWreck,
+    35: StuckSensor,
+    40: OfflineSensor,
+    50: SealedWreck,
+    60: WreckToCheck,
+    70: BikeToSeal,
+    **dict.fromkeys(range(71, 90), SealedCommuter),
+    **dict.fromkeys(range(90, SPACES), RelabeledCommuter),
+}
+GARAGE = [
+    [KINDS.get(number, Commuter)(aisle, number) for number in range(SPACES)]
+    for aisle in range(AISLES)
+]
 
 
 def changes():
-    def change(space, day, clock, state):
-        return f'{{"space":"{space}","at":"{DATES[day]}T{clock}Z","state":"{state}"}}'
-
     for day in range(DAYS):
-        for space, number in PLACES:
+        for space in itertools.chain(*GARAGE):
             if day == 0:
-                yield change(space, day, "00:00:00", "empty")
-            if number == BROKEN:
-                yield change(space, day, "01:00:00", "offline")
-            elif number in (WRECK, RELABELED_WRECK, WIDE, BESIDE_WIDE, UNSCANNED, STUCK, *SCANNED_IN_BOTH):
-                if day >= 44:
-                    yield change(space, day, "06:00:00", "occupied")
-                    yield change(space, day, "09:00:00", "empty")
-                    is_lost = number == SCANNED_IN_BOTH[1] and day == 74
-                    yield change(space, day, "09:05:00" if is_lost else "09:00:20", "occupied")
-            elif number in (SEALED, UNCHECKED):
-                if day >= 44:
-                    yield change(space, day, "06:00:00", "occupied")
-                if day == 70:
-                    yield change(space, day, "09:00:00", "offline")
-                    yield change(space, day, "09:05:00", "occupied")
-            elif number == TO_SEAL:
-                if day == 74:
-                    yield change(space, day, "06:00:00", "occupied")
-            else:
-                yield change(space, day, f"07:{number % 60:02}:00", "occupied")
-                yield change(space, day, "18:00:00", "empty")
+                yield change(space.name, day, "00:00:00", "empty")
+            yield from space.changes(day)
 
 
 def scans():
     for day in range(DAYS):
-        for space, number in PLACES:
-            if number in (BESIDE_WIDE, UNSCANNED, BROKEN) or (number in (WRECK, WIDE) and day < 44):
-                continue
-            if (number in (RELABELED_WRECK, SEALED, UNCHECKED) and day < 44) or (number == TO_SEAL and day < 74):
-                continue
-            if number in (STUCK, *SCANNED_IN_BOTH) and day < 44:
-                continue
-            if number in SCANNED_IN_BOTH:
-                sticker = f"NL-{space.split('-')[0]}-{SCANNED_IN_BOTH[0]}"
-                yield f'{{"sticker":"{sticker}","space":"{space}","at":"{DATES[day]}T12:00:{number}Z"}}'
-                continue
-            if number == STUCK and day == 50:
-                yield f'{{"sticker":"NL-{space}","space":"street","at":"{DATES[day]}T12:00:00Z"}}'
-                continue
-
-            seal = ""
-            if number == SEALED and day == 44:
-                seal = ',"seal_broken":true,"seal":"S1"'
-            elif number == SEALED or (number == UNCHECKED and day == 44):
-                seal = ',"seal":"S1"'
-            elif number > TO_SEAL:  # These commuters get a new seal every day.
-                seal = f',"seal_broken":true,"seal":"S{day}"'
-            sticker = f'"sticker":"NL-{space}"'
-            if number in RELABELED:
-                sticker = f'"sticker":"NL-{space}/{day}","replaces":"NL-{space}/{day - 1}"'
-            scan = f'{{{sticker},"space":"{space}","at":"{DATES[day]}T12:00:00Z"{seal}}}'
-            yield scan
-            if number == SEALED:  # Each of its scans is sent twice.
-                yield scan
+        for space in itertools.chain(*GARAGE):
+            yield from space.scans(day)
 
 
 feeds = {"/changes": changes(), "/scans": scans()}
@@ -96,8 +259,8 @@ class Servers(http.server.BaseHTTPRequestHandler):
         path = self.path.split("?")[0]
         if path == "/garage":
             aisles = [
-                {"name": str(aisle), "racks": [[f"{aisle}-{number}" for number in range(SPACES)]]}
-                for aisle in range(AISLES)
+                {"name": str(aisle), "racks": [[space.name for space in spaces]]}
+                for aisle, spaces in enumerate(GARAGE)
             ]
             body = json.dumps({"recorded_until": NOW, "aisles": aisles})
         else:
@@ -124,21 +287,9 @@ output = subprocess.check_output(command, env={**os.environ, **settings}, text=T
 print(f"took {time.monotonic() - began:.1f} s")
 
 expected = [f"Walking list for {DATES[DAYS]} 00:00 UTC, with a limit of 28 days"]
-for aisle in range(AISLES):
-    expected += [
-        f"Aisle {aisle}",
-        f"{aisle}-10 OVERDUE NL-{aisle}-10 39d 12h to 39d 18h",
-        f"{aisle}-15 OVERDUE NL-{aisle}-15/{DAYS - 1} 39d 12h to 39d 18h",
-        f"{aisle}-20+{aisle}-21 OVERDUE NL-{aisle}-20 39d 12h to 39d 18h",
-        f"{aisle}-24+{aisle}-25 doubtful NL-{aisle}-24 9d 11h to 39d 18h could have left while the sensor flickered",
-        f"{aisle}-30 doubtful ? 0d 0h to 39d 18h no scan says which bike this is",
-        f"{aisle}-35 doubtful NL-{aisle}-35 0d 0h to 33d 12h the sensor may be stuck",
-        f"{aisle}-35 sensor stayed occupied when a bike came or left",
-        f"{aisle}-40 sensor offline since 2027-01-01 01:00 UTC",
-        f"{aisle}-50 OVERDUE NL-{aisle}-50 39d 12h to 39d 18h tag it if seal S1 is intact",
-        f"{aisle}-60 CHECK NL-{aisle}-60 13d 12h to 39d 18h tag it if seal S1 is intact",
-        f"{aisle}-70 seal NL-{aisle}-70 9d 12h to 9d 18h",
-    ]
+for aisle, spaces in enumerate(GARAGE):
+    expected.append(f"Aisle {aisle}")
+    expected += [row for space in spaces for row in space.rows()]
 expected.append("500 overdue, 375 doubtful, 250 suspect sensors, 125 to check, 125 to seal")
 
 lines = [" ".join(line.split()) for line in output.splitlines() if line]
