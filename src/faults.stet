@@ -58,7 +58,7 @@ pub fn is_stuck(
   occupancy = place.current else return false
   if swaps_in(place, occupancy, rules) >= suspect_swaps { return true }
   if missed_a_trip(rack, position, occupancy, index, rules) { return true }
-  if missed_a_break(place, occupancy, index, rules) { return true }
+  if missed_a_seal_break(place, occupancy, index, rules) { return true }
 
   place.spans.any(span => {
     if span.state != :occupied or not occupancy.includes(span.start) { return false }
@@ -131,7 +131,7 @@ fn missed_a_trip(
 
 // Whether some bike's seal was broken between two scans here that the readings leave no gap
 // between. That bike may have gone since.
-fn missed_a_break(place: Space, occupancy: Occupancy, index: ScanIndex, rules: Rules) -> Bool {
+fn missed_a_seal_break(place: Space, occupancy: Occupancy, index: ScanIndex, rules: Rules) -> Bool {
   sealed = place.scans_around(occupancy, rules).filter(scan => scan.seal is not none)
   Set.of(sealed.map(scan => scan.sticker)).any(sticker => {
     sightings = scans.during(index.of_bike(sticker), sealed[0].at, occupancy.end)

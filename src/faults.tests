@@ -109,13 +109,13 @@ test "a stuck sensor is trusted again once it has read empty" {
 // ## Stuck sensors that missed two swaps
 
 // Lists A1, which comes on on day 1 and flickers on day 10, where "c" is scanned on day 12.
-fn after_two_changes(breaks: [(Duration, State)], a_at: Duration, b_at: Duration) -> Text {
+fn after_two_changes(more: [(Duration, State)], a_at: Duration, b_at: Duration) -> Text {
   readings: List<(Duration, State)> = [
     (day, :occupied),
     (10 * day, :empty),
     (10 * day + 9s, :occupied),
   ]
-  listed((readings + breaks).map(((offset, state)) => ("A1", offset, state)), [
+  listed((readings + more).map(((offset, state)) => ("A1", offset, state)), [
     scan_of("a", "A1", a_at),
     scan_of("b", "A1", b_at),
     scan_of("c", "A1", 12 * day),
@@ -187,11 +187,18 @@ test "a wide bike's break blames a sensor only if both scans were in its space" 
 
 type Sticker = a | b | c
 
-// What the sensor did between two scans. A burst is two breaks with a blip between them.
-type Break = unbroken | flicker | brief_outage | short_burst | long_burst | outage | real_empty
+// What the sensor did between two scans. A burst is two flickers with a blip between them.
+type Interruption =
+  | nothing
+  | flicker
+  | brief_outage
+  | short_burst
+  | long_burst
+  | outage
+  | real_empty
 
-table readings_of(kind: Break) -> List<(State, Duration)> {
-  :unbroken     => []
+table readings_of(kind: Interruption) -> List<(State, Duration)> {
+  :nothing      => []
   :flicker      => [(:empty, 2m)]
   :brief_outage => [(:offline, 2m)]
   :short_burst  => [(:empty, 1m), (:occupied, 10s), (:offline, 1m)]
@@ -209,7 +216,7 @@ fn expect_stuck_after(today: Int, edit scene: Scene, should_be_stuck: Bool) {
 }
 
 test "a sensor is distrusted exactly when bikes changed on it unnoticed, or twice in flickers" (
-  days: List<(Break, Sticker)>,
+  days: List<(Interruption, Sticker)>,
 ) {
   var scene = Scene.one_space()
   var swaps = 0, was_unnoticed = false
@@ -219,7 +226,7 @@ test "a sensor is distrusted exactly when bikes changed on it unnoticed, or twic
 
     is_new = today > 0 and days[today - 1].1 != sticker
     match kind {
-      :unbroken => if is_new { was_unnoticed = true }
+      :nothing => if is_new { was_unnoticed = true }
       :flicker | :brief_outage | :short_burst => if is_new { swaps += 1 }
       :long_burst | :outage => {}
       :real_empty => {
@@ -234,7 +241,7 @@ test "a sensor is distrusted exactly when bikes changed on it unnoticed, or twic
 
 // Each day's scan is of the first sticker. Before it, a round may find the second in the street,
 // with a flicker on each side, so that no one reading shows the trip.
-fn check_trips(days: [(Break, Sticker, Sticker?)]) {
+fn check_trips(days: [(Interruption, Sticker, Sticker?)]) {
   var scene = Scene.one_space()
 
   // The bikes that were scanned here, and then away, since the readings last left a gap.
@@ -269,17 +276,21 @@ fn check_trips(days: [(Break, Sticker, Sticker?)]) {
 }
 
 test "a flickering sensor is distrusted exactly when it missed any bike's trip, or two changes" (
-  days: List<(Break, Sticker, Sticker?)>,
+  days: List<(Interruption, Sticker, Sticker?)>,
 ) {
   check_trips(days)
 }
 
-test "that's so with any break during a trip, and any before the next bike comes" {
-  check_trips([(:unbroken, :a, none), (each(Break.all), :a, :a), (each(Break.all), :b, none)])
+test "that's so with any interruption during a trip, and any before the next bike comes" {
+  check_trips([
+    (:nothing, :a, none),
+    (each(Interruption.all), :a, :a),
+    (each(Interruption.all), :b, none),
+  ])
 }
 
 // A bike is sealed on day 1, and its seal is found broken on day 3.
-fn is_stuck_after_a_break(start: Duration, kind: Break) -> Bool {
+fn is_stuck_after_a_break(start: Duration, kind: Interruption) -> Bool {
   var scene = Scene.one_space()
   scene.interrupt("A1", start, readings_of(kind))
   scene.scans = [sealed(scan_of("a", "A1", day), "S1"), broken(scan_of("a", "A1", 3 * day))]
@@ -288,9 +299,9 @@ fn is_stuck_after_a_break(start: Duration, kind: Break) -> Bool {
 }
 
 test "a broken seal shows a stuck sensor unless the readings leave a gap for the trip" {
-  kind = each(Break.all)
+  kind = each(Interruption.all)
   expect is_stuck_after_a_break(2 * day, kind)
-    == (kind is :unbroken | :flicker | :brief_outage | :short_burst)
+    == (kind is :nothing | :flicker | :brief_outage | :short_burst)
 
   // A gap at another time excuses nothing, but a later empty period shows that the sensor works.
   expect is_stuck_after_a_break(1h, kind)

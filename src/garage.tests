@@ -139,7 +139,7 @@ fn Garage.is_overlooked(self, rider: Rider) -> Bool {
 }
 
 fn Garage.play_hour(edit self) {
-  @break_and_mend_sensors()
+  @spoil_and_mend_sensors()
   @move_bikes(@now)
   @read_sensors(@now)
   @note_traces()
@@ -213,7 +213,7 @@ fn Garage.would_seem_to_have_stayed(self, rider: Rider, wanted: Int) -> Bool {
   })
 }
 
-fn Garage.break_and_mend_sensors(edit self) {
+fn Garage.spoil_and_mend_sensors(edit self) {
   if @is_behind { return }
 
   for position in 0..rack_size {
@@ -346,7 +346,7 @@ fn Sensor.note_scan(edit self, sticker: Str, distance: Int) {
     if @went_away.has(sticker) { @went_away[sticker] = true }
   }
 
-  // Under one unbroken reading of a sensor that works, no bike comes or goes.
+  // Under one continuous reading of a sensor that works, no bike comes or goes.
   if @seen_here.size > 1 or @seen_here.has_any(@seen_away) { @is_exposed = true }
 
   // One bike may take another's place in a flicker, but that doesn't happen twice.

@@ -14,8 +14,8 @@ pub type Reading = (Str, Duration, State)
 pub const a1_from_day_1: List<Reading> = [("A1", day, :occupied)]
 pub const a1_and_a2_from_day_1 = a1_from_day_1 + [("A2", day, State.occupied)]
 
-// A1 reads occupied from day 1, but for one break.
-pub fn with_one_break(state: State, start: Duration, length: Duration) -> List<Reading> {
+// A1 reads occupied from day 1, but for one interruption.
+pub fn interrupted_once(state: State, start: Duration, length: Duration) -> List<Reading> {
   [("A1", day, :occupied), ("A1", start, state), ("A1", start + length, :occupied)]
 }
 

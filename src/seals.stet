@@ -2,7 +2,7 @@
 // bike is taken out.
 import ./scans { Scan }
 
-// A scan that found a seal snapped, gone or replaced, which counts as a trip.
+// A scan that found a seal snapped, gone or swapped, which counts as a trip.
 pub data Break {
   found: Scan,
   intact: Scan?,  // the last scan that showed that seal, if the bike wore one

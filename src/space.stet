@@ -133,8 +133,8 @@ fn occupant_of(scans_here: [Scan], current: Occupancy?, index: ScanIndex) -> Tex
   if latest.space == scan.space and (try current).includes(scan.at) { scan.sticker } else { none }
 }
 
-// Whether the sensor read empty while a bike was scanned there. A scan within a flicker of either
-// end doesn't count, since the two servers' clocks may differ a little.
+// Whether the sensor read empty while a bike was scanned there. A scan that's less than a flicker
+// from either end doesn't count, since the two servers' clocks may differ a little.
 fn is_refuted(span: Span, scans_here: [Scan], rules: Rules) -> Bool {
   span.state == :empty
     and not scans.during(scans_here, span.start + rules.flicker, span.end - rules.flicker)

@@ -5,7 +5,7 @@ import ./timeline { Span }
 
 pub data Rules {
   limit: Duration,
-  flicker: Duration,             // the longest break in a reading that can't hide a trip
+  flicker: Duration,             // the longest interruption in a reading that can't hide a trip
   seal_after: Duration? = none,  // how long a bike may stand before it should be sealed
 } where limit >= 0s, flicker >= 0s
 
@@ -122,7 +122,7 @@ pub fn measure(evidence: Evidence, rules: Rules, now: Moment) -> Stay {
   claim every scan in evidence.sightings {
     if is_uncontested_since(evidence, scan.at)
         and seals.is_uncontradicted_after(evidence.sightings, scan.at)
-        and has_no_break_since(evidence.spans, scan.at, none, rules) {
+        and has_no_gap_since(evidence.spans, scan.at, none, rules) {
       every span in evidence.spans {
         if span.state == :occupied { result.shortest >= span.end - scan.at }
       }
@@ -162,21 +162,19 @@ pub fn measure(evidence: Evidence, rules: Rules, now: Moment) -> Stay {
   seal = worn_seal(evidence, rules)
   blind_spot = last_blind_spot(evidence.spans, evidence.blind_spots, seal, rules, now)
   first_scan = evidence.sightings
-    .filter(
-      scan => is_unbroken_since(scan.at, may_have_left_at, later(broken_at, blind_spot?.until))
-    )
+    .filter(scan => can_count_from(scan.at, may_have_left_at, later(broken_at, blind_spot?.until)))
     .min_by(scan => scan.at)
   last_reading = evidence.spans.filter(span => span.state == :occupied).max_by(span => span.end)
 
   // The first scan has each thing that `proves` asks of it.
   prove if first_scan is some(scan) { is_uncontested_since(evidence, scan.at) }
-  prove if first_scan is some(scan) { has_no_break_since(evidence.spans, scan.at, seal, rules) }
+  prove if first_scan is some(scan) { has_no_gap_since(evidence.spans, scan.at, seal, rules) }
   prove every span in evidence.spans {
     if span.is_real_empty(rules.flicker) and seal is some(worn) { span.end <= worn.first }
   }
 
   prove if first_scan is some(scan) { is_undisturbed_since(evidence, scan.at, seal, rules) }
-  prove if first_scan is some(scan) { is_unbroken_since(scan.at, absent_at, arrived_at) }
+  prove if first_scan is some(scan) { can_count_from(scan.at, absent_at, arrived_at) }
   prove if first_scan is some(scan) { seals.has_no_break_after(evidence.sightings, scan.at) }
 
   // No seal is overlooked that was shown since the bike was last away.
@@ -187,7 +185,7 @@ pub fn measure(evidence: Evidence, rules: Rules, now: Moment) -> Stay {
 
   prove every intact in evidence.sightings {
     if was_never_away_from(evidence, intact.at, rules) {
-      is_unbroken_since(intact.at, absent_at, arrived_at)
+      can_count_from(intact.at, absent_at, arrived_at)
     }
   }
 
@@ -228,7 +226,7 @@ pub fn worn_seal(evidence: Evidence, rules: Rules) -> Seal? {
 // was then found broken had been intact.
 fn last_break(sightings: [Scan], absent_at: Moment?, arrived_at: Moment?) -> (Moment?, Moment?) {
   claim every found in sightings {
-    if found.is_seal_broken and is_unbroken_since(found.at, absent_at, arrived_at) {
+    if found.is_seal_broken and can_count_from(found.at, absent_at, arrived_at) {
       result.0 is some(moment) and found.at <= moment
     }
   }
@@ -237,7 +235,7 @@ fn last_break(sightings: [Scan], absent_at: Moment?, arrived_at: Moment?) -> (Mo
     every found in sightings {
       if intact.at < found.at
           and seals.ends_seal(intact, found)
-          and is_unbroken_since(intact.at, absent_at, arrived_at) {
+          and can_count_from(intact.at, absent_at, arrived_at) {
         (result.1 is some(moment) and intact.at <= moment)
           and if seals.is_first_to_end(sightings, intact, found) {
             result.0 is some(last) and found.at <= last
@@ -271,17 +269,17 @@ fn last_break(sightings: [Scan], absent_at: Moment?, arrived_at: Moment?) -> (Mo
 fn seal_checks_since(sightings: [Scan], absent_at: Moment?, arrived_at: Moment?) -> List<Scan> {
   claim seals.are_checks(result)
   claim every scan in result {
-    sightings.has(scan) and is_unbroken_since(scan.at, absent_at, arrived_at)
+    sightings.has(scan) and can_count_from(scan.at, absent_at, arrived_at)
   }
 
   claim every scan in sightings {
-    if seals.says_anything(scan) and is_unbroken_since(scan.at, absent_at, arrived_at) {
+    if seals.says_anything(scan) and can_count_from(scan.at, absent_at, arrived_at) {
       result.has(scan)
     }
   }
 
   sightings
-    .filter(scan => seals.is_check(scan) and is_unbroken_since(scan.at, absent_at, arrived_at))
+    .filter(scan => seals.is_check(scan) and can_count_from(scan.at, absent_at, arrived_at))
     .sorted_by(scan => scan.at)
 }
 
@@ -330,7 +328,7 @@ pub fn last_blind_spot(
 ) -> BlindSpot? {
   claim every spot in spots { result is some(last) and spot.until <= last.until }
   claim every i in 0..spans.size {
-    if timeline.ends_break(spans, i, rules.flicker) { is_allowed_for(spans[i], result, seal) }
+    if timeline.ends_gap(spans, i, rules.flicker) { is_allowed_for(spans[i], result, seal) }
   }
 
   claim every span in spans {
@@ -342,7 +340,7 @@ pub fn last_blind_spot(
   // There's no other doubt.
   claim if result is some(last) and not spots.has(last) {
     (any i in 0..spans.size {
-      last.until <= spans[i].end and timeline.ends_break(spans, i, rules.flicker)
+      last.until <= spans[i].end and timeline.ends_gap(spans, i, rules.flicker)
     })
       and any i in 0..spans.size {
         last.until <= spans[i].end and not timeline.is_harmless(spans, i, rules.flicker)
@@ -364,8 +362,9 @@ fn open_gaps(spans: [Span], seal: Seal?, rules: Rules, now: Moment) -> List<Span
   gaps.filter(gap => not (start <= gap.start and gap.end <= worn.last and gap.end < now))
 }
 
-// A sighting elsewhere at the very same moment counts against the scan.
-fn is_unbroken_since(start: Moment, absent_at: Moment?, earliest: Moment?) -> Bool {
+// Whether a scan at `start` is after the bike was last away, and no sooner than `earliest`. A
+// sighting elsewhere at the very same moment counts against the scan.
+fn can_count_from(start: Moment, absent_at: Moment?, earliest: Moment?) -> Bool {
   if absent_at is some(moment) and moment >= start { return false }
   if earliest is some(moment) and moment > start { return false }
   true
@@ -428,7 +427,7 @@ pub spec fn proves(
   rules: Rules,
 ) -> Bool {
   is_undisturbed_since(evidence, scan.at, seal, rules)
-    and has_no_break_since(evidence.spans, scan.at, seal, rules)
+    and has_no_gap_since(evidence.spans, scan.at, seal, rules)
     and seals.has_no_break_after(evidence.sightings, scan.at)
     and (if seal is some(worn) { worn.is_shown_by(evidence.sightings) })
     and any span in evidence.spans { span.state == :occupied and length <= span.end - scan.at }
@@ -444,10 +443,10 @@ spec fn is_undisturbed_since(evidence: Evidence, start: Moment, seal: Seal?, rul
   }
 }
 
-pub spec fn has_no_break_since(spans: [Span], start: Moment, seal: Seal?, rules: Rules) -> Bool {
+pub spec fn has_no_gap_since(spans: [Span], start: Moment, seal: Seal?, rules: Rules) -> Bool {
   every i in 0..spans.size {
     spans[i].end <= start
-      or not timeline.ends_break(spans, i, rules.flicker)
+      or not timeline.ends_gap(spans, i, rules.flicker)
       or seals.vouches(seal, max(spans[i].start, start), spans[i].end)
   }
 }

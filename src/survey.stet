@@ -244,9 +244,9 @@ fn scanned_bike(
   seal = stay.worn_seal(evidence, rules)
   var blind_spots = List<BlindSpot>()
   for other in first..end {
-    invariant every i in first..other { covers_replacements(blind_spots, rack[i].scans, sticker) }
+    invariant every i in first..other { covers_takeovers(blind_spots, rack[i].scans, sticker) }
 
-    if last_replaced_scan(rack[other], sticker) is some(spot) { blind_spots.push(spot) }
+    if spot_from_takeover(rack[other], sticker) is some(spot) { blind_spots.push(spot) }
 
     spots = hidden_until(rack, other, sticker, covers, index, rules, now)
       .map(spot => spot.under(seal, now))
@@ -261,9 +261,7 @@ fn scanned_bike(
     blind_spots.push(BlindSpot { until, doubt: :scanned_late })
   }
 
-  prove every name in spaces {
-    covers_replacements(blind_spots, index.in_space(name), sticker)
-  }
+  prove every name in spaces { covers_takeovers(blind_spots, index.in_space(name), sticker) }
 
   evidence.blind_spots = blind_spots
   own = stay.measure(evidence, rules, now)
@@ -354,9 +352,11 @@ fn last_weak_scan(
 
 // Nor can a scan that another bike's has followed in the same space. A wide bike may have given
 // that space up, and moved over.
-fn last_replaced_scan(part: Space, sticker: Str) -> BlindSpot? {
+fn spot_from_takeover(part: Space, sticker: Str) -> BlindSpot? {
   claim every own in part.scans {
-    if is_replaced(own, part.scans, sticker) { result is some(spot) and own.at + 1us <= spot.until }
+    if is_taken_over(own, part.scans, sticker) {
+      result is some(spot) and own.at + 1us <= spot.until
+    }
   }
 
   other = try part.scans.filter(scan => scan.sticker != sticker).max_by(scan => scan.at)

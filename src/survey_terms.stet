@@ -78,7 +78,7 @@ spec fn is_borne_out(bike: Bike, records: Records, rules: Rules) -> Bool {
           and bike.stay.shortest <= records.window.recorded_until - first.at
           and bike.spaces.has(last.space)
           and scans_agree(records.scans, first, last, bike.spaces)
-          and was_never_replaced(records.scans, first)
+          and was_never_taken_over(records.scans, first)
           and seals.has_no_break_after(records.scans_of(first.sticker), first.at)
           and any seal: Seal? {
             (if seal is some(worn) { worn.is_shown_by(records.scans_of(first.sticker)) })
@@ -108,7 +108,7 @@ spec fn scans_agree(all: [Scan], first: Scan, last: Scan, spaces: [Text]) -> Boo
 }
 
 // From `first` on, wherever the bike was scanned, no other was scanned there afterward.
-spec fn was_never_replaced(all: [Scan], first: Scan) -> Bool {
+spec fn was_never_taken_over(all: [Scan], first: Scan) -> Bool {
   every own in all {
     every other in all {
       if own.sticker == first.sticker
@@ -141,7 +141,7 @@ spec fn sensor_agrees(
   })
     and any spans: List<Span> {
       timeline.is_timeline_of(spans, changes, window)
-        and stay.has_no_break_since(spans, start, seal, rules)
+        and stay.has_no_gap_since(spans, start, seal, rules)
     }
 }
 

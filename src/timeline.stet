@@ -97,11 +97,11 @@ pub fn gaps(spans: [Span], flicker: Duration) -> List<Span> {
 
   // Flickers are a gap exactly when they add up to more than one.
   claim every i in 0..spans.size {
-    if ends_break(spans, i, flicker) { result.has(spans[i]) }
+    if ends_gap(spans, i, flicker) { result.has(spans[i]) }
   }
 
   claim every gap in result {
-    any i in 0..spans.size { spans[i] == gap and ends_break(spans, i, flicker) }
+    any i in 0..spans.size { spans[i] == gap and ends_gap(spans, i, flicker) }
   }
 
   var found = List<Span>(), unconfirmed = 0s
@@ -111,12 +111,12 @@ pub fn gaps(spans: [Span], flicker: Duration) -> List<Span> {
     invariant every i in since..index { not spans[i].is_steady(flicker) }
     invariant unconfirmed == time_off(spans, since, index)
     invariant every i in 0..index {
-      if ends_break(spans, i, flicker) { found.has(spans[i]) }
+      if ends_gap(spans, i, flicker) { found.has(spans[i]) }
     }
 
     // Nothing else has been taken for a gap.
     invariant every gap in found {
-      any i in 0..index { spans[i] == gap and ends_break(spans, i, flicker) }
+      any i in 0..index { spans[i] == gap and ends_gap(spans, i, flicker) }
     }
 
     invariant unconfirmed >= 0s
@@ -230,7 +230,7 @@ pub spec fn is_harmless(spans: [Span], index: Int, flicker: Duration) -> Bool {
 
 // Whether the span at `last` ends a stretch in which the sensor was empty or out for more than a
 // flicker in all, and never read occupied for longer than one.
-pub spec fn ends_break(spans: [Span], last: Int, flicker: Duration) -> Bool {
+pub spec fn ends_gap(spans: [Span], last: Int, flicker: Duration) -> Bool {
   0 <= last < spans.size and spans[last].state != :occupied and any first in 0..last + 1 {
     time_off(spans, first, last + 1) > flicker and every i in first..last + 1 {
       spans[i].state != :occupied or spans[i].end - spans[i].start <= flicker

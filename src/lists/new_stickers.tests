@@ -1,6 +1,6 @@
 // Whole lists on day 60, for bikes that were given a new sticker.
 import server/scenarios { Peers }
-import ../helpers { Reading, a1_and_a2_from_day_1, a1_from_day_1, at, day, with_one_break }
+import ../helpers { Reading, a1_and_a2_from_day_1, a1_from_day_1, at, day, interrupted_once }
 import ../main {
   Servers, a1_is_stuck, day_60, expect_rows, marked, printed_list, rows_of, scan_item, with_rack,
 }
@@ -41,7 +41,7 @@ test "a bike keeps its seal under a new sticker, so another number is a break" {
   )
   last = scan_item("y", "A1", 52 * day, "\"replaces\": \"x\", \"seal\": \"{number}\"")
   expect_rows(
-    with_one_break(:offline, 50 * day, 5m),
+    interrupted_once(:offline, 50 * day, 5m),
     [scan_item("x", "A1", 2 * day), scan_item("x", "A1", 10 * day, `"seal": "S1"`), last],
     [expected],
   )
@@ -90,7 +90,7 @@ test "a new sticker doesn't hide a sighting of the old one elsewhere, before it 
 }
 
 test "a new sticker doesn't carry the count over a real empty period" {
-  expect_rows(with_one_break(:empty, 30 * day, 5m), x_then_y, [
+  expect_rows(interrupted_once(:empty, 30 * day, 5m), x_then_y, [
     "A1 doubtful y 20d 0h to 30d 0h not scanned here early enough",
   ])
 }

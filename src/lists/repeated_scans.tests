@@ -1,6 +1,6 @@
 // Whole lists on day 60, for scans that are sent twice.
 import server/scenarios { Behavior, Peers, set_peer_behavior }
-import ../helpers { a1_and_a2_from_day_1, a1_from_day_1, day, with_one_break }
+import ../helpers { a1_and_a2_from_day_1, a1_from_day_1, day, interrupted_once }
 import ../main {
   Servers, a1_is_stuck, day_60, expect_rows, one_page, printed_list, rows_of, scan_item, with_rack,
 }
@@ -17,7 +17,7 @@ test "a scan that renews a seal is no second break when it comes again within a 
   renewals = [0s, later].map(delay => scan_item("x", "A1", 10 * day + delay, renewed))
 
   expect_rows(
-    with_one_break(:empty, 5 * day, 12h),
+    interrupted_once(:empty, 5 * day, 12h),
     renewals + [scan_item("x", "A1", 2 * day, `"seal": "S1"`)],
     expected,
   )
@@ -78,7 +78,7 @@ fn Sent.item(self) -> Text {
 test "whichever scans are sent twice in a row, the list is the same" (sent: List<(Sent, Bool)>) {
   once = sent.map(((scan, _)) => scan.item())
   twice = sent.flat_map(((scan, is_repeated)) => List.filled(1 + Int(is_repeated), scan.item()))
-  with_rack(a1_and_a2_from_day_1 + with_one_break(:offline, 25 * day, 1h), once, 0s, () => {
+  with_rack(a1_and_a2_from_day_1 + interrupted_once(:offline, 25 * day, 1h), once, 0s, () => {
     expected = printed_list("--at {day_60} --limit 5 --history 84")
     set_peer_behavior("scans", Behavior { path: "/scans", body: one_page(twice) })
     expect printed_list("--at {day_60} --limit 5 --history 84") == expected

@@ -1,6 +1,6 @@
 // Whole lists on day 60, for bikes that wear a seal or should be given one.
 import server/scenarios { Peers }
-import ../helpers { Reading, a1_and_a2_from_day_1, a1_from_day_1, day, with_one_break }
+import ../helpers { Reading, a1_and_a2_from_day_1, a1_from_day_1, day, interrupted_once }
 import ../main {
   Servers, a1_is_stuck, day_60, expect_rows, marked, printed_list, rows_of, scan_item, with_rack,
 }
@@ -23,7 +23,7 @@ fn sealed_on_day_10(is_seen_again: Bool) -> List<Text> {
 }
 
 test "a bike that has worn its seal for longer than the limit is to be checked" {
-  with_rack(with_one_break(:offline, 50 * day, 5m), sealed_on_day_10(false), 0s, () => {
+  with_rack(interrupted_once(:offline, 50 * day, 5m), sealed_on_day_10(false), 0s, () => {
     list = printed_list("--at {day_60}")
     expect rows_of(list) == ["A1 CHECK x 8d 0h to 59d 0h tag it if seal S1 is intact"]
     expect list.ends_with("\n0 overdue, 0 doubtful, 0 suspect sensors, 1 to check\n")
@@ -49,7 +49,7 @@ test "a bike on a stuck sensor is to be checked, by its own seal and not by the 
 test "a seal vouches for an outage between its scans, and from its first scan in one before" {
   (start, length, stays) =
     each((50 * day, 5m, "58d 0h to 59d 0h"), (9 * day, 2 * day, "50d 0h to 59d 0h"))
-  expect_rows(with_one_break(:offline, start, length), sealed_on_day_10(true), [
+  expect_rows(interrupted_once(:offline, start, length), sealed_on_day_10(true), [
     "A1 OVERDUE x {stays} tag it if seal S1 is intact",
   ])
 }
@@ -74,7 +74,7 @@ test "a seal vouches for a bike once its wide neighbor has left, and till then i
 }
 
 test "a real empty period restarts the count and the wearing, whatever the seal says" {
-  with_rack(with_one_break(:empty, 50 * day, 5m), sealed_on_day_10(true), 0s, () => {
+  with_rack(interrupted_once(:empty, 50 * day, 5m), sealed_on_day_10(true), 0s, () => {
     expect rows_of(printed_list("--at {day_60} {each("", "--seal-after 7")}")) == []
   })
 }
@@ -82,7 +82,7 @@ test "a real empty period restarts the count and the wearing, whatever the seal 
 test "one scan can find a seal broken and put a new one on" {
   renewal = scan_item("x", "A1", 20 * day, `"seal_broken": true, "seal": "S2"`)
   expect_rows(
-    with_one_break(:offline, 15 * day, 1h),
+    interrupted_once(:offline, 15 * day, 1h),
     [scan_item("x", "A1", 2 * day), scan_item("x", "A1", 10 * day, `"seal": "S1"`), renewal],
     ["A1 OVERDUE x 40d 0h to 50d 0h tag it if seal S2 is intact"],
   )
@@ -91,7 +91,7 @@ test "one scan can find a seal broken and put a new one on" {
 // ## Bikes to seal
 
 test "--seal-after lists a bike with no seal that may have stood for longer than that" {
-  with_rack(with_one_break(:empty, 50 * day, 5m), sealed_on_day_10(false), 0s, () => {
+  with_rack(interrupted_once(:empty, 50 * day, 5m), sealed_on_day_10(false), 0s, () => {
     list = printed_list("--at {day_60} --seal-after 7")
     expect rows_of(list) == ["A1 seal x 8d 0h to 10d 0h"]
     expect list.ends_with("\n0 overdue, 0 doubtful, 0 suspect sensors, 1 to seal\n")
@@ -133,7 +133,7 @@ test "a wide bike to seal leaves to a `?` the spaces that were on for longer" {
 }
 
 test "the last line counts the bikes to check, and then those to seal" {
-  readings = with_one_break(:offline, 50 * day, 5m) + [("A3", 45 * day, State.occupied)]
+  readings = interrupted_once(:offline, 50 * day, 5m) + [("A3", 45 * day, State.occupied)]
   with_rack(readings, sealed_on_day_10(false) + [scan_item("y", "A3", 46 * day)], 0s, () => {
     expect printed_list("--at {day_60} --seal-after 7")
       .ends_with("\n0 overdue, 0 doubtful, 0 suspect sensors, 1 to check, 1 to seal\n")

@@ -1,6 +1,6 @@
 // Whole lists on day 60, for sensors that need a technician.
 import server/scenarios { Peers }
-import ../helpers { Reading, a1_from_day_1, at, day, with_one_break }
+import ../helpers { Reading, a1_from_day_1, at, day, interrupted_once }
 import ../main {
   Servers, a1_is_stuck, day_60, expect_rows, marked, printed_list, rows_of, scan_item, with_rack,
 }
@@ -47,8 +47,8 @@ test "a sensor that flickered twenty times in the last day is listed after its w
 
 // ## Stuck sensors that missed two swaps
 
-// A1 reads occupied from day 1, but for a break on day 5 and a flicker on day 12.
-fn with_two_breaks(state: State, length: Duration) -> List<Reading> {
+// A1 reads occupied from day 1, but for an interruption on day 5 and a flicker on day 12.
+fn interrupted_twice(state: State, length: Duration) -> List<Reading> {
   [
     ("A1", day, :occupied),
     ("A1", 5 * day, state),
@@ -66,7 +66,7 @@ const three_in_turn: List<Text> = [
 ]
 
 test "a sensor that only flickered through two changes of bike is stuck" {
-  expect_rows(with_two_breaks(:empty, 10s), three_in_turn, [
+  expect_rows(interrupted_twice(:empty, 10s), three_in_turn, [
     "A1 doubtful c 0d 0h to 51d 0h the sensor may be stuck",
     a1_is_stuck,
   ])
@@ -75,9 +75,9 @@ test "a sensor that only flickered through two changes of bike is stuck" {
 test "one change of bike in a flicker may be a quick swap, even after another in an outage" {
   expected: List<Text> = ["A1 OVERDUE c 44d 0h to 51d 0h"]
   if each(true, false) {
-    expect_rows(with_two_breaks(:empty, 10s), three_in_turn[1..], expected)
+    expect_rows(interrupted_twice(:empty, 10s), three_in_turn[1..], expected)
   } else {
-    expect_rows(with_two_breaks(:offline, 1h), three_in_turn, expected)
+    expect_rows(interrupted_twice(:offline, 1h), three_in_turn, expected)
   }
 }
 
@@ -101,7 +101,9 @@ test "a sensor that only flickered while a bike went elsewhere and came back is 
     (State.offline, 1h, 5s, trusted),
   )
   expect_rows(
-    with_one_break(state, 3 * day, first) + with_one_break(state, 5 * day, second) + visit_to("B1"),
+    interrupted_once(state, 3 * day, first)
+      + interrupted_once(state, 5 * day, second)
+      + visit_to("B1"),
     there_and_back("B1") + [scan_item("c", "A1", 59 * day)],
     expected,
   )
@@ -109,7 +111,9 @@ test "a sensor that only flickered while a bike went elsewhere and came back is 
 
 test "a missed trip counts from a scan just before the sensor came on" {
   expect_rows(
-    with_one_break(:empty, 3 * day, 20s) + with_one_break(:empty, 5 * day, 20s) + visit_to("B1"),
+    interrupted_once(:empty, 3 * day, 20s)
+      + interrupted_once(:empty, 5 * day, 20s)
+      + visit_to("B1"),
     [scan_item("c", "A1", day - 1m), scan_item("c", "B1", 4 * day), scan_item("c", "A1", 6 * day)],
     ["A1 doubtful c 0d 0h to 56d 0h the sensor may be stuck", a1_is_stuck],
   )
@@ -132,7 +136,7 @@ test "a visit next door shows a stuck sensor, though a mark later joins that spa
 
 test "a visit next door shows a stuck sensor, though an outage later joins that space to the row" {
   expect_rows(
-    with_one_break(:offline, 20 * day, 5m)
+    interrupted_once(:offline, 20 * day, 5m)
       + visit_to("A2")
       + [("A2", 20 * day + 1m, State.occupied)],
     there_and_back("A2") + [scan_item("c", "A1", 21 * day), scan_item("c", "A1", 59 * day + 12h)],

@@ -1,6 +1,6 @@
 // Whole lists on day 60, for wide bikes and their neighbors.
 import server/scenarios { Peers }
-import ../helpers { a1_and_a2_from_day_1, a1_from_day_1, day, with_one_break }
+import ../helpers { a1_and_a2_from_day_1, a1_from_day_1, day, interrupted_once }
 import ../main { Servers, a1_is_stuck, expect_rows, marked, scan_item }
 import ../timeline { State }
 
@@ -143,7 +143,7 @@ test "a commuter isn't tagged where a wide bike was scanned, unless that space h
   (state, length, expected) =
     each((State.empty, 20s, doubted), (State.offline, 1h, doubted), (State.empty, 1h, apart))
   expect_rows(
-    a1_and_a2_from_day_1 + with_one_break(state, 5 * day, length),
+    a1_and_a2_from_day_1 + interrupted_once(state, 5 * day, length),
     w_then_c(each(marked, "")),
     expected,
   )
@@ -151,7 +151,7 @@ test "a commuter isn't tagged where a wide bike was scanned, unless that space h
 
 test "the count in a wide bike's place starts once its other space has read empty" {
   expect_rows(
-    a1_and_a2_from_day_1 + with_one_break(:empty, 5 * day, 20s) + [("A2", 20 * day, State.empty)],
+    a1_and_a2_from_day_1 + interrupted_once(:empty, 5 * day, 20s) + [("A2", 20 * day, State.empty)],
     w_then_c(marked) + [scan_item("c", "A1", 21 * day)],
     ["A1 OVERDUE c 39d 0h to 56d 0h"],
   )

@@ -95,27 +95,25 @@ spec fn covers_space(findings: [Finding], name: Str, records: Records, rules: Ru
 // ## The shortest stay
 
 // Whether `own` is a scan of the bike, and another bike's follows it.
-spec fn is_replaced(own: Scan, here: [Scan], sticker: Str) -> Bool {
+spec fn is_taken_over(own: Scan, here: [Scan], sticker: Str) -> Bool {
   own.sticker == sticker and any other in here { other.sticker != sticker and own.at <= other.at }
 }
 
-spec fn covers_replacements(spots: [BlindSpot], here: [Scan], sticker: Str) -> Bool {
+spec fn covers_takeovers(spots: [BlindSpot], here: [Scan], sticker: Str) -> Bool {
   every own in here {
-    if is_replaced(own, here, sticker) {
+    if is_taken_over(own, here, sticker) {
       any spot in spots { own.at + 1us <= spot.until }
     }
   }
 }
 
 // Calling a false empty period an outage doesn't change how long the sensor was off.
-proof fn same_breaks(spans: [Span], reported: [Span], last: Int, flicker: Duration) {
+proof fn same_gaps(spans: [Span], reported: [Span], last: Int, flicker: Duration) {
   require space.differs_only_in_empties(spans, reported)
-  claim if timeline.ends_break(reported, last, flicker) {
-    timeline.ends_break(spans, last, flicker)
-  }
+  claim if timeline.ends_gap(reported, last, flicker) { timeline.ends_gap(spans, last, flicker) }
 }
 
-proof fn unbroken_spans_agree(
+proof fn gapless_spans_agree(
   place: Space,
   records: Records,
   index: ScanIndex,
@@ -124,17 +122,17 @@ proof fn unbroken_spans_agree(
   rules: Rules,
 ) {
   require is_view_of(place, records, index, rules),
-    stay.has_no_break_since(place.spans, start, seal, rules)
+    stay.has_no_gap_since(place.spans, start, seal, rules)
   claim sensor_agrees(records.changes_in(place.name), records.window, start, seal, rules)
 
   changes = records.changes_in(place.name)
   window = records.window
   prove every i in 0..place.reported.size {
     place.reported[i].end <= start
-      or not timeline.ends_break(place.reported, i, rules.flicker)
+      or not timeline.ends_gap(place.reported, i, rules.flicker)
       or seals.vouches(seal, max(place.reported[i].start, start), place.reported[i].end)
   } by {
-    same_breaks(place.spans, place.reported, i, rules.flicker)
+    same_gaps(place.spans, place.reported, i, rules.flicker)
   }
 
   prove every off: Moment {
@@ -147,7 +145,7 @@ proof fn unbroken_spans_agree(
     }
   } by {
     if on - off > rules.flicker {
-      timeline.long_absence_is_a_break(place.reported, changes, window, off, on, rules.flicker)
+      timeline.long_absence_is_a_gap(place.reported, changes, window, off, on, rules.flicker)
     }
   }
 }
@@ -189,7 +187,7 @@ proof fn evidence_bears_out(
     evidence.spans == place.spans
   require every cover in evidence.covers { bike.spaces.has(cover.space) }
   require every name in bike.spaces {
-    covers_replacements(evidence.blind_spots, index.in_space(name), evidence.sticker)
+    covers_takeovers(evidence.blind_spots, index.in_space(name), evidence.sticker)
   }
 
   require bike.stay.shortest <= 0s or any scan in evidence.sightings {
@@ -205,9 +203,9 @@ proof fn evidence_bears_out(
     last = evidence.sightings[evidence.sightings.size - 1]
     prove last.space == place.name and records.scans.has(last) and records.scans.has(first)
     prove scans_agree(records.scans, first, last, bike.spaces)
-    prove was_never_replaced(records.scans, first)
+    prove was_never_taken_over(records.scans, first)
     same_seals(evidence.sightings, records.scans_of(first.sticker), first.at, seal)
-    unbroken_spans_agree(place, records, index, first.at, seal, rules)
+    gapless_spans_agree(place, records, index, first.at, seal, rules)
     occupied_spans_are_recorded(place, records, index, rules)
   }
 }

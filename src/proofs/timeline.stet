@@ -58,7 +58,7 @@ proof fn time_off_is_length(spans: [Span], first: Int, last: Int) {
 
 // An empty period or an outage that's longer than a flicker shows in the spans, however it's made
 // up.
-pub proof fn long_absence_is_a_break(
+pub proof fn long_absence_is_a_gap(
   spans: [Span],
   changes: [Change],
   window: Window,
@@ -69,7 +69,7 @@ pub proof fn long_absence_is_a_break(
   require is_timeline_of(spans, changes, window), is_off_between(changes, window, off, on)
   require window.start <= off, on <= window.end, on - off > flicker >= 0s
   claim any i in 0..spans.size {
-    spans[i].start < on <= spans[i].end and ends_break(spans, i, flicker)
+    spans[i].start < on <= spans[i].end and ends_gap(spans, i, flicker)
   }
 
   first = span_at(spans, off)
