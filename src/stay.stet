@@ -149,20 +149,23 @@ pub fn measure(evidence: Evidence, rules: Rules, now: Moment) -> Stay {
       or seals.was_broken_from(evidence.sightings, now - longest)
   }
 
-  // A scan in a space that the bike no longer covers may have been a move, so it cuts the shortest
-  // stay. But if the bike was covering that space then, it's no proof that it was away.
-  may_have_left_at = last_seen_absent(evidence, except: Set())
-  absent_at = last_seen_absent(evidence, except: evidence.overhangs)
+  may_have_left_at = last_possible_move(evidence)
+  absent_at = last_seen_away(evidence)
 
-  // The trip that broke a seal may have been at any time since that was last seen intact.
   // By the clocks, a seal may seem to have been put on just before the sensor came on.
   arrived_at = last_emptied(evidence.spans, rules).map(moment => moment - rules.flicker)
-  (broken_at, intact_at) = last_break(evidence.sightings, absent_at, arrived_at)
+  seal_break = last_seal_break(evidence.sightings, absent_at, arrived_at)
 
   seal = worn_seal(evidence, rules)
   blind_spot = last_blind_spot(evidence.spans, evidence.blind_spots, seal, rules, now)
   first_scan = evidence.sightings
-    .filter(scan => can_count_from(scan.at, may_have_left_at, later(broken_at, blind_spot?.until)))
+    .filter(
+      scan => can_count_from(
+        scan.at,
+        may_have_left_at,
+        later(seal_break.found_at, blind_spot?.until),
+      )
+    )
     .min_by(scan => scan.at)
   last_reading = evidence.spans.filter(span => span.state == :occupied).max_by(span => span.end)
 
@@ -202,7 +205,7 @@ pub fn measure(evidence: Evidence, rules: Rules, now: Moment) -> Stay {
     Doubt.scanned_late
   }
 
-  longest = longest_stay(evidence.spans, later(absent_at, intact_at), rules, now)
+  longest = longest_stay(evidence.spans, later(absent_at, seal_break.intact_at), rules, now)
   worn = seal.map(one => WornSeal { number: one.number, worn_for: now - one.first })
   Stay { shortest, longest, doubt, seal: worn }
 }
@@ -218,16 +221,21 @@ pub fn worn_seal(evidence: Evidence, rules: Rules) -> Seal? {
 
   if not evidence.sightings.any(scan => seals.is_check(scan)) { return none }  // Most have none.
 
-  absent_at = last_seen_absent(evidence, except: evidence.overhangs)
+  absent_at = last_seen_away(evidence)
   seals.worn(seal_checks_since(evidence.sightings, absent_at, last_emptied(evidence.spans, rules)))
 }
 
-// Returns the time of the last break since the bike was away, and the last time that a seal which
-// was then found broken had been intact.
-fn last_break(sightings: [Scan], absent_at: Moment?, arrived_at: Moment?) -> (Moment?, Moment?) {
+// The trip that broke a seal may have been at any time since that was last seen intact.
+data LastSealBreak {
+  found_at: Moment?,   // the last scan that found a break
+  intact_at: Moment?,  // the last scan that showed a seal which was then found broken
+}
+
+// Only the scans since the bike was last away count.
+fn last_seal_break(sightings: [Scan], absent_at: Moment?, arrived_at: Moment?) -> LastSealBreak {
   claim every found in sightings {
     if found.is_seal_broken and can_count_from(found.at, absent_at, arrived_at) {
-      result.0 is some(moment) and found.at <= moment
+      result.found_at is some(moment) and found.at <= moment
     }
   }
 
@@ -236,19 +244,19 @@ fn last_break(sightings: [Scan], absent_at: Moment?, arrived_at: Moment?) -> (Mo
       if intact.at < found.at
           and seals.ends_seal(intact, found)
           and can_count_from(intact.at, absent_at, arrived_at) {
-        (result.1 is some(moment) and intact.at <= moment)
+        (result.intact_at is some(moment) and intact.at <= moment)
           and if seals.is_first_to_end(sightings, intact, found) {
-            result.0 is some(last) and found.at <= last
+            result.found_at is some(last) and found.at <= last
           }
       }
     }
   }
 
   claim every start: Moment {
-    if seals.is_uncontradicted_after(sightings, start) { (result.0 else start) <= start }
+    if seals.is_uncontradicted_after(sightings, start) { (result.found_at else start) <= start }
   }
 
-  claim if result.1 is some(moment) { seals.was_broken_from(sightings, moment) }
+  claim if result.intact_at is some(moment) { seals.was_broken_from(sightings, moment) }
 
   checks = seal_checks_since(sightings, absent_at, arrived_at)
   breaks = seals.breaks(checks)
@@ -261,7 +269,10 @@ fn last_break(sightings: [Scan], absent_at: Moment?, arrived_at: Moment?) -> (Mo
     }
   }
 
-  (breaks.map(one => one.found.at).max(), breaks.filter_map(one => one.intact?.at).max())
+  LastSealBreak {
+    found_at: breaks.map(one => one.found.at).max(),
+    intact_at: breaks.filter_map(one => one.intact?.at).max(),
+  }
 }
 
 // Returns the scans that say anything about a seal, since the bike was last seen to be away and
@@ -306,16 +317,29 @@ fn last_emptied(spans: [Span], rules: Rules) -> Moment? {
 }
 
 // Returns the last time that the bike was scanned elsewhere, or another was scanned in its space.
-fn last_seen_absent(evidence: Evidence, except: Set<Scan>) -> Moment? {
-  elsewhere = evidence.sightings.filter(scan => {
-    not except.has(scan)
-      and not evidence.covers.any(
-        cover => cover.space == scan.space and (cover.since else scan.at) <= scan.at
-      )
-  })
+// A scan in a space that it was covering at the time is no proof that it was away.
+fn last_seen_away(evidence: Evidence) -> Moment? {
+  elsewhere = evidence.sightings.filter(
+    scan => is_outside_its_spaces(evidence, scan) and not evidence.overhangs.has(scan)
+  )
+  later(elsewhere.max_by(scan => scan.at)?.at, last_scan_of_another(evidence))
+}
 
-  others = evidence.scans_here.filter(scan => scan.sticker != evidence.sticker)
-  later(elsewhere.max_by(scan => scan.at)?.at, others.max_by(scan => scan.at)?.at)
+// The same, but with the scans in a space that the bike was covering and no longer does. One of
+// those may have been a move, so it cuts the shortest stay.
+fn last_possible_move(evidence: Evidence) -> Moment? {
+  elsewhere = evidence.sightings.filter(scan => is_outside_its_spaces(evidence, scan))
+  later(elsewhere.max_by(scan => scan.at)?.at, last_scan_of_another(evidence))
+}
+
+fn is_outside_its_spaces(evidence: Evidence, scan: Scan) -> Bool {
+  not evidence.covers.any(
+    cover => cover.space == scan.space and (cover.since else scan.at) <= scan.at
+  )
+}
+
+fn last_scan_of_another(evidence: Evidence) -> Moment? {
+  evidence.scans_here.filter(scan => scan.sticker != evidence.sticker).max_by(scan => scan.at)?.at
 }
 
 // Returns the latest of `spots`, and of those that the sensor's own readings show.
