@@ -1,8 +1,9 @@
 // The signs that a sensor needs a technician.
-import ./scans { Scan, ScanIndex }
+import ./racks { Rack, Run }
+import ./scans { Scan }
 import ./seals
 import ./space { Occupancy, Space }
-import ./stay { Cover, Rules }
+import ./stay { Rules }
 import ./timeline { Span, Window }
 import ./wide
 
@@ -18,20 +19,13 @@ pub type Fault =
   | stuck
   | flickering(times: Int)
 
-// Returns the most telling fault of the sensor at `position`. `covers` is the spaces that the bike
-// there stands in.
-pub fn fault_of(
-  rack: [Space],
-  position: Int,
-  covers: [Cover],
-  index: ScanIndex,
-  window: Window,
-  rules: Rules,
-) -> Fault? {
-  place = rack[position]
+// Returns the most telling fault of the sensor at `position`, which is in `run`.
+pub fn fault_of(rack: Rack, run: Run, position: Int) -> Fault? {
+  place = rack.spaces[position]
+  (window, rules) = (rack.window, rack.rules)
   if offline_since(place.reported, window, rules) is some(since) { return :offline(since) }
   if place.missed_scan(rules) is some(moment) { return :missed_bike(moment) }
-  if is_stuck(rack, position, covers, index, rules) { return :stuck }
+  if is_stuck(rack, run, position) { return :stuck }
 
   times = place.reported.count(span => is_recent_flicker(span, window, rules))
   if times >= suspect_flickers_a_day { :flickering(times) } else { none }
@@ -47,18 +41,13 @@ fn offline_since(spans: [Span], window: Window, rules: Rules) -> Moment? {
 // Whether the scans show that a bike came or left without the sensor so much as flickering, or that
 // bikes keep changing, one made a trip or a seal was broken with no more than flickers. Only a real
 // empty period shows that it works again.
-pub fn is_stuck(
-  rack: [Space],
-  position: Int,
-  covers: [Cover],
-  index: ScanIndex,
-  rules: Rules,
-) -> Bool {
-  place = rack[position]
+pub fn is_stuck(rack: Rack, run: Run, position: Int) -> Bool {
+  place = rack.spaces[position]
+  rules = rack.rules
   occupancy = place.current else return false
   if swaps_in(place, occupancy, rules) >= suspect_swaps { return true }
-  if missed_a_trip(rack, position, occupancy, index, rules) { return true }
-  if missed_a_seal_break(place, occupancy, index, rules) { return true }
+  if missed_a_trip(rack, position, occupancy) { return true }
+  if missed_a_seal_break(rack, place, occupancy) { return true }
 
   place.spans.any(span => {
     if span.state != :occupied or not occupancy.includes(span.start) { return false }
@@ -69,15 +58,15 @@ pub fn is_stuck(
     here = scans.during(place.scans, earliest, span.end)
     first = here.first() else return false
     parked_by = min(first.at, span.start + rules.flicker)
-    sightings = scans.during(index.of_bike(first.sticker), parked_by, span.end)
+    sightings = scans.during(rack.index.of_bike(first.sticker), parked_by, span.end)
     here.any(scan => scan.sticker != first.sticker) or sightings.any(scan => {
-      cover = covers.first_where(one => one.space == scan.space) else return true
+      other = rack.spaces_in(run).first_where(one => one.name == scan.space) else return true
 
       // A space's joining the row doesn't take back what the two scans had shown before then.
       scan.space != place.name
-        and cover.since is some(since)
+        and other.current?.start is some(since)
         and max(first.at, scan.at) < since
-        and not wide.is_overhang(scan, rack, position, index, rules)
+        and not wide.is_overhang(rack, position, scan)
     })
   })
 }
@@ -99,25 +88,18 @@ fn swaps_in(place: Space, occupancy: Occupancy, rules: Rules) -> Int {
 
 // Whether some bike was scanned here, then elsewhere and then here again, and the readings leave no
 // gap for that. The bike may have gone since.
-fn missed_a_trip(
-  rack: [Space],
-  position: Int,
-  occupancy: Occupancy,
-  index: ScanIndex,
-  rules: Rules,
-) -> Bool {
-  place = rack[position]
+fn missed_a_trip(rack: Rack, position: Int, occupancy: Occupancy) -> Bool {
+  place = rack.spaces[position]
+  rules = rack.rules
   here = place.scans_around(occupancy, rules)
   (some(first), some(last)) = (here.first(), here.last()) else return false
   Set.of(here.map(scan => scan.sticker[..])).any(sticker => {
-    sightings = scans.during(index.of_bike(sticker), first.at, last.at)
+    sightings = scans.during(rack.index.of_bike(sticker), first.at, last.at)
     var previous: Int? = none
     for next, later in sightings {
       if later.space != place.name { continue }
       if previous is some(earlier)
-          and sightings[earlier + 1..next].any(
-            scan => not wide.is_overhang(scan, rack, position, index, rules)
-          )
+          and sightings[earlier + 1..next].any(scan => not wide.is_overhang(rack, position, scan))
           and stayed_on(place, occupancy, sightings[earlier], later, rules) {
         return true
       }
@@ -131,10 +113,11 @@ fn missed_a_trip(
 
 // Whether some bike's seal was broken between two scans here that the readings leave no gap
 // between. That bike may have gone since.
-fn missed_a_seal_break(place: Space, occupancy: Occupancy, index: ScanIndex, rules: Rules) -> Bool {
+fn missed_a_seal_break(rack: Rack, place: Space, occupancy: Occupancy) -> Bool {
+  rules = rack.rules
   sealed = place.scans_around(occupancy, rules).filter(scan => scan.seal is not none)
   Set.of(sealed.map(scan => scan.sticker)).any(sticker => {
-    sightings = scans.during(index.of_bike(sticker), sealed[0].at, occupancy.end)
+    sightings = scans.during(rack.index.of_bike(sticker), sealed[0].at, occupancy.end)
     seals.breaks(sightings.filter(scan => seals.is_check(scan))).any(one => {
       (some(intact), found) = (one.intact, one.found) else return false
 

@@ -15,7 +15,7 @@ pub data Cover { space: Text, since: Moment? }
 // All that's known about a bike, and about the space where it was last scanned.
 pub data Evidence {
   sticker: Str,
-  covers: [Cover],       // the spaces that it stands in
+  covers: List<Cover>,   // the spaces that it stands in
   sightings: [Scan],     // the scans of this bike, anywhere
   overhangs: Set<Scan>,  // those in another space that it was covering at the time
   scans_here: [Scan],    // the scans in its space, of any bike

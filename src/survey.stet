@@ -2,10 +2,11 @@
 part survey_terms, proofs/survey
 
 import ./faults { Fault }
+import ./racks { Rack, Run }
 import ./scans { Scan, ScanIndex }
 import ./seals { Seal }
 import ./space { Space }
-import ./stay { BlindSpot, Cover, Evidence, Rules, Stay }
+import ./stay { BlindSpot, Evidence, Rules, Stay }
 import ./timeline { Change, Span, Window }
 import ./wide
 
@@ -101,20 +102,20 @@ fn survey_rack(names: [Text], records: Records, index: ScanIndex, rules: Rules) 
   proved require records.has_rack(names) and records.is_well_formed()
   claim is_right_for_spaces(result, names, records, index, rules)
 
-  window = records.window
-  rack = names.map(name => Space(name, records.spans_in(name), index, rules))
+  spaces = names.map(name => Space(name, records.spans_in(name), index, rules))
 
-  prove rack.size == names.size
-  prove every i in 0..rack.size {
-    rack[i].name == names[i] and rack[i].is_where_last_scanned(index)
+  prove spaces.size == names.size
+  prove every i in 0..spaces.size {
+    spaces[i].name == names[i] and spaces[i].is_where_last_scanned(index)
   }
 
-  prove rack.map(place => place.name) == names
-  prove every place in rack { is_view_of(place, records, index, rules) }
+  prove spaces.map(place => place.name) == names
+  prove every place in spaces { is_view_of(place, records, index, rules) }
 
+  rack = Rack { spaces, index, window: records.window, rules }
   var findings = List<Finding>()
-  runs = wide.runs(rack, index, rules)
-  for number, (first, end) in runs {
+  runs = wide.runs(rack)
+  for number, run in runs {
     invariant is_right_for_spaces(
       findings,
       names[..wide.run_start(runs, number)],
@@ -123,18 +124,15 @@ fn survey_rack(names: [Text], records: Records, index: ScanIndex, rules: Rules) 
       rules,
     )
 
-    run = rack[first..end]
-    spaces = run.map(place => place.name)
-    prove spaces == names[first..end]
-    prove records.has_neighbors(spaces)
-    findings.append(bikes_to_list(rack, first, end, records, index, rules))
+    prove rack.names_in(run) == names[run.first..run.end]
+    prove records.has_neighbors(rack.names_in(run))
+    findings.append(bikes_to_list(rack, run, records))
 
-    covers = run.map(place => place.cover())
-    for position in first..end {
-      invariant is_right_for_spaces(findings, names[..end], records, index, rules)
+    for position in run.first..run.end {
+      invariant is_right_for_spaces(findings, names[..run.end], records, index, rules)
 
-      if faults.fault_of(rack, position, covers, index, window, rules) is some(fault) {
-        findings.push(:sensor(rack[position].name, fault))
+      if faults.fault_of(rack, run, position) is some(fault) {
+        findings.push(:sensor(rack.spaces[position].name, fault))
       }
     }
   }
@@ -142,64 +140,49 @@ fn survey_rack(names: [Text], records: Records, index: ScanIndex, rules: Rules) 
   findings
 }
 
-// Returns the bike in the spaces from `first` to `end` that may be over the limit, and the one that
-// should be sealed.
-fn bikes_to_list(
-  rack: [Space],
-  first: Int,
-  end: Int,
-  records: Records,
-  index: ScanIndex,
-  rules: Rules,
-) -> List<Finding> {
-  proved require 0 <= first < end <= rack.size
-  proved require index.is_index_of(records.scans)
-  proved require every place in rack { is_view_of(place, records, index, rules) }
-  proved require records.has_neighbors(rack[first..end].map(place => place.name))
-  proved require wide.has_one_occupant_at_most(rack, first, end) and records.is_well_formed()
-  claim is_right_for_spaces(
-    result,
-    rack[first..end].map(place => place.name),
-    records,
-    index,
-    rules,
-  )
+// Returns the bike in a run that may be over the limit, and the one that should be sealed.
+fn bikes_to_list(rack: Rack, run: Run, records: Records) -> List<Finding> {
+  proved require is_rack_of(rack, records) and is_run_in(run, rack, records)
+  proved require wide.has_one_occupant_at_most(rack.spaces, run.first, run.end)
+  proved require records.is_well_formed()
+  claim is_right_for_spaces(result, rack.names_in(run), records, rack.index, rack.rules)
 
-  run = rack[first..end]
-  prove every i in first..end {
+  places = rack.spaces_in(run)
+  rules = rack.rules
+  prove every i in run.first..run.end {
     every since: Moment {
-      if may_have_overstayed(records, rack[i].name, since, rules) {
-        seems_to_have_stood(rack[i], since, records, index, rules)
+      if may_have_overstayed(records, rack.spaces[i].name, since, rules) {
+        seems_to_have_stood(rack.spaces[i], since, records, rack.index, rules)
       }
     }
   } by {
-    overstay_shows(rack[i], since, records, index, rules)
+    overstay_shows(rack.spaces[i], since, records, rack.index, rules)
   }
 
-  prove every i in first..end {
-    every j in first..end {
-      i == j or rack[i].occupant is none or rack[j].occupant is none
+  prove every i in run.first..run.end {
+    every j in run.first..run.end {
+      i == j or rack.spaces[i].occupant is none or rack.spaces[j].occupant is none
     }
   }
 
   var to_seal: (Int, Bike)? = none
-  if run.find_where(place => place.occupant is not none) is some(offset) {
-    scanned = scanned_bike(rack, first, end, first + offset, records, index, rules)
+  if places.find_where(place => place.occupant is not none) is some(offset) {
+    scanned = scanned_bike(rack, run, run.first + offset, records)
     if scanned.stay.verdict(rules.limit) != :within_limit { return [:bike(scanned)] }
     if scanned.stay.needs_seal(rules) { to_seal = (offset, scanned) }
   }
 
   // A wide bike that came lately doesn't explain a sensor that has been on for longer.
-  if unscanned_bike(run, rules, records.window.end) is some(unscanned)
+  if unscanned_bike(places, rules, rack.window.end) is some(unscanned)
       and unscanned.stay.verdict(rules.limit) != :within_limit {
     (offset, scanned) = to_seal else return [:bike(unscanned)]
 
     // That row has all of the other spaces.
-    own = Finding.bike(Bike { ..scanned, spaces: [run[offset].name] })
+    own = Finding.bike(Bike { ..scanned, spaces: [places[offset].name] })
     prove every name: Text {
       unscanned.spaces.count(other => other == name)
-          + (if run[offset].name == name { 1 } else { 0 })
-        <= run.count(place => place.name == name)
+          + (if places[offset].name == name { 1 } else { 0 })
+        <= places.count(place => place.name == name)
     }
 
     return if offset == 0 { [own, :bike(unscanned)] } else { [:bike(unscanned), own] }
@@ -208,51 +191,40 @@ fn bikes_to_list(
   if to_seal is some((_, scanned)) { [:bike(scanned)] } else { [] }
 }
 
-// Measures the occupant of the space at `position`, which stands in all those from `first` to
-// `end`.
-fn scanned_bike(
-  rack: [Space],
-  first: Int,
-  end: Int,
-  position: Int,
-  records: Records,
-  index: ScanIndex,
-  rules: Rules,
-) -> Bike {
-  proved require 0 <= first <= position < end <= rack.size
-  proved require index.is_index_of(records.scans)
-  proved require every place in rack { is_view_of(place, records, index, rules) }
-  proved require records.has_neighbors(rack[first..end].map(place => place.name))
-  claim is_borne_out(result, records, rules)
+// Measures the occupant of the space at `position`, which stands in all those of the run.
+fn scanned_bike(rack: Rack, run: Run, position: Int, records: Records) -> Bike {
+  proved require is_rack_of(rack, records) and is_run_in(run, rack, records)
+  proved require run.first <= position < run.end
+  claim is_borne_out(result, records, rack.rules)
   claim every since: Moment {
-    if seems_to_have_stood(rack[position], since, records, index, rules) {
+    if seems_to_have_stood(rack.spaces[position], since, records, rack.index, rack.rules) {
       reaches_back(result.stay.longest, since, records.window.end)
     }
   }
 
-  claim result.sticker == rack[position].occupant
-  claim result.spaces == rack[first..end].map(part => part.name)
+  claim result.sticker == rack.spaces[position].occupant
+  claim result.spaces == rack.names_in(run)
 
-  now = records.window.end
-  place = rack[position]
+  (rules, now) = (rack.rules, rack.window.end)
+  place = rack.spaces[position]
   sticker = place.occupant else panic("the caller found an occupant here")
-  run = rack[first..end]
-  spaces = run.map(part => part.name)
-  covers = run.map(part => part.cover())
+  spaces = rack.names_in(run)
 
-  var evidence = evidence_at(rack, position, sticker, covers, index, rules)
+  var evidence = evidence_at(rack, run, position, sticker)
   seal = stay.worn_seal(evidence, rules)
   var blind_spots = List<BlindSpot>()
-  for other in first..end {
-    invariant every i in first..other { covers_takeovers(blind_spots, rack[i].scans, sticker) }
+  for other in run.first..run.end {
+    invariant every i in run.first..other {
+      covers_takeovers(blind_spots, rack.spaces[i].scans, sticker)
+    }
 
-    if spot_from_takeover(rack[other], sticker) is some(spot) { blind_spots.push(spot) }
+    part = rack.spaces[other]
+    if spot_from_takeover(part, sticker) is some(spot) { blind_spots.push(spot) }
 
-    spots = hidden_until(rack, other, sticker, covers, index, rules, now)
-      .map(spot => spot.under(seal, now))
+    spots = hidden_until(rack, run, other, sticker).map(spot => spot.under(seal, now))
     if other == position {
       blind_spots.append(spots)
-    } else if last_weak_scan(rack[other], sticker, spots, seal, rules, now) is some(spot) {
+    } else if last_weak_scan(part, sticker, spots, seal, rules, now) is some(spot) {
       blind_spots.push(spot)
     }
   }
@@ -261,16 +233,18 @@ fn scanned_bike(
     blind_spots.push(BlindSpot { until, doubt: :scanned_late })
   }
 
-  prove every name in spaces { covers_takeovers(blind_spots, index.in_space(name), sticker) }
+  prove every name in spaces {
+    covers_takeovers(blind_spots, rack.index.in_space(name), sticker)
+  }
 
   evidence.blind_spots = blind_spots
   own = stay.measure(evidence, rules, now)
 
   // A wide bike may have stood in another of its spaces all along, whichever was scanned last.
   var longest = own.longest
-  for other in first..end {
-    if other != position and rack[other].scans.last()?.sticker == sticker {
-      there = evidence_at(rack, other, sticker, covers, index, rules)
+  for other in run.first..run.end {
+    if other != position and rack.spaces[other].scans.last()?.sticker == sticker {
+      there = evidence_at(rack, run, other, sticker)
       longest = longer(longest, stay.measure(there, rules, now).longest)
     }
   }
@@ -282,28 +256,21 @@ fn scanned_bike(
     stay.worn_seal(evidence, rules),
     place,
     records,
-    index,
+    rack.index,
     rules,
   )
   bike
 }
 
 // Returns what the space at `position` shows of a bike that stands in it, with no blind spots yet.
-fn evidence_at(
-  rack: [Space],
-  position: Int,
-  sticker: Str,
-  covers: [Cover],
-  index: ScanIndex,
-  rules: Rules,
-) -> Evidence {
+fn evidence_at(rack: Rack, run: Run, position: Int, sticker: Str) -> Evidence {
   Evidence {
     sticker,
-    covers,
-    sightings: index.of_bike(sticker),
-    overhangs: wide.overhangs(rack, position, sticker, covers, index, rules),
-    scans_here: rack[position].scans,
-    spans: rack[position].spans,
+    covers: rack.spaces_in(run).map(place => place.cover()),
+    sightings: rack.index.of_bike(sticker),
+    overhangs: wide.overhangs(rack, run, position, sticker),
+    scans_here: rack.spaces[position].scans,
+    spans: rack.spaces[position].spans,
     blind_spots: [],
   }
 }
@@ -312,24 +279,16 @@ fn evidence_at(
 fn longer(first: Duration?, second: Duration?) -> Duration? { max(try first, try second) }
 
 // Returns what could have held the sensor at `position` on while this bike was away.
-fn hidden_until(
-  rack: [Space],
-  position: Int,
-  sticker: Str,
-  covers: [Cover],
-  index: ScanIndex,
-  rules: Rules,
-  now: Moment,
-) -> List<BlindSpot> {
+fn hidden_until(rack: Rack, run: Run, position: Int, sticker: Str) -> List<BlindSpot> {
   var spots = List<BlindSpot>()
-  if faults.is_stuck(rack, position, covers, index, rules) {
-    spots.push(BlindSpot { until: now, doubt: :stuck_sensor })
+  if faults.is_stuck(rack, run, position) {
+    spots.push(BlindSpot { until: rack.window.end, doubt: :stuck_sensor })
   }
 
   for side in [-1, 1] {
-    neighbor = rack.get(position + side) else continue
-    beyond = rack.get(position + 2 * side)
-    spots.append(wide.blind_spots(rack[position], neighbor, beyond, sticker, index, rules))
+    neighbor = rack.spaces.get(position + side) else continue
+    beyond = rack.spaces.get(position + 2 * side)
+    spots.append(wide.blind_spots(rack, rack.spaces[position], neighbor, beyond, sticker))
   }
 
   spots

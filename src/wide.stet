@@ -1,8 +1,9 @@
 // Wide bikes, which trip the sensors beside their own. That can make one bike look like two, and
 // it can hide the trips of a commuter who parks next to it.
+import ./racks { Rack, Run }
 import ./scans { Scan, ScanIndex }
 import ./space { Occupancy, Space }
-import ./stay { BlindSpot, Cover, Rules }
+import ./stay { BlindSpot, Rules }
 import ./timeline { Span }
 
 // How far apart two sensors may report one bike being pushed in.
@@ -11,28 +12,28 @@ const same_arrival = 30s
 // A bike's own space, and one on each side.
 const max_width = 3
 
-// Splits a rack into runs of spaces that hold at most one bike each. Returns each run's first
-// position, and the one after its last.
-pub fn runs(rack: [Space], index: ScanIndex, rules: Rules) -> List<(Int, Int)> {
+// Splits a rack into runs of spaces that hold at most one bike each.
+pub fn runs(rack: Rack) -> List<Run> {
   // Each space is in exactly one run, and no run has two scanned bikes or more than three spaces.
-  claim are_runs_of(result, rack, rack.size)
+  claim are_runs_of(result, rack.spaces, rack.spaces.size)
 
-  var found = List<(Int, Int)>(), first = 0
-  for next in 1..rack.size + 1 {
-    invariant are_runs_of(found, rack, first)
-    invariant if next <= rack.size {
-      first < next <= first + 3 and has_one_occupant_at_most(rack, first, next)
+  spaces = rack.spaces
+  var found = List<Run>(), first = 0
+  for next in 1..spaces.size + 1 {
+    invariant are_runs_of(found, spaces, first)
+    invariant if next <= spaces.size {
+      first < next <= first + 3 and has_one_occupant_at_most(spaces, first, next)
     } else {
-      first == rack.size
+      first == spaces.size
     }
 
-    is_same_bike = next < rack.size
+    is_same_bike = next < spaces.size
       and next - first < max_width
-      and rack[first..next + 1].count(place => place.occupant is not none) <= 1
-      and may_share_a_bike(rack[next - 1], rack[next], index, rules)
-      and not (next - first == max_width - 1 and needs_next_space(rack, next, index, rules))
+      and spaces[first..next + 1].count(place => place.occupant is not none) <= 1
+      and may_share_a_bike(rack, spaces[next - 1], spaces[next])
+      and not (next - first == max_width - 1 and needs_next_space(rack, next))
     if not is_same_bike {
-      found.push((first, next))
+      found.push(Run { first, end: next })
       first = next
     }
   }
@@ -42,30 +43,31 @@ pub fn runs(rack: [Space], index: ScanIndex, rules: Rules) -> List<(Int, Int)> {
 
 // Whether a scanned bike goes on into the space after its own. If its own were the last of a full
 // run, that space would be listed as another bike.
-fn needs_next_space(rack: [Space], position: Int, index: ScanIndex, rules: Rules) -> Bool {
-  [own, after, ..] = rack[position..] else return false
-  own.occupant is not none and after.occupant is none and may_share_a_bike(own, after, index, rules)
+fn needs_next_space(rack: Rack, position: Int) -> Bool {
+  [own, after, ..] = rack.spaces[position..] else return false
+  own.occupant is not none and after.occupant is none and may_share_a_bike(rack, own, after)
 }
 
-fn may_share_a_bike(left: Space, right: Space, index: ScanIndex, rules: Rules) -> Bool {
+fn may_share_a_bike(rack: Rack, left: Space, right: Space) -> Bool {
   (some(on_left), some(on_right)) = (left.current, right.current) else return false
   tripped_together(left, on_left, right, on_right)
-    or reaches_into(left, right, index, rules)
-    or reaches_into(right, left, index, rules)
+    or reaches_into(rack, left, right)
+    or reaches_into(rack, right, left)
 }
 
 // Whether a scan shows that the bike in `place` trips the other sensor. Its own may have been out
 // since it came.
-fn reaches_into(place: Space, other: Space, index: ScanIndex, rules: Rules) -> Bool {
+fn reaches_into(rack: Rack, place: Space, other: Space) -> Bool {
   (some(here), some(there)) = (place.current, other.current) else return false
   if not other.is_tripped() or (place.occupant is none and not place.is_tripped()) { return false }
 
-  place.scans_in(here).any(scan => shows_reach(scan, other, there, index, rules))
+  place.scans_in(here).any(scan => shows_reach(rack, scan, other, there))
 }
 
 // A scan only explains a sensor that was already on when it was made.
-fn shows_reach(scan: Scan, other: Space, there: Occupancy, index: ScanIndex, rules: Rules) -> Bool {
-  there.includes(scan.at) and (scan.is_wide or was_also_in(scan, other.name, index, rules))
+fn shows_reach(rack: Rack, scan: Scan, other: Space, there: Occupancy) -> Bool {
+  there.includes(scan.at)
+    and (scan.is_wide or was_also_in(scan, other.name, rack.index, rack.rules))
 }
 
 // Whether the bike was scanned in the other space too, too soon to have been on a trip.
@@ -121,20 +123,13 @@ fn may_have_begun(occupancy: Occupancy, earliest: Moment?, latest: Moment) -> Bo
 }
 
 // Returns the scans of the bike at `position` in other spaces that it was covering at the time,
-// whatever has happened there since. `covers` is the spaces that it stands in now.
-pub fn overhangs(
-  rack: [Space],
-  position: Int,
-  sticker: Str,
-  covers: [Cover],
-  index: ScanIndex,
-  rules: Rules,
-) -> Set<Scan> {
+// whatever has happened there since. `run` is the spaces that it stands in now.
+pub fn overhangs(rack: Rack, run: Run, position: Int, sticker: Str) -> Set<Scan> {
   var found = Set<Scan>()
-  for scan in reverse index.of_bike(sticker) {
-    if is_overhang(scan, rack, position, index, rules) {
+  for scan in reverse rack.index.of_bike(sticker) {
+    if is_overhang(rack, position, scan) {
       found.add(scan)
-    } else if not covers.any(cover => cover.space == scan.space) {
+    } else if not rack.spaces_in(run).any(place => place.name == scan.space) {
       break  // No stay reaches back past a sighting elsewhere, so the earlier scans don't matter.
     }
   }
@@ -143,18 +138,12 @@ pub fn overhangs(
 }
 
 // Whether a scan was in another space that the bike at `position` was covering at the time.
-pub fn is_overhang(
-  scan: Scan,
-  rack: [Space],
-  position: Int,
-  index: ScanIndex,
-  rules: Rules,
-) -> Bool {
-  for other in max(position - max_width + 1, 0)..min(position + max_width, rack.size) {
-    if other == position or rack[other].name != scan.space { continue }
+pub fn is_overhang(rack: Rack, position: Int, scan: Scan) -> Bool {
+  for other in max(position - max_width + 1, 0)..min(position + max_width, rack.spaces.size) {
+    if other == position or rack.spaces[other].name != scan.space { continue }
 
     for left in min(position, other)..max(position, other) {
-      if not were_one_bike(rack[left], rack[left + 1], scan, index, rules) { return false }
+      if not were_one_bike(rack, rack.spaces[left], rack.spaces[left + 1], scan) { return false }
     }
 
     return true
@@ -164,50 +153,48 @@ pub fn is_overhang(
 }
 
 // This is `may_share_a_bike` for the time of a scan, and for the bike that was scanned.
-fn were_one_bike(left: Space, right: Space, scan: Scan, index: ScanIndex, rules: Rules) -> Bool {
-  left.occupancies_around(scan, rules).any(on_left => {
-    right.occupancies_around(scan, rules)
-      .any(on_right => covered_both(scan, left, on_left, right, on_right, index, rules))
+fn were_one_bike(rack: Rack, left: Space, right: Space, scan: Scan) -> Bool {
+  left.occupancies_around(scan, rack.rules).any(on_left => {
+    right.occupancies_around(scan, rack.rules)
+      .any(on_right => covered_both(rack, scan, left, on_left, right, on_right))
   })
 }
 
 // Whether the bike was in both of these occupancies at the time of its scan.
 fn covered_both(
+  rack: Rack,
   scan: Scan,
   left: Space,
   on_left: Occupancy,
   right: Space,
   on_right: Occupancy,
-  index: ScanIndex,
-  rules: Rules,
 ) -> Bool {
-  not held_another(left, on_left, scan, index, rules)
-    and not held_another(right, on_right, scan, index, rules)
+  not held_another(rack, left, on_left, scan)
+    and not held_another(rack, right, on_right, scan)
     and (tripped_together(left, on_left, right, on_right)
-      or reached_into(scan.sticker, left, on_left, right, on_right, index, rules)
-      or reached_into(scan.sticker, right, on_right, left, on_left, index, rules))
+      or reached_into(rack, scan.sticker, left, on_left, right, on_right)
+      or reached_into(rack, scan.sticker, right, on_right, left, on_left))
 }
 
 // Whether a space held a different bike at the time of a scan. If a bike is scanned in two spaces
 // within a flicker, it doesn't matter which came first.
-fn held_another(place: Space, here: Occupancy, scan: Scan, index: ScanIndex, rules: Rules) -> Bool {
-  place.occupant_at(here, scan.at, index) is some(sticker)
+fn held_another(rack: Rack, place: Space, here: Occupancy, scan: Scan) -> Bool {
+  place.occupant_at(here, scan.at, rack.index) is some(sticker)
     and sticker != scan.sticker
-    and not was_also_in(scan, place.name, index, rules)
+    and not was_also_in(scan, place.name, rack.index, rack.rules)
 }
 
 // Whether one of this bike's scans in `place` shows that it tripped the other sensor.
 fn reached_into(
+  rack: Rack,
   sticker: Str,
   place: Space,
   here: Occupancy,
   other: Space,
   there: Occupancy,
-  index: ScanIndex,
-  rules: Rules,
 ) -> Bool {
   other.was_tripped_in(there) and place.scans_in(here).any(scan => {
-    scan.sticker == sticker and shows_reach(scan, other, there, index, rules)
+    scan.sticker == sticker and shows_reach(rack, scan, other, there)
   })
 }
 
@@ -215,12 +202,11 @@ fn reached_into(
 // from the side where `neighbor` and then `beyond` are. One that has since left still counts, since
 // the trips that it hid stay hidden.
 pub fn blind_spots(
+  rack: Rack,
   place: Space,
   neighbor: Space,
   beyond: read Space?,
   sticker: Str,
-  index: ScanIndex,
-  rules: Rules,
 ) -> List<BlindSpot> {
   var spots = List<BlindSpot>()
   here = place.current else return spots
@@ -229,38 +215,38 @@ pub fn blind_spots(
     if not here.includes(beside.end) { continue }
 
     // A faulty sensor has an occupancy for each blip, so only those with a scan get a closer look.
-    seen = neighbor.scans_around(beside, rules)
-    seen_beyond = beyond?.scans_around(beside, rules) else []
+    seen = neighbor.scans_around(beside, rack.rules)
+    seen_beyond = beyond?.scans_around(beside, rack.rules) else []
     if seen.is_empty() and seen_beyond.is_empty() { continue }
 
     is_together = began_together(place, here, neighbor, beside)
     for scan in seen {
       // A bike is no narrower on the rounds when the attendant forgets the mark.
-      is_wide = index.is_known_wide(scan.sticker) or was_also_in(scan, place.name, index, rules)
+      is_wide = rack.index.is_known_wide(scan.sticker)
+        or was_also_in(scan, place.name, rack.index, rack.rules)
       if scan.sticker != sticker and (is_together or is_wide) {
-        spots.push(held_on_by(scan, beside.end, reach, index))
+        spots.push(held_on_by(scan, beside.end, reach, rack.index))
       }
     }
 
     // A bike over three spaces may have been scanned at its far end.
     far = beyond else continue
     for scan in seen_beyond {
-      for there in far.occupancies_around(scan, rules) {
+      for there in far.occupancies_around(scan, rack.rules) {
         if scan.sticker != sticker and is_together and began_together(place, here, far, there) {
-          spots.push(held_on_by(scan, min(beside.end, there.end), reach, index))
+          spots.push(held_on_by(scan, min(beside.end, there.end), reach, rack.index))
         }
       }
     }
   }
 
   // A bike that was scanned in this very space may have stayed on in the one beside it.
-  for scan in place.scans_around(here, rules) {
+  for scan in place.scans_around(here, rack.rules) {
     if scan.sticker == sticker { continue }
 
-    for beside in neighbor.occupancies_around(scan, rules) {
-      if here.includes(beside.end)
-          and covered_both(scan, place, here, neighbor, beside, index, rules) {
-        spots.push(held_on_by(scan, beside.end, reach, index))
+    for beside in neighbor.occupancies_around(scan, rack.rules) {
+      if here.includes(beside.end) and covered_both(rack, scan, place, here, neighbor, beside) {
+        spots.push(held_on_by(scan, beside.end, reach, rack.index))
       }
     }
   }
@@ -279,20 +265,20 @@ fn held_on_by(scan: Scan, end: Moment, reach: [Text], index: ScanIndex) -> Blind
 // ## Terms for the claims
 
 // Whether the runs follow each other with no hole or overlap, from the rack's start to `end`.
-pub spec fn are_runs_of(found: [(Int, Int)], rack: [Space], end: Int) -> Bool {
+pub spec fn are_runs_of(found: [Run], spaces: [Space], end: Int) -> Bool {
   run_start(found, found.size) == end and every i in 0..found.size {
-    found[i].0 == run_start(found, i)
-      and 0 <= found[i].0 < found[i].1 <= rack.size
-      and found[i].1 - found[i].0 <= 3
-      and has_one_occupant_at_most(rack, found[i].0, found[i].1)
+    found[i].first == run_start(found, i)
+      and 0 <= found[i].first < found[i].end <= spaces.size
+      and found[i].end - found[i].first <= 3
+      and has_one_occupant_at_most(spaces, found[i].first, found[i].end)
   }
 }
 
-pub spec fn run_start(found: [(Int, Int)], number: Int) -> Int {
-  if 0 < number <= found.size { found[number - 1].1 } else { 0 }
+pub spec fn run_start(found: [Run], number: Int) -> Int {
+  if 0 < number <= found.size { found[number - 1].end } else { 0 }
 }
 
-pub spec fn has_one_occupant_at_most(rack: [Space], first: Int, end: Int) -> Bool {
-  0 <= first <= end <= rack.size
-    and rack[first..end].count(place => place.occupant is not none) <= 1
+pub spec fn has_one_occupant_at_most(spaces: [Space], first: Int, end: Int) -> Bool {
+  0 <= first <= end <= spaces.size
+    and spaces[first..end].count(place => place.occupant is not none) <= 1
 }

@@ -82,6 +82,18 @@ spec fn is_view_of(place: Space, records: Records, index: ScanIndex, rules: Rule
     and timeline.is_timeline_of(place.reported, records.changes_in(place.name), records.window)
 }
 
+// Whether a rack's spaces, its scans and its window are all what the records say.
+spec fn is_rack_of(rack: Rack, records: Records) -> Bool {
+  rack.index.is_index_of(records.scans)
+    and rack.window == records.window
+    and every place in rack.spaces { is_view_of(place, records, rack.index, rack.rules) }
+}
+
+// Whether a run is at most three of the rack's spaces, which are neighbors in the records too.
+spec fn is_run_in(run: Run, rack: Rack, records: Records) -> Bool {
+  0 <= run.first < run.end <= rack.spaces.size and records.has_neighbors(rack.names_in(run))
+}
+
 spec fn covers_space(findings: [Finding], name: Str, records: Records, rules: Rules) -> Bool {
   every since: Moment {
     if may_have_overstayed(records, name, since, rules) {
