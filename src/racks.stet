@@ -6,8 +6,9 @@ import ./timeline { Window }
 
 // A rack's spaces, and all else that it takes to judge the bikes and the sensors in them.
 pub data Rack {
-  spaces: List<Space>,    // in order, so a space's position says which its neighbors are
-  index: read ScanIndex,  // of the whole garage's scans
+  spaces: List<Space>,         // in order, so a space's position says which its neighbors are
+  index: read ScanIndex,       // of the whole garage's scans
+  known_wide: read Set<Text>,  // the stickers that `wide.known_wide` found in the whole garage
   window: Window,
   rules: Rules,
 }

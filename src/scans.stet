@@ -13,11 +13,7 @@ pub data Scan {
 }
 
 // Each list is oldest first. Scans at the same moment keep the order that they came in.
-pub type ScanIndex {
-  by_sticker: Map<Text, List<Scan>>,
-  by_space: Map<Text, List<Scan>>,
-  known_wide: Set<Text>,  // stickers
-}
+pub type ScanIndex { by_sticker: Map<Text, List<Scan>>, by_space: Map<Text, List<Scan>> }
 
 pub fn ScanIndex.new(scans: [Scan]) -> ScanIndex {
   claim result.is_index_of(scans)
@@ -29,7 +25,6 @@ pub fn ScanIndex.new(scans: [Scan]) -> ScanIndex {
   index = ScanIndex {
     by_sticker: sorted.group_by(scan => scan.sticker),
     by_space: sorted.group_by(scan => scan.space),
-    known_wide: Set.of(scans.filter(scan => scan.is_wide).map(scan => scan.sticker)),
   }
 
   prove every sticker: Text {
@@ -58,11 +53,6 @@ pub fn ScanIndex.in_space(self, name: Str) -> [Scan] {
 
   @by_space.get(name) else []
 }
-
-// Whether any scan of the bike, anywhere, marked it as wide, or was added as showing that.
-pub fn ScanIndex.is_known_wide(self, sticker: Str) -> Bool { @known_wide.has(sticker) }
-
-pub fn ScanIndex.add_wide(edit self, stickers: Set<Text>) { @known_wide.add_all(stickers) }
 
 // Returns the scans from `start` to `end`, both included, of a list that's oldest first.
 pub fn during(scans: [Scan], start: Moment, end: Moment) -> [Scan] {

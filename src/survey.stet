@@ -53,8 +53,9 @@ pub fn survey(records: Records, rules: Rules) -> List<AisleFindings> {
     if times_named(records.aisles, name) > 0 { is_covered(result, name, records, rules) }
   }
 
-  var index = ScanIndex(records.scans)
-  index.add_wide(shown_wide(records, index, rules))
+  index = ScanIndex(records.scans)
+  layout = records.aisles.flat_map(aisle => aisle.racks)
+  known_wide = wide.known_wide(records.scans, layout, index, rules, name => records.spans_in(name))
 
   var walk = List<AisleFindings>()
   for aisle_number, aisle in records.aisles {
@@ -64,7 +65,7 @@ pub fn survey(records: Records, rules: Rules) -> List<AisleFindings> {
     for rack_number, names in aisle.racks {
       invariant is_right_for_racks(findings, aisle.racks[..rack_number], records, index, rules)
 
-      findings.append(survey_rack(names, records, index, rules))
+      findings.append(survey_rack(names, records, index, known_wide, rules))
     }
 
     if not findings.is_empty() { walk.push(AisleFindings { aisle: aisle.name, findings }) }
@@ -73,31 +74,17 @@ pub fn survey(records: Records, rules: Rules) -> List<AisleFindings> {
   walk
 }
 
-// Returns the bikes that were scanned in two neighboring, occupied spaces within a flicker. Like a
-// mark, that counts wherever the bike stands later, so it has to be known before any rack is
-// walked.
-fn shown_wide(records: Records, index: ScanIndex, rules: Rules) -> Set<Text> {
-  var stickers = Set<Text>()
-  for names in records.aisles.flat_map(aisle => aisle.racks) {
-    for next in 1..names.size {
-      doubles = wide.double_scans(names[next - 1], names[next], index, rules)
-      if doubles.is_empty() { continue }
-
-      (left, right) = (records.spans_in(names[next - 1]), records.spans_in(names[next]))
-      for scan in doubles {
-        if wide.were_both_occupied(left, right, scan, rules) { stickers.add(scan.sticker) }
-      }
-    }
-  }
-
-  stickers
-}
-
 fn Records.spans_in(self, name: Str) -> List<Span> {
   timeline.spans_of(@changes.get(name) else [], @window)
 }
 
-fn survey_rack(names: [Text], records: Records, index: ScanIndex, rules: Rules) -> List<Finding> {
+fn survey_rack(
+  names: [Text],
+  records: Records,
+  index: ScanIndex,
+  known_wide: Set<Text>,
+  rules: Rules,
+) -> List<Finding> {
   proved require index.is_index_of(records.scans)
   proved require records.has_rack(names) and records.is_well_formed()
   claim is_right_for_spaces(result, names, records, index, rules)
@@ -112,7 +99,7 @@ fn survey_rack(names: [Text], records: Records, index: ScanIndex, rules: Rules) 
   prove spaces.map(place => place.name) == names
   prove every place in spaces { is_view_of(place, records, index, rules) }
 
-  rack = Rack { spaces, index, window: records.window, rules }
+  rack = Rack { spaces, index, known_wide, window: records.window, rules }
   var findings = List<Finding>()
   runs = wide.runs(rack)
   for number, run in runs {

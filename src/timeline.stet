@@ -71,6 +71,10 @@ pub fn between(spans: [Span], start: Moment, end: Moment) -> [Span] {
   rest[..rest.partition_point(span => span.start < end)]
 }
 
+// Returns the next Moment, as those count in microseconds. A period that stops short of its end
+// needs this to take in `moment` itself.
+pub fn just_after(moment: Moment) -> Moment { moment + 1us }
+
 // Whether the sensor read "occupied" for longer than a blip.
 pub fn Span.is_steady(self, flicker: Duration) -> Bool {
   @state == :occupied and @length() > flicker

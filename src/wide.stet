@@ -77,23 +77,6 @@ fn was_also_in(scan: Scan, other: Str, index: ScanIndex, rules: Rules) -> Bool {
   around.any(again => again.space == other)
 }
 
-// Returns the scans in either of two spaces whose bike was also scanned in the other.
-pub fn double_scans(left: Str, right: Str, index: ScanIndex, rules: Rules) -> List<Scan> {
-  index.in_space(left).filter(scan => was_also_in(scan, right, index, rules))
-    + index.in_space(right).filter(scan => was_also_in(scan, left, index, rules))
-}
-
-// Whether there's a moment at which a scan may have been made, by the clocks, and neither sensor
-// read really empty. A bike that was only moved along was never in both spaces at once.
-pub fn were_both_occupied(left: [Span], right: [Span], scan: Scan, rules: Rules) -> Bool {
-  (start, end) = (scan.at - rules.flicker, scan.at + rules.flicker + 1us)
-  timeline.between(left, start, end).any(on_left => {
-    not on_left.is_real_empty(rules.flicker)
-      and timeline.between(right, max(start, on_left.start), min(end, on_left.end))
-        .any(on_right => not on_right.is_real_empty(rules.flicker))
-  })
-}
-
 fn tripped_together(left: Space, on_left: Occupancy, right: Space, on_right: Occupancy) -> Bool {
   left.was_tripped_in(on_left)
     and right.was_tripped_in(on_right)
@@ -222,8 +205,8 @@ pub fn blind_spots(
     is_together = began_together(place, here, neighbor, beside)
     for scan in seen {
       // A bike is no narrower on the rounds when the attendant forgets the mark.
-      is_wide = rack.index.is_known_wide(scan.sticker)
-        or was_also_in(scan, place.name, rack.index, rack.rules)
+      is_wide =
+        rack.known_wide.has(scan.sticker) or was_also_in(scan, place.name, rack.index, rack.rules)
       if scan.sticker != sticker and (is_together or is_wide) {
         spots.push(held_on_by(scan, beside.end, reach, rack.index))
       }
@@ -260,6 +243,53 @@ fn held_on_by(scan: Scan, end: Moment, reach: [Text], index: ScanIndex) -> Blind
   moved = scans.during(index.of_bike(scan.sticker), scan.at, end)
     .first_where(later => not reach.has(later.space))
   BlindSpot { until: moved?.at else end, doubt: :wide_neighbor }
+}
+
+// ## Which bikes are known to be wide
+
+// Returns the stickers that any scan marked as wide, and those that were scanned in two
+// neighboring, occupied spaces within a flicker. That counts wherever the bike stands later, so it
+// has to be known before any rack is walked. `layout` has each rack's spaces.
+pub fn known_wide(
+  scanned: [Scan],
+  layout: [List<Text>],
+  index: ScanIndex,
+  rules: Rules,
+  spans_in: fn(Str) -> List<Span>,
+) -> Set<Text> {
+  var stickers = Set.of(scanned.filter(scan => scan.is_wide).map(scan => scan.sticker))
+  for names in layout {
+    for next in 1..names.size {
+      doubles = double_scans(names[next - 1], names[next], index, rules)
+      if doubles.is_empty() { continue }
+
+      (left, right) = (spans_in(names[next - 1]), spans_in(names[next]))
+      for scan in doubles {
+        if were_both_occupied(left, right, scan, rules) { stickers.add(scan.sticker) }
+      }
+    }
+  }
+
+  stickers
+}
+
+// Returns the scans in either of two spaces whose bike was also scanned in the other.
+fn double_scans(left: Str, right: Str, index: ScanIndex, rules: Rules) -> List<Scan> {
+  index.in_space(left).filter(scan => was_also_in(scan, right, index, rules))
+    + index.in_space(right).filter(scan => was_also_in(scan, left, index, rules))
+}
+
+// Whether there's a moment at which a scan may have been made, by the clocks, and neither sensor
+// read really empty. A bike that was only moved along was never in both spaces at once.
+fn were_both_occupied(left: [Span], right: [Span], scan: Scan, rules: Rules) -> Bool {
+  // `between` leaves out a span that begins at `end`, but one that begins a whole flicker after the
+  // scan still counts.
+  (start, end) = (scan.at - rules.flicker, timeline.just_after(scan.at + rules.flicker))
+  timeline.between(left, start, end).any(on_left => {
+    not on_left.is_real_empty(rules.flicker)
+      and timeline.between(right, max(start, on_left.start), min(end, on_left.end))
+        .any(on_right => not on_right.is_real_empty(rules.flicker))
+  })
 }
 
 // ## Terms for the claims
