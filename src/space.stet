@@ -25,6 +25,11 @@ pub data Occupancy {
 
 pub fn Occupancy.includes(self, moment: Moment) -> Bool { (@start else moment) <= moment <= @end }
 
+// A space during one of its occupancies.
+pub data Occupied { place: read Space, occupancy: Occupancy }
+
+pub fn Occupied.was_tripped(self) -> Bool { @place.was_tripped_in(@occupancy) }
+
 pub fn Space.new(name: Str, take reported: List<Span>, index: ScanIndex, rules: Rules) -> Space {
   claim result.name == name and result.reported == old reported
   claim if every scan in index.in_space(name) { scan.space == name } { result.is_joined_to(index) }
@@ -147,6 +152,11 @@ pub fn Space.missed_scan(self, rules: Rules) -> Moment? {
   if @reported.any(span => is_refuted(span, latest, rules)) { latest[0].at } else { none }
 }
 
+pub fn Space.during(self, occupancy: Occupancy) -> Occupied { Occupied { place: self, occupancy } }
+
+// Returns none if the space stands empty.
+pub fn Space.occupied_now(self) -> Occupied? { Occupied { place: self, occupancy: try @current } }
+
 // Returns this space as one that a bike stands in now.
 pub fn Space.cover(self) -> Cover { Cover { space: @name, since: @current?.start } }
 
@@ -195,7 +205,7 @@ pub fn Space.occupant_at(self, occupancy: Occupancy, moment: Moment, index: Scan
 // Whether the sensor has noticed anything since the space last stood empty.
 pub fn Space.is_tripped(self) -> Bool { @was_tripped_in(@current else return false) }
 
-pub fn Space.was_tripped_in(self, occupancy: Occupancy) -> Bool {
+fn Space.was_tripped_in(self, occupancy: Occupancy) -> Bool {
   @spans.any(span => span.state == :occupied and occupancy.includes(span.start))
 }
 

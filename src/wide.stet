@@ -1,8 +1,17 @@
 // Wide bikes, which trip the sensors beside their own. That can make one bike look like two, and
 // it can hide the trips of a commuter who parks next to it.
+//
+// Whether two spaces are one bike is asked of now, to give the bike one row, and of the time of a
+// scan, to tell its other end from a sighting elsewhere. Both ask `are_joined`, and differ so:
+//
+// |                     | `are_one_bike_now`           | `was_in_both`                    |
+// | The occupancies     | the current ones             | those around the scan            |
+// | Whose scans count   | any bike's                   | only the scanned bike's          |
+// | What rules it out   | a second occupant in the run | another bike there at the scan   |
+// | Of four such spaces | `runs` chooses three         | it may have covered any three    |
 import ./racks { Rack, Run }
 import ./scans { Scan, ScanIndex }
-import ./space { Occupancy, Space }
+import ./space { Occupancy, Occupied, Space }
 import ./stay { BlindSpot, Rules }
 import ./timeline { Span }
 
@@ -11,6 +20,8 @@ const same_arrival = 30s
 
 // A bike's own space, and one on each side.
 const max_width = 3
+
+// ## Which spaces are one bike now
 
 // Splits a rack into runs of spaces that hold at most one bike each.
 pub fn runs(rack: Rack) -> List<Run> {
@@ -30,7 +41,7 @@ pub fn runs(rack: Rack) -> List<Run> {
     is_same_bike = next < spaces.size
       and next - first < max_width
       and spaces[first..next + 1].count(place => place.occupant is not none) <= 1
-      and may_share_a_bike(rack, spaces[next - 1], spaces[next])
+      and are_one_bike_now(rack, spaces[next - 1], spaces[next])
       and not (next - first == max_width - 1 and needs_next_space(rack, next))
     if not is_same_bike {
       found.push(Run { first, end: next })
@@ -45,65 +56,15 @@ pub fn runs(rack: Rack) -> List<Run> {
 // run, that space would be listed as another bike.
 fn needs_next_space(rack: Rack, position: Int) -> Bool {
   [own, after, ..] = rack.spaces[position..] else return false
-  own.occupant is not none and after.occupant is none and may_share_a_bike(rack, own, after)
+  own.occupant is not none and after.occupant is none and are_one_bike_now(rack, own, after)
 }
 
-fn may_share_a_bike(rack: Rack, left: Space, right: Space) -> Bool {
-  (some(on_left), some(on_right)) = (left.current, right.current) else return false
-  tripped_together(left, on_left, right, on_right)
-    or reaches_into(rack, left, right)
-    or reaches_into(rack, right, left)
+fn are_one_bike_now(rack: Rack, left: Space, right: Space) -> Bool {
+  (some(on_left), some(on_right)) = (left.occupied_now(), right.occupied_now()) else return false
+  are_joined(rack, on_left, on_right, :any_bike)
 }
 
-// Whether a scan shows that the bike in `place` trips the other sensor. Its own may have been out
-// since it came.
-fn reaches_into(rack: Rack, place: Space, other: Space) -> Bool {
-  (some(here), some(there)) = (place.current, other.current) else return false
-  if not other.is_tripped() or (place.occupant is none and not place.is_tripped()) { return false }
-
-  place.scans_in(here).any(scan => shows_reach(rack, scan, other, there))
-}
-
-// A scan only explains a sensor that was already on when it was made.
-fn shows_reach(rack: Rack, scan: Scan, other: Space, there: Occupancy) -> Bool {
-  there.includes(scan.at)
-    and (scan.is_wide or was_also_in(scan, other.name, rack.index, rack.rules))
-}
-
-// Whether the bike was scanned in the other space too, too soon to have been on a trip.
-fn was_also_in(scan: Scan, other: Str, index: ScanIndex, rules: Rules) -> Bool {
-  around =
-    scans.during(index.of_bike(scan.sticker), scan.at - rules.flicker, scan.at + rules.flicker)
-  around.any(again => again.space == other)
-}
-
-fn tripped_together(left: Space, on_left: Occupancy, right: Space, on_right: Occupancy) -> Bool {
-  left.was_tripped_in(on_left)
-    and right.was_tripped_in(on_right)
-    and began_together(left, on_left, right, on_right)
-}
-
-// Whether one arrival could have tripped both sensors. That's so if they tripped at about the same
-// time, or if nobody can tell, because of an outage or because the records begin too late.
-fn began_together(left: Space, on_left: Occupancy, right: Space, on_right: Occupancy) -> Bool {
-  may_have_begun(on_left, on_right.start, on_right.settled)
-    or began_during_outage(on_left, right, on_right)
-    or began_during_outage(on_right, left, on_left)
-}
-
-// A wide bike may have taken the neighboring space over while its sensor was out.
-fn began_during_outage(occupancy: Occupancy, neighbor: Space, beside: Occupancy) -> Bool {
-  neighbor.outages.any(span => {
-    beside.includes(span.start) and may_have_begun(occupancy, span.start, span.end)
-  })
-}
-
-// With no `earliest`, the period reaches back past the start of the records.
-fn may_have_begun(occupancy: Occupancy, earliest: Moment?, latest: Moment) -> Bool {
-  if occupancy.start is some(start) and start - latest > same_arrival { return false }
-  if earliest is some(start) and start - occupancy.settled > same_arrival { return false }
-  true
-}
+// ## Which spaces a bike was covering at a scan
 
 // Returns the scans of the bike at `position` in other spaces that it was covering at the time,
 // whatever has happened there since. `run` is the spaces that it stands in now.
@@ -126,7 +87,7 @@ pub fn is_overhang(rack: Rack, position: Int, scan: Scan) -> Bool {
     if other == position or rack.spaces[other].name != scan.space { continue }
 
     for left in min(position, other)..max(position, other) {
-      if not were_one_bike(rack, rack.spaces[left], rack.spaces[left + 1], scan) { return false }
+      if not were_one_bike_at(rack, rack.spaces[left], rack.spaces[left + 1], scan) { return false }
     }
 
     return true
@@ -135,51 +96,97 @@ pub fn is_overhang(rack: Rack, position: Int, scan: Scan) -> Bool {
   false
 }
 
-// This is `may_share_a_bike` for the time of a scan, and for the bike that was scanned.
-fn were_one_bike(rack: Rack, left: Space, right: Space, scan: Scan) -> Bool {
+// By the clocks, a scan may have been made during more than one occupancy of each space.
+fn were_one_bike_at(rack: Rack, left: Space, right: Space, scan: Scan) -> Bool {
   left.occupancies_around(scan, rack.rules).any(on_left => {
     right.occupancies_around(scan, rack.rules)
-      .any(on_right => covered_both(rack, scan, left, on_left, right, on_right))
+      .any(on_right => was_in_both(rack, left.during(on_left), right.during(on_right), scan))
   })
 }
 
-// Whether the bike was in both of these occupancies at the time of its scan.
-fn covered_both(
-  rack: Rack,
-  scan: Scan,
-  left: Space,
-  on_left: Occupancy,
-  right: Space,
-  on_right: Occupancy,
-) -> Bool {
-  not held_another(rack, left, on_left, scan)
-    and not held_another(rack, right, on_right, scan)
-    and (tripped_together(left, on_left, right, on_right)
-      or reached_into(rack, scan.sticker, left, on_left, right, on_right)
-      or reached_into(rack, scan.sticker, right, on_right, left, on_left))
+// Whether a bike was in both of these at the time of its scan.
+fn was_in_both(rack: Rack, first: Occupied, second: Occupied, scan: Scan) -> Bool {
+  not held_another(rack, first, scan)
+    and not held_another(rack, second, scan)
+    and are_joined(rack, first, second, :only(scan.sticker))
 }
 
 // Whether a space held a different bike at the time of a scan. If a bike is scanned in two spaces
 // within a flicker, it doesn't matter which came first.
-fn held_another(rack: Rack, place: Space, here: Occupancy, scan: Scan) -> Bool {
-  place.occupant_at(here, scan.at, rack.index) is some(sticker)
+fn held_another(rack: Rack, here: Occupied, scan: Scan) -> Bool {
+  here.place.occupant_at(here.occupancy, scan.at, rack.index) is some(sticker)
     and sticker != scan.sticker
-    and not was_also_in(scan, place.name, rack.index, rack.rules)
+    and not was_also_in(scan, here.place.name, rack.index, rack.rules)
 }
 
-// Whether one of this bike's scans in `place` shows that it tripped the other sensor.
-fn reached_into(
-  rack: Rack,
-  sticker: Str,
-  place: Space,
-  here: Occupancy,
-  other: Space,
-  there: Occupancy,
-) -> Bool {
-  other.was_tripped_in(there) and place.scans_in(here).any(scan => {
-    scan.sticker == sticker and shows_reach(rack, scan, other, there)
+// ## What joins two neighboring spaces
+
+// Whose marks and double scans count.
+type Witness = any_bike | only(sticker: Str)
+
+// Whether the sensors or the scans suggest that one bike tripped both.
+fn are_joined(rack: Rack, first: Occupied, second: Occupied, witness: Witness) -> Bool {
+  tripped_together(first, second)
+    or reaches_into(rack, first, second, witness)
+    or reaches_into(rack, second, first, witness)
+}
+
+// Whether a scan in `here` shows that its bike tripped the sensor in `there`.
+fn reaches_into(rack: Rack, here: Occupied, there: Occupied, witness: Witness) -> Bool {
+  if not there.was_tripped() { return false }
+
+  scanned = here.place.scans_in(here.occupancy)
+  match witness {
+    :only(sticker) =>
+      scanned.any(scan => scan.sticker == sticker and shows_reach(rack, scan, there))
+
+    // The bike that was scanned may have gone, so there has to be a sign that one is still here.
+    // An occupant will do, since its own sensor may have been out since it came.
+    :any_bike => (here.place.occupant is not none or here.was_tripped())
+      and scanned.any(scan => shows_reach(rack, scan, there))
+  }
+}
+
+// A scan only explains a sensor that was already on when it was made.
+fn shows_reach(rack: Rack, scan: Scan, there: Occupied) -> Bool {
+  there.occupancy.includes(scan.at)
+    and (scan.is_wide or was_also_in(scan, there.place.name, rack.index, rack.rules))
+}
+
+// Whether the bike was scanned in the other space too, too soon to have been on a trip.
+fn was_also_in(scan: Scan, other: Str, index: ScanIndex, rules: Rules) -> Bool {
+  around =
+    scans.during(index.of_bike(scan.sticker), scan.at - rules.flicker, scan.at + rules.flicker)
+  around.any(again => again.space == other)
+}
+
+fn tripped_together(first: Occupied, second: Occupied) -> Bool {
+  first.was_tripped() and second.was_tripped() and began_together(first, second)
+}
+
+// Whether one arrival could have tripped both sensors. That's so if they tripped at about the same
+// time, or if nobody can tell, because of an outage or because the records begin too late.
+fn began_together(first: Occupied, second: Occupied) -> Bool {
+  may_have_begun(first.occupancy, second.occupancy.start, second.occupancy.settled)
+    or began_during_outage(first.occupancy, second)
+    or began_during_outage(second.occupancy, first)
+}
+
+// A wide bike may have taken the neighboring space over while its sensor was out.
+fn began_during_outage(occupancy: Occupancy, beside: Occupied) -> Bool {
+  beside.place.outages.any(span => {
+    beside.occupancy.includes(span.start) and may_have_begun(occupancy, span.start, span.end)
   })
 }
+
+// With no `earliest`, the period reaches back past the start of the records.
+fn may_have_begun(occupancy: Occupancy, earliest: Moment?, latest: Moment) -> Bool {
+  if occupancy.start is some(start) and start - latest > same_arrival { return false }
+  if earliest is some(start) and start - occupancy.settled > same_arrival { return false }
+  true
+}
+
+// ## Neighbors that may have held a sensor on
 
 // Returns the times until which bikes other than `sticker` may have held the sensor of `place` on,
 // from the side where `neighbor` and then `beyond` are. One that has since left still counts, since
@@ -202,7 +209,7 @@ pub fn blind_spots(
     seen_beyond = beyond?.scans_around(beside, rack.rules) else []
     if seen.is_empty() and seen_beyond.is_empty() { continue }
 
-    is_together = began_together(place, here, neighbor, beside)
+    is_together = began_together(place.during(here), neighbor.during(beside))
     for scan in seen {
       // A bike is no narrower on the rounds when the attendant forgets the mark.
       is_wide =
@@ -216,7 +223,9 @@ pub fn blind_spots(
     far = beyond else continue
     for scan in seen_beyond {
       for there in far.occupancies_around(scan, rack.rules) {
-        if scan.sticker != sticker and is_together and began_together(place, here, far, there) {
+        if scan.sticker != sticker
+            and is_together
+            and began_together(place.during(here), far.during(there)) {
           spots.push(held_on_by(scan, min(beside.end, there.end), reach, rack.index))
         }
       }
@@ -228,7 +237,8 @@ pub fn blind_spots(
     if scan.sticker == sticker { continue }
 
     for beside in neighbor.occupancies_around(scan, rack.rules) {
-      if here.includes(beside.end) and covered_both(rack, scan, place, here, neighbor, beside) {
+      if here.includes(beside.end)
+          and was_in_both(rack, place.during(here), neighbor.during(beside), scan) {
         spots.push(held_on_by(scan, beside.end, reach, rack.index))
       }
     }
