@@ -272,13 +272,7 @@ fn hidden_until(rack: Rack, run: Run, position: Int, sticker: Str) -> List<Blind
     spots.push(BlindSpot { until: rack.window.end, doubt: :stuck_sensor })
   }
 
-  for side in [-1, 1] {
-    neighbor = rack.spaces.get(position + side) else continue
-    beyond = rack.spaces.get(position + 2 * side)
-    spots.append(wide.blind_spots(rack, rack.spaces[position], neighbor, beyond, sticker))
-  }
-
-  spots
+  spots + wide.blind_spots(rack, position, sticker)
 }
 
 // A scan in a wide bike's other space can't start the count if that sensor has had a blind spot

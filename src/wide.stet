@@ -188,58 +188,70 @@ fn may_have_begun(occupancy: Occupancy, earliest: Moment?, latest: Moment) -> Bo
 
 // ## Neighbors that may have held a sensor on
 
-// Returns the times until which bikes other than `sticker` may have held the sensor of `place` on,
-// from the side where `neighbor` and then `beyond` are. One that has since left still counts, since
-// the trips that it hid stay hidden.
-pub fn blind_spots(
-  rack: Rack,
-  place: Space,
-  neighbor: Space,
-  beyond: read Space?,
-  sticker: Str,
-) -> List<BlindSpot> {
+// A bike in its space, and the two spaces on one side of it.
+data Side { sticker: Str, own: Occupied, neighbor: read Space, beyond: read Space? }
+
+// Returns the times until which bikes other than `sticker` may have held the sensor at `position`
+// on. One that has since left still counts, since the trips that it hid stay hidden.
+pub fn blind_spots(rack: Rack, position: Int, sticker: Str) -> List<BlindSpot> {
   var spots = List<BlindSpot>()
-  here = place.current else return spots
-  reach: List<Text> = [place.name, neighbor.name, beyond?.name else neighbor.name]
-  for beside in neighbor.occupancies {
-    if not here.includes(beside.end) { continue }
+  own = rack.spaces[position].occupied_now() else return spots
+  for step in [-1, 1] {
+    neighbor = rack.spaces.get(position + step) else continue
+    side = Side { sticker, own, neighbor, beyond: rack.spaces.get(position + 2 * step) }
+    for occupancy in neighbor.occupancies {
+      if not own.occupancy.includes(occupancy.end) { continue }
 
-    // A faulty sensor has an occupancy for each blip, so only those with a scan get a closer look.
-    seen = neighbor.scans_around(beside, rack.rules)
-    seen_beyond = beyond?.scans_around(beside, rack.rules) else []
-    if seen.is_empty() and seen_beyond.is_empty() { continue }
+      // A faulty sensor has an occupancy for each blip, so only those with a scan get a closer
+      // look.
+      seen = neighbor.scans_around(occupancy, rack.rules)
+      seen_beyond = side.beyond?.scans_around(occupancy, rack.rules) else []
+      if seen.is_empty() and seen_beyond.is_empty() { continue }
 
-    is_together = began_together(place.during(here), neighbor.during(beside))
-    for scan in seen {
-      // A bike is no narrower on the rounds when the attendant forgets the mark.
-      is_wide =
-        rack.known_wide.has(scan.sticker) or was_also_in(scan, place.name, rack.index, rack.rules)
-      if scan.sticker != sticker and (is_together or is_wide) {
-        spots.push(held_on_by(scan, beside.end, reach, rack.index))
+      is_together = began_together(own, neighbor.during(occupancy))
+      spots.append(spots_from_next_door(rack, side, seen, occupancy.end, is_together))
+      if is_together {
+        spots.append(spots_from_far_end(rack, side, seen_beyond, occupancy.end))
       }
     }
 
-    // A bike over three spaces may have been scanned at its far end.
-    far = beyond else continue
-    for scan in seen_beyond {
-      for there in far.occupancies_around(scan, rack.rules) {
-        if scan.sticker != sticker
-            and is_together
-            and began_together(place.during(here), far.during(there)) {
-          spots.push(held_on_by(scan, min(beside.end, there.end), reach, rack.index))
-        }
-      }
+    spots.append(spots_from_own_space(rack, side))
+  }
+
+  spots
+}
+
+// A bike that was scanned next door counts if the two sensors tripped together, or if it's wide.
+// That space was occupied until `end`.
+fn spots_from_next_door(
+  rack: Rack,
+  side: Side,
+  seen: [Scan],
+  end: Moment,
+  is_together: Bool,
+) -> List<BlindSpot> {
+  var spots = List<BlindSpot>()
+  for scan in seen {
+    // A bike is no narrower on the rounds when the attendant forgets the mark.
+    is_wide = rack.known_wide.has(scan.sticker)
+      or was_also_in(scan, side.own.place.name, rack.index, rack.rules)
+    if scan.sticker != side.sticker and (is_together or is_wide) {
+      spots.push(spot_from_bike(rack, side, scan, end))
     }
   }
 
-  // A bike that was scanned in this very space may have stayed on in the one beside it.
-  for scan in place.scans_around(here, rack.rules) {
-    if scan.sticker == sticker { continue }
+  spots
+}
 
-    for beside in neighbor.occupancies_around(scan, rack.rules) {
-      if here.includes(beside.end)
-          and was_in_both(rack, place.during(here), neighbor.during(beside), scan) {
-        spots.push(held_on_by(scan, beside.end, reach, rack.index))
+// A bike over three spaces may have been scanned at its far end, if that sensor tripped together
+// with the other two. The space between was occupied until `end`.
+fn spots_from_far_end(rack: Rack, side: Side, seen: [Scan], end: Moment) -> List<BlindSpot> {
+  var spots = List<BlindSpot>()
+  far = side.beyond else return spots
+  for scan in seen {
+    for there in far.occupancies_around(scan, rack.rules) {
+      if scan.sticker != side.sticker and began_together(side.own, far.during(there)) {
+        spots.push(spot_from_bike(rack, side, scan, min(end, there.end)))
       }
     }
   }
@@ -247,10 +259,33 @@ pub fn blind_spots(
   spots
 }
 
-// A scanned bike may hold a sensor on until `end`, or until it's seen outside the spaces in
-// `reach`.
-fn held_on_by(scan: Scan, end: Moment, reach: [Text], index: ScanIndex) -> BlindSpot {
-  moved = scans.during(index.of_bike(scan.sticker), scan.at, end)
+// A bike that was scanned in this very space may have stayed on in the one beside it.
+fn spots_from_own_space(rack: Rack, side: Side) -> List<BlindSpot> {
+  var spots = List<BlindSpot>()
+  own = side.own
+  for scan in own.place.scans_around(own.occupancy, rack.rules) {
+    if scan.sticker == side.sticker { continue }
+
+    for beside in side.neighbor.occupancies_around(scan, rack.rules) {
+      if own.occupancy.includes(beside.end)
+          and was_in_both(rack, own, side.neighbor.during(beside), scan) {
+        spots.push(spot_from_bike(rack, side, scan, beside.end))
+      }
+    }
+  }
+
+  spots
+}
+
+// A scanned bike may hold the sensor on until `end`, or until it's seen outside the side's three
+// spaces.
+fn spot_from_bike(rack: Rack, side: Side, scan: Scan, end: Moment) -> BlindSpot {
+  reach: [Str; 3] = [
+    side.own.place.name,
+    side.neighbor.name,
+    side.beyond?.name else side.neighbor.name,
+  ]
+  moved = scans.during(rack.index.of_bike(scan.sticker), scan.at, end)
     .first_where(later => not reach.has(later.space))
   BlindSpot { until: moved?.at else end, doubt: :wide_neighbor }
 }
