@@ -30,6 +30,12 @@ pub data Occupied { place: read Space, occupancy: Occupancy }
 
 pub fn Occupied.was_tripped(self) -> Bool { @place.was_tripped_in(@occupancy) }
 
+pub fn Occupied.scans_around(self, rules: Rules) -> [Scan] {
+  from self
+
+  @place.scans_around(@occupancy, rules)
+}
+
 pub fn Space.new(name: Str, take reported: List<Span>, index: ScanIndex, rules: Rules) -> Space {
   claim result.name == name and result.reported == old reported
   claim if every scan in index.in_space(name) { scan.space == name } { result.is_joined_to(index) }

@@ -263,7 +263,7 @@ fn spots_from_far_end(rack: Rack, side: Side, seen: [Scan], end: Moment) -> List
 fn spots_from_own_space(rack: Rack, side: Side) -> List<BlindSpot> {
   var spots = List<BlindSpot>()
   own = side.own
-  for scan in own.place.scans_around(own.occupancy, rack.rules) {
+  for scan in own.scans_around(rack.rules) {
     if scan.sticker == side.sticker { continue }
 
     for beside in side.neighbor.occupancies_around(scan, rack.rules) {
