@@ -20,7 +20,6 @@ pub data Evidence {
   overhangs: Set<Scan>,  // those in another space that it was covering at the time
   scans_here: [Scan],    // the scans in its space, of any bike
   spans: [Span],
-  blind_spots: [BlindSpot],  // those that the sensor's own readings don't show, under its seal
 }
 
 // Why the shortest stay isn't longer.
@@ -80,11 +79,12 @@ pub fn Stay.needs_seal(self, rules: Rules) -> Bool {
 
 // Only a scan says which bike is in a space, so the shortest stay begins at a scan, and the sensor
 // carries it on from there. The longest begins at the last time the bike can't have been there.
-pub fn measure(evidence: Evidence, rules: Rules, now: Moment) -> Stay {
+// `spots` is the blind spots that the sensor's own readings don't show, under the bike's seal.
+pub fn measure(evidence: Evidence, spots: [BlindSpot], rules: Rules, now: Moment) -> Stay {
   // Some scan of the bike is at least that old, and nothing since then suggests a trip.
   claim if result.shortest > 0s {
     any scan in evidence.sightings {
-      proves(evidence, scan, result.shortest, worn_seal(evidence, rules), rules)
+      proves(evidence, spots, scan, result.shortest, worn_seal(evidence, rules), rules)
     }
   }
 
@@ -110,7 +110,7 @@ pub fn measure(evidence: Evidence, rules: Rules, now: Moment) -> Stay {
 
   // A bike that never left gets the whole count, however many lone flickers there were.
   claim every scan in evidence.sightings {
-    if has_only_flickered_since(evidence, scan.at, rules)
+    if has_only_flickered_since(evidence, spots, scan.at, rules)
         and seals.is_uncontradicted_after(evidence.sightings, scan.at) {
       every span in evidence.spans {
         if span.state == :occupied { result.shortest >= span.end - scan.at }
@@ -120,7 +120,7 @@ pub fn measure(evidence: Evidence, rules: Rules, now: Moment) -> Stay {
 
   // So it does through bursts of flickers that add up to no more than one.
   claim every scan in evidence.sightings {
-    if is_uncontested_since(evidence, scan.at)
+    if is_uncontested_since(evidence, spots, scan.at)
         and seals.is_uncontradicted_after(evidence.sightings, scan.at)
         and has_no_gap_since(evidence.spans, scan.at, none, rules) {
       every span in evidence.spans {
@@ -157,7 +157,7 @@ pub fn measure(evidence: Evidence, rules: Rules, now: Moment) -> Stay {
   seal_break = last_seal_break(evidence.sightings, absent_at, arrived_at)
 
   seal = worn_seal(evidence, rules)
-  blind_spot = last_blind_spot(evidence.spans, evidence.blind_spots, seal, rules, now)
+  blind_spot = last_blind_spot(evidence.spans, spots, seal, rules, now)
   first_scan = evidence.sightings
     .filter(
       scan => can_count_from(
@@ -170,13 +170,13 @@ pub fn measure(evidence: Evidence, rules: Rules, now: Moment) -> Stay {
   last_reading = evidence.spans.filter(span => span.state == :occupied).max_by(span => span.end)
 
   // The first scan has each thing that `proves` asks of it.
-  prove if first_scan is some(scan) { is_uncontested_since(evidence, scan.at) }
+  prove if first_scan is some(scan) { is_uncontested_since(evidence, spots, scan.at) }
   prove if first_scan is some(scan) { has_no_gap_since(evidence.spans, scan.at, seal, rules) }
   prove every span in evidence.spans {
     if span.is_real_empty(rules.flicker) and seal is some(worn) { span.end <= worn.first }
   }
 
-  prove if first_scan is some(scan) { is_undisturbed_since(evidence, scan.at, seal, rules) }
+  prove if first_scan is some(scan) { is_undisturbed_since(evidence, spots, scan.at, seal, rules) }
   prove if first_scan is some(scan) { can_count_from(scan.at, absent_at, arrived_at) }
   prove if first_scan is some(scan) { seals.has_no_break_after(evidence.sightings, scan.at) }
 
@@ -436,8 +436,8 @@ spec fn was_never_away_from(evidence: Evidence, start: Moment, rules: Rules) -> 
 
 // From `start` on, the bike wasn't scanned elsewhere, no other was scanned in its space, and there
 // was no outside reason to distrust the sensor.
-spec fn is_uncontested_since(evidence: Evidence, start: Moment) -> Bool {
-  (every spot in evidence.blind_spots { spot.until <= start })
+spec fn is_uncontested_since(evidence: Evidence, spots: [BlindSpot], start: Moment) -> Bool {
+  (every spot in spots { spot.until <= start })
     and (every scan in evidence.sightings { scan.at < start or is_in_place(evidence, scan) })
     and every scan in evidence.scans_here { scan.at < start or scan.sticker == evidence.sticker }
 }
@@ -445,12 +445,13 @@ spec fn is_uncontested_since(evidence: Evidence, start: Moment) -> Bool {
 // Whether the sensor and the seal carry a stay on from `scan` for at least `length`.
 pub spec fn proves(
   evidence: Evidence,
+  spots: [BlindSpot],
   scan: Scan,
   length: Duration,
   seal: Seal?,
   rules: Rules,
 ) -> Bool {
-  is_undisturbed_since(evidence, scan.at, seal, rules)
+  is_undisturbed_since(evidence, spots, scan.at, seal, rules)
     and has_no_gap_since(evidence.spans, scan.at, seal, rules)
     and seals.has_no_break_after(evidence.sightings, scan.at)
     and (if seal is some(worn) { worn.is_shown_by(evidence.sightings) })
@@ -458,8 +459,14 @@ pub spec fn proves(
 }
 
 // No seal vouches for a real empty period.
-spec fn is_undisturbed_since(evidence: Evidence, start: Moment, seal: Seal?, rules: Rules) -> Bool {
-  is_uncontested_since(evidence, start) and every span in evidence.spans {
+spec fn is_undisturbed_since(
+  evidence: Evidence,
+  spots: [BlindSpot],
+  start: Moment,
+  seal: Seal?,
+  rules: Rules,
+) -> Bool {
+  is_uncontested_since(evidence, spots, start) and every span in evidence.spans {
     span.end <= start
       or span.state == :occupied
       or span.end - span.start <= rules.flicker
@@ -475,8 +482,13 @@ pub spec fn has_no_gap_since(spans: [Span], start: Moment, seal: Seal?, rules: R
   }
 }
 
-spec fn has_only_flickered_since(evidence: Evidence, start: Moment, rules: Rules) -> Bool {
-  is_uncontested_since(evidence, start) and every i in 0..evidence.spans.size {
+spec fn has_only_flickered_since(
+  evidence: Evidence,
+  spots: [BlindSpot],
+  start: Moment,
+  rules: Rules,
+) -> Bool {
+  is_uncontested_since(evidence, spots, start) and every i in 0..evidence.spans.size {
     evidence.spans[i].end <= start or timeline.is_harmless(evidence.spans, i, rules.flicker)
   }
 }

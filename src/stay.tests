@@ -7,17 +7,9 @@ fn stay_of(readings: [(State, Duration)], scans: [Scan]) -> Stay {
   covers = [Cover { space: "A1", since: none }]
   sightings = scans.filter(one => one.sticker == "x")
   scans_here = scans.filter(one => one.space == "A1")
-  evidence = Evidence {
-    sticker: "x",
-    covers,
-    sightings,
-    overhangs: Set(),
-    scans_here,
-    spans,
-    blind_spots: [],
-  }
+  evidence = Evidence { sticker: "x", covers, sightings, overhangs: Set(), scans_here, spans }
 
-  measure(evidence, usual_rules, spans[spans.size - 1].end)
+  measure(evidence, [], usual_rules, spans[spans.size - 1].end)
 }
 
 test "the shortest stay runs from the first scan, and the longest from the arrival" {

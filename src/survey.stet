@@ -1,6 +1,7 @@
 // Walks the garage space by space, and works out what an attendant has to look at.
 part survey_terms, proofs/survey
 
+import ./doubts
 import ./faults { Fault }
 import ./racks { Rack, Run }
 import ./scans { Scan, ScanIndex }
@@ -197,59 +198,30 @@ fn scanned_bike(rack: Rack, run: Run, position: Int, records: Records) -> Bike {
   sticker = place.occupant else panic("the caller found an occupant here")
   spaces = rack.names_in(run)
 
-  var evidence = evidence_at(rack, run, position, sticker)
+  evidence = evidence_at(rack, run, position, sticker)
   seal = stay.worn_seal(evidence, rules)
-  var blind_spots = List<BlindSpot>()
-  for other in run.first..run.end {
-    invariant every i in run.first..other {
-      covers_takeovers(blind_spots, rack.spaces[i].scans, sticker)
-    }
-
-    part = rack.spaces[other]
-    if spot_from_takeover(part, sticker) is some(spot) { blind_spots.push(spot) }
-
-    spots = hidden_until(rack, run, other, sticker).map(spot => spot.under(seal, now))
-    if other == position {
-      blind_spots.append(spots)
-    } else if last_weak_scan(part, sticker, spots, seal, rules, now) is some(spot) {
-      blind_spots.push(spot)
-    }
-  }
-
-  if place.taken_over_at() is some(until) {
-    blind_spots.push(BlindSpot { until, doubt: :scanned_late })
-  }
-
+  spots = doubts.blind_spots(rack, run, position, sticker, seal)
   prove every name in spaces {
-    covers_takeovers(blind_spots, rack.index.in_space(name), sticker)
+    doubts.covers_takeovers(spots, rack.index.in_space(name), sticker)
   }
 
-  evidence.blind_spots = blind_spots
-  own = stay.measure(evidence, rules, now)
+  own = stay.measure(evidence, spots, rules, now)
 
   // A wide bike may have stood in another of its spaces all along, whichever was scanned last.
   var longest = own.longest
   for other in run.first..run.end {
     if other != position and rack.spaces[other].scans.last()?.sticker == sticker {
       there = evidence_at(rack, run, other, sticker)
-      longest = longer(longest, stay.measure(there, rules, now).longest)
+      longest = longer(longest, stay.measure(there, [], rules, now).longest)
     }
   }
 
   bike = Bike { spaces, sticker, stay: Stay { ..own, longest } }
-  proof evidence_bears_out(
-    bike,
-    evidence,
-    stay.worn_seal(evidence, rules),
-    place,
-    records,
-    rack.index,
-    rules,
-  )
+  proof evidence_bears_out(bike, evidence, spots, seal, place, records, rack.index, rules)
   bike
 }
 
-// Returns what the space at `position` shows of a bike that stands in it, with no blind spots yet.
+// Returns what the space at `position` shows of a bike that stands in it.
 fn evidence_at(rack: Rack, run: Run, position: Int, sticker: Str) -> Evidence {
   Evidence {
     sticker,
@@ -258,51 +230,11 @@ fn evidence_at(rack: Rack, run: Run, position: Int, sticker: Str) -> Evidence {
     overhangs: wide.overhangs(rack, run, position, sticker),
     scans_here: rack.spaces[position].scans,
     spans: rack.spaces[position].spans,
-    blind_spots: [],
   }
 }
 
 // A stay with no known start is longer than any other.
 fn longer(first: Duration?, second: Duration?) -> Duration? { max(try first, try second) }
-
-// Returns what could have held the sensor at `position` on while this bike was away.
-fn hidden_until(rack: Rack, run: Run, position: Int, sticker: Str) -> List<BlindSpot> {
-  var spots = List<BlindSpot>()
-  if faults.is_stuck(rack, run, position) {
-    spots.push(BlindSpot { until: rack.window.end, doubt: :stuck_sensor })
-  }
-
-  spots + wide.blind_spots(rack, position, sticker)
-}
-
-// A scan in a wide bike's other space can't start the count if that sensor has had a blind spot
-// since. The bike may have stood there, and moved over unnoticed.
-fn last_weak_scan(
-  part: Space,
-  sticker: Str,
-  spots: [BlindSpot],
-  seal: Seal?,
-  rules: Rules,
-  now: Moment,
-) -> BlindSpot? {
-  spot = try stay.last_blind_spot(part.spans, spots, seal, rules, now)
-  scan = try part.scans.last_where(scan => scan.sticker == sticker and scan.at < spot.until)
-  BlindSpot { ..spot, until: scan.at + 1us }
-}
-
-// Nor can a scan that another bike's has followed in the same space. A wide bike may have given
-// that space up, and moved over.
-fn spot_from_takeover(part: Space, sticker: Str) -> BlindSpot? {
-  claim every own in part.scans {
-    if is_taken_over(own, part.scans, sticker) {
-      result is some(spot) and own.at + 1us <= spot.until
-    }
-  }
-
-  other = try part.scans.filter(scan => scan.sticker != sticker).max_by(scan => scan.at)
-  earlier = part.scans.filter(scan => scan.sticker == sticker and scan.at <= other.at)
-  BlindSpot { until: (try earlier.max_by(scan => scan.at)).at + 1us, doubt: :scanned_late }
-}
 
 // Measures what's in the spaces that have no occupant. Whatever was last scanned in them has gone,
 // so this bike came after that.

@@ -106,19 +106,6 @@ spec fn covers_space(findings: [Finding], name: Str, records: Records, rules: Ru
 
 // ## The shortest stay
 
-// Whether `own` is a scan of the bike, and another bike's follows it.
-spec fn is_taken_over(own: Scan, here: [Scan], sticker: Str) -> Bool {
-  own.sticker == sticker and any other in here { other.sticker != sticker and own.at <= other.at }
-}
-
-spec fn covers_takeovers(spots: [BlindSpot], here: [Scan], sticker: Str) -> Bool {
-  every own in here {
-    if is_taken_over(own, here, sticker) {
-      any spot in spots { own.at + 1us <= spot.until }
-    }
-  }
-}
-
 // Calling a false empty period an outage doesn't change how long the sensor was off.
 proof fn same_gaps(spans: [Span], reported: [Span], last: Int, flicker: Duration) {
   require space.differs_only_in_empties(spans, reported)
@@ -185,6 +172,7 @@ proof fn same_seals(sightings: [Scan], recorded: [Scan], start: Moment, seal: Se
 proof fn evidence_bears_out(
   bike: Bike,
   evidence: Evidence,
+  spots: [BlindSpot],
   seal: Seal?,
   place: Space,
   records: Records,
@@ -199,18 +187,18 @@ proof fn evidence_bears_out(
     evidence.spans == place.spans
   require every cover in evidence.covers { bike.spaces.has(cover.space) }
   require every name in bike.spaces {
-    covers_takeovers(evidence.blind_spots, index.in_space(name), evidence.sticker)
+    doubts.covers_takeovers(spots, index.in_space(name), evidence.sticker)
   }
 
   require bike.stay.shortest <= 0s or any scan in evidence.sightings {
-    stay.proves(evidence, scan, bike.stay.shortest, seal, rules)
+    stay.proves(evidence, spots, scan, bike.stay.shortest, seal, rules)
   }
 
   claim is_borne_out(bike, records, rules)
 
   if bike.stay.shortest > 0s
       and evidence.sightings.first_where(
-        scan => stay.proves(evidence, scan, bike.stay.shortest, seal, rules)
+        scan => stay.proves(evidence, spots, scan, bike.stay.shortest, seal, rules)
       ) is some(first) {
     last = evidence.sightings[evidence.sightings.size - 1]
     prove last.space == place.name and records.scans.has(last) and records.scans.has(first)
