@@ -129,6 +129,8 @@ pub fn measure(evidence: Evidence, spots: [BlindSpot], rules: Rules, now: Moment
     }
   }
 
+  claim result.longest == measure_longest(evidence, rules, now)
+
   // The longest stay reaches back to the last sign that the bike wasn't there, and no further.
   claim every moment: Moment {
     if is_absent_at(evidence, moment, rules) {
@@ -150,11 +152,9 @@ pub fn measure(evidence: Evidence, spots: [BlindSpot], rules: Rules, now: Moment
   }
 
   may_have_left_at = last_possible_move(evidence)
-  absent_at = last_seen_away(evidence)
-
-  // By the clocks, a seal may seem to have been put on just before the sensor came on.
-  arrived_at = last_emptied(evidence.spans, rules).map(moment => moment - rules.flicker)
-  seal_break = last_seal_break(evidence.sightings, absent_at, arrived_at)
+  restarts = restarts_in(evidence, rules)
+  spec absent_at = restarts.absent_at
+  spec arrived_at = earliest_arrival(evidence.spans, rules)
 
   seal = worn_seal(evidence, rules)
   blind_spot = last_blind_spot(evidence.spans, spots, seal, rules, now)
@@ -163,7 +163,7 @@ pub fn measure(evidence: Evidence, spots: [BlindSpot], rules: Rules, now: Moment
       scan => can_count_from(
         scan.at,
         may_have_left_at,
-        later(seal_break.found_at, blind_spot?.until),
+        later(restarts.seal_break.found_at, blind_spot?.until),
       )
     )
     .min_by(scan => scan.at)
@@ -205,9 +205,32 @@ pub fn measure(evidence: Evidence, spots: [BlindSpot], rules: Rules, now: Moment
     Doubt.scanned_late
   }
 
-  longest = longest_stay(evidence.spans, later(absent_at, seal_break.intact_at), rules, now)
+  longest = restarts.longest(evidence.spans, rules, now)
   worn = seal.map(one => WornSeal { number: one.number, worn_for: now - one.first })
   Stay { shortest, longest, doubt, seal: worn }
+}
+
+// Measures just the longest stay, which no blind spot cuts.
+pub fn measure_longest(evidence: Evidence, rules: Rules, now: Moment) -> Duration? {
+  restarts_in(evidence, rules).longest(evidence.spans, rules, now)
+}
+
+// What the scans show that cuts both of a bike's stays.
+data Restarts { absent_at: Moment?, seal_break: LastSealBreak }
+
+fn restarts_in(evidence: Evidence, rules: Rules) -> Restarts {
+  absent_at = last_seen_away(evidence)
+  arrived_at = earliest_arrival(evidence.spans, rules)
+  Restarts { absent_at, seal_break: last_seal_break(evidence.sightings, absent_at, arrived_at) }
+}
+
+fn Restarts.longest(self, spans: [Span], rules: Rules, now: Moment) -> Duration? {
+  longest_stay(spans, later(@absent_at, @seal_break.intact_at), rules, now)
+}
+
+// By the clocks, a seal may seem to have been put on just before the sensor came on.
+fn earliest_arrival(spans: [Span], rules: Rules) -> Moment? {
+  last_emptied(spans, rules).map(moment => moment - rules.flicker)
 }
 
 // Returns the seal that the bike wears. Whatever restarts both its stays ends the wearing too.

@@ -207,18 +207,24 @@ fn scanned_bike(rack: Rack, run: Run, position: Int, records: Records) -> Bike {
 
   own = stay.measure(evidence, spots, rules, now)
 
-  // A wide bike may have stood in another of its spaces all along, whichever was scanned last.
-  var longest = own.longest
-  for other in run.first..run.end {
-    if other != position and rack.spaces[other].scans.last()?.sticker == sticker {
-      there = evidence_at(rack, run, other, sticker)
-      longest = longer(longest, stay.measure(there, [], rules, now).longest)
-    }
-  }
-
+  longest = longest_in_run(rack, run, position, sticker, own.longest)
   bike = Bike { spaces, sticker, stay: Stay { ..own, longest } }
   proof evidence_bears_out(bike, evidence, spots, seal, place, records, rack.index, rules)
   bike
+}
+
+// A wide bike may have stood in another of its spaces all along, whichever was scanned last. `own`
+// is the longest stay that the space at `position` gives it.
+fn longest_in_run(rack: Rack, run: Run, position: Int, sticker: Str, own: Duration?) -> Duration? {
+  var longest = own
+  for other in run.first..run.end {
+    if other != position and rack.spaces[other].scans.last()?.sticker == sticker {
+      there = evidence_at(rack, run, other, sticker)
+      longest = longer(longest, stay.measure_longest(there, rack.rules, rack.window.end))
+    }
+  }
+
+  longest
 }
 
 // Returns what the space at `position` shows of a bike that stands in it.
