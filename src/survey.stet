@@ -153,30 +153,28 @@ fn bikes_to_list(rack: Rack, run: Run, records: Records) -> List<Finding> {
     }
   }
 
-  var to_seal: (Int, Bike)? = none
-  if places.find_where(place => place.occupant is not none) is some(offset) {
-    scanned = scanned_bike(rack, run, run.first + offset, records)
-    if scanned.stay.verdict(rules.limit) != :within_limit { return [:bike(scanned)] }
-    if scanned.stay.needs_seal(rules) { to_seal = (offset, scanned) }
-  }
+  offset = places.find_where(place => place.occupant is not none)
+    else return unscanned_rows(places, rules, rack.window.end)
+  scanned = scanned_bike(rack, run, run.first + offset, records)
+  if scanned.stay.verdict(rules.limit) != :within_limit { return [:bike(scanned)] }
 
   // A wide bike that came lately doesn't explain a sensor that has been on for longer.
-  if unscanned_bike(places, rules, rack.window.end) is some(unscanned)
-      and unscanned.stay.verdict(rules.limit) != :within_limit {
-    (offset, scanned) = to_seal else return [:bike(unscanned)]
+  rows = unscanned_rows(places, rules, rack.window.end)
+  if scanned.stay.needs_seal(rules) { with_seal_row(rows, scanned, offset) } else { rows }
+}
 
-    // That row has all of the other spaces.
-    own = Finding.bike(Bike { ..scanned, spaces: [places[offset].name] })
-    prove every name: Text {
-      unscanned.spaces.count(other => other == name)
-          + (if places[offset].name == name { 1 } else { 0 })
-        <= places.count(place => place.name == name)
-    }
+// Returns a `?` row for the spaces that have no occupant, if what's there may be over the limit.
+fn unscanned_rows(places: [Space], rules: Rules, now: Moment) -> List<Finding> {
+  bike = unscanned_bike(places, rules, now) else return []
+  if bike.stay.verdict(rules.limit) == :within_limit { [] } else { [:bike(bike)] }
+}
 
-    return if offset == 0 { [own, :bike(unscanned)] } else { [:bike(unscanned), own] }
-  }
-
-  if to_seal is some((_, scanned)) { [:bike(scanned)] } else { [] }
+// Adds a bike to seal, which was last scanned in its space at `offset`. If there's a `?` row, that
+// has all of the other spaces.
+fn with_seal_row(unscanned: List<Finding>, bike: Bike, offset: Int) -> List<Finding> {
+  [other] = unscanned else return [:bike(bike)]
+  own = Finding.bike(Bike { ..bike, spaces: [bike.spaces[offset]] })
+  if offset == 0 { [own, other] } else { [other, own] }
 }
 
 // Measures the occupant of the space at `position`, which stands in all those of the run.
@@ -244,12 +242,12 @@ fn longer(first: Duration?, second: Duration?) -> Duration? { max(try first, try
 
 // Measures what's in the spaces that have no occupant. Whatever was last scanned in them has gone,
 // so this bike came after that.
-fn unscanned_bike(run: [Space], rules: Rules, now: Moment) -> Bike? {
+fn unscanned_bike(places: [Space], rules: Rules, now: Moment) -> Bike? {
   claim if result is some(bike) {
-    bike.sticker is none and bike.stay.shortest == 0s and are_unscanned(bike.spaces, run)
+    bike.sticker is none and bike.stay.shortest == 0s and are_unscanned(bike.spaces, places)
   }
 
-  claim every place in run {
+  claim every place in places {
     if place.occupant is none and place.is_tripped() {
       result is some(bike) and bike.spaces.has(place.name) and every since: Moment {
         if space.was_never_emptied_since(place.spans, since, rules)
@@ -260,15 +258,15 @@ fn unscanned_bike(run: [Space], rules: Rules, now: Moment) -> Bike? {
     }
   }
 
-  if not run.any(place => place.occupant is none and place.is_tripped()) { return none }
+  if not places.any(place => place.occupant is none and place.is_tripped()) { return none }
 
   var spaces = List<Text>(), stays = List<Duration?>()
-  for number, place in run {
-    invariant are_unscanned(spaces, run[..number])
+  for number, place in places {
+    invariant are_unscanned(spaces, places[..number])
     invariant every i in 0..number {
-      if run[i].occupant is none {
-        spaces.has(run[i].name)
-          and stays.has(stay.longest_stay(run[i].spans, run[i].scans.last()?.at, rules, now))
+      if places[i].occupant is none {
+        spaces.has(places[i].name)
+          and stays.has(stay.longest_stay(places[i].spans, places[i].scans.last()?.at, rules, now))
       }
     }
 

@@ -59,10 +59,10 @@ spec fn is_right_for_aisles(
     }
 }
 
-spec fn are_unscanned(names: [Text], run: [Space]) -> Bool {
+spec fn are_unscanned(names: [Text], places: [Space]) -> Bool {
   every name: Text {
     names.count(other => other == name)
-      <= run.count(place => place.name == name and place.occupant is none)
+      <= places.count(place => place.name == name and place.occupant is none)
   }
 }
 
