@@ -17,5 +17,3 @@ pub data Rack {
 pub data Run { first: Int, end: Int }
 
 pub fn Rack.spaces_in(self, run: Run) -> [Space] { @spaces[run.first..run.end] }
-
-pub fn Rack.names_in(self, run: Run) -> List<Text> { @spaces_in(run).map(place => place.name) }

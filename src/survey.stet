@@ -112,8 +112,8 @@ fn survey_rack(
       rules,
     )
 
-    prove rack.names_in(run) == names[run.first..run.end]
-    prove records.has_neighbors(rack.names_in(run))
+    prove names_of(run, rack) == names[run.first..run.end]
+    prove records.has_neighbors(names_of(run, rack))
     findings.append(bikes_to_list(rack, run, records))
 
     for position in run.first..run.end {
@@ -130,10 +130,11 @@ fn survey_rack(
 
 // Returns the bike in a run that may be over the limit, and the one that should be sealed.
 fn bikes_to_list(rack: Rack, run: Run, records: Records) -> List<Finding> {
-  proved require is_rack_of(rack, records) and is_run_in(run, rack, records)
+  proved require is_rack_of(rack, records)
+  proved require is_run_in(run, rack, records)
   proved require wide.has_one_occupant_at_most(rack.spaces, run.first, run.end)
   proved require records.is_well_formed()
-  claim is_right_for_spaces(result, rack.names_in(run), records, rack.index, rack.rules)
+  claim is_right_for_spaces(result, names_of(run, rack), records, rack.index, rack.rules)
 
   places = rack.spaces_in(run)
   rules = rack.rules
@@ -160,6 +161,13 @@ fn bikes_to_list(rack: Rack, run: Run, records: Records) -> List<Finding> {
 
   // A wide bike that came lately doesn't explain a sensor that has been on for longer.
   rows = unscanned_rows(places, rules, rack.window.end)
+
+  // The `?` row leaves the occupant's own space free.
+  prove every name: Text {
+    rows_with_space(rows, name) + (if places[offset].name == name { 1 } else { 0 })
+      <= places.count(place => place.name == name)
+  }
+
   if scanned.stay.needs_seal(rules) { with_seal_row(rows, scanned, offset) } else { rows }
 }
 
@@ -179,7 +187,8 @@ fn with_seal_row(unscanned: List<Finding>, bike: Bike, offset: Int) -> List<Find
 
 // Measures the occupant of the space at `position`, which stands in all those of the run.
 fn scanned_bike(rack: Rack, run: Run, position: Int, records: Records) -> Bike {
-  proved require is_rack_of(rack, records) and is_run_in(run, rack, records)
+  proved require is_rack_of(rack, records)
+  proved require is_run_in(run, rack, records)
   proved require run.first <= position < run.end
   claim is_borne_out(result, records, rack.rules)
   claim every since: Moment {
@@ -189,12 +198,12 @@ fn scanned_bike(rack: Rack, run: Run, position: Int, records: Records) -> Bike {
   }
 
   claim result.sticker == rack.spaces[position].occupant
-  claim result.spaces == rack.names_in(run)
+  claim result.spaces == names_of(run, rack)
 
   (rules, now) = (rack.rules, rack.window.end)
   place = rack.spaces[position]
   sticker = place.occupant else panic("the caller found an occupant here")
-  spaces = rack.names_in(run)
+  spaces = rack.spaces_in(run).map(part => part.name)
 
   evidence = evidence_at(rack, run, position, sticker)
   seal = stay.worn_seal(evidence, rules)

@@ -89,9 +89,14 @@ spec fn is_rack_of(rack: Rack, records: Records) -> Bool {
     and every place in rack.spaces { is_view_of(place, records, rack.index, rack.rules) }
 }
 
+spec fn names_of(run: Run, rack: Rack) -> List<Text> {
+  if not (0 <= run.first <= run.end <= rack.spaces.size) { return [] }
+  rack.spaces[run.first..run.end].map(place => place.name)
+}
+
 // Whether a run is at most three of the rack's spaces, which are neighbors in the records too.
 spec fn is_run_in(run: Run, rack: Rack, records: Records) -> Bool {
-  0 <= run.first < run.end <= rack.spaces.size and records.has_neighbors(rack.names_in(run))
+  0 <= run.first < run.end <= rack.spaces.size and records.has_neighbors(names_of(run, rack))
 }
 
 spec fn covers_space(findings: [Finding], name: Str, records: Records, rules: Rules) -> Bool {
