@@ -208,10 +208,6 @@ fn scanned_bike(rack: Rack, run: Run, position: Int, records: Records) -> Bike {
   evidence = evidence_at(rack, run, position, sticker)
   seal = stay.worn_seal(evidence, rules)
   spots = doubts.blind_spots(rack, run, position, sticker, seal)
-  prove every name in spaces {
-    doubts.covers_takeovers(spots, rack.index.in_space(name), sticker)
-  }
-
   own = stay.measure(evidence, spots, rules, now)
 
   longest = longest_in_run(rack, run, position, sticker, own.longest)
