@@ -1,19 +1,62 @@
 # Bikes That Never Left
 
-`overstays` joins a station garage's rack sensors to the attendants' sticker scans. It works out the
-shortest and longest time that each bike could have stood there, and prints a walking list:
+A station garage tags the bikes that are left beyond its time limit, and must not tag a commuter who
+parks in the same space every day. `overstays` is a command that tells the two apart. It reads the
+rack sensors' changes from one server, and the attendants' sticker scans from another. From those it
+works out the shortest and the longest time that each bike could have stood there, and prints a list
+for an attendant to walk.
+
+On this page, a *wreck* is a bike that never leaves. A *flicker* is an interruption in a sensor's
+reading that's too brief to count, which by default is two minutes or less.
+
+## Running it
+To try it, you need `stet` and Python 3. Run these two commands in this folder. The second starts
+small stand-ins for the two servers on your own machine, which serve the records in example/ and
+stop when the program ends.
+
+    stet build
+    python3 example/with_stand_ins.py tmp/main --at 2027-03-01T09:00:00Z --seal-after 7
+
+It prints this list:
 
     Walking list for 2027-03-01 09:00 UTC, with a limit of 28 days
 
     Aisle A
-      A1     OVERDUE   NL-1001  39d 0h to 40d 0h
-      A4+A5  OVERDUE   NL-1002  30d 2h to 30d 9h  tag it if seal S7 is intact
-      A7     CHECK     NL-1004  8d 0h to 45d 1h   tag it if seal S9 is intact
-      A8     doubtful  NL-1003  3d 0h to 35d 4h   could have left while the sensor was out
-      A9     sensor                               offline since 2027-02-27 14:10 UTC
-      A12    seal      NL-1005  8d 0h to 10d 0h
+      A1     OVERDUE  NL-1001  39d 0h to 40d 0h
+      A3+A4  OVERDUE  NL-1002  30d 0h to 30d 16h  tag it if seal S7 is intact
+
+    Aisle B
+      B1  CHECK     NL-1003  8d 0h to 45d 1h  tag it if seal S9 is intact
+      B2  doubtful  NL-1004  3d 0h to 35d 4h  could have left while the sensor was out
+      B3  sensor                              offline since 2027-02-27 14:10 UTC
+      B4  seal      NL-1005  8d 0h to 10d 0h
 
     2 overdue, 1 doubtful, 1 suspect sensor, 1 to check, 1 to seal
+
+The commuter in A2 isn't listed, and the wreck in A1 is, though its sensor once flickered.
+
+For a real garage, build it with `stet release -o out/overstays`, and run that. Set `SENSORS_URL` and
+`SENSORS_TOKEN` to the sensor server's address and token, and `SCANS_URL` and `SCANS_TOKEN` to those
+of the attendants' server. It takes these options:
+
+| Option | Default | Meaning |
+|-|-|-|
+| `--limit DAYS` | 28 | How long a bike may stay |
+| `--history DAYS` | three times the limit | How far back to read |
+| `--flicker TIME` | `2m` | The longest interruption in a reading to smooth over |
+| `--at TIME` | now | Make the list for another time, such as `2027-03-01T09:00:00Z` |
+| `--seal-after DAYS` | none | List the unsealed bikes that may have stood for longer. From 1 to one less than the limit |
+
+With no `--at`, if the sensor server is more than a flicker behind but at most 15 minutes, the list
+is made for the time when its records stop. The heading has that time, and later scans are left out.
+
+It exits with 0 if it printed a list, 1 if a server couldn't be read or the list couldn't be written,
+and 2 for a wrong option or setting. A garage of 12,500 spaces, with three million records, takes
+about 3 seconds and 600 MB.
+
+## Reading the list
+A bike's row gives its spaces, what to do, its sticker, and its shortest and longest possible stay.
+A wide bike trips the sensors beside its own, so its row names more than one space.
 
 - **OVERDUE:** even the shortest possible stay exceeds the limit. Check the sticker, and tag the
   bike. If the row names a seal, tag it only if that very seal is intact.
@@ -26,6 +69,7 @@ shortest and longest time that each bike could have stood there, and prints a wa
   seal on it, and scan it with the number. Don't tag it.
 - **sensor:** the sensor needs a technician.
 
+## Making a round
 A seal is a numbered strip through the spokes and the rack, which snaps when the bike is taken out.
 Whenever you scan a sealed bike, record the number if the seal is intact. If it's snapped or gone,
 record it as broken, and don't tag the bike. One scan can do that and record a new seal too. Between
@@ -80,28 +124,6 @@ NOTES.md has the finer rules.
   `replaces` the wrong way round, the row shows the old sticker.
 - **A bike that's scanned in a space that the layout lacks gets no row,** and there's no warning.
 
-## Running it
-
-    stet release -o out/overstays
-    export SENSORS_URL=https://sensors.example SENSORS_TOKEN=...
-    export SCANS_URL=https://scans.example SCANS_TOKEN=...
-    out/overstays --limit 14
-
-| Option | Default | Meaning |
-|-|-|-|
-| `--limit DAYS` | 28 | How long a bike may stay |
-| `--history DAYS` | three times the limit | How far back to read |
-| `--flicker TIME` | `2m` | The longest break in a reading to smooth over |
-| `--at TIME` | now | Make the list for another time, such as `2027-03-01T09:00:00Z` |
-| `--seal-after DAYS` | none | List the unsealed bikes that may have stood for longer. From 1 to one less than the limit |
-
-With no `--at`, if the sensor server is more than a flicker behind but at most 15 minutes, the list
-is made for the time when its records stop. The heading has that time, and later scans are left out.
-
-It exits with 0 if it printed a list, 1 if a server couldn't be read or the list couldn't be written,
-and 2 for a wrong option or setting. A garage of 12,500 spaces, with three million records, takes
-about 3 seconds and 600 MB.
-
 ## The servers
 Every call is a GET with the server's bearer token, over https unless the server is on the same
 machine. Times are RFC 3339.
@@ -137,8 +159,18 @@ null or left out, and not `""`. A page may be up to 16 MB. Items may come in any
 the same moment must be in the order they happened.
 
 ## What's proved, and what's tested
-The proofs are about what the records show. That no commuter is called overdue also depends on
-noticing stuck sensors and wide bikes, which is only tested.
+Some rules are *proved*, which means that the compiler has checked them for any records that the
+servers could send. The rest are only *tested*, on many examples.
+
+It's proved that a bike is OVERDUE only if it was scanned longer ago than the limit, and the records
+since then show no plain sign of a trip. Such a sign is a scan elsewhere, another bike in its space,
+a broken seal, or its sensor being off for longer than a flicker with no seal to vouch for that time.
+It's also proved that no sticker and no space is in two bikes' rows, and that no list is printed
+until both servers have sent their last page.
+
+No proof can say that the records are true. A stuck sensor or a wide neighbor can make a commuter
+look like a wreck, and noticing those is only tested. So it's tested, and not proved, that commuters
+are spared. The rest of this section says exactly what's covered.
 
 **Proved, of reading the servers:**
 - The list is printed only after the changes and the scans have each given a page with no `next`, and
@@ -225,3 +257,20 @@ those, and check that the commuter beside a wide bike or in its place is spared,
 wreck's longest stay reaches back to its arrival. A plain model of the rules for seals is compared
 with one bike's stays, day by day. New stickers are tested on generated rounds in which it's known
 which bike each scan was of.
+
+## Finding your way in the code
+SPEC.md is the owner's brief. `stet test` runs the tests, and .ci/run has the checks that every
+change has to pass.
+
+| In src/ | What it does |
+|-|-|
+| main, sensors, attendants, feed | They read the options and the two servers |
+| stickers, seals, scans | They join a bike's stickers, find its seal's breaks, and look up its scans |
+| timeline, space, racks | They turn a sensor's changes into periods, and join those to the scans |
+| wide, faults, doubts | They find wide bikes and suspect sensors, and the trips that those could hide |
+| stay | It measures one bike's shortest and longest stay |
+| survey, report | They walk the garage to choose the rows, and word the list |
+
+A module's tests are in the .tests file of the same name. Those in src/lists/ run the whole command,
+and are grouped by subject. garage.tests and wide_racks.tests have the simulated racks. The scripts in
+test/ run the built program on a garage of 12,500 spaces, and on the example above.
