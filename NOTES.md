@@ -16,9 +16,9 @@ longer than that. A scan counts only while it's within the history, in every rul
 7. If a bike in a rack was scanned or sensed, and its longest stay exceeds the limit, its space is
    on the list.
 8. A wide bike doesn't lose its row just because it was scanned in a space that it was covering,
-   whichever scan came last. That holds while it still covers the space of its latest scan. If that
-   space reads really empty afterward, or another bike is scanned there, it's taken not to, and can
-   drop off the list until its next scan.
+   whichever scan came last. That holds only while it covers the space of its latest scan, which ends
+   if that space then reads really empty, or another bike is scanned there. The bike can then drop
+   off the list until its next scan.
 9. Each bike appears once, even when it covers two spaces, and no space is in two bikes' rows.
 10. A scan that's sent twice in a row gives the same list as one that's sent once.
 11. No list is printed from part of the data.
@@ -55,7 +55,8 @@ longer than that. A scan counts only while it's within the history, in every rul
   space, is stuck, or flickered 20 times in the last day. Only the first of these that applies is
   listed.
 - A sensor is stuck if it shows any of these four signs since it last read really empty, even once
-  the bike has gone. It then proves nothing until it has read really empty again.
+  the bike has gone. It then proves nothing until it has read really empty again, or the scans that
+  exposed it have left the history.
   - **It missed two swaps.** The sticker changed twice from one scan in its space to the next, each
     time with no gap between the two scans. A change back to an earlier sticker counts.
   - **It missed a trip.** A bike was scanned in its space, then elsewhere, then there again, with no
