@@ -189,7 +189,13 @@ fn may_have_begun(occupancy: Occupancy, earliest: Moment?, latest: Moment) -> Bo
 // ## Neighbors that may have held a sensor on
 
 // A bike in its space, and the two spaces on one side of it.
-data Side { sticker: Str, own: Occupied, neighbor: read Space, beyond: read Space? }
+data Side {
+  sticker: Str,
+  own: Occupied,
+  neighbor: read Space,
+  beyond: read Space?,
+  reach: List<Text>,  // the names of those spaces
+}
 
 // Returns the times until which bikes other than `sticker` may have held the sensor at `position`
 // on. One that has since left still counts, since the trips that it hid stay hidden.
@@ -198,14 +204,16 @@ pub fn blind_spots(rack: Rack, position: Int, sticker: Str) -> List<BlindSpot> {
   own = rack.spaces[position].occupied_now() else return spots
   for step in [-1, 1] {
     neighbor = rack.spaces.get(position + step) else continue
-    side = Side { sticker, own, neighbor, beyond: rack.spaces.get(position + 2 * step) }
+    beyond = rack.spaces.get(position + 2 * step)
+    reach: List<Text> = [own.place.name, neighbor.name, beyond?.name else neighbor.name]
+    side = Side { sticker, own, neighbor, beyond, reach }
     for occupancy in neighbor.occupancies {
       if not own.occupancy.includes(occupancy.end) { continue }
 
       // A faulty sensor has an occupancy for each blip, so only those with a scan get a closer
       // look.
       seen = neighbor.scans_around(occupancy, rack.rules)
-      seen_beyond = side.beyond?.scans_around(occupancy, rack.rules) else []
+      seen_beyond = beyond?.scans_around(occupancy, rack.rules) else []
       if seen.is_empty() and seen_beyond.is_empty() { continue }
 
       is_together = began_together(own, neighbor.during(occupancy))
@@ -280,13 +288,8 @@ fn spots_from_own_space(rack: Rack, side: Side) -> List<BlindSpot> {
 // A scanned bike may hold the sensor on until `end`, or until it's seen outside the side's three
 // spaces.
 fn spot_from_bike(rack: Rack, side: Side, scan: Scan, end: Moment) -> BlindSpot {
-  reach: [Str; 3] = [
-    side.own.place.name,
-    side.neighbor.name,
-    side.beyond?.name else side.neighbor.name,
-  ]
   moved = scans.during(rack.index.of_bike(scan.sticker), scan.at, end)
-    .first_where(later => not reach.has(later.space))
+    .first_where(later => not side.reach.has(later.space))
   BlindSpot { until: moved?.at else end, doubt: :wide_neighbor }
 }
 
